@@ -1,0 +1,73 @@
+// Checks what the load generator reports, and reduces it to the numbers that a trial is judged by.
+
+import ./plan { Count, Share, whole }
+
+// `count` good answers took no longer than `up_to`. No answer is in two buckets.
+pub data Bucket { up_to: Duration, count: Int }
+
+// What became of the requests that were sent in one window. The buckets may be in any order.
+// The numbers are plain Ints, so that a bad one is a failure and doesn't cost the host its search.
+pub data Reading { elapsed: Duration, sent: Int, errors: Int, latencies: List<Bucket> }
+
+pub type BadReading = negative_number | more_outcomes_than_requests
+
+pub data Measurement {
+  elapsed: Duration,
+  sent: Count,
+  // The requests that had no good answer: errors, and those that were never heard of again.
+  failed: Count,
+  // `failed` as a share of `sent`, rounded up.
+  error_share: Share,
+  // The latency at the plan's percentile, or none if there was no good answer.
+  latency: Duration?,
+}
+
+pub fn measure(reading: Reading, percentile: Share) -> Measurement fails BadReading {
+  if has_negative_number(reading) { fail :negative_number }
+
+  // Counting down can't overflow, as adding up the buckets could.
+  var failed = reading.sent
+  for bucket in reading.latencies {
+    if bucket.count > failed { fail :more_outcomes_than_requests }
+    failed -= bucket.count
+  }
+
+  if reading.errors > failed { fail :more_outcomes_than_requests }
+
+  Measurement {
+    elapsed: reading.elapsed,
+    sent: reading.sent,
+    failed,
+    error_share: share_of(failed, reading.sent),
+    latency: latency_at(percentile, reading.latencies, reading.sent - failed),
+  }
+}
+
+fn has_negative_number(reading: Reading) -> Bool {
+  reading.elapsed < 0s
+    or reading.sent < 0
+    or reading.errors < 0
+    or reading.latencies.any(bucket => bucket.up_to < 0s or bucket.count < 0)
+}
+
+// Rounds up, so that a share which is over a limit never looks as if it were within it.
+fn share_of(part: Count, total: Count) -> Share {
+  require part <= total
+
+  if total == 0 { return 0 }
+  Int((i128(part) * whole + total - 1) / total)
+}
+
+// Returns the upper bound of the bucket that holds the percentile, which never flatters the
+// service.
+fn latency_at(percentile: Share, buckets: [Bucket], answered: Count) -> Duration? {
+  if answered == 0 { return none }
+
+  var covered: i128 = 0
+  for bucket in buckets.sorted_by(each_bucket => each_bucket.up_to) {
+    covered += bucket.count
+    if covered * whole >= i128(answered) * percentile { return bucket.up_to }
+  }
+
+  panic("the buckets hold every answer")
+}
