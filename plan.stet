@@ -8,3 +8,35 @@ pub type Share = Int where 0 <= it <= whole
 pub const whole = 1_000_000
 
 pub type Count = Int where it >= 0
+
+// What the service has to deliver: at least `percentile` of its good answers take no longer than
+// `latency`, and at most `errors` of the requests go without one.
+pub data Limits { percentile: Share, latency: Duration, errors: Share }
+  where percentile > 0, "the percentile must be above zero",
+    latency > 0s, "the latency limit must be above zero",
+    errors < whole, "the error limit must be below 100%"
+
+// How far apart two measurements may be, and still count as the same.
+pub data Tolerance { latency: Duration, errors: Share }
+  where latency >= 0s, "a tolerance can't be negative"
+
+// How a trial is run and judged.
+pub data TrialRules {
+  limits: Limits,
+  // How long each reading takes.
+  window: Duration,
+  // A trial has settled once this many readings in a row are within `settle_tolerance` of each
+  // other.
+  settle_readings: Int,
+  settle_tolerance: Tolerance,
+  // A trial ends after this many readings, even if it hasn't settled.
+  max_readings: Int,
+  // A reading is borderline if it's within this share of a limit, on either side.
+  borderline_margin: Share,
+  // The share of a reading's requests that the generator may leave unsent.
+  max_shortfall: Share,
+}
+  where window > 0s, "the window must be above zero",
+    settle_readings >= 2, "it takes at least two readings to see that they have settled",
+    max_readings >= settle_readings, "a trial must be allowed enough readings to settle",
+    max_shortfall < whole, "the permitted shortfall must be below 100%"

@@ -1,0 +1,14 @@
+// Settings and readings that several test files share.
+
+import ./plan { Limits, Tolerance, TrialRules }
+
+// Latencies above 90ms and up to 110ms are borderline, as are errors above 0.9% and up to 1.1%.
+pub const rules = TrialRules {
+  limits: Limits { percentile: 990_000, latency: 100ms, errors: 10_000 },
+  window: 10s,
+  settle_readings: 2,
+  settle_tolerance: Tolerance { latency: 5ms, errors: 2_000 },
+  max_readings: 4,
+  borderline_margin: 100_000,
+  max_shortfall: 20_000,
+}

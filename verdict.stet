@@ -1,0 +1,82 @@
+// Decides when a trial has had enough readings, and what they show.
+
+import ./plan { Limits, Rate, Share, Tolerance, TrialRules, whole }
+import ./reading { Measurement }
+
+const micros_per_second = 1_000_000
+
+pub table Verdict | is_pass: Bool {
+  // The readings settled, well within the limits.
+  passed          | true
+  // The readings settled within the limits, but close to one of them.
+  borderline_pass | true
+  // A final reading was over a limit, but they weren't all far over.
+  borderline_fail | false
+  // Every final reading was far over a limit.
+  failed          | false
+  // The generator didn't send the load that it was asked for.
+  fell_short      | false
+  // The final readings were within the limits, but never agreed.
+  unsettled       | false
+}
+
+// Returns the verdict on a trial's readings so far, or none if it needs another.
+pub fn judge(rules: TrialRules, rate: Rate, readings: [Measurement]) -> Verdict? {
+  if readings.size < rules.settle_readings { return none }
+
+  final = final_readings(rules, readings)
+  is_settled = all_agree(rules.settle_tolerance, final, final)
+  if not is_settled and readings.size < rules.max_readings { return none }
+
+  // A breach comes before a shortfall. An overloaded service often holds its generator back, and
+  // one that breaks under less load than was asked for wouldn't have carried all of it.
+  margin = rules.borderline_margin
+  if final.all(reading => exceeds(rules.limits, whole + margin, reading)) { return :failed }
+  if final.any(reading => exceeds(rules.limits, whole, reading)) { return :borderline_fail }
+  if readings.any(reading => falls_short(rules, rate, reading)) { return :fell_short }
+  if not is_settled { return :unsettled }
+  if final.any(reading => exceeds(rules.limits, whole - margin, reading)) {
+    return :borderline_pass
+  }
+
+  :passed
+}
+
+// The readings that a trial is judged by. Those before them were taken while the service warmed up.
+pub fn final_readings(rules: TrialRules, readings: [Measurement]) -> [Measurement] {
+  readings.last_items(rules.settle_readings)
+}
+
+// Whether every reading of one list is within the tolerance of every reading of the other.
+pub fn all_agree(tolerance: Tolerance, these: [Measurement], those: [Measurement]) -> Bool {
+  these.all(this => those.all(that => agree(tolerance, this, that)))
+}
+
+fn agree(tolerance: Tolerance, a: Measurement, b: Measurement) -> Bool {
+  if (a.error_share - b.error_share).abs() > tolerance.errors { return false }
+
+  match (a.latency, b.latency) {
+    (some(x), some(y)) => max(x, y) - min(x, y) <= tolerance.latency
+    (none, none) => true
+    else => false
+  }
+}
+
+// Whether a reading is over either limit, once the limits are scaled by `scale` millionths.
+fn exceeds(limits: Limits, scale: Int, reading: Measurement) -> Bool {
+  require 0 <= scale <= 2 * whole
+
+  if reading.error_share * whole > limits.errors * scale { return true }
+  latency = reading.latency else return false
+  i128(latency.micros()) * whole > i128(limits.latency.micros()) * scale
+}
+
+// A reading that ran long owes requests for all of its time, and one that ended early still owes
+// them for the whole window.
+fn falls_short(rules: TrialRules, rate: Rate, reading: Measurement) -> Bool {
+  owed = i128(rate) * max(reading.elapsed, rules.window).micros()
+  sent = i128(reading.sent) * micros_per_second
+
+  // Dividing this side, rather than multiplying the other, keeps the largest rates within an i128.
+  sent * whole / (whole - rules.max_shortfall) < owed
+}

@@ -1,0 +1,84 @@
+import ./fixtures { rules }
+
+// A reading of a trial at 100 requests a second, which owes 1,000 of them.
+fn taking(latency: Duration) -> Measurement {
+  Measurement { elapsed: 10s, sent: 1000, failed: 0, error_share: 0, latency }
+}
+
+fn failing(failed: Int) -> Measurement {
+  Measurement { ..taking(20ms), failed, error_share: failed * 1000 }
+}
+
+fn on_latencies(latencies: [Duration]) -> Verdict? {
+  judge(rules, 100, latencies.map(latency => taking(latency)))
+}
+
+fn on_steady(reading: Measurement) -> Verdict? { judge(rules, 100, [reading, reading]) }
+
+test "a trial goes on until its readings agree" {
+  expect on_latencies([]) is none
+  expect on_latencies([20ms]) is none
+  expect on_latencies([20ms, 26ms]) is none
+  expect on_latencies([20ms, 25ms]) == :passed
+  expect judge(rules, 100, [failing(0), failing(3)]) is none
+  expect judge(rules, 100, [failing(0), failing(2)]) == :passed
+}
+
+test "slow readings during warm-up aren't held against the service" {
+  expect on_latencies([900ms, 300ms, 20ms, 20ms]) == :passed
+}
+
+test "a steady creep doesn't look settled" {
+  three = TrialRules { ..rules, settle_readings: 3 }
+  expect judge(three, 100, [taking(20ms), taking(24ms), taking(28ms)]) is none
+}
+
+test "a trial that never settles ends, and doesn't pass" {
+  expect on_latencies([20ms, 60ms, 20ms, 60ms]) == :unsettled
+  expect on_latencies([20ms, 60ms, 20ms, 600ms]) == :borderline_fail
+  expect on_latencies([200ms, 400ms, 600ms, 800ms]) == :failed
+}
+
+test "the margin around the latency limit is borderline" {
+  expect on_steady(taking(90ms)) == :passed
+  expect on_steady(taking(90001us)) == :borderline_pass
+  expect on_steady(taking(100ms)) == :borderline_pass
+  expect on_steady(taking(100001us)) == :borderline_fail
+  expect on_steady(taking(110ms)) == :borderline_fail
+  expect on_steady(taking(110001us)) == :failed
+}
+
+test "the margin around the error limit is borderline" {
+  expect on_steady(failing(9)) == :passed
+  expect on_steady(failing(10)) == :borderline_pass
+  expect on_steady(failing(11)) == :borderline_fail
+  expect on_steady(failing(12)) == :failed
+  expect on_steady(Measurement { ..failing(1000), latency: none }) == :failed
+}
+
+test "a generator that falls short spoils a healthy trial" {
+  expect on_steady(Measurement { ..taking(20ms), sent: 980 }) == :passed
+  expect on_steady(Measurement { ..taking(20ms), sent: 979 }) == :fell_short
+  expect on_steady(Measurement { ..taking(20ms), sent: 0, latency: none }) == :fell_short
+}
+
+test "a shortfall during warm-up spoils it too" {
+  short = Measurement { ..taking(60ms), sent: 500 }
+  expect judge(rules, 100, [short, taking(20ms), taking(20ms)]) == :fell_short
+}
+
+test "a generator that takes too long, or stops early, has fallen short" {
+  expect on_steady(Measurement { ..taking(20ms), elapsed: 20s }) == :fell_short
+  expect on_steady(Measurement { ..taking(20ms), elapsed: 1s, sent: 100 }) == :fell_short
+}
+
+test "a service that breaks under less than the full load has failed" {
+  expect on_steady(Measurement { ..taking(900ms), sent: 500 }) == :failed
+}
+
+test "the largest rates and times don't overflow" {
+  forever = Duration.from_ms(Int.max_value())
+  reading = Measurement { ..taking(20ms), elapsed: forever, sent: Int.max_value() }
+  expect judge(rules, Int.max_value(), [reading, reading]) == :fell_short
+  expect on_steady(taking(forever)) == :failed
+}
