@@ -40,3 +40,13 @@ pub data TrialRules {
     settle_readings >= 2, "it takes at least two readings to see that they have settled",
     max_readings >= settle_readings, "a trial must be allowed enough readings to settle",
     max_shortfall < whole, "the permitted shortfall must be below 100%"
+
+// How many trials it takes to decide about one rate.
+pub data RepeatRules {
+  // A rate has to pass this many times in a row.
+  required_passes: Int,
+  // It needs this many more once any of its trials has been less than a clear pass.
+  extra_passes: Count,
+  // How many times to try again after a borderline failure, a shortfall or an unsettled trial.
+  retries: Count,
+} where required_passes >= 1, "at least one pass must be required"

@@ -1,0 +1,46 @@
+// Decides whether a rate needs another trial.
+
+import ./plan { Count, RepeatRules }
+import ./verdict { Verdict }
+
+// What the search made of a rate, after a trial at it.
+pub type Decision =
+  // It needs another trial.
+  | repeat
+  // It has passed often enough.
+  | cleared
+  // The service can't carry it.
+  | overloaded
+  // Its retries ran out without a breach of the limits, so nothing is known about it.
+  | inconclusive
+
+// How the trials at the current rate have gone.
+pub type Streak {
+  passes: Count = 0,
+  setbacks: Count = 0,
+  is_in_doubt: Bool = false,
+  has_breached: Bool = false,
+}
+
+pub fn Streak.new() -> Streak { Streak {} }
+
+// Adds a trial's verdict. `needed` is how many clear passes in a row would clear the rate.
+pub fn Streak.add(edit self, rules: RepeatRules, needed: Count, verdict: Verdict) -> Decision {
+  if verdict is not :passed { @is_in_doubt = true }
+
+  match verdict {
+    :passed | :borderline_pass => {
+      @passes += 1
+      extra = if @is_in_doubt { rules.extra_passes } else { 0 }
+      if @passes - needed >= extra { :cleared } else { :repeat }
+    }
+    :failed => :overloaded
+    :borderline_fail | :fell_short | :unsettled => {
+      if verdict is :borderline_fail { @has_breached = true }
+      @passes = 0
+      @setbacks += 1
+      if @setbacks <= rules.retries { return :repeat }
+      if @has_breached { :overloaded } else { :inconclusive }
+    }
+  }
+}

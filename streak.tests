@@ -1,0 +1,35 @@
+const repeats = RepeatRules { required_passes: 2, extra_passes: 1, retries: 2 }
+
+// Returns the decision after the last verdict, and expects each one before it to ask for a repeat.
+fn decision_after(verdicts: [Verdict]) -> Decision {
+  var streak = Streak.new(), decision = Decision.repeat
+  for verdict in verdicts {
+    expect decision == :repeat
+    decision = streak.add(repeats, repeats.required_passes, verdict)
+  }
+
+  decision
+}
+
+test "clear passes clear a rate" { expect decision_after([:passed, :passed]) == :cleared }
+
+test "a borderline pass is repeated" {
+  expect decision_after([:passed, :borderline_pass, :borderline_pass]) == :cleared
+}
+
+test "a setback starts the count again, and raises it" {
+  setback = each(Verdict.borderline_fail, Verdict.fell_short, Verdict.unsettled)
+  expect decision_after([:passed, setback, :passed, :passed, :passed]) == :cleared
+}
+
+test "a clear failure isn't repeated" { expect decision_after([:passed, :failed]) == :overloaded }
+
+test "passes in between don't earn more retries" {
+  expect decision_after([:borderline_fail, :passed, :borderline_fail, :passed, :borderline_fail])
+    == :overloaded
+}
+
+test "when the retries run out, the service is only blamed if it breached a limit" {
+  expect decision_after([:fell_short, :unsettled, :fell_short]) == :inconclusive
+  expect decision_after([:borderline_fail, :unsettled, :fell_short]) == :overloaded
+}
