@@ -1,6 +1,6 @@
 // Settings and readings that several test files share.
 
-import ./plan { Limits, Tolerance, TrialRules }
+import ./plan { Limits, Plan, RepeatRules, Tolerance, TrialRules }
 
 // Latencies above 90ms and up to 110ms are borderline, as are errors above 0.9% and up to 1.1%.
 pub const rules = TrialRules {
@@ -11,4 +11,12 @@ pub const rules = TrialRules {
   max_readings: 4,
   borderline_margin: 100_000,
   max_shortfall: 20_000,
+}
+
+pub const small_plan = Plan {
+  baseline_rate: 100,
+  ceiling: 450,
+  step_up: 100,
+  trial: rules,
+  repeats: RepeatRules { required_passes: 2, extra_passes: 1, retries: 1 },
 }

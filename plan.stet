@@ -50,3 +50,14 @@ pub data RepeatRules {
   // How many times to try again after a borderline failure, a shortfall or an unsettled trial.
   retries: Count,
 } where required_passes >= 1, "at least one pass must be required"
+
+pub data Plan {
+  // A light load that the service is known to carry. The climb starts here.
+  baseline_rate: Rate,
+  // No trial runs above this rate.
+  ceiling: Rate,
+  // No trial is more than this above the one before it, or above zero if it's the first.
+  step_up: Rate,
+  trial: TrialRules,
+  repeats: RepeatRules,
+} where baseline_rate <= ceiling, "the baseline rate can't be above the ceiling"

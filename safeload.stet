@@ -1,1 +1,63 @@
 // Directs a series of load trials, to find how much traffic a service can sustain.
+//
+// The host owns the load generator and the clock. It asks `next` for a request, sends that load,
+// and gives `record` the reading, until there are no more requests.
+
+import ./course { Course }
+import ./plan { Plan }
+import ./reading { BadReading, Measurement, Reading, measure }
+import ./trial { Purpose, Trial }
+import ./verdict { judge }
+
+// Asks the generator to send `rate` requests a second for `window`, and to report what happened.
+pub data Request {
+  // The trial's position in the search, and the reading's in the trial. Both count from 0.
+  trial: Int,
+  reading: Int,
+  purpose: Purpose,
+  rate: Int,
+  window: Duration,
+}
+
+// The reading isn't for the request that the search is waiting on.
+pub type OutOfTurn = already_finished | wrong_request
+
+pub type Search {
+  plan: Plan,
+  course: Course,
+  trials: List<Trial> = [],
+  // The readings so far of the trial that's under way.
+  readings: List<Measurement> = [],
+}
+
+export fn Search.new(plan: Plan) -> Search { Search { plan, course: Course.new(plan) } }
+
+// Returns the reading to take next, or none if the search has ended. It's the same request until
+// `record` accepts a reading for it.
+export fn Search.next(self) -> Request? {
+  if @course.ending is not none { return none }
+
+  Request {
+    trial: @trials.size,
+    reading: @readings.size,
+    purpose: @course.purpose,
+    rate: @course.rate,
+    window: @plan.trial.window,
+  }
+}
+
+// Takes the reading for a request. Naming the request stops a reading from counting twice, or at
+// the wrong rate. A failure changes nothing.
+export fn Search.record(edit self, request: Request, reading: Reading)
+    fails OutOfTurn | BadReading {
+  expected = @next() else fail OutOfTurn.already_finished
+  if request != expected { fail OutOfTurn.wrong_request }
+
+  @readings.push(measure(reading, @plan.trial.limits.percentile))
+  verdict = judge(@plan.trial, @course.rate, @readings) else return
+
+  purpose = @course.purpose
+  rate = @course.rate
+  decision = @course.advance(@plan, verdict)
+  @trials.push(Trial { purpose, rate, readings: replace(edit @readings, []), verdict, decision })
+}

@@ -1,0 +1,95 @@
+import ./fixtures { small_plan }
+import ./reading { Bucket }
+
+// How the service and the generator behave during one reading.
+type Behavior = healthy | near_limit | over_limit | swamped | erroring | short | jittery
+
+fn reading_for(request: Request, behavior: Behavior) -> Reading {
+  owed = request.rate * request.window.seconds()
+  sent = if behavior is :short { owed / 2 } else { owed }
+  errors = if behavior is :erroring { sent / 2 } else { 0 }
+  up_to = match behavior {
+    :healthy | :erroring | :short => 20ms
+    :near_limit => 95ms
+    :over_limit => 105ms
+    :swamped => 900ms
+    :jittery => if request.reading % 2 == 0 { 20ms } else { 60ms }
+  }
+
+  latencies: List<Bucket> = [Bucket { up_to, count: sent - errors }]
+  Reading { elapsed: request.window, sent, errors, latencies }
+}
+
+fn run(plan: Plan, behave: fn(Request) -> Behavior) -> Search {
+  var search = Search.new(plan)
+  while search.next() is some(request) {
+    search.record(request, reading_for(request, behave(request)))
+  }
+
+  search
+}
+
+// A service that's healthy up to `capacity`.
+fn beyond(capacity: Int, behavior: Behavior, request: Request) -> Behavior {
+  if request.rate > capacity { behavior } else { :healthy }
+}
+
+// Lists the trials as the first letters of each one's purpose, and its rate.
+fn Search.route(self) -> Text {
+  @trials.map(trial => "{trial.purpose.name.first_bytes(2)}{trial.rate}").join(" ")
+}
+
+test "a healthy service climbs to the ceiling, and no further" {
+  search = run(small_plan, _ => :healthy)
+  expect search.route() == "cl100 cl100 cl200 cl200 cl300 cl300 cl400 cl400 cl450 cl450"
+  expect search.course.ending == :reached_ceiling
+}
+
+test "the first trial keeps to the permitted step too" {
+  search = run(Plan { ..small_plan, baseline_rate: 250, ceiling: 250 }, _ => :healthy)
+  expect search.route() == "ra100 ra200 cl250 cl250"
+}
+
+test "a borderline rate gets an extra trial" {
+  search = run(Plan { ..small_plan, ceiling: 200 }, request => beyond(100, :near_limit, request))
+  expect search.route() == "cl100 cl100 cl200 cl200 cl200"
+}
+
+test "the climb stops at an overload" {
+  behavior = each(Behavior.swamped, Behavior.erroring)
+  search = run(small_plan, request => beyond(200, behavior, request))
+  expect search.route() == "cl100 cl100 cl200 cl200 cl300"
+  expect search.course.ending == :overloaded
+}
+
+test "the climb stops where the generator can't keep up" {
+  search = run(small_plan, request => beyond(100, :short, request))
+  expect search.route() == "cl100 cl100 cl200 cl200"
+  expect search.course.ending == :generator_limited
+}
+
+test "the climb stops where readings won't settle" {
+  search = run(small_plan, request => beyond(100, :jittery, request))
+  expect search.course.ending == :never_settled
+  expect search.trials.last()?.readings.size == 4
+}
+
+test "a reading can't be recorded twice, or for another rate" {
+  var search = Search.new(small_plan)
+  request = search.next() else panic("a new search has a request")
+  reading = reading_for(request, :healthy)
+  expect search.record(Request { ..request, rate: 200 }, reading) fails OutOfTurn.wrong_request
+  search.record(request, reading)
+  expect search.record(request, reading) fails OutOfTurn.wrong_request
+
+  var finished = run(small_plan, _ => :healthy)
+  expect finished.record(request, reading) fails OutOfTurn.already_finished
+}
+
+test "a refused reading can be taken again" {
+  var search = Search.new(small_plan)
+  request = search.next() else panic("a new search has a request")
+  reading = Reading { ..reading_for(request, :healthy), errors: -1 }
+  expect search.record(request, reading) fails BadReading.negative_number
+  expect search.next() == request
+}

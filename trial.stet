@@ -1,0 +1,20 @@
+// The record of one finished trial.
+
+import ./plan { Rate }
+import ./reading { Measurement }
+import ./streak { Decision }
+import ./verdict { Verdict }
+
+pub type Purpose =
+  // Brings the load up to the next rate of interest, within the permitted step.
+  | ramp
+  // Tests whether a rate is supported.
+  | climb
+
+pub data Trial {
+  purpose: Purpose,
+  rate: Rate,
+  readings: List<Measurement>,
+  verdict: Verdict,
+  decision: Decision,
+}
