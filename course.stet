@@ -1,6 +1,6 @@
 // Chooses the rate and the purpose of each trial.
 
-import ./plan { Plan, Rate }
+import ./plan { Count, Plan, Rate }
 import ./streak { Decision, Streak }
 import ./trial { Purpose }
 import ./verdict { Verdict }
@@ -14,6 +14,10 @@ pub type Ending =
   | generator_limited
   // The readings at the next rate kept within the limits, but wouldn't settle.
   | never_settled
+  // The service never passed at the baseline rate.
+  | no_baseline
+  // The baseline was unsteady more often than the plan allows.
+  | drifted
 
 pub type Course {
   // The trial to run next, unless there's an ending.
@@ -21,47 +25,118 @@ pub type Course {
   pub readonly purpose: Purpose,
   pub readonly ending: Ending? = none,
   streak: Streak = Streak.new(),
+  // The round that's under way, or none until a baseline has passed.
+  round: Round? = none,
+  unsteady_baselines: Count = 0,
+}
+
+// The part of the climb since the last steady baseline.
+type Round {
+  // Where the climb starts again if the next baseline is unsteady.
+  start: Rate,
   // The rate that the climb has to clear next.
   frontier: Rate,
+  rates_cleared: Count = 0,
+  // How the search will end if the next baseline is steady.
+  outcome: Ending? = none,
 }
+
+fn Round.new(start: Rate) -> Round { Round { start, frontier: start } }
 
 pub fn Course.new(plan: Plan) -> Course {
   rate = min(plan.baseline_rate, plan.step_up)
-  purpose: Purpose = if rate < plan.baseline_rate { :ramp } else { :climb }
-  Course { rate, purpose, frontier: plan.baseline_rate }
+  Course { rate, purpose: if rate < plan.baseline_rate { :ramp } else { :baseline } }
 }
 
-// Takes the verdict on the current trial, and moves on to the next trial or to an ending.
-pub fn Course.advance(edit self, plan: Plan, verdict: Verdict) -> Decision {
-  // A ramp's rate is never recommended, so one clear pass is enough to go on.
+// Takes the verdict on a baseline, and moves on to the next trial or to an ending.
+pub fn Course.after_baseline(edit self, plan: Plan, verdict: Verdict, is_steady: Bool) -> Decision {
+  if is_steady {
+    if @round?.outcome is some(ending) {
+      @ending = ending
+    } else {
+      @climb(plan, Round.new(@round?.frontier else plan.baseline_rate))
+    }
+
+    return :cleared
+  }
+
+  @unsteady_baselines += 1
+  if @unsteady_baselines > plan.drift.retries {
+    @ending = ending_without_baseline(verdict, @round is not none)
+    return :inconclusive
+  }
+
+  @round = @round.map(round => Round.new(round.start))
+  :repeat
+}
+
+table ending_without_baseline(verdict: Verdict, has_had_one: Bool) -> Ending {
+  :fell_short | _     => :generator_limited
+  _           | true  => :drifted
+  _           | false => :no_baseline
+}
+
+// Takes the verdict on any other trial, and moves on to the next trial or to an ending.
+pub fn Course.after_trial(edit self, plan: Plan, verdict: Verdict) -> Decision {
+  // A ramp's rate isn't in question, so one clear pass is enough to go on.
   needed = if @purpose is :ramp { 1 } else { plan.repeats.required_passes }
   decision = @streak.add(plan.repeats, needed, verdict)
+  if decision is :repeat { return decision }
 
-  match decision {
-    :repeat => {}
-    :cleared => @go_higher(plan)
-    :overloaded => @ending = :overloaded
-    :inconclusive => @ending = if verdict is :fell_short {
-      :generator_limited
-    } else {
-      :never_settled
-    }
+  if @round is some(round) {
+    @continue_round(plan, round, decision, verdict)
+  } else if decision is :cleared {
+    @head_for(plan, plan.baseline_rate, :baseline)
+  } else {
+    @ending = ending_without_baseline(verdict, false)
   }
 
   decision
 }
 
-fn Course.go_higher(edit self, plan: Plan) {
-  if @purpose is :climb {
-    if @rate == plan.ceiling {
-      @ending = :reached_ceiling
-      return
-    }
-
-    @frontier = step_toward(plan, @rate, plan.ceiling)
+fn Course.continue_round(
+  edit self,
+  plan: Plan,
+  round: Round,
+  decision: Decision,
+  verdict: Verdict,
+) {
+  if decision is :cleared {
+    @go_higher(plan, round)
+  } else if decision is :overloaded {
+    // A ramp can overload a rate that had cleared, and then that rate has to clear again.
+    @close(plan, Round { ..round, start: min(round.start, @rate), outcome: :overloaded })
+  } else {
+    outcome: Ending = if verdict is :fell_short { :generator_limited } else { :never_settled }
+    @close(plan, Round { ..round, outcome })
   }
+}
 
-  @head_for(plan, @frontier, :climb)
+fn Course.go_higher(edit self, plan: Plan, round: Round) {
+  if @purpose is :ramp {
+    @climb(plan, round)
+  } else if @rate == plan.ceiling {
+    @close(plan, Round { ..round, outcome: :reached_ceiling })
+  } else {
+    frontier = step_toward(plan, @rate, plan.ceiling)
+    higher = Round { ..round, frontier, rates_cleared: round.rates_cleared + 1 }
+    if higher.rates_cleared < plan.drift.rates_between_baselines {
+      @climb(plan, higher)
+    } else {
+      @close(plan, higher)
+    }
+  }
+}
+
+fn Course.climb(edit self, plan: Plan, round: Round) {
+  @round = round
+  @head_for(plan, round.frontier, :climb)
+}
+
+// Runs the baseline that says whether the round's trials count.
+fn Course.close(edit self, plan: Plan, round: Round) {
+  @round = round
+  @head_for(plan, plan.baseline_rate, :baseline)
 }
 
 // Every change of rate goes through here. If the target is more than a step up, a ramp comes first.

@@ -1,6 +1,6 @@
 // Settings and readings that several test files share.
 
-import ./plan { Limits, Plan, RepeatRules, Tolerance, TrialRules }
+import ./plan { DriftRules, Limits, Plan, RepeatRules, Tolerance, TrialRules }
 
 // Latencies above 90ms and up to 110ms are borderline, as are errors above 0.9% and up to 1.1%.
 pub const rules = TrialRules {
@@ -19,4 +19,9 @@ pub const small_plan = Plan {
   step_up: 100,
   trial: rules,
   repeats: RepeatRules { required_passes: 2, extra_passes: 1, retries: 1 },
+  drift: DriftRules {
+    rates_between_baselines: 3,
+    tolerance: Tolerance { latency: 10ms, errors: 2_000 },
+    retries: 2,
+  },
 }

@@ -51,8 +51,19 @@ pub data RepeatRules {
   retries: Count,
 } where required_passes >= 1, "at least one pass must be required"
 
+// How the search watches for a test environment that drifts.
+pub data DriftRules {
+  // The baseline is repeated after this many rates have cleared, and at the end.
+  rates_between_baselines: Int,
+  // How far a baseline may be from the first one that passed, in either direction.
+  tolerance: Tolerance,
+  // How many baselines may be unsteady, over the whole search, without ending it.
+  retries: Count,
+} where rates_between_baselines >= 1, "at least one rate must be tried between baselines"
+
 pub data Plan {
-  // A light load that the service is known to carry. The climb starts here.
+  // A light load that the service is known to carry. Baselines run at it, and the climb starts
+  // there.
   baseline_rate: Rate,
   // No trial runs above this rate.
   ceiling: Rate,
@@ -60,4 +71,5 @@ pub data Plan {
   step_up: Rate,
   trial: TrialRules,
   repeats: RepeatRules,
+  drift: DriftRules,
 } where baseline_rate <= ceiling, "the baseline rate can't be above the ceiling"

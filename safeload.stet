@@ -4,6 +4,7 @@
 // and gives `record` the reading, until there are no more requests.
 
 import ./course { Course }
+import ./drift { is_steady }
 import ./plan { Plan }
 import ./reading { BadReading, Measurement, Reading, measure }
 import ./trial { Purpose, Trial }
@@ -58,6 +59,12 @@ export fn Search.record(edit self, request: Request, reading: Reading)
 
   purpose = @course.purpose
   rate = @course.rate
-  decision = @course.advance(@plan, verdict)
-  @trials.push(Trial { purpose, rate, readings: replace(edit @readings, []), verdict, decision })
+  readings = replace(edit @readings, [])
+  decision = if purpose is :baseline {
+    @course.after_baseline(@plan, verdict, is_steady(@plan, @trials, verdict, readings))
+  } else {
+    @course.after_trial(@plan, verdict)
+  }
+
+  @trials.push(Trial { purpose, rate, readings, verdict, decision })
 }

@@ -2,7 +2,7 @@ import ./fixtures { small_plan }
 import ./reading { Bucket }
 
 // How the service and the generator behave during one reading.
-type Behavior = healthy | near_limit | over_limit | swamped | erroring | short | jittery
+type Behavior = healthy | near_limit | over_limit | swamped | erroring | short | jittery | slower
 
 fn reading_for(request: Request, behavior: Behavior) -> Reading {
   owed = request.rate * request.window.seconds()
@@ -10,6 +10,7 @@ fn reading_for(request: Request, behavior: Behavior) -> Reading {
   errors = if behavior is :erroring { sent / 2 } else { 0 }
   up_to = match behavior {
     :healthy | :erroring | :short => 20ms
+    :slower => 40ms
     :near_limit => 95ms
     :over_limit => 105ms
     :swamped => 900ms
@@ -39,39 +40,74 @@ fn Search.route(self) -> Text {
   @trials.map(trial => "{trial.purpose.name.first_bytes(2)}{trial.rate}").join(" ")
 }
 
+const first_round = "ba100 cl100 cl100 cl200 cl200 cl300 cl300 ba100"
+
 test "a healthy service climbs to the ceiling, and no further" {
   search = run(small_plan, _ => :healthy)
-  expect search.route() == "cl100 cl100 cl200 cl200 cl300 cl300 cl400 cl400 cl450 cl450"
+  expect search.route() == "{first_round} ra200 ra300 cl400 cl400 cl450 cl450 ba100"
   expect search.course.ending == :reached_ceiling
 }
 
 test "the first trial keeps to the permitted step too" {
   search = run(Plan { ..small_plan, baseline_rate: 250, ceiling: 250 }, _ => :healthy)
-  expect search.route() == "ra100 ra200 cl250 cl250"
+  expect search.route() == "ra100 ra200 ba250 cl250 cl250 ba250"
 }
 
 test "a borderline rate gets an extra trial" {
   search = run(Plan { ..small_plan, ceiling: 200 }, request => beyond(100, :near_limit, request))
-  expect search.route() == "cl100 cl100 cl200 cl200 cl200"
+  expect search.route() == "ba100 cl100 cl100 cl200 cl200 cl200 ba100"
 }
 
 test "the climb stops at an overload" {
   behavior = each(Behavior.swamped, Behavior.erroring)
   search = run(small_plan, request => beyond(200, behavior, request))
-  expect search.route() == "cl100 cl100 cl200 cl200 cl300"
+  expect search.route() == "ba100 cl100 cl100 cl200 cl200 cl300 ba100"
   expect search.course.ending == :overloaded
 }
 
 test "the climb stops where the generator can't keep up" {
   search = run(small_plan, request => beyond(100, :short, request))
-  expect search.route() == "cl100 cl100 cl200 cl200"
+  expect search.route() == "ba100 cl100 cl100 cl200 cl200 ba100"
   expect search.course.ending == :generator_limited
 }
 
 test "the climb stops where readings won't settle" {
   search = run(small_plan, request => beyond(100, :jittery, request))
   expect search.course.ending == :never_settled
-  expect search.trials.last()?.readings.size == 4
+  expect search.trials[3].readings.size == 4
+}
+
+test "after a drift that passes, the round is run again" {
+  search = run(small_plan, request => if request.trial == 7 { :slower } else { :healthy })
+  expect search.route().starts_with("{first_round} {first_round} ra200")
+  expect search.course.ending == :reached_ceiling
+}
+
+test "a drift that lasts ends the search" {
+  search = run(small_plan, request => if request.trial >= 4 { :slower } else { :healthy })
+  expect search.route() == "{first_round} ba100 ba100"
+  expect search.course.ending == :drifted
+}
+
+test "a baseline that gets faster has drifted too" {
+  search = run(small_plan, request => if request.trial < 4 { :slower } else { :healthy })
+  expect search.course.ending == :drifted
+}
+
+test "a baseline that the generator couldn't send isn't blamed on drift" {
+  search = run(small_plan, request => if request.trial >= 7 { :short } else { :healthy })
+  expect search.course.ending == :generator_limited
+}
+
+test "the load stays down until a baseline passes" {
+  cold = run(small_plan, request => if request.trial < 2 { :swamped } else { :healthy })
+  expect cold.route().starts_with("ba100 ba100 {first_round}")
+
+  broken = run(small_plan, _ => :swamped)
+  expect broken.route() == "ba100 ba100 ba100" and broken.course.ending == :no_baseline
+
+  on_the_way = run(Plan { ..small_plan, baseline_rate: 250 }, _ => :swamped)
+  expect on_the_way.route() == "ra100" and on_the_way.course.ending == :no_baseline
 }
 
 test "a reading can't be recorded twice, or for another rate" {

@@ -7,7 +7,7 @@ import ./verdict { Verdict }
 pub type Decision =
   // It needs another trial.
   | repeat
-  // It has passed often enough.
+  // It has passed often enough. For a baseline, it was steady.
   | cleared
   // The service can't carry it.
   | overloaded

@@ -6,6 +6,8 @@ import ./streak { Decision }
 import ./verdict { Verdict }
 
 pub type Purpose =
+  // Measures the environment under a light load.
+  | baseline
   // Brings the load up to the next rate of interest, within the permitted step.
   | ramp
   // Tests whether a rate is supported.
