@@ -9,12 +9,15 @@ import ./verdict { Verdict }
 pub type Ending =
   // The ceiling passed, so the service may be able to carry more.
   | reached_ceiling
-  | overloaded
+  // The service was overloaded, and was healthy again at a lower rate.
+  | recovered
+  // The service was overloaded, and no rate down to the baseline's then cleared.
+  | not_recovered
   // The generator couldn't send the next rate, so the service may be able to carry more.
   | generator_limited
   // The readings at the next rate kept within the limits, but wouldn't settle.
   | never_settled
-  // The service never passed at the baseline rate.
+  // The service couldn't carry even the baseline rate.
   | no_baseline
   // The baseline was unsteady more often than the plan allows.
   | drifted
@@ -60,6 +63,12 @@ pub fn Course.after_baseline(edit self, plan: Plan, verdict: Verdict, is_steady:
     return :cleared
   }
 
+  // To try again would be to overload a service that has just shown it doesn't come back.
+  if @round?.outcome == :not_recovered {
+    @ending = :not_recovered
+    return :inconclusive
+  }
+
   @unsteady_baselines += 1
   if @unsteady_baselines > plan.drift.retries {
     @ending = ending_without_baseline(verdict, @round is not none)
@@ -101,14 +110,39 @@ fn Course.continue_round(
   decision: Decision,
   verdict: Verdict,
 ) {
-  if decision is :cleared {
+  if @purpose is :recovery {
+    @continue_recovery(plan, round, decision)
+  } else if decision is :cleared {
     @go_higher(plan, round)
   } else if decision is :overloaded {
     // A ramp can overload a rate that had cleared, and then that rate has to clear again.
-    @close(plan, Round { ..round, start: min(round.start, @rate), outcome: :overloaded })
+    @begin_recovery(plan, Round { ..round, start: min(round.start, @rate) })
   } else {
     outcome: Ending = if verdict is :fell_short { :generator_limited } else { :never_settled }
     @close(plan, Round { ..round, outcome })
+  }
+}
+
+// Steps back to the rate that the climb came from, since no higher one is known to be supported.
+fn Course.begin_recovery(edit self, plan: Plan, round: Round) {
+  if @rate <= plan.baseline_rate {
+    @close(plan, Round { ..round, outcome: :no_baseline })
+    return
+  }
+
+  // The last step, to the ceiling, may have been less than a whole one.
+  last_step = (@rate - plan.baseline_rate - 1) % plan.step_up + 1
+  @round = round
+  @head_for(plan, @rate - last_step, :recovery)
+}
+
+fn Course.continue_recovery(edit self, plan: Plan, round: Round, decision: Decision) {
+  if decision is :cleared {
+    @close(plan, Round { ..round, outcome: :recovered })
+  } else if @rate <= plan.baseline_rate {
+    @close(plan, Round { ..round, outcome: :not_recovered })
+  } else {
+    @head_for(plan, max(@rate - plan.step_down, plan.baseline_rate), :recovery)
   }
 }
 

@@ -17,6 +17,7 @@ pub const small_plan = Plan {
   baseline_rate: 100,
   ceiling: 450,
   step_up: 100,
+  step_down: 60,
   trial: rules,
   repeats: RepeatRules { required_passes: 2, extra_passes: 1, retries: 1 },
   drift: DriftRules {

@@ -69,6 +69,8 @@ pub data Plan {
   ceiling: Rate,
   // No trial is more than this above the one before it, or above zero if it's the first.
   step_up: Rate,
+  // How far the rate drops each time that the service fails to recover.
+  step_down: Rate,
   trial: TrialRules,
   repeats: RepeatRules,
   drift: DriftRules,

@@ -58,11 +58,48 @@ test "a borderline rate gets an extra trial" {
   expect search.route() == "ba100 cl100 cl100 cl200 cl200 cl200 ba100"
 }
 
-test "the climb stops at an overload" {
+test "after an overload, the search steps back and checks that the service recovers" {
   behavior = each(Behavior.swamped, Behavior.erroring)
   search = run(small_plan, request => beyond(200, behavior, request))
-  expect search.route() == "ba100 cl100 cl100 cl200 cl200 cl300 ba100"
-  expect search.course.ending == :overloaded
+  expect search.route() == "ba100 cl100 cl100 cl200 cl200 cl300 re200 re200 ba100"
+  expect search.course.ending == :recovered
+}
+
+test "a rate that keeps just failing is an overload" {
+  search = run(small_plan, request => beyond(100, :over_limit, request))
+  expect search.route() == "ba100 cl100 cl100 cl200 cl200 re100 re100 ba100"
+}
+
+test "an overload at the ceiling steps back to the rate before it" {
+  search = run(small_plan, request => beyond(400, :swamped, request))
+  expect search.route().ends_with("cl400 cl450 re400 re400 ba100")
+}
+
+// A service that's swamped by more than `capacity`, and stays so until the load is down to
+// `relief`.
+fn run_sticky(plan: Plan, capacity: Int, relief: Int) -> Search {
+  var is_swamped = false
+  run(plan, request => {
+    is_swamped = request.rate > if is_swamped { relief } else { capacity }
+    if is_swamped { :swamped } else { :healthy }
+  })
+}
+
+test "the search steps down until a service that stays swamped recovers" {
+  search = run_sticky(small_plan, 400, 230)
+  expect search.route().ends_with("cl450 re400 re340 re280 re220 re220 ba100")
+  expect search.course.ending == :recovered
+}
+
+test "a service that never recovers isn't overloaded again" {
+  search = run_sticky(small_plan, 200, 0)
+  expect search.route().ends_with("cl300 re200 re140 re100 ba100")
+  expect search.course.ending == :not_recovered
+}
+
+test "an overload at the baseline rate leaves nothing to step down to" {
+  search = run(small_plan, request => if request.trial == 1 { :swamped } else { :healthy })
+  expect search.route() == "ba100 cl100 ba100" and search.course.ending == :no_baseline
 }
 
 test "the climb stops where the generator can't keep up" {

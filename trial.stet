@@ -12,6 +12,8 @@ pub type Purpose =
   | ramp
   // Tests whether a rate is supported.
   | climb
+  // Tests whether the service is healthy again at a lower rate, after an overload.
+  | recovery
 
 pub data Trial {
   purpose: Purpose,
