@@ -3,8 +3,9 @@
 // The host owns the load generator and the clock. It asks `next` for a request, sends that load,
 // and gives `record` the reading, until there are no more requests.
 
-import ./course { Course }
+import ./course { Course, Ending }
 import ./drift { is_steady }
+import ./evidence { Finding, Standing, recovery_rate, standing, supported_rate }
 import ./plan { Plan }
 import ./reading { BadReading, Measurement, Reading, measure }
 import ./trial { Purpose, Trial }
@@ -22,6 +23,17 @@ pub data Request {
 
 // The reading isn't for the request that the search is waiting on.
 pub type OutOfTurn = already_finished | wrong_request
+
+pub data Report {
+  // Why the search ended, or none if it hasn't.
+  ending: Ending?,
+  supported: Finding?,
+  recovery: Finding?,
+  // Every finished trial, in order.
+  evidence: List<Evidence>,
+}
+
+pub data Evidence { trial: Trial, standing: Standing }
 
 pub type Search {
   plan: Plan,
@@ -67,4 +79,16 @@ export fn Search.record(edit self, request: Request, reading: Reading)
   }
 
   @trials.push(Trial { purpose, rate, readings, verdict, decision })
+}
+
+// Returns what the trials so far show. It may be called at any time.
+export fn Search.report(self) -> Report {
+  Report {
+    ending: @course.ending,
+    supported: supported_rate(@plan, @trials),
+    recovery: recovery_rate(@plan, @trials),
+    evidence: List.filled_by(@trials.size, at => {
+      Evidence { trial: @trials[at], standing: standing(@plan, @trials, at) }
+    }),
+  }
 }

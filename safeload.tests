@@ -166,3 +166,71 @@ test "a refused reading can be taken again" {
   expect search.record(request, reading) fails BadReading.negative_number
   expect search.next() == request
 }
+
+fn Search.rates(self) -> (Int?, Int?) {
+  report = @report()
+  (report.supported?.rate, report.recovery?.rate)
+}
+
+test "the report gives both rates, and points to the passes behind them" {
+  report = run_sticky(small_plan, 400, 230).report()
+  expect report.ending == :recovered
+  expect report.supported == Finding { rate: 400, first_trial: 10, last_trial: 11 }
+  expect report.recovery == Finding { rate: 220, first_trial: 16, last_trial: 17 }
+  expect report.evidence.size == 19
+}
+
+test "without an overload there is no recovery rate" {
+  expect run(small_plan, _ => :healthy).rates() == (450, none)
+  expect run(small_plan, _ => :swamped).rates() == (none, none)
+  expect Search.new(small_plan).rates() == (none, none)
+}
+
+test "a rate that the generator couldn't send isn't supported" {
+  expect run(small_plan, request => beyond(200, :short, request)).rates() == (200, none)
+}
+
+test "passes before a drifted baseline don't count" {
+  search = run(small_plan, request => if request.trial >= 10 { :slower } else { :healthy })
+  expect search.rates() == (300, none)
+
+  standings = search.report().evidence.map(entry => entry.standing)
+  expect standings[6..9] == [:counted, :steady_baseline, :voided]
+  expect standings.last() == :unsteady_baseline
+}
+
+test "passes don't count until the next baseline has been steady" {
+  var search = Search.new(small_plan)
+  while search.next() is some(request) and request.trial < 7 {
+    search.record(request, reading_for(request, :healthy))
+  }
+
+  expect search.rates() == (none, none) and search.report().ending is none
+  expect search.report().evidence[1..].all(entry => entry.standing is :unchecked)
+}
+
+test "a service that never recovers keeps only the rates from before its last steady baseline" {
+  expect run_sticky(small_plan, 400, 0).rates() == (300, none)
+}
+
+test "a rate is withdrawn if a later ramp overloads it" {
+  search = run(small_plan, request => if request.trial == 9 { :swamped } else { :healthy })
+  expect search.route() == "{first_round} ra200 ra300 re200 re200 ba100"
+  expect search.rates() == (200, 200)
+}
+
+test "it stays withdrawn if the baseline then drifts" {
+  search = run(small_plan, request => if request.trial >= 9 { :swamped } else { :healthy })
+  expect search.rates() == (200, none)
+}
+
+test "it comes back if it clears again" {
+  search = run(small_plan, request => match request.trial {
+    9 => :swamped
+    12 => :slower
+    else => :healthy
+  })
+
+  expect search.route().contains("ra300 re200 re200 ba100 ba100 ra200 cl300 cl300 cl400")
+  expect search.rates() == (450, none)
+}
