@@ -1,6 +1,8 @@
 // Settings and readings that several test files share.
 
 import ./plan { DriftRules, Limits, Plan, RepeatRules, Tolerance, TrialRules }
+import ./reading { Bucket, Reading }
+import ./safeload { Request }
 
 // Latencies above 90ms and up to 110ms are borderline, as are errors above 0.9% and up to 1.1%.
 pub const rules = TrialRules {
@@ -25,4 +27,32 @@ pub const small_plan = Plan {
     tolerance: Tolerance { latency: 10ms, errors: 2_000 },
     retries: 2,
   },
+}
+
+// How the service and the generator behave during one reading.
+pub type Behavior =
+  | healthy
+  | near_limit
+  | over_limit
+  | swamped
+  | erroring
+  | short
+  | jittery
+  | slower
+
+pub fn reading_for(request: Request, behavior: Behavior) -> Reading {
+  owed = request.rate * request.window.seconds()
+  sent = if behavior is :short { owed / 2 } else { owed }
+  errors = if behavior is :erroring { sent / 2 } else { 0 }
+  up_to = match behavior {
+    :healthy | :erroring | :short => 20ms
+    :slower => 40ms
+    :near_limit => 95ms
+    :over_limit => 105ms
+    :swamped => 900ms
+    :jittery => if request.reading % 2 == 0 { 20ms } else { 60ms }
+  }
+
+  latencies: List<Bucket> = [Bucket { up_to, count: sent - errors }]
+  Reading { elapsed: request.window, sent, errors, latencies }
 }

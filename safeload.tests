@@ -1,25 +1,4 @@
-import ./fixtures { small_plan }
-import ./reading { Bucket }
-
-// How the service and the generator behave during one reading.
-type Behavior = healthy | near_limit | over_limit | swamped | erroring | short | jittery | slower
-
-fn reading_for(request: Request, behavior: Behavior) -> Reading {
-  owed = request.rate * request.window.seconds()
-  sent = if behavior is :short { owed / 2 } else { owed }
-  errors = if behavior is :erroring { sent / 2 } else { 0 }
-  up_to = match behavior {
-    :healthy | :erroring | :short => 20ms
-    :slower => 40ms
-    :near_limit => 95ms
-    :over_limit => 105ms
-    :swamped => 900ms
-    :jittery => if request.reading % 2 == 0 { 20ms } else { 60ms }
-  }
-
-  latencies: List<Bucket> = [Bucket { up_to, count: sent - errors }]
-  Reading { elapsed: request.window, sent, errors, latencies }
-}
+import ./fixtures { Behavior, reading_for, small_plan }
 
 fn run(plan: Plan, behave: fn(Request) -> Behavior) -> Search {
   var search = Search.new(plan)

@@ -1,0 +1,157 @@
+// Runs whole searches against generated services, and checks the rules in NOTES.md against what
+// the host saw, and not against the library's own verdicts.
+
+import random
+import ./fixtures { Behavior, reading_for, small_plan }
+import ./plan { DriftRules, Plan, RepeatRules }
+import ./safeload { Report, Search }
+import ./trial { Purpose }
+
+type Few = Int where 0 <= it <= 2
+type Step = Int where 1 <= it <= 6
+type Span = Int where 0 <= it <= 12
+
+data Settings {
+  baseline_rate: Step,
+  headroom: Span,
+  step_up: Step,
+  step_down: Step,
+  passes: Few,
+  extra_passes: Few,
+  retries: Few,
+  spacing: Few,
+  drift_retries: Few,
+}
+
+fn Settings.plan(self) -> Plan {
+  Plan {
+    ..small_plan,
+    baseline_rate: @baseline_rate,
+    ceiling: @baseline_rate + @headroom,
+    step_up: @step_up,
+    step_down: @step_down,
+    repeats: RepeatRules {
+      required_passes: @passes + 1,
+      extra_passes: @extra_passes,
+      retries: @retries,
+    },
+    drift: DriftRules {
+      ..small_plan.drift,
+      rates_between_baselines: @spacing + 1,
+      retries: @drift_retries,
+    },
+  }
+}
+
+// One trial, as the host saw it.
+data Seen { purpose: Purpose, rate: Int, behavior: Behavior }
+
+// The most trials that a search can take, worked out from the plan alone.
+fn most_trials(plan: Plan) -> Int {
+  per_rate = (plan.repeats.retries + 1) * (plan.repeats.required_passes + plan.repeats.extra_passes)
+  rates_up = plan.ceiling.ceil_div(plan.step_up) + 1
+  rates_down = plan.ceiling.ceil_div(plan.step_down) + 1
+  rounds = (plan.drift.retries + 1) * (rates_up + 1)
+  rounds * ((rates_up + rates_down) * per_rate + 1)
+}
+
+// Runs a search in which one trial in `odds`, on average, behaves in any way at all.
+fn run_erratic(plan: Plan, seed: u32, odds: Int, check: fn(Report, [Seen])) {
+  var search = Search.new(plan), seen = List<Seen>(), rng = random.new(seed)
+  while search.next() is some(request) {
+    if request.reading == 0 {
+      check(search.report(), seen)
+      any_way = Behavior.all[rng.below(Behavior.all.size)]
+      behavior: Behavior = if rng.below(odds) == 0 { any_way } else { :healthy }
+      seen.push(Seen { purpose: request.purpose, rate: request.rate, behavior })
+      expect seen.size <= most_trials(plan)
+    }
+
+    search.record(request, reading_for(request, seen[request.trial].behavior))
+  }
+
+  expect search.report().ending is not none
+  check(search.report(), seen)
+}
+
+fn is_good(trial: Seen) -> Bool { trial.behavior is :healthy | :near_limit | :slower }
+
+// The good behaviors are further apart than the drift tolerance, so a steady baseline is one that
+// behaves just as the first good one did.
+fn is_steady(seen: [Seen], baseline: Seen?) -> Bool {
+  first = seen.first_where(trial => trial.purpose is :baseline and is_good(trial)) else return false
+  baseline?.behavior == first.behavior
+}
+
+fn counts_as_pass(seen: [Seen], at: Int) -> Bool {
+  before = seen[..at].filter(trial => trial.purpose is :baseline).last()
+  after = seen[at..].filter(trial => trial.purpose is :baseline).first()
+  is_good(seen[at]) and is_steady(seen, before) and is_steady(seen, after)
+}
+
+fn expect_rules_hold(plan: Plan, report: Report, seen: [Seen]) {
+  for at, trial in seen {
+    previous = if at == 0 { 0 } else { seen[at - 1].rate }
+    expect trial.rate <= plan.ceiling and trial.rate <= previous + plan.step_up
+    expect at == 0 or trial.rate <= previous or is_good(seen[at - 1])
+    expect trial.purpose is not :baseline or trial.rate == plan.baseline_rate
+  }
+
+  for finding in [report.supported, report.recovery].filter_map(found => found) {
+    expect finding.last_trial - finding.first_trial + 1 == plan.repeats.required_passes
+    for at in finding.first_trial..=finding.last_trial {
+      expect seen[at].rate == finding.rate and counts_as_pass(seen, at)
+    }
+  }
+
+  if report.supported is some(supported) {
+    for later in seen[supported.last_trial..] {
+      is_overload = later.behavior is :swamped | :erroring and later.purpose is :ramp | :climb
+      expect not is_overload or later.rate > supported.rate
+    }
+  }
+
+  if report.recovery is some(recovery) {
+    expect report.supported is some(supported) and recovery.rate <= supported.rate
+  }
+
+  expect (report.ending == :recovered) == (report.recovery is not none)
+  expect report.ending != :reached_ceiling or report.supported?.rate == plan.ceiling
+}
+
+test "the rules hold after every trial, whatever the service does" (settings: Settings, seed: u32) {
+  plan = settings.plan()
+  for odds in [1, 4, 16] {
+    run_erratic(plan, seed, odds, (report, seen) => expect_rules_hold(plan, report, seen))
+  }
+}
+
+test "a predictable service gets the best rates that the steps allow" (
+  settings: Settings,
+  spare: Span,
+  stickiness: Span,
+) {
+  plan = settings.plan()
+  capacity = plan.baseline_rate + spare
+  relief = max(capacity - stickiness, plan.baseline_rate)
+
+  var search = Search.new(plan), is_swamped = false
+  while search.next() is some(request) {
+    is_swamped = request.rate > if is_swamped { relief } else { capacity }
+    search.record(request, reading_for(request, if is_swamped { :swamped } else { :healthy }))
+  }
+
+  report = search.report()
+  if capacity >= plan.ceiling {
+    expect report.supported?.rate == plan.ceiling and report.recovery is none
+    return
+  }
+
+  supported = capacity - spare % plan.step_up
+  var recovery = supported
+  while recovery > relief {
+    recovery = max(recovery - plan.step_down, plan.baseline_rate)
+  }
+
+  expect report.supported?.rate == supported and report.recovery?.rate == recovery
+}
