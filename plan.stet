@@ -12,13 +12,10 @@ pub type Count = Int where it >= 0
 // What the service has to deliver: at least `percentile` of its good answers take no longer than
 // `latency`, and at most `errors` of the requests go without one.
 pub data Limits { percentile: Share, latency: Duration, errors: Share }
-  where percentile > 0, "the percentile must be above zero",
-    latency > 0s, "the latency limit must be above zero",
-    errors < whole, "the error limit must be below 100%"
+  where percentile > 0, latency > 0s, errors < whole
 
 // How far apart two measurements may be, and still count as the same.
-pub data Tolerance { latency: Duration, errors: Share }
-  where latency >= 0s, "a tolerance can't be negative"
+pub data Tolerance { latency: Duration, errors: Share } where latency >= 0s
 
 // How a trial is run and judged.
 pub data TrialRules {
@@ -35,11 +32,7 @@ pub data TrialRules {
   borderline_margin: Share,
   // The share of a reading's requests that the generator may leave unsent.
   max_shortfall: Share,
-}
-  where window > 0s, "the window must be above zero",
-    settle_readings >= 2, "it takes at least two readings to see that they have settled",
-    max_readings >= settle_readings, "a trial must be allowed enough readings to settle",
-    max_shortfall < whole, "the permitted shortfall must be below 100%"
+} where window > 0s, settle_readings >= 2, max_readings >= settle_readings, max_shortfall < whole
 
 // How many trials it takes to decide about one rate.
 pub data RepeatRules {
@@ -49,7 +42,7 @@ pub data RepeatRules {
   extra_passes: Count,
   // How many times to try again after a borderline failure, a shortfall or an unsettled trial.
   retries: Count,
-} where required_passes >= 1, "at least one pass must be required"
+} where required_passes >= 1
 
 // How the search watches for a test environment that drifts.
 pub data DriftRules {
@@ -59,7 +52,7 @@ pub data DriftRules {
   tolerance: Tolerance,
   // How many baselines may be unsteady, over the whole search, without ending it.
   retries: Count,
-} where rates_between_baselines >= 1, "at least one rate must be tried between baselines"
+} where rates_between_baselines >= 1
 
 pub data Plan {
   // A light load that the service is known to carry. Baselines run at it, and the climb starts
@@ -74,4 +67,4 @@ pub data Plan {
   trial: TrialRules,
   repeats: RepeatRules,
   drift: DriftRules,
-} where baseline_rate <= ceiling, "the baseline rate can't be above the ceiling"
+} where baseline_rate <= ceiling

@@ -8,6 +8,7 @@ import ./drift { is_steady }
 import ./evidence { Finding, Standing, recovery_rate, standing, supported_rate }
 import ./plan { Plan }
 import ./reading { BadReading, Measurement, Reading, measure }
+import ./settings { InvalidPlan, Settings }
 import ./trial { Purpose, Trial }
 import ./verdict { judge }
 
@@ -43,7 +44,11 @@ pub type Search {
   readings: List<Measurement> = [],
 }
 
-export fn Search.new(plan: Plan) -> Search { Search { plan, course: Course.new(plan) } }
+export fn Search.start(settings: Settings) -> Search fails InvalidPlan {
+  Search.new(settings.plan())
+}
+
+pub fn Search.new(plan: Plan) -> Search { Search { plan, course: Course.new(plan) } }
 
 // Returns the reading to take next, or none if the search has ended. It's the same request until
 // `record` accepts a reading for it.

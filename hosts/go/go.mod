@@ -1,0 +1,3 @@
+module example.com/safeload
+
+go 1.22

@@ -1,0 +1,2 @@
+#include "lib/safeload_rt.c"
+#include "lib/safeload_try.c"

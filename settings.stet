@@ -1,0 +1,104 @@
+// Turns the host's numbers into a Plan. A host that built a Plan itself would only be told that
+// some number of some type was out of range, and not which setting to change.
+
+import ./plan { DriftRules, Limits, Plan, RepeatRules, Tolerance, TrialRules, whole }
+
+// A Plan's fields before they're checked. plan.stet says what each one means.
+pub data Settings {
+  baseline_rate: Int,
+  ceiling: Int,
+  step_up: Int,
+  step_down: Int,
+  percentile: Int,
+  latency_limit: Duration,
+  error_limit: Int,
+  window: Duration,
+  settle_readings: Int,
+  settle_latency: Duration,
+  settle_errors: Int,
+  max_readings: Int,
+  borderline_margin: Int,
+  max_shortfall: Int,
+  required_passes: Int,
+  extra_passes: Int,
+  trial_retries: Int,
+  rates_between_baselines: Int,
+  drift_latency: Duration,
+  drift_errors: Int,
+  drift_retries: Int,
+}
+
+pub data InvalidPlan { reason: Text }
+
+pub fn Settings.plan(self) -> Plan fails InvalidPlan {
+  insist(@baseline_rate >= 1, "the baseline rate must be at least 1")
+  insist(@baseline_rate <= @ceiling, "the baseline rate can't be above the ceiling")
+  insist(@step_up >= 1, "the step up must be at least 1")
+  insist(@step_down >= 1, "the step down must be at least 1")
+  Plan {
+    baseline_rate: @baseline_rate,
+    ceiling: @ceiling,
+    step_up: @step_up,
+    step_down: @step_down,
+    trial: @trial_rules(),
+    repeats: @repeat_rules(),
+    drift: @drift_rules(),
+  }
+}
+
+fn Settings.limits(self) -> Limits {
+  insist(0 < @percentile <= whole, "the percentile must be above 0% and at most 100%")
+  insist(@latency_limit > 0s, "the latency limit must be above zero")
+  insist(0 <= @error_limit < whole, "the error limit must be at least 0% and below 100%")
+  Limits { percentile: @percentile, latency: @latency_limit, errors: @error_limit }
+}
+
+fn Settings.trial_rules(self) -> TrialRules {
+  insist(@window > 0s, "the window must be above zero")
+  insist(@settle_readings >= 2, "it takes at least two readings to see that they have settled")
+  insist(@max_readings >= @settle_readings, "a trial must be allowed enough readings to settle")
+  insist(0 <= @borderline_margin <= whole, "the borderline margin must be from 0% to 100%")
+  insist(0 <= @max_shortfall < whole, "the permitted shortfall must be at least 0% and below 100%")
+  TrialRules {
+    limits: @limits(),
+    window: @window,
+    settle_readings: @settle_readings,
+    settle_tolerance: tolerance("settle", @settle_latency, @settle_errors),
+    max_readings: @max_readings,
+    borderline_margin: @borderline_margin,
+    max_shortfall: @max_shortfall,
+  }
+}
+
+fn Settings.repeat_rules(self) -> RepeatRules {
+  insist(@required_passes >= 1, "at least one pass must be required")
+  insist(@extra_passes >= 0, "the extra passes can't be negative")
+  insist(@trial_retries >= 0, "a rate's retries can't be negative")
+  RepeatRules {
+    required_passes: @required_passes,
+    extra_passes: @extra_passes,
+    retries: @trial_retries,
+  }
+}
+
+fn Settings.drift_rules(self) -> DriftRules {
+  insist(@rates_between_baselines >= 1, "at least one rate must be tried between baselines")
+  insist(@drift_retries >= 0, "the baseline's retries can't be negative")
+  DriftRules {
+    rates_between_baselines: @rates_between_baselines,
+    tolerance: tolerance("drift", @drift_latency, @drift_errors),
+    retries: @drift_retries,
+  }
+}
+
+fn tolerance(name: Str, latency: Duration, errors: Int) -> Tolerance {
+  insist(latency >= 0s, "the {name} tolerance for latency can't be negative")
+  insist(0 <= errors <= whole, "the {name} tolerance for errors must be from 0% to 100%")
+  Tolerance { latency, errors }
+}
+
+fn insist(holds: Bool, reason: Str) {
+  claim succeeds == holds
+
+  if not holds { fail InvalidPlan { reason } }
+}

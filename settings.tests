@@ -1,0 +1,42 @@
+import ./fixtures { small_plan }
+
+const small = Settings {
+  baseline_rate: 100,
+  ceiling: 450,
+  step_up: 100,
+  step_down: 60,
+  percentile: 990_000,
+  latency_limit: 100ms,
+  error_limit: 10_000,
+  window: 10s,
+  settle_readings: 2,
+  settle_latency: 5ms,
+  settle_errors: 2_000,
+  max_readings: 4,
+  borderline_margin: 100_000,
+  max_shortfall: 20_000,
+  required_passes: 2,
+  extra_passes: 1,
+  trial_retries: 1,
+  rates_between_baselines: 3,
+  drift_latency: 10ms,
+  drift_errors: 2_000,
+  drift_retries: 2,
+}
+
+expect small.plan() == small_plan
+
+test "a bad setting is named" {
+  expect Settings { ..small, step_down: 0 }.plan() fails InvalidPlan {
+    reason: "the step down must be at least 1",
+  }
+
+  expect Settings { ..small, drift_latency: -1ms }.plan() fails InvalidPlan {
+    reason: "the drift tolerance for latency can't be negative",
+  }
+}
+
+test "the settings at the ends of their ranges are accepted" {
+  ends = Settings { ..small, ceiling: 100, percentile: whole, error_limit: 0, max_readings: 2 }
+  expect ends.plan().ceiling == 100
+}
