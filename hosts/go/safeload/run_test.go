@@ -1,0 +1,147 @@
+package safeload
+
+import (
+	"context"
+	"errors"
+	"reflect"
+	"testing"
+	"time"
+)
+
+func run(t *testing.T, plan Plan, service func(Request) Reading) Report {
+	t.Helper()
+	report, err := Run(context.Background(), plan, func(_ context.Context, r Request) (Reading, error) {
+		return service(r), nil
+	})
+	expectError(t, err, nil)
+	return report
+}
+
+// above is a service that's healthy up to capacity.
+func above(capacity int64, service func(Request) Reading) func(Request) Reading {
+	return func(r Request) Reading {
+		if r.Rate > capacity {
+			return service(r)
+		}
+		return healthy(r)
+	}
+}
+
+func taking(latency time.Duration) func(Request) Reading {
+	return func(r Request) Reading { return answered(r, latency) }
+}
+
+func expectEqual(t *testing.T, got, want any) {
+	t.Helper()
+	if !reflect.DeepEqual(got, want) {
+		t.Errorf("got %+v, want %+v", got, want)
+	}
+}
+
+func TestTheReportHasBothRatesAndTheEvidence(t *testing.T) {
+	plan := testPlan()
+	plan.StepDown = 70
+	limit := int64(300)
+	report := run(t, plan, func(r Request) Reading {
+		if r.Rate <= limit {
+			return healthy(r)
+		}
+		limit = 200
+		return Reading{Elapsed: r.Window, Sent: 4000, Errors: 900, Latencies: []Bucket{{Forever, 3000}}}
+	})
+
+	expectEqual(t, report.Ending, Recovered)
+	expectEqual(t, report.Supported, &Finding{Rate: 300, FirstTrial: 7, LastTrial: 9})
+	expectEqual(t, report.Recovery, &Finding{Rate: 160, FirstTrial: 16, LastTrial: 18})
+
+	swamped := Measurement{10 * time.Second, 4000, 1000, 25 * Percent, Forever}
+	readings := []Measurement{swamped, swamped, swamped}
+	expectEqual(t, report.Trials[13], Trial{Climb, 400, readings, Failed, Overloaded, Counted})
+}
+
+func TestEachEndingArrives(t *testing.T) {
+	jittery := func(r Request) Reading { return answered(r, time.Duration(r.Reading%2)*50*time.Millisecond) }
+	after := func(trial int64, latency time.Duration) func(Request) Reading {
+		return func(r Request) Reading {
+			if r.Trial > trial {
+				return answered(r, latency)
+			}
+			return healthy(r)
+		}
+	}
+
+	for _, c := range []struct {
+		service  func(Request) Reading
+		ending   Ending
+		trial    int
+		verdict  Verdict
+		decision Decision
+		standing Standing
+	}{
+		{healthy, ReachedCeiling, 0, Passed, Cleared, SteadyBaseline},
+		{taking(95 * time.Millisecond), ReachedCeiling, 3, BorderlinePass, Repeat, Counted},
+		{above(100, taking(100*time.Millisecond+1)), Recovered, 6, BorderlineFail, Overloaded, Counted},
+		{after(4, time.Second), NotRecovered, 4, Passed, Repeat, Voided},
+		{above(100, func(Request) Reading { return Reading{} }), GeneratorLimited, 6, FellShort, Inconclusive, Counted},
+		{above(100, jittery), NeverSettled, 6, Unsettled, Inconclusive, Counted},
+		{taking(time.Second), NoBaseline, 3, Failed, Inconclusive, UnsteadyBaseline},
+		{after(4, 40*time.Millisecond), Drifted, 10, Passed, Repeat, UnsteadyBaseline},
+	} {
+		report := run(t, testPlan(), c.service)
+		trial := report.Trials[c.trial]
+		expectEqual(t,
+			[]any{report.Ending, trial.Verdict, trial.Decision, trial.Standing},
+			[]any{c.ending, c.verdict, c.decision, c.standing})
+	}
+}
+
+func TestACanceledRunSendsNoMoreLoadAndKeepsItsEvidence(t *testing.T) {
+	ctx, cancel := context.WithCancel(context.Background())
+	defer cancel()
+	report, err := Run(ctx, testPlan(), func(ctx context.Context, r Request) (Reading, error) {
+		expectError(t, ctx.Err(), nil)
+		if r.Trial == 16 {
+			cancel()
+		}
+		return healthy(r), nil
+	})
+
+	expectError(t, err, context.Canceled)
+	expectEqual(t, report.Ending, Unfinished)
+	// 400 has passed three times, but no baseline has vouched for that yet.
+	expectEqual(t, report.Trials[15].Standing, Unchecked)
+	expectEqual(t, report.Supported.Rate, int64(300))
+}
+
+func TestARunStopsAtAGeneratorsFailureOrABadReading(t *testing.T) {
+	broken := errors.New("the generator crashed")
+	for want, failure := range map[error]error{broken: broken, ErrNegativeNumber: nil} {
+		report, err := Run(context.Background(), testPlan(), func(_ context.Context, r Request) (Reading, error) {
+			if r.Trial == 2 {
+				return Reading{Sent: -1}, failure
+			}
+			return healthy(r), nil
+		})
+		expectError(t, err, want)
+		expectEqual(t, len(report.Trials), 2)
+	}
+}
+
+func TestALongSearchWithLargeHistograms(t *testing.T) {
+	plan := testPlan()
+	plan.BaselineRate, plan.StepUp, plan.Ceiling = 10_000, 10_000, 2_000_000
+	report := run(t, plan, func(r Request) Reading {
+		reading := healthy(r)
+		if r.Purpose == Baseline {
+			// One bucket for each answer, in falling order.
+			reading.Latencies = make([]Bucket, reading.Sent)
+			for i := range reading.Latencies {
+				reading.Latencies[i] = Bucket{time.Duration(reading.Sent-int64(i)) * 200, 1}
+			}
+		}
+		return reading
+	})
+
+	expectEqual(t, report.Supported.Rate, plan.Ceiling)
+	expectEqual(t, report.Trials[0].Readings[0].Latency, 19800*time.Microsecond)
+}
