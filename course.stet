@@ -46,13 +46,31 @@ type Round {
 
 fn Round.new(start: Rate) -> Round { Round { start, frontier: start } }
 
+// Whether the rates that the course has in mind are all ones that the plan allows.
+pub spec fn Course.fits(self, plan: Plan) -> Bool {
+  if @rate > plan.ceiling { return false }
+  if @purpose is :baseline and @rate != plan.baseline_rate { return false }
+
+  round = @round else return true
+  @rate >= plan.baseline_rate
+    and plan.baseline_rate <= round.start <= plan.ceiling
+    and plan.baseline_rate <= round.frontier <= plan.ceiling
+}
+
 pub fn Course.new(plan: Plan) -> Course {
+  claim result.fits(plan) and result.rate <= plan.step_up and result.ending is none
+
   rate = min(plan.baseline_rate, plan.step_up)
   Course { rate, purpose: if rate < plan.baseline_rate { :ramp } else { :baseline } }
 }
 
 // Takes the verdict on a baseline, and moves on to the next trial or to an ending.
 pub fn Course.after_baseline(edit self, plan: Plan, verdict: Verdict, is_steady: Bool) -> Decision {
+  proved require @fits(plan) and @purpose is :baseline
+
+  claim @fits(plan) and @rate <= old @rate + plan.step_up
+  claim if @rate > old @rate { is_steady }
+
   if is_steady {
     if @round?.outcome is some(ending) {
       @ending = ending
@@ -87,6 +105,11 @@ table ending_without_baseline(verdict: Verdict, has_had_one: Bool) -> Ending {
 
 // Takes the verdict on any other trial, and moves on to the next trial or to an ending.
 pub fn Course.after_trial(edit self, plan: Plan, verdict: Verdict) -> Decision {
+  proved require @fits(plan)
+
+  claim @fits(plan) and @rate <= old @rate + plan.step_up
+  claim if @rate > old @rate { verdict.is_pass }
+
   // A ramp's rate isn't in question, so one clear pass is enough to go on.
   needed = if @purpose is :ramp { 1 } else { plan.repeats.required_passes }
   decision = @streak.add(plan.repeats, needed, verdict)

@@ -43,8 +43,22 @@ pub type Search {
   // The readings so far of the trial that's under way.
   readings: List<Measurement> = [],
 }
+  claim @course.fits(@plan)
+  claim may_follow(@plan, @trials, @trials.size, @course.rate)
+  claim every at, trial in @trials { may_follow(@plan, @trials, at, trial.rate) }
+
+// Whether the trial at position `at` may run at this rate. It has to be within the ceiling and the
+// permitted step, and only rise after a pass.
+spec fn may_follow(plan: Plan, trials: [Trial], at: Int, rate: Int) -> Bool {
+  if rate > plan.ceiling { return false }
+
+  previous = trials.get(at - 1) else return rate <= plan.step_up
+  rate <= previous.rate + if previous.verdict.is_pass { plan.step_up } else { 0 }
+}
 
 export fn Search.start(settings: Settings) -> Search fails InvalidPlan {
+  claim if succeeds { result.plan == settings.plan() and result.trials.is_empty() }
+
   Search.new(settings.plan())
 }
 
@@ -53,6 +67,9 @@ pub fn Search.new(plan: Plan) -> Search { Search { plan, course: Course.new(plan
 // Returns the reading to take next, or none if the search has ended. It's the same request until
 // `record` accepts a reading for it.
 export fn Search.next(self) -> Request? {
+  claim (result is none) == (@course.ending is not none)
+  claim if result is some(request) { may_follow(@plan, @trials, @trials.size, request.rate) }
+
   if @course.ending is not none { return none }
 
   Request {
@@ -68,6 +85,21 @@ export fn Search.next(self) -> Request? {
 // the wrong rate. A failure changes nothing.
 export fn Search.record(edit self, request: Request, reading: Reading)
     fails OutOfTurn | BadReading {
+  claim @plan == old @plan
+  claim if fails { identical(self, old self) }
+
+  // Either the trial goes on at the same rate, or it joins the others as it was requested.
+  claim if succeeds {
+    if @trials.size == (old @trials).size {
+      @trials == old @trials and @next()?.rate == request.rate
+    } else {
+      @trials.last() is some(trial)
+        and @trials == old @trials + [trial]
+        and trial.rate == request.rate
+        and trial.purpose == request.purpose
+    }
+  }
+
   expected = @next() else fail OutOfTurn.already_finished
   if request != expected { fail OutOfTurn.wrong_request }
 

@@ -31,6 +31,8 @@ pub data Settings {
 pub data InvalidPlan { reason: Text }
 
 pub fn Settings.plan(self) -> Plan fails InvalidPlan {
+  claim if succeeds { result.ceiling == @ceiling and result.step_up == @step_up }
+
   insist(@baseline_rate >= 1, "the baseline rate must be at least 1")
   insist(@baseline_rate <= @ceiling, "the baseline rate can't be above the ceiling")
   insist(@step_up >= 1, "the step up must be at least 1")
