@@ -23,6 +23,25 @@ pub data Measurement {
 }
 
 pub fn measure(reading: Reading, percentile: Share) -> Measurement fails BadReading {
+  spec answered = reading.latencies.sum(bucket => bucket.count)
+
+  claim fails == (has_negative_number(reading) or answered + reading.errors > reading.sent)
+  claim if succeeds {
+    result.sent == reading.sent and result.elapsed == reading.elapsed
+  }
+
+  claim if succeeds { result.failed == reading.sent - answered }
+
+  // Neither number flatters the service.
+  claim if succeeds { result.error_share * reading.sent >= result.failed * whole }
+  claim if succeeds {
+    if result.latency is some(latency) {
+      answered_within(reading.latencies, latency) * whole >= answered * percentile
+    } else {
+      answered == 0
+    }
+  }
+
   if has_negative_number(reading) { fail :negative_number }
 
   // Counting down can't overflow, as adding up the buckets could.
@@ -43,6 +62,10 @@ pub fn measure(reading: Reading, percentile: Share) -> Measurement fails BadRead
   }
 }
 
+spec fn answered_within(buckets: [Bucket], latency: Duration) -> Int {
+  buckets.sum(bucket => if bucket.up_to <= latency { bucket.count } else { 0 })
+}
+
 fn has_negative_number(reading: Reading) -> Bool {
   reading.elapsed < 0s
     or reading.sent < 0
@@ -61,12 +84,27 @@ fn share_of(part: Count, total: Count) -> Share {
 // Returns the upper bound of the bucket that holds the percentile, which never flatters the
 // service.
 fn latency_at(percentile: Share, buckets: [Bucket], answered: Count) -> Duration? {
+  proved require every bucket in buckets { bucket.count >= 0 }
+
+  claim (result is none) == (answered == 0)
+  claim if result is some(latency) {
+    answered_within(buckets, latency) * whole >= answered * percentile
+  }
+
   if answered == 0 { return none }
 
+  rising = buckets.sorted_by(bucket => bucket.up_to)
   var covered: i128 = 0
-  for bucket in buckets.sorted_by(each_bucket => each_bucket.up_to) {
+  for at, bucket in rising {
+    invariant covered == rising[..at].sum(earlier => earlier.count)
+
     covered += bucket.count
-    if covered * whole >= i128(answered) * percentile { return bucket.up_to }
+    if covered * whole >= i128(answered) * percentile {
+      prove answered_within(rising[..at + 1], bucket.up_to) == covered
+      prove answered_within(rising[at + 1..], bucket.up_to) >= 0
+      prove answered_within(rising, bucket.up_to) >= covered
+      return bucket.up_to
+    }
   }
 
   panic("the buckets hold every answer")

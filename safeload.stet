@@ -10,7 +10,7 @@ import ./plan { Plan }
 import ./reading { BadReading, Measurement, Reading, measure }
 import ./settings { InvalidPlan, Settings }
 import ./trial { Purpose, Trial }
-import ./verdict { judge }
+import ./verdict { earns_pass, judge }
 
 // Asks the generator to send `rate` requests a second for `window`, and to report what happened.
 pub data Request {
@@ -46,6 +46,9 @@ pub type Search {
   claim @course.fits(@plan)
   claim may_follow(@plan, @trials, @trials.size, @course.rate)
   claim every at, trial in @trials { may_follow(@plan, @trials, at, trial.rate) }
+  claim every trial in @trials {
+    trial.verdict.is_pass == earns_pass(@plan.trial, trial.rate, trial.readings)
+  }
 
 // Whether the trial at position `at` may run at this rate. It has to be within the ceiling and the
 // permitted step, and only rise after a pass.
@@ -90,13 +93,16 @@ export fn Search.record(edit self, request: Request, reading: Reading)
 
   // Either the trial goes on at the same rate, or it joins the others as it was requested.
   claim if succeeds {
+    so_far = old @readings + [measure(reading, @plan.trial.limits.percentile)]
     if @trials.size == (old @trials).size {
-      @trials == old @trials and @next()?.rate == request.rate
+      @trials == old @trials and @readings == so_far and @next()?.rate == request.rate
     } else {
       @trials.last() is some(trial)
         and @trials == old @trials + [trial]
         and trial.rate == request.rate
         and trial.purpose == request.purpose
+        and trial.readings == so_far
+        and @readings.is_empty()
     }
   }
 

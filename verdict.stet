@@ -20,8 +20,43 @@ pub table Verdict | is_pass: Bool {
   unsettled       | false
 }
 
+// What it takes to pass, in exact arithmetic: the generator kept up in every reading, and the final
+// ones agree and are within the limits.
+pub spec fn earns_pass(rules: TrialRules, rate: Int, readings: [Measurement]) -> Bool {
+  if readings.size < rules.settle_readings { return false }
+
+  final = readings[readings.size - rules.settle_readings..]
+  (every reading in readings { kept_up(rules, rate, reading) })
+    and (every reading in final { is_within(rules.limits, reading) })
+    and (every a in final {
+      every b in final { are_close(rules.settle_tolerance, a, b) }
+    })
+}
+
+spec fn kept_up(rules: TrialRules, rate: Int, reading: Measurement) -> Bool {
+  micros = max(reading.elapsed, rules.window).micros()
+  reading.sent * 1_000_000 * whole >= rate * micros * (whole - rules.max_shortfall)
+}
+
+spec fn is_within(limits: Limits, reading: Measurement) -> Bool {
+  reading.error_share <= limits.errors
+    and if reading.latency is some(latency) { latency <= limits.latency } else { true }
+}
+
+pub spec fn are_close(tolerance: Tolerance, a: Measurement, b: Measurement) -> Bool {
+  -tolerance.errors <= a.error_share - b.error_share <= tolerance.errors
+    and if a.latency is some(x) and b.latency is some(y) {
+      x - y <= tolerance.latency and y - x <= tolerance.latency
+    } else {
+      a.latency == b.latency
+    }
+}
+
 // Returns the verdict on a trial's readings so far, or none if it needs another.
 pub fn judge(rules: TrialRules, rate: Rate, readings: [Measurement]) -> Verdict? {
+  claim (result is some(verdict) and verdict.is_pass) == earns_pass(rules, rate, readings)
+  claim if readings.size >= rules.max_readings { result is not none }
+
   if readings.size < rules.settle_readings { return none }
 
   final = final_readings(rules, readings)
@@ -53,6 +88,8 @@ pub fn all_agree(tolerance: Tolerance, these: [Measurement], those: [Measurement
 }
 
 fn agree(tolerance: Tolerance, a: Measurement, b: Measurement) -> Bool {
+  claim result == are_close(tolerance, a, b)
+
   if (a.error_share - b.error_share).abs() > tolerance.errors { return false }
 
   match (a.latency, b.latency) {
@@ -74,6 +111,8 @@ fn exceeds(limits: Limits, scale: Int, reading: Measurement) -> Bool {
 // A reading that ran long owes requests for all of its time, and one that ended early still owes
 // them for the whole window.
 fn falls_short(rules: TrialRules, rate: Rate, reading: Measurement) -> Bool {
+  claim result != kept_up(rules, rate, reading)
+
   owed = i128(rate) * max(reading.elapsed, rules.window).micros()
   sent = i128(reading.sent) * micros_per_second
 
