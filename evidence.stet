@@ -1,7 +1,7 @@
 // Works out what a list of trials supports. It trusts nothing of how they were chosen: a rate is
 // recommended only if the trials themselves hold the passes for it.
 
-import ./drift { is_steady }
+import ./drift { is_steady, matches_reference }
 import ./plan { Plan, Rate }
 import ./trial { Purpose, Trial }
 
@@ -20,8 +20,45 @@ pub type Standing =
 // A recommended rate. The trials from `first_trial` to `last_trial` are the passes behind it.
 pub data Finding { rate: Rate, first_trial: Size, last_trial: Size }
 
+// Whether the trials hold what a recommendation needs: the required passes, in a row and at that
+// rate, each between steady baselines, and no overload since at that rate or below.
+pub spec fn backs(plan: Plan, trials: [Trial], purpose: Purpose, finding: Finding) -> Bool {
+  finding.last_trial < trials.size
+    and finding.last_trial - finding.first_trial + 1 == plan.repeats.required_passes
+    and every at in finding.first_trial..finding.last_trial + 1 {
+      trials[at].purpose == purpose
+        and trials[at].rate == finding.rate
+        and trials[at].verdict.is_pass
+        and is_between_steady_baselines(plan, trials, at)
+    }
+    and every later in trials[finding.last_trial + 1..] {
+      if later.decision is :overloaded and later.purpose is not :recovery {
+        later.rate > finding.rate
+      }
+    }
+}
+
+spec fn is_between_steady_baselines(plan: Plan, trials: [Trial], at: Int) -> Bool {
+  any before in 0..at {
+    any after in at + 1..trials.size {
+      is_steady_baseline(plan, trials, before)
+        and is_steady_baseline(plan, trials, after)
+        and every between in before + 1..after { trials[between].purpose is not :baseline }
+    }
+  }
+}
+
+spec fn is_steady_baseline(plan: Plan, trials: [Trial], at: Int) -> Bool {
+  trial = trials.get(at) else return false
+  trial.purpose is :baseline
+    and trial.verdict.is_pass
+    and matches_reference(plan, trials[..at], trial.readings)
+}
+
 pub fn standing(plan: Plan, trials: [Trial], at: Size) -> Standing {
   require at < trials.size
+
+  claim if result is :counted { is_between_steady_baselines(plan, trials, at) }
 
   if trials[at].purpose is :baseline {
     return if is_steady_at(plan, trials, at) { :steady_baseline } else { :unsteady_baseline }
@@ -39,6 +76,8 @@ pub fn standing(plan: Plan, trials: [Trial], at: Size) -> Standing {
 fn is_steady_at(plan: Plan, trials: [Trial], at: Size) -> Bool {
   require at < trials.size
 
+  claim if trials[at].purpose is :baseline { result == is_steady_baseline(plan, trials, at) }
+
   is_steady(plan, trials[..at], trials[at].verdict, trials[at].readings)
 }
 
@@ -53,6 +92,8 @@ pub fn recovery_rate(plan: Plan, trials: [Trial]) -> Finding? {
 }
 
 fn best_finding(plan: Plan, trials: [Trial], purpose: Purpose) -> Finding? {
+  claim if result is some(finding) { backs(plan, trials, purpose, finding) }
+
   var best: Finding? = none
   for last in 0..trials.size {
     finding = finding_at(plan, trials, purpose, last) else continue
@@ -66,6 +107,8 @@ fn best_finding(plan: Plan, trials: [Trial], purpose: Purpose) -> Finding? {
 // Returns the finding that the trial at `last` completes, if there is one.
 fn finding_at(plan: Plan, trials: [Trial], purpose: Purpose, last: Size) -> Finding? {
   require last < trials.size
+
+  claim if result is some(finding) { backs(plan, trials, purpose, finding) }
 
   if trials[last].purpose != purpose or trials[last].decision is not :cleared { return none }
   if last + 1 < plan.repeats.required_passes { return none }

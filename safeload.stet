@@ -5,7 +5,7 @@
 
 import ./course { Course, Ending }
 import ./drift { is_steady }
-import ./evidence { Finding, Standing, recovery_rate, standing, supported_rate }
+import ./evidence { Finding, Standing, backs, recovery_rate, standing, supported_rate }
 import ./plan { Plan }
 import ./reading { BadReading, Measurement, Reading, measure }
 import ./settings { InvalidPlan, Settings }
@@ -126,6 +126,10 @@ export fn Search.record(edit self, request: Request, reading: Reading)
 
 // Returns what the trials so far show. It may be called at any time.
 export fn Search.report(self) -> Report {
+  claim if result.supported is some(finding) { backs(@plan, @trials, :climb, finding) }
+  claim if result.recovery is some(finding) { backs(@plan, @trials, :recovery, finding) }
+  claim result.evidence.map(entry => entry.trial) == @trials
+
   Report {
     ending: @course.ending,
     supported: supported_rate(@plan, @trials),

@@ -32,6 +32,16 @@ pub data InvalidPlan { reason: Text }
 
 pub fn Settings.plan(self) -> Plan fails InvalidPlan {
   claim if succeeds { result.ceiling == @ceiling and result.step_up == @step_up }
+  claim if succeeds { result.repeats.required_passes == @required_passes }
+  claim if succeeds { result.trial.max_shortfall == @max_shortfall }
+  claim if succeeds {
+    result.trial.limits
+      == Limits { percentile: @percentile, latency: @latency_limit, errors: @error_limit }
+  }
+
+  claim if succeeds {
+    result.drift.tolerance == Tolerance { latency: @drift_latency, errors: @drift_errors }
+  }
 
   insist(@baseline_rate >= 1, "the baseline rate must be at least 1")
   insist(@baseline_rate <= @ceiling, "the baseline rate can't be above the ceiling")
