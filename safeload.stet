@@ -72,6 +72,7 @@ pub fn Search.new(plan: Plan) -> Search { Search { plan, course: Course.new(plan
 export fn Search.next(self) -> Request? {
   claim (result is none) == (@course.ending is not none)
   claim if result is some(request) { may_follow(@plan, @trials, @trials.size, request.rate) }
+  claim if result is some(request) { request.window == @plan.trial.window }
 
   if @course.ending is not none { return none }
 

@@ -50,15 +50,27 @@ func TestTheFirstRequestIsABaseline(t *testing.T) {
 
 func TestAnInvalidPlanSaysWhatIsWrong(t *testing.T) {
 	for mention, spoil := range map[string]func(*Plan){
-		"above the ceiling": func(p *Plan) { p.Ceiling = 99 },
-		"step up":           func(p *Plan) { p.StepUp = 0 },
-		"step down":         func(p *Plan) { p.StepDown = -1 },
-		"percentile":        func(p *Plan) { p.Trial.Limits.Percentile = 101 * Percent },
-		"window":            func(p *Plan) { p.Trial.Window = 0 },
-		"enough readings":   func(p *Plan) { p.Trial.MaxReadings = 2 },
-		"shortfall":         func(p *Plan) { p.Trial.MaxShortfall = 100 * Percent },
-		"one pass":          func(p *Plan) { p.Repeats.RequiredPasses = 0 },
-		"drift tolerance":   func(p *Plan) { p.Drift.Tolerance.Latency = -time.Second },
+		"above the ceiling":            func(p *Plan) { p.Ceiling = 99 },
+		"step up":                      func(p *Plan) { p.StepUp = 0 },
+		"step down":                    func(p *Plan) { p.StepDown = -1 },
+		"percentile":                   func(p *Plan) { p.Trial.Limits.Percentile = 101 * Percent },
+		"window":                       func(p *Plan) { p.Trial.Window = 0 },
+		"enough readings":              func(p *Plan) { p.Trial.MaxReadings = 2 },
+		"shortfall":                    func(p *Plan) { p.Trial.MaxShortfall = 100 * Percent },
+		"one pass":                     func(p *Plan) { p.Repeats.RequiredPasses = 0 },
+		"baseline rate must":           func(p *Plan) { p.BaselineRate = 0 },
+		"latency limit":                func(p *Plan) { p.Trial.Limits.Latency = 0 },
+		"error limit":                  func(p *Plan) { p.Trial.Limits.Errors = 100 * Percent },
+		"two readings":                 func(p *Plan) { p.Trial.SettleReadings = 1 },
+		"settle tolerance for latency": func(p *Plan) { p.Trial.SettleTolerance.Latency = -time.Second },
+		"settle tolerance for errors":  func(p *Plan) { p.Trial.SettleTolerance.Errors = -1 },
+		"borderline margin":            func(p *Plan) { p.Trial.BorderlineMargin = -1 },
+		"extra passes":                 func(p *Plan) { p.Repeats.ExtraPasses = -1 },
+		"rate's retries":               func(p *Plan) { p.Repeats.Retries = -1 },
+		"between baselines":            func(p *Plan) { p.Drift.RatesBetweenBaselines = 0 },
+		"baseline's retries":           func(p *Plan) { p.Drift.Retries = -1 },
+		"drift tolerance for errors":   func(p *Plan) { p.Drift.Tolerance.Errors = -1 },
+		"drift tolerance for latency":  func(p *Plan) { p.Drift.Tolerance.Latency = -time.Second },
 	} {
 		plan := testPlan()
 		spoil(&plan)
