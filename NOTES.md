@@ -1,12 +1,13 @@
 # Notes
 
 ## Open questions
-SPEC.md is a short brief. Where it can be read in two ways, the library takes the safer one.
+SPEC.md is a short brief. These are the places where it could be read another way.
 
-- **What is the step up measured from?** From the trial just before, and not from the highest rate so far. So the load ramps back up after each baseline, and from zero at the start. That costs trials.
-- **Which trials does a drifted baseline spoil?** All those between the steady baselines on either side of it, since nobody knows when the drift began.
+- **What is the step up measured from?** From the trial just before, and not from the highest rate so far. So the load ramps back up after each baseline, and from zero at the start. That's safer, but costs trials.
+- **Which trials does a drifted baseline spoil?** All those between the steady baselines on either side of it, since nobody knows when the drift began. So a service that never recovers from an overload loses that round's passes too.
+- **Do earlier rounds still count after a drift that lasts?** Yes, even if the baseline now fails outright. The report gives their supported rate, and its ending says what went wrong afterward.
 - **Is a baseline that got faster a drift?** Yes. Passes on a cluster that has changed say nothing of the one that was meant.
-- **Does a shortfall before the readings settle spoil the trial?** Yes, a shortfall in any reading does.
+- **Does a shortfall before the readings settle spoil the trial?** Yes, a shortfall in any reading does. The operator says how much is a shortfall, and the default is more than 1%.
 
 ## Rules that must always hold
 1. No trial runs above my ceiling.
@@ -14,5 +15,18 @@ SPEC.md is a short brief. Where it can be read in two ways, the library takes th
 3. A rate is recommended only after it has passed as many times as I required.
 4. A trial in which my generator fell short never counts as a pass.
 5. A trial never counts as a pass unless the baselines before and after it were steady.
-6. I'm never told that a rate is supported if the service was later overloaded at that rate or a lower one.
+6. I'm never told that a rate is supported if, since it passed, the service was overloaded on the way up at that rate or a lower one.
 7. Every search ends, whatever the readings are.
+
+## Other rules
+- A request that's reported as neither an answer nor an error counts as an error. A reading with more outcomes than requests is refused.
+- The latency is the upper bound of the bucket that holds the percentile, among good answers only.
+- Times are kept in microseconds. Limits are rounded down, and measurements up.
+- A reading owes requests for its window or for its elapsed time, whichever is longer. Sending too many isn't held against it.
+- A trial that breaches a limit has failed, even if the generator also fell short or the readings never settled.
+- A clear failure is an overload at once. A rate whose retries run out is one only if some trial at it breached a limit.
+- A ramp needs one clear pass, and its passes never make a recommendation.
+- A baseline that doesn't pass, for any reason, is unsteady, and uses up one of the baseline's retries.
+- An overload in a void round still rules out that rate and those above it, until they clear again.
+- Recovery is never sought below the baseline rate. A rate that stays inconclusive on the way down is treated as not recovered.
+- A service that didn't recover gets one last baseline, and is never overloaded again.

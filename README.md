@@ -1,3 +1,101 @@
 # safeload
 
-A library, called from Go, that directs load trials to find how much traffic a service can sustain.
+A library, called from Go, that finds how much traffic a service can sustain. Your tool keeps the load generator. The library says which rate to send next, and in the end gives you a supported rate, a recovery rate and every trial as evidence.
+
+## Build it and try it
+You need Go with cgo, and Stet to build the library.
+
+```sh
+stet release safeload.stet --lib c -o hosts/go/safeload/lib
+cd hosts/go
+go run ./demo                  # a simulated cluster that's swamped above 4,150 requests a second
+go run ./demo -noisy 10        # the same, with a baseline that drifts
+go run ./demo -generator 2500  # the same, with a generator that can't keep up
+go test ./...
+```
+
+The first demo prints its trials, and then:
+
+```text
+ending:     recovered
+supported:  4000 a second (trials 14 to 16)
+recovery:   3000 a second (trials 20 to 22)
+```
+
+## Use it
+In your own module, run `go mod edit -require example.com/safeload@v0.0.0 -replace example.com/safeload=DIR/hosts/go`, where DIR is this folder.
+
+```go
+package main
+
+import (
+	"context"
+	"fmt"
+	"log"
+	"time"
+
+	"example.com/safeload/safeload"
+)
+
+// Put your generator here. It sends request.Rate requests a second for request.Window, and holds
+// that rate until its next call.
+func generate(ctx context.Context, request safeload.Request) (safeload.Reading, error) {
+	sent := int64(float64(request.Rate) * request.Window.Seconds())
+	return safeload.Reading{
+		Elapsed: request.Window,
+		Sent:    sent,
+		Errors:  1,
+		// Each good answer is in just one bucket. The counts aren't cumulative.
+		Latencies: []safeload.Bucket{
+			{UpTo: 50 * time.Millisecond, Count: sent - 3},
+			{UpTo: safeload.Forever, Count: 2},
+		},
+	}, nil
+}
+
+func main() {
+	// A baseline of 1,000 requests a second, a ceiling of 8,000 and steps of 500.
+	plan := safeload.DefaultPlan(1000, 8000, 500, safeload.Limits{
+		Percentile: 99 * safeload.Percent,
+		Latency:    200 * time.Millisecond,
+		Errors:     0.1 * safeload.Percent,
+	})
+
+	report, err := safeload.Run(context.Background(), plan, generate)
+	// Stop your generator here.
+	if err != nil {
+		log.Fatal(err)
+	}
+	if report.Supported == nil {
+		log.Fatalf("no rate is supported: %s", report.Ending)
+	}
+	fmt.Println(report.Supported.Rate, report.Ending) // 8000 reached ceiling
+}
+```
+
+[plan.go](hosts/go/safeload/plan.go) explains each setting, and [report.go](hosts/go/safeload/report.go) each part of the report. If `Run` is canceled or the generator fails, you get the report so far along with the error. To run the loop yourself, use `NewSearch`, `Next`, `Record`, `Report` and `Close`.
+
+## How a search goes
+1. **Settle.** A trial takes readings at one rate until the last few agree, and the service is judged by those.
+2. **Baseline.** The first baseline that passes sets the standard for the environment.
+3. **Climb.** Each rate has to pass several times in a row before the next step up. A borderline result, an unsettled trial or a shortfall by the generator earns more trials.
+4. **Check for drift.** Every few rates, and at the end, the baseline is repeated. If it has moved, the trials since the last steady one are void, and are run again once it's back.
+5. **Recover.** After an overload, the rate drops to the last one that cleared, and then steps down until the service passes often enough again.
+
+The supported rate is as fine as your step up, and the recovery rate as fine as your step down.
+
+## What's proved, and what's tested
+Proved of the Stet library, for every plan and every series of readings:
+- No request is above the ceiling, or more than the permitted step above the trial before it. The rate only rises after a trial that passed.
+- A trial passes exactly when the generator kept up in all of its readings, to within the permitted shortfall, and the final readings agree and are within the limits.
+- A reading's latency and share of errors are never understated.
+- A supported rate or a recovery rate has the required number of passes in a row, at that rate. The nearest baselines before and after each of them passed, and were within the drift tolerance of the first baseline that passed.
+- No later ramp or climb was declared an overload at that rate or a lower one. When to declare one is only tested.
+- The report lists every finished trial, at the rate that was requested. A refused reading changes nothing.
+
+Only tested, by examples and by whole searches against generated services:
+- That a search ends, gives the right reason, and finds the best rates that the steps allow.
+- Which trials are borderline, how often they're repeated, and the way down to recovery.
+- That the settings for settling and repeating reach the rules, and all of the Go package, including goroutines that share a search.
+
+Plans and readings are checked at run time, as they come in. The library has to take your generator's word for what it sent, and can't stop it from sending more than was asked.
