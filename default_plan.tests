@@ -1,0 +1,91 @@
+// Runs whole searches with the numbers that an operator gets from Go's DefaultPlan.
+
+import ./plan { DriftRules, Limits, Plan, RepeatRules, Tolerance, TrialRules }
+import ./reading { Bucket, Reading }
+import ./safeload { Report, Request, Search }
+
+const tolerance = Tolerance { latency: 20ms, errors: 100 }
+
+// A baseline's reading has 10,000 requests, so one error is the whole tolerance and ten are the
+// limit.
+const default_plan = Plan {
+  baseline_rate: 1000,
+  ceiling: 8000,
+  step_up: 1000,
+  step_down: 1000,
+  trial: TrialRules {
+    limits: Limits { percentile: 990_000, latency: 200ms, errors: 1000 },
+    window: 10s,
+    settle_readings: 3,
+    settle_tolerance: tolerance,
+    max_readings: 12,
+    borderline_margin: 100_000,
+    max_shortfall: 10_000,
+  },
+  repeats: RepeatRules { required_passes: 3, extra_passes: 1, retries: 2 },
+  drift: DriftRules { rates_between_baselines: 3, tolerance, retries: 3 },
+}
+
+// `serve` gives each reading's latency and its number of errors. The generator always keeps up.
+fn run(plan: Plan, serve: fn(Request) -> (Duration, Int)) -> Report {
+  var search = Search.new(plan)
+  while search.next() is some(request) {
+    (up_to, errors) = serve(request)
+    sent = request.rate * request.window.seconds()
+    latencies: List<Bucket> = [Bucket { up_to, count: sent - errors }]
+    search.record(request, Reading { elapsed: request.window, sent, errors, latencies })
+  }
+
+  search.report()
+}
+
+fn run_with_errors(plan: Plan, in_first_trial: Int, afterward: Int) -> Report {
+  run(plan, request => (50ms, if request.trial == 0 { in_first_trial } else { afterward }))
+}
+
+fn summary(report: Report) -> Text {
+  ending = report.ending else panic("the search has ended")
+  supported = if report.supported is some(finding) { "{finding.rate}" } else { "nothing" }
+  "{ending.name} after {report.evidence.size} trials, supports {supported}"
+}
+
+test "a few stray errors don't stop a trial from settling" {
+  report = run(default_plan, request => (50ms, [1, 4, 2][request.reading % 3]))
+  expect summary(report) == "reached_ceiling after 35 trials, supports 8000"
+
+  first = report.evidence[0].trial
+  expect first.verdict == :passed and first.readings.size == 3
+}
+
+test "a few more errors than the first baseline had aren't a drift" {
+  (first, later) = each((1, 3), (0, 9))
+  expect summary(run_with_errors(default_plan, first, later))
+    == "reached_ceiling after 35 trials, supports 8000"
+}
+
+test "more errors than chance explains are a drift" {
+  expect summary(run_with_errors(default_plan, 0, 10))
+    == "drifted after 15 trials, supports nothing"
+}
+
+test "among many requests, the tolerance decides what's a drift" {
+  plan = Plan {
+    ..default_plan,
+    baseline_rate: 100_000,
+    ceiling: 100_000,
+    step_up: 100_000,
+    step_down: 100_000,
+  }
+
+  expect summary(run_with_errors(plan, 100, 200))
+    == "reached_ceiling after 5 trials, supports 100000"
+  expect summary(run_with_errors(plan, 100, 201)) == "drifted after 8 trials, supports nothing"
+}
+
+test "the error limit makes no allowance for chance" {
+  report = run(default_plan, request => (50ms, [8, 11, 9][request.reading % 3]))
+  expect summary(report) == "no_baseline after 4 trials, supports nothing"
+  for entry in report.evidence {
+    expect entry.trial.verdict == :borderline_fail and entry.trial.readings.size == 3
+  }
+}
