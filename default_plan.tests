@@ -1,6 +1,7 @@
 // Runs whole searches with the numbers that an operator gets from Go's DefaultPlan.
 
-import ./plan { DriftRules, Limits, Plan, RepeatRules, Tolerance, TrialRules }
+import random
+import ./plan { DriftRules, Limits, Plan, RepeatRules, Share, Tolerance, TrialRules }
 import ./reading { Bucket, Reading }
 import ./safeload { Report, Request, Search }
 
@@ -88,4 +89,27 @@ test "the error limit makes no allowance for chance" {
   for entry in report.evidence {
     expect entry.trial.verdict == :borderline_fail and entry.trial.readings.size == 3
   }
+}
+
+test "up to nine errors in any reading change nothing, whatever the tolerances" (
+  settle_errors: Share,
+  drift_errors: Share,
+  seed: u32,
+) {
+  plan = Plan {
+    ..default_plan,
+    trial: TrialRules {
+      ..default_plan.trial,
+      settle_tolerance: Tolerance { ..tolerance, errors: settle_errors },
+    },
+    drift: DriftRules {
+      ..default_plan.drift,
+      tolerance: Tolerance { ..tolerance, errors: drift_errors },
+    },
+  }
+
+  var rng = random.new(seed)
+  report = run(plan, _ => (50ms, rng.below(10)))
+  expect summary(report) == "reached_ceiling after 35 trials, supports 8000"
+  expect report.evidence.all(entry => entry.trial.readings.size == 3)
 }

@@ -44,7 +44,9 @@ spec fn is_within(limits: Limits, reading: Measurement) -> Bool {
 }
 
 pub spec fn are_close(tolerance: Tolerance, a: Measurement, b: Measurement) -> Bool {
-  -tolerance.errors <= a.error_share - b.error_share <= tolerance.errors
+  gap = a.failed - b.failed
+  shares_are_close = -tolerance.errors <= a.error_share - b.error_share <= tolerance.errors
+  (shares_are_close or gap * gap <= 9 * (a.failed + b.failed))
     and if a.latency is some(x) and b.latency is some(y) {
       x - y <= tolerance.latency and y - x <= tolerance.latency
     } else {

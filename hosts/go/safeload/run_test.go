@@ -3,6 +3,7 @@ package safeload
 import (
 	"context"
 	"errors"
+	"math/rand"
 	"reflect"
 	"testing"
 	"time"
@@ -93,6 +94,38 @@ func TestEachEndingArrives(t *testing.T) {
 			[]any{report.Ending, trial.Verdict, trial.Decision, trial.Standing},
 			[]any{c.ending, c.verdict, c.decision, c.standing})
 	}
+}
+
+// failingAtRandom is a service that fails each request with the same small chance.
+func failingAtRandom(chance float64, seed int64) func(Request) Reading {
+	random := rand.New(rand.NewSource(seed))
+	untilFailure := func() float64 { return random.ExpFloat64() / chance }
+	return func(r Request) Reading {
+		reading := healthy(r)
+		for at := untilFailure(); at < float64(reading.Sent); at += untilFailure() {
+			reading.Errors++
+			reading.Latencies[0].Count--
+		}
+		return reading
+	}
+}
+
+func TestAServiceThatFailsAFewRequestsAtRandomGetsItsRates(t *testing.T) {
+	limits := Limits{Percentile: 99 * Percent, Latency: 200 * time.Millisecond, Errors: 0.1 * Percent}
+	found := 0
+	for seed := range int64(100) {
+		steady := failingAtRandom(0.0002, seed)
+		report := run(t, DefaultPlan(1000, 8000, 500, limits), func(r Request) Reading {
+			if r.Rate > 4150 {
+				return answered(r, time.Second)
+			}
+			return steady(r)
+		})
+		if report.Ending == Recovered && report.Supported.Rate == 4000 && report.Recovery.Rate == 4000 {
+			found++
+		}
+	}
+	expectEqual(t, found, 100)
 }
 
 func TestACanceledRunSendsNoMoreLoadAndKeepsItsEvidence(t *testing.T) {
