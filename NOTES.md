@@ -17,11 +17,14 @@ SPEC.md is a short brief. These are the places where it could be read another wa
 5. A trial never counts as a pass unless the baselines before and after it were steady.
 6. I'm never told that a rate is supported if, since it passed, the service was overloaded on the way up at that rate or a lower one.
 7. Every search ends, whatever the readings are.
+8. A trial with a final reading over one of my limits never passes, however few errors it took.
+9. A trial never counts if a baseline beside it has moved by more than both my tolerance and README.md's rule for stray errors allow.
 
 ## Other rules
 - A request that's reported as neither an answer nor an error counts as an error. A reading with more outcomes than requests is refused.
 - The latency is the upper bound of the bucket that holds the percentile, among good answers only.
 - Times are kept in microseconds. Limits are rounded down, and measurements up.
+- A reading's share of errors is rounded up to a part per million before it's compared with a limit or with another reading's.
 - A reading owes requests for its window or for its elapsed time, whichever is longer. Sending too many isn't held against it.
 - A trial that breaches a limit has failed, even if the generator also fell short or the readings never settled.
 - A clear failure is an overload at once. A rate whose retries run out is one only if some trial at it breached a limit.

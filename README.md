@@ -84,12 +84,19 @@ func main() {
 
 The supported rate is as fine as your step up, and the recovery rate as fine as your step down.
 
+## Stray errors
+A few errors can't always be told from a real change. So two readings with a and b failed requests count as having the same errors if their shares are within the plan's tolerance, or else if (a − b)² ≤ 9 × (a + b). For example, 0 and 9 errors always count as the same, while 0 and 10 only do if the tolerance covers them. This holds in every plan, both for whether a trial has settled and for whether a baseline has drifted.
+
+Latencies get no such allowance, and nor do your limits. A reading that's over a limit is over it, however few errors that took.
+
+**The rule has a limit:** a small rise in errors goes unnoticed in a reading of few requests. With 10,000 requests in a reading, a baseline can go from no errors to 0.09% and still be steady. A longer window or a higher baseline rate makes the check sharper.
+
 ## What's proved, and what's tested
 Proved of the Stet library, for every plan and every series of readings:
 - No request is above the ceiling, or more than the permitted step above the trial before it. The rate only rises after a trial that passed.
-- A trial passes exactly when the generator kept up in all of its readings, to within the permitted shortfall, and the final readings agree and are within the limits.
+- A trial passes exactly when the generator kept up in all of its readings, to within the permitted shortfall, and the final readings agree and are within the limits. They agree by the settle tolerance and the rule for stray errors.
 - A reading's latency and share of errors are never understated.
-- A supported rate or a recovery rate has the required number of passes in a row, at that rate. The nearest baselines before and after each of them passed, and were within the drift tolerance of the first baseline that passed.
+- A supported rate or a recovery rate has the required number of passes in a row, at that rate. The nearest baselines before and after each of them passed, and agreed with the first baseline that passed, by the drift tolerance and the rule for stray errors.
 - No later ramp or climb was declared an overload at that rate or a lower one. When to declare one is only tested.
 - The report lists every finished trial, at the rate that was requested. A refused reading changes nothing.
 

@@ -1,7 +1,8 @@
 import ./fixtures { small_plan }
 
-fn level(latency: Duration, failed: Int = 0) -> List<Measurement> {
-  reading = Measurement { elapsed: 10s, sent: 1000, failed, error_share: failed * 1000, latency }
+fn level(latency: Duration, failed: Int = 0, sent: Int = 1000) -> List<Measurement> {
+  error_share = failed * 1_000_000 / sent
+  reading = Measurement { elapsed: 10s, sent, failed, error_share, latency }
   [reading, reading]
 }
 
@@ -13,7 +14,17 @@ test "a baseline may be as far from the first as the tolerance, and no further" 
   trials = [baseline(:passed, level(20ms))]
   expect is_steady(small_plan, trials, :passed, level(each(10ms, 30ms), 2))
   expect not is_steady(small_plan, trials, :passed, level(each(9999us, 30001us)))
-  expect not is_steady(small_plan, trials, :passed, level(20ms, 3))
+
+  busy = [baseline(:passed, level(20ms, 0, sent: 100_000))]
+  expect is_steady(small_plan, busy, :passed, level(20ms, 200, sent: 100_000))
+  expect not is_steady(small_plan, busy, :passed, level(20ms, 201, sent: 100_000))
+}
+
+test "its errors may rise or fall by as much as chance explains, and no more" {
+  expect is_steady(small_plan, [baseline(:passed, level(20ms, 0))], :passed, level(20ms, 9))
+  expect is_steady(small_plan, [baseline(:passed, level(20ms, 9))], :passed, level(20ms, 0))
+  expect not is_steady(small_plan, [baseline(:passed, level(20ms, 0))], :passed, level(20ms, 10))
+  expect not is_steady(small_plan, [baseline(:passed, level(20ms, 10))], :passed, level(20ms, 0))
 }
 
 test "a slow creep adds up" {

@@ -14,7 +14,8 @@ pub type Count = Int where it >= 0
 pub data Limits { percentile: Share, latency: Duration, errors: Share }
   where percentile > 0, latency > 0s, errors < whole
 
-// How far apart two measurements may be, and still count as the same.
+// How far apart two measurements may be, and still count as the same. Their errors also count as
+// the same if chance could explain the gap, however small `errors` is.
 pub data Tolerance { latency: Duration, errors: Share } where latency >= 0s
 
 // How a trial is run and judged.
@@ -22,8 +23,7 @@ pub data TrialRules {
   limits: Limits,
   // How long each reading takes.
   window: Duration,
-  // A trial has settled once this many readings in a row are within `settle_tolerance` of each
-  // other.
+  // A trial has settled once this many readings in a row count as the same, by `settle_tolerance`.
   settle_readings: Int,
   settle_tolerance: Tolerance,
   // A trial ends after this many readings, even if it hasn't settled.

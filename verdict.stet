@@ -1,6 +1,6 @@
 // Decides when a trial has had enough readings, and what they show.
 
-import ./plan { Limits, Rate, Share, Tolerance, TrialRules, whole }
+import ./plan { Count, Limits, Rate, Share, Tolerance, TrialRules, whole }
 import ./reading { Measurement }
 
 const micros_per_second = 1_000_000
@@ -84,7 +84,7 @@ pub fn final_readings(rules: TrialRules, readings: [Measurement]) -> [Measuremen
   readings.last_items(rules.settle_readings)
 }
 
-// Whether every reading of one list is within the tolerance of every reading of the other.
+// Whether every reading of one list counts as the same as every reading of the other.
 pub fn all_agree(tolerance: Tolerance, these: [Measurement], those: [Measurement]) -> Bool {
   these.all(this => those.all(that => agree(tolerance, this, that)))
 }
@@ -92,13 +92,23 @@ pub fn all_agree(tolerance: Tolerance, these: [Measurement], those: [Measurement
 fn agree(tolerance: Tolerance, a: Measurement, b: Measurement) -> Bool {
   claim result == are_close(tolerance, a, b)
 
-  if (a.error_share - b.error_share).abs() > tolerance.errors { return false }
+  shares_agree = (a.error_share - b.error_share).abs() <= tolerance.errors
+  if not shares_agree and not is_within_chance(a.failed, b.failed) { return false }
 
   match (a.latency, b.latency) {
     (some(x), some(y)) => max(x, y) - min(x, y) <= tolerance.latency
     (none, none) => true
     else => false
   }
+}
+
+// Whether chance could explain the gap between two counts of errors. If requests fail at random,
+// the gap has a variance of about a + b, so this allows three standard deviations.
+fn is_within_chance(a: Count, b: Count) -> Bool {
+  claim never panics
+
+  gap = i128(a) - b
+  gap * gap <= 9 * (i128(a) + b)
 }
 
 // Whether a reading is over either limit, once the limits are scaled by `scale` millionths.

@@ -1,4 +1,5 @@
 import ./fixtures { rules }
+import ./reading { Bucket, Reading, measure }
 
 // A reading of a trial at 100 requests a second, which owes 1,000 of them.
 fn taking(latency: Duration) -> Measurement {
@@ -20,8 +21,43 @@ test "a trial goes on until its readings agree" {
   expect on_latencies([20ms]) is none
   expect on_latencies([20ms, 26ms]) is none
   expect on_latencies([20ms, 25ms]) == :passed
-  expect judge(rules, 100, [failing(0), failing(3)]) is none
+  expect judge(rules, 100, [failing(0), failing(10)]) is none
   expect judge(rules, 100, [failing(0), failing(2)]) == :passed
+}
+
+// Whether two readings of `sent` requests have settled, with a and b errors.
+fn settles(sent: Int, a: Int, b: Int) -> Bool {
+  readings = [a, b].map(errors => {
+    latencies: List<Bucket> = [Bucket { up_to: 20ms, count: sent - errors }]
+    measure(Reading { elapsed: 10s, sent, errors, latencies }, whole)
+  })
+
+  judge(rules, 100, readings) is not none
+}
+
+test "among few requests, errors agree as far as chance explains" {
+  expect settles(1000, 0, 9) and not settles(1000, 0, 10)
+  expect settles(1000, 9, 0) and not settles(1000, 10, 0)
+  expect settles(1000, 9, 27) and not settles(1000, 9, 28)
+}
+
+test "among many requests, errors agree as far as the tolerance allows" {
+  expect settles(1_000_000, 0, 2000) and not settles(1_000_000, 0, 2001)
+}
+
+test "the largest counts of errors are compared exactly" {
+  most = Int.max_value()
+  expect not settles(most, 0, most - 1) and not settles(most, most - 1, 0)
+
+  // These differ by 9n and add up to 9n², for an n of a billion and one.
+  (a, b) = (4_500_000_004_500_000_000, 4_500_000_013_500_000_009)
+  expect is_within_chance(a, b) and not is_within_chance(a, b + 1)
+  expect is_within_chance(most, most)
+}
+
+test "errors that agree by chance excuse neither a limit nor a gap in latency" {
+  expect judge(rules, 100, [failing(4), failing(11)]) == :borderline_fail
+  expect judge(rules, 100, [failing(1), Measurement { ..failing(4), latency: 26ms }]) is none
 }
 
 test "slow readings during warm-up aren't held against the service" {

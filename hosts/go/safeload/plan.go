@@ -39,6 +39,9 @@ type Limits struct {
 
 // Tolerance is how far apart two measurements may be, and still count as the same. Make Latency at
 // least as wide as a histogram bucket, or a percentile that lies between two will never settle.
+//
+// Two readings with a and b failed requests also count as having the same errors if
+// (a − b)² ≤ 9 × (a + b), however small Errors is, since chance could explain that gap.
 type Tolerance struct {
 	Latency time.Duration
 	Errors  Share
@@ -49,7 +52,7 @@ type TrialRules struct {
 	Limits Limits
 	// Window is how long each reading takes.
 	Window time.Duration
-	// A trial has settled once SettleReadings in a row are within SettleTolerance of each other.
+	// A trial has settled once SettleReadings in a row count as the same, by SettleTolerance.
 	SettleReadings  int64
 	SettleTolerance Tolerance
 	// A trial ends after MaxReadings, even if it hasn't settled.
