@@ -113,3 +113,33 @@ test "up to nine errors in any reading change nothing, whatever the tolerances" 
   expect summary(report) == "reached_ceiling after 35 trials, supports 8000"
   expect report.evidence.all(entry => entry.trial.readings.size == 3)
 }
+
+// A latency that's always within the limit, and never settles.
+fn wavering(request: Request) -> Duration {
+  if request.reading % 2 == 0 { 40ms } else { 100ms }
+}
+
+test "a baseline that keeps within the limits but never settles isn't blamed on the service" {
+  report = run(default_plan, request => (wavering(request), 0))
+  expect summary(report) == "never_settled after 4 trials, supports nothing"
+  for entry in report.evidence {
+    expect entry.trial.purpose == :baseline and entry.trial.verdict == :unsettled
+    expect entry.trial.readings.size == 12
+  }
+}
+
+test "nor is a ramp on the way to the first baseline" {
+  plan = Plan { ..default_plan, step_up: 400, step_down: 400 }
+  report = run(plan, request => (wavering(request), 0))
+  expect summary(report) == "never_settled after 3 trials, supports nothing"
+  for entry in report.evidence {
+    expect entry.trial.purpose == :ramp and entry.trial.verdict == :unsettled
+    expect entry.trial.rate == 400
+  }
+}
+
+test "one breach before the first baseline passes is enough to blame the service" {
+  report =
+    run(default_plan, request => (if request.trial == 0 { 900ms } else { wavering(request) }, 0))
+  expect summary(report) == "no_baseline after 4 trials, supports nothing"
+}

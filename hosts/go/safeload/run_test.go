@@ -85,6 +85,7 @@ func TestEachEndingArrives(t *testing.T) {
 		{after(4, time.Second), NotRecovered, 4, Passed, Repeat, Voided},
 		{above(100, func(Request) Reading { return Reading{} }), GeneratorLimited, 6, FellShort, Inconclusive, Counted},
 		{above(100, jittery), NeverSettled, 6, Unsettled, Inconclusive, Counted},
+		{jittery, NeverSettled, 3, Unsettled, Inconclusive, UnsteadyBaseline},
 		{taking(time.Second), NoBaseline, 3, Failed, Inconclusive, UnsteadyBaseline},
 		{after(4, 40*time.Millisecond), Drifted, 10, Passed, Repeat, UnsteadyBaseline},
 	} {
