@@ -2,6 +2,7 @@
 // the host saw, and not against the library's own verdicts.
 
 import random
+import ./course { Ending }
 import ./fixtures { Behavior, reading_for, small_plan }
 import ./plan { DriftRules, Plan, RepeatRules }
 import ./safeload { Report, Search }
@@ -76,6 +77,8 @@ fn run_erratic(plan: Plan, seed: u32, odds: Int, check: fn(Report, [Seen])) {
 
 fn is_good(trial: Seen) -> Bool { trial.behavior is :healthy | :near_limit | :slower }
 
+fn is_breach(trial: Seen) -> Bool { trial.behavior is :over_limit | :swamped | :erroring }
+
 // The good behaviors are further apart than the drift tolerance, so a steady baseline is one that
 // behaves just as the first good one did.
 fn is_steady(seen: [Seen], baseline: Seen?) -> Bool {
@@ -117,6 +120,19 @@ fn expect_rules_hold(plan: Plan, report: Report, seen: [Seen]) {
 
   expect (report.ending == :recovered) == (report.recovery is not none)
   expect report.ending != :reached_ceiling or report.supported?.rate == plan.ceiling
+  if report.ending is some(ending) { expect_fair_ending(ending, seen) }
+}
+
+fn expect_fair_ending(ending: Ending, seen: [Seen]) {
+  has_breached = seen.any(trial => is_breach(trial))
+  expect ending != :no_baseline or has_breached
+  if seen.any(trial => trial.purpose is :baseline and is_good(trial)) { return }
+
+  if seen.last()?.behavior == :short {
+    expect ending == :generator_limited
+  } else {
+    expect ending == if has_breached { :no_baseline } else { :never_settled }
+  }
 }
 
 test "the rules hold after every trial, whatever the service does" (settings: Settings, seed: u32) {

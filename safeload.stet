@@ -10,7 +10,7 @@ import ./plan { Plan }
 import ./reading { BadReading, Measurement, Reading, measure }
 import ./settings { InvalidPlan, Settings }
 import ./trial { Purpose, Trial }
-import ./verdict { earns_pass, judge }
+import ./verdict { breaches_limit, earns_pass, judge }
 
 // Asks the generator to send `rate` requests a second for `window`, and to report what happened.
 pub data Request {
@@ -130,6 +130,11 @@ export fn Search.report(self) -> Report {
   claim if result.supported is some(finding) { backs(@plan, @trials, :climb, finding) }
   claim if result.recovery is some(finding) { backs(@plan, @trials, :recovery, finding) }
   claim result.evidence.map(entry => entry.trial) == @trials
+
+  // The service is only blamed if it breached a limit.
+  claim if result.ending == :no_baseline {
+    any trial in @trials { breaches_limit(@plan.trial, trial.readings) }
+  }
 
   Report {
     ending: @course.ending,

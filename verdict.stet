@@ -33,6 +33,13 @@ pub spec fn earns_pass(rules: TrialRules, rate: Int, readings: [Measurement]) ->
     })
 }
 
+// Whether one of the final readings is over a limit.
+pub spec fn breaches_limit(rules: TrialRules, readings: [Measurement]) -> Bool {
+  any reading in readings[max(readings.size - rules.settle_readings, 0)..] {
+    not is_within(rules.limits, reading)
+  }
+}
+
 spec fn kept_up(rules: TrialRules, rate: Int, reading: Measurement) -> Bool {
   micros = max(reading.elapsed, rules.window).micros()
   reading.sent * 1_000_000 * whole >= rate * micros * (whole - rules.max_shortfall)
