@@ -19,6 +19,7 @@ SPEC.md is a short brief. These are the places where it could be read another wa
 7. Every search ends, whatever the readings are.
 8. A trial with a final reading over one of my limits never passes, however few errors it took.
 9. A trial never counts if a baseline beside it has moved by more than both my tolerance and README.md's rule for stray errors allow.
+10. I'm only told that the service couldn't carry the baseline rate if some trial breached a limit.
 
 ## Other rules
 - A request that's reported as neither an answer nor an error counts as an error. A reading with more outcomes than requests is refused.

@@ -82,6 +82,8 @@ func main() {
 4. **Check for drift.** Every few rates, and at the end, the baseline is repeated. If it has moved, the trials since the last steady one are void, and are run again once it's back.
 5. **Recover.** After an overload, the rate drops to the last one that cleared, and then steps down until the service passes often enough again.
 
+If a search gives up before any baseline has passed, it ends as "generator limited" if its last trial fell short. Otherwise it ends as "no baseline" if any of its trials was a failure or a borderline failure, and as "never settled" if none was.
+
 The supported rate is as fine as your step up, and the recovery rate as fine as your step down.
 
 ## Stray errors
@@ -98,10 +100,11 @@ Proved of the Stet library, for every plan and every series of readings:
 - A reading's latency and share of errors are never understated.
 - A supported rate or a recovery rate has the required number of passes in a row, at that rate. The nearest baselines before and after each of them passed, and agreed with the first baseline that passed, by the drift tolerance and the rule for stray errors.
 - No later ramp or climb was declared an overload at that rate or a lower one. When to declare one is only tested.
+- A search only ends as "no baseline" if some trial had a final reading over a limit.
 - The report lists every finished trial, at the rate that was requested. A refused reading changes nothing.
 
 Only tested, by examples and by whole searches against generated services:
-- That a search ends, gives the right reason, and finds the best rates that the steps allow.
+- That a search ends, gives the right reason in every other respect, and finds the best rates that the steps allow.
 - Which trials are borderline, how often they're repeated, and the way down to recovery.
 - That the settings for settling and repeating reach the rules, and all of the Go package, including goroutines that share a search.
 

@@ -15,9 +15,10 @@ pub type Ending =
   | not_recovered
   // The generator couldn't send the next rate, so the service may be able to carry more.
   | generator_limited
-  // The readings at the next rate kept within the limits, but wouldn't settle.
+  // The readings at the next rate kept within the limits, but wouldn't settle. That may be the
+  // first baseline, or a ramp on the way to it.
   | never_settled
-  // The service couldn't carry even the baseline rate.
+  // The service couldn't carry even the baseline rate. Some trial breached a limit.
   | no_baseline
   // The baseline was unsteady more often than the plan allows.
   | drifted
@@ -27,6 +28,8 @@ pub type Course {
   pub readonly rate: Rate,
   pub readonly purpose: Purpose,
   pub readonly ending: Ending? = none,
+  // Whether any trial of the whole search has breached a limit.
+  pub readonly has_breached: Bool = false,
   streak: Streak = Streak.new(),
   // The round that's under way, or none until a baseline has passed.
   round: Round? = none,
@@ -57,6 +60,15 @@ pub spec fn Course.fits(self, plan: Plan) -> Bool {
     and plan.baseline_rate <= round.frontier <= plan.ceiling
 }
 
+// Whether the course only blames the service, or is on its way to, after a breach of a limit.
+pub spec fn Course.is_fair(self) -> Bool {
+  if @ending == :no_baseline or @round?.outcome == :no_baseline or @streak.has_breached {
+    @has_breached
+  } else {
+    true
+  }
+}
+
 pub fn Course.new(plan: Plan) -> Course {
   claim result.fits(plan) and result.rate <= plan.step_up and result.ending is none
 
@@ -70,6 +82,8 @@ pub fn Course.after_baseline(edit self, plan: Plan, verdict: Verdict, is_steady:
 
   claim @fits(plan) and @rate <= old @rate + plan.step_up
   claim if @rate > old @rate { is_steady }
+
+  if verdict.is_breach { @has_breached = true }
 
   if is_steady {
     if @round?.outcome is some(ending) {
@@ -89,7 +103,7 @@ pub fn Course.after_baseline(edit self, plan: Plan, verdict: Verdict, is_steady:
 
   @unsteady_baselines += 1
   if @unsteady_baselines > plan.drift.retries {
-    @ending = ending_without_baseline(verdict, @round is not none)
+    @ending = ending_without_baseline(verdict, @round is not none, @has_breached)
     return :inconclusive
   }
 
@@ -97,10 +111,11 @@ pub fn Course.after_baseline(edit self, plan: Plan, verdict: Verdict, is_steady:
   :repeat
 }
 
-table ending_without_baseline(verdict: Verdict, has_had_one: Bool) -> Ending {
-  :fell_short | _     => :generator_limited
-  _           | true  => :drifted
-  _           | false => :no_baseline
+table ending_without_baseline(verdict: Verdict, has_had_one: Bool, has_breached: Bool) -> Ending {
+  :fell_short | _     | _     => :generator_limited
+  _           | true  | _     => :drifted
+  _           | false | true  => :no_baseline
+  _           | false | false => :never_settled
 }
 
 // Takes the verdict on any other trial, and moves on to the next trial or to an ending.
@@ -109,6 +124,8 @@ pub fn Course.after_trial(edit self, plan: Plan, verdict: Verdict) -> Decision {
 
   claim @fits(plan) and @rate <= old @rate + plan.step_up
   claim if @rate > old @rate { verdict.is_pass }
+
+  if verdict.is_breach { @has_breached = true }
 
   // A ramp's rate isn't in question, so one clear pass is enough to go on.
   needed = if @purpose is :ramp { 1 } else { plan.repeats.required_passes }
@@ -120,7 +137,7 @@ pub fn Course.after_trial(edit self, plan: Plan, verdict: Verdict) -> Decision {
   } else if decision is :cleared {
     @head_for(plan, plan.baseline_rate, :baseline)
   } else {
-    @ending = ending_without_baseline(verdict, false)
+    @ending = ending_without_baseline(verdict, false, @has_breached)
   }
 
   decision

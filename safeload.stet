@@ -43,7 +43,8 @@ pub type Search {
   // The readings so far of the trial that's under way.
   readings: List<Measurement> = [],
 }
-  claim @course.fits(@plan)
+  claim @course.fits(@plan) and @course.is_fair()
+  claim @course.has_breached == any trial in @trials { breaches_limit(@plan.trial, trial.readings) }
   claim may_follow(@plan, @trials, @trials.size, @course.rate)
   claim every at, trial in @trials { may_follow(@plan, @trials, at, trial.rate) }
   claim every trial in @trials {

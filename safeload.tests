@@ -126,6 +126,31 @@ test "the load stays down until a baseline passes" {
   expect on_the_way.route() == "ra100" and on_the_way.course.ending == :no_baseline
 }
 
+test "a breach on an earlier ramp still counts against the service" {
+  search = run(Plan { ..small_plan, baseline_rate: 200 }, request => match request.trial {
+    0 => :over_limit
+    1 | 2 => :healthy
+    else => :jittery
+  })
+
+  expect search.route() == "ra100 ra100 ra100 ba200 ba200 ba200"
+  expect search.course.ending == :no_baseline
+}
+
+test "before a baseline has passed, the generator is only blamed for the last trial" {
+  plan = Plan { ..small_plan, baseline_rate: each(100, 200) }
+  short_last = run(plan, request => if request.trial == 0 { :over_limit } else { :short })
+  expect short_last.course.ending == :generator_limited
+
+  short_first = run(plan, request => if request.trial == 0 { :short } else { :jittery })
+  expect short_first.course.ending == :never_settled
+}
+
+test "a baseline that stops settling after one has passed has drifted" {
+  search = run(small_plan, request => if request.trial >= 7 { :jittery } else { :healthy })
+  expect search.course.ending == :drifted
+}
+
 test "a reading can't be recorded twice, or for another rate" {
   var search = Search.new(small_plan)
   request = search.next() else panic("a new search has a request")

@@ -19,7 +19,7 @@ pub type Streak {
   passes: Count = 0,
   setbacks: Count = 0,
   is_in_doubt: Bool = false,
-  has_breached: Bool = false,
+  pub readonly has_breached: Bool = false,
 }
 
 pub fn Streak.new() -> Streak { Streak {} }

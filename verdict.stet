@@ -5,19 +5,19 @@ import ./reading { Measurement }
 
 const micros_per_second = 1_000_000
 
-pub table Verdict | is_pass: Bool {
+pub table Verdict | is_pass: Bool | is_breach: Bool {
   // The readings settled, well within the limits.
-  passed          | true
+  passed          | true          | false
   // The readings settled within the limits, but close to one of them.
-  borderline_pass | true
+  borderline_pass | true          | false
   // A final reading was over a limit, but they weren't all far over.
-  borderline_fail | false
+  borderline_fail | false         | true
   // Every final reading was far over a limit.
-  failed          | false
+  failed          | false         | true
   // The generator didn't send the load that it was asked for.
-  fell_short      | false
+  fell_short      | false         | false
   // The final readings were within the limits, but never agreed.
-  unsettled       | false
+  unsettled       | false         | false
 }
 
 // What it takes to pass, in exact arithmetic: the generator kept up in every reading, and the final
@@ -64,6 +64,7 @@ pub spec fn are_close(tolerance: Tolerance, a: Measurement, b: Measurement) -> B
 // Returns the verdict on a trial's readings so far, or none if it needs another.
 pub fn judge(rules: TrialRules, rate: Rate, readings: [Measurement]) -> Verdict? {
   claim (result is some(verdict) and verdict.is_pass) == earns_pass(rules, rate, readings)
+  claim if result is some(verdict) { verdict.is_breach == breaches_limit(rules, readings) }
   claim if readings.size >= rules.max_readings { result is not none }
 
   if readings.size < rules.settle_readings { return none }

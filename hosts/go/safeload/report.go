@@ -63,8 +63,10 @@ const (
 	// GeneratorLimited means that the generator couldn't send the next rate.
 	GeneratorLimited Ending = "generator limited"
 	// NeverSettled means that the next rate's readings kept within the limits, but wouldn't settle.
+	// That may be the first baseline, or a ramp on the way to it.
 	NeverSettled Ending = "never settled"
-	// NoBaseline means that the service couldn't carry even the baseline rate.
+	// NoBaseline means that the service couldn't carry even the baseline rate. Some trial breached
+	// a limit.
 	NoBaseline Ending = "no baseline"
 	// Drifted means that the baseline was unsteady more often than the plan allows.
 	Drifted Ending = "drifted"
