@@ -38,7 +38,7 @@ pub spec fn backs(plan: Plan, trials: [Trial], purpose: Purpose, finding: Findin
     }
 }
 
-spec fn is_between_steady_baselines(plan: Plan, trials: [Trial], at: Int) -> Bool {
+pub spec fn is_between_steady_baselines(plan: Plan, trials: [Trial], at: Int) -> Bool {
   any before in 0..at {
     any after in at + 1..trials.size {
       is_steady_baseline(plan, trials, before)

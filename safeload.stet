@@ -5,7 +5,9 @@
 
 import ./course { Course, Ending }
 import ./drift { is_steady }
-import ./evidence { Finding, Standing, backs, recovery_rate, standing, supported_rate }
+import ./evidence {
+  Finding, Standing, backs, is_between_steady_baselines, recovery_rate, standing, supported_rate,
+}
 import ./plan { Plan }
 import ./reading { BadReading, Measurement, Reading, measure }
 import ./settings { InvalidPlan, Settings }
@@ -131,6 +133,9 @@ export fn Search.report(self) -> Report {
   claim if result.supported is some(finding) { backs(@plan, @trials, :climb, finding) }
   claim if result.recovery is some(finding) { backs(@plan, @trials, :recovery, finding) }
   claim result.evidence.map(entry => entry.trial) == @trials
+  claim every at, entry in result.evidence {
+    if entry.standing is :counted { is_between_steady_baselines(@plan, @trials, at) }
+  }
 
   // The service is only blamed if it breached a limit.
   claim if result.ending == :no_baseline {
