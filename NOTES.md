@@ -1,13 +1,7 @@
 # Notes
 
 ## Open questions
-SPEC.md is a short brief. These are the places where it could be read another way.
-
-- **What is the step up measured from?** From the trial just before, and not from the highest rate so far. So the load ramps back up after each baseline, and from zero at the start. That's safer, but costs trials.
-- **Which trials does a drifted baseline spoil?** All those between the steady baselines on either side of it, since nobody knows when the drift began. So a service that never recovers from an overload loses that round's passes too.
-- **Do earlier rounds still count after a drift that lasts?** Yes, even if the baseline now fails outright. The report gives their supported rate, and its ending says what went wrong afterward.
-- **Is a baseline that got faster a drift?** Yes. Passes on a cluster that has changed say nothing of the one that was meant.
-- **Does a shortfall before the readings settle spoil the trial?** Yes, a shortfall in any reading does. The operator says how much is a shortfall, and the default is more than 1%.
+None.
 
 ## Rules that must always hold
 1. No trial runs above my ceiling.
@@ -27,10 +21,15 @@ SPEC.md is a short brief. These are the places where it could be read another wa
 - Times are kept in microseconds. Limits are rounded down, and measurements up.
 - A reading's share of errors is rounded up to a part per million before it's compared with a limit or with another reading's.
 - A reading owes requests for its window or for its elapsed time, whichever is longer. Sending too many isn't held against it.
+- A shortfall in any reading spoils the trial, even one from before the readings settled. The operator says how much is a shortfall, and the default is more than 1%.
 - A trial that breaches a limit has failed, even if the generator also fell short or the readings never settled.
 - A clear failure is an overload at once. A rate whose retries run out is one only if some trial at it breached a limit.
+- The step up is measured from the trial just before, and not from the highest rate so far. So the load ramps back up after each baseline, and from zero at the start.
 - A ramp needs one clear pass, and its passes never make a recommendation.
 - A baseline that doesn't pass, for any reason, is unsteady, and uses up one of the baseline's retries.
+- A baseline that got faster has drifted too.
+- A drifted baseline voids every trial between the steady baselines on either side of it. So a service that never recovers from an overload loses that round's passes too.
+- Earlier rounds still count after a drift that lasts, even if the baseline now fails outright. The report gives their supported rate, and its ending says what went wrong afterward.
 - An overload in a void round still rules out that rate and those above it, until they clear again.
 - Recovery is never sought below the baseline rate. A rate that stays inconclusive on the way down is treated as not recovered.
 - A service that didn't recover gets one last baseline, and is never overloaded again.
