@@ -60,6 +60,7 @@ type TrialRules struct {
 	// A reading is borderline if it's within BorderlineMargin of a limit, on either side.
 	BorderlineMargin Share
 	// MaxShortfall is the share of a reading's requests that the generator may leave unsent.
+	// A generator with random arrivals needs more than DefaultPlan's 1%.
 	MaxShortfall Share
 }
 
