@@ -103,7 +103,7 @@ Proved of the Stet library, for every plan and every series of readings:
 - A supported rate or a recovery rate has the required number of passes in a row, at that rate. The nearest baselines before and after each of them passed, and agreed with the first baseline that passed, by the drift tolerance and the rule for stray errors.
 - No later ramp or climb was declared an overload at that rate or a lower one. When to declare one is only tested.
 - The report only marks a trial as counted if the nearest baselines before and after it passed, and agreed in the same way.
-- A search only ends as "no baseline" if some trial had a final reading over a limit.
+- A search only ends as "no baseline" if some trial had a final reading that was measured as over a limit. That a measurement isn't overstated, beyond its rounding, is only tested.
 - The report lists every finished trial, at the rate that was requested. A refused reading changes nothing.
 
 Only tested, by examples and by whole searches against generated services:
