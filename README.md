@@ -97,6 +97,7 @@ Latencies get no such allowance, and nor do your limits. A reading that's over a
 
 ## What's proved, and what's tested
 Proved of the Stet library, for every plan and every series of readings:
+- A search runs by exactly the settings that it was given. They're only refused if one is outside its range in [plan.stet](plan.stet).
 - No request is above the ceiling, or more than the permitted step above the trial before it. The rate only rises after a trial that passed.
 - A trial passes exactly when the generator kept up in all of its readings, to within the permitted shortfall, and the final readings agree and are within the limits. They agree by the settle tolerance and the rule for stray errors.
 - A reading's latency and share of errors are never understated.
@@ -109,6 +110,6 @@ Proved of the Stet library, for every plan and every series of readings:
 Only tested, by examples and by whole searches against generated services:
 - That a search ends, gives the right reason in every other respect, and finds the best rates that the steps allow.
 - Which trials are borderline, how often they're repeated, and the way down to recovery.
-- That the settings for settling and repeating reach the rules, and all of the Go package, including goroutines that share a search.
+- All of the Go package, including goroutines that share a search.
 
 Plans and readings are checked at run time, as they come in. The library has to take your generator's word for what it sent, and can't stop it from sending more than was asked.

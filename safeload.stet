@@ -10,7 +10,7 @@ import ./evidence {
 }
 import ./plan { Plan }
 import ./reading { BadReading, Measurement, Reading, measure }
-import ./settings { InvalidPlan, Settings }
+import ./settings { InvalidPlan, Settings, settings_of }
 import ./trial { Purpose, Trial }
 import ./verdict { breaches_limit, earns_pass, judge }
 
@@ -64,6 +64,10 @@ spec fn may_follow(plan: Plan, trials: [Trial], at: Int, rate: Int) -> Bool {
 
 export fn Search.start(settings: Settings) -> Search fails InvalidPlan {
   claim if succeeds { result.plan == settings.plan() and result.trials.is_empty() }
+  claim if succeeds { settings_of(result.plan) == settings }
+  claim every plan: Plan {
+    if settings_of(plan) == settings { succeeds }
+  }
 
   Search.new(settings.plan())
 }

@@ -30,18 +30,43 @@ pub data Settings {
 
 pub data InvalidPlan { reason: Text }
 
+// The settings that a plan holds, read back from it.
+pub spec fn settings_of(plan: Plan) -> Settings {
+  Settings {
+    baseline_rate: plan.baseline_rate,
+    ceiling: plan.ceiling,
+    step_up: plan.step_up,
+    step_down: plan.step_down,
+    percentile: plan.trial.limits.percentile,
+    latency_limit: plan.trial.limits.latency,
+    error_limit: plan.trial.limits.errors,
+    window: plan.trial.window,
+    settle_readings: plan.trial.settle_readings,
+    settle_latency: plan.trial.settle_tolerance.latency,
+    settle_errors: plan.trial.settle_tolerance.errors,
+    max_readings: plan.trial.max_readings,
+    borderline_margin: plan.trial.borderline_margin,
+    max_shortfall: plan.trial.max_shortfall,
+    required_passes: plan.repeats.required_passes,
+    extra_passes: plan.repeats.extra_passes,
+    trial_retries: plan.repeats.retries,
+    rates_between_baselines: plan.drift.rates_between_baselines,
+    drift_latency: plan.drift.tolerance.latency,
+    drift_errors: plan.drift.tolerance.errors,
+    drift_retries: plan.drift.retries,
+  }
+}
+
 pub fn Settings.plan(self) -> Plan fails InvalidPlan {
-  claim if succeeds { result.ceiling == @ceiling and result.step_up == @step_up }
-  claim if succeeds { result.repeats.required_passes == @required_passes }
-  claim if succeeds { result.trial.max_shortfall == @max_shortfall }
-  claim if succeeds {
-    result.trial.limits
-      == Limits { percentile: @percentile, latency: @latency_limit, errors: @error_limit }
+  // Every setting reaches its place unchanged. One that's added later has to join `settings_of`.
+  claim if succeeds { settings_of(result) == self }
+
+  // Settings are only refused if no plan could hold them.
+  claim every plan: Plan {
+    if settings_of(plan) == self { succeeds }
   }
 
-  claim if succeeds {
-    result.drift.tolerance == Tolerance { latency: @drift_latency, errors: @drift_errors }
-  }
+  claim never panics
 
   insist(@baseline_rate >= 1, "the baseline rate must be at least 1")
   insist(@baseline_rate <= @ceiling, "the baseline rate can't be above the ceiling")
