@@ -100,11 +100,11 @@ Proved of the Stet library, for every plan and every series of readings:
 - A search runs by exactly the settings that it was given. They're only refused if one is outside its range in [plan.stet](plan.stet).
 - No request is above the ceiling, or more than the permitted step above the trial before it. The rate only rises after a trial that passed.
 - A trial passes exactly when the generator kept up in all of its readings, to within the permitted shortfall, and the final readings agree and are within the limits. They agree by the settle tolerance and the rule for stray errors.
-- A reading's latency and share of errors are never understated.
+- A reading's latency is the lowest bucket bound that covers the percentile, and its share of errors is exact, rounded up to a part per million. So a reading is measured as over a limit exactly when its counts are. An answer is taken to be as slow as its bucket's bound.
 - A supported rate or a recovery rate has the required number of passes in a row, at that rate. The nearest baselines before and after each of them passed, and agreed with the first baseline that passed, by the drift tolerance and the rule for stray errors.
 - No later ramp or climb was declared an overload at that rate or a lower one. When to declare one is only tested.
 - The report only marks a trial as counted if the nearest baselines before and after it passed, and agreed in the same way.
-- A search only ends as "no baseline" if some trial had a final reading that was measured as over a limit. That a measurement isn't overstated, beyond its rounding, is only tested.
+- A search only ends as "no baseline" if some trial had a final reading over a limit.
 - The report lists every finished trial, at the rate that was requested. A refused reading changes nothing.
 
 Only tested, by examples and by whole searches against generated services:

@@ -23,6 +23,8 @@ pub data Measurement {
 }
 
 pub fn measure(reading: Reading, percentile: Share) -> Measurement fails BadReading {
+  proved require percentile > 0
+
   spec answered = reading.latencies.sum(bucket => bucket.count)
 
   claim fails == (has_negative_number(reading) or answered + reading.errors > reading.sent)
@@ -41,6 +43,17 @@ pub fn measure(reading: Reading, percentile: Share) -> Measurement fails BadRead
       answered == 0
     }
   }
+
+  // Nor does either slander it. Each is the least that would meet the claim above.
+  claim if succeeds {
+    result.error_share == 0 or (result.error_share - 1) * reading.sent < result.failed * whole
+  }
+
+  claim if succeeds and result.latency is some(latency) {
+    answered > 0 and is_needed(reading.latencies, latency, answered * percentile)
+  }
+
+  claim never panics
 
   if has_negative_number(reading) { fail :negative_number }
 
@@ -62,8 +75,15 @@ pub fn measure(reading: Reading, percentile: Share) -> Measurement fails BadRead
   }
 }
 
-spec fn answered_within(buckets: [Bucket], latency: Duration) -> Int {
+pub spec fn answered_within(buckets: [Bucket], latency: Duration) -> Int {
   buckets.sum(bucket => if bucket.up_to <= latency { bucket.count } else { 0 })
+}
+
+// Whether any shorter latency would cover fewer than `wanted` millionths of an answer.
+spec fn is_needed(buckets: [Bucket], latency: Duration, wanted: Int) -> Bool {
+  every shorter: Duration {
+    if shorter < latency { answered_within(buckets, shorter) * whole < wanted }
+  }
 }
 
 fn has_negative_number(reading: Reading) -> Bool {
@@ -85,11 +105,15 @@ fn share_of(part: Count, total: Count) -> Share {
 // service.
 fn latency_at(percentile: Share, buckets: [Bucket], answered: Count) -> Duration? {
   proved require every bucket in buckets { bucket.count >= 0 }
+  proved require percentile > 0 and answered == buckets.sum(bucket => bucket.count)
 
   claim (result is none) == (answered == 0)
   claim if result is some(latency) {
     answered_within(buckets, latency) * whole >= answered * percentile
   }
+
+  claim if result is some(latency) { is_needed(buckets, latency, answered * percentile) }
+  claim never panics
 
   if answered == 0 { return none }
 
@@ -97,12 +121,23 @@ fn latency_at(percentile: Share, buckets: [Bucket], answered: Count) -> Duration
   var covered: i128 = 0
   for at, bucket in rising {
     invariant covered == rising[..at].sum(earlier => earlier.count)
+    invariant covered * whole < answered * percentile
 
     covered += bucket.count
     if covered * whole >= i128(answered) * percentile {
       prove answered_within(rising[..at + 1], bucket.up_to) == covered
       prove answered_within(rising[at + 1..], bucket.up_to) >= 0
       prove answered_within(rising, bucket.up_to) >= covered
+      prove every shorter: Duration {
+        if shorter < bucket.up_to {
+          answered_within(buckets, shorter) * whole < answered * percentile
+        }
+      } by {
+        prove answered_within(rising[at..], shorter) == 0
+        prove answered_within(rising[..at], shorter) <= covered - bucket.count
+        prove answered_within(rising, shorter) <= covered - bucket.count
+      }
+
       return bucket.up_to
     }
   }

@@ -1,7 +1,7 @@
 // Decides when a trial has had enough readings, and what they show.
 
 import ./plan { Count, Limits, Rate, Share, Tolerance, TrialRules, whole }
-import ./reading { Measurement }
+import ./reading { Measurement, Reading, answered_within, measure }
 
 const micros_per_second = 1_000_000
 
@@ -48,6 +48,18 @@ spec fn kept_up(rules: TrialRules, rate: Int, reading: Measurement) -> Bool {
 spec fn is_within(limits: Limits, reading: Measurement) -> Bool {
   reading.error_share <= limits.errors
     and if reading.latency is some(latency) { latency <= limits.latency } else { true }
+}
+
+// Measuring neither hides a breach of a limit nor invents one. Its rounding changes nothing.
+pub proof fn limits_apply_to_the_counts(limits: Limits, reading: Reading) {
+  spec answered = reading.latencies.sum(bucket => bucket.count)
+  spec in_time = answered_within(reading.latencies, limits.latency)
+
+  claim if measure(reading, limits.percentile) returns measurement {
+    is_within(limits, measurement)
+      == ((reading.sent - answered) * whole <= limits.errors * reading.sent
+        and in_time * whole >= limits.percentile * answered)
+  }
 }
 
 pub spec fn are_close(tolerance: Tolerance, a: Measurement, b: Measurement) -> Bool {
