@@ -100,6 +100,7 @@ Proved of the Stet library, for every plan and every series of readings:
 - A search runs by exactly the settings that it was given. They're only refused if one is outside its range in [plan.stet](plan.stet).
 - No request is above the ceiling, or more than the permitted step above the trial before it. The rate only rises after a trial that passed.
 - A trial passes exactly when the generator kept up in all of its readings, to within the permitted shortfall, and the final readings agree and are within the limits. They agree by the settle tolerance and the rule for stray errors.
+- A trial ends as soon as its readings agree, or at the most readings that the plan allows. Its verdict is the one that they call for, whether that's borderline, a failure, a shortfall or unsettled.
 - A reading's latency is the lowest bucket bound that covers the percentile, and its share of errors is exact, rounded up to a part per million. So a reading is measured as over a limit exactly when its counts are. An answer is taken to be as slow as its bucket's bound.
 - A supported rate or a recovery rate has the required number of passes in a row, at that rate. The nearest baselines before and after each of them passed, and agreed with the first baseline that passed, by the drift tolerance and the rule for stray errors.
 - No later ramp or climb was declared an overload at that rate or a lower one. When to declare one is only tested.
@@ -109,7 +110,7 @@ Proved of the Stet library, for every plan and every series of readings:
 
 Only tested, by examples and by whole searches against generated services:
 - That a search ends, gives the right reason in every other respect, and finds the best rates that the steps allow.
-- Which trials are borderline, how often they're repeated, and the way down to recovery.
+- How often a trial is repeated, and the way down to recovery.
 - All of the Go package, including goroutines that share a search.
 
 Plans and readings are checked at run time, as they come in. The library has to take your generator's word for what it sent, and can't stop it from sending more than was asked.

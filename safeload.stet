@@ -12,7 +12,7 @@ import ./plan { Plan }
 import ./reading { BadReading, Measurement, Reading, measure }
 import ./settings { InvalidPlan, Settings, settings_of }
 import ./trial { Purpose, Trial }
-import ./verdict { breaches_limit, earns_pass, judge }
+import ./verdict { breaches_limit, deserves, earns_pass, is_complete, judge }
 
 // Asks the generator to send `rate` requests a second for `window`, and to report what happened.
 pub data Request {
@@ -52,6 +52,11 @@ pub type Search {
   claim every trial in @trials {
     trial.verdict.is_pass == earns_pass(@plan.trial, trial.rate, trial.readings)
   }
+  claim every trial in @trials {
+    deserves(@plan.trial, trial.rate, trial.readings, trial.verdict)
+  }
+  claim not is_complete(@plan.trial, @readings)
+  claim every trial in @trials { is_complete(@plan.trial, trial.readings) }
 
 // Whether the trial at position `at` may run at this rate. It has to be within the ceiling and the
 // permitted step, and only rise after a pass.

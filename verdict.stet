@@ -23,21 +23,65 @@ pub table Verdict | is_pass: Bool | is_breach: Bool {
 // What it takes to pass, in exact arithmetic: the generator kept up in every reading, and the final
 // ones agree and are within the limits.
 pub spec fn earns_pass(rules: TrialRules, rate: Int, readings: [Measurement]) -> Bool {
-  if readings.size < rules.settle_readings { return false }
-
-  final = readings[readings.size - rules.settle_readings..]
   (every reading in readings { kept_up(rules, rate, reading) })
-    and (every reading in final { is_within(rules.limits, reading) })
-    and (every a in final {
-      every b in final { are_close(rules.settle_tolerance, a, b) }
-    })
+    and has_settled(rules, readings)
+    and not breaches_limit(rules, readings)
+}
+
+// Whether the readings call for this verdict. They always call for just one.
+pub spec fn deserves(
+  rules: TrialRules,
+  rate: Int,
+  readings: [Measurement],
+  verdict: Verdict,
+) -> Bool {
+  is_short = any reading in readings { not kept_up(rules, rate, reading) }
+  is_near = any reading in last_few(rules, readings) {
+    is_over(rules.limits, whole - rules.borderline_margin, reading)
+  }
+
+  match verdict {
+    :passed => earns_pass(rules, rate, readings) and not is_near
+    :borderline_pass => earns_pass(rules, rate, readings) and is_near
+    :borderline_fail => breaches_limit(rules, readings) and not is_far_over(rules, readings)
+    :failed => breaches_limit(rules, readings) and is_far_over(rules, readings)
+    :fell_short => not breaches_limit(rules, readings) and is_short
+    :unsettled => not (breaches_limit(rules, readings) or is_short or has_settled(rules, readings))
+  }
+}
+
+// Whether a trial with these readings needs no more.
+pub spec fn is_complete(rules: TrialRules, readings: [Measurement]) -> Bool {
+  has_settled(rules, readings) or readings.size >= rules.max_readings
+}
+
+spec fn has_settled(rules: TrialRules, readings: [Measurement]) -> Bool {
+  readings.size >= rules.settle_readings and every a in last_few(rules, readings) {
+    every b in last_few(rules, readings) { are_close(rules.settle_tolerance, a, b) }
+  }
+}
+
+spec fn last_few(rules: TrialRules, readings: [Measurement]) -> [Measurement] {
+  readings[max(readings.size - rules.settle_readings, 0)..]
 }
 
 // Whether one of the final readings is over a limit.
 pub spec fn breaches_limit(rules: TrialRules, readings: [Measurement]) -> Bool {
-  any reading in readings[max(readings.size - rules.settle_readings, 0)..] {
-    not is_within(rules.limits, reading)
+  any reading in last_few(rules, readings) { not is_within(rules.limits, reading) }
+}
+
+// Whether every final reading is over a limit by more than the borderline margin.
+pub spec fn is_far_over(rules: TrialRules, readings: [Measurement]) -> Bool {
+  every reading in last_few(rules, readings) {
+    is_over(rules.limits, whole + rules.borderline_margin, reading)
   }
+}
+
+// Whether a reading is over `millionths` of either limit.
+spec fn is_over(limits: Limits, millionths: Int, reading: Measurement) -> Bool {
+  reading.error_share * whole > limits.errors * millionths
+    or (reading.latency is some(latency)
+      and latency.micros() * whole > limits.latency.micros() * millionths)
 }
 
 spec fn kept_up(rules: TrialRules, rate: Int, reading: Measurement) -> Bool {
@@ -77,7 +121,8 @@ pub spec fn are_close(tolerance: Tolerance, a: Measurement, b: Measurement) -> B
 pub fn judge(rules: TrialRules, rate: Rate, readings: [Measurement]) -> Verdict? {
   claim (result is some(verdict) and verdict.is_pass) == earns_pass(rules, rate, readings)
   claim if result is some(verdict) { verdict.is_breach == breaches_limit(rules, readings) }
-  claim if readings.size >= rules.max_readings { result is not none }
+  claim if result is some(verdict) { deserves(rules, rate, readings, verdict) }
+  claim (result is not none) == is_complete(rules, readings)
 
   if readings.size < rules.settle_readings { return none }
 
@@ -134,6 +179,8 @@ fn is_within_chance(a: Count, b: Count) -> Bool {
 // Whether a reading is over either limit, once the limits are scaled by `scale` millionths.
 fn exceeds(limits: Limits, scale: Int, reading: Measurement) -> Bool {
   require 0 <= scale <= 2 * whole
+
+  claim result == is_over(limits, scale, reading)
 
   if reading.error_share * whole > limits.errors * scale { return true }
   latency = reading.latency else return false
