@@ -102,15 +102,16 @@ Proved of the Stet library, for every plan and every series of readings:
 - A trial passes exactly when the generator kept up in all of its readings, to within the permitted shortfall, and the final readings agree and are within the limits. They agree by the settle tolerance and the rule for stray errors.
 - A trial ends as soon as its readings agree, or at the most readings that the plan allows. Its verdict is the one that they call for, whether that's borderline, a failure, a shortfall or unsettled.
 - A reading's latency is the lowest bucket bound that covers the percentile, and its share of errors is exact, rounded up to a part per million. So a reading is measured as over a limit exactly when its counts are. An answer is taken to be as slow as its bucket's bound.
+- A rate is tried again until it's decided. It clears once it has its passes in a row, with the extra ones if any was in doubt. It's declared overloaded exactly when a trial clearly fails, or when its retries run out and one of its trials breached a limit.
 - A supported rate or a recovery rate has the required number of passes in a row, at that rate. The nearest baselines before and after each of them passed, and agreed with the first baseline that passed, by the drift tolerance and the rule for stray errors.
-- No later ramp or climb was declared an overload at that rate or a lower one. When to declare one is only tested.
+- No later ramp or climb was an overload at that rate or a lower one.
 - The report only marks a trial as counted if the nearest baselines before and after it passed, and agreed in the same way.
 - A search only ends as "no baseline" if some trial had a final reading over a limit.
 - The report lists every finished trial, at the rate that was requested. A refused reading changes nothing.
 
 Only tested, by examples and by whole searches against generated services:
 - That a search ends, gives the right reason in every other respect, and finds the best rates that the steps allow.
-- How often a trial is repeated, and the way down to recovery.
+- How often a baseline is repeated, and the way down to recovery.
 - All of the Go package, including goroutines that share a search.
 
 Plans and readings are checked at run time, as they come in. The library has to take your generator's word for what it sent, and can't stop it from sending more than was asked.

@@ -1,8 +1,9 @@
 // Chooses the rate and the purpose of each trial.
 
+import ./history { keeps_to_open_rate, open_verdicts }
 import ./plan { Count, Plan, Rate }
 import ./streak { Decision, Streak }
-import ./trial { Purpose }
+import ./trial { Purpose, Trial }
 import ./verdict { Verdict }
 
 // Why a search ended.
@@ -69,6 +70,12 @@ pub spec fn Course.is_fair(self) -> Bool {
   }
 }
 
+// Whether the course remembers the trials at the rate that's in question, and no others.
+pub spec fn Course.keeps_count(self, trials: [Trial]) -> Bool {
+  keeps_to_open_rate(trials, @purpose, @rate)
+    and if @ending is none { @streak.sums_up(open_verdicts(trials)) } else { true }
+}
+
 pub fn Course.new(plan: Plan) -> Course {
   claim result.fits(plan) and result.rate <= plan.step_up and result.ending is none
 
@@ -124,6 +131,12 @@ pub fn Course.after_trial(edit self, plan: Plan, verdict: Verdict) -> Decision {
 
   claim @fits(plan) and @rate <= old @rate + plan.step_up
   claim if @rate > old @rate { verdict.is_pass }
+  claim if result is not :repeat and @ending is none { @streak.sums_up([]) }
+  claim every earlier: List<Verdict> {
+    if (old @streak).sums_up(earlier) {
+      if result is :repeat { @streak.sums_up(earlier + [verdict]) }
+    }
+  }
 
   if verdict.is_breach { @has_breached = true }
 

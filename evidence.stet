@@ -48,7 +48,7 @@ pub spec fn is_between_steady_baselines(plan: Plan, trials: [Trial], at: Int) ->
   }
 }
 
-spec fn is_steady_baseline(plan: Plan, trials: [Trial], at: Int) -> Bool {
+pub spec fn is_steady_baseline(plan: Plan, trials: [Trial], at: Int) -> Bool {
   trial = trials.get(at) else return false
   trial.purpose is :baseline
     and trial.verdict.is_pass

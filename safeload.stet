@@ -8,11 +8,12 @@ import ./drift { is_steady }
 import ./evidence {
   Finding, Standing, backs, is_between_steady_baselines, recovery_rate, standing, supported_rate,
 }
+import ./history { is_rightly_decided, keeps_to_open_rate, open_verdicts }
 import ./plan { Plan }
 import ./reading { BadReading, Measurement, Reading, measure }
 import ./settings { InvalidPlan, Settings, settings_of }
 import ./trial { Purpose, Trial }
-import ./verdict { breaches_limit, deserves, earns_pass, is_complete, judge }
+import ./verdict { breaches_limit, deserves, earns_pass, is_complete, is_far_over, judge }
 
 // Asks the generator to send `rate` requests a second for `window`, and to report what happened.
 pub data Request {
@@ -57,6 +58,14 @@ pub type Search {
   }
   claim not is_complete(@plan.trial, @readings)
   claim every trial in @trials { is_complete(@plan.trial, trial.readings) }
+  claim @course.keeps_count(@trials)
+  claim every at, trial in @trials { keeps_to_open_rate(@trials[..at], trial.purpose, trial.rate) }
+  claim every at in 0..@trials.size { is_rightly_decided(@plan, @trials, at) }
+  claim every trial in @trials {
+    if trial.purpose is not :baseline and is_far_over(@plan.trial, trial.readings) {
+      trial.decision is :overloaded
+    }
+  }
 
 // Whether the trial at position `at` may run at this rate. It has to be within the ceiling and the
 // permitted step, and only rise after a pass.
@@ -134,7 +143,15 @@ export fn Search.record(edit self, request: Request, reading: Reading)
     @course.after_trial(@plan, verdict)
   }
 
+  spec before = @trials
   @trials.push(Trial { purpose, rate, readings, verdict, decision })
+  prove @trials[..before.size] == before
+  prove open_verdicts(@trials)
+    == if purpose is not :baseline and decision is :repeat {
+      open_verdicts(before) + [verdict]
+    } else {
+      []
+    }
 }
 
 // Returns what the trials so far show. It may be called at any time.
@@ -144,6 +161,15 @@ export fn Search.report(self) -> Report {
   claim result.evidence.map(entry => entry.trial) == @trials
   claim every at, entry in result.evidence {
     if entry.standing is :counted { is_between_steady_baselines(@plan, @trials, at) }
+  }
+
+  // Whatever was decided, a supported rate hasn't since been swamped on the way up.
+  claim if result.supported is some(finding) {
+    every later in @trials[finding.last_trial + 1..] {
+      if later.purpose is :ramp | :climb and is_far_over(@plan.trial, later.readings) {
+        later.rate > finding.rate
+      }
+    }
   }
 
   // The service is only blamed if it breached a limit.

@@ -22,10 +22,48 @@ pub type Streak {
   pub readonly has_breached: Bool = false,
 }
 
+// What has to be made of a rate after the `latest` verdict on it, given the `earlier` ones.
+pub spec fn due_decision(
+  rules: RepeatRules,
+  needed: Int,
+  earlier: [Verdict],
+  latest: Verdict,
+) -> Decision {
+  verdicts = earlier + [latest]
+  if latest is :failed { return :overloaded }
+  if latest.is_pass {
+    extra = if verdicts.all(verdict => verdict is :passed) { 0 } else { rules.extra_passes }
+    return if passes_in_a_row(verdicts) >= needed + extra { :cleared } else { :repeat }
+  }
+
+  if verdicts.count(verdict => not verdict.is_pass) <= rules.retries { return :repeat }
+  if verdicts.any(verdict => verdict.is_breach) { :overloaded } else { :inconclusive }
+}
+
+// How many passes the verdicts end with.
+pub spec fn passes_in_a_row(verdicts: [Verdict]) -> Int {
+  last = verdicts.last() else return 0
+  if last.is_pass { passes_in_a_row(verdicts[..verdicts.size - 1]) + 1 } else { 0 }
+}
+
+pub spec fn Streak.sums_up(self, verdicts: [Verdict]) -> Bool {
+  @passes == passes_in_a_row(verdicts)
+    and @setbacks == verdicts.count(verdict => not verdict.is_pass)
+    and @is_in_doubt == not verdicts.all(verdict => verdict is :passed)
+    and @has_breached == verdicts.any(verdict => verdict.is_breach)
+}
+
 pub fn Streak.new() -> Streak { Streak {} }
 
 // Adds a trial's verdict. `needed` is how many clear passes in a row would clear the rate.
 pub fn Streak.add(edit self, rules: RepeatRules, needed: Count, verdict: Verdict) -> Decision {
+  claim every earlier: List<Verdict> {
+    if (old self).sums_up(earlier) {
+      result == due_decision(rules, needed, earlier, verdict)
+        and if result is :repeat { @sums_up(earlier + [verdict]) }
+    }
+  }
+
   if verdict is not :passed { @is_in_doubt = true }
 
   match verdict {

@@ -1,0 +1,36 @@
+// Terms for claims about a search's trials so far. None of this runs.
+
+import ./evidence { is_steady_baseline }
+import ./plan { Plan }
+import ./streak { due_decision }
+import ./trial { Purpose, Trial }
+import ./verdict { Verdict }
+
+// Whether the trial left its rate in need of another. Baselines are repeated by their own rule.
+pub spec fn is_undecided(trial: Trial) -> Bool {
+  trial.purpose is not :baseline and trial.decision is :repeat
+}
+
+// The verdicts so far on the rate that's in question.
+pub spec fn open_verdicts(trials: [Trial]) -> [Verdict] {
+  last = trials.last() else return []
+  if is_undecided(last) { open_verdicts(trials[..trials.size - 1]) + [last.verdict] } else { [] }
+}
+
+// Whether the decision on the trial at `at` is the one that the verdicts call for.
+pub spec fn is_rightly_decided(plan: Plan, trials: [Trial], at: Int) -> Bool {
+  trial = trials.get(at) else return false
+  if trial.purpose is :baseline {
+    return trial.decision is not :overloaded
+      and (trial.decision is :cleared) == is_steady_baseline(plan, trials, at)
+  }
+
+  needed = if trial.purpose is :ramp { 1 } else { plan.repeats.required_passes }
+  trial.decision == due_decision(plan.repeats, needed, open_verdicts(trials[..at]), trial.verdict)
+}
+
+// Whether a trial that comes after these keeps to a rate that's still in question.
+pub spec fn keeps_to_open_rate(trials: [Trial], purpose: Purpose, rate: Int) -> Bool {
+  last = trials.last() else return true
+  if is_undecided(last) { purpose == last.purpose and rate == last.rate } else { true }
+}
