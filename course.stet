@@ -76,6 +76,34 @@ pub spec fn Course.keeps_count(self, trials: [Trial]) -> Bool {
     and if @ending is none { @streak.sums_up(open_verdicts(trials)) } else { true }
 }
 
+// Whether the purpose and the rate suit the stage that the search has reached.
+pub spec fn Course.is_on_route(self, plan: Plan) -> Bool {
+  round =
+    @round else return @purpose is :baseline or (@purpose is :ramp and @rate < plan.baseline_rate)
+  match @purpose {
+    :baseline => true
+    :ramp => round.outcome is none and @rate < round.frontier
+    :climb => round.outcome is none and @rate == round.frontier
+    :recovery => round.outcome is none
+  }
+}
+
+// What's left to do, weightiest first. Every trial lowers one part, and raises none before it.
+pub spec fn Course.work_left(self, plan: Plan) -> (Int, Int, Int, Int, Int) {
+  if @ending is not none { return (0, 0, 0, 0, 0) }
+
+  baselines = 1 + max(plan.drift.retries - @unsteady_baselines, 0)
+  (retries, passes) = @streak.work_left(plan.repeats)
+  round =
+    @round else return (baselines, plan.ceiling + 2, plan.baseline_rate - @rate, retries, passes)
+
+  if round.outcome is not none { return (baselines, 0, 0, 0, 0) }
+  if @purpose is :recovery { return (baselines, 1, @rate, retries, passes) }
+
+  ramp = round.frontier - @rate + if @purpose is :baseline { 1 } else { 0 }
+  (baselines, plan.ceiling + 2 - round.frontier, ramp, retries, passes)
+}
+
 pub fn Course.new(plan: Plan) -> Course {
   claim result.fits(plan) and result.rate <= plan.step_up and result.ending is none
 
@@ -86,7 +114,9 @@ pub fn Course.new(plan: Plan) -> Course {
 // Takes the verdict on a baseline, and moves on to the next trial or to an ending.
 pub fn Course.after_baseline(edit self, plan: Plan, verdict: Verdict, is_steady: Bool) -> Decision {
   proved require @fits(plan) and @purpose is :baseline
+  proved require @is_on_route(plan) and @ending is none
 
+  claim @is_on_route(plan) and @work_left(plan) < (old self).work_left(plan)
   claim @fits(plan) and @rate <= old @rate + plan.step_up
   claim if @rate > old @rate { is_steady }
 
@@ -127,8 +157,10 @@ table ending_without_baseline(verdict: Verdict, has_had_one: Bool, has_breached:
 
 // Takes the verdict on any other trial, and moves on to the next trial or to an ending.
 pub fn Course.after_trial(edit self, plan: Plan, verdict: Verdict) -> Decision {
-  proved require @fits(plan)
+  proved require @fits(plan) and @purpose is not :baseline
+  proved require @is_on_route(plan) and @ending is none
 
+  claim @is_on_route(plan) and @work_left(plan) < (old self).work_left(plan)
   claim @fits(plan) and @rate <= old @rate + plan.step_up
   claim if @rate > old @rate { verdict.is_pass }
   claim if result is not :repeat and @ending is none { @streak.sums_up([]) }

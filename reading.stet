@@ -27,7 +27,7 @@ pub fn measure(reading: Reading, percentile: Share) -> Measurement fails BadRead
 
   spec answered = reading.latencies.sum(bucket => bucket.count)
 
-  claim fails == (has_negative_number(reading) or answered + reading.errors > reading.sent)
+  claim fails == is_impossible(reading)
   claim if succeeds {
     result.sent == reading.sent and result.elapsed == reading.elapsed
   }
@@ -73,6 +73,11 @@ pub fn measure(reading: Reading, percentile: Share) -> Measurement fails BadRead
     error_share: share_of(failed, reading.sent),
     latency: latency_at(percentile, reading.latencies, reading.sent - failed),
   }
+}
+
+pub spec fn is_impossible(reading: Reading) -> Bool {
+  has_negative_number(reading)
+    or reading.latencies.sum(bucket => bucket.count) + reading.errors > reading.sent
 }
 
 pub spec fn answered_within(buckets: [Bucket], latency: Duration) -> Int {

@@ -10,7 +10,7 @@ import ./evidence {
 }
 import ./history { is_rightly_decided, keeps_to_open_rate, open_verdicts }
 import ./plan { Plan }
-import ./reading { BadReading, Measurement, Reading, measure }
+import ./reading { BadReading, Measurement, Reading, is_impossible, measure }
 import ./settings { InvalidPlan, Settings, settings_of }
 import ./trial { Purpose, Trial }
 import ./verdict { breaches_limit, deserves, earns_pass, is_complete, is_far_over, judge }
@@ -46,7 +46,7 @@ pub type Search {
   // The readings so far of the trial that's under way.
   readings: List<Measurement> = [],
 }
-  claim @course.fits(@plan) and @course.is_fair()
+  claim @course.fits(@plan) and @course.is_fair() and @course.is_on_route(@plan)
   claim @course.has_breached == any trial in @trials { breaches_limit(@plan.trial, trial.readings) }
   claim may_follow(@plan, @trials, @trials.size, @course.rate)
   claim every at, trial in @trials { may_follow(@plan, @trials, at, trial.rate) }
@@ -74,6 +74,12 @@ spec fn may_follow(plan: Plan, trials: [Trial], at: Int, rate: Int) -> Bool {
 
   previous = trials.get(at - 1) else return rate <= plan.step_up
   rate <= previous.rate + if previous.verdict.is_pass { plan.step_up } else { 0 }
+}
+
+// What's left to do, weightiest first. Every reading lowers one part, and raises none before it.
+pub spec fn Search.work_left(self) -> (Int, Int, Int, Int, Int, Int) {
+  (baselines, stage, distance, retries, passes) = @course.work_left(@plan)
+  (baselines, stage, distance, retries, passes, @plan.trial.max_readings - @readings.size)
 }
 
 export fn Search.start(settings: Settings) -> Search fails InvalidPlan {
@@ -112,6 +118,8 @@ export fn Search.record(edit self, request: Request, reading: Reading)
     fails OutOfTurn | BadReading {
   claim @plan == old @plan
   claim if fails { identical(self, old self) }
+  claim if succeeds { @work_left() < (old self).work_left() }
+  claim fails == (request != (old self).next() or is_impossible(reading))
 
   // Either the trial goes on at the same rate, or it joins the others as it was requested.
   claim if succeeds {

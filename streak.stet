@@ -53,6 +53,12 @@ pub spec fn Streak.sums_up(self, verdicts: [Verdict]) -> Bool {
     and @has_breached == verdicts.any(verdict => verdict.is_breach)
 }
 
+// The retries that are left, and then the passes. Each trial that's repeated uses up one or the
+// other.
+pub spec fn Streak.work_left(self, rules: RepeatRules) -> (Int, Int) {
+  (max(rules.retries - @setbacks, 0), max(rules.required_passes + rules.extra_passes - @passes, 0))
+}
+
 pub fn Streak.new() -> Streak { Streak {} }
 
 // Adds a trial's verdict. `needed` is how many clear passes in a row would clear the rate.

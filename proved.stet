@@ -1,0 +1,32 @@
+// Claims about a whole search, on the loop that a host runs. It isn't part of the built library.
+
+import ./reading { BadReading, Reading }
+import ./safeload { OutOfTurn, Report, Request, Search }
+import ./settings { Settings }
+
+// Stands for any generator and any service. Nothing is known about its readings.
+pub port Generator {
+  read(request: Request) -> Reading
+}
+
+// Every search ends, whatever the readings are, unless the host stops at a refusal.
+pub fn run_to_the_end(settings: Settings) -> Report {
+  claim terminates
+  claim if succeeds { result.ending is not none }
+
+  var search = Search.start(settings)
+  while search.next() is some(request) {
+    decreases (
+      search.work_left().0,
+      search.work_left().1,
+      search.work_left().2,
+      search.work_left().3,
+      search.work_left().4,
+      search.work_left().5,
+    )
+
+    search.record(request, Generator.read(request))
+  }
+
+  search.report()
+}
