@@ -98,7 +98,7 @@ Latencies get no such allowance, and nor do your limits. A reading that's over a
 ## What's proved, and what's tested
 Proved of the Stet library, for every plan and every series of readings:
 - A search runs by exactly the settings that it was given. They're only refused if one is outside its range in [plan.stet](plan.stet).
-- Every search ends, as long as your generator keeps giving it readings. A reading is only refused if it's impossible, or isn't for the request that's waiting.
+- Every search ends, as long as your generator keeps giving it readings. No settings or readings make it panic, though it can run out of memory. A reading is only refused if it's impossible, or isn't for the request that's waiting.
 - No request is above the ceiling, or more than the permitted step above the trial before it. The rate only rises after a trial that passed.
 - A trial passes exactly when the generator kept up in all of its readings, to within the permitted shortfall, and the final readings agree and are within the limits. They agree by the settle tolerance and the rule for stray errors.
 - A trial ends as soon as its readings agree, or at the most readings that the plan allows. Its verdict is the one that they call for, whether that's borderline, a failure, a shortfall or unsettled.

@@ -104,6 +104,11 @@ pub spec fn Course.work_left(self, plan: Plan) -> (Int, Int, Int, Int, Int) {
   (baselines, plan.ceiling + 2 - round.frontier, ramp, retries, passes)
 }
 
+// A trial raises each count by at most one, which is why none of them can overflow.
+pub spec fn Course.highest_count(self) -> Int {
+  max(@streak.highest_count(), max(@unsteady_baselines, @round?.rates_cleared else 0))
+}
+
 pub fn Course.new(plan: Plan) -> Course {
   claim result.fits(plan) and result.rate <= plan.step_up and result.ending is none
 
@@ -117,6 +122,7 @@ pub fn Course.after_baseline(edit self, plan: Plan, verdict: Verdict, is_steady:
   proved require @is_on_route(plan) and @ending is none
 
   claim @is_on_route(plan) and @work_left(plan) < (old self).work_left(plan)
+  claim @highest_count() <= (old self).highest_count() + 1
   claim @fits(plan) and @rate <= old @rate + plan.step_up
   claim if @rate > old @rate { is_steady }
 
@@ -161,6 +167,7 @@ pub fn Course.after_trial(edit self, plan: Plan, verdict: Verdict) -> Decision {
   proved require @is_on_route(plan) and @ending is none
 
   claim @is_on_route(plan) and @work_left(plan) < (old self).work_left(plan)
+  claim @highest_count() <= (old self).highest_count() + 1
   claim @fits(plan) and @rate <= old @rate + plan.step_up
   claim if @rate > old @rate { verdict.is_pass }
   claim if result is not :repeat and @ending is none { @streak.sums_up([]) }

@@ -12,6 +12,7 @@ pub port Generator {
 // Every search ends, whatever the readings are, unless the host stops at a refusal.
 pub fn run_to_the_end(settings: Settings) -> Report {
   claim terminates
+  claim never panics
   claim if succeeds { result.ending is not none }
 
   var search = Search.start(settings)

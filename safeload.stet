@@ -58,7 +58,7 @@ pub type Search {
   }
   claim not is_complete(@plan.trial, @readings)
   claim every trial in @trials { is_complete(@plan.trial, trial.readings) }
-  claim @course.keeps_count(@trials)
+  claim @course.keeps_count(@trials) and @course.highest_count() <= @trials.size
   claim every at, trial in @trials { keeps_to_open_rate(@trials[..at], trial.purpose, trial.rate) }
   claim every at in 0..@trials.size { is_rightly_decided(@plan, @trials, at) }
   claim every trial in @trials {
@@ -120,6 +120,7 @@ export fn Search.record(edit self, request: Request, reading: Reading)
   claim if fails { identical(self, old self) }
   claim if succeeds { @work_left() < (old self).work_left() }
   claim fails == (request != (old self).next() or is_impossible(reading))
+  claim never panics
 
   // Either the trial goes on at the same rate, or it joins the others as it was requested.
   claim if succeeds {

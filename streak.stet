@@ -59,6 +59,8 @@ pub spec fn Streak.work_left(self, rules: RepeatRules) -> (Int, Int) {
   (max(rules.retries - @setbacks, 0), max(rules.required_passes + rules.extra_passes - @passes, 0))
 }
 
+pub spec fn Streak.highest_count(self) -> Int { max(@passes, @setbacks) }
+
 pub fn Streak.new() -> Streak { Streak {} }
 
 // Adds a trial's verdict. `needed` is how many clear passes in a row would clear the rate.
