@@ -106,7 +106,8 @@ Proved of the Stet library, for every plan and every series of readings:
 - A rate is tried again until it's decided. It clears once it has its passes in a row, with the extra ones if any was in doubt. It's declared overloaded exactly when a trial clearly fails, or when its retries run out and one of its trials breached a limit.
 - A supported rate or a recovery rate has the required number of passes in a row, at that rate. The nearest baselines before and after each of them passed, and agreed with the first baseline that passed, by the drift tolerance and the rule for stray errors.
 - No later ramp or climb was an overload at that rate or a lower one.
-- The report only marks a trial as counted if the nearest baselines before and after it passed, and agreed in the same way.
+- The report gives the highest rate that cleared and meets those two rules, and only gives none if there is none.
+- The report marks a trial as counted exactly when the nearest baselines before and after it passed, and agreed in the same way. Its other standings are exact too.
 - A search only ends as "no baseline" if some trial had a final reading over a limit.
 - The report lists every finished trial, at the rate that was requested. A refused reading changes nothing.
 

@@ -21,10 +21,12 @@ pub type Standing =
 pub data Finding { rate: Rate, first_trial: Size, last_trial: Size }
 
 // Whether the trials hold what a recommendation needs: the required passes, in a row and at that
-// rate, each between steady baselines, and no overload since at that rate or below.
+// rate, each between steady baselines, and no overload since at that rate or below. The last pass
+// has to have cleared the rate, which takes more of them if it was in doubt.
 pub spec fn backs(plan: Plan, trials: [Trial], purpose: Purpose, finding: Finding) -> Bool {
   finding.last_trial < trials.size
     and finding.last_trial - finding.first_trial + 1 == plan.repeats.required_passes
+    and trials[finding.last_trial].decision is :cleared
     and every at in finding.first_trial..finding.last_trial + 1 {
       trials[at].purpose == purpose
         and trials[at].rate == finding.rate
@@ -36,6 +38,29 @@ pub spec fn backs(plan: Plan, trials: [Trial], purpose: Purpose, finding: Findin
         later.rate > finding.rate
       }
     }
+}
+
+// Whether this is the highest rate that the trials back, or none because they back no rate.
+pub spec fn is_best(plan: Plan, trials: [Trial], purpose: Purpose, best: Finding?) -> Bool {
+  every other: Finding {
+    if backs(plan, trials, purpose, other) { best is some(finding) and finding.rate >= other.rate }
+  }
+}
+
+// Whether the trial at `at` has this standing. It always has just one.
+pub spec fn has_standing(plan: Plan, trials: [Trial], at: Int, given: Standing) -> Bool {
+  trial = trials.get(at) else return false
+  is_baseline = trial.purpose is :baseline
+  is_checked = (any before in 0..at { trials[before].purpose is :baseline })
+    and (any after in at + 1..trials.size { trials[after].purpose is :baseline })
+
+  match given {
+    :counted => is_between_steady_baselines(plan, trials, at)
+    :voided => not is_baseline and is_checked and not is_between_steady_baselines(plan, trials, at)
+    :unchecked => not is_baseline and not is_checked
+    :steady_baseline => is_steady_baseline(plan, trials, at)
+    :unsteady_baseline => is_baseline and not is_steady_baseline(plan, trials, at)
+  }
 }
 
 pub spec fn is_between_steady_baselines(plan: Plan, trials: [Trial], at: Int) -> Bool {
@@ -58,7 +83,8 @@ pub spec fn is_steady_baseline(plan: Plan, trials: [Trial], at: Int) -> Bool {
 pub fn standing(plan: Plan, trials: [Trial], at: Size) -> Standing {
   require at < trials.size
 
-  claim if result is :counted { is_between_steady_baselines(plan, trials, at) }
+  claim (result is :counted) == is_between_steady_baselines(plan, trials, at)
+  claim has_standing(plan, trials, at, result)
 
   if trials[at].purpose is :baseline {
     return if is_steady_at(plan, trials, at) { :steady_baseline } else { :unsteady_baseline }
@@ -93,9 +119,16 @@ pub fn recovery_rate(plan: Plan, trials: [Trial]) -> Finding? {
 
 fn best_finding(plan: Plan, trials: [Trial], purpose: Purpose) -> Finding? {
   claim if result is some(finding) { backs(plan, trials, purpose, finding) }
+  claim is_best(plan, trials, purpose, result)
 
   var best: Finding? = none
   for last in 0..trials.size {
+    invariant every other: Finding {
+      if other.last_trial < last and backs(plan, trials, purpose, other) {
+        best is some(highest) and highest.rate >= other.rate
+      }
+    }
+
     finding = finding_at(plan, trials, purpose, last) else continue
     if best is some(highest) and highest.rate > finding.rate { continue }
     best = finding
@@ -109,6 +142,9 @@ fn finding_at(plan: Plan, trials: [Trial], purpose: Purpose, last: Size) -> Find
   require last < trials.size
 
   claim if result is some(finding) { backs(plan, trials, purpose, finding) }
+  claim every other: Finding {
+    if other.last_trial == last and backs(plan, trials, purpose, other) { result == other }
+  }
 
   if trials[last].purpose != purpose or trials[last].decision is not :cleared { return none }
   if last + 1 < plan.repeats.required_passes { return none }

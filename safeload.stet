@@ -6,7 +6,8 @@
 import ./course { Course, Ending }
 import ./drift { is_steady }
 import ./evidence {
-  Finding, Standing, backs, is_between_steady_baselines, recovery_rate, standing, supported_rate,
+  Finding, Standing, backs, has_standing, is_best, is_between_steady_baselines, recovery_rate,
+  standing, supported_rate,
 }
 import ./history { is_rightly_decided, keeps_to_open_rate, open_verdicts }
 import ./plan { Plan }
@@ -167,10 +168,14 @@ export fn Search.record(edit self, request: Request, reading: Reading)
 export fn Search.report(self) -> Report {
   claim if result.supported is some(finding) { backs(@plan, @trials, :climb, finding) }
   claim if result.recovery is some(finding) { backs(@plan, @trials, :recovery, finding) }
+  claim is_best(@plan, @trials, :climb, result.supported)
+  claim is_best(@plan, @trials, :recovery, result.recovery)
   claim result.evidence.map(entry => entry.trial) == @trials
   claim every at, entry in result.evidence {
-    if entry.standing is :counted { is_between_steady_baselines(@plan, @trials, at) }
+    (entry.standing is :counted) == is_between_steady_baselines(@plan, @trials, at)
   }
+
+  claim every at, entry in result.evidence { has_standing(@plan, @trials, at, entry.standing) }
 
   // Whatever was decided, a supported rate hasn't since been swamped on the way up.
   claim if result.supported is some(finding) {
