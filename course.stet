@@ -1,6 +1,6 @@
 // Chooses the rate and the purpose of each trial.
 
-import ./history { keeps_to_open_rate, open_verdicts }
+import ./history { follows_overload, keeps_to_open_rate, open_verdicts }
 import ./plan { Count, Plan, Rate }
 import ./streak { Decision, Streak }
 import ./trial { Purpose, Trial }
@@ -74,6 +74,21 @@ pub spec fn Course.is_fair(self) -> Bool {
 pub spec fn Course.keeps_count(self, trials: [Trial]) -> Bool {
   keeps_to_open_rate(trials, @purpose, @rate)
     and if @ending is none { @streak.sums_up(open_verdicts(trials)) } else { true }
+}
+
+// Whether the course only seeks a recovery after an overload, and ends once a steady baseline
+// vouches for one.
+pub spec fn Course.tracks_recovery(self, trials: [Trial]) -> Bool {
+  (if @purpose is :recovery { follows_overload(trials, @rate) } else { true })
+    and every at, trial in trials {
+      if trial.purpose is :recovery and trial.decision is :cleared {
+        if trials.get(at + 1) is some(next) {
+          next.purpose is :baseline and (next.decision is not :cleared or @ending == :recovered)
+        } else {
+          @round?.outcome == :recovered
+        }
+      }
+    }
 }
 
 // Whether the purpose and the rate suit the stage that the search has reached.

@@ -34,3 +34,15 @@ pub spec fn keeps_to_open_rate(trials: [Trial], purpose: Purpose, rate: Int) -> 
   last = trials.last() else return true
   if is_undecided(last) { purpose == last.purpose and rate == last.rate } else { true }
 }
+
+// The rate that was overloaded on the way up, if nothing but recovery trials have run since.
+pub spec fn open_overload(trials: [Trial]) -> Int? {
+  last = trials.last() else return none
+  if last.purpose is :recovery { return open_overload(trials[..trials.size - 1]) }
+  if last.decision is :overloaded { last.rate } else { none }
+}
+
+// Whether a recovery at this rate would be on the way down from an overload.
+pub spec fn follows_overload(trials: [Trial], rate: Int) -> Bool {
+  open_overload(trials) is some(overload) and rate < overload
+}

@@ -9,7 +9,7 @@ import ./evidence {
   Finding, Standing, backs, has_standing, is_best, is_between_steady_baselines, recovery_rate,
   standing, supported_rate,
 }
-import ./history { is_rightly_decided, keeps_to_open_rate, open_verdicts }
+import ./history { follows_overload, is_rightly_decided, keeps_to_open_rate, open_verdicts }
 import ./plan { Plan }
 import ./reading { BadReading, Measurement, Reading, is_impossible, measure }
 import ./settings { InvalidPlan, Settings, settings_of }
@@ -62,6 +62,10 @@ pub type Search {
   claim @course.keeps_count(@trials) and @course.highest_count() <= @trials.size
   claim every at, trial in @trials { keeps_to_open_rate(@trials[..at], trial.purpose, trial.rate) }
   claim every at in 0..@trials.size { is_rightly_decided(@plan, @trials, at) }
+  claim @course.tracks_recovery(@trials)
+  claim every at, trial in @trials {
+    if trial.purpose is :recovery { follows_overload(@trials[..at], trial.rate) }
+  }
   claim every trial in @trials {
     if trial.purpose is not :baseline and is_far_over(@plan.trial, trial.readings) {
       trial.decision is :overloaded
@@ -184,6 +188,11 @@ export fn Search.report(self) -> Report {
         later.rate > finding.rate
       }
     }
+  }
+
+  // A recovery rate comes on the way down from an overload, and ends the search.
+  claim if result.recovery is some(finding) {
+    follows_overload(@trials[..finding.first_trial], finding.rate) and result.ending == :recovered
   }
 
   // The service is only blamed if it breached a limit.
