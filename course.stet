@@ -1,6 +1,7 @@
 // Chooses the rate and the purpose of each trial.
 
-import ./history { follows_overload, keeps_to_open_rate, open_verdicts }
+import ./backing { add_trial, is_backed, is_borne_out, is_pending, round_began_before }
+import ./history { follows_overload, keeps_to_open_rate, open_verdicts, shows_recovery }
 import ./plan { Count, Plan, Rate }
 import ./streak { Decision, Streak }
 import ./trial { Purpose, Trial }
@@ -76,19 +77,44 @@ pub spec fn Course.keeps_count(self, trials: [Trial]) -> Bool {
     and if @ending is none { @streak.sums_up(open_verdicts(trials)) } else { true }
 }
 
-// Whether the course only seeks a recovery after an overload, and ends once a steady baseline
-// vouches for one.
-pub spec fn Course.tracks_recovery(self, trials: [Trial]) -> Bool {
-  (if @purpose is :recovery { follows_overload(trials, @rate) } else { true })
-    and every at, trial in trials {
-      if trial.purpose is :recovery and trial.decision is :cleared {
-        if trials.get(at + 1) is some(next) {
-          next.purpose is :baseline and (next.decision is not :cleared or @ending == :recovered)
-        } else {
-          @round?.outcome == :recovered
-        }
-      }
-    }
+// Whether the course only seeks a recovery after an overload, and closes the round once it has one.
+spec fn Course.tracks_recovery(self, trials: [Trial]) -> Bool {
+  if @purpose is :recovery and not follows_overload(trials, @rate) { return false }
+
+  last = trials.last() else return true
+  not shows_recovery(last) or @round?.outcome == :recovered
+}
+
+// Whether the trials hold the rate that the ending, or the round's outcome, promises.
+spec fn Course.has_its_rate(self, plan: Plan, trials: [Trial]) -> Bool {
+  if @ending == :reached_ceiling { return is_backed(plan, trials, :climb, plan.ceiling) }
+  if @ending == :recovered {
+    return any rate: Int { is_backed(plan, trials, :recovery, rate) }
+  }
+
+  if @ending is not none { return true }
+
+  round = @round else return true
+  if round.outcome == :reached_ceiling { return is_pending(plan, trials, :climb, plan.ceiling) }
+  if round.outcome == :recovered {
+    return trials.last() is some(last) and is_pending(plan, trials, :recovery, last.rate)
+  }
+
+  @purpose is :baseline or round_began_before(plan, trials, trials.size)
+}
+
+// Whether all that the course has concluded is true of the trials.
+pub spec fn Course.rests_on(self, plan: Plan, trials: [Trial]) -> Bool {
+  opaque
+  @tracks_recovery(trials) and @has_its_rate(plan, trials)
+}
+
+// Whether `next` could be the record of the trial that the course asks for after these.
+pub spec fn Course.leads_to(self, plan: Plan, trials: [Trial], next: Trial) -> Bool {
+  @rests_on(plan, trials)
+    and next.purpose == @purpose
+    and next.rate == @rate
+    and is_borne_out(plan, trials, next)
 }
 
 // Whether the purpose and the rate suit the stage that the search has reached.
@@ -138,6 +164,14 @@ pub fn Course.after_baseline(edit self, plan: Plan, verdict: Verdict, is_steady:
 
   claim @is_on_route(plan) and @work_left(plan) < (old self).work_left(plan)
   claim @highest_count() <= (old self).highest_count() + 1
+  claim every trials: List<Trial>, next: Trial {
+    if (old self).leads_to(plan, trials, next) and next.decision == result {
+      @rests_on(plan, trials + [next])
+    }
+  } by {
+    add_trial(plan, trials, next)
+  }
+
   claim @fits(plan) and @rate <= old @rate + plan.step_up
   claim if @rate > old @rate { is_steady }
 
@@ -183,6 +217,14 @@ pub fn Course.after_trial(edit self, plan: Plan, verdict: Verdict) -> Decision {
 
   claim @is_on_route(plan) and @work_left(plan) < (old self).work_left(plan)
   claim @highest_count() <= (old self).highest_count() + 1
+  claim every trials: List<Trial>, next: Trial {
+    if (old self).leads_to(plan, trials, next) and next.decision == result {
+      @rests_on(plan, trials + [next])
+    }
+  } by {
+    add_trial(plan, trials, next)
+  }
+
   claim @fits(plan) and @rate <= old @rate + plan.step_up
   claim if @rate > old @rate { verdict.is_pass }
   claim if result is not :repeat and @ending is none { @streak.sums_up([]) }

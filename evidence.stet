@@ -20,10 +20,18 @@ pub type Standing =
 // A recommended rate. The trials from `first_trial` to `last_trial` are the passes behind it.
 pub data Finding { rate: Rate, first_trial: Size, last_trial: Size }
 
-// Whether the trials hold what a recommendation needs: the required passes, in a row and at that
-// rate, each between steady baselines, and no overload since at that rate or below. The last pass
-// has to have cleared the rate, which takes more of them if it was in doubt.
+// Whether the trials hold what a recommendation needs: it's earned, and each of its passes is
+// between steady baselines.
 pub spec fn backs(plan: Plan, trials: [Trial], purpose: Purpose, finding: Finding) -> Bool {
+  is_earned(plan, trials, purpose, finding)
+    and every at in finding.first_trial..finding.last_trial + 1 {
+      is_between_steady_baselines(plan, trials, at)
+    }
+}
+
+// Whether a rate has the required passes in a row, and no overload since at that rate or below. The
+// last pass has to have cleared the rate, which takes more of them if it was in doubt.
+pub spec fn is_earned(plan: Plan, trials: [Trial], purpose: Purpose, finding: Finding) -> Bool {
   finding.last_trial < trials.size
     and finding.last_trial - finding.first_trial + 1 == plan.repeats.required_passes
     and trials[finding.last_trial].decision is :cleared
@@ -31,7 +39,6 @@ pub spec fn backs(plan: Plan, trials: [Trial], purpose: Purpose, finding: Findin
       trials[at].purpose == purpose
         and trials[at].rate == finding.rate
         and trials[at].verdict.is_pass
-        and is_between_steady_baselines(plan, trials, at)
     }
     and every later in trials[finding.last_trial + 1..] {
       if later.decision is :overloaded and later.purpose is not :recovery {

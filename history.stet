@@ -46,3 +46,7 @@ pub spec fn open_overload(trials: [Trial]) -> Int? {
 pub spec fn follows_overload(trials: [Trial], rate: Int) -> Bool {
   open_overload(trials) is some(overload) and rate < overload
 }
+
+pub spec fn shows_recovery(trial: Trial) -> Bool {
+  trial.purpose is :recovery and trial.decision is :cleared
+}

@@ -3,16 +3,20 @@
 // The host owns the load generator and the clock. It asks `next` for a request, sends that load,
 // and gives `record` the reading, until there are no more requests.
 
+import ./backing { ends_with_passes, is_borne_out }
 import ./course { Course, Ending }
 import ./drift { is_steady }
 import ./evidence {
   Finding, Standing, backs, has_standing, is_best, is_between_steady_baselines, recovery_rate,
   standing, supported_rate,
 }
-import ./history { follows_overload, is_rightly_decided, keeps_to_open_rate, open_verdicts }
+import ./history {
+  follows_overload, is_rightly_decided, keeps_to_open_rate, open_verdicts, shows_recovery,
+}
 import ./plan { Plan }
 import ./reading { BadReading, Measurement, Reading, is_impossible, measure }
 import ./settings { InvalidPlan, Settings, settings_of }
+import ./streak { passes_in_a_row }
 import ./trial { Purpose, Trial }
 import ./verdict { breaches_limit, deserves, earns_pass, is_complete, is_far_over, judge }
 
@@ -47,30 +51,51 @@ pub type Search {
   // The readings so far of the trial that's under way.
   readings: List<Measurement> = [],
 }
-  claim @course.fits(@plan) and @course.is_fair() and @course.is_on_route(@plan)
-  claim @course.has_breached == any trial in @trials { breaches_limit(@plan.trial, trial.readings) }
+  // The rates.
   claim may_follow(@plan, @trials, @trials.size, @course.rate)
   claim every at, trial in @trials { may_follow(@plan, @trials, at, trial.rate) }
+
+  // The verdicts.
+  claim not is_complete(@plan.trial, @readings)
+  claim every trial in @trials { is_complete(@plan.trial, trial.readings) }
   claim every trial in @trials {
     trial.verdict.is_pass == earns_pass(@plan.trial, trial.rate, trial.readings)
   }
   claim every trial in @trials {
     deserves(@plan.trial, trial.rate, trial.readings, trial.verdict)
   }
-  claim not is_complete(@plan.trial, @readings)
-  claim every trial in @trials { is_complete(@plan.trial, trial.readings) }
-  claim @course.keeps_count(@trials) and @course.highest_count() <= @trials.size
+
+  // The decisions.
   claim every at, trial in @trials { keeps_to_open_rate(@trials[..at], trial.purpose, trial.rate) }
   claim every at in 0..@trials.size { is_rightly_decided(@plan, @trials, at) }
-  claim @course.tracks_recovery(@trials)
-  claim every at, trial in @trials {
-    if trial.purpose is :recovery { follows_overload(@trials[..at], trial.rate) }
-  }
   claim every trial in @trials {
     if trial.purpose is not :baseline and is_far_over(@plan.trial, trial.readings) {
       trial.decision is :overloaded
     }
   }
+
+  // A recovery follows an overload, and ends the search if the baseline after it is steady.
+  claim every at, trial in @trials {
+    if trial.purpose is :recovery { follows_overload(@trials[..at], trial.rate) }
+  }
+  claim every at in 1..@trials.size {
+    if shows_recovery(@trials[at - 1]) {
+      @trials[at].purpose is :baseline
+        and (@trials[at].decision is not :cleared or @course.ending == :recovered)
+    }
+  }
+
+  // What the course remembers is true of the trials.
+  claim @course.fits(@plan) and @course.is_fair() and @course.is_on_route(@plan)
+  claim @course.has_breached == any trial in @trials { breaches_limit(@plan.trial, trial.readings) }
+  claim @course.keeps_count(@trials) and @course.highest_count() <= @trials.size
+  claim ends_with_passes(
+    @trials,
+    @course.purpose,
+    @course.rate,
+    passes_in_a_row(open_verdicts(@trials)),
+  )
+  claim @course.rests_on(@plan, @trials)
 
 // Whether the trial at position `at` may run at this rate. It has to be within the ceiling and the
 // permitted step, and only rise after a pass.
@@ -160,6 +185,9 @@ export fn Search.record(edit self, request: Request, reading: Reading)
   spec before = @trials
   @trials.push(Trial { purpose, rate, readings, verdict, decision })
   prove @trials[..before.size] == before
+  prove is_rightly_decided(@plan, @trials, before.size)
+  prove is_borne_out(@plan, before, @trials[before.size])
+  prove (old @course).leads_to(@plan, before, @trials[before.size])
   prove open_verdicts(@trials)
     == if purpose is not :baseline and decision is :repeat {
       open_verdicts(before) + [verdict]
@@ -191,9 +219,25 @@ export fn Search.report(self) -> Report {
   }
 
   // A recovery rate comes on the way down from an overload, and ends the search.
-  claim if result.recovery is some(finding) {
-    follows_overload(@trials[..finding.first_trial], finding.rate) and result.ending == :recovered
+  claim every finding: Finding {
+    if result.recovery == finding {
+      follows_overload(@trials[..finding.first_trial], finding.rate)
+    }
+  } by {
+    prove @trials[finding.first_trial].purpose is :recovery
   }
+
+  claim every finding: Finding {
+    if result.recovery == finding { result.ending == :recovered }
+  } by {
+    prove shows_recovery(@trials[finding.last_trial])
+    prove is_between_steady_baselines(@plan, @trials, finding.last_trial)
+    prove is_rightly_decided(@plan, @trials, finding.last_trial + 1)
+  }
+
+  // These two endings come with their rates.
+  claim if result.ending == :reached_ceiling { result.supported?.rate == @plan.ceiling }
+  claim if result.ending == :recovered { result.recovery is not none }
 
   // The service is only blamed if it breached a limit.
   claim if result.ending == :no_baseline {
