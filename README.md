@@ -108,7 +108,7 @@ Proved of the Stet library, for every plan and every series of readings:
 - No later ramp or climb was an overload at that rate or a lower one.
 - The report gives the highest rate that cleared and meets those two rules, and only gives none if there is none.
 - A recovery rate is below an overload on the way up, with only recovery trials in between, and the search then ends as "recovered".
-- "Reached ceiling" comes with the ceiling as its supported rate, and "recovered" with a recovery rate.
+- "Reached ceiling" comes with the ceiling as its supported rate, and "recovered" with both rates. The supported rate is then at most a step below the overload, and no lower than the recovery rate.
 - The report marks a trial as counted exactly when the nearest baselines before and after it passed, and agreed in the same way. Its other standings are exact too.
 - A search only ends as "no baseline" if some trial had a final reading over a limit.
 - The report lists every finished trial, at the rate that was requested. A refused reading changes nothing.

@@ -1,8 +1,11 @@
 // Chooses the rate and the purpose of each trial.
 
 import ./backing { add_trial, is_backed, is_borne_out, is_pending, round_began_before }
-import ./history { follows_overload, keeps_to_open_rate, open_verdicts, shows_recovery }
+import ./history {
+  follows_overload, keeps_to_open_rate, open_overload, open_verdicts, shows_recovery,
+}
 import ./plan { Count, Plan, Rate }
+import ./steps { has_cleared_below, is_backed_below, is_step, step_below, steps_are_evenly_spaced }
 import ./streak { Decision, Streak }
 import ./trial { Purpose, Trial }
 import ./verdict { Verdict }
@@ -78,8 +81,8 @@ pub spec fn Course.keeps_count(self, trials: [Trial]) -> Bool {
 }
 
 // Whether the course only seeks a recovery after an overload, and closes the round once it has one.
-spec fn Course.tracks_recovery(self, trials: [Trial]) -> Bool {
-  if @purpose is :recovery and not follows_overload(trials, @rate) { return false }
+spec fn Course.tracks_recovery(self, plan: Plan, trials: [Trial]) -> Bool {
+  if @purpose is :recovery and not follows_overload(plan, trials, @rate) { return false }
 
   last = trials.last() else return true
   not shows_recovery(last) or @round?.outcome == :recovered
@@ -103,10 +106,37 @@ spec fn Course.has_its_rate(self, plan: Plan, trials: [Trial]) -> Bool {
   @purpose is :baseline or round_began_before(plan, trials, trials.size)
 }
 
+// Whether every step that the climb has left behind has cleared, and hasn't been ruled out since.
+spec fn Course.has_its_steps(self, plan: Plan, trials: [Trial]) -> Bool {
+  if @ending == :recovered {
+    return trials.size > 0
+      and open_overload(trials[..trials.size - 1]) is some(overload)
+      and is_backed_below(plan, trials, overload)
+  }
+
+  if @ending is not none { return true }
+
+  round = @round else return open_overload(trials) is none
+  overload = open_overload(trials)
+  is_backed_below(plan, trials, round.start)
+    and has_cleared_below(plan, trials, overload else round.frontier)
+    and (overload is not none)
+      == (@purpose is :recovery
+        or round.outcome is some(:recovered | :not_recovered | :no_baseline))
+}
+
+// Whether the climb only stops at whole steps, and at the ceiling.
+pub spec fn Course.keeps_to_steps(self, plan: Plan) -> Bool {
+  round = @round else return true
+  (is_step(plan, round.start) or round.start == plan.ceiling)
+    and (is_step(plan, round.frontier) or round.frontier == plan.ceiling)
+    and (is_step(plan, @rate) or @purpose is :climb | :recovery)
+}
+
 // Whether all that the course has concluded is true of the trials.
 pub spec fn Course.rests_on(self, plan: Plan, trials: [Trial]) -> Bool {
   opaque
-  @tracks_recovery(trials) and @has_its_rate(plan, trials)
+  @tracks_recovery(plan, trials) and @has_its_rate(plan, trials) and @has_its_steps(plan, trials)
 }
 
 // Whether `next` could be the record of the trial that the course asks for after these.
@@ -160,10 +190,11 @@ pub fn Course.new(plan: Plan) -> Course {
 // Takes the verdict on a baseline, and moves on to the next trial or to an ending.
 pub fn Course.after_baseline(edit self, plan: Plan, verdict: Verdict, is_steady: Bool) -> Decision {
   proved require @fits(plan) and @purpose is :baseline
-  proved require @is_on_route(plan) and @ending is none
+  proved require @is_on_route(plan) and @keeps_to_steps(plan) and @ending is none
 
   claim @is_on_route(plan) and @work_left(plan) < (old self).work_left(plan)
   claim @highest_count() <= (old self).highest_count() + 1
+  claim @keeps_to_steps(plan) and if (old self).is_fair() { @is_fair() }
   claim every trials: List<Trial>, next: Trial {
     if (old self).leads_to(plan, trials, next) and next.decision == result {
       @rests_on(plan, trials + [next])
@@ -175,6 +206,7 @@ pub fn Course.after_baseline(edit self, plan: Plan, verdict: Verdict, is_steady:
   claim @fits(plan) and @rate <= old @rate + plan.step_up
   claim if @rate > old @rate { is_steady }
 
+  proof steps_are_evenly_spaced(plan, @rate)
   if verdict.is_breach { @has_breached = true }
 
   if is_steady {
@@ -213,10 +245,11 @@ table ending_without_baseline(verdict: Verdict, has_had_one: Bool, has_breached:
 // Takes the verdict on any other trial, and moves on to the next trial or to an ending.
 pub fn Course.after_trial(edit self, plan: Plan, verdict: Verdict) -> Decision {
   proved require @fits(plan) and @purpose is not :baseline
-  proved require @is_on_route(plan) and @ending is none
+  proved require @is_on_route(plan) and @keeps_to_steps(plan) and @ending is none
 
   claim @is_on_route(plan) and @work_left(plan) < (old self).work_left(plan)
   claim @highest_count() <= (old self).highest_count() + 1
+  claim @keeps_to_steps(plan) and if (old self).is_fair() { @is_fair() }
   claim every trials: List<Trial>, next: Trial {
     if (old self).leads_to(plan, trials, next) and next.decision == result {
       @rests_on(plan, trials + [next])
@@ -234,6 +267,7 @@ pub fn Course.after_trial(edit self, plan: Plan, verdict: Verdict) -> Decision {
     }
   }
 
+  proof steps_are_evenly_spaced(plan, @rate)
   if verdict.is_breach { @has_breached = true }
 
   // A ramp's rate isn't in question, so one clear pass is enough to go on.

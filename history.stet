@@ -2,6 +2,7 @@
 
 import ./evidence { is_steady_baseline }
 import ./plan { Plan }
+import ./steps { step_below }
 import ./streak { due_decision }
 import ./trial { Purpose, Trial }
 import ./verdict { Verdict }
@@ -42,9 +43,11 @@ pub spec fn open_overload(trials: [Trial]) -> Int? {
   if last.decision is :overloaded { last.rate } else { none }
 }
 
-// Whether a recovery at this rate would be on the way down from an overload.
-pub spec fn follows_overload(trials: [Trial], rate: Int) -> Bool {
-  open_overload(trials) is some(overload) and rate < overload
+// Whether a recovery at this rate would be on the way down from an overload: no higher than the
+// step that the climb came from, and no lower than the baseline's.
+pub spec fn follows_overload(plan: Plan, trials: [Trial], rate: Int) -> Bool {
+  open_overload(trials) is some(overload)
+    and plan.baseline_rate <= rate <= step_below(plan, overload) < overload
 }
 
 pub spec fn shows_recovery(trial: Trial) -> Bool {

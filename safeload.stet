@@ -3,7 +3,7 @@
 // The host owns the load generator and the clock. It asks `next` for a request, sends that load,
 // and gives `record` the reading, until there are no more requests.
 
-import ./backing { ends_with_passes, is_borne_out }
+import ./backing { ends_with_passes, is_backed, is_borne_out }
 import ./course { Course, Ending }
 import ./drift { is_steady }
 import ./evidence {
@@ -11,11 +11,13 @@ import ./evidence {
   standing, supported_rate,
 }
 import ./history {
-  follows_overload, is_rightly_decided, keeps_to_open_rate, open_verdicts, shows_recovery,
+  follows_overload, is_rightly_decided, keeps_to_open_rate, open_overload, open_verdicts,
+  shows_recovery,
 }
 import ./plan { Plan }
 import ./reading { BadReading, Measurement, Reading, is_impossible, measure }
 import ./settings { InvalidPlan, Settings, settings_of }
+import ./steps { step_below }
 import ./streak { passes_in_a_row }
 import ./trial { Purpose, Trial }
 import ./verdict { breaches_limit, deserves, earns_pass, is_complete, is_far_over, judge }
@@ -76,12 +78,13 @@ pub type Search {
 
   // A recovery follows an overload, and ends the search if the baseline after it is steady.
   claim every at, trial in @trials {
-    if trial.purpose is :recovery { follows_overload(@trials[..at], trial.rate) }
+    if trial.purpose is :recovery { follows_overload(@plan, @trials[..at], trial.rate) }
   }
   claim every at in 1..@trials.size {
     if shows_recovery(@trials[at - 1]) {
       @trials[at].purpose is :baseline
-        and (@trials[at].decision is not :cleared or @course.ending == :recovered)
+        and (@trials[at].decision is not :cleared
+          or (@course.ending == :recovered and at == @trials.size - 1))
     }
   }
 
@@ -95,7 +98,7 @@ pub type Search {
     @course.rate,
     passes_in_a_row(open_verdicts(@trials)),
   )
-  claim @course.rests_on(@plan, @trials)
+  claim @course.rests_on(@plan, @trials) and @course.keeps_to_steps(@plan)
 
 // Whether the trial at position `at` may run at this rate. It has to be within the ceiling and the
 // permitted step, and only rise after a pass.
@@ -218,26 +221,23 @@ export fn Search.report(self) -> Report {
     }
   }
 
-  // A recovery rate comes on the way down from an overload, and ends the search.
-  claim every finding: Finding {
-    if result.recovery == finding {
-      follows_overload(@trials[..finding.first_trial], finding.rate)
-    }
-  } by {
-    prove @trials[finding.first_trial].purpose is :recovery
-  }
-
-  claim every finding: Finding {
-    if result.recovery == finding { result.ending == :recovered }
-  } by {
-    prove shows_recovery(@trials[finding.last_trial])
-    prove is_between_steady_baselines(@plan, @trials, finding.last_trial)
-    prove is_rightly_decided(@plan, @trials, finding.last_trial + 1)
-  }
-
   // These two endings come with their rates.
   claim if result.ending == :reached_ceiling { result.supported?.rate == @plan.ceiling }
   claim if result.ending == :recovered { result.recovery is not none }
+
+  // A recovery rate follows an overload, and ends the search. The supported rate is then no lower
+  // than it, and at most a step below the overload.
+  claim every finding: Finding {
+    if result.recovery == finding {
+      result.ending == :recovered
+        and open_overload(@trials[..finding.last_trial]) is some(overload)
+        and result.supported is some(supported)
+        and finding.rate < overload
+        and supported.rate >= max(finding.rate, overload - @plan.step_up)
+    }
+  } by {
+    after_recovery(self, finding)
+  }
 
   // The service is only blamed if it breached a limit.
   claim if result.ending == :no_baseline {
@@ -252,4 +252,24 @@ export fn Search.report(self) -> Report {
       Evidence { trial: @trials[at], standing: standing(@plan, @trials, at) }
     }),
   }
+}
+
+// What a backed recovery says about the rest of the search.
+proof fn after_recovery(search: Search, finding: Finding) {
+  spec plan = search.plan
+  spec trials = search.trials
+  spec at = finding.last_trial
+
+  require backs(plan, trials, :recovery, finding)
+
+  claim search.course.ending == :recovered
+  claim open_overload(trials[..at]) is some(overload)
+    and finding.rate <= step_below(plan, overload)
+    and is_backed(plan, trials, :climb, step_below(plan, overload))
+
+  prove shows_recovery(trials[at]) and is_between_steady_baselines(plan, trials, at)
+  prove is_rightly_decided(plan, trials, at + 1)
+  prove at == trials.size - 2 and search.course.ending == :recovered
+  prove follows_overload(plan, trials[..at], finding.rate)
+  prove open_overload(trials[..at]) == open_overload(trials[..trials.size - 1])
 }

@@ -1,0 +1,45 @@
+// The rates that a climb goes through, and how far up they have cleared. None of this runs.
+
+import ./backing { is_backed, is_pending }
+import ./plan { Plan }
+import ./trial { Trial }
+
+// Whether the rate is a whole number of steps above the baseline's.
+pub spec fn is_step(plan: Plan, rate: Int) -> Bool {
+  opaque
+  rate >= plan.baseline_rate and (rate - plan.baseline_rate) % plan.step_up == 0
+}
+
+// The highest step below a rate.
+pub spec fn step_below(plan: Plan, rate: Int) -> Int {
+  opaque
+
+  claim rate - plan.step_up <= result < rate
+  claim if rate > plan.baseline_rate { is_step(plan, result) }
+
+  rate - 1 - max(rate - plan.baseline_rate - 1, 0) % plan.step_up
+}
+
+// Whether every step below `top` could be recommended.
+pub spec fn is_backed_below(plan: Plan, trials: [Trial], top: Int) -> Bool {
+  every rate in plan.baseline_rate..top {
+    if is_step(plan, rate) { is_backed(plan, trials, :climb, rate) }
+  }
+}
+
+// Whether they all could, once the next baseline has been steady.
+pub spec fn has_cleared_below(plan: Plan, trials: [Trial], top: Int) -> Bool {
+  every rate in plan.baseline_rate..top {
+    if is_step(plan, rate) {
+      is_backed(plan, trials, :climb, rate) or is_pending(plan, trials, :climb, rate)
+    }
+  }
+}
+
+pub proof fn steps_are_evenly_spaced(plan: Plan, step: Int) {
+  claim is_step(plan, plan.baseline_rate)
+  claim if is_step(plan, step) { is_step(plan, step + plan.step_up) }
+  claim every rate in step + 1..step + plan.step_up {
+    not (is_step(plan, step) and is_step(plan, rate))
+  }
+}
