@@ -79,22 +79,16 @@ pub proof fn add_trial(plan: Plan, trials: [Trial], next: Trial) {
         and next.purpose is not :baseline {
       is_pending(plan, all, purpose, rate)
     }
-  } by {
-    pending_lasts(plan, trials, next, purpose, rate)
   }
 
   claim every purpose: Purpose, rate: Int {
     if is_pending(plan, trials, purpose, rate) and is_steady { is_backed(plan, all, purpose, rate) }
-  } by {
-    steady_baseline_backs(plan, trials, next, purpose, rate)
   }
 
   claim every purpose: Purpose, rate: Int {
     if is_backed(plan, trials, purpose, rate) and spares(next, rate) {
       is_backed(plan, all, purpose, rate)
     }
-  } by {
-    backing_lasts(plan, trials, next, purpose, rate)
   }
 }
 
@@ -112,59 +106,4 @@ proof fn clearing_makes_pending(plan: Plan, trials: [Trial], purpose: Purpose, r
   }
 
   prove awaits_baseline(plan, trials, purpose, finding)
-}
-
-proof fn backing_lasts(plan: Plan, trials: [Trial], next: Trial, purpose: Purpose, rate: Int) {
-  require is_backed(plan, trials, purpose, rate), spares(next, rate)
-
-  claim is_backed(plan, trials + [next], purpose, rate)
-
-  prove every at in 0..trials.size {
-    is_steady_baseline(plan, trials, at) == is_steady_baseline(plan, trials + [next], at)
-  }
-
-  prove every finding: Finding {
-    if finding.rate == rate and backs(plan, trials, purpose, finding) {
-      backs(plan, trials + [next], purpose, finding)
-    }
-  }
-}
-
-proof fn pending_lasts(plan: Plan, trials: [Trial], next: Trial, purpose: Purpose, rate: Int) {
-  require is_pending(plan, trials, purpose, rate), spares(next, rate), next.purpose is not :baseline
-
-  claim is_pending(plan, trials + [next], purpose, rate)
-
-  prove every at in 0..trials.size {
-    is_steady_baseline(plan, trials, at) == is_steady_baseline(plan, trials + [next], at)
-  }
-
-  prove every finding: Finding {
-    if finding.rate == rate and awaits_baseline(plan, trials, purpose, finding) {
-      awaits_baseline(plan, trials + [next], purpose, finding)
-    }
-  }
-}
-
-proof fn steady_baseline_backs(
-  plan: Plan,
-  trials: [Trial],
-  next: Trial,
-  purpose: Purpose,
-  rate: Int,
-) {
-  require is_pending(plan, trials, purpose, rate), spares(next, rate)
-  require is_steady_baseline(plan, trials + [next], trials.size)
-
-  claim is_backed(plan, trials + [next], purpose, rate)
-
-  prove every at in 0..trials.size {
-    is_steady_baseline(plan, trials, at) == is_steady_baseline(plan, trials + [next], at)
-  }
-
-  prove every finding: Finding {
-    if finding.rate == rate and awaits_baseline(plan, trials, purpose, finding) {
-      backs(plan, trials + [next], purpose, finding)
-    }
-  }
 }

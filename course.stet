@@ -206,7 +206,6 @@ pub fn Course.after_baseline(edit self, plan: Plan, verdict: Verdict, is_steady:
   claim @fits(plan) and @rate <= old @rate + plan.step_up
   claim if @rate > old @rate { is_steady }
 
-  proof steps_are_evenly_spaced(plan, @rate)
   if verdict.is_breach { @has_breached = true }
 
   if is_steady {

@@ -132,7 +132,6 @@ fn latency_at(percentile: Share, buckets: [Bucket], answered: Count) -> Duration
     if covered * whole >= i128(answered) * percentile {
       prove answered_within(rising[..at + 1], bucket.up_to) == covered
       prove answered_within(rising[at + 1..], bucket.up_to) >= 0
-      prove answered_within(rising, bucket.up_to) >= covered
       prove every shorter: Duration {
         if shorter < bucket.up_to {
           answered_within(buckets, shorter) * whole < answered * percentile
@@ -140,7 +139,6 @@ fn latency_at(percentile: Share, buckets: [Bucket], answered: Count) -> Duration
       } by {
         prove answered_within(rising[at..], shorter) == 0
         prove answered_within(rising[..at], shorter) <= covered - bucket.count
-        prove answered_within(rising, shorter) <= covered - bucket.count
       }
 
       return bucket.up_to

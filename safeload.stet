@@ -189,7 +189,6 @@ export fn Search.record(edit self, request: Request, reading: Reading)
   @trials.push(Trial { purpose, rate, readings, verdict, decision })
   prove @trials[..before.size] == before
   prove is_rightly_decided(@plan, @trials, before.size)
-  prove is_borne_out(@plan, before, @trials[before.size])
   prove (old @course).leads_to(@plan, before, @trials[before.size])
   prove open_verdicts(@trials)
     == if purpose is not :baseline and decision is :repeat {
@@ -269,7 +268,5 @@ proof fn after_recovery(search: Search, finding: Finding) {
 
   prove shows_recovery(trials[at]) and is_between_steady_baselines(plan, trials, at)
   prove is_rightly_decided(plan, trials, at + 1)
-  prove at == trials.size - 2 and search.course.ending == :recovered
-  prove follows_overload(plan, trials[..at], finding.rate)
   prove open_overload(trials[..at]) == open_overload(trials[..trials.size - 1])
 }
