@@ -89,7 +89,7 @@ pub type Search {
   }
 
   // What the course remembers is true of the trials.
-  claim @course.fits(@plan) and @course.is_fair() and @course.is_on_route(@plan)
+  claim @course.is_sound(@plan)
   claim @course.has_breached == any trial in @trials { breaches_limit(@plan.trial, trial.readings) }
   claim @course.keeps_count(@trials) and @course.highest_count() <= @trials.size
   claim ends_with_passes(
@@ -98,7 +98,7 @@ pub type Search {
     @course.rate,
     passes_in_a_row(open_verdicts(@trials)),
   )
-  claim @course.rests_on(@plan, @trials) and @course.keeps_to_steps(@plan)
+  claim @course.rests_on(@plan, @trials)
 
 // Whether the trial at position `at` may run at this rate. It has to be within the ceiling and the
 // permitted step, and only rise after a pass.
