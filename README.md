@@ -113,7 +113,7 @@ Proved of the Stet library, for every plan and every series of readings:
 - A search only ends as "no baseline" if some trial had a final reading over a limit.
 - The report lists every finished trial, at the rate that was requested. A refused reading changes nothing.
 
-Only tested, by examples and by whole searches against generated services:
+Only tested, by examples and by whole searches against generated services. Those are compared, trial for trial, with a plain version of the library in [model.tests](model.tests).
 - That a search gives the right reason for ending in every other respect, and finds the best rates that the steps allow.
 - How often a baseline is repeated, and the way down to recovery.
 - All of the Go package, including goroutines that share a search.

@@ -1,11 +1,14 @@
 // A slow, plain version of the library, written from README.md and NOTES.md. It shares none of the
 // library's code, and works from the readings as the host gave them.
 
+import ./course { Ending }
+import ./evidence { Finding }
 import ./plan { Tolerance, TrialRules }
 import ./reading { Measurement, Reading }
-import ./safeload { Request }
+import ./safeload { Evidence, Report, Request }
 import ./scenarios { Scenario }
-import ./trial { Purpose }
+import ./streak { Decision }
+import ./trial { Purpose, Trial }
 import ./verdict { Verdict }
 
 const million = 1_000_000
@@ -95,12 +98,199 @@ fn run_trial(
   (readings, verdict)
 }
 
+// A whole search, as loops that run one trial after another.
+type Model {
+  scenario: Scenario,
+  evidence: List<Evidence> = [],
+  // The final readings of the first baseline that passed.
+  standard: List<Measurement>? = none,
+  unsteady_baselines: Int = 0,
+  // The rates that have cleared since the last baseline, and those that a baseline has vouched for.
+  pending: List<Finding> = [],
+  supported: List<Finding> = [],
+  recovery: Finding? = none,
+}
+
+fn model_report(scenario: Scenario) -> Report {
+  var model = Model { scenario }
+  ending = model.search()
+  Report {
+    ending,
+    supported: model.supported.max_by(finding => (finding.rate, finding.last_trial)),
+    recovery: if ending == :recovered { model.recovery } else { none },
+    evidence: model.evidence,
+  }
+}
+
+fn Model.search(edit self) -> Ending {
+  plan = @scenario.plan
+  for rate in plan.step_up..plan.baseline_rate by plan.step_up {
+    if @decide(:ramp, rate) != :cleared { return @reason_to_give_up() }
+  }
+
+  var steps = List<Int>()
+  for rate in plan.baseline_rate..plan.ceiling by plan.step_up { steps.push(rate) }
+  steps.push(plan.ceiling)
+
+  var start = 0, next = 0, outcome: Ending? = none
+  loop {
+    if not @run_baseline(is_last_chance: outcome == :not_recovered) {
+      if outcome == :not_recovered { return :not_recovered }
+      if @unsteady_baselines > plan.drift.retries { return @reason_to_give_up() }
+      next = start
+      outcome = none
+      continue
+    }
+
+    if outcome is some(ending) { return ending }
+
+    start = next
+    (next, outcome) = @run_round(steps, start)
+    start = min(start, next)
+  }
+}
+
+// Ramps up to the step at `start`, and climbs from there. Returns the step where it stopped, and
+// how the search will end if the next baseline is steady.
+fn Model.run_round(edit self, steps: [Int], start: Int) -> (Int, Ending?) {
+  end = start + @scenario.plan.drift.rates_between_baselines
+  for at in min(start, 1)..end {
+    match @decide(if at < start { :ramp } else { :climb }, steps[at]) {
+      :overloaded => return (at, if at == 0 { :no_baseline } else { @recover(steps[at - 1]) })
+      :inconclusive =>
+        return (start, if @fell_short() { :generator_limited } else { :never_settled })
+      :cleared | :repeat => if at == steps.size - 1 { return (at, :reached_ceiling) }
+    }
+  }
+
+  (end, none)
+}
+
+fn Model.recover(edit self, from: Int) -> Ending {
+  plan = @scenario.plan
+  var rate = from
+  while @decide(:recovery, rate) != :cleared {
+    if rate == plan.baseline_rate { return :not_recovered }
+    rate = max(rate - plan.step_down, plan.baseline_rate)
+  }
+
+  :recovered
+}
+
+// Runs trials at one rate until it's decided.
+fn Model.decide(edit self, purpose: Purpose, rate: Int) -> Decision {
+  repeats = @scenario.plan.repeats
+  var verdicts = List<Verdict>(), decision = Decision.repeat
+  while decision == :repeat {
+    (readings, verdict) = run_trial(@scenario, @evidence.size, purpose, rate)
+    verdicts.push(verdict)
+    needed = (if purpose == :ramp { 1 } else { repeats.required_passes })
+      + if verdicts.all(one => one == :passed) { 0 } else { repeats.extra_passes }
+
+    if verdicts.last_items(needed).count(one => is_pass(one)) == needed {
+      decision = :cleared
+    } else if verdict == :failed or verdicts.count(one => not is_pass(one)) > repeats.retries {
+      decision = if verdicts.any(one => is_breach(one)) { :overloaded } else { :inconclusive }
+    }
+
+    @evidence.push(Evidence {
+      trial: Trial { purpose, rate, readings, verdict, decision },
+      standing: :unchecked,
+    })
+  }
+
+  if decision == :cleared and purpose != :ramp {
+    finding = Finding {
+      rate,
+      first_trial: @evidence.size - repeats.required_passes,
+      last_trial: @evidence.size - 1,
+    }
+
+    if purpose == :climb { @pending.push(finding) } else { @recovery = finding }
+  } else if decision == :overloaded and purpose != :recovery {
+    @supported.retain(finding => finding.rate < rate)
+  }
+
+  decision
+}
+
+// Runs one baseline, and settles the standing of the trials since the last. Returns whether it was
+// steady.
+fn Model.run_baseline(edit self, is_last_chance: Bool) -> Bool {
+  plan = @scenario.plan
+  rate = plan.baseline_rate
+  (readings, verdict) = run_trial(@scenario, @evidence.size, :baseline, rate)
+  final = readings.last_items(plan.trial.settle_readings)
+  is_steady = is_pass(verdict) and are_alike(plan.drift.tolerance, @standard else [], final)
+  if is_steady and @standard is none { @standard = copy final }
+
+  if @evidence.find_last_where(entry => entry.trial.purpose == :baseline) is some(previous) {
+    for edit entry in @evidence[previous + 1..] {
+      entry.standing = if is_steady { :counted } else { :voided }
+    }
+  }
+
+  if is_steady { @supported.extend(@pending) } else { @unsteady_baselines += 1 }
+  @pending.clear()
+
+  may_retry = not is_last_chance and @unsteady_baselines <= plan.drift.retries
+  decision: Decision = if is_steady {
+    :cleared
+  } else if may_retry {
+    :repeat
+  } else {
+    :inconclusive
+  }
+
+  @evidence.push(Evidence {
+    trial: Trial { purpose: :baseline, rate, readings, verdict, decision },
+    standing: if is_steady { :steady_baseline } else { :unsteady_baseline },
+  })
+
+  is_steady
+}
+
+fn Model.reason_to_give_up(self) -> Ending {
+  if @fell_short() { return :generator_limited }
+  if @standard is not none { return :drifted }
+  if @evidence.any(entry => is_breach(entry.trial.verdict)) { :no_baseline } else { :never_settled }
+}
+
+fn Model.fell_short(self) -> Bool { @evidence.last()?.trial.verdict == :fell_short }
+
+fn is_pass(verdict: Verdict) -> Bool { verdict is :passed | :borderline_pass }
+
+fn is_breach(verdict: Verdict) -> Bool { verdict is :failed | :borderline_fail }
+
 test "each trial of a generated search is judged as the model judges it" (seed: u32) {
   scenario = Scenario.new(seed)
   for at, entry in scenario.run().evidence {
     trial = entry.trial
     expect (trial.readings, trial.verdict) == run_trial(scenario, at, trial.purpose, trial.rate)
   }
+}
+
+test "a generated search gives the model's report, trial for trial" (seed: u32) {
+  scenario = Scenario.new(seed)
+  expect scenario.run() == model_report(scenario)
+}
+
+test "so do the first thousand, which end in every way that a search can" {
+  var endings = Set<Ending>(), has_voided_overloaded_ramp = false
+  for seed in 0..1000 {
+    scenario = Scenario.new(u32(seed))
+    report = scenario.run()
+    expect report == model_report(scenario)
+
+    endings.add(report.ending else panic("the search has ended"))
+    has_voided_overloaded_ramp = has_voided_overloaded_ramp or report.evidence.any(entry => {
+      entry.trial.purpose == :ramp
+        and entry.trial.decision == :overloaded
+        and entry.standing == :voided
+    })
+  }
+
+  expect endings.size == Ending.all.size and has_voided_overloaded_ramp
 }
 
 // Without this, a change to the scenarios could leave the model with nothing hard to check.
