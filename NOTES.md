@@ -28,6 +28,7 @@ None.
 - A ramp needs one clear pass, and its passes never make a recommendation.
 - A baseline that doesn't pass, for any reason, is unsteady, and uses up one of the baseline's retries.
 - A baseline that got faster has drifted too.
+- Each final reading of a baseline is compared with each of the first baseline's. So with a drift tolerance narrower than the settle tolerance, a baseline that repeats the first exactly can still have drifted.
 - A drifted baseline voids every trial between the steady baselines on either side of it. So a service that never recovers from an overload loses that round's passes too.
 - Earlier rounds still count after a drift that lasts, even if the baseline now fails outright. The report gives their supported rate, and its ending says what went wrong afterward.
 - An overload in a void round still rules out that rate and those above it, until they clear again.

@@ -1,4 +1,5 @@
 import ./fixtures { small_plan }
+import ./plan { DriftRules, Tolerance }
 
 fn level(latency: Duration, failed: Int = 0, sent: Int = 1000) -> List<Measurement> {
   error_share = failed * 1_000_000 / sent
@@ -40,4 +41,13 @@ test "a baseline that didn't pass is never steady, and doesn't set the standard"
 test "warm-up readings aren't compared" {
   trials = [baseline(:passed, level(500ms) + level(20ms))]
   expect is_steady(small_plan, trials, :passed, level(70ms) + level(20ms))
+}
+
+test "each final reading is compared with each of the first baseline's" {
+  spread = level(20ms)[..1] + level(25ms)[..1]
+  tolerance = Tolerance { ..small_plan.drift.tolerance, latency: 4ms }
+  strict = Plan { ..small_plan, drift: DriftRules { ..small_plan.drift, tolerance } }
+  expect is_steady(strict, [], :passed, spread)
+  expect not is_steady(strict, [baseline(:passed, spread)], :passed, spread)
+  expect is_steady(small_plan, [baseline(:passed, spread)], :passed, spread)
 }
