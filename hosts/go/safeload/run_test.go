@@ -179,3 +179,53 @@ func TestALongSearchWithLargeHistograms(t *testing.T) {
 	expectEqual(t, report.Supported.Rate, plan.Ceiling)
 	expectEqual(t, report.Trials[0].Readings[0].Latency, 19800*time.Microsecond)
 }
+
+func TestRoundingToMicrosecondsNeverTurnsAFailureIntoAPass(t *testing.T) {
+	firstVerdict := func(plan Plan, service func(Request) Reading) Verdict {
+		return run(t, plan, service).Trials[0].Verdict
+	}
+
+	plan := testPlan()
+	plan.Trial.Limits.Latency = 100*time.Millisecond + 900
+	expectEqual(t, firstVerdict(plan, taking(100*time.Millisecond)), BorderlinePass)
+	expectEqual(t, firstVerdict(plan, taking(100*time.Millisecond+901)), BorderlineFail)
+
+	plan.Trial.MaxShortfall = 0
+	expectEqual(t, firstVerdict(plan, healthy), Passed)
+	expectEqual(t, firstVerdict(plan, func(r Request) Reading {
+		reading := healthy(r)
+		reading.Elapsed++
+		return reading
+	}), FellShort)
+
+	plan.Drift.Tolerance.Latency = time.Millisecond + 900
+	for gap, ending := range map[time.Duration]Ending{time.Millisecond: ReachedCeiling, time.Millisecond + 901: Drifted} {
+		report := run(t, plan, func(r Request) Reading {
+			return answered(r, 20*time.Millisecond+gap*time.Duration(min(r.Trial, 1)))
+		})
+		expectEqual(t, report.Ending, ending)
+	}
+}
+
+// default_plan.tests runs its searches with a copy of these numbers.
+func TestTheDefaultPlan(t *testing.T) {
+	limits := Limits{Percentile: 99 * Percent, Latency: 200 * time.Millisecond, Errors: 0.1 * Percent}
+	tolerance := Tolerance{Latency: 20 * time.Millisecond, Errors: 100}
+	expectEqual(t, DefaultPlan(1000, 8000, 1000, limits), Plan{
+		BaselineRate: 1000,
+		Ceiling:      8000,
+		StepUp:       1000,
+		StepDown:     1000,
+		Trial: TrialRules{
+			Limits:           Limits{Percentile: 990_000, Latency: 200 * time.Millisecond, Errors: 1000},
+			Window:           10 * time.Second,
+			SettleReadings:   3,
+			SettleTolerance:  tolerance,
+			MaxReadings:      12,
+			BorderlineMargin: 100_000,
+			MaxShortfall:     10_000,
+		},
+		Repeats: RepeatRules{RequiredPasses: 3, ExtraPasses: 1, Retries: 2},
+		Drift:   DriftRules{RatesBetweenBaselines: 3, Tolerance: tolerance, Retries: 3},
+	})
+}
