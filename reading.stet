@@ -76,8 +76,9 @@ pub fn measure(reading: Reading, percentile: Share) -> Measurement fails BadRead
 }
 
 pub spec fn is_impossible(reading: Reading) -> Bool {
-  has_negative_number(reading)
-    or reading.latencies.sum(bucket => bucket.count) + reading.errors > reading.sent
+  not (reading.elapsed >= 0s
+    and 0 <= reading.errors <= reading.sent - reading.latencies.sum(bucket => bucket.count)
+    and every bucket in reading.latencies { bucket.up_to >= 0s and bucket.count >= 0 })
 }
 
 pub spec fn answered_within(buckets: [Bucket], latency: Duration) -> Int {

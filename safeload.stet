@@ -205,6 +205,7 @@ export fn Search.report(self) -> Report {
   claim is_best(@plan, @trials, :climb, result.supported)
   claim is_best(@plan, @trials, :recovery, result.recovery)
   claim result.evidence.map(entry => entry.trial) == @trials
+  claim never panics
   claim every at, entry in result.evidence {
     (entry.standing is :counted) == is_between_steady_baselines(@plan, @trials, at)
   }
