@@ -96,26 +96,33 @@ Latencies get no such allowance, and nor do your limits. A reading that's over a
 **The rule has a limit:** a small rise in errors goes unnoticed in a reading of few requests. With 10,000 requests in a reading, a baseline can go from no errors to 0.09% and still be steady. A longer window or a higher baseline rate makes the check sharper.
 
 ## What's proved, and what's tested
-Proved of the Stet library, for every plan and every series of readings:
-- A search runs by exactly the settings that it was given. They're only refused if one is outside its range in [plan.stet](plan.stet).
-- Every search ends, as long as your generator keeps giving it readings. No settings or readings make it panic, though it can run out of memory. A reading is only refused if it's impossible, or isn't for the request that's waiting.
+Proved of the Stet library, for every plan and every series of readings.
+
+**The search**
+- Every setting reaches the search's plan unchanged. Settings are only refused if one is outside its range in [plan.stet](plan.stet).
+- Every search ends, as long as your generator keeps giving it readings. No settings or readings make it panic, though it can run out of memory.
+- A reading is only refused if it's impossible, or isn't for the request that's waiting. A refused reading changes nothing.
 - No request is above the ceiling, or more than the permitted step above the trial before it. The rate only rises after a trial that passed.
-- A trial passes exactly when the generator kept up in all of its readings, to within the permitted shortfall, and the final readings agree and are within the limits. They agree by the settle tolerance and the rule for stray errors.
-- A trial ends as soon as its readings agree, or at the most readings that the plan allows. Its verdict is the one that they call for, whether that's borderline, a failure, a shortfall or unsettled.
-- A reading's latency is the lowest bucket bound that covers the percentile, and its share of errors is exact, rounded up to a part per million. So a reading is measured as over a limit exactly when its counts are. An answer is taken to be as slow as its bucket's bound.
-- A rate is tried again until it's decided. It clears once it has its passes in a row, with the extra ones if any was in doubt. It's declared overloaded exactly when a trial clearly fails, or when its retries run out and one of its trials breached a limit.
-- A supported rate or a recovery rate has the required number of passes in a row, at that rate. The nearest baselines before and after each of them passed, and agreed with the first baseline that passed, by the drift tolerance and the rule for stray errors.
-- No later ramp or climb was an overload at that rate or a lower one.
-- The report gives the highest rate that cleared and meets those two rules, and only gives none if there is none.
-- A recovery rate is below an overload on the way up, with only recovery trials in between, and the search then ends as "recovered".
-- "Reached ceiling" comes with the ceiling as its supported rate, and "recovered" with both rates. The supported rate is then at most a step below the overload, and no lower than the recovery rate.
-- The report marks a trial as counted exactly when the nearest baselines before and after it passed, and agreed in the same way. Its other standings are exact too.
+
+**Each trial**
+- A reading's latency is the lowest bucket bound that covers the percentile, and its share of errors is exact, rounded up to a part per million. So a reading is measured as over a limit exactly when its counts are.
+- A trial ends as soon as its final readings agree, or at the most readings that the plan allows. They agree by the settle tolerance and the rule for stray errors.
+- It passes exactly when the generator kept up in all of its readings, to within the permitted shortfall, and the final readings agree and are within the limits. Whether it's borderline, a clear failure, a shortfall or unsettled is exact too.
+- A ramp, a climb or a recovery keeps to its rate until that's decided. The rate clears once it has its passes in a row, with the extra ones if any trial was less than a clear pass. It's declared overloaded exactly when a trial clearly fails, or when its retries run out and one of its trials breached a limit.
+
+**The report**
+- It lists every finished trial, at the rate that was requested.
+- It marks a trial as counted exactly when the nearest baselines before and after it passed, and agreed with the first baseline that passed, by the drift tolerance and the rule for stray errors. Its other standings are exact too.
+- A supported rate or a recovery rate cleared, with the required number of passes in a row, all of them counted. No later ramp or climb was an overload at that rate or a lower one. The report gives the highest rate that meets all of this, and only gives none if there is none.
+- A recovery rate is below an overload on the way up, with only recovery trials in between. The report has one exactly when the search ends as "recovered". It then has a supported rate too, which is at most a step below the overload and no lower than the recovery rate.
+- "Reached ceiling" comes with the ceiling as its supported rate.
 - A search only ends as "no baseline" if some trial had a final reading over a limit.
-- The report lists every finished trial, at the rate that was requested. A refused reading changes nothing.
 
-Only tested, by examples and by whole searches against generated services. Those are compared, trial for trial, with a plain version of the library in [model.tests](model.tests).
-- That a search gives the right reason for ending in every other respect, and finds the best rates that the steps allow.
-- How often a baseline is repeated, and the way down to recovery.
-- All of the Go package, including goroutines that share a search.
+**Only tested,** by examples and by whole searches against generated plans and services, which are compared trial for trial with a plain version in [model.tests](model.tests):
+- The route: that each step up is a whole one, how far each step down goes, and when baselines are run and retried.
+- That a search doesn't give up too soon, gives the right reason for ending in every other respect, and so finds the best rates that the steps allow.
+- How many trials a search takes. The proof that it ends gives no number.
 
-Plans and readings are checked at run time, as they come in. The library has to take your generator's word for what it sent, and can't stop it from sending more than was asked.
+The Go package is only tested too, including its rounding to microseconds and goroutines that share a search.
+
+Plans and readings are checked at run time, as they come in. The proofs start from the readings as your generator reports them. The library has to take its word for what it sent, and can't stop it from sending more than was asked. It also takes each answer to be as slow as its bucket's bound, so give your histogram a bound at the latency limit, or a bucket that straddles the limit will count as over it.
