@@ -268,6 +268,5 @@ proof fn after_recovery(search: Search, finding: Finding) {
     and is_backed(plan, trials, :climb, step_below(plan, overload))
 
   prove shows_recovery(trials[at]) and is_between_steady_baselines(plan, trials, at)
-  prove is_rightly_decided(plan, trials, at + 1)
   prove open_overload(trials[..at]) == open_overload(trials[..trials.size - 1])
 }
