@@ -147,6 +147,47 @@ func TestACanceledRunSendsNoMoreLoadAndKeepsItsEvidence(t *testing.T) {
 	expectEqual(t, report.Supported.Rate, int64(300))
 }
 
+// runCanceledAt cancels a search of a healthy service during one reading, for which the generator
+// returns what it has so far, and no error.
+func runCanceledAt(plan Plan, trial, reading int64, soFar func(Request) Reading) (Report, error) {
+	ctx, cancel := context.WithCancel(context.Background())
+	defer cancel()
+	return Run(ctx, plan, func(_ context.Context, r Request) (Reading, error) {
+		if r.Trial == trial && r.Reading == reading {
+			cancel()
+			return soFar(r), nil
+		}
+		return healthy(r), nil
+	})
+}
+
+// stoppedEarly is the first second of a healthy reading.
+func stoppedEarly(r Request) Reading {
+	r.Window = time.Second
+	return healthy(r)
+}
+
+// abandoned is the same, but the generator didn't wait for its last four answers.
+func abandoned(r Request) Reading {
+	reading := stoppedEarly(r)
+	reading.Latencies[0].Count -= 4
+	return reading
+}
+
+func TestACancelIsBlamedOnNeitherTheGeneratorNorTheService(t *testing.T) {
+	plan := testPlan()
+	plan.Repeats.Retries, plan.Drift.Retries = 0, 0
+
+	// Trial 10 is the baseline that vouches for 300, and trial 11 is a ramp at 200.
+	report, err := runCanceledAt(plan, 10, 2, stoppedEarly)
+	expectError(t, err, context.Canceled)
+	expectEqual(t, report.Ending, Unfinished)
+
+	report, err = runCanceledAt(plan, 11, 2, abandoned)
+	expectError(t, err, context.Canceled)
+	expectEqual(t, report.Supported.Rate, int64(300))
+}
+
 func TestARunStopsAtAGeneratorsFailureOrABadReading(t *testing.T) {
 	broken := errors.New("the generator crashed")
 	for want, failure := range map[error]error{broken: broken, ErrNegativeNumber: nil} {
