@@ -188,6 +188,33 @@ func TestACancelIsBlamedOnNeitherTheGeneratorNorTheService(t *testing.T) {
 	expectEqual(t, report.Supported.Rate, int64(300))
 }
 
+func TestACancelDuringAnyReadingGivesTheReportFromBeforeIt(t *testing.T) {
+	plan := testPlan()
+	for _, retries := range []int64{0, 2} {
+		plan.Repeats.Retries, plan.Drift.Retries = retries, retries
+		search, request := start(t, plan)
+		for ok := true; ok; request, ok, _ = search.Next() {
+			before, err := search.Report()
+			expectError(t, err, nil)
+
+			for name, soFar := range map[string]func(Request) Reading{
+				"all of it":     healthy,
+				"stopped early": stoppedEarly,
+				"abandoned":     abandoned,
+				"nothing":       func(Request) Reading { return Reading{} },
+				"impossible":    func(Request) Reading { return Reading{Errors: 1} },
+			} {
+				report, err := runCanceledAt(plan, request.Trial, request.Reading, soFar)
+				if !errors.Is(err, context.Canceled) || !reflect.DeepEqual(report, before) {
+					t.Errorf("%+v, %s: got %d trials and the error %v, want %d and a cancel",
+						request, name, len(report.Trials), err, len(before.Trials))
+				}
+			}
+			expectError(t, search.Record(request, healthy(request)), nil)
+		}
+	}
+}
+
 func TestARunStopsAtAGeneratorsFailureOrABadReading(t *testing.T) {
 	broken := errors.New("the generator crashed")
 	for want, failure := range map[error]error{broken: broken, ErrNegativeNumber: nil} {
