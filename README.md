@@ -73,7 +73,7 @@ func main() {
 }
 ```
 
-[plan.go](hosts/go/safeload/plan.go) explains each setting, and [report.go](hosts/go/safeload/report.go) each part of the report. If `Run` is canceled or the generator fails, you get the report so far along with the error. To run the loop yourself, use `NewSearch`, `Next`, `Record`, `Report` and `Close`.
+[plan.go](hosts/go/safeload/plan.go) explains each setting, and [report.go](hosts/go/safeload/report.go) each part of the report. If `Run` is canceled or the generator fails, you get the report so far along with the error, and without the reading that was under way. To run the loop yourself, use `NewSearch`, `Next`, `Record`, `Report` and `Close`.
 
 **A generator with random arrivals needs a wider permitted shortfall.** Chance alone leaves some of its readings short, and one short reading spoils a trial. With a baseline of 1,000 and the default of 1%, one such generator ended as "generator limited" in 96 searches of 100. With `plan.Trial.MaxShortfall = 4 * safeload.Percent`, it did so in none of 60.
 

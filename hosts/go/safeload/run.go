@@ -11,7 +11,8 @@ import (
 type Generator func(ctx context.Context, request Request) (Reading, error)
 
 // Run directs a whole search. If ctx is canceled, or the generator fails or gives an impossible
-// reading, it returns that error together with the report so far. Stop the load once it returns.
+// reading, it returns that error together with the report so far. The reading that was under way at
+// a cancel is discarded. Stop the load once it returns.
 func Run(ctx context.Context, plan Plan, generate Generator) (Report, error) {
 	search, err := NewSearch(plan)
 	if err != nil {
@@ -35,6 +36,10 @@ func (s *Search) drive(ctx context.Context, generate Generator) error {
 		}
 
 		reading, err := generate(ctx, request)
+		if err == nil {
+			// A cancel may have cut the reading short, which would look like a shortfall or a breach.
+			err = ctx.Err()
+		}
 		if err == nil {
 			err = s.Record(request, reading)
 		}

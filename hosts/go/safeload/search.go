@@ -139,7 +139,8 @@ func (s *Search) Next() (Request, bool, error) {
 	}, true, nil
 }
 
-// Record takes the reading for the request that Next returned.
+// Record takes the reading for the request that Next returned. Don't record one that you
+// interrupted, since it would be judged as if it were whole.
 func (s *Search) Record(request Request, reading Reading) error {
 	cRequest, ok := request.toC()
 	if !ok {
