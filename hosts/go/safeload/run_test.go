@@ -275,6 +275,26 @@ func TestRoundingToMicrosecondsNeverTurnsAFailureIntoAPass(t *testing.T) {
 	}
 }
 
+func TestABucketWhoseBoundIsTheLimitIsWithinIt(t *testing.T) {
+	for _, limit := range []time.Duration{time.Second / 3, 1 << 27, Forever} {
+		plan := testPlan()
+		plan.Trial.Limits.Latency = limit
+		expectEqual(t, run(t, plan, taking(limit)).Ending, ReachedCeiling)
+	}
+}
+
+func TestAToleranceAsWideAsABucketCoversIt(t *testing.T) {
+	const width time.Duration = 1 << 23
+	plan := testPlan()
+	plan.Trial.SettleTolerance.Latency, plan.Drift.Tolerance.Latency = width, width
+
+	wavering := func(r Request) Reading { return answered(r, width*time.Duration(4+r.Reading%2)) }
+	expectEqual(t, run(t, plan, wavering).Ending, ReachedCeiling)
+
+	movedUp := func(r Request) Reading { return answered(r, width*time.Duration(4+min(r.Trial, 1))) }
+	expectEqual(t, run(t, plan, movedUp).Ending, ReachedCeiling)
+}
+
 // default_plan.tests runs its searches with a copy of these numbers.
 func TestTheDefaultPlan(t *testing.T) {
 	limits := Limits{Percentile: 99 * Percent, Latency: 200 * time.Millisecond, Errors: 0.1 * Percent}
