@@ -295,6 +295,46 @@ func TestAToleranceAsWideAsABucketCoversIt(t *testing.T) {
 	expectEqual(t, run(t, plan, movedUp).Ending, ReachedCeiling)
 }
 
+func TestEveryTimeIsJudgedAndReportedExactly(t *testing.T) {
+	random := rand.New(rand.NewSource(1))
+	upTo := func(most time.Duration) time.Duration { return 1 + time.Duration(random.Int63n(int64(most))) }
+	for range 300 {
+		limit, usual, tolerance := upTo(time.Second), upTo(time.Second), upTo(time.Second)
+		window := upTo(time.Minute)
+		// Each rule is tried just inside its edge, on it, or just outside.
+		excess := time.Duration(random.Intn(3) - 1)
+		expectWithin := func(rule string, isWithin bool) {
+			if isWithin != (excess <= 0) {
+				t.Errorf("%s: misjudged a time that's %v over its edge", rule, excess)
+			}
+		}
+
+		plan := testPlan()
+		plan.Trial.Limits.Latency = limit
+		first := run(t, plan, taking(limit+excess)).Trials[0]
+		expectWithin("limit", first.Verdict == BorderlinePass)
+		expectEqual(t, first.Readings[0].Latency, limit+excess)
+
+		plan.Trial.Limits.Latency = time.Minute
+		plan.Trial.SettleTolerance.Latency, plan.Drift.Tolerance.Latency = tolerance, tolerance
+		moved := func(times int64) time.Duration { return usual + (tolerance+excess)*time.Duration(times) }
+		report := run(t, plan, func(r Request) Reading { return answered(r, moved(r.Reading%2)) })
+		expectWithin("settling", report.Ending == ReachedCeiling)
+		report = run(t, plan, func(r Request) Reading { return answered(r, moved(min(r.Trial, 1))) })
+		expectWithin("drift", report.Ending == ReachedCeiling)
+
+		// At this rate, a reading owes one request for each nanosecond.
+		plan = DefaultPlan(1e9, 1e9, 1e9, plan.Trial.Limits)
+		plan.Trial.Window, plan.Trial.MaxShortfall = window, 0
+		first = run(t, plan, func(r Request) Reading {
+			expectEqual(t, r.Window, window)
+			return Reading{window + excess, int64(window), 0, []Bucket{{usual, int64(window)}}}
+		}).Trials[0]
+		expectWithin("shortfall", first.Verdict == Passed)
+		expectEqual(t, first.Readings[0].Elapsed, window+excess)
+	}
+}
+
 // default_plan.tests runs its searches with a copy of these numbers.
 func TestTheDefaultPlan(t *testing.T) {
 	limits := Limits{Percentile: 99 * Percent, Latency: 200 * time.Millisecond, Errors: 0.1 * Percent}
