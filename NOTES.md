@@ -18,7 +18,7 @@ None.
 ## Other rules
 - A request that's reported as neither an answer nor an error counts as an error. A reading with more outcomes than requests is refused.
 - The latency is the upper bound of the bucket that holds the percentile, among good answers only.
-- Times are kept in microseconds. Limits are rounded down, and measurements up.
+- Times are kept to the nanosecond, and never rounded.
 - A reading's share of errors is rounded up to a part per million before it's compared with a limit or with another reading's.
 - A reading owes requests for its window or for its elapsed time, whichever is longer. Sending too many isn't held against it.
 - A shortfall in any reading spoils the trial, even one from before the readings settled. The operator says how much is a shortfall, and the default is more than 1%.

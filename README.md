@@ -123,6 +123,6 @@ Proved of the Stet library, for every plan and every series of readings.
 - That a search doesn't give up too soon, gives the right reason for ending in every other respect, and so finds the best rates that the steps allow.
 - How many trials a search takes. The proof that it ends gives no number.
 
-The Go package is only tested too, including its rounding to microseconds and goroutines that share a search.
+The Go package is only tested too, including canceling and goroutines that share a search.
 
 Plans and readings are checked at run time, as they come in. The proofs start from the readings as your generator reports them. The library has to take its word for what it sent, and can't stop it from sending more than was asked. It also takes each answer to be as slow as its bucket's bound, so give your histogram a bound at the latency limit, or a bucket that straddles the limit will count as over it.

@@ -1,11 +1,12 @@
 // Runs whole searches with the numbers that an operator gets from Go's DefaultPlan.
 
 import random
-import ./plan { DriftRules, Limits, Plan, RepeatRules, Share, Tolerance, TrialRules }
+import ./fixtures { ms }
+import ./plan { DriftRules, Limits, Plan, RepeatRules, Share, Tolerance, TrialRules, second }
 import ./reading { Bucket, Reading }
 import ./safeload { Report, Request, Search }
 
-const tolerance = Tolerance { latency: 20ms, errors: 100 }
+const tolerance = Tolerance { latency: 20 * ms, errors: 100 }
 
 // A baseline's reading has 10,000 requests, so one error is the whole tolerance and ten are the
 // limit.
@@ -15,8 +16,8 @@ const default_plan = Plan {
   step_up: 1000,
   step_down: 1000,
   trial: TrialRules {
-    limits: Limits { percentile: 990_000, latency: 200ms, errors: 1000 },
-    window: 10s,
+    limits: Limits { percentile: 990_000, latency: 200 * ms, errors: 1000 },
+    window: 10 * second,
     settle_readings: 3,
     settle_tolerance: tolerance,
     max_readings: 12,
@@ -28,11 +29,11 @@ const default_plan = Plan {
 }
 
 // `serve` gives each reading's latency and its number of errors. The generator always keeps up.
-fn run(plan: Plan, serve: fn(Request) -> (Duration, Int)) -> Report {
+fn run(plan: Plan, serve: fn(Request) -> (Int, Int)) -> Report {
   var search = Search.new(plan)
   while search.next() is some(request) {
     (up_to, errors) = serve(request)
-    sent = request.rate * request.window.seconds()
+    sent = request.rate * request.window / second
     latencies: List<Bucket> = [Bucket { up_to, count: sent - errors }]
     search.record(request, Reading { elapsed: request.window, sent, errors, latencies })
   }
@@ -41,7 +42,7 @@ fn run(plan: Plan, serve: fn(Request) -> (Duration, Int)) -> Report {
 }
 
 fn run_with_errors(plan: Plan, in_first_trial: Int, afterward: Int) -> Report {
-  run(plan, request => (50ms, if request.trial == 0 { in_first_trial } else { afterward }))
+  run(plan, request => (50 * ms, if request.trial == 0 { in_first_trial } else { afterward }))
 }
 
 fn summary(report: Report) -> Text {
@@ -51,7 +52,7 @@ fn summary(report: Report) -> Text {
 }
 
 test "a few stray errors don't stop a trial from settling" {
-  report = run(default_plan, request => (50ms, [1, 4, 2][request.reading % 3]))
+  report = run(default_plan, request => (50 * ms, [1, 4, 2][request.reading % 3]))
   expect summary(report) == "reached_ceiling after 35 trials, supports 8000"
 
   first = report.evidence[0].trial
@@ -84,7 +85,7 @@ test "among many requests, the tolerance decides what's a drift" {
 }
 
 test "the error limit makes no allowance for chance" {
-  report = run(default_plan, request => (50ms, [8, 11, 9][request.reading % 3]))
+  report = run(default_plan, request => (50 * ms, [8, 11, 9][request.reading % 3]))
   expect summary(report) == "no_baseline after 4 trials, supports nothing"
   for entry in report.evidence {
     expect entry.trial.verdict == :borderline_fail and entry.trial.readings.size == 3
@@ -109,14 +110,14 @@ test "up to nine errors in any reading change nothing, whatever the tolerances" 
   }
 
   var rng = random.new(seed)
-  report = run(plan, _ => (50ms, rng.below(10)))
+  report = run(plan, _ => (50 * ms, rng.below(10)))
   expect summary(report) == "reached_ceiling after 35 trials, supports 8000"
   expect report.evidence.all(entry => entry.trial.readings.size == 3)
 }
 
 // A latency that's always within the limit, and never settles.
-fn wavering(request: Request) -> Duration {
-  if request.reading % 2 == 0 { 40ms } else { 100ms }
+fn wavering(request: Request) -> Int {
+  if request.reading % 2 == 0 { 40 * ms } else { 100 * ms }
 }
 
 test "a baseline that keeps within the limits but never settles isn't blamed on the service" {
@@ -140,6 +141,6 @@ test "nor is a ramp on the way to the first baseline" {
 
 test "one breach before the first baseline passes is enough to blame the service" {
   report =
-    run(default_plan, request => (if request.trial == 0 { 900ms } else { wavering(request) }, 0))
+    run(default_plan, request => (if request.trial == 0 { 900 * ms } else { wavering(request) }, 0))
   expect summary(report) == "no_baseline after 4 trials, supports nothing"
 }

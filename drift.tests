@@ -1,9 +1,9 @@
-import ./fixtures { small_plan }
-import ./plan { DriftRules, Tolerance }
+import ./fixtures { ms, small_plan }
+import ./plan { DriftRules, Tolerance, second }
 
-fn level(latency: Duration, failed: Int = 0, sent: Int = 1000) -> List<Measurement> {
+fn level(latency: Int, failed: Int = 0, sent: Int = 1000) -> List<Measurement> {
   error_share = failed * 1_000_000 / sent
-  reading = Measurement { elapsed: 10s, sent, failed, error_share, latency }
+  reading = Measurement { elapsed: 10 * second, sent, failed, error_share, latency }
   [reading, reading]
 }
 
@@ -12,40 +12,50 @@ fn baseline(verdict: Verdict, readings: List<Measurement>) -> Trial {
 }
 
 test "a baseline may be as far from the first as the tolerance, and no further" {
-  trials = [baseline(:passed, level(20ms))]
-  expect is_steady(small_plan, trials, :passed, level(each(10ms, 30ms), 2))
-  expect not is_steady(small_plan, trials, :passed, level(each(9999us, 30001us)))
+  trials = [baseline(:passed, level(20 * ms))]
+  expect is_steady(small_plan, trials, :passed, level(each(10 * ms, 30 * ms), 2))
+  expect not is_steady(small_plan, trials, :passed, level(each(10 * ms - 1, 30 * ms + 1)))
 
-  busy = [baseline(:passed, level(20ms, 0, sent: 100_000))]
-  expect is_steady(small_plan, busy, :passed, level(20ms, 200, sent: 100_000))
-  expect not is_steady(small_plan, busy, :passed, level(20ms, 201, sent: 100_000))
+  busy = [baseline(:passed, level(20 * ms, 0, sent: 100_000))]
+  expect is_steady(small_plan, busy, :passed, level(20 * ms, 200, sent: 100_000))
+  expect not is_steady(small_plan, busy, :passed, level(20 * ms, 201, sent: 100_000))
 }
 
 test "its errors may rise or fall by as much as chance explains, and no more" {
-  expect is_steady(small_plan, [baseline(:passed, level(20ms, 0))], :passed, level(20ms, 9))
-  expect is_steady(small_plan, [baseline(:passed, level(20ms, 9))], :passed, level(20ms, 0))
-  expect not is_steady(small_plan, [baseline(:passed, level(20ms, 0))], :passed, level(20ms, 10))
-  expect not is_steady(small_plan, [baseline(:passed, level(20ms, 10))], :passed, level(20ms, 0))
+  expect is_steady(small_plan, [baseline(:passed, level(20 * ms, 0))], :passed, level(20 * ms, 9))
+  expect is_steady(small_plan, [baseline(:passed, level(20 * ms, 9))], :passed, level(20 * ms, 0))
+  expect not is_steady(
+    small_plan,
+    [baseline(:passed, level(20 * ms, 0))],
+    :passed,
+    level(20 * ms, 10),
+  )
+  expect not is_steady(
+    small_plan,
+    [baseline(:passed, level(20 * ms, 10))],
+    :passed,
+    level(20 * ms, 0),
+  )
 }
 
 test "a slow creep adds up" {
-  trials = [baseline(:passed, level(20ms)), baseline(:passed, level(28ms))]
-  expect not is_steady(small_plan, trials, :passed, level(36ms))
+  trials = [baseline(:passed, level(20 * ms)), baseline(:passed, level(28 * ms))]
+  expect not is_steady(small_plan, trials, :passed, level(36 * ms))
 }
 
 test "a baseline that didn't pass is never steady, and doesn't set the standard" {
-  expect not is_steady(small_plan, [baseline(:passed, level(20ms))], :fell_short, level(20ms))
-  expect is_steady(small_plan, [baseline(:fell_short, level(20ms))], :passed, level(80ms))
+  expect not is_steady(small_plan, [baseline(:passed, level(20 * ms))], :fell_short, level(20 * ms))
+  expect is_steady(small_plan, [baseline(:fell_short, level(20 * ms))], :passed, level(80 * ms))
 }
 
 test "warm-up readings aren't compared" {
-  trials = [baseline(:passed, level(500ms) + level(20ms))]
-  expect is_steady(small_plan, trials, :passed, level(70ms) + level(20ms))
+  trials = [baseline(:passed, level(500 * ms) + level(20 * ms))]
+  expect is_steady(small_plan, trials, :passed, level(70 * ms) + level(20 * ms))
 }
 
 test "each final reading is compared with each of the first baseline's" {
-  spread = level(20ms)[..1] + level(25ms)[..1]
-  tolerance = Tolerance { ..small_plan.drift.tolerance, latency: 4ms }
+  spread = level(20 * ms)[..1] + level(25 * ms)[..1]
+  tolerance = Tolerance { ..small_plan.drift.tolerance, latency: 4 * ms }
   strict = Plan { ..small_plan, drift: DriftRules { ..small_plan.drift, tolerance } }
   expect is_steady(strict, [], :passed, spread)
   expect not is_steady(strict, [baseline(:passed, spread)], :passed, spread)

@@ -1,15 +1,17 @@
 // Settings and readings that several test files share.
 
-import ./plan { DriftRules, Limits, Plan, RepeatRules, Tolerance, TrialRules }
+import ./plan { DriftRules, Limits, Plan, RepeatRules, Tolerance, TrialRules, second }
 import ./reading { Bucket, Reading }
 import ./safeload { Request }
 
+pub const ms = 1_000_000
+
 // Latencies above 90ms and up to 110ms are borderline, as are errors above 0.9% and up to 1.1%.
 pub const rules = TrialRules {
-  limits: Limits { percentile: 990_000, latency: 100ms, errors: 10_000 },
-  window: 10s,
+  limits: Limits { percentile: 990_000, latency: 100 * ms, errors: 10_000 },
+  window: 10 * second,
   settle_readings: 2,
-  settle_tolerance: Tolerance { latency: 5ms, errors: 2_000 },
+  settle_tolerance: Tolerance { latency: 5 * ms, errors: 2_000 },
   max_readings: 4,
   borderline_margin: 100_000,
   max_shortfall: 20_000,
@@ -24,7 +26,7 @@ pub const small_plan = Plan {
   repeats: RepeatRules { required_passes: 2, extra_passes: 1, retries: 1 },
   drift: DriftRules {
     rates_between_baselines: 3,
-    tolerance: Tolerance { latency: 10ms, errors: 2_000 },
+    tolerance: Tolerance { latency: 10 * ms, errors: 2_000 },
     retries: 2,
   },
 }
@@ -41,16 +43,16 @@ pub type Behavior =
   | slower
 
 pub fn reading_for(request: Request, behavior: Behavior) -> Reading {
-  owed = request.rate * request.window.seconds()
+  owed = request.rate * request.window / second
   sent = if behavior is :short { owed / 2 } else { owed }
   errors = if behavior is :erroring { sent / 2 } else { 0 }
   up_to = match behavior {
-    :healthy | :erroring | :short => 20ms
-    :slower => 40ms
-    :near_limit => 95ms
-    :over_limit => 105ms
-    :swamped => 900ms
-    :jittery => if request.reading % 2 == 0 { 20ms } else { 60ms }
+    :healthy | :erroring | :short => 20 * ms
+    :slower => 40 * ms
+    :near_limit => 95 * ms
+    :over_limit => 105 * ms
+    :swamped => 900 * ms
+    :jittery => if request.reading % 2 == 0 { 20 * ms } else { 60 * ms }
   }
 
   latencies: List<Bucket> = [Bucket { up_to, count: sent - errors }]

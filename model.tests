@@ -3,6 +3,7 @@
 
 import ./course { Ending }
 import ./evidence { Finding }
+import ./fixtures { ms }
 import ./plan { Tolerance, TrialRules }
 import ./reading { Measurement, Reading }
 import ./safeload { Evidence, Report, Request }
@@ -35,10 +36,8 @@ fn are_alike(tolerance: Tolerance, these: [Measurement], those: [Measurement]) -
   these.all(a => those.all(b => {
     same_errors = (a.error_share - b.error_share).abs() <= tolerance.errors
       or (a.failed - b.failed).pow(2) <= 9 * (a.failed + b.failed)
-    gap = (a.latency else 0s).micros() - (b.latency else 0s).micros()
-    same_errors
-      and (a.latency is none) == (b.latency is none)
-      and gap.abs() <= tolerance.latency.micros()
+    gap = (a.latency else 0) - (b.latency else 0)
+    same_errors and (a.latency is none) == (b.latency is none) and gap.abs() <= tolerance.latency
   }))
 }
 
@@ -46,13 +45,12 @@ fn are_alike(tolerance: Tolerance, these: [Measurement], those: [Measurement]) -
 fn count_over(rules: TrialRules, shift: Int, readings: [Measurement]) -> Int {
   readings.count(reading => {
     reading.error_share > rules.limits.errors * (million + shift) / million
-      or (reading.latency else 0s).micros()
-        > rules.limits.latency.micros() * (million + shift) / million
+      or (reading.latency else 0) > rules.limits.latency * (million + shift) / million
   })
 }
 
 fn is_short(rules: TrialRules, rate: Int, reading: Measurement) -> Bool {
-  owed_thousandths = rate * max(reading.elapsed, rules.window).ms()
+  owed_thousandths = rate * max(reading.elapsed, rules.window) / ms
   (owed_thousandths - reading.sent * 1000) * million > owed_thousandths * rules.max_shortfall
 }
 

@@ -9,20 +9,25 @@ pub const whole = 1_000_000
 
 pub type Count = Int where it >= 0
 
+// A length of time, as Go counts it. A Duration counts microseconds, and rounding to those could
+// move a time to the other side of a limit or a tolerance.
+pub type Nanos = Int where it >= 0
+pub const second = 1_000_000_000
+
 // What the service has to deliver: at least `percentile` of its good answers take no longer than
 // `latency`, and at most `errors` of the requests go without one.
-pub data Limits { percentile: Share, latency: Duration, errors: Share }
-  where percentile > 0, latency > 0s, errors < whole
+pub data Limits { percentile: Share, latency: Nanos, errors: Share }
+  where percentile > 0, latency > 0, errors < whole
 
 // How far apart two measurements may be, and still count as the same. Their errors also count as
 // the same if chance could explain the gap, however small `errors` is.
-pub data Tolerance { latency: Duration, errors: Share } where latency >= 0s
+pub data Tolerance { latency: Nanos, errors: Share }
 
 // How a trial is run and judged.
 pub data TrialRules {
   limits: Limits,
   // How long each reading takes.
-  window: Duration,
+  window: Nanos,
   // A trial has settled once this many readings in a row count as the same, by `settle_tolerance`.
   settle_readings: Int,
   settle_tolerance: Tolerance,
@@ -32,7 +37,7 @@ pub data TrialRules {
   borderline_margin: Share,
   // The share of a reading's requests that the generator may leave unsent.
   max_shortfall: Share,
-} where window > 0s, settle_readings >= 2, max_readings >= settle_readings, max_shortfall < whole
+} where window > 0, settle_readings >= 2, max_readings >= settle_readings, max_shortfall < whole
 
 // How many trials it takes to decide about one rate.
 pub data RepeatRules {

@@ -1,25 +1,25 @@
 // Checks what the load generator reports, and reduces it to the numbers that a trial is judged by.
 
-import ./plan { Count, Share, whole }
+import ./plan { Count, Nanos, Share, whole }
 
-// `count` good answers took no longer than `up_to`. No answer is in two buckets.
-pub data Bucket { up_to: Duration, count: Int }
+// `count` good answers took no longer than `up_to` nanoseconds. No answer is in two buckets.
+pub data Bucket { up_to: Int, count: Int }
 
-// What became of the requests that were sent in one window. The buckets may be in any order.
+// What became of the requests sent in `elapsed` nanoseconds. The buckets may be in any order.
 // The numbers are plain Ints, so that a bad one is a failure and doesn't cost the host its search.
-pub data Reading { elapsed: Duration, sent: Int, errors: Int, latencies: List<Bucket> }
+pub data Reading { elapsed: Int, sent: Int, errors: Int, latencies: List<Bucket> }
 
 pub type BadReading = negative_number | more_outcomes_than_requests
 
 pub data Measurement {
-  elapsed: Duration,
+  elapsed: Nanos,
   sent: Count,
   // The requests that had no good answer: errors, and those that were never heard of again.
   failed: Count,
   // `failed` as a share of `sent`, rounded up.
   error_share: Share,
   // The latency at the plan's percentile, or none if there was no good answer.
-  latency: Duration?,
+  latency: Nanos?,
 }
 
 pub fn measure(reading: Reading, percentile: Share) -> Measurement fails BadReading {
@@ -76,27 +76,27 @@ pub fn measure(reading: Reading, percentile: Share) -> Measurement fails BadRead
 }
 
 pub spec fn is_impossible(reading: Reading) -> Bool {
-  not (reading.elapsed >= 0s
+  not (reading.elapsed >= 0
     and 0 <= reading.errors <= reading.sent - reading.latencies.sum(bucket => bucket.count)
-    and every bucket in reading.latencies { bucket.up_to >= 0s and bucket.count >= 0 })
+    and every bucket in reading.latencies { bucket.up_to >= 0 and bucket.count >= 0 })
 }
 
-pub spec fn answered_within(buckets: [Bucket], latency: Duration) -> Int {
+pub spec fn answered_within(buckets: [Bucket], latency: Int) -> Int {
   buckets.sum(bucket => if bucket.up_to <= latency { bucket.count } else { 0 })
 }
 
 // Whether any shorter latency would cover fewer than `wanted` millionths of an answer.
-spec fn is_needed(buckets: [Bucket], latency: Duration, wanted: Int) -> Bool {
-  every shorter: Duration {
+spec fn is_needed(buckets: [Bucket], latency: Int, wanted: Int) -> Bool {
+  every shorter: Int {
     if shorter < latency { answered_within(buckets, shorter) * whole < wanted }
   }
 }
 
 fn has_negative_number(reading: Reading) -> Bool {
-  reading.elapsed < 0s
+  reading.elapsed < 0
     or reading.sent < 0
     or reading.errors < 0
-    or reading.latencies.any(bucket => bucket.up_to < 0s or bucket.count < 0)
+    or reading.latencies.any(bucket => bucket.up_to < 0 or bucket.count < 0)
 }
 
 // Rounds up, so that a share which is over a limit never looks as if it were within it.
@@ -109,8 +109,8 @@ fn share_of(part: Count, total: Count) -> Share {
 
 // Returns the upper bound of the bucket that holds the percentile, which never flatters the
 // service.
-fn latency_at(percentile: Share, buckets: [Bucket], answered: Count) -> Duration? {
-  proved require every bucket in buckets { bucket.count >= 0 }
+fn latency_at(percentile: Share, buckets: [Bucket], answered: Count) -> Nanos? {
+  proved require every bucket in buckets { bucket.up_to >= 0 and bucket.count >= 0 }
   proved require percentile > 0 and answered == buckets.sum(bucket => bucket.count)
 
   claim (result is none) == (answered == 0)
@@ -133,7 +133,7 @@ fn latency_at(percentile: Share, buckets: [Bucket], answered: Count) -> Duration
     if covered * whole >= i128(answered) * percentile {
       prove answered_within(rising[..at + 1], bucket.up_to) == covered
       prove answered_within(rising[at + 1..], bucket.up_to) >= 0
-      prove every shorter: Duration {
+      prove every shorter: Int {
         if shorter < bucket.up_to {
           answered_within(buckets, shorter) * whole < answered * percentile
         }

@@ -22,14 +22,15 @@ import ./streak { passes_in_a_row }
 import ./trial { Purpose, Trial }
 import ./verdict { breaches_limit, deserves, earns_pass, is_complete, is_far_over, judge }
 
-// Asks the generator to send `rate` requests a second for `window`, and to report what happened.
+// Asks the generator to send `rate` requests a second for `window` nanoseconds, and to report what
+// happened.
 pub data Request {
   // The trial's position in the search, and the reading's in the trial. Both count from 0.
   trial: Int,
   reading: Int,
   purpose: Purpose,
   rate: Int,
-  window: Duration,
+  window: Int,
 }
 
 // The reading isn't for the request that the search is waiting on.

@@ -1,7 +1,8 @@
 // Generates plans, and services whose readings differ within a trial.
 
 import random { Rng }
-import ./plan { DriftRules, Limits, Plan, RepeatRules, Tolerance, TrialRules, whole }
+import ./fixtures { ms }
+import ./plan { DriftRules, Limits, Plan, RepeatRules, Tolerance, TrialRules, second, whole }
 import ./reading { Bucket, Reading }
 import ./safeload { Report, Request, Search }
 
@@ -53,14 +54,14 @@ pub fn Scenario.new(seed: u32) -> Scenario {
 fn draw_trial_rules(edit rng: Rng) -> TrialRules {
   limits = Limits {
     percentile: pick(edit rng, [500_000, 990_000, 999_000, whole]),
-    latency: pick(edit rng, [40ms, 250ms]),
+    latency: pick(edit rng, [40 * ms, 250 * ms]),
     errors: pick(edit rng, [0, 5_000, 20_000, 100_000]),
   }
 
   settle_readings = 2 + rng.below(3)
   TrialRules {
     limits,
-    window: pick(edit rng, [1s, 2500ms, 30s]),
+    window: pick(edit rng, [second, 2500 * ms, 30 * second]),
     settle_readings,
     settle_tolerance: draw_tolerance(edit rng, limits),
     max_readings: settle_readings + rng.below(5),
@@ -71,7 +72,7 @@ fn draw_trial_rules(edit rng: Rng) -> TrialRules {
 
 fn draw_tolerance(edit rng: Rng, limits: Limits) -> Tolerance {
   Tolerance {
-    latency: pick(edit rng, [0s, limits.latency / 20, limits.latency / 4]),
+    latency: pick(edit rng, [0, limits.latency / 20, limits.latency / 4]),
     errors: pick(edit rng, [0, 1_000, 30_000]),
   }
 }
@@ -86,9 +87,9 @@ pub fn Scenario.reading(self, request: Request) -> Reading {
   warm_up = if for_trial.below(@odds) == 0 { 1 + for_trial.below(2) } else { 0 }
   mishap: Mishap? = if rng.below(@odds) == 0 { pick(edit rng, Mishap.all) } else { none }
 
-  owed = (request.rate * request.window.ms()).ceil_div(1000)
+  owed = (request.rate * (request.window / ms)).ceil_div(1000)
   enough =
-    (request.rate * request.window.ms() * (whole - rules.max_shortfall)).ceil_div(1000 * whole)
+    (request.rate * (request.window / ms) * (whole - rules.max_shortfall)).ceil_div(1000 * whole)
   sent = match (state, mishap) {
     (:silent, _) => 0
     (:short, _) | (_, some(:ended_early)) => owed / 2
@@ -116,10 +117,10 @@ pub fn Scenario.reading(self, request: Request) -> Reading {
   slow = min(overlooked + if mishap == :heavy_tail { 1 } else { 0 }, answered)
   fast = rng.below(max(answered - slow - 1, 1))
   var latencies: List<Bucket> = [
-    Bucket { up_to: 1ms, count: fast },
+    Bucket { up_to: ms, count: fast },
     Bucket { up_to: latency, count: answered - slow - fast },
-    Bucket { up_to: 5s, count: slow },
-    Bucket { up_to: 1m, count: 0 },
+    Bucket { up_to: 5 * second, count: slow },
+    Bucket { up_to: 60 * second, count: 0 },
   ]
   rng.shuffle(edit latencies)
 
@@ -133,11 +134,11 @@ pub fn Scenario.reading(self, request: Request) -> Reading {
   Reading { elapsed, sent, errors: rng.below(failed + 1), latencies }
 }
 
-// Each latency that's meant for the edge of a rule is either on it or a microsecond over.
-fn latency_in(state: State, rules: TrialRules, request: Request, edit rng: Rng) -> Duration {
+// Each latency that's meant for the edge of a rule is either on it or a nanosecond over.
+fn latency_in(state: State, rules: TrialRules, request: Request, edit rng: Rng) -> Int {
   limit = rules.limits.latency
   usual = limit / 4
-  nudge = rng.below(2) * 1us
+  nudge = rng.below(2)
   match state {
     :healthy | :erroring | :short | :silent => usual
     :slower => usual + pick(edit rng, [limit / 20, limit / 4]) + nudge

@@ -3,18 +3,18 @@
 
 import ./plan { DriftRules, Limits, Plan, RepeatRules, Tolerance, TrialRules, whole }
 
-// A Plan's fields before they're checked. plan.stet says what each one means.
+// A Plan's fields before they're checked. plan.stet says what each one means, and in what unit.
 pub data Settings {
   baseline_rate: Int,
   ceiling: Int,
   step_up: Int,
   step_down: Int,
   percentile: Int,
-  latency_limit: Duration,
+  latency_limit: Int,
   error_limit: Int,
-  window: Duration,
+  window: Int,
   settle_readings: Int,
-  settle_latency: Duration,
+  settle_latency: Int,
   settle_errors: Int,
   max_readings: Int,
   borderline_margin: Int,
@@ -23,7 +23,7 @@ pub data Settings {
   extra_passes: Int,
   trial_retries: Int,
   rates_between_baselines: Int,
-  drift_latency: Duration,
+  drift_latency: Int,
   drift_errors: Int,
   drift_retries: Int,
 }
@@ -85,13 +85,13 @@ pub fn Settings.plan(self) -> Plan fails InvalidPlan {
 
 fn Settings.limits(self) -> Limits {
   insist(0 < @percentile <= whole, "the percentile must be above 0% and at most 100%")
-  insist(@latency_limit > 0s, "the latency limit must be above zero")
+  insist(@latency_limit > 0, "the latency limit must be above zero")
   insist(0 <= @error_limit < whole, "the error limit must be at least 0% and below 100%")
   Limits { percentile: @percentile, latency: @latency_limit, errors: @error_limit }
 }
 
 fn Settings.trial_rules(self) -> TrialRules {
-  insist(@window > 0s, "the window must be above zero")
+  insist(@window > 0, "the window must be above zero")
   insist(@settle_readings >= 2, "it takes at least two readings to see that they have settled")
   insist(@max_readings >= @settle_readings, "a trial must be allowed enough readings to settle")
   insist(0 <= @borderline_margin <= whole, "the borderline margin must be from 0% to 100%")
@@ -128,8 +128,8 @@ fn Settings.drift_rules(self) -> DriftRules {
   }
 }
 
-fn tolerance(name: Str, latency: Duration, errors: Int) -> Tolerance {
-  insist(latency >= 0s, "the {name} tolerance for latency can't be negative")
+fn tolerance(name: Str, latency: Int, errors: Int) -> Tolerance {
+  insist(latency >= 0, "the {name} tolerance for latency can't be negative")
   insist(0 <= errors <= whole, "the {name} tolerance for errors must be from 0% to 100%")
   Tolerance { latency, errors }
 }

@@ -1,4 +1,5 @@
-import ./fixtures { small_plan }
+import ./fixtures { ms, small_plan }
+import ./plan { second }
 
 const small = Settings {
   baseline_rate: 100,
@@ -6,11 +7,11 @@ const small = Settings {
   step_up: 100,
   step_down: 60,
   percentile: 990_000,
-  latency_limit: 100ms,
+  latency_limit: 100 * ms,
   error_limit: 10_000,
-  window: 10s,
+  window: 10 * second,
   settle_readings: 2,
-  settle_latency: 5ms,
+  settle_latency: 5 * ms,
   settle_errors: 2_000,
   max_readings: 4,
   borderline_margin: 100_000,
@@ -19,7 +20,7 @@ const small = Settings {
   extra_passes: 1,
   trial_retries: 1,
   rates_between_baselines: 3,
-  drift_latency: 10ms,
+  drift_latency: 10 * ms,
   drift_errors: 2_000,
   drift_retries: 2,
 }
@@ -31,7 +32,7 @@ test "a bad setting is named" {
     reason: "the step down must be at least 1",
   }
 
-  expect Settings { ..small, drift_latency: -1ms }.plan() fails InvalidPlan {
+  expect Settings { ..small, drift_latency: -ms }.plan() fails InvalidPlan {
     reason: "the drift tolerance for latency can't be negative",
   }
 }

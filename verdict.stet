@@ -1,9 +1,7 @@
 // Decides when a trial has had enough readings, and what they show.
 
-import ./plan { Count, Limits, Rate, Share, Tolerance, TrialRules, whole }
+import ./plan { Count, Limits, Rate, Share, Tolerance, TrialRules, second, whole }
 import ./reading { Measurement, Reading, answered_within, measure }
-
-const micros_per_second = 1_000_000
 
 pub table Verdict | is_pass: Bool | is_breach: Bool {
   // The readings settled, well within the limits.
@@ -80,13 +78,12 @@ pub spec fn is_far_over(rules: TrialRules, readings: [Measurement]) -> Bool {
 // Whether a reading is over `millionths` of either limit.
 spec fn is_over(limits: Limits, millionths: Int, reading: Measurement) -> Bool {
   reading.error_share * whole > limits.errors * millionths
-    or (reading.latency is some(latency)
-      and latency.micros() * whole > limits.latency.micros() * millionths)
+    or (reading.latency is some(latency) and latency * whole > limits.latency * millionths)
 }
 
 spec fn kept_up(rules: TrialRules, rate: Int, reading: Measurement) -> Bool {
-  micros = max(reading.elapsed, rules.window).micros()
-  reading.sent * 1_000_000 * whole >= rate * micros * (whole - rules.max_shortfall)
+  nanos = max(reading.elapsed, rules.window)
+  reading.sent * 1_000_000_000 * whole >= rate * nanos * (whole - rules.max_shortfall)
 }
 
 spec fn is_within(limits: Limits, reading: Measurement) -> Bool {
@@ -184,7 +181,7 @@ fn exceeds(limits: Limits, scale: Int, reading: Measurement) -> Bool {
 
   if reading.error_share * whole > limits.errors * scale { return true }
   latency = reading.latency else return false
-  i128(latency.micros()) * whole > i128(limits.latency.micros()) * scale
+  i128(latency) * whole > i128(limits.latency) * scale
 }
 
 // A reading that ran long owes requests for all of its time, and one that ended early still owes
@@ -192,8 +189,8 @@ fn exceeds(limits: Limits, scale: Int, reading: Measurement) -> Bool {
 fn falls_short(rules: TrialRules, rate: Rate, reading: Measurement) -> Bool {
   claim result != kept_up(rules, rate, reading)
 
-  owed = i128(rate) * max(reading.elapsed, rules.window).micros()
-  sent = i128(reading.sent) * micros_per_second
+  owed = i128(rate) * max(reading.elapsed, rules.window)
+  sent = i128(reading.sent) * second
 
   // Dividing this side, rather than multiplying the other, keeps the largest rates within an i128.
   sent * whole / (whole - rules.max_shortfall) < owed

@@ -1,16 +1,16 @@
-import ./fixtures { rules }
+import ./fixtures { ms, rules }
 import ./reading { Bucket, Reading, measure }
 
 // A reading of a trial at 100 requests a second, which owes 1,000 of them.
-fn taking(latency: Duration) -> Measurement {
-  Measurement { elapsed: 10s, sent: 1000, failed: 0, error_share: 0, latency }
+fn taking(latency: Int) -> Measurement {
+  Measurement { elapsed: 10 * second, sent: 1000, failed: 0, error_share: 0, latency }
 }
 
 fn failing(failed: Int) -> Measurement {
-  Measurement { ..taking(20ms), failed, error_share: failed * 1000 }
+  Measurement { ..taking(20 * ms), failed, error_share: failed * 1000 }
 }
 
-fn on_latencies(latencies: [Duration]) -> Verdict? {
+fn on_latencies(latencies: [Int]) -> Verdict? {
   judge(rules, 100, latencies.map(latency => taking(latency)))
 }
 
@@ -18,9 +18,9 @@ fn on_steady(reading: Measurement) -> Verdict? { judge(rules, 100, [reading, rea
 
 test "a trial goes on until its readings agree" {
   expect on_latencies([]) is none
-  expect on_latencies([20ms]) is none
-  expect on_latencies([20ms, 26ms]) is none
-  expect on_latencies([20ms, 25ms]) == :passed
+  expect on_latencies([20 * ms]) is none
+  expect on_latencies([20 * ms, 26 * ms]) is none
+  expect on_latencies([20 * ms, 25 * ms]) == :passed
   expect judge(rules, 100, [failing(0), failing(10)]) is none
   expect judge(rules, 100, [failing(0), failing(2)]) == :passed
 }
@@ -28,8 +28,8 @@ test "a trial goes on until its readings agree" {
 // Whether two readings of `sent` requests have settled, with a and b errors.
 fn settles(sent: Int, a: Int, b: Int) -> Bool {
   readings = [a, b].map(errors => {
-    latencies: List<Bucket> = [Bucket { up_to: 20ms, count: sent - errors }]
-    measure(Reading { elapsed: 10s, sent, errors, latencies }, whole)
+    latencies: List<Bucket> = [Bucket { up_to: 20 * ms, count: sent - errors }]
+    measure(Reading { elapsed: 10 * second, sent, errors, latencies }, whole)
   })
 
   judge(rules, 100, readings) is not none
@@ -57,31 +57,31 @@ test "the largest counts of errors are compared exactly" {
 
 test "errors that agree by chance excuse neither a limit nor a gap in latency" {
   expect judge(rules, 100, [failing(4), failing(11)]) == :borderline_fail
-  expect judge(rules, 100, [failing(1), Measurement { ..failing(4), latency: 26ms }]) is none
+  expect judge(rules, 100, [failing(1), Measurement { ..failing(4), latency: 26 * ms }]) is none
 }
 
 test "slow readings during warm-up aren't held against the service" {
-  expect on_latencies([900ms, 300ms, 20ms, 20ms]) == :passed
+  expect on_latencies([900 * ms, 300 * ms, 20 * ms, 20 * ms]) == :passed
 }
 
 test "a steady creep doesn't look settled" {
   three = TrialRules { ..rules, settle_readings: 3 }
-  expect judge(three, 100, [taking(20ms), taking(24ms), taking(28ms)]) is none
+  expect judge(three, 100, [taking(20 * ms), taking(24 * ms), taking(28 * ms)]) is none
 }
 
 test "a trial that never settles ends, and doesn't pass" {
-  expect on_latencies([20ms, 60ms, 20ms, 60ms]) == :unsettled
-  expect on_latencies([20ms, 60ms, 20ms, 600ms]) == :borderline_fail
-  expect on_latencies([200ms, 400ms, 600ms, 800ms]) == :failed
+  expect on_latencies([20 * ms, 60 * ms, 20 * ms, 60 * ms]) == :unsettled
+  expect on_latencies([20 * ms, 60 * ms, 20 * ms, 600 * ms]) == :borderline_fail
+  expect on_latencies([200 * ms, 400 * ms, 600 * ms, 800 * ms]) == :failed
 }
 
 test "the margin around the latency limit is borderline" {
-  expect on_steady(taking(90ms)) == :passed
-  expect on_steady(taking(90001us)) == :borderline_pass
-  expect on_steady(taking(100ms)) == :borderline_pass
-  expect on_steady(taking(100001us)) == :borderline_fail
-  expect on_steady(taking(110ms)) == :borderline_fail
-  expect on_steady(taking(110001us)) == :failed
+  expect on_steady(taking(90 * ms)) == :passed
+  expect on_steady(taking(90 * ms + 1)) == :borderline_pass
+  expect on_steady(taking(100 * ms)) == :borderline_pass
+  expect on_steady(taking(100 * ms + 1)) == :borderline_fail
+  expect on_steady(taking(110 * ms)) == :borderline_fail
+  expect on_steady(taking(110 * ms + 1)) == :failed
 }
 
 test "the margin around the error limit is borderline" {
@@ -93,28 +93,28 @@ test "the margin around the error limit is borderline" {
 }
 
 test "a generator that falls short spoils a healthy trial" {
-  expect on_steady(Measurement { ..taking(20ms), sent: 980 }) == :passed
-  expect on_steady(Measurement { ..taking(20ms), sent: 979 }) == :fell_short
-  expect on_steady(Measurement { ..taking(20ms), sent: 0, latency: none }) == :fell_short
+  expect on_steady(Measurement { ..taking(20 * ms), sent: 980 }) == :passed
+  expect on_steady(Measurement { ..taking(20 * ms), sent: 979 }) == :fell_short
+  expect on_steady(Measurement { ..taking(20 * ms), sent: 0, latency: none }) == :fell_short
 }
 
 test "a shortfall during warm-up spoils it too" {
-  short = Measurement { ..taking(60ms), sent: 500 }
-  expect judge(rules, 100, [short, taking(20ms), taking(20ms)]) == :fell_short
+  short = Measurement { ..taking(60 * ms), sent: 500 }
+  expect judge(rules, 100, [short, taking(20 * ms), taking(20 * ms)]) == :fell_short
 }
 
 test "a generator that takes too long, or stops early, has fallen short" {
-  expect on_steady(Measurement { ..taking(20ms), elapsed: 20s }) == :fell_short
-  expect on_steady(Measurement { ..taking(20ms), elapsed: 1s, sent: 100 }) == :fell_short
+  expect on_steady(Measurement { ..taking(20 * ms), elapsed: 20 * second }) == :fell_short
+  expect on_steady(Measurement { ..taking(20 * ms), elapsed: second, sent: 100 }) == :fell_short
 }
 
 test "a service that breaks under less than the full load has failed" {
-  expect on_steady(Measurement { ..taking(900ms), sent: 500 }) == :failed
+  expect on_steady(Measurement { ..taking(900 * ms), sent: 500 }) == :failed
 }
 
 test "the largest rates and times don't overflow" {
-  forever = Duration.from_ms(Int.max_value())
-  reading = Measurement { ..taking(20ms), elapsed: forever, sent: Int.max_value() }
+  forever = Int.max_value()
+  reading = Measurement { ..taking(20 * ms), elapsed: forever, sent: Int.max_value() }
   expect judge(rules, Int.max_value(), [reading, reading]) == :fell_short
   expect on_steady(taking(forever)) == :failed
 }

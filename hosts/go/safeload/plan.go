@@ -114,11 +114,11 @@ func (p Plan) toC() C.safeload_Settings {
 		step_up:                 C.int64_t(p.StepUp),
 		step_down:               C.int64_t(p.StepDown),
 		percentile:              C.int64_t(p.Trial.Limits.Percentile),
-		latency_limit:           microsDown(p.Trial.Limits.Latency),
+		latency_limit:           C.int64_t(p.Trial.Limits.Latency),
 		error_limit:             C.int64_t(p.Trial.Limits.Errors),
-		window:                  microsDown(p.Trial.Window),
+		window:                  C.int64_t(p.Trial.Window),
 		settle_readings:         C.int64_t(p.Trial.SettleReadings),
-		settle_latency:          microsDown(p.Trial.SettleTolerance.Latency),
+		settle_latency:          C.int64_t(p.Trial.SettleTolerance.Latency),
 		settle_errors:           C.int64_t(p.Trial.SettleTolerance.Errors),
 		max_readings:            C.int64_t(p.Trial.MaxReadings),
 		borderline_margin:       C.int64_t(p.Trial.BorderlineMargin),
@@ -127,7 +127,7 @@ func (p Plan) toC() C.safeload_Settings {
 		extra_passes:            C.int64_t(p.Repeats.ExtraPasses),
 		trial_retries:           C.int64_t(p.Repeats.Retries),
 		rates_between_baselines: C.int64_t(p.Drift.RatesBetweenBaselines),
-		drift_latency:           microsDown(p.Drift.Tolerance.Latency),
+		drift_latency:           C.int64_t(p.Drift.Tolerance.Latency),
 		drift_errors:            C.int64_t(p.Drift.Tolerance.Errors),
 		drift_retries:           C.int64_t(p.Drift.Retries),
 	}

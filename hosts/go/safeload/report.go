@@ -203,13 +203,13 @@ func trialFromC(from C.safeload_Evidence) Trial {
 	}
 	for _, reading := range unsafe.Slice(from.trial.readings.data, from.trial.readings.size) {
 		measurement := Measurement{
-			Elapsed:    durationFromC(reading.elapsed),
+			Elapsed:    time.Duration(reading.elapsed),
 			Sent:       int64(reading.sent),
 			Failed:     int64(reading.failed),
 			ErrorShare: Share(reading.error_share),
 		}
 		if reading.latency.is_some {
-			measurement.Latency = durationFromC(reading.latency.value)
+			measurement.Latency = time.Duration(reading.latency.value)
 		}
 		trial.Readings = append(trial.Readings, measurement)
 	}

@@ -248,7 +248,7 @@ func TestALongSearchWithLargeHistograms(t *testing.T) {
 	expectEqual(t, report.Trials[0].Readings[0].Latency, 19800*time.Microsecond)
 }
 
-func TestRoundingToMicrosecondsNeverTurnsAFailureIntoAPass(t *testing.T) {
+func TestLessThanAMicrosecondCanTurnAPassIntoAFailure(t *testing.T) {
 	firstVerdict := func(plan Plan, service func(Request) Reading) Verdict {
 		return run(t, plan, service).Trials[0].Verdict
 	}

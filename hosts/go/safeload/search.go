@@ -11,6 +11,7 @@ import (
 	_ "embed"
 	"errors"
 	"fmt"
+	"math"
 	"runtime"
 	"sync"
 	"time"
@@ -83,6 +84,9 @@ type Bucket struct {
 	Count int64
 }
 
+// Forever is the bound of a histogram's overflow bucket.
+const Forever time.Duration = math.MaxInt64
+
 // Search is one search, taken a reading at a time. Goroutines may share it. Close it to free its memory.
 type Search struct {
 	mutex sync.Mutex
@@ -135,7 +139,7 @@ func (s *Search) Next() (Request, bool, error) {
 		Reading: int64(next.value.reading),
 		Purpose: purposes[next.value.purpose],
 		Rate:    int64(next.value.rate),
-		Window:  durationFromC(next.value.window),
+		Window:  time.Duration(next.value.window),
 	}, true, nil
 }
 
@@ -205,7 +209,7 @@ func (r Request) toC() (C.safeload_Request, bool) {
 				reading: C.int64_t(r.Reading),
 				purpose: tag,
 				rate:    C.int64_t(r.Rate),
-				window:  microsDown(r.Window),
+				window:  C.int64_t(r.Window),
 			}, true
 		}
 	}
@@ -214,7 +218,7 @@ func (r Request) toC() (C.safeload_Request, bool) {
 
 func (r Reading) toC(pinner *runtime.Pinner) C.safeload_Reading {
 	reading := C.safeload_Reading{
-		elapsed: microsUp(r.Elapsed),
+		elapsed: C.int64_t(r.Elapsed),
 		sent:    C.int64_t(r.Sent),
 		errors:  C.int64_t(r.Errors),
 	}
@@ -224,7 +228,7 @@ func (r Reading) toC(pinner *runtime.Pinner) C.safeload_Reading {
 
 	buckets := make([]C.safeload_Bucket, len(r.Latencies))
 	for i, bucket := range r.Latencies {
-		buckets[i] = C.safeload_Bucket{up_to: microsUp(bucket.UpTo), count: C.int64_t(bucket.Count)}
+		buckets[i] = C.safeload_Bucket{up_to: C.int64_t(bucket.UpTo), count: C.int64_t(bucket.Count)}
 	}
 	pinner.Pin(&buckets[0])
 	reading.latencies = C.safeload_BucketList{data: &buckets[0], size: C.size_t(len(buckets))}
