@@ -1,7 +1,15 @@
 # Notes
 
 ## Open questions
-None.
+The costliest come first. Each example has the default plan, from 1,000 to 8,000 in steps of 1,000, unless it says otherwise.
+
+1. **Should a breach before a trial's final readings count against it?** Today it's taken for a warm-up, even in a repeat at the same rate. So a service that fails every request in one reading of four, at any rate above 3,000, can pass every trial and be given 8,000. The alternative is to allow a warm-up only just after the rate changes.
+2. **Should a breach count if the generator then stalls?** A service that hangs at 6,000, loses all of one reading's requests and blocks the generator from sending more ends as "generator limited", with no check for recovery. The alternative is to call a trial that fell short a failure if any of its readings breached a limit.
+3. **Should "not recovered" need a breach on the way down?** Today a generator that weakens after the overload gives that ending, though the service answers everything in time. The alternative is "generator limited" or "never settled", as on the way up.
+4. **Should sending too much spoil a trial?** Today a generator that's stuck at 20,000 goes unremarked, though it's above the ceiling, and no baseline is a light load. The alternative is a permitted excess, like the permitted shortfall.
+5. **Should a drift tolerance narrower than the settle tolerance be refused?** If only the settle tolerance is widened, to 25 ms, a service that always alternates between 25 and 50 ms ends as "drifted", with no rate. The alternatives are to refuse such a plan, or to compare the baselines' medians.
+6. **Should a bucket that straddles the latency limit be refused?** Today it counts as over the limit. So with a limit of 200 ms, fast answers in a bucket of up to 250 ms give "no baseline", against the spirit of rule 10. The alternative is an error that asks for a bound at the limit.
+7. **Does a generator owe a fraction of a request?** Today it does. With a baseline of 15 and a window of 1.5 s, sending 22 of the 22.5 ends as "generator limited". The alternative is to round what's owed down, though never to zero.
 
 ## Rules that must always hold
 1. No trial runs above my ceiling.

@@ -78,7 +78,7 @@ func main() {
 **A generator with random arrivals needs a wider permitted shortfall.** Chance alone leaves some of its readings short, and one short reading spoils a trial. With a baseline of 1,000 and the default of 1%, one such generator ended as "generator limited" in 96 searches of 100. With `plan.Trial.MaxShortfall = 4 * safeload.Percent`, it did so in none of 60.
 
 ## How a search goes
-1. **Settle.** A trial takes readings at one rate until the last few agree, and the service is judged by those.
+1. **Settle.** A trial takes readings at one rate until the last few agree, and the service is judged by those. Earlier readings are taken for a warm-up, however bad they were, so make the window long enough to hold any stall that comes and goes.
 2. **Baseline.** The first baseline that passes sets the standard for the environment.
 3. **Climb.** Each rate has to pass several times in a row before the next step up. A borderline result, an unsettled trial or a shortfall by the generator earns more trials.
 4. **Check for drift.** Every few rates, and at the end, the baseline is repeated. If it has moved, the trials since the last steady one are void, and are run again once it's back.
@@ -88,10 +88,12 @@ If a search gives up before any baseline has passed, it ends as "generator limit
 
 The supported rate is as fine as your step up, and the recovery rate as fine as your step down.
 
+**Read the ending before you use a supported rate.** Only an overload on the way up withdraws a rate. So after "drifted" or "not recovered", it's what the service carried earlier, and the service may now fail even the baseline.
+
 ## Stray errors
 A few errors can't always be told from a real change. So two readings with a and b failed requests count as having the same errors if their shares are within the plan's tolerance, or else if (a − b)² ≤ 9 × (a + b). For example, 0 and 9 errors always count as the same, while 0 and 10 only do if the tolerance covers them. This holds in every plan, both for whether a trial has settled and for whether a baseline has drifted.
 
-Latencies get no such allowance, and nor do your limits. A reading that's over a limit is over it, however few errors that took.
+Latencies get no such allowance, and nor do your limits. A final reading that's over a limit is over it, however few errors that took.
 
 **The rule has a limit:** a small rise in errors goes unnoticed in a reading of few requests. With 10,000 requests in a reading, a baseline can go from no errors to 0.09% and still be steady. A longer window or a higher baseline rate makes the check sharper.
 

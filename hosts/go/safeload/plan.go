@@ -5,7 +5,7 @@ import "C"
 
 import "time"
 
-// Share is a fraction in parts per million. Write one as 99.9 * Percent.
+// Share is a fraction in parts per million. Write one as 99.9 * Percent, since a bare 99 is 0.0099%.
 type Share int64
 
 // Percent is untyped, so that a constant such as 0.1 * Percent is an exact Share.

@@ -11,8 +11,8 @@ import (
 // Report is what a search has shown.
 type Report struct {
 	Ending Ending
-	// Supported is the highest rate that has the required passes, and wasn't overloaded afterward.
-	// It's nil if there is none.
+	// Supported is the highest rate that has the required passes, and wasn't overloaded afterward
+	// on the way up. It's nil if there is none. Check Ending too, since it outlasts a later drift.
 	Supported *Finding
 	// Recovery is the rate at which the service was healthy again after an overload. It's nil if
 	// there was no overload, or no recovery was shown.
