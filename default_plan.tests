@@ -5,6 +5,7 @@ import ./fixtures { ms }
 import ./plan { DriftRules, Limits, Plan, RepeatRules, Share, Tolerance, TrialRules, second }
 import ./reading { Bucket, Reading }
 import ./safeload { Report, Request, Search }
+import ./trial { Trial }
 
 const tolerance = Tolerance { latency: 20 * ms, errors: 100 }
 
@@ -28,17 +29,27 @@ const default_plan = Plan {
   drift: DriftRules { rates_between_baselines: 3, tolerance, retries: 3 },
 }
 
+fn run_readings(plan: Plan, generate: fn(Request) -> Reading) -> Report {
+  var search = Search.new(plan)
+  while search.next() is some(request) { search.record(request, generate(request)) }
+  search.report()
+}
+
+// A reading that sent all that was asked.
+fn answered(request: Request, up_to: Int, errors: Int = 0) -> Reading {
+  sent = request.rate * request.window / second
+  latencies: List<Bucket> = [Bucket { up_to, count: sent - errors }]
+  Reading { elapsed: request.window, sent, errors, latencies }
+}
+
+fn unanswered(request: Request) -> Reading { Reading { ..answered(request, 0), latencies: [] } }
+
 // `serve` gives each reading's latency and its number of errors. The generator always keeps up.
 fn run(plan: Plan, serve: fn(Request) -> (Int, Int)) -> Report {
-  var search = Search.new(plan)
-  while search.next() is some(request) {
+  run_readings(plan, request => {
     (up_to, errors) = serve(request)
-    sent = request.rate * request.window / second
-    latencies: List<Bucket> = [Bucket { up_to, count: sent - errors }]
-    search.record(request, Reading { elapsed: request.window, sent, errors, latencies })
-  }
-
-  search.report()
+    answered(request, up_to, errors)
+  })
 }
 
 fn run_with_errors(plan: Plan, in_first_trial: Int, afterward: Int) -> Report {
@@ -143,4 +154,35 @@ test "one breach before the first baseline passes is enough to blame the service
   report =
     run(default_plan, request => (if request.trial == 0 { 900 * ms } else { wavering(request) }, 0))
   expect summary(report) == "no_baseline after 4 trials, supports nothing"
+}
+
+fn trials_at(report: Report, rate: Int) -> List<Trial> {
+  report.evidence.map(entry => entry.trial).filter(trial => trial.rate == rate)
+}
+
+test "a stall that comes and goes isn't taken for a warm-up" {
+  var heavy_readings = 0
+  report = run_readings(default_plan, request => {
+    if request.rate <= 3000 { return answered(request, 50 * ms) }
+    heavy_readings += 1
+    if heavy_readings % 4 == 1 { unanswered(request) } else { answered(request, 50 * ms) }
+  })
+
+  expect summary(report) == "recovered after 23 trials, supports 3000"
+  expect report.recovery?.rate == 3000
+
+  stalling = trials_at(report, 4000)
+  expect stalling.map(trial => trial.verdict)
+    == [:passed, :borderline_fail, :passed, :borderline_fail, :passed, :borderline_fail]
+  expect stalling.last()?.decision == :overloaded
+}
+
+test "a service may warm up at the start, and after each change of rate" {
+  var rate = 0
+  report = run(default_plan, request => {
+    has_changed = replace(edit rate, request.rate) != request.rate
+    (if has_changed { 900 * ms } else { 50 * ms }, 0)
+  })
+
+  expect summary(report) == "reached_ceiling after 35 trials, supports 8000"
 }
