@@ -54,10 +54,10 @@ fn is_short(rules: TrialRules, rate: Int, reading: Measurement) -> Bool {
   (owed_thousandths - reading.sent * 1000) * million > owed_thousandths * rules.max_shortfall
 }
 
-// Takes the readings of the trial at `position`, and judges them.
+// Takes the readings of the trial that comes after the `earlier` ones, and judges them.
 fn run_trial(
   scenario: Scenario,
-  position: Int,
+  earlier: [Evidence],
   purpose: Purpose,
   rate: Int,
 ) -> (List<Measurement>, Verdict) {
@@ -65,7 +65,7 @@ fn run_trial(
   var readings = List<Measurement>(), is_settled = false
   while not is_settled and readings.size < rules.max_readings {
     request = Request {
-      trial: position,
+      trial: earlier.size,
       reading: readings.size,
       purpose,
       rate,
@@ -79,9 +79,11 @@ fn run_trial(
   }
 
   final = readings.last_items(rules.settle_readings)
+  is_warm =
+    earlier.last() is some(entry) and entry.trial.rate == rate and is_pass(entry.trial.verdict)
   verdict: Verdict = if count_over(rules, rules.borderline_margin, final) == final.size {
     :failed
-  } else if count_over(rules, 0, final) > 0 {
+  } else if count_over(rules, 0, if is_warm { readings[..] } else { final }) > 0 {
     :borderline_fail
   } else if readings.any(reading => is_short(rules, rate, reading)) {
     :fell_short
@@ -180,7 +182,7 @@ fn Model.decide(edit self, purpose: Purpose, rate: Int) -> Decision {
   repeats = @scenario.plan.repeats
   var verdicts = List<Verdict>(), decision = Decision.repeat
   while decision == :repeat {
-    (readings, verdict) = run_trial(@scenario, @evidence.size, purpose, rate)
+    (readings, verdict) = run_trial(@scenario, @evidence, purpose, rate)
     verdicts.push(verdict)
     needed = (if purpose == :ramp { 1 } else { repeats.required_passes })
       + if verdicts.all(one => one == :passed) { 0 } else { repeats.extra_passes }
@@ -217,7 +219,7 @@ fn Model.decide(edit self, purpose: Purpose, rate: Int) -> Decision {
 fn Model.run_baseline(edit self, is_last_chance: Bool) -> Bool {
   plan = @scenario.plan
   rate = plan.baseline_rate
-  (readings, verdict) = run_trial(@scenario, @evidence.size, :baseline, rate)
+  (readings, verdict) = run_trial(@scenario, @evidence, :baseline, rate)
   final = readings.last_items(plan.trial.settle_readings)
   is_steady = is_pass(verdict) and are_alike(plan.drift.tolerance, @standard else [], final)
   if is_steady and @standard is none { @standard = copy final }
@@ -262,9 +264,11 @@ fn is_breach(verdict: Verdict) -> Bool { verdict is :failed | :borderline_fail }
 
 test "each trial of a generated search is judged as the model judges it" (seed: u32) {
   scenario = Scenario.new(seed)
-  for at, entry in scenario.run().evidence {
+  evidence = scenario.run().evidence
+  for at, entry in evidence {
     trial = entry.trial
-    expect (trial.readings, trial.verdict) == run_trial(scenario, at, trial.purpose, trial.rate)
+    expect (trial.readings, trial.verdict)
+      == run_trial(scenario, evidence[..at], trial.purpose, trial.rate)
   }
 }
 

@@ -20,7 +20,9 @@ import ./settings { InvalidPlan, Settings, settings_of }
 import ./steps { step_below }
 import ./streak { passes_in_a_row }
 import ./trial { Purpose, Trial }
-import ./verdict { breaches_limit, deserves, earns_pass, is_complete, is_far_over, judge }
+import ./verdict {
+  breaches_limit, deserves, earns_pass, is_complete, is_far_over, is_within, judge,
+}
 
 // Asks the generator to send `rate` requests a second for `window` nanoseconds, and to report what
 // happened.
@@ -222,6 +224,10 @@ export fn Search.report(self) -> Report {
     }
   }
 
+  // No stall hides among the passes behind a rate.
+  claim if result.supported is some(finding) { hides_no_stall(@plan, @trials, finding) }
+  claim if result.recovery is some(finding) { hides_no_stall(@plan, @trials, finding) }
+
   // These two endings come with their rates.
   claim if result.ending == :reached_ceiling { result.supported?.rate == @plan.ceiling }
   claim if result.ending == :recovered { result.recovery is not none }
@@ -252,6 +258,19 @@ export fn Search.report(self) -> Report {
     evidence: List.filled_by(@trials.size, at => {
       Evidence { trial: @trials[at], standing: standing(@plan, @trials, at) }
     }),
+  }
+}
+
+// Whether a finding's passes kept within the limits, but for the warm-up of the first.
+spec fn hides_no_stall(plan: Plan, trials: [Trial], finding: Finding) -> Bool {
+  every at, trial in trials {
+    if finding.first_trial <= at <= finding.last_trial {
+      every position, reading in trial.readings {
+        is_within(plan.trial.limits, reading)
+          or (at == finding.first_trial
+            and position < trial.readings.size - plan.trial.settle_readings)
+      }
+    }
   }
 }
 

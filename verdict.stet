@@ -86,7 +86,7 @@ spec fn kept_up(rules: TrialRules, rate: Int, reading: Measurement) -> Bool {
   reading.sent * 1_000_000_000 * whole >= rate * nanos * (whole - rules.max_shortfall)
 }
 
-spec fn is_within(limits: Limits, reading: Measurement) -> Bool {
+pub spec fn is_within(limits: Limits, reading: Measurement) -> Bool {
   reading.error_share <= limits.errors
     and if reading.latency is some(latency) { latency <= limits.latency } else { true }
 }
