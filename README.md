@@ -78,7 +78,8 @@ func main() {
 **A generator with random arrivals needs a wider permitted shortfall.** Chance alone leaves some of its readings short, and one short reading spoils a trial. With a baseline of 1,000 and the default of 1%, one such generator ended as "generator limited" in 96 searches of 100. With `plan.Trial.MaxShortfall = 4 * safeload.Percent`, it did so in none of 60.
 
 ## How a search goes
-1. **Settle.** A trial takes readings at one rate until the last few agree, and the service is judged by those. Earlier readings are taken for a warm-up, however bad they were, so make the window long enough to hold any stall that comes and goes.
+1. **Settle.** A trial takes readings at one rate until the last few agree, and the service is judged by those final readings. Earlier ones are taken for a warm-up, however bad they were, except that a trial is a borderline failure at best if:
+   - it directly follows a pass or a borderline pass at the same rate, and any of its readings is over a limit.
 2. **Baseline.** The first baseline that passes sets the standard for the environment.
 3. **Climb.** Each rate has to pass several times in a row before the next step up. A borderline result, an unsettled trial or a shortfall by the generator earns more trials.
 4. **Check for drift.** Every few rates, and at the end, the baseline is repeated. If it has moved, the trials since the last steady one are void, and are run again once it's back.
@@ -109,16 +110,17 @@ Proved of the Stet library, for every plan and every series of readings.
 **Each trial**
 - A reading's latency is the lowest bucket bound that covers the percentile, and its share of errors is exact, rounded up to a part per million. So a reading is measured as over a limit exactly when its counts are.
 - A trial ends as soon as its final readings agree, or at the most readings that the plan allows. They agree by the settle tolerance and the rule for stray errors.
-- It passes exactly when the generator kept up in all of its readings, to within the permitted shortfall, and the final readings agree and are within the limits. Whether it's borderline, a clear failure, a shortfall or unsettled is exact too.
+- It passes exactly when the generator kept up in all of its readings, to within the permitted shortfall, the final readings agree, and it breached no limit. A breach is a final reading over a limit, or an earlier one that step 1 above doesn't excuse. Whether it's borderline, a clear failure, a shortfall or unsettled is exact too.
 - A ramp, a climb or a recovery keeps to its rate until that's decided. The rate clears once it has its passes in a row, with the extra ones if any trial was less than a clear pass. It's declared overloaded exactly when a trial clearly fails, or when its retries run out and one of its trials breached a limit.
 
 **The report**
 - It lists every finished trial, at the rate that was requested.
 - It marks a trial as counted exactly when the nearest baselines before and after it passed, and agreed with the first baseline that passed, by the drift tolerance and the rule for stray errors. Its other standings are exact too.
 - A supported rate or a recovery rate cleared, with the required number of passes in a row, all of them counted. No later ramp or climb was an overload at that rate or a lower one. The report gives the highest rate that meets all of this, and only gives none if there is none.
+- Of those passes, only the first can have a reading over a limit, and only before its final readings.
 - A recovery rate is below an overload on the way up, with only recovery trials in between. The report has one exactly when the search ends as "recovered". It then has a supported rate too, which is at most a step below the overload and no lower than the recovery rate.
 - "Reached ceiling" comes with the ceiling as its supported rate.
-- A search only ends as "no baseline" if some trial had a final reading over a limit.
+- A search only ends as "no baseline" if some trial breached a limit.
 
 **Only tested,** by examples and by whole searches against generated plans and services, which are compared trial for trial with a plain version in [model.tests](model.tests):
 - The route: that each step up is a whole one, how far each step down goes, and when baselines are run and retried.

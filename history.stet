@@ -7,6 +7,11 @@ import ./streak { due_decision }
 import ./trial { Purpose, Trial }
 import ./verdict { Verdict }
 
+// Whether the trial at `at` directly follows a pass at the same rate, and so has no warm-up.
+pub spec fn follows_pass(trials: [Trial], at: Int) -> Bool {
+  0 < at < trials.size and trials[at - 1].verdict.is_pass and trials[at - 1].rate == trials[at].rate
+}
+
 // Whether the trial left its rate in need of another. Baselines are repeated by their own rule.
 pub spec fn is_undecided(trial: Trial) -> Bool {
   trial.purpose is not :baseline and trial.decision is :repeat

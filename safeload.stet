@@ -11,8 +11,8 @@ import ./evidence {
   standing, supported_rate,
 }
 import ./history {
-  follows_overload, is_rightly_decided, keeps_to_open_rate, open_overload, open_verdicts,
-  shows_recovery,
+  follows_overload, follows_pass, is_rightly_decided, keeps_to_open_rate, open_overload,
+  open_verdicts, shows_recovery,
 }
 import ./plan { Plan }
 import ./reading { BadReading, Measurement, Reading, is_impossible, measure }
@@ -63,11 +63,12 @@ pub type Search {
   // The verdicts.
   claim not is_complete(@plan.trial, @readings)
   claim every trial in @trials { is_complete(@plan.trial, trial.readings) }
-  claim every trial in @trials {
-    trial.verdict.is_pass == earns_pass(@plan.trial, trial.rate, trial.readings)
+  claim every at, trial in @trials {
+    trial.verdict.is_pass
+      == earns_pass(@plan.trial, trial.rate, trial.readings, follows_pass(@trials, at))
   }
-  claim every trial in @trials {
-    deserves(@plan.trial, trial.rate, trial.readings, trial.verdict)
+  claim every at, trial in @trials {
+    deserves(@plan.trial, trial.rate, trial.readings, follows_pass(@trials, at), trial.verdict)
   }
 
   // The decisions.
@@ -93,7 +94,7 @@ pub type Search {
 
   // What the course remembers is true of the trials.
   claim @course.is_sound(@plan)
-  claim @course.has_breached == any trial in @trials { breaches_limit(@plan.trial, trial.readings) }
+  claim @course.has_breached == any trial in @trials { trial.verdict.is_breach }
   claim @course.keeps_count(@trials) and @course.highest_count() <= @trials.size
   claim ends_with_passes(
     @trials,
@@ -177,7 +178,8 @@ export fn Search.record(edit self, request: Request, reading: Reading)
   if request != expected { fail OutOfTurn.wrong_request }
 
   @readings.push(measure(reading, @plan.trial.limits.percentile))
-  verdict = judge(@plan.trial, @course.rate, @readings) else return
+  is_warm = @trials.last() is some(last) and last.verdict.is_pass and last.rate == @course.rate
+  verdict = judge(@plan.trial, @course.rate, @readings, is_warm) else return
 
   purpose = @course.purpose
   rate = @course.rate
@@ -248,7 +250,9 @@ export fn Search.report(self) -> Report {
 
   // The service is only blamed if it breached a limit.
   claim if result.ending == :no_baseline {
-    any trial in @trials { breaches_limit(@plan.trial, trial.readings) }
+    any at, trial in @trials {
+      breaches_limit(@plan.trial, trial.readings, follows_pass(@trials, at))
+    }
   }
 
   Report {

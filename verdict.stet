@@ -8,7 +8,7 @@ pub table Verdict | is_pass: Bool | is_breach: Bool {
   passed          | true          | false
   // The readings settled within the limits, but close to one of them.
   borderline_pass | true          | false
-  // A final reading was over a limit, but they weren't all far over.
+  // A reading was over a limit, other than in a warm-up, but the final ones weren't all far over.
   borderline_fail | false         | true
   // Every final reading was far over a limit.
   failed          | false         | true
@@ -18,12 +18,17 @@ pub table Verdict | is_pass: Bool | is_breach: Bool {
   unsettled       | false         | false
 }
 
-// What it takes to pass, in exact arithmetic: the generator kept up in every reading, and the final
-// ones agree and are within the limits.
-pub spec fn earns_pass(rules: TrialRules, rate: Int, readings: [Measurement]) -> Bool {
+// What it takes to pass, in exact arithmetic: the generator kept up in every reading, the final
+// ones agree, and no limit is breached.
+pub spec fn earns_pass(
+  rules: TrialRules,
+  rate: Int,
+  readings: [Measurement],
+  is_warm: Bool,
+) -> Bool {
   (every reading in readings { kept_up(rules, rate, reading) })
     and has_settled(rules, readings)
-    and not breaches_limit(rules, readings)
+    and not breaches_limit(rules, readings, is_warm)
 }
 
 // Whether the readings call for this verdict. They always call for just one.
@@ -31,6 +36,7 @@ pub spec fn deserves(
   rules: TrialRules,
   rate: Int,
   readings: [Measurement],
+  is_warm: Bool,
   verdict: Verdict,
 ) -> Bool {
   is_short = any reading in readings { not kept_up(rules, rate, reading) }
@@ -39,12 +45,14 @@ pub spec fn deserves(
   }
 
   match verdict {
-    :passed => earns_pass(rules, rate, readings) and not is_near
-    :borderline_pass => earns_pass(rules, rate, readings) and is_near
-    :borderline_fail => breaches_limit(rules, readings) and not is_far_over(rules, readings)
-    :failed => breaches_limit(rules, readings) and is_far_over(rules, readings)
-    :fell_short => not breaches_limit(rules, readings) and is_short
-    :unsettled => not (breaches_limit(rules, readings) or is_short or has_settled(rules, readings))
+    :passed => earns_pass(rules, rate, readings, is_warm) and not is_near
+    :borderline_pass => earns_pass(rules, rate, readings, is_warm) and is_near
+    :borderline_fail =>
+      breaches_limit(rules, readings, is_warm) and not is_far_over(rules, readings)
+    :failed => breaches_limit(rules, readings, is_warm) and is_far_over(rules, readings)
+    :fell_short => not breaches_limit(rules, readings, is_warm) and is_short
+    :unsettled =>
+      not (breaches_limit(rules, readings, is_warm) or is_short or has_settled(rules, readings))
   }
 }
 
@@ -63,9 +71,10 @@ spec fn last_few(rules: TrialRules, readings: [Measurement]) -> [Measurement] {
   readings[max(readings.size - rules.settle_readings, 0)..]
 }
 
-// Whether one of the final readings is over a limit.
-pub spec fn breaches_limit(rules: TrialRules, readings: [Measurement]) -> Bool {
-  any reading in last_few(rules, readings) { not is_within(rules.limits, reading) }
+// Whether a reading is over a limit, and can't be put down to a warm-up.
+pub spec fn breaches_limit(rules: TrialRules, readings: [Measurement], is_warm: Bool) -> Bool {
+  (any reading in last_few(rules, readings) { not is_within(rules.limits, reading) })
+    or (is_warm and any reading in readings { not is_within(rules.limits, reading) })
 }
 
 // Whether every final reading is over a limit by more than the borderline margin.
@@ -114,11 +123,20 @@ pub spec fn are_close(tolerance: Tolerance, a: Measurement, b: Measurement) -> B
     }
 }
 
-// Returns the verdict on a trial's readings so far, or none if it needs another.
-pub fn judge(rules: TrialRules, rate: Rate, readings: [Measurement]) -> Verdict? {
-  claim (result is some(verdict) and verdict.is_pass) == earns_pass(rules, rate, readings)
-  claim if result is some(verdict) { verdict.is_breach == breaches_limit(rules, readings) }
-  claim if result is some(verdict) { deserves(rules, rate, readings, verdict) }
+// Returns the verdict on a trial's readings so far, or none if it needs another. If the service
+// `is_warm` already, the trial has no warm-up.
+pub fn judge(
+  rules: TrialRules,
+  rate: Rate,
+  readings: [Measurement],
+  is_warm: Bool = false,
+) -> Verdict? {
+  claim (result is some(verdict) and verdict.is_pass) == earns_pass(rules, rate, readings, is_warm)
+  claim if result is some(verdict) {
+    verdict.is_breach == breaches_limit(rules, readings, is_warm)
+  }
+
+  claim if result is some(verdict) { deserves(rules, rate, readings, is_warm, verdict) }
   claim (result is not none) == is_complete(rules, readings)
 
   if readings.size < rules.settle_readings { return none }
@@ -131,7 +149,7 @@ pub fn judge(rules: TrialRules, rate: Rate, readings: [Measurement]) -> Verdict?
   // one that breaks under less load than was asked for wouldn't have carried all of it.
   margin = rules.borderline_margin
   if final.all(reading => exceeds(rules.limits, whole + margin, reading)) { return :failed }
-  if final.any(reading => exceeds(rules.limits, whole, reading)) { return :borderline_fail }
+  if has_breach(rules, readings, is_warm) { return :borderline_fail }
   if readings.any(reading => falls_short(rules, rate, reading)) { return :fell_short }
   if not is_settled { return :unsettled }
   if final.any(reading => exceeds(rules.limits, whole - margin, reading)) {
@@ -141,7 +159,14 @@ pub fn judge(rules: TrialRules, rate: Rate, readings: [Measurement]) -> Verdict?
   :passed
 }
 
-// The readings that a trial is judged by. Those before them were taken while the service warmed up.
+fn has_breach(rules: TrialRules, readings: [Measurement], is_warm: Bool) -> Bool {
+  claim result == breaches_limit(rules, readings, is_warm)
+
+  after_warm_up = if is_warm { readings } else { final_readings(rules, readings) }
+  after_warm_up.any(reading => exceeds(rules.limits, whole, reading))
+}
+
+// The readings that have to agree for a trial to settle.
 pub fn final_readings(rules: TrialRules, readings: [Measurement]) -> [Measurement] {
   readings.last_items(rules.settle_readings)
 }

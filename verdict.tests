@@ -64,6 +64,14 @@ test "slow readings during warm-up aren't held against the service" {
   expect on_latencies([900 * ms, 300 * ms, 20 * ms, 20 * ms]) == :passed
 }
 
+test "a service that's already warm has every reading held to the limits" {
+  settled = [taking(20 * ms), taking(20 * ms)]
+  over = each(taking(100 * ms + 1), taking(900 * ms), failing(11))
+  expect judge(rules, 100, [over] + settled, is_warm: true) == :borderline_fail
+  expect judge(rules, 100, [over, taking(20 * ms)], is_warm: true) is none
+  expect judge(rules, 100, [taking(100 * ms)] + settled, is_warm: true) == :passed
+}
+
 test "a steady creep doesn't look settled" {
   three = TrialRules { ..rules, settle_readings: 3 }
   expect judge(three, 100, [taking(20 * ms), taking(24 * ms), taking(28 * ms)]) is none

@@ -90,7 +90,8 @@ const (
 	Passed Verdict = "passed"
 	// BorderlinePass means that they settled within the limits, but close to one of them.
 	BorderlinePass Verdict = "borderline pass"
-	// BorderlineFail means that a final reading was over a limit, but they weren't all far over.
+	// BorderlineFail means that a reading was over a limit, other than in a warm-up, but the final
+	// ones weren't all far over.
 	BorderlineFail Verdict = "borderline fail"
 	// Failed means that every final reading was far over a limit.
 	Failed Verdict = "failed"
