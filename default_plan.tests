@@ -186,3 +186,20 @@ test "a service may warm up at the start, and after each change of rate" {
 
   expect summary(report) == "reached_ceiling after 35 trials, supports 8000"
 }
+
+test "a service that hangs, and blocks its generator, is overloaded" {
+  var is_blocked = false
+  report = run_readings(default_plan, request => {
+    if request.rate < 6000 { return answered(request, 50 * ms) }
+    if is_blocked { return Reading { ..unanswered(request), sent: 0 } }
+    is_blocked = true
+    unanswered(request)
+  })
+
+  expect summary(report) == "recovered after 26 trials, supports 5000"
+  expect report.recovery?.rate == 5000
+
+  hung = trials_at(report, 6000)
+  expect hung.map(trial => trial.verdict) == [:borderline_fail, :fell_short, :fell_short]
+  expect hung.last()?.decision == :overloaded
+}
