@@ -81,9 +81,11 @@ fn run_trial(
   final = readings.last_items(rules.settle_readings)
   is_warm =
     earlier.last() is some(entry) and entry.trial.rate == rate and is_pass(entry.trial.verdict)
+  last_sent = readings.filter(reading => reading.sent > 0).last_items(1)
   verdict: Verdict = if count_over(rules, rules.borderline_margin, final) == final.size {
     :failed
-  } else if count_over(rules, 0, if is_warm { readings[..] } else { final }) > 0 {
+  } else if count_over(rules, 0, if is_warm { readings[..] } else { final }) > 0
+      or count_over(rules, 0, last_sent) > 0 {
     :borderline_fail
   } else if readings.any(reading => is_short(rules, rate, reading)) {
     :fell_short
@@ -296,12 +298,12 @@ test "so do the first thousand, which end in every way that a search can" {
 }
 
 // Without this, a change to the scenarios could leave the model with nothing hard to check.
-test "the scenarios have warm-ups, stray errors and lone shortfalls that decide a trial" {
+test "the scenarios have warm-ups, stalls, hangs, stray errors and lone shortfalls that decide a trial" {
   var met = Set<Text>()
   for seed in 0..300 {
     scenario = Scenario.new(u32(seed))
     rules = scenario.plan.trial
-    for entry in scenario.run().evidence {
+    for at, entry in scenario.run().evidence {
       trial = entry.trial
       final = trial.readings.last_items(rules.settle_readings)
       shares = final.map(reading => reading.error_share).sorted()
@@ -313,6 +315,11 @@ test "the scenarios have warm-ups, stray errors and lone shortfalls that decide 
         met.add("stray errors")
       }
 
+      if trial.verdict.is_breach and count_over(rules, 0, final) == 0 {
+        if final.any(reading => reading.sent > 0) { met.add("stall") }
+        if at == 0 { met.add("hang") }  // The first trial always has a warm-up.
+      }
+
       if trial.verdict is :fell_short and shortfalls == 1 {
         is_final = final.any(reading => is_short(rules, trial.rate, reading))
         met.add(if is_final { "late shortfall" } else { "early shortfall" })
@@ -321,7 +328,7 @@ test "the scenarios have warm-ups, stray errors and lone shortfalls that decide 
   }
 
   for verdict in Verdict.all { expect met.has(verdict.name) }
-  for kind in ["warm-up", "stray errors", "early shortfall", "late shortfall"] {
+  for kind in ["warm-up", "stall", "hang", "stray errors", "early shortfall", "late shortfall"] {
     expect met.has(kind)
   }
 }

@@ -21,7 +21,7 @@ import ./steps { step_below }
 import ./streak { passes_in_a_row }
 import ./trial { Purpose, Trial }
 import ./verdict {
-  breaches_limit, deserves, earns_pass, is_complete, is_far_over, is_within, judge,
+  breaches_limit, deserves, earns_pass, hides_no_hang, is_complete, is_far_over, is_within, judge,
 }
 
 // Asks the generator to send `rate` requests a second for `window` nanoseconds, and to report what
@@ -69,6 +69,9 @@ pub type Search {
   }
   claim every at, trial in @trials {
     deserves(@plan.trial, trial.rate, trial.readings, follows_pass(@trials, at), trial.verdict)
+  }
+  claim every trial in @trials {
+    trial.verdict.is_breach or hides_no_hang(@plan.trial.limits, trial.readings)
   }
 
   // The decisions.

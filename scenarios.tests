@@ -16,7 +16,7 @@ pub data Scenario {
   odds: Int,
 }
 
-// How the service and the generator are for a whole trial.
+// How the service and the generator are for a whole trial, unless the generator is blocked partway.
 type State = healthy | slower | at_limit | at_margin | swamped | erroring | jittery | short | silent
 
 // What goes wrong in a single reading.
@@ -83,8 +83,10 @@ pub fn Scenario.reading(self, request: Request) -> Reading {
   var rng = random.new(Int(@seed) * 1_000_000 + request.trial * 100 + request.reading + 1)
 
   usual: State = if request.rate > @capacity { :swamped } else { :healthy }
-  state = if for_trial.below(@odds) == 0 { pick(edit for_trial, State.all) } else { usual }
+  at_first = if for_trial.below(@odds) == 0 { pick(edit for_trial, State.all) } else { usual }
   warm_up = if for_trial.below(@odds) == 0 { 1 + for_trial.below(2) } else { 0 }
+  is_blocked = for_trial.below(2 * @odds) == 0 and request.reading > for_trial.below(2)
+  state: State = if is_blocked { :silent } else { at_first }
   mishap: Mishap? = if rng.below(@odds) == 0 { pick(edit rng, Mishap.all) } else { none }
 
   owed = (request.rate * (request.window / ms)).ceil_div(1000)

@@ -77,6 +77,16 @@ pub spec fn breaches_limit(rules: TrialRules, readings: [Measurement], is_warm: 
     or (is_warm and any reading in readings { not is_within(rules.limits, reading) })
 }
 
+// Whether the service was seen to come back after each time that it went over a limit. A reading
+// that sent nothing shows nothing about it.
+pub spec fn hides_no_hang(limits: Limits, readings: [Measurement]) -> Bool {
+  every at, reading in readings {
+    if reading.sent > 0 and not is_within(limits, reading) {
+      any later in readings[at + 1..] { later.sent > 0 and is_within(limits, later) }
+    }
+  }
+}
+
 // Whether every final reading is over a limit by more than the borderline margin.
 pub spec fn is_far_over(rules: TrialRules, readings: [Measurement]) -> Bool {
   every reading in last_few(rules, readings) {
@@ -137,6 +147,7 @@ pub fn judge(
   }
 
   claim if result is some(verdict) { deserves(rules, rate, readings, is_warm, verdict) }
+  claim if result is some(verdict) { verdict.is_breach or hides_no_hang(rules.limits, readings) }
   claim (result is not none) == is_complete(rules, readings)
 
   if readings.size < rules.settle_readings { return none }
