@@ -3,12 +3,11 @@
 ## Open questions
 The costliest come first. Each example has the default plan, from 1,000 to 8,000 in steps of 1,000, unless it says otherwise.
 
-1. **Should a breach count if the generator then stalls?** A service that hangs at 6,000, loses all of one reading's requests and blocks the generator from sending more ends as "generator limited", with no check for recovery. The alternative is to call a trial that fell short a failure if any of its readings breached a limit.
-2. **Should "not recovered" need a breach on the way down?** Today a generator that weakens after the overload gives that ending, though the service answers everything in time. The alternative is "generator limited" or "never settled", as on the way up.
-3. **Should sending too much spoil a trial?** Today a generator that's stuck at 20,000 goes unremarked, though it's above the ceiling, and no baseline is a light load. The alternative is a permitted excess, like the permitted shortfall.
-4. **Should a drift tolerance narrower than the settle tolerance be refused?** If only the settle tolerance is widened, to 25 ms, a service that always alternates between 25 and 50 ms ends as "drifted", with no rate. The alternatives are to refuse such a plan, or to compare the baselines' medians.
-5. **Should a bucket that straddles the latency limit be refused?** Today it counts as over the limit. So with a limit of 200 ms, fast answers in a bucket of up to 250 ms give "no baseline", against the spirit of rule 10. The alternative is an error that asks for a bound at the limit.
-6. **Does a generator owe a fraction of a request?** Today it does. With a baseline of 15 and a window of 1.5 s, sending 22 of the 22.5 ends as "generator limited". The alternative is to round what's owed down, though never to zero.
+1. **Should "not recovered" need a breach on the way down?** Today a generator that weakens after the overload gives that ending, though the service answers everything in time. The alternative is "generator limited" or "never settled", as on the way up.
+2. **Should sending too much spoil a trial?** Today a generator that's stuck at 20,000 goes unremarked, though it's above the ceiling, and no baseline is a light load. The alternative is a permitted excess, like the permitted shortfall.
+3. **Should a drift tolerance narrower than the settle tolerance be refused?** If only the settle tolerance is widened, to 25 ms, a service that always alternates between 25 and 50 ms ends as "drifted", with no rate. The alternatives are to refuse such a plan, or to compare the baselines' medians.
+4. **Should a bucket that straddles the latency limit be refused?** Today it counts as over the limit. So with a limit of 200 ms, fast answers in a bucket of up to 250 ms give "no baseline", against the spirit of rule 10. The alternative is an error that asks for a bound at the limit.
+5. **Does a generator owe a fraction of a request?** Today it does. With a baseline of 15 and a window of 1.5 s, sending 22 of the 22.5 ends as "generator limited". The alternative is to round what's owed down, though never to zero.
 
 ## Rules that must always hold
 1. No trial runs above my ceiling.
@@ -32,6 +31,7 @@ The costliest come first. Each example has the default plan, from 1,000 to 8,000
 - A shortfall in any reading spoils the trial, even one from before the readings settled. The operator says how much is a shortfall, and the default is more than 1%.
 - A trial that directly follows a pass at its rate has no warm-up, whatever the purposes of the two. Even so, only its final readings can make a pass borderline or a failure clear.
 - A trial that breaches a limit has failed, even if the generator also fell short or the readings never settled.
+- A trial that sent nothing at all fell short.
 - A clear failure is an overload at once. A rate whose retries run out is one only if some trial at it breached a limit.
 - The step up is measured from the trial just before, and not from the highest rate so far. So the load ramps back up after each baseline, and from zero at the start.
 - A ramp needs one clear pass, and its passes never make a recommendation.

@@ -79,7 +79,8 @@ func main() {
 
 ## How a search goes
 1. **Settle.** A trial takes readings at one rate until the last few agree, and the service is judged by those final readings. Earlier ones are taken for a warm-up, however bad they were, except that a trial is a borderline failure at best if:
-   - it directly follows a pass or a borderline pass at the same rate, and any of its readings is over a limit.
+   - it directly follows a pass or a borderline pass at the same rate, and any of its readings is over a limit, or
+   - the last of its readings that sent anything is over a limit, as when the service hangs and blocks the generator.
 2. **Baseline.** The first baseline that passes sets the standard for the environment.
 3. **Climb.** Each rate has to pass several times in a row before the next step up. A borderline result, an unsettled trial or a shortfall by the generator earns more trials.
 4. **Check for drift.** Every few rates, and at the end, the baseline is repeated. If it has moved, the trials since the last steady one are void, and are run again once it's back.
@@ -111,6 +112,7 @@ Proved of the Stet library, for every plan and every series of readings.
 - A reading's latency is the lowest bucket bound that covers the percentile, and its share of errors is exact, rounded up to a part per million. So a reading is measured as over a limit exactly when its counts are.
 - A trial ends as soon as its final readings agree, or at the most readings that the plan allows. They agree by the settle tolerance and the rule for stray errors.
 - It passes exactly when the generator kept up in all of its readings, to within the permitted shortfall, the final readings agree, and it breached no limit. A breach is a final reading over a limit, or an earlier one that step 1 above doesn't excuse. Whether it's borderline, a clear failure, a shortfall or unsettled is exact too.
+- A trial with a reading over a limit is a failure or a borderline one, unless a later reading sent something and kept within the limits.
 - A ramp, a climb or a recovery keeps to its rate until that's decided. The rate clears once it has its passes in a row, with the extra ones if any trial was less than a clear pass. It's declared overloaded exactly when a trial clearly fails, or when its retries run out and one of its trials breached a limit.
 
 **The report**

@@ -75,6 +75,14 @@ spec fn last_few(rules: TrialRules, readings: [Measurement]) -> [Measurement] {
 pub spec fn breaches_limit(rules: TrialRules, readings: [Measurement], is_warm: Bool) -> Bool {
   (any reading in last_few(rules, readings) { not is_within(rules.limits, reading) })
     or (is_warm and any reading in readings { not is_within(rules.limits, reading) })
+    or any at, reading in readings {
+      is_last_sent(readings, at) and not is_within(rules.limits, reading)
+    }
+}
+
+spec fn is_last_sent(readings: [Measurement], at: Int) -> Bool {
+  reading = readings.get(at) else return false
+  reading.sent > 0 and every later in at + 1..readings.size { readings[later].sent == 0 }
 }
 
 // Whether the service was seen to come back after each time that it went over a limit. A reading
@@ -172,6 +180,12 @@ pub fn judge(
 
 fn has_breach(rules: TrialRules, readings: [Measurement], is_warm: Bool) -> Bool {
   claim result == breaches_limit(rules, readings, is_warm)
+
+  // A service that hangs may block its generator, and then the empty readings aren't a recovery.
+  if readings.last_where(reading => reading.sent > 0) is some(last)
+      and exceeds(rules.limits, whole, last) {
+    return true
+  }
 
   after_warm_up = if is_warm { readings } else { final_readings(rules, readings) }
   after_warm_up.any(reading => exceeds(rules.limits, whole, reading))

@@ -120,6 +120,14 @@ test "a service that breaks under less than the full load has failed" {
   expect on_steady(Measurement { ..taking(900 * ms), sent: 500 }) == :failed
 }
 
+test "the last reading that sent anything is held to the limits" {
+  nothing = Measurement { ..taking(0), sent: 0, latency: none }
+  over = each(taking(100 * ms + 1), Measurement { ..failing(1000), latency: none })
+  expect judge(rules, 100, [over, nothing]) is none
+  expect judge(rules, 100, [over, nothing, nothing]) == :borderline_fail
+  expect judge(rules, 100, [over, taking(100 * ms), nothing, nothing]) == :fell_short
+}
+
 test "the largest rates and times don't overflow" {
   forever = Int.max_value()
   reading = Measurement { ..taking(20 * ms), elapsed: forever, sent: Int.max_value() }
