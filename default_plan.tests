@@ -203,3 +203,51 @@ test "a service that hangs, and blocks its generator, is overloaded" {
   expect hung.map(trial => trial.verdict) == [:borderline_fail, :fell_short, :fell_short]
   expect hung.last()?.decision == :overloaded
 }
+
+test "a noisy latency isn't a drift" {
+  var drifts = 0
+  for seed in 0..200 {
+    var rng = random.new(seed)
+    report = run(default_plan, _ => {
+      latency = ((80.0 + 8.0 * rng.normal()) * F64(ms)).round()
+      (latency.to_int() else panic("it's about 80 ms"), 0)
+    })
+
+    if report.ending == :drifted { drifts += 1 }
+  }
+
+  expect drifts == 0
+}
+
+test "a baseline that repeats the first is steady, however wide the settle tolerance" {
+  settle_tolerance = Tolerance { ..tolerance, latency: 60 * ms }
+  plan = Plan { ..default_plan, trial: TrialRules { ..default_plan.trial, settle_tolerance } }
+  report = run(plan, request => ([40, 100, 40][request.reading] * ms, 0))
+  expect summary(report) == "reached_ceiling after 35 trials, supports 8000"
+}
+
+// Every baseline after the first has these readings, as milliseconds and a number of errors.
+fn run_with_later_baselines(plan: Plan, readings: [(Int, Int)]) -> Report {
+  run(plan, request => {
+    if request.purpose != :baseline or request.trial == 0 { return (50 * ms, 0) }
+    (millis, errors) = readings[request.reading]
+    (millis * ms, errors)
+  })
+}
+
+test "baselines are compared by their middle readings" {
+  expect summary(run_with_later_baselines(default_plan, [(60, 0), (70, 0), (80, 0)]))
+    == "reached_ceiling after 35 trials, supports 8000"
+  expect summary(run_with_later_baselines(default_plan, [(50, 1), (50, 10), (50, 2)]))
+    == "reached_ceiling after 35 trials, supports 8000"
+  expect summary(run_with_later_baselines(default_plan, [(60, 0), (71, 0), (80, 0)]))
+    == "drifted after 14 trials, supports nothing"
+}
+
+test "the middle of two readings is the higher" {
+  plan = Plan { ..default_plan, trial: TrialRules { ..default_plan.trial, settle_readings: 2 } }
+  expect summary(run_with_later_baselines(plan, [(29, 0), (45, 0)]))
+    == "reached_ceiling after 35 trials, supports 8000"
+  expect summary(run_with_later_baselines(plan, [(55, 0), (71, 0)]))
+    == "drifted after 14 trials, supports nothing"
+}
