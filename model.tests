@@ -41,6 +41,30 @@ fn are_alike(tolerance: Tolerance, these: [Measurement], those: [Measurement]) -
   }))
 }
 
+// A reading with the middle latency of these, and their middle errors.
+fn middle_of(readings: [Measurement]) -> Measurement {
+  var for_latency = copy readings, for_errors = copy readings
+  for _ in 0..readings.size / 2 {
+    _ = for_latency.remove(fastest(for_latency))
+    _ = for_errors.remove(least_failing(for_errors))
+  }
+
+  Measurement {
+    ..for_errors[least_failing(for_errors)],
+    latency: for_latency[fastest(for_latency)].latency,
+  }
+}
+
+fn fastest(readings: [Measurement]) -> Int {
+  readings.find_min_by(reading => reading.latency else panic("a pass has good answers"))
+    else panic("a trial has readings")
+}
+
+fn least_failing(readings: [Measurement]) -> Int {
+  readings.find_min_by(reading => (reading.error_share, reading.failed))
+    else panic("a trial has readings")
+}
+
 // How many of the readings are over a limit, once it's moved by `shift` millionths of itself.
 fn count_over(rules: TrialRules, shift: Int, readings: [Measurement]) -> Int {
   readings.count(reading => {
@@ -104,8 +128,8 @@ fn run_trial(
 type Model {
   scenario: Scenario,
   evidence: List<Evidence> = [],
-  // The final readings of the first baseline that passed.
-  standard: List<Measurement>? = none,
+  // The middle of the final readings of the first baseline that passed.
+  standard: Measurement? = none,
   unsteady_baselines: Int = 0,
   // The rates that have cleared since the last baseline, and those that a baseline has vouched for.
   pending: List<Finding> = [],
@@ -223,8 +247,10 @@ fn Model.run_baseline(edit self, is_last_chance: Bool) -> Bool {
   rate = plan.baseline_rate
   (readings, verdict) = run_trial(@scenario, @evidence, :baseline, rate)
   final = readings.last_items(plan.trial.settle_readings)
-  is_steady = is_pass(verdict) and are_alike(plan.drift.tolerance, @standard else [], final)
-  if is_steady and @standard is none { @standard = copy final }
+  if is_pass(verdict) and @standard is none { @standard = middle_of(final) }
+  is_steady = is_pass(verdict)
+    and @standard is some(standard)
+    and are_alike(plan.drift.tolerance, [standard], [middle_of(final)])
 
   if @evidence.find_last_where(entry => entry.trial.purpose == :baseline) is some(previous) {
     for edit entry in @evidence[previous + 1..] {

@@ -17,7 +17,17 @@ pub data Scenario {
 }
 
 // How the service and the generator are for a whole trial, unless the generator is blocked partway.
-type State = healthy | slower | at_limit | at_margin | swamped | erroring | jittery | short | silent
+type State =
+  | healthy
+  | noisy
+  | slower
+  | at_limit
+  | at_margin
+  | swamped
+  | erroring
+  | jittery
+  | short
+  | silent
 
 // What goes wrong in a single reading.
 type Mishap = stray_errors | heavy_tail | just_enough | one_short | ran_long | ended_early
@@ -97,13 +107,14 @@ pub fn Scenario.reading(self, request: Request) -> Reading {
     (:short, _) | (_, some(:ended_early)) => owed / 2
     (_, some(:just_enough)) => enough
     (_, some(:one_short)) => enough - 1
+    (:noisy, _) => owed * (1 + rng.below(3))
     else => owed + rng.below(3)
   }
 
   failed = match (state, mishap) {
     (:erroring, _) =>
       pick(edit for_trial, [sent, sent * rules.limits.errors / whole + rng.below(2)])
-    (_, some(:stray_errors)) => min(rng.below(14), sent)
+    (:noisy, _) | (_, some(:stray_errors)) => min(rng.below(14), sent)
     else => 0
   }
 
@@ -143,6 +154,10 @@ fn latency_in(state: State, rules: TrialRules, request: Request, edit rng: Rng) 
   nudge = rng.below(2)
   match state {
     :healthy | :erroring | :short | :silent => usual
+    :noisy => {
+      noise = List.filled_by(rules.max_readings, _ => rng.below(rules.settle_tolerance.latency + 1))
+      usual + noise[request.reading]
+    }
     :slower => usual + pick(edit rng, [limit / 20, limit / 4]) + nudge
     :at_limit => limit + nudge
     :at_margin =>

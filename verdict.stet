@@ -67,7 +67,7 @@ spec fn has_settled(rules: TrialRules, readings: [Measurement]) -> Bool {
   }
 }
 
-spec fn last_few(rules: TrialRules, readings: [Measurement]) -> [Measurement] {
+pub spec fn last_few(rules: TrialRules, readings: [Measurement]) -> [Measurement] {
   readings[max(readings.size - rules.settle_readings, 0)..]
 }
 
