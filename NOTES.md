@@ -5,9 +5,8 @@ The costliest come first. Each example has the default plan, from 1,000 to 8,000
 
 1. **Should "not recovered" need a breach on the way down?** Today a generator that weakens after the overload gives that ending, though the service answers everything in time. The alternative is "generator limited" or "never settled", as on the way up.
 2. **Should sending too much spoil a trial?** Today a generator that's stuck at 20,000 goes unremarked, though it's above the ceiling, and no baseline is a light load. The alternative is a permitted excess, like the permitted shortfall.
-3. **Should a drift tolerance narrower than the settle tolerance be refused?** If only the settle tolerance is widened, to 25 ms, a service that always alternates between 25 and 50 ms ends as "drifted", with no rate. The alternatives are to refuse such a plan, or to compare the baselines' medians.
-4. **Should a bucket that straddles the latency limit be refused?** Today it counts as over the limit. So with a limit of 200 ms, fast answers in a bucket of up to 250 ms give "no baseline", against the spirit of rule 10. The alternative is an error that asks for a bound at the limit.
-5. **Does a generator owe a fraction of a request?** Today it does. With a baseline of 15 and a window of 1.5 s, sending 22 of the 22.5 ends as "generator limited". The alternative is to round what's owed down, though never to zero.
+3. **Should a bucket that straddles the latency limit be refused?** Today it counts as over the limit. So with a limit of 200 ms, fast answers in a bucket of up to 250 ms give "no baseline", against the spirit of rule 10. The alternative is an error that asks for a bound at the limit.
+4. **Does a generator owe a fraction of a request?** Today it does. With a baseline of 15 and a window of 1.5 s, sending 22 of the 22.5 ends as "generator limited". The alternative is to round what's owed down, though never to zero.
 
 ## Rules that must always hold
 1. No trial runs above my ceiling.
@@ -18,9 +17,10 @@ The costliest come first. Each example has the default plan, from 1,000 to 8,000
 6. I'm never told that a rate is supported if, since it passed, the service was overloaded on the way up at that rate or a lower one.
 7. Every search ends, whatever the readings are.
 8. A trial with a final reading over one of my limits never passes, however few errors it took.
-9. A trial never counts if a baseline beside it has moved by more than both my tolerance and README.md's rule for stray errors allow.
+9. A trial never counts if a baseline beside it has moved by more than both my tolerance and README.md's rule for stray errors allow. A baseline is measured by the middle of its final readings.
 10. I'm only told that the service couldn't carry the baseline rate if some trial breached a limit.
 11. Of the passes in a row behind a recommended rate, only the first can have a reading over my limits, and only before its final readings.
+12. A baseline that passes, with the same final readings in any order as the first that passed, is always steady.
 
 ## Other rules
 - A request that's reported as neither an answer nor an error counts as an error. A reading with more outcomes than requests is refused.
@@ -37,7 +37,6 @@ The costliest come first. Each example has the default plan, from 1,000 to 8,000
 - A ramp needs one clear pass, and its passes never make a recommendation.
 - A baseline that doesn't pass, for any reason, is unsteady, and uses up one of the baseline's retries.
 - A baseline that got faster has drifted too.
-- Each final reading of a baseline is compared with each of the first baseline's. So with a drift tolerance narrower than the settle tolerance, a baseline that repeats the first exactly can still have drifted.
 - A drifted baseline voids every trial between the steady baselines on either side of it. So a service that never recovers from an overload loses that round's passes too.
 - Earlier rounds still count after a drift that lasts, even if the baseline now fails outright. The report gives their supported rate, and its ending says what went wrong afterward.
 - An overload in a void round still rules out that rate and those above it, until they clear again.

@@ -92,6 +92,16 @@ The supported rate is as fine as your step up, and the recovery rate as fine as 
 
 **Read the ending before you use a supported rate.** Only an overload on the way up withdraws a rate. So after "drifted" or "not recovered", it's what the service carried earlier, and the service may now fail even the baseline.
 
+## Drift
+A baseline is compared with the first that passed by the middle of their final readings.
+- Each one's final readings are ordered by latency, and the two middle latencies are compared by the drift tolerance.
+- Separately, they're ordered by share of errors, and then by count of failed requests. The two middle readings' errors are compared by the drift tolerance and the rule for stray errors.
+- With an even number of final readings, the middle is the higher of the two in the center.
+
+Settling compares every pair of a trial's final readings instead. Either tolerance may be the narrower.
+
+**Noise can hide a drift just beyond the tolerance,** since it moves the middles too.
+
 ## Stray errors
 A few errors can't always be told from a real change. So two readings with a and b failed requests count as having the same errors if their shares are within the plan's tolerance, or else if (a − b)² ≤ 9 × (a + b). For example, 0 and 9 errors always count as the same, while 0 and 10 only do if the tolerance covers them. This holds in every plan, both for whether a trial has settled and for whether a baseline has drifted.
 
@@ -117,7 +127,8 @@ Proved of the Stet library, for every plan and every series of readings.
 
 **The report**
 - It lists every finished trial, at the rate that was requested.
-- It marks a trial as counted exactly when the nearest baselines before and after it passed, and agreed with the first baseline that passed, by the drift tolerance and the rule for stray errors. Its other standings are exact too.
+- It marks a trial as counted exactly when the nearest baselines before and after it passed, and their middles agreed with that of the first baseline that passed, by the drift tolerance and the rule for stray errors. Its other standings are exact too.
+- A baseline that passes, with the same final readings in any order as the first that passed, is steady.
 - A supported rate or a recovery rate cleared, with the required number of passes in a row, all of them counted. No later ramp or climb was an overload at that rate or a lower one. The report gives the highest rate that meets all of this, and only gives none if there is none.
 - Of those passes, only the first can have a reading over a limit, and only before its final readings.
 - A recovery rate is below an overload on the way up, with only recovery trials in between. The report has one exactly when the search ends as "recovered". It then has a supported rate too, which is at most a step below the overload and no lower than the recovery rate.

@@ -53,7 +53,8 @@ pub data RepeatRules {
 pub data DriftRules {
   // The baseline is repeated after this many rates have cleared, and at the end.
   rates_between_baselines: Int,
-  // How far a baseline may be from the first one that passed, in either direction.
+  // How far a baseline may be from the first one that passed, in either direction. They're
+  // compared by the middle of their final readings.
   tolerance: Tolerance,
   // How many baselines may be unsteady, over the whole search, without ending it.
   retries: Count,

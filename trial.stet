@@ -21,4 +21,4 @@ pub data Trial {
   readings: List<Measurement>,
   verdict: Verdict,
   decision: Decision,
-}
+} where not readings.is_empty()

@@ -161,7 +161,7 @@ pub fn judge(
   if readings.size < rules.settle_readings { return none }
 
   final = final_readings(rules, readings)
-  is_settled = all_agree(rules.settle_tolerance, final, final)
+  is_settled = final.all(a => final.all(b => agree(rules.settle_tolerance, a, b)))
   if not is_settled and readings.size < rules.max_readings { return none }
 
   // A breach comes before a shortfall. An overloaded service often holds its generator back, and
@@ -196,12 +196,8 @@ pub fn final_readings(rules: TrialRules, readings: [Measurement]) -> [Measuremen
   readings.last_items(rules.settle_readings)
 }
 
-// Whether every reading of one list counts as the same as every reading of the other.
-pub fn all_agree(tolerance: Tolerance, these: [Measurement], those: [Measurement]) -> Bool {
-  these.all(this => those.all(that => agree(tolerance, this, that)))
-}
-
-fn agree(tolerance: Tolerance, a: Measurement, b: Measurement) -> Bool {
+// Whether two readings count as the same.
+pub fn agree(tolerance: Tolerance, a: Measurement, b: Measurement) -> Bool {
   claim result == are_close(tolerance, a, b)
 
   shares_agree = (a.error_share - b.error_share).abs() <= tolerance.errors

@@ -80,6 +80,7 @@ type DriftRules struct {
 	// The baseline is repeated after RatesBetweenBaselines rates have cleared, and at the end.
 	RatesBetweenBaselines int64
 	// Tolerance is how far a baseline may be from the first one that passed, in either direction.
+	// They're compared by the middle of their final readings.
 	Tolerance Tolerance
 	// Retries is how many baselines may be unsteady, over the whole search, without ending it.
 	Retries int64
