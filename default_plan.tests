@@ -251,3 +251,36 @@ test "the middle of two readings is the higher" {
   expect summary(run_with_later_baselines(plan, [(55, 0), (71, 0)]))
     == "drifted after 14 trials, supports nothing"
 }
+
+// A service that's overloaded at 6,000. `afterward` gives every reading after the trial there.
+fn run_past_overload(afterward: fn(Request) -> Reading) -> Report {
+  var overload: Int? = none
+  run_readings(default_plan, request => {
+    if overload is some(trial) and request.trial > trial { return afterward(request) }
+    if request.rate < 6000 { return answered(request, 50 * ms) }
+    overload = request.trial
+    answered(request, 900 * ms)
+  })
+}
+
+fn half_sent(request: Request) -> Reading {
+  answered(Request { ..request, rate: request.rate / 2 }, 50 * ms)
+}
+
+test "a generator that weakens after an overload isn't blamed on the service" {
+  report = run_past_overload(half_sent)
+  expect summary(report) == "generator_limited after 36 trials, supports 3000"
+  expect report.recovery is none
+}
+
+test "nor are readings that keep within the limits after an overload, but never settle" {
+  report = run_past_overload(request => answered(request, wavering(request)))
+  expect summary(report) == "never_settled after 36 trials, supports 3000"
+  expect report.recovery is none
+}
+
+test "a service that stays slow after an overload hasn't recovered" {
+  report = run_past_overload(request => answered(request, 900 * ms))
+  expect summary(report) == "not_recovered after 26 trials, supports 3000"
+  expect report.recovery is none
+}
