@@ -160,8 +160,10 @@ fn Model.search(edit self) -> Ending {
 
   var start = 0, next = 0, outcome: Ending? = none
   loop {
-    if not @run_baseline(is_last_chance: outcome == :not_recovered) {
-      if outcome == :not_recovered { return :not_recovered }
+    is_last_chance = @evidence.last() is some(last)
+      and last.trial.purpose == :recovery
+      and last.trial.decision != :cleared
+    if not @run_baseline(is_last_chance) and not is_last_chance {
       if @unsteady_baselines > plan.drift.retries { return @reason_to_give_up() }
       next = start
       outcome = none
@@ -195,12 +197,14 @@ fn Model.run_round(edit self, steps: [Int], start: Int) -> (Int, Ending?) {
 fn Model.recover(edit self, from: Int) -> Ending {
   plan = @scenario.plan
   var rate = from
-  while @decide(:recovery, rate) != :cleared {
-    if rate == plan.baseline_rate { return :not_recovered }
-    rate = max(rate - plan.step_down, plan.baseline_rate)
+  loop {
+    match @decide(:recovery, rate) {
+      :cleared => return :recovered
+      _ if rate > plan.baseline_rate => rate = max(rate - plan.step_down, plan.baseline_rate)
+      :overloaded => return :not_recovered
+      else => return if @fell_short() { :generator_limited } else { :never_settled }
+    }
   }
-
-  :recovered
 }
 
 // Runs trials at one rate until it's decided.

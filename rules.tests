@@ -120,12 +120,16 @@ fn expect_rules_hold(plan: Plan, report: Report, seen: [Seen]) {
 
   expect (report.ending == :recovered) == (report.recovery is not none)
   expect report.ending != :reached_ceiling or report.supported?.rate == plan.ceiling
-  if report.ending is some(ending) { expect_fair_ending(ending, seen) }
+  if report.ending is some(ending) { expect_fair_ending(plan, ending, seen) }
 }
 
-fn expect_fair_ending(ending: Ending, seen: [Seen]) {
+fn expect_fair_ending(plan: Plan, ending: Ending, seen: [Seen]) {
   has_breached = seen.any(trial => is_breach(trial))
   expect ending != :no_baseline or has_breached
+  expect ending != :not_recovered
+    or seen.any(
+      trial => trial.purpose is :recovery and trial.rate == plan.baseline_rate and is_breach(trial)
+    )
   if seen.any(trial => trial.purpose is :baseline and is_good(trial)) { return }
 
   if seen.last()?.behavior == :short {

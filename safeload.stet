@@ -258,6 +258,14 @@ export fn Search.report(self) -> Report {
     }
   }
 
+  claim if result.ending == :not_recovered {
+    any at, trial in @trials {
+      trial.purpose is :recovery
+        and trial.rate == @plan.baseline_rate
+        and breaches_limit(@plan.trial, trial.readings, follows_pass(@trials, at))
+    }
+  }
+
   Report {
     ending: @course.ending,
     supported: supported_rate(@plan, @trials),
