@@ -3,10 +3,9 @@
 ## Open questions
 The costliest come first. Each example has the default plan, from 1,000 to 8,000 in steps of 1,000, unless it says otherwise.
 
-1. **Should "not recovered" need a breach on the way down?** Today a generator that weakens after the overload gives that ending, though the service answers everything in time. The alternative is "generator limited" or "never settled", as on the way up.
-2. **Should sending too much spoil a trial?** Today a generator that's stuck at 20,000 goes unremarked, though it's above the ceiling, and no baseline is a light load. The alternative is a permitted excess, like the permitted shortfall.
-3. **Should a bucket that straddles the latency limit be refused?** Today it counts as over the limit. So with a limit of 200 ms, fast answers in a bucket of up to 250 ms give "no baseline", against the spirit of rule 10. The alternative is an error that asks for a bound at the limit.
-4. **Does a generator owe a fraction of a request?** Today it does. With a baseline of 15 and a window of 1.5 s, sending 22 of the 22.5 ends as "generator limited". The alternative is to round what's owed down, though never to zero.
+1. **Should sending too much spoil a trial?** Today a generator that's stuck at 20,000 goes unremarked, though it's above the ceiling, and no baseline is a light load. The alternative is a permitted excess, like the permitted shortfall.
+2. **Should a bucket that straddles the latency limit be refused?** Today it counts as over the limit. So with a limit of 200 ms, fast answers in a bucket of up to 250 ms give "no baseline", against the spirit of rule 10. The alternative is an error that asks for a bound at the limit.
+3. **Does a generator owe a fraction of a request?** Today it does. With a baseline of 15 and a window of 1.5 s, sending 22 of the 22.5 ends as "generator limited". The alternative is to round what's owed down, though never to zero.
 
 ## Rules that must always hold
 1. No trial runs above my ceiling.
@@ -40,5 +39,4 @@ The costliest come first. Each example has the default plan, from 1,000 to 8,000
 - A drifted baseline voids every trial between the steady baselines on either side of it. So a service that never recovers from an overload loses that round's passes too.
 - Earlier rounds still count after a drift that lasts, even if the baseline now fails outright. The report gives their supported rate, and its ending says what went wrong afterward.
 - An overload in a void round still rules out that rate and those above it, until they clear again.
-- Recovery is never sought below the baseline rate. A rate that stays inconclusive on the way down is treated as not recovered.
-- A service that didn't recover gets one last baseline, and is never overloaded again.
+- Recovery is never sought below the baseline rate. The search steps down from a rate that stays inconclusive, as it does from one that's overloaded.

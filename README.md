@@ -88,9 +88,11 @@ func main() {
 
 If a search gives up before any baseline has passed, it ends as "generator limited" if its last trial fell short. Otherwise it ends as "no baseline" if any of its trials was a failure or a borderline failure, and as "never settled" if none was.
 
+If no rate clears on the way down, it ends as "not recovered" only if the last of them, the baseline rate, was declared overloaded. Otherwise it ends as "generator limited" if the last recovery trial fell short, and as "never settled" if it didn't. So those two endings can follow an overload. One last baseline says whether the round's trials count. It doesn't change the ending, and there's no new climb.
+
 The supported rate is as fine as your step up, and the recovery rate as fine as your step down.
 
-**Read the ending before you use a supported rate.** Only an overload on the way up withdraws a rate. So after "drifted" or "not recovered", it's what the service carried earlier, and the service may now fail even the baseline.
+**Read the ending before you use a supported rate.** Only an overload on the way up withdraws a rate. So after "drifted", or an overload with no recovery rate, it's what the service carried earlier, and the service may now fail even the baseline. Such an overload can end as "generator limited" or "never settled" as well as "not recovered", so look for recovery trials in the evidence.
 
 ## Drift
 A baseline is compared with the first that passed by the middle of their final readings.
@@ -133,7 +135,7 @@ Proved of the Stet library, for every plan and every series of readings.
 - Of those passes, only the first can have a reading over a limit, and only before its final readings.
 - A recovery rate is below an overload on the way up, with only recovery trials in between. The report has one exactly when the search ends as "recovered". It then has a supported rate too, which is at most a step below the overload and no lower than the recovery rate.
 - "Reached ceiling" comes with the ceiling as its supported rate.
-- A search only ends as "no baseline" if some trial breached a limit.
+- A search only ends as "no baseline" if some trial breached a limit, and as "not recovered" if a recovery trial at the baseline rate did.
 
 **Only tested,** by examples and by whole searches against generated plans and services, which are compared trial for trial with a plain version in [model.tests](model.tests):
 - The route: that each step up is a whole one, how far each step down goes, and when baselines are run and retried.

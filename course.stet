@@ -18,12 +18,15 @@ pub type Ending =
   | reached_ceiling
   // The service was overloaded, and was healthy again at a lower rate.
   | recovered
-  // The service was overloaded, and no rate down to the baseline's then cleared.
+  // The service was overloaded, and no rate on the way down then cleared. The last of them, the
+  // baseline's, was overloaded too.
   | not_recovered
-  // The generator couldn't send the next rate, so the service may be able to carry more.
+  // The generator couldn't send the next rate, so the service may be able to carry more. Or, after
+  // an overload, no rate on the way down cleared, and it couldn't send the baseline's.
   | generator_limited
   // The readings at the next rate kept within the limits, but wouldn't settle. That may be the
-  // first baseline, or a ramp on the way to it.
+  // first baseline, or a ramp on the way to it. After an overload, it's the baseline's rate, once
+  // no other on the way down has cleared.
   | never_settled
   // The service couldn't carry even the baseline rate. Some trial breached a limit.
   | no_baseline
@@ -52,6 +55,8 @@ type Round {
   rates_cleared: Count = 0,
   // How the search will end if the next baseline is steady.
   outcome: Ending? = none,
+  // Whether it will end that way even if the baseline isn't steady.
+  is_last: Bool = false,
 }
 
 fn Round.new(start: Rate) -> Round { Round { start, frontier: start } }
@@ -91,9 +96,9 @@ pub fn Course.after_baseline(edit self, plan: Plan, verdict: Verdict, is_steady:
     return :cleared
   }
 
-  // To try again would be to overload a service that has just shown it doesn't come back.
-  if @round?.outcome == :not_recovered {
-    @ending = :not_recovered
+  // To try again would be to overload a service that wasn't seen to come back.
+  if @round is some(round) and round.is_last {
+    @ending = round.outcome
     return :inconclusive
   }
 
@@ -164,16 +169,20 @@ fn Course.continue_round(
   verdict: Verdict,
 ) {
   if @purpose is :recovery {
-    @continue_recovery(plan, round, decision)
+    @continue_recovery(plan, round, decision, verdict)
   } else if decision is :cleared {
     @go_higher(plan, round)
   } else if decision is :overloaded {
     // A ramp can overload a rate that had cleared, and then that rate has to clear again.
     @begin_recovery(plan, Round { ..round, start: min(round.start, @rate) })
   } else {
-    outcome: Ending = if verdict is :fell_short { :generator_limited } else { :never_settled }
-    @close(plan, Round { ..round, outcome })
+    @close(plan, Round { ..round, outcome: inconclusive_ending(verdict) })
   }
+}
+
+// Why nothing is known about a rate, given the verdict on its last trial.
+fn inconclusive_ending(verdict: Verdict) -> Ending {
+  if verdict is :fell_short { :generator_limited } else { :never_settled }
 }
 
 // Steps back to the rate that the climb came from, since no higher one is known to be supported.
@@ -189,11 +198,23 @@ fn Course.begin_recovery(edit self, plan: Plan, round: Round) {
   @head_for(plan, @rate - last_step, :recovery)
 }
 
-fn Course.continue_recovery(edit self, plan: Plan, round: Round, decision: Decision) {
+fn Course.continue_recovery(
+  edit self,
+  plan: Plan,
+  round: Round,
+  decision: Decision,
+  verdict: Verdict,
+) {
   if decision is :cleared {
     @close(plan, Round { ..round, outcome: :recovered })
   } else if @rate <= plan.baseline_rate {
-    @close(plan, Round { ..round, outcome: :not_recovered })
+    outcome: Ending = if decision is :overloaded {
+      :not_recovered
+    } else {
+      inconclusive_ending(verdict)
+    }
+
+    @close(plan, Round { ..round, outcome, is_last: true })
   } else {
     @head_for(plan, max(@rate - plan.step_down, plan.baseline_rate), :recovery)
   }

@@ -58,3 +58,10 @@ pub spec fn follows_overload(plan: Plan, trials: [Trial], rate: Int) -> Bool {
 pub spec fn shows_recovery(trial: Trial) -> Bool {
   trial.purpose is :recovery and trial.decision is :cleared
 }
+
+// Whether a trial with the same purpose and rate as this one breached a limit.
+pub spec fn has_breach_like(trials: [Trial], this: Trial) -> Bool {
+  any trial in trials {
+    trial.purpose == this.purpose and trial.rate == this.rate and trial.verdict.is_breach
+  }
+}

@@ -11,8 +11,8 @@ import ./evidence {
   standing, supported_rate,
 }
 import ./history {
-  follows_overload, follows_pass, is_rightly_decided, keeps_to_open_rate, open_overload,
-  open_verdicts, shows_recovery,
+  follows_overload, follows_pass, has_breach_like, is_rightly_decided, keeps_to_open_rate,
+  open_overload, open_verdicts, shows_recovery,
 }
 import ./plan { Plan }
 import ./reading { BadReading, Measurement, Reading, is_impossible, measure }
@@ -264,6 +264,12 @@ export fn Search.report(self) -> Report {
         and trial.rate == @plan.baseline_rate
         and breaches_limit(@plan.trial, trial.readings, follows_pass(@trials, at))
     }
+  } by {
+    prove every at, trial in @trials {
+      if trial.decision is :overloaded { has_breach_like(@trials, trial) }
+    } by {
+      open_breach_is_listed(self, at)
+    }
   }
 
   Report {
@@ -304,4 +310,17 @@ proof fn after_recovery(search: Search, finding: Finding) {
 
   prove shows_recovery(trials[at]) and is_between_steady_baselines(plan, trials, at)
   prove open_overload(trials[..at]) == open_overload(trials[..trials.size - 1])
+}
+
+// A breach that's held against the rate of the trial at `at` was in a trial like it.
+proof fn open_breach_is_listed(search: Search, at: Int) {
+  spec trials = search.trials
+
+  require 0 <= at < trials.size
+
+  claim if open_verdicts(trials[..at]).any(verdict => verdict.is_breach) {
+    has_breach_like(trials, trials[at])
+  }
+
+  if at > 0 { open_breach_is_listed(search, at - 1) }
 }

@@ -76,6 +76,28 @@ test "a service that never recovers isn't overloaded again" {
   expect search.course.ending == :not_recovered
 }
 
+// A service that's overloaded at 300, and again at 200 and 140 on the way down. `at_bottom` is for
+// the recovery trials at the baseline rate.
+fn run_down(at_bottom: [Behavior], last_baseline: Behavior) -> Search {
+  run(small_plan, request => match request.trial {
+    0..=4 => :healthy
+    5..=7 => :swamped
+    else => at_bottom.get(request.trial - 8) else last_baseline
+  })
+}
+
+test "if no rate clears on the way down, the last baseline doesn't change the ending" {
+  (first, second, ending) = each(
+    (Behavior.jittery, Behavior.short, Ending.generator_limited),
+    (Behavior.short, Behavior.jittery, Ending.never_settled),
+    (Behavior.over_limit, Behavior.short, Ending.not_recovered),
+  )
+
+  search = run_down([first, second], each(Behavior.all))
+  expect search.route() == "ba100 cl100 cl100 cl200 cl200 cl300 re200 re140 re100 re100 ba100"
+  expect search.course.ending == ending
+}
+
 test "an overload at the baseline rate leaves nothing to step down to" {
   search = run(small_plan, request => if request.trial == 1 { :swamped } else { :healthy })
   expect search.route() == "ba100 cl100 ba100" and search.course.ending == :no_baseline

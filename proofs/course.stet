@@ -22,6 +22,11 @@ spec fn Course.fits(self, plan: Plan) -> Bool {
 spec fn Course.is_on_route(self, plan: Plan) -> Bool {
   round =
     @round else return @purpose is :baseline or (@purpose is :ramp and @rate < plan.baseline_rate)
+  if round.is_last
+      and round.outcome is not some(:not_recovered | :generator_limited | :never_settled) {
+    return false
+  }
+
   match @purpose {
     :baseline => true
     :ramp => round.outcome is none and @rate < round.frontier
@@ -77,7 +82,10 @@ pub spec fn Course.keeps_count(self, trials: [Trial]) -> Bool {
 // Whether all that the course has concluded is true of the trials.
 pub spec fn Course.rests_on(self, plan: Plan, trials: [Trial]) -> Bool {
   opaque
-  @tracks_recovery(plan, trials) and @has_its_rate(plan, trials) and @has_its_steps(plan, trials)
+  @tracks_recovery(plan, trials)
+    and @has_its_rate(plan, trials)
+    and @has_its_steps(plan, trials)
+    and @has_its_overload(plan, trials)
 }
 
 // Whether `next` could be the record of the trial that the course asks for after these.
@@ -114,6 +122,18 @@ spec fn Course.has_its_rate(self, plan: Plan, trials: [Trial]) -> Bool {
   @purpose is :baseline or round_began_before(plan, trials, trials.size)
 }
 
+// Whether the course only gives up on the service once it was overloaded at the bottom of the way
+// down.
+spec fn Course.has_its_overload(self, plan: Plan, trials: [Trial]) -> Bool {
+  if @ending != :not_recovered and @round?.outcome != :not_recovered { return true }
+
+  any trial in trials {
+    trial.purpose is :recovery
+      and trial.rate == plan.baseline_rate
+      and trial.decision is :overloaded
+  }
+}
+
 // Whether every step that the climb has left behind has cleared, and hasn't been ruled out since.
 spec fn Course.has_its_steps(self, plan: Plan, trials: [Trial]) -> Bool {
   if @ending == :recovered {
@@ -130,5 +150,6 @@ spec fn Course.has_its_steps(self, plan: Plan, trials: [Trial]) -> Bool {
     and has_cleared_below(plan, trials, overload else round.frontier)
     and (overload is not none)
       == (@purpose is :recovery
-        or round.outcome is some(:recovered | :not_recovered | :no_baseline))
+        or round.is_last
+        or round.outcome is some(:recovered | :no_baseline))
 }

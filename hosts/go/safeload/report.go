@@ -58,12 +58,15 @@ const (
 	ReachedCeiling Ending = "reached ceiling"
 	// Recovered means that the service was overloaded, and was healthy again at a lower rate.
 	Recovered Ending = "recovered"
-	// NotRecovered means that it was overloaded, and no rate down to the baseline's then cleared.
+	// NotRecovered means that it was overloaded, and no rate on the way down then cleared. The last
+	// of them, the baseline's, was overloaded too.
 	NotRecovered Ending = "not recovered"
-	// GeneratorLimited means that the generator couldn't send the next rate.
+	// GeneratorLimited means that the generator couldn't send the next rate. Or, after an overload,
+	// no rate on the way down cleared, and it couldn't send the baseline's.
 	GeneratorLimited Ending = "generator limited"
 	// NeverSettled means that the next rate's readings kept within the limits, but wouldn't settle.
-	// That may be the first baseline, or a ramp on the way to it.
+	// That may be the first baseline, or a ramp on the way to it. After an overload, it's the
+	// baseline's rate, once no other on the way down has cleared.
 	NeverSettled Ending = "never settled"
 	// NoBaseline means that the service couldn't carry even the baseline rate. Some trial breached
 	// a limit.
