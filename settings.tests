@@ -41,3 +41,11 @@ test "the settings at the ends of their ranges are accepted" {
   ends = Settings { ..small, ceiling: 100, percentile: whole, error_limit: 0, max_readings: 2 }
   expect ends.plan().ceiling == 100
 }
+
+test "a percentile below 1% is refused, with its range" {
+  expect Settings { ..small, percentile: each(99, 9_999) }.plan() fails InvalidPlan {
+    reason: "the percentile must be from 1% to 100%",
+  }
+
+  expect Settings { ..small, percentile: 10_000 }.plan().trial.limits.percentile == 10_000
+}

@@ -81,6 +81,20 @@ func TestAnInvalidPlanSaysWhatIsWrong(t *testing.T) {
 	}
 }
 
+func TestAPercentileThatLeavesOutPercentIsRefused(t *testing.T) {
+	planAt := func(percentile Share) Plan {
+		return DefaultPlan(1000, 8000, 1000, Limits{percentile, 200 * time.Millisecond, 0.1 * Percent})
+	}
+
+	for _, percentile := range []Share{99, 9_999} {
+		_, err := NewSearch(planAt(percentile))
+		if !errors.Is(err, ErrInvalidPlan) || !strings.Contains(err.Error(), "from 1% to 100%") {
+			t.Errorf("for %d, got %v, want an invalid plan that gives the range", percentile, err)
+		}
+	}
+	start(t, planAt(10_000))
+}
+
 func TestARefusedReadingCanBeTakenAgain(t *testing.T) {
 	search, request := start(t, testPlan())
 	expectError(t, search.Record(request, Reading{Sent: -1}), ErrNegativeNumber)
