@@ -14,10 +14,13 @@ pub type Count = Int where it >= 0
 pub type Nanos = Int where it >= 0
 pub const second = 1_000_000_000
 
+// This is 1%. Anything lower is surely a slip of the unit, and would pass almost any service.
+pub const lowest_percentile = 10_000
+
 // What the service has to deliver: at least `percentile` of its good answers take no longer than
 // `latency`, and at most `errors` of the requests go without one.
 pub data Limits { percentile: Share, latency: Nanos, errors: Share }
-  where percentile > 0, latency > 0, errors < whole
+  where percentile >= lowest_percentile, latency > 0, errors < whole
 
 // How far apart two measurements may be, and still count as the same. Their errors also count as
 // the same if chance could explain the gap, however small `errors` is.
