@@ -24,6 +24,7 @@ The costliest come first. Each example has the default plan, from 1,000 to 8,000
 ## Other rules
 - A request that's reported as neither an answer nor an error counts as an error. A reading with more outcomes than requests is refused.
 - The latency is the upper bound of the bucket that holds the percentile, among good answers only.
+- A plan whose percentile is below 1% or above 100% is refused as invalid, with a message that gives that range.
 - Times are kept to the nanosecond, and never rounded.
 - A reading's share of errors is rounded up to a part per million before it's compared with a limit or with another reading's.
 - A reading owes requests for its window or for its elapsed time, whichever is longer. Sending too many isn't held against it.

@@ -1,7 +1,9 @@
 // Turns the host's numbers into a Plan. A host that built a Plan itself would only be told that
 // some number of some type was out of range, and not which setting to change.
 
-import ./plan { DriftRules, Limits, Plan, RepeatRules, Tolerance, TrialRules, whole }
+import ./plan {
+  DriftRules, Limits, Plan, RepeatRules, Tolerance, TrialRules, lowest_percentile, whole,
+}
 
 // A Plan's fields before they're checked. plan.stet says what each one means, and in what unit.
 pub data Settings {
@@ -84,7 +86,7 @@ pub fn Settings.plan(self) -> Plan fails InvalidPlan {
 }
 
 fn Settings.limits(self) -> Limits {
-  insist(0 < @percentile <= whole, "the percentile must be above 0% and at most 100%")
+  insist(lowest_percentile <= @percentile <= whole, "the percentile must be from 1% to 100%")
   insist(@latency_limit > 0, "the latency limit must be above zero")
   insist(0 <= @error_limit < whole, "the error limit must be at least 0% and below 100%")
   Limits { percentile: @percentile, latency: @latency_limit, errors: @error_limit }

@@ -30,7 +30,7 @@ type Plan struct {
 }
 
 // Limits is what the service has to deliver: at least Percentile of its good answers take no longer
-// than Latency, and at most Errors of the requests go without one.
+// than Latency, and at most Errors of the requests go without one. Percentile must be from 1% to 100%.
 type Limits struct {
 	Percentile Share
 	Latency    time.Duration
