@@ -1,11 +1,7 @@
 # Notes
 
 ## Open questions
-The costliest come first. Each example has the default plan, from 1,000 to 8,000 in steps of 1,000, unless it says otherwise.
-
-1. **Should sending too much spoil a trial?** Today a generator that's stuck at 20,000 goes unremarked, though it's above the ceiling, and no baseline is a light load. The alternative is a permitted excess, like the permitted shortfall.
-2. **Should a bucket that straddles the latency limit be refused?** Today it counts as over the limit. So with a limit of 200 ms, fast answers in a bucket of up to 250 ms give "no baseline", against the spirit of rule 10. The alternative is an error that asks for a bound at the limit.
-3. **Does a generator owe a fraction of a request?** Today it does. With a baseline of 15 and a window of 1.5 s, sending 22 of the 22.5 ends as "generator limited". The alternative is to round what's owed down, though never to zero.
+None.
 
 ## Rules that must always hold
 1. No trial runs above my ceiling.
@@ -23,11 +19,12 @@ The costliest come first. Each example has the default plan, from 1,000 to 8,000
 
 ## Other rules
 - A request that's reported as neither an answer nor an error counts as an error. A reading with more outcomes than requests is refused.
-- The latency is the upper bound of the bucket that holds the percentile, among good answers only.
+- The latency is the upper bound of the bucket that holds the percentile, among good answers only. So a bucket that straddles the latency limit counts as over it.
 - A plan whose percentile is below 1% or above 100% is refused as invalid, with a message that gives that range.
 - Times are kept to the nanosecond, and never rounded.
 - A reading's share of errors is rounded up to a part per million before it's compared with a limit or with another reading's.
-- A reading owes requests for its window or for its elapsed time, whichever is longer. Sending too many isn't held against it.
+- A reading owes requests for its window or for its elapsed time, whichever is longer. It owes a fraction of a request too, so sending 22 of 22.5 is over 2% short.
+- Sending too much doesn't spoil a trial, even if it's above the ceiling.
 - A shortfall in any reading spoils the trial, even one from before the readings settled. The operator says how much is a shortfall, and the default is more than 1%.
 - A trial that directly follows a pass at its rate has no warm-up, whatever the purposes of the two. Even so, only its final readings can make a pass borderline or a failure clear.
 - A trial that breaches a limit has failed, even if the generator also fell short or the readings never settled.

@@ -284,3 +284,26 @@ test "a service that stays slow after an overload hasn't recovered" {
   expect summary(report) == "not_recovered after 26 trials, supports 3000"
   expect report.recovery is none
 }
+
+test "sending too much doesn't spoil a trial" {
+  report =
+    run_readings(default_plan, request => answered(Request { ..request, rate: 20_000 }, 50 * ms))
+  expect summary(report) == "reached_ceiling after 35 trials, supports 8000"
+}
+
+test "a bucket that straddles the latency limit counts as over it" {
+  expect summary(run(default_plan, _ => (250 * ms, 0)))
+    == "no_baseline after 4 trials, supports nothing"
+}
+
+test "a generator owes a fraction of a request too" {
+  plan = Plan {
+    ..default_plan,
+    baseline_rate: 15,
+    trial: TrialRules { ..default_plan.trial, window: 1500 * ms },
+  }
+
+  report = run(plan, _ => (50 * ms, 0))
+  expect report.evidence[0].trial.readings[0].sent == 22
+  expect summary(report) == "generator_limited after 4 trials, supports nothing"
+}
