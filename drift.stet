@@ -32,10 +32,13 @@ fn middle(readings: [Measurement]) -> Measurement {
 
   claim is_middle(readings, result)
 
+  // Having no good answer is slower than any latency.
   by_latency = readings.sorted_by(reading => (reading.latency is none, reading.latency else 0))
   by_errors = readings.sorted_by(reading => (reading.error_share, reading.failed))
   center = readings.size / 2
   found = Measurement { ..by_errors[center], latency: by_latency[center].latency }
+
+  // Whatever is below it was sorted before the center, and whatever is above it after.
   prove by_latency[center..].count(other => is_faster(other, found)) == 0
   prove by_latency[..center + 1].count(other => is_faster(found, other)) == 0
   prove by_errors[center..].count(other => fails_less(other, found)) == 0
@@ -63,9 +66,10 @@ pub spec fn matches_reference(plan: Plan, trials: [Trial], readings: [Measuremen
 
 // Whether the final readings are the same as that baseline's, in any order.
 spec fn repeats_reference(plan: Plan, trials: [Trial], readings: [Measurement]) -> Bool {
-  trials.first_where(trial => trial.purpose is :baseline and trial.verdict.is_pass)
-      is some(reference)
-    and is_permutation(last_few(plan.trial, reference.readings), last_few(plan.trial, readings))
+  reference = trials.first_where(trial => trial.purpose is :baseline and trial.verdict.is_pass)
+    else return false
+
+  is_permutation(last_few(plan.trial, reference.readings), last_few(plan.trial, readings))
 }
 
 // Whether at most half of the readings are below this one, and fewer than half are above it, both

@@ -138,7 +138,10 @@ fn latency_at(percentile: Share, buckets: [Bucket], answered: Count) -> Nanos? {
           answered_within(buckets, shorter) * whole < answered * percentile
         }
       } by {
+        // A shorter latency covers nothing from this bucket on,
         prove answered_within(rising[at..], shorter) == 0
+
+        // and the buckets before it weren't enough.
         prove answered_within(rising[..at], shorter) <= covered - bucket.count
       }
 
