@@ -16,6 +16,7 @@ None.
 10. I'm only told that the service couldn't carry the baseline rate if some trial breached a limit.
 11. Of the passes in a row behind a recommended rate, only the first can have a reading over my limits, and only before its final readings.
 12. A baseline that passes, with the same final readings in any order as the first that passed, is always steady.
+13. I'm only told "not recovered" if a recovery trial at the baseline rate breached a limit.
 
 ## Other rules
 - A request that's reported as neither an answer nor an error counts as an error. A reading with more outcomes than requests is refused.

@@ -90,6 +90,8 @@ If a search gives up before any baseline has passed, it ends as "generator limit
 
 If no rate clears on the way down, it ends as "not recovered" only if the last of them, the baseline rate, was declared overloaded. Otherwise it ends as "generator limited" if the last recovery trial fell short, and as "never settled" if it didn't. So those two endings can follow an overload. One last baseline says whether the round's trials count. It doesn't change the ending, and there's no new climb.
 
+The first trial at a rate keeps its warm-up, so with just one required pass, a stall that comes and goes can still be taken for one. Require more passes, or make the window long enough to hold the stall.
+
 The supported rate is as fine as your step up, and the recovery rate as fine as your step down.
 
 **Read the ending before you use a supported rate.** Only an overload on the way up withdraws a rate. So after "drifted", or an overload with no recovery rate, it's what the service carried earlier, and the service may now fail even the baseline. Such an overload can end as "generator limited" or "never settled" as well as "not recovered", so look for recovery trials in the evidence.
