@@ -17,11 +17,17 @@ None.
 11. Of the passes in a row behind a recommended rate, only the first can have a reading over my limits, and only before its final readings.
 12. A baseline that passes, with the same final readings in any order as the first that passed, is always steady.
 13. I'm only told "not recovered" if a recovery trial at the baseline rate breached a limit.
+14. If a search with a resolution above zero ends as "recovered", a counted overload lies above my supported rate, by no more than that resolution.
+15. No narrow trial runs until the latest overload has been followed by a recovery that cleared and a steady baseline.
+16. I'm never given a recovery rate above my supported rate, or above a recovery that cleared and counted earlier.
+
+Ramps, climbs and narrow trials are all "on the way up".
 
 ## Other rules
 - A request that's reported as neither an answer nor an error counts as an error. A reading with more outcomes than requests is refused.
 - The latency is the upper bound of the bucket that holds the percentile, among good answers only. So a bucket that straddles the latency limit counts as over it.
 - A plan whose percentile is below 1% or above 100% is refused as invalid, with a message that gives that range.
+- A plan with a negative resolution is refused as invalid.
 - Times are kept to the nanosecond, and never rounded.
 - A reading's share of errors is rounded up to a part per million before it's compared with a limit or with another reading's.
 - A reading owes requests for its window or for its elapsed time, whichever is longer. It owes a fraction of a request too, so sending 22 of 22.5 is over 2% short.
@@ -38,4 +44,8 @@ None.
 - A drifted baseline voids every trial between the steady baselines on either side of it. So a service that never recovers from an overload loses that round's passes too.
 - Earlier rounds still count after a drift that lasts, even if the baseline now fails outright. The report gives their supported rate, and its ending says what went wrong afterward.
 - An overload in a void round still rules out that rate and those above it, until they clear again.
+- A narrow rate that clears counts toward the rates between baselines. The next middle follows it directly, unless a baseline is due.
+- If a ramp on the way to a narrow rate is overloaded, the gap then runs from the climb's step below that ramp to the ramp's rate.
+- A void round of narrowing is run again from the gap that it began with. But if a ramp was overloaded in it, the ordinary climb resumes at that ramp's rate, and its next overload opens a new gap. The climb and the narrowing share the baseline's retries.
+- A recovery in a void round neither gives the recovery rate nor lowers the start of the next recovery. It does let the narrowing go on, and an earlier recovery rate be given again, once a baseline has been steady.
 - Recovery is never sought below the baseline rate. The search steps down from a rate that stays inconclusive, as it does from one that's overloaded.
