@@ -20,6 +20,7 @@ The first demo prints its trials, and then:
 ending:     recovered
 supported:  4000 a second (trials 14 to 16)
 recovery:   3000 a second (trials 20 to 22)
+overload:   5000 a second (trial 17)
 ```
 
 ## Use it

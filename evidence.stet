@@ -20,6 +20,9 @@ pub type Standing =
 // A recommended rate. The trials from `first_trial` to `last_trial` are the passes behind it.
 pub data Finding { rate: Rate, first_trial: Size, last_trial: Size }
 
+// A rate that was too much, and the position of the trial that declared it so.
+pub data Overload { rate: Rate, trial: Size }
+
 // Whether the trials hold what a recommendation needs: it's earned, and each of its passes is
 // between steady baselines.
 pub spec fn backs(plan: Plan, trials: [Trial], purpose: Purpose, finding: Finding) -> Bool {
@@ -51,6 +54,38 @@ pub spec fn is_earned(plan: Plan, trials: [Trial], purpose: Purpose, finding: Fi
 pub spec fn is_best(plan: Plan, trials: [Trial], purpose: Purpose, best: Finding?) -> Bool {
   every other: Finding {
     if backs(plan, trials, purpose, other) { best is some(finding) and finding.rate >= other.rate }
+  }
+}
+
+// Whether the trial at `at` counts, and declared an overload on the way up.
+pub spec fn is_counted_overload(plan: Plan, trials: [Trial], at: Int) -> Bool {
+  trial = trials.get(at) else return false
+  trial.decision is :overloaded
+    and trial.purpose is not :recovery
+    and is_between_steady_baselines(plan, trials, at)
+}
+
+pub spec fn is_last_counted_overload(plan: Plan, trials: [Trial], at: Int) -> Bool {
+  is_counted_overload(plan, trials, at)
+    and every later in at + 1..trials.size { not is_counted_overload(plan, trials, later) }
+}
+
+// Whether this is the latest overload that counts, or none because no overload counts or the
+// supported rate has reached that one.
+pub spec fn is_due_overload(
+  plan: Plan,
+  trials: [Trial],
+  supported: Finding?,
+  given: Overload?,
+) -> Bool {
+  if given is some(overload) {
+    return is_last_counted_overload(plan, trials, overload.trial)
+      and overload.rate == trials[overload.trial].rate
+      and (supported?.rate else 0) < overload.rate
+  }
+
+  every at, trial in trials {
+    if is_last_counted_overload(plan, trials, at) { (supported?.rate else 0) >= trial.rate }
   }
 }
 
@@ -124,6 +159,19 @@ pub fn recovery_rate(plan: Plan, trials: [Trial]) -> Finding? {
   best_finding(plan, trials, :recovery)
 }
 
+// The latest overload on the way up that counts, unless the supported rate has reached it.
+pub fn overload_rate(plan: Plan, trials: [Trial], supported: Finding?) -> Overload? {
+  claim is_due_overload(plan, trials, supported, result)
+
+  for at, trial in reverse trials {
+    if not trial.is_overload() or standing(plan, trials, at) is not :counted { continue }
+    if supported is some(finding) and finding.rate >= trial.rate { return none }
+    return Overload { rate: trial.rate, trial: at }
+  }
+
+  none
+}
+
 fn best_finding(plan: Plan, trials: [Trial], purpose: Purpose) -> Finding? {
   claim if result is some(finding) { backs(plan, trials, purpose, finding) }
   claim is_best(plan, trials, purpose, result)
@@ -169,8 +217,4 @@ fn finding_at(plan: Plan, trials: [Trial], purpose: Purpose, last: Size) -> Find
 }
 
 // An overload stands even if the baseline then drifted, since it may be what caused the drift.
-// Failing to recover doesn't, since a swamped service is expected to fail at rates that it
-// supports.
-fn rules_out(later: Trial, rate: Rate) -> Bool {
-  later.decision is :overloaded and later.purpose is not :recovery and later.rate <= rate
-}
+fn rules_out(later: Trial, rate: Rate) -> Bool { later.is_overload() and later.rate <= rate }

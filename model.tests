@@ -2,7 +2,7 @@
 // library's code, and works from the readings as the host gave them.
 
 import ./course { Ending }
-import ./evidence { Finding }
+import ./evidence { Finding, Overload }
 import ./fixtures { ms }
 import ./plan { Tolerance, TrialRules }
 import ./reading { Measurement, Reading }
@@ -140,10 +140,21 @@ type Model {
 fn model_report(scenario: Scenario) -> Report {
   var model = Model { scenario }
   ending = model.search()
+  supported = model.supported.max_by(finding => (finding.rate, finding.last_trial))
+  var overload: Overload? = none
+  for at, entry in model.evidence {
+    trial = entry.trial
+    if entry.standing == :counted and trial.decision == :overloaded and trial.purpose != :recovery {
+      is_reached = supported is some(finding) and finding.rate >= trial.rate
+      overload = if is_reached { none } else { Overload { rate: trial.rate, trial: at } }
+    }
+  }
+
   Report {
     ending,
-    supported: model.supported.max_by(finding => (finding.rate, finding.last_trial)),
+    supported,
     recovery: if ending == :recovered { model.recovery } else { none },
+    overload,
     evidence: model.evidence,
   }
 }

@@ -7,8 +7,8 @@ import ./backing { ends_with_passes, is_backed, is_borne_out }
 import ./course { Course, Ending }
 import ./drift { is_steady }
 import ./evidence {
-  Finding, Standing, backs, has_standing, is_best, is_between_steady_baselines, recovery_rate,
-  standing, supported_rate,
+  Finding, Overload, Standing, backs, has_standing, is_best, is_between_steady_baselines,
+  is_due_overload, overload_rate, recovery_rate, standing, supported_rate,
 }
 import ./history {
   follows_overload, follows_pass, has_breach_like, is_rightly_decided, keeps_to_open_rate,
@@ -43,6 +43,7 @@ pub data Report {
   ending: Ending?,
   supported: Finding?,
   recovery: Finding?,
+  overload: Overload?,
   // Every finished trial, in order.
   evidence: List<Evidence>,
 }
@@ -212,6 +213,7 @@ export fn Search.report(self) -> Report {
   claim if result.recovery is some(finding) { backs(@plan, @trials, :recovery, finding) }
   claim is_best(@plan, @trials, :climb, result.supported)
   claim is_best(@plan, @trials, :recovery, result.recovery)
+  claim is_due_overload(@plan, @trials, result.supported, result.overload)
   claim result.evidence.map(entry => entry.trial) == @trials
   claim never panics
   claim every at, entry in result.evidence {
@@ -272,10 +274,12 @@ export fn Search.report(self) -> Report {
     }
   }
 
+  best = supported_rate(@plan, @trials)
   Report {
     ending: @course.ending,
-    supported: supported_rate(@plan, @trials),
+    supported: best,
     recovery: recovery_rate(@plan, @trials),
+    overload: overload_rate(@plan, @trials, best),
     evidence: List.filled_by(@trials.size, at => {
       Evidence { trial: @trials[at], standing: standing(@plan, @trials, at) }
     }),

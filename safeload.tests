@@ -260,3 +260,18 @@ test "it comes back if it clears again" {
   expect search.route().contains("ra300 re200 re200 ba100 ba100 ra200 cl300 cl300 cl400")
   expect search.rates() == (450, none)
 }
+
+test "the report gives the overload on the way up, and not a failure to recover" {
+  expect run_sticky(small_plan, 400, 230).report().overload == Overload { rate: 450, trial: 12 }
+  expect run(small_plan, _ => :healthy).report().overload is none
+}
+
+test "an overload has to count before it's given" {
+  expect run_sticky(small_plan, 400, 0).report().overload is none
+  expect run(Plan { ..small_plan, baseline_rate: 250 }, _ => :swamped).report().overload is none
+}
+
+test "an overload is given even if no rate is supported" {
+  report = run(small_plan, request => if request.trial == 1 { :swamped } else { :healthy }).report()
+  expect report.supported is none and report.overload == Overload { rate: 100, trial: 1 }
+}

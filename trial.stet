@@ -22,3 +22,7 @@ pub data Trial {
   verdict: Verdict,
   decision: Decision,
 } where not readings.is_empty()
+
+// Whether the trial declared an overload on the way up. Failing to recover isn't one, since a
+// swamped service is expected to fail at rates that it supports.
+pub fn Trial.is_overload(self) -> Bool { @decision is :overloaded and @purpose is not :recovery }

@@ -52,8 +52,8 @@ func printReport(out io.Writer, report safeload.Report) error {
 			i, trial.Purpose, trial.Rate, len(trial.Readings), last.Latency.Milliseconds(),
 			float64(last.ErrorShare)/safeload.Percent, trial.Verdict, trial.Decision, trial.Standing)
 	}
-	fmt.Fprintf(table, "\nending:\t%s\nsupported:\t%s\nrecovery:\t%s\n",
-		report.Ending, describe(report.Supported), describe(report.Recovery))
+	fmt.Fprintf(table, "\nending:\t%s\nsupported:\t%s\nrecovery:\t%s\noverload:\t%s\n",
+		report.Ending, describe(report.Supported), describe(report.Recovery), describeOverload(report.Overload))
 	return table.Flush()
 }
 
@@ -62,4 +62,11 @@ func describe(finding *safeload.Finding) string {
 		return "none"
 	}
 	return fmt.Sprintf("%d a second (trials %d to %d)", finding.Rate, finding.FirstTrial, finding.LastTrial)
+}
+
+func describeOverload(overload *safeload.Overload) string {
+	if overload == nil {
+		return "none"
+	}
+	return fmt.Sprintf("%d a second (trial %d)", overload.Rate, overload.Trial)
 }

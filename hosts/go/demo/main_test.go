@@ -12,15 +12,17 @@ func TestTheDemoFindsTheClustersLimits(t *testing.T) {
 	}{
 		"an overload": {
 			cluster{capacity: 4150, relief: 3200, generatorLimit: 10_000, noisyTrial: -1},
-			"recovered supported: 4000 a second (trials 14 to 16) recovery: 3000 a second (trials 20 to 22)",
+			"recovered supported: 4000 a second (trials 14 to 16) recovery: 3000 a second (trials 20 to 22) " +
+				"overload: 5000 a second (trial 17)",
 		},
 		"a drifted baseline": {
 			cluster{capacity: 4150, relief: 3200, generatorLimit: 10_000, noisyTrial: 10},
-			"recovered supported: 4000 a second (trials 25 to 27) recovery: 3000 a second (trials 31 to 33)",
+			"recovered supported: 4000 a second (trials 25 to 27) recovery: 3000 a second (trials 31 to 33) " +
+				"overload: 5000 a second (trial 28)",
 		},
 		"a weak generator": {
 			cluster{capacity: 4150, relief: 3200, generatorLimit: 2500, noisyTrial: -1},
-			"generator limited supported: 2000 a second (trials 4 to 6) recovery: none",
+			"generator limited supported: 2000 a second (trials 4 to 6) recovery: none overload: none",
 		},
 	} {
 		var out strings.Builder

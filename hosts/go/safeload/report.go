@@ -17,6 +17,9 @@ type Report struct {
 	// Recovery is the rate at which the service was healthy again after an overload. It's nil if
 	// there was no overload, or no recovery was shown.
 	Recovery *Finding
+	// Overload is the latest counted overload on the way up. It's nil if there is none, or if the
+	// supported rate is at or above it.
+	Overload *Overload
 	// Trials is the evidence: every finished trial, in order.
 	Trials []Trial
 }
@@ -25,6 +28,12 @@ type Report struct {
 type Finding struct {
 	Rate                  int64
 	FirstTrial, LastTrial int
+}
+
+// Overload is a rate that was too much. Trial is the one that declared it so.
+type Overload struct {
+	Rate  int64
+	Trial int
 }
 
 // Trial is the record of one finished trial.
@@ -179,6 +188,9 @@ func reportFromC(from C.safeload_Report) Report {
 	}
 	if from.ending.is_some {
 		report.Ending = endings[from.ending.value]
+	}
+	if from.overload.is_some {
+		report.Overload = &Overload{Rate: int64(from.overload.value.rate), Trial: int(from.overload.value.trial)}
 	}
 	for _, evidence := range unsafe.Slice(from.evidence.data, from.evidence.size) {
 		report.Trials = append(report.Trials, trialFromC(evidence))

@@ -54,6 +54,7 @@ func TestTheReportHasBothRatesAndTheEvidence(t *testing.T) {
 	expectEqual(t, report.Ending, Recovered)
 	expectEqual(t, report.Supported, &Finding{Rate: 300, FirstTrial: 7, LastTrial: 9})
 	expectEqual(t, report.Recovery, &Finding{Rate: 160, FirstTrial: 16, LastTrial: 18})
+	expectEqual(t, report.Overload, &Overload{Rate: 400, Trial: 13})
 
 	swamped := Measurement{10 * time.Second, 4000, 1000, 25 * Percent, Forever}
 	readings := []Measurement{swamped, swamped, swamped}
