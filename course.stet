@@ -3,9 +3,8 @@
 part proofs/course
 
 import ./backing { add_trial, is_backed, is_borne_out, is_pending, round_began_before }
-import ./history {
-  follows_overload, keeps_to_open_rate, open_overload, open_verdicts, shows_recovery,
-}
+import ./history { follows_overload, keeps_to_open_rate, open_overload, open_verdicts }
+import ./evidence { shows_recovery }
 import ./plan { Count, Plan, Rate }
 import ./steps { has_cleared_below, is_backed_below, is_step, step_below, steps_are_evenly_spaced }
 import ./streak { Decision, Streak }

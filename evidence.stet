@@ -57,12 +57,14 @@ pub spec fn is_best(plan: Plan, trials: [Trial], purpose: Purpose, best: Finding
   }
 }
 
-// Whether the trial at `at` counts, and declared an overload on the way up.
+// Whether the trial declared an overload on the way up.
+pub spec fn shows_overload(trial: Trial) -> Bool {
+  trial.decision is :overloaded and trial.purpose is not :recovery
+}
+
 pub spec fn is_counted_overload(plan: Plan, trials: [Trial], at: Int) -> Bool {
   trial = trials.get(at) else return false
-  trial.decision is :overloaded
-    and trial.purpose is not :recovery
-    and is_between_steady_baselines(plan, trials, at)
+  shows_overload(trial) and is_between_steady_baselines(plan, trials, at)
 }
 
 pub spec fn is_last_counted_overload(plan: Plan, trials: [Trial], at: Int) -> Bool {
@@ -86,6 +88,44 @@ pub spec fn is_due_overload(
 
   every at, trial in trials {
     if is_last_counted_overload(plan, trials, at) { (supported?.rate else 0) >= trial.rate }
+  }
+}
+
+pub spec fn shows_recovery(trial: Trial) -> Bool {
+  trial.purpose is :recovery and trial.decision is :cleared
+}
+
+pub spec fn is_counted_recovery(plan: Plan, trials: [Trial], at: Int) -> Bool {
+  trial = trials.get(at) else return false
+  shows_recovery(trial) and is_between_steady_baselines(plan, trials, at)
+}
+
+// Whether the trial at `at` is the one to give the recovery rate. It's the last recovery that
+// cleared and counts, no ramp has been overloaded since, and the service has come back.
+pub spec fn is_due_recovery(plan: Plan, trials: [Trial], at: Int) -> Bool {
+  is_counted_recovery(plan, trials, at)
+    and (every later in at + 1..trials.size { not is_counted_recovery(plan, trials, later) })
+    and ramps_held_after(trials, at)
+    and is_healed(plan, trials)
+}
+
+pub spec fn ramps_held_after(trials: [Trial], at: Int) -> Bool {
+  every later, trial in trials {
+    if later > at and trial.purpose is :ramp { trial.decision is not :overloaded }
+  }
+}
+
+// Whether every overload on the way up has been followed by a recovery that cleared, and then by a
+// steady baseline. They needn't count.
+pub spec fn is_healed(plan: Plan, trials: [Trial]) -> Bool {
+  every at, trial in trials {
+    if shows_overload(trial) {
+      any recovery in at + 1..trials.size {
+        shows_recovery(trials[recovery]) and any baseline in recovery + 1..trials.size {
+          is_steady_baseline(plan, trials, baseline)
+        }
+      }
+    }
   }
 }
 
@@ -154,9 +194,44 @@ pub fn supported_rate(plan: Plan, trials: [Trial]) -> Finding? {
   best_finding(plan, trials, :climb)
 }
 
-// The highest rate at which the service was healthy again after an overload.
+// The rate of the last recovery that cleared and counts, unless a later overload has put it in
+// doubt.
 pub fn recovery_rate(plan: Plan, trials: [Trial]) -> Finding? {
-  best_finding(plan, trials, :recovery)
+  claim if result is some(finding) {
+    backs(plan, trials, :recovery, finding) and is_due_recovery(plan, trials, finding.last_trial)
+  }
+
+  claim every finding: Finding {
+    if backs(plan, trials, :recovery, finding)
+        and is_due_recovery(plan, trials, finding.last_trial) {
+      result == finding
+    }
+  }
+
+  if not has_come_back(plan, trials) { return none }
+
+  for at, trial in reverse trials {
+    if trial.purpose is :ramp and trial.is_overload() { return none }
+    if trial.ends_recovery() and standing(plan, trials, at) is :counted {
+      return finding_at(plan, trials, :recovery, at)
+    }
+  }
+
+  none
+}
+
+// Whether the latest overload has been followed by a recovery that cleared, and then by a steady
+// baseline.
+fn has_come_back(plan: Plan, trials: [Trial]) -> Bool {
+  claim result == is_healed(plan, trials)
+
+  overload = trials.find_last_where(trial => trial.is_overload()) else return true
+  wait = trials[overload..].find_where(trial => trial.ends_recovery()) else return false
+  for at in overload + wait..trials.size {
+    if trials[at].purpose is :baseline and is_steady_at(plan, trials, at) { return true }
+  }
+
+  false
 }
 
 // The latest overload on the way up that counts, unless the supported rate has reached it.

@@ -55,10 +55,6 @@ pub spec fn follows_overload(plan: Plan, trials: [Trial], rate: Int) -> Bool {
     and plan.baseline_rate <= rate <= step_below(plan, overload) < overload
 }
 
-pub spec fn shows_recovery(trial: Trial) -> Bool {
-  trial.purpose is :recovery and trial.decision is :cleared
-}
-
 // Whether a trial with the same purpose and rate as this one breached a limit.
 pub spec fn has_breach_like(trials: [Trial], this: Trial) -> Bool {
   any trial in trials {

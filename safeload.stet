@@ -8,11 +8,12 @@ import ./course { Course, Ending }
 import ./drift { is_steady }
 import ./evidence {
   Finding, Overload, Standing, backs, has_standing, is_best, is_between_steady_baselines,
-  is_due_overload, overload_rate, recovery_rate, standing, supported_rate,
+  is_due_overload, is_due_recovery, overload_rate, recovery_rate, shows_recovery, standing,
+  supported_rate,
 }
 import ./history {
   follows_overload, follows_pass, has_breach_like, is_rightly_decided, keeps_to_open_rate,
-  open_overload, open_verdicts, shows_recovery,
+  open_overload, open_verdicts,
 }
 import ./plan { Plan }
 import ./reading { BadReading, Measurement, Reading, is_impossible, measure }
@@ -212,7 +213,10 @@ export fn Search.report(self) -> Report {
   claim if result.supported is some(finding) { backs(@plan, @trials, :climb, finding) }
   claim if result.recovery is some(finding) { backs(@plan, @trials, :recovery, finding) }
   claim is_best(@plan, @trials, :climb, result.supported)
-  claim is_best(@plan, @trials, :recovery, result.recovery)
+  claim every at in 0..@trials.size {
+    (result.recovery?.last_trial == at) == is_due_recovery(@plan, @trials, at)
+  }
+
   claim is_due_overload(@plan, @trials, result.supported, result.overload)
   claim result.evidence.map(entry => entry.trial) == @trials
   claim never panics

@@ -26,3 +26,6 @@ pub data Trial {
 // Whether the trial declared an overload on the way up. Failing to recover isn't one, since a
 // swamped service is expected to fail at rates that it supports.
 pub fn Trial.is_overload(self) -> Bool { @decision is :overloaded and @purpose is not :recovery }
+
+// Whether the trial showed that the service was healthy again.
+pub fn Trial.ends_recovery(self) -> Bool { @decision is :cleared and @purpose is :recovery }
