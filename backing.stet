@@ -47,7 +47,7 @@ pub spec fn is_borne_out(plan: Plan, trials: [Trial], next: Trial) -> Bool {
     :baseline => next.decision is not :overloaded
       and (next.decision is :cleared) == is_steady_baseline(plan, all, trials.size)
     :ramp => true
-    :climb | :recovery => next.decision is not :cleared
+    :climb | :narrow | :recovery => next.decision is not :cleared
       or ends_with_passes(all, next.purpose, next.rate, plan.repeats.required_passes)
   }
 }

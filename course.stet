@@ -3,8 +3,9 @@
 part proofs/course
 
 import ./backing { add_trial, is_backed, is_borne_out, is_pending, round_began_before }
-import ./history { follows_overload, keeps_to_open_rate, open_overload, open_verdicts }
 import ./evidence { shows_recovery }
+import ./goal { Gap, Goal }
+import ./history { follows_overload, keeps_to_open_rate, open_overload, open_verdicts }
 import ./plan { Count, Plan, Rate }
 import ./steps { has_cleared_below, is_backed_below, is_step, step_below, steps_are_evenly_spaced }
 import ./streak { Decision, Streak }
@@ -15,7 +16,7 @@ import ./verdict { Verdict }
 pub type Ending =
   // The ceiling passed, so the service may be able to carry more.
   | reached_ceiling
-  // The service was overloaded, and was healthy again at a lower rate.
+  // The service was overloaded, and was healthy again at a lower rate. Any narrowing is finished.
   | recovered
   // The service was overloaded, and no rate on the way down then cleared. The last of them, the
   // baseline's, was overloaded too.
@@ -43,28 +44,33 @@ pub type Course {
   // The round that's under way, or none until a baseline has passed.
   round: Round? = none,
   unsteady_baselines: Count = 0,
+  // No recovery starts above this. It's the rate of the last one that cleared and counted, if any.
+  recovery_limit: Rate,
 }
 
-// The part of the climb since the last steady baseline.
+// The part of the search since the last steady baseline.
 type Round {
-  // Where the climb starts again if the next baseline is unsteady.
-  start: Rate,
-  // The rate that the climb has to clear next.
-  frontier: Rate,
+  // Where the way up starts again if the next baseline is unsteady.
+  start: Goal,
+  // Where it goes on otherwise.
+  frontier: Goal,
   rates_cleared: Count = 0,
+  // The rate at which the service recovered, if it did in this round.
+  recovery: Rate? = none,
   // How the search will end if the next baseline is steady.
   outcome: Ending? = none,
   // Whether it will end that way even if the baseline isn't steady.
   is_last: Bool = false,
 }
 
-fn Round.new(start: Rate) -> Round { Round { start, frontier: start } }
+fn Round.new(start: Goal) -> Round { Round { start, frontier: start } }
 
 pub fn Course.new(plan: Plan) -> Course {
   claim result.is_sound(plan) and result.rate <= plan.step_up and result.ending is none
 
   rate = min(plan.baseline_rate, plan.step_up)
-  Course { rate, purpose: if rate < plan.baseline_rate { :ramp } else { :baseline } }
+  purpose: Purpose = if rate < plan.baseline_rate { :ramp } else { :baseline }
+  Course { rate, purpose, recovery_limit: plan.ceiling }
 }
 
 // Takes the verdict on a baseline, and moves on to the next trial or to an ending.
@@ -86,12 +92,10 @@ pub fn Course.after_baseline(edit self, plan: Plan, verdict: Verdict, is_steady:
   if verdict.is_breach { @has_breached = true }
 
   if is_steady {
-    if @round?.outcome is some(ending) {
-      @ending = ending
-    } else {
-      @climb(plan, Round.new(@round?.frontier else plan.baseline_rate))
-    }
-
+    if @round?.recovery is some(rate) { @recovery_limit = rate }
+    @ending = @round?.outcome
+    next = Round.new(@round?.frontier else Goal.step(plan.baseline_rate))
+    if @ending is none { @climb(plan, next) } else { @round = next }
     return :cleared
   }
 
@@ -173,7 +177,8 @@ fn Course.continue_round(
     @go_higher(plan, round)
   } else if decision is :overloaded {
     // A ramp can overload a rate that had cleared, and then that rate has to clear again.
-    @begin_recovery(plan, Round { ..round, start: min(round.start, @rate) })
+    start = if @purpose is :ramp { Goal.step(@rate) } else { round.start }
+    @begin_recovery(plan, Round { ..round, start })
   } else {
     @close(plan, Round { ..round, outcome: inconclusive_ending(verdict) })
   }
@@ -184,7 +189,8 @@ fn inconclusive_ending(verdict: Verdict) -> Ending {
   if verdict is :fell_short { :generator_limited } else { :never_settled }
 }
 
-// Steps back to the rate that the climb came from, since no higher one is known to be supported.
+// Makes the overload the top of a gap. Then steps back to the climb's step below it, or further if
+// the service has already needed that.
 fn Course.begin_recovery(edit self, plan: Plan, round: Round) {
   if @rate <= plan.baseline_rate {
     @close(plan, Round { ..round, outcome: :no_baseline })
@@ -193,8 +199,10 @@ fn Course.begin_recovery(edit self, plan: Plan, round: Round) {
 
   // The last step, to the ceiling, may have been less than a whole one.
   last_step = (@rate - plan.baseline_rate - 1) % plan.step_up + 1
-  @round = round
-  @head_for(plan, @rate - last_step, :recovery)
+  step = @rate - last_step
+  bottom = if @purpose is :narrow and round.frontier is :gap(gap) { gap.bottom } else { step }
+  @round = Round { ..round, frontier: :gap(Gap { bottom, top: @rate }) }
+  @head_for(plan, min(step, @recovery_limit), :recovery)
 }
 
 fn Course.continue_recovery(
@@ -205,7 +213,8 @@ fn Course.continue_recovery(
   verdict: Verdict,
 ) {
   if decision is :cleared {
-    @close(plan, Round { ..round, outcome: :recovered })
+    outcome: Ending? = if round.frontier.is_met(plan) { :recovered } else { none }
+    @close(plan, Round { ..round, recovery: @rate, outcome })
   } else if @rate <= plan.baseline_rate {
     outcome: Ending = if decision is :overloaded {
       :not_recovered
@@ -222,22 +231,30 @@ fn Course.continue_recovery(
 fn Course.go_higher(edit self, plan: Plan, round: Round) {
   if @purpose is :ramp {
     @climb(plan, round)
+  } else if round.frontier is :gap(gap) {
+    @advance(plan, round, :gap(Gap { ..gap, bottom: @rate }))
   } else if @rate == plan.ceiling {
     @close(plan, Round { ..round, outcome: :reached_ceiling })
   } else {
-    frontier = step_toward(plan, @rate, plan.ceiling)
-    higher = Round { ..round, frontier, rates_cleared: round.rates_cleared + 1 }
-    if higher.rates_cleared < plan.drift.rates_between_baselines {
-      @climb(plan, higher)
-    } else {
-      @close(plan, higher)
-    }
+    @advance(plan, round, :step(step_toward(plan, @rate, plan.ceiling)))
+  }
+}
+
+// Goes on from a rate that has cleared, unless a baseline is due.
+fn Course.advance(edit self, plan: Plan, round: Round, frontier: Goal) {
+  higher = Round { ..round, frontier, rates_cleared: round.rates_cleared + 1 }
+  if frontier.is_met(plan) {
+    @close(plan, Round { ..higher, outcome: :recovered })
+  } else if higher.rates_cleared < plan.drift.rates_between_baselines {
+    @climb(plan, higher)
+  } else {
+    @close(plan, higher)
   }
 }
 
 fn Course.climb(edit self, plan: Plan, round: Round) {
   @round = round
-  @head_for(plan, round.frontier, :climb)
+  @head_for(plan, round.frontier.rate(), round.frontier.purpose())
 }
 
 // Runs the baseline that says whether the round's trials count.

@@ -11,7 +11,7 @@ const tolerance = Tolerance { latency: 20 * ms, errors: 100 }
 
 // A baseline's reading has 10,000 requests, so one error is the whole tolerance and ten are the
 // limit.
-const default_plan = Plan {
+pub const default_plan = Plan {
   baseline_rate: 1000,
   ceiling: 8000,
   step_up: 1000,
@@ -36,7 +36,7 @@ fn run_readings(plan: Plan, generate: fn(Request) -> Reading) -> Report {
 }
 
 // A reading that sent all that was asked.
-fn answered(request: Request, up_to: Int, errors: Int = 0) -> Reading {
+pub fn answered(request: Request, up_to: Int, errors: Int = 0) -> Reading {
   sent = request.rate * request.window / second
   latencies: List<Bucket> = [Bucket { up_to, count: sent - errors }]
   Reading { elapsed: request.window, sent, errors, latencies }
@@ -263,7 +263,7 @@ fn run_past_overload(afterward: fn(Request) -> Reading) -> Report {
   })
 }
 
-fn half_sent(request: Request) -> Reading {
+pub fn half_sent(request: Request) -> Reading {
   answered(Request { ..request, rate: request.rate / 2 }, 50 * ms)
 }
 

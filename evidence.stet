@@ -50,10 +50,15 @@ pub spec fn is_earned(plan: Plan, trials: [Trial], purpose: Purpose, finding: Fi
     }
 }
 
-// Whether this is the highest rate that the trials back, or none because they back no rate.
-pub spec fn is_best(plan: Plan, trials: [Trial], purpose: Purpose, best: Finding?) -> Bool {
+// Whether the trials back this as a supported rate.
+pub spec fn supports(plan: Plan, trials: [Trial], finding: Finding) -> Bool {
+  backs(plan, trials, :climb, finding) or backs(plan, trials, :narrow, finding)
+}
+
+// Whether this is the highest rate that the trials support, or none because they support no rate.
+pub spec fn is_best(plan: Plan, trials: [Trial], best: Finding?) -> Bool {
   every other: Finding {
-    if backs(plan, trials, purpose, other) { best is some(finding) and finding.rate >= other.rate }
+    if supports(plan, trials, other) { best is some(finding) and finding.rate >= other.rate }
   }
 }
 
@@ -189,9 +194,29 @@ fn is_steady_at(plan: Plan, trials: [Trial], at: Size) -> Bool {
   is_steady(plan, trials[..at], trials[at].verdict, trials[at].readings)
 }
 
-// The highest rate that the climb cleared, unless it or a lower one was overloaded afterward.
+// The highest rate that a climb or a narrow trial cleared, unless it or a lower one was overloaded
+// afterward.
 pub fn supported_rate(plan: Plan, trials: [Trial]) -> Finding? {
-  best_finding(plan, trials, :climb)
+  claim if result is some(finding) { supports(plan, trials, finding) }
+  claim is_best(plan, trials, result)
+
+  var best: Finding? = none
+  for last in 0..trials.size {
+    invariant every other: Finding {
+      if other.last_trial < last and supports(plan, trials, other) {
+        best is some(highest) and highest.rate >= other.rate
+      }
+    }
+
+    purpose = trials[last].purpose
+    if purpose is not :climb | :narrow { continue }
+
+    finding = finding_at(plan, trials, purpose, last) else continue
+    if best is some(highest) and highest.rate > finding.rate { continue }
+    best = finding
+  }
+
+  best
 }
 
 // The rate of the last recovery that cleared and counts, unless a later overload has put it in
@@ -245,26 +270,6 @@ pub fn overload_rate(plan: Plan, trials: [Trial], supported: Finding?) -> Overlo
   }
 
   none
-}
-
-fn best_finding(plan: Plan, trials: [Trial], purpose: Purpose) -> Finding? {
-  claim if result is some(finding) { backs(plan, trials, purpose, finding) }
-  claim is_best(plan, trials, purpose, result)
-
-  var best: Finding? = none
-  for last in 0..trials.size {
-    invariant every other: Finding {
-      if other.last_trial < last and backs(plan, trials, purpose, other) {
-        best is some(highest) and highest.rate >= other.rate
-      }
-    }
-
-    finding = finding_at(plan, trials, purpose, last) else continue
-    if best is some(highest) and highest.rate > finding.rate { continue }
-    best = finding
-  }
-
-  best
 }
 
 // Returns the finding that the trial at `last` completes, if there is one.

@@ -73,6 +73,9 @@ pub data Plan {
   step_up: Rate,
   // How far the rate drops each time that the service fails to recover.
   step_down: Rate,
+  // After an overload, the search closes in until the supported rate is within this many requests
+  // a second of one. Zero means that it doesn't.
+  resolution: Count = 0,
   trial: TrialRules,
   repeats: RepeatRules,
   drift: DriftRules,

@@ -9,7 +9,7 @@ import ./drift { is_steady }
 import ./evidence {
   Finding, Overload, Standing, backs, has_standing, is_best, is_between_steady_baselines,
   is_due_overload, is_due_recovery, overload_rate, recovery_rate, shows_recovery, standing,
-  supported_rate,
+  supported_rate, supports,
 }
 import ./history {
   follows_overload, follows_pass, has_breach_like, is_rightly_decided, keeps_to_open_rate,
@@ -85,7 +85,8 @@ pub type Search {
     }
   }
 
-  // A recovery follows an overload, and ends the search if the baseline after it is steady.
+  // A recovery follows an overload. Without narrowing, it ends the search if the baseline after it
+  // is steady.
   claim every at, trial in @trials {
     if trial.purpose is :recovery { follows_overload(@plan, @trials[..at], trial.rate) }
   }
@@ -93,6 +94,7 @@ pub type Search {
     if shows_recovery(@trials[at - 1]) {
       @trials[at].purpose is :baseline
         and (@trials[at].decision is not :cleared
+          or @plan.resolution > 0
           or (@course.ending == :recovered and at == @trials.size - 1))
     }
   }
@@ -210,9 +212,9 @@ export fn Search.record(edit self, request: Request, reading: Reading)
 
 // Returns what the trials so far show. It may be called at any time.
 export fn Search.report(self) -> Report {
-  claim if result.supported is some(finding) { backs(@plan, @trials, :climb, finding) }
+  claim if result.supported is some(finding) { supports(@plan, @trials, finding) }
   claim if result.recovery is some(finding) { backs(@plan, @trials, :recovery, finding) }
-  claim is_best(@plan, @trials, :climb, result.supported)
+  claim is_best(@plan, @trials, result.supported)
   claim every at in 0..@trials.size {
     (result.recovery?.last_trial == at) == is_due_recovery(@plan, @trials, at)
   }
@@ -229,7 +231,7 @@ export fn Search.report(self) -> Report {
   // Whatever was decided, a supported rate hasn't since been swamped on the way up.
   claim if result.supported is some(finding) {
     every later in @trials[finding.last_trial + 1..] {
-      if later.purpose is :ramp | :climb and is_far_over(@plan.trial, later.readings) {
+      if later.purpose is :ramp | :climb | :narrow and is_far_over(@plan.trial, later.readings) {
         later.rate > finding.rate
       }
     }
@@ -243,11 +245,11 @@ export fn Search.report(self) -> Report {
   claim if result.ending == :reached_ceiling { result.supported?.rate == @plan.ceiling }
   claim if result.ending == :recovered { result.recovery is not none }
 
-  // A recovery rate follows an overload, and ends the search. The supported rate is then no lower
-  // than it, and at most a step below the overload.
+  // A recovery rate follows an overload, and ends a search that doesn't narrow. The supported rate
+  // is no lower than it, and at most a step below the overload.
   claim every finding: Finding {
     if result.recovery == finding {
-      result.ending == :recovered
+      (result.ending == :recovered or @plan.resolution > 0)
         and open_overload(@trials[..finding.last_trial]) is some(overload)
         and result.supported is some(supported)
         and finding.rate < overload
@@ -311,7 +313,7 @@ proof fn after_recovery(search: Search, finding: Finding) {
 
   require backs(plan, trials, :recovery, finding)
 
-  claim search.course.ending == :recovered
+  claim search.course.ending == :recovered or plan.resolution > 0
   claim open_overload(trials[..at]) is some(overload)
     and finding.rate <= step_below(plan, overload)
     and is_backed(plan, trials, :climb, step_below(plan, overload))

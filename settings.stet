@@ -11,6 +11,7 @@ pub data Settings {
   ceiling: Int,
   step_up: Int,
   step_down: Int,
+  resolution: Int,
   percentile: Int,
   latency_limit: Int,
   error_limit: Int,
@@ -39,6 +40,7 @@ pub spec fn settings_of(plan: Plan) -> Settings {
     ceiling: plan.ceiling,
     step_up: plan.step_up,
     step_down: plan.step_down,
+    resolution: plan.resolution,
     percentile: plan.trial.limits.percentile,
     latency_limit: plan.trial.limits.latency,
     error_limit: plan.trial.limits.errors,
@@ -74,11 +76,13 @@ pub fn Settings.plan(self) -> Plan fails InvalidPlan {
   insist(@baseline_rate <= @ceiling, "the baseline rate can't be above the ceiling")
   insist(@step_up >= 1, "the step up must be at least 1")
   insist(@step_down >= 1, "the step down must be at least 1")
+  insist(@resolution >= 0, "the resolution can't be negative")
   Plan {
     baseline_rate: @baseline_rate,
     ceiling: @ceiling,
     step_up: @step_up,
     step_down: @step_down,
+    resolution: @resolution,
     trial: @trial_rules(),
     repeats: @repeat_rules(),
     drift: @drift_rules(),

@@ -6,6 +6,7 @@ const small = Settings {
   ceiling: 450,
   step_up: 100,
   step_down: 60,
+  resolution: 0,
   percentile: 990_000,
   latency_limit: 100 * ms,
   error_limit: 10_000,
@@ -48,4 +49,12 @@ test "a percentile below 1% is refused, with its range" {
   }
 
   expect Settings { ..small, percentile: 10_000 }.plan().trial.limits.percentile == 10_000
+}
+
+test "a negative resolution is refused" {
+  expect Settings { ..small, resolution: -1 }.plan() fails InvalidPlan {
+    reason: "the resolution can't be negative",
+  }
+
+  expect Settings { ..small, resolution: 1 }.plan().resolution == 1
 }

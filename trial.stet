@@ -14,6 +14,8 @@ pub type Purpose =
   | climb
   // Tests whether the service is healthy again at a lower rate, after an overload.
   | recovery
+  // Tests whether a rate between two steps of the climb is supported.
+  | narrow
 
 pub data Trial {
   purpose: Purpose,

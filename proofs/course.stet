@@ -14,8 +14,8 @@ spec fn Course.fits(self, plan: Plan) -> Bool {
 
   round = @round else return true
   @rate >= plan.baseline_rate
-    and plan.baseline_rate <= round.start <= plan.ceiling
-    and plan.baseline_rate <= round.frontier <= plan.ceiling
+    and plan.baseline_rate <= round.start.rate() <= plan.ceiling
+    and plan.baseline_rate <= round.frontier.rate() <= plan.ceiling
 }
 
 // Whether the purpose and the rate suit the stage that the search has reached.
@@ -29,8 +29,8 @@ spec fn Course.is_on_route(self, plan: Plan) -> Bool {
 
   match @purpose {
     :baseline => true
-    :ramp => round.outcome is none and @rate < round.frontier
-    :climb => round.outcome is none and @rate == round.frontier
+    :ramp => round.outcome is none and @rate < round.frontier.rate()
+    :climb | :narrow => round.outcome is none and @rate == round.frontier.rate()
     :recovery => round.outcome is none
   }
 }
@@ -38,9 +38,9 @@ spec fn Course.is_on_route(self, plan: Plan) -> Bool {
 // Whether the climb only stops at whole steps, and at the ceiling.
 spec fn Course.keeps_to_steps(self, plan: Plan) -> Bool {
   round = @round else return true
-  (is_step(plan, round.start) or round.start == plan.ceiling)
-    and (is_step(plan, round.frontier) or round.frontier == plan.ceiling)
-    and (is_step(plan, @rate) or @purpose is :climb | :recovery)
+  (is_step(plan, round.start.rate()) or round.start.rate() == plan.ceiling)
+    and (is_step(plan, round.frontier.rate()) or round.frontier.rate() == plan.ceiling)
+    and (is_step(plan, @rate) or @purpose is :climb | :narrow | :recovery)
 }
 
 // Whether the course only blames the service, or is on its way to, after a breach of a limit.
@@ -64,8 +64,8 @@ pub spec fn Course.work_left(self, plan: Plan) -> (Int, Int, Int, Int, Int) {
   if round.outcome is not none { return (baselines, 0, 0, 0, 0) }
   if @purpose is :recovery { return (baselines, 1, @rate, retries, passes) }
 
-  ramp = round.frontier - @rate + if @purpose is :baseline { 1 } else { 0 }
-  (baselines, plan.ceiling + 2 - round.frontier, ramp, retries, passes)
+  ramp = round.frontier.rate() - @rate + if @purpose is :baseline { 1 } else { 0 }
+  (baselines, plan.ceiling + 2 - round.frontier.rate(), ramp, retries, passes)
 }
 
 // A trial raises each count by at most one, which is why none of them can overflow.
@@ -146,8 +146,8 @@ spec fn Course.has_its_steps(self, plan: Plan, trials: [Trial]) -> Bool {
 
   round = @round else return open_overload(trials) is none
   overload = open_overload(trials)
-  is_backed_below(plan, trials, round.start)
-    and has_cleared_below(plan, trials, overload else round.frontier)
+  is_backed_below(plan, trials, round.start.rate())
+    and has_cleared_below(plan, trials, overload else round.frontier.rate())
     and (overload is not none)
       == (@purpose is :recovery
         or round.is_last

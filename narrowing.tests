@@ -1,0 +1,184 @@
+// Runs searches that narrow, with the numbers that an operator gets from Go's DefaultPlan.
+
+import ./default_plan { answered, default_plan, half_sent }
+import ./evidence { Finding, Overload }
+import ./fixtures { ms }
+import ./plan { Plan }
+import ./safeload { Report, Request, Search }
+
+// How the service is during one trial. It's swamped by any rate above `capacity`, and stays so
+// until one at or below `relief`.
+data Service {
+  capacity: Int = 4150,
+  relief: Int = 3200,
+  // Its latency while it isn't swamped.
+  latency: Int = 50 * ms,
+  // If the generator is weak it sends half of what was asked, which doesn't swamp the service.
+  is_generator_weak: Bool = false,
+}
+
+fn narrowing_to(resolution: Int) -> Plan { Plan { ..default_plan, resolution } }
+
+// Returns the report before each trial, and then the one at the end.
+fn run_watched(plan: Plan, service_for: fn(Request) -> Service) -> List<Report> {
+  var search = Search.new(plan), reports = List<Report>(), is_swamped = false
+  while search.next() is some(request) {
+    if request.reading == 0 { reports.push(search.report()) }
+
+    service = service_for(request)
+    if service.is_generator_weak {
+      search.record(request, half_sent(request))
+      continue
+    }
+
+    is_swamped = request.rate > service.capacity or (is_swamped and request.rate > service.relief)
+    search.record(request, answered(request, if is_swamped { 900 * ms } else { service.latency }))
+  }
+
+  reports + [search.report()]
+}
+
+fn run(plan: Plan, service_for: fn(Request) -> Service) -> Report {
+  run_watched(plan, service_for).last() else panic("there's a report at the end")
+}
+
+// Gives the supported, recovery and overload rates, in that order.
+fn summary(report: Report) -> Text {
+  rates = [report.supported?.rate, report.recovery?.rate, report.overload?.rate].map(
+    given => if given is some(rate) { "{rate}" } else { "none" }
+  )
+  "{report.ending?.name else "unfinished"} after {report.evidence.size}: {rates.join(" ")}"
+}
+
+// Lists the trials from position `start` on, as the first letters of each one's purpose, and its
+// rate.
+fn route(report: Report, start: Int) -> Text {
+  report.evidence[start..]
+    .map(entry => "{entry.trial.purpose.name.first_bytes(2)}{entry.trial.rate}")
+    .join(" ")
+}
+
+const ramps = "ra2000 ra3000 ra4000"
+const recovery = "re3000 re3000 re3000 ba1000"
+
+test "the search halves the gap, and recovers after each overload" {
+  report = run(narrowing_to(100), _ => Service {})
+  expect report.evidence[..22] == run(default_plan, _ => Service {}).evidence
+  expect route(report, 22)
+    == [
+      "{ramps} na4500 {recovery}",
+      "{ramps} na4250 {recovery}",
+      "{ramps} na4125 na4125 na4125 na4187 {recovery}",
+    ].join(" ")
+
+  expect summary(report) == "recovered after 49: 4125 3000 4187"
+  expect report.supported == Finding { rate: 4125, first_trial: 41, last_trial: 43 }
+  expect report.recovery == Finding { rate: 3000, first_trial: 45, last_trial: 47 }
+  expect report.overload == Overload { rate: 4187, trial: 44 }
+}
+
+test "only a gap that's wider than a resolution above zero is narrowed" {
+  expect summary(run(narrowing_to(each(0, 1000)), _ => Service {}))
+    == "recovered after 22: 4000 3000 5000"
+  expect summary(run(narrowing_to(999), _ => Service {})) == "recovered after 30: 4000 3000 4500"
+}
+
+test "without an overload there is nothing to narrow" {
+  expect summary(run(narrowing_to(100), _ => Service { capacity: 9000 }))
+    == "reached_ceiling after 35: 8000 none none"
+}
+
+test "narrow rates that clear count toward the next baseline" {
+  report = run(narrowing_to(50), _ => Service { capacity: 4990 })
+  expect route(report, 22)
+    == [
+      "{ramps} na4500 na4500 na4500 na4750 na4750 na4750 na4875 na4875 na4875 ba1000",
+      "{ramps} na4937 na4937 na4937 na4968 na4968 na4968 ba1000",
+    ].join(" ")
+
+  expect summary(report) == "recovered after 45: 4968 3000 5000"
+  expect report.recovery == Finding { rate: 3000, first_trial: 18, last_trial: 20 }
+}
+
+test "a gap below the ceiling can be narrowed to a single request" {
+  report = run(Plan { ..narrowing_to(1), ceiling: 4155 }, _ => Service {})
+  decided = report.evidence
+    .map(entry => entry.trial)
+    .filter(trial => trial.purpose is :narrow and trial.decision is not :repeat)
+  expect decided.map(trial => trial.rate) == [4077, 4116, 4135, 4145, 4150, 4152, 4151]
+  expect summary(report) == "recovered after 57: 4150 3000 4151"
+}
+
+test "a recovery starts no higher than the last one that counted" {
+  report = run(narrowing_to(100), request => {
+    if request.trial < 25 { Service {} } else { Service { relief: 2500 } }
+  })
+
+  expect route(report, 25)
+    .starts_with("na4500 re3000 re2000 re2000 re2000 ba1000 {ramps} na4250 re2000")
+  expect summary(report) == "recovered after 50: 4125 2000 4187"
+}
+
+test "a service that doesn't recover isn't narrowed any further" {
+  report = run(narrowing_to(100), request => {
+    if request.trial < 25 { Service {} } else { Service { relief: 0 } }
+  })
+
+  expect summary(report) == "not_recovered after 30: 4000 none 5000"
+}
+
+test "an overloaded ramp moves the gap below it" {
+  report = run(narrowing_to(250), request => {
+    if request.trial < 22 { Service {} } else { Service { capacity: 3600 } }
+  })
+
+  expect route(report, 22)
+    == "{ramps} {recovery} ra2000 ra3000 na3500 na3500 na3500 na3750 {recovery}"
+  expect summary(report) == "recovered after 39: 3500 3000 3750"
+}
+
+test "a void round is run again from the gap that it began with" {
+  report = run(narrowing_to(250), request => match request.trial {
+    27 => Service { capacity: 4200 }
+    31 => Service { capacity: 4800, latency: 100 * ms }
+    else => Service { capacity: 4800 }
+  })
+
+  expect route(report, 22)
+    == [
+      "{ramps} na4500 na4500 na4500 {recovery} ba1000",
+      "{ramps} na4500 na4500 na4500 na4750 na4750 na4750 ba1000",
+    ].join(" ")
+
+  expect summary(report) == "recovered after 43: 4750 3000 5000"
+  expect report.recovery == Finding { rate: 3000, first_trial: 18, last_trial: 20 }
+}
+
+test "the climb resumes at a ramp that was overloaded in a void round" {
+  reports = run_watched(narrowing_to(250), request => match request.trial {
+    24 => Service { capacity: 3600 }
+    28 => Service { latency: 100 * ms }
+    else => Service {}
+  })
+
+  expect summary(reports[30]) == "unfinished after 30: 3000 none 5000"
+  expect route(reports[56], 30).starts_with("ra2000 ra3000 cl4000 cl4000 cl4000 cl5000 {recovery}")
+  expect summary(reports[56]) == "recovered after 56: 4000 3000 4250"
+}
+
+test "an inconclusive narrow rate ends the search, and the recovery rate stays" {
+  report =
+    run(narrowing_to(100), request => Service { is_generator_weak: request.purpose is :narrow })
+  expect summary(report) == "generator_limited after 29: 4000 3000 5000"
+}
+
+test "an unfinished report has no recovery rate while an overload awaits its recovery" {
+  reports = run_watched(narrowing_to(100), _ => Service {})
+  expect [22, 26, 29, 30, 44].map(trials => summary(reports[trials])) == [
+    "unfinished after 22: 4000 3000 5000",
+    "unfinished after 26: 4000 none 5000",
+    "unfinished after 29: 4000 none 5000",
+    "unfinished after 30: 4000 3000 4500",
+    "unfinished after 44: 4000 3000 4250",
+  ]
+}
