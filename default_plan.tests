@@ -127,7 +127,7 @@ test "up to nine errors in any reading change nothing, whatever the tolerances" 
 }
 
 // A latency that's always within the limit, and never settles.
-fn wavering(request: Request) -> Int {
+pub fn wavering(request: Request) -> Int {
   if request.reading % 2 == 0 { 40 * ms } else { 100 * ms }
 }
 

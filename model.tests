@@ -2,7 +2,7 @@
 // library's code, and works from the readings as the host gave them.
 
 import ./course { Ending }
-import ./evidence { Finding, Overload }
+import ./evidence { Finding, Overload, Standing }
 import ./fixtures { ms }
 import ./plan { Tolerance, TrialRules }
 import ./reading { Measurement, Reading }
@@ -134,7 +134,11 @@ type Model {
   // The rates that have cleared since the last baseline, and those that a baseline has vouched for.
   pending: List<Finding> = [],
   supported: List<Finding> = [],
+  // The same for recoveries.
+  pending_recovery: Finding? = none,
   recovery: Finding? = none,
+  // The bottom and the top, once there has been an overload.
+  gap: (Int, Int)? = none,
 }
 
 fn model_report(scenario: Scenario) -> Report {
@@ -153,10 +157,25 @@ fn model_report(scenario: Scenario) -> Report {
   Report {
     ending,
     supported,
-    recovery: if ending == :recovered { model.recovery } else { none },
+    recovery: model.recovery_to_give(),
     overload,
     evidence: model.evidence,
   }
+}
+
+fn Model.recovery_to_give(self) -> Finding? {
+  recovery = try @recovery
+  var awaited: Purpose? = none
+  for entry in @evidence[recovery.last_trial..] {
+    trial = entry.trial
+    if trial.decision == :overloaded and trial.purpose == :ramp { return none }
+    if trial.decision == :overloaded and trial.purpose != :recovery { awaited = :recovery }
+    if trial.decision == :cleared and trial.purpose == awaited {
+      awaited = if awaited == :recovery { :baseline } else { none }
+    }
+  }
+
+  if awaited is none { recovery } else { none }
 }
 
 fn Model.search(edit self) -> Ending {
@@ -169,7 +188,7 @@ fn Model.search(edit self) -> Ending {
   for rate in plan.baseline_rate..plan.ceiling by plan.step_up { steps.push(rate) }
   steps.push(plan.ceiling)
 
-  var start = 0, next = 0, outcome: Ending? = none
+  var start = 0, next = 0, outcome: Ending? = none, gap_at_start = @gap
   loop {
     is_last_chance = @evidence.last() is some(last)
       and last.trial.purpose == :recovery
@@ -177,16 +196,62 @@ fn Model.search(edit self) -> Ending {
     if not @run_baseline(is_last_chance) and not is_last_chance {
       if @unsteady_baselines > plan.drift.retries { return @reason_to_give_up() }
       next = start
+      @gap = gap_at_start
       outcome = none
       continue
     }
 
+    if outcome == :recovered and @is_gap_wide() { outcome = none }
     if outcome is some(ending) { return ending }
 
     start = next
-    (next, outcome) = @run_round(steps, start)
-    start = min(start, next)
+    gap_at_start = @gap
+    if @gap is none {
+      (next, outcome) = @run_round(steps, start)
+      start = min(start, next)
+      continue
+    }
+
+    round_began = @evidence.size
+    outcome = @narrow(steps)
+    for entry in @evidence[round_began..] {
+      if entry.trial.purpose == :ramp and entry.trial.decision == :overloaded {
+        start = steps.find(entry.trial.rate) else panic("a ramp is at a step")
+        gap_at_start = none
+      }
+    }
   }
+}
+
+fn Model.is_gap_wide(self) -> Bool {
+  resolution = @scenario.plan.resolution
+  resolution > 0 and @gap is some((bottom, top)) and top - bottom > resolution
+}
+
+// Runs a round of narrowing. Returns how the search would end if the gap were narrow enough.
+fn Model.narrow(edit self, steps: [Int]) -> Ending {
+  plan = @scenario.plan
+  var rate = plan.baseline_rate, cleared = 0
+  while cleared < plan.drift.rates_between_baselines and @is_gap_wide() {
+    (bottom, top) = @gap else panic("a gap is open")
+    middle = (bottom + top) / 2
+    rate = min(rate + plan.step_up, middle)
+    purpose: Purpose = if rate < middle { :ramp } else { :narrow }
+    match @decide(purpose, rate) {
+      :overloaded => {
+        below = steps.filter(step => step < rate).max() else panic("it's above the baseline")
+        @gap = (if purpose == :ramp { below } else { bottom }, rate)
+        return @recover(below)
+      }
+      :inconclusive => return if @fell_short() { :generator_limited } else { :never_settled }
+      :cleared | :repeat => if purpose == :narrow {
+        @gap = (rate, top)
+        cleared += 1
+      }
+    }
+  }
+
+  :recovered
 }
 
 // Ramps up to the step at `start`, and climbs from there. Returns the step where it stopped, and
@@ -195,7 +260,11 @@ fn Model.run_round(edit self, steps: [Int], start: Int) -> (Int, Ending?) {
   end = start + @scenario.plan.drift.rates_between_baselines
   for at in min(start, 1)..end {
     match @decide(if at < start { :ramp } else { :climb }, steps[at]) {
-      :overloaded => return (at, if at == 0 { :no_baseline } else { @recover(steps[at - 1]) })
+      :overloaded if at == 0 => return (at, :no_baseline)
+      :overloaded => {
+        @gap = (steps[at - 1], steps[at])
+        return (at, @recover(steps[at - 1]))
+      }
       :inconclusive =>
         return (start, if @fell_short() { :generator_limited } else { :never_settled })
       :cleared | :repeat => if at == steps.size - 1 { return (at, :reached_ceiling) }
@@ -205,9 +274,9 @@ fn Model.run_round(edit self, steps: [Int], start: Int) -> (Int, Ending?) {
   (end, none)
 }
 
-fn Model.recover(edit self, from: Int) -> Ending {
+fn Model.recover(edit self, step_below: Int) -> Ending {
   plan = @scenario.plan
-  var rate = from
+  var rate = min(step_below, @recovery?.rate else step_below)
   loop {
     match @decide(:recovery, rate) {
       :cleared => return :recovered
@@ -247,7 +316,7 @@ fn Model.decide(edit self, purpose: Purpose, rate: Int) -> Decision {
       last_trial: @evidence.size - 1,
     }
 
-    if purpose == :climb { @pending.push(finding) } else { @recovery = finding }
+    if purpose == :recovery { @pending_recovery = finding } else { @pending.push(finding) }
   } else if decision == :overloaded and purpose != :recovery {
     @supported.retain(finding => finding.rate < rate)
   }
@@ -274,7 +343,9 @@ fn Model.run_baseline(edit self, is_last_chance: Bool) -> Bool {
   }
 
   if is_steady { @supported.extend(@pending) } else { @unsteady_baselines += 1 }
+  if is_steady { @recovery = @pending_recovery else @recovery }
   @pending.clear()
+  @pending_recovery = none
 
   may_retry = not is_last_chance and @unsteady_baselines <= plan.drift.retries
   decision: Decision = if is_steady {
@@ -336,6 +407,41 @@ test "so do the first thousand, which end in every way that a search can" {
   }
 
   expect endings.size == Ending.all.size and has_voided_overloaded_ramp
+}
+
+test "a generated search that narrows gives the model's report too" (seed: u32) {
+  scenario = Scenario.narrowing(seed)
+  expect scenario.run() == model_report(scenario)
+}
+
+test "so do the first 3,000, which make every decision while narrowing, counted or void" {
+  set_time_limit(120s)
+  var met = Set<(Purpose, Decision, Standing)>(), endings = Set<Ending?>()
+  for seed in 0..3000 {
+    scenario = Scenario.narrowing(u32(seed))
+    report = scenario.run()
+    expect report == model_report(scenario)
+
+    first = report.evidence.find_where(entry => entry.trial.purpose == :narrow) else continue
+    endings.add(report.ending)
+    for entry in report.evidence[first..] {
+      met.add((entry.trial.purpose, entry.trial.decision, entry.standing))
+    }
+  }
+
+  for purpose in [Purpose.ramp, Purpose.narrow, Purpose.recovery] {
+    for decision in Decision.all {
+      expect met.has((purpose, decision, :counted)) and met.has((purpose, decision, :voided))
+    }
+  }
+
+  expect met.has((:climb, :overloaded, :counted))
+
+  // "No baseline" can't follow narrowing. The other two are rare here, and narrowing.tests has
+  // them.
+  for ending in Ending.all {
+    expect endings.has(ending) or ending is :no_baseline | :reached_ceiling | :never_settled
+  }
 }
 
 // Without this, a change to the scenarios could leave the model with nothing hard to check.

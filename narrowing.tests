@@ -1,6 +1,6 @@
 // Runs searches that narrow, with the numbers that an operator gets from Go's DefaultPlan.
 
-import ./default_plan { answered, default_plan, half_sent }
+import ./default_plan { answered, default_plan, half_sent, wavering }
 import ./evidence { Finding, Overload }
 import ./fixtures { ms }
 import ./plan { Plan }
@@ -181,4 +181,36 @@ test "an unfinished report has no recovery rate while an overload awaits its rec
     "unfinished after 30: 4000 3000 4500",
     "unfinished after 44: 4000 3000 4250",
   ]
+}
+
+test "a narrow rate whose readings never settle ends the search too" {
+  report = run(narrowing_to(100), request => {
+    if request.purpose is :narrow {
+      Service { capacity: 4999, latency: wavering(request) }
+    } else {
+      Service {}
+    }
+  })
+
+  expect summary(report) == "never_settled after 29: 4000 3000 5000"
+}
+
+test "a climb that has resumed can pass the old overload, which is then no longer given" {
+  report = run(narrowing_to(100), request => match request.trial {
+    0..=23 => Service {}
+    24 => Service { capacity: 3600 }
+    28 => Service { latency: 100 * ms }
+    else => Service { capacity: 9000 }
+  })
+
+  expect report.evidence[17].trial.decision == :overloaded
+  expect summary(report) == "reached_ceiling after 54: 8000 none none"
+}
+
+test "a drift that lasts leaves the rates from before the void round" {
+  report = run(narrowing_to(100), request => {
+    if request.trial < 22 { Service {} } else { Service { capacity: 4990, latency: 100 * ms } }
+  })
+
+  expect summary(report) == "drifted after 38: 4000 3000 5000"
 }

@@ -52,7 +52,10 @@ fn most_trials(plan: Plan) -> Int {
   per_rate = (plan.repeats.retries + 1) * (plan.repeats.required_passes + plan.repeats.extra_passes)
   rates_up = plan.ceiling.ceil_div(plan.step_up) + 1
   rates_down = plan.ceiling.ceil_div(plan.step_down) + 1
-  rounds = (plan.drift.retries + 1) * (rates_up + 1)
+
+  // Each round of narrowing lowers the top of the gap, or else raises its bottom.
+  narrowing_rounds = if plan.resolution == 0 { 0 } else { rates_up * plan.step_up }
+  rounds = (plan.drift.retries + 1) * (rates_up + 1 + narrowing_rounds)
   rounds * ((rates_up + rates_down) * per_rate + 1)
 }
 
@@ -79,6 +82,12 @@ fn is_good(trial: Seen) -> Bool { trial.behavior is :healthy | :near_limit | :sl
 
 fn is_breach(trial: Seen) -> Bool { trial.behavior is :over_limit | :swamped | :erroring }
 
+fn is_on_way_up(trial: Seen) -> Bool { trial.purpose is :ramp | :climb | :narrow }
+
+fn is_overload(trial: Seen) -> Bool {
+  trial.behavior is :swamped | :erroring and is_on_way_up(trial)
+}
+
 // The good behaviors are further apart than the drift tolerance, so a steady baseline is one that
 // behaves just as the first good one did.
 fn is_steady(seen: [Seen], baseline: Seen?) -> Bool {
@@ -86,10 +95,12 @@ fn is_steady(seen: [Seen], baseline: Seen?) -> Bool {
   baseline?.behavior == first.behavior
 }
 
-fn counts_as_pass(seen: [Seen], at: Int) -> Bool {
+fn counts_as_pass(seen: [Seen], at: Int) -> Bool { is_good(seen[at]) and counts(seen, at) }
+
+fn counts(seen: [Seen], at: Int) -> Bool {
   before = seen[..at].filter(trial => trial.purpose is :baseline).last()
   after = seen[at..].filter(trial => trial.purpose is :baseline).first()
-  is_good(seen[at]) and is_steady(seen, before) and is_steady(seen, after)
+  is_steady(seen, before) and is_steady(seen, after)
 }
 
 fn expect_rules_hold(plan: Plan, report: Report, seen: [Seen]) {
@@ -109,8 +120,7 @@ fn expect_rules_hold(plan: Plan, report: Report, seen: [Seen]) {
 
   if report.supported is some(supported) {
     for later in seen[supported.last_trial..] {
-      is_overload = later.behavior is :swamped | :erroring and later.purpose is :ramp | :climb
-      expect not is_overload or later.rate > supported.rate
+      expect not is_overload(later) or later.rate > supported.rate
     }
   }
 
@@ -118,9 +128,45 @@ fn expect_rules_hold(plan: Plan, report: Report, seen: [Seen]) {
     expect report.supported is some(supported) and recovery.rate <= supported.rate
   }
 
-  expect (report.ending == :recovered) == (report.recovery is not none)
+  expect report.ending != :recovered or report.recovery is not none
+  if plan.resolution == 0 {
+    expect report.recovery is none or report.ending == :recovered
+    expect seen.all(trial => trial.purpose is not :narrow)
+  } else {
+    expect_narrowing_is_safe(plan, report, seen)
+  }
+
   expect report.ending != :reached_ceiling or report.supported?.rate == plan.ceiling
   if report.ending is some(ending) { expect_fair_ending(plan, ending, seen) }
+}
+
+fn expect_narrowing_is_safe(plan: Plan, report: Report, seen: [Seen]) {
+  if report.ending == :recovered {
+    supported = report.supported else panic("this ending has a supported rate")
+    overload = report.overload else panic("and an overload rate")
+    expect supported.rate < overload.rate <= supported.rate + plan.resolution
+    expect is_on_way_up(seen[overload.trial]) and counts(seen, overload.trial)
+    expect seen[overload.trial].rate == overload.rate
+    expect seen[..overload.trial + 1].any(trial => trial.rate == overload.rate and is_breach(trial))
+  }
+
+  // Any recovery trial shows that there has been an overload.
+  if seen.last()?.purpose == :narrow
+      and seen.find_last_where(trial => is_overload(trial) or trial.purpose is :recovery)
+        is some(at)
+      and at < seen.size - 1 {
+    passes = seen[..at + 1].last_items(plan.repeats.required_passes)
+    expect passes.all(trial => trial.purpose is :recovery and is_good(trial))
+    expect seen[at..].any(trial => trial.purpose is :baseline and is_steady(seen, trial))
+  }
+
+  recovery = report.recovery else return
+  for entry in report.evidence {
+    trial = entry.trial
+    if trial.purpose is :recovery and trial.decision is :cleared and entry.standing is :counted {
+      expect recovery.rate <= trial.rate
+    }
+  }
 }
 
 fn expect_fair_ending(plan: Plan, ending: Ending, seen: [Seen]) {
@@ -146,6 +192,24 @@ test "the rules hold after every trial, whatever the service does" (settings: Se
   }
 }
 
+test "and they hold while a search narrows" (settings: Settings, slack: Few, seed: u32) {
+  plan = Plan { ..settings.plan(), resolution: slack + 1 }
+  for odds in [4, 8, 16] {
+    run_erratic(plan, seed, odds, (report, seen) => expect_rules_hold(plan, report, seen))
+  }
+}
+
+// Searches a service that's swamped by more than `capacity`, until the load is down to `relief`.
+fn run_predictable(plan: Plan, capacity: Int, relief: Int) -> Report {
+  var search = Search.new(plan), is_swamped = false
+  while search.next() is some(request) {
+    is_swamped = request.rate > if is_swamped { relief } else { capacity }
+    search.record(request, reading_for(request, if is_swamped { :swamped } else { :healthy }))
+  }
+
+  search.report()
+}
+
 test "a predictable service gets the best rates that the steps allow" (
   settings: Settings,
   spare: Span,
@@ -154,14 +218,7 @@ test "a predictable service gets the best rates that the steps allow" (
   plan = settings.plan()
   capacity = plan.baseline_rate + spare
   relief = max(capacity - stickiness, plan.baseline_rate)
-
-  var search = Search.new(plan), is_swamped = false
-  while search.next() is some(request) {
-    is_swamped = request.rate > if is_swamped { relief } else { capacity }
-    search.record(request, reading_for(request, if is_swamped { :swamped } else { :healthy }))
-  }
-
-  report = search.report()
+  report = run_predictable(plan, capacity, relief)
   if capacity >= plan.ceiling {
     expect report.supported?.rate == plan.ceiling and report.recovery is none
     return
@@ -174,4 +231,25 @@ test "a predictable service gets the best rates that the steps allow" (
   }
 
   expect report.supported?.rate == supported and report.recovery?.rate == recovery
+}
+
+test "narrowing closes in on a predictable service's capacity" (
+  settings: Settings,
+  slack: Few,
+  spare: Span,
+  stickiness: Span,
+) {
+  plan = Plan { ..settings.plan(), resolution: slack + 1 }
+  capacity = plan.baseline_rate + spare
+  relief = max(capacity - stickiness, plan.baseline_rate)
+  report = run_predictable(plan, capacity, relief)
+  supported = report.supported else panic("the service carries the baseline rate")
+  if capacity >= plan.ceiling {
+    expect supported.rate == plan.ceiling and report.overload is none
+    return
+  }
+
+  expect report.ending == :recovered and report.recovery is some(found) and found.rate <= relief
+  expect report.overload is some(overload)
+    and supported.rate <= capacity < overload.rate <= supported.rate + plan.resolution
 }

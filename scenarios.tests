@@ -61,6 +61,16 @@ pub fn Scenario.new(seed: u32) -> Scenario {
   Scenario { seed, plan, capacity, odds: pick(edit rng, [2, 6, 20]) }
 }
 
+// The same, with a resolution, and a capacity that's below the ceiling if there's room for that.
+pub fn Scenario.narrowing(seed: u32) -> Scenario {
+  scenario = Scenario.new(seed)
+  plan = scenario.plan
+  var rng = random.new(-1 - Int(seed))
+  resolution = pick(edit rng, [1, 2, 1 + rng.below(60), plan.step_up - 1, plan.step_up])
+  capacity = plan.baseline_rate + rng.below(max(plan.ceiling - plan.baseline_rate, 1))
+  Scenario { ..scenario, plan: Plan { ..plan, resolution }, capacity }
+}
+
 fn draw_trial_rules(edit rng: Rng) -> TrialRules {
   limits = Limits {
     percentile: pick(edit rng, [500_000, 990_000, 999_000, whole]),
