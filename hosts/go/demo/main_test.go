@@ -25,13 +25,29 @@ func TestTheDemoFindsTheClustersLimits(t *testing.T) {
 			"generator limited supported: 2000 a second (trials 4 to 6) recovery: none overload: none",
 		},
 	} {
-		var out strings.Builder
-		if err := findSafeLoad(&out, 8000, c.staging.generate); err != nil {
-			t.Fatal(err)
-		}
-		_, summary, _ := strings.Cut(out.String(), "ending:")
-		if got := strings.Join(strings.Fields(summary), " "); got != c.want {
+		if got := summary(t, 0, c.staging); got != c.want {
 			t.Errorf("with %s, got %q, want %q", name, got, c.want)
 		}
 	}
+}
+
+func TestTheDemoNarrowsToItsResolution(t *testing.T) {
+	// This cluster slows past the latency limit at 4,346, before it's swamped.
+	got := summary(t, 100, cluster{capacity: 4500, relief: 3200, generatorLimit: 10_000, noisyTrial: -1})
+	want := "recovered supported: 4312 a second (trials 48 to 50) recovery: 3000 a second (trials 40 to 42) " +
+		"overload: 4375 a second (trial 39)"
+	if got != want {
+		t.Errorf("got %q, want %q", got, want)
+	}
+}
+
+// summary runs the demo, and returns what it prints after its trials, on one line.
+func summary(t *testing.T, resolution int64, staging cluster) string {
+	t.Helper()
+	var out strings.Builder
+	if err := findSafeLoad(&out, 8000, resolution, staging.generate); err != nil {
+		t.Fatal(err)
+	}
+	_, rest, _ := strings.Cut(out.String(), "ending:")
+	return strings.Join(strings.Fields(rest), " ")
 }

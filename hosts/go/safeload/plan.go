@@ -23,6 +23,9 @@ type Plan struct {
 	StepUp int64
 	// StepDown is how far the rate drops each time that the service fails to recover.
 	StepDown int64
+	// After an overload, the search closes in until the supported rate is within Resolution of one.
+	// That overloads the service several times more. Zero, the default, means no narrowing.
+	Resolution int64
 
 	Trial   TrialRules
 	Repeats RepeatRules
@@ -114,6 +117,7 @@ func (p Plan) toC() C.safeload_Settings {
 		ceiling:                 C.int64_t(p.Ceiling),
 		step_up:                 C.int64_t(p.StepUp),
 		step_down:               C.int64_t(p.StepDown),
+		resolution:              C.int64_t(p.Resolution),
 		percentile:              C.int64_t(p.Trial.Limits.Percentile),
 		latency_limit:           C.int64_t(p.Trial.Limits.Latency),
 		error_limit:             C.int64_t(p.Trial.Limits.Errors),

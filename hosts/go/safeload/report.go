@@ -14,8 +14,9 @@ type Report struct {
 	// Supported is the highest rate that has the required passes, and wasn't overloaded afterward
 	// on the way up. It's nil if there is none. Check Ending too, since it outlasts a later drift.
 	Supported *Finding
-	// Recovery is the rate at which the service was healthy again after an overload. It's nil if
-	// there was no overload, or no recovery was shown.
+	// Recovery is the last counted rate at which the service was healthy again after an overload.
+	// It's nil if there is none, if a ramp has been overloaded since, or until the latest overload
+	// has been followed by a recovery and a steady baseline. It needn't mean that Ending is Recovered.
 	Recovery *Finding
 	// Overload is the latest counted overload on the way up. It's nil if there is none, or if the
 	// supported rate is at or above it.
@@ -65,7 +66,8 @@ const (
 	Unfinished Ending = "unfinished"
 	// ReachedCeiling means that the ceiling passed, so the service may be able to carry more.
 	ReachedCeiling Ending = "reached ceiling"
-	// Recovered means that the service was overloaded, and was healthy again at a lower rate.
+	// Recovered means that the service was overloaded, and was healthy again at a lower rate. Any
+	// narrowing is finished.
 	Recovered Ending = "recovered"
 	// NotRecovered means that it was overloaded, and no rate on the way down then cleared. The last
 	// of them, the baseline's, was overloaded too.

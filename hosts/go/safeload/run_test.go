@@ -3,6 +3,7 @@ package safeload
 import (
 	"context"
 	"errors"
+	"math"
 	"math/rand"
 	"reflect"
 	"testing"
@@ -59,6 +60,39 @@ func TestTheReportHasBothRatesAndTheEvidence(t *testing.T) {
 	swamped := Measurement{10 * time.Second, 4000, 1000, 25 * Percent, Forever}
 	readings := []Measurement{swamped, swamped, swamped}
 	expectEqual(t, report.Trials[13], Trial{Climb, 400, readings, Failed, Overloaded, Counted})
+}
+
+func TestANarrowedSearchGivesAllThreeRates(t *testing.T) {
+	limits := Limits{Percentile: 99 * Percent, Latency: 200 * time.Millisecond, Errors: 0.1 * Percent}
+	plan := DefaultPlan(1000, 8000, 1000, limits)
+	plan.Resolution = 100
+	limit := int64(4150)
+	report := run(t, plan, func(r Request) Reading {
+		if r.Rate > limit {
+			limit = 3200
+			return answered(r, 900*time.Millisecond)
+		}
+		limit = 4150
+		return answered(r, 50*time.Millisecond)
+	})
+
+	expectEqual(t, report.Ending, Recovered)
+	expectEqual(t, len(report.Trials), 49)
+	expectEqual(t, report.Trials[25].Purpose, Narrow)
+	expectEqual(t, report.Supported, &Finding{Rate: 4125, FirstTrial: 41, LastTrial: 43})
+	expectEqual(t, report.Recovery, &Finding{Rate: 3000, FirstTrial: 45, LastTrial: 47})
+	expectEqual(t, report.Overload, &Overload{Rate: 4187, Trial: 44})
+}
+
+func TestTheWidestGapAmongTheLargestRatesIsNarrowedToOneRequest(t *testing.T) {
+	const capacity = math.MaxInt64 - 12345
+	plan := DefaultPlan(1, math.MaxInt64, math.MaxInt64, testPlan().Trial.Limits)
+	plan.Resolution, plan.Trial.Window = 1, time.Second
+	report := run(t, plan, above(capacity, taking(time.Second)))
+
+	expectEqual(t, report.Ending, Recovered)
+	expectEqual(t, report.Supported.Rate, int64(capacity))
+	expectEqual(t, report.Overload.Rate, int64(capacity+1))
 }
 
 func TestEachEndingArrives(t *testing.T) {

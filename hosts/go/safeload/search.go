@@ -48,6 +48,8 @@ const (
 	Climb Purpose = "climb"
 	// Recovery tests whether the service is healthy again at a lower rate, after an overload.
 	Recovery Purpose = "recovery"
+	// Narrow tests whether a rate between two steps of the climb is supported.
+	Narrow Purpose = "narrow"
 )
 
 var purposes = map[C.safeload_Purpose]Purpose{
@@ -55,6 +57,7 @@ var purposes = map[C.safeload_Purpose]Purpose{
 	C.safeload_Purpose_ramp:     Ramp,
 	C.safeload_Purpose_climb:    Climb,
 	C.safeload_Purpose_recovery: Recovery,
+	C.safeload_Purpose_narrow:   Narrow,
 }
 
 // Request asks the generator to send Rate requests a second for Window.
