@@ -3,10 +3,15 @@
 part proofs/course
 
 import ./backing { add_trial, is_backed, is_borne_out, is_pending, round_began_before }
-import ./evidence { shows_recovery }
+import ./evidence { is_healed, shows_recovery }
 import ./goal { Gap, Goal }
 import ./history { follows_overload, keeps_to_open_rate, open_overload, open_verdicts }
+import ./overloads { add_to_overloads, is_pending_top, is_round_clean, is_top }
 import ./plan { Count, Plan, Rate }
+import ./recoveries {
+  add_to_healing, add_to_recoveries, ends_with_recovery, has_recovered, has_standing_recovery,
+  is_backed_at, is_within_recoveries, recoveries_rest_on, still_stands,
+}
 import ./steps { has_cleared_below, is_backed_below, is_step, step_below, steps_are_evenly_spaced }
 import ./streak { Decision, Streak }
 import ./trial { Purpose, Trial }
@@ -87,6 +92,9 @@ pub fn Course.after_baseline(edit self, plan: Plan, verdict: Verdict, is_steady:
     }
   } by {
     add_trial(plan, trials, next)
+    add_to_overloads(plan, trials, next)
+    add_to_recoveries(plan, trials, next)
+    add_to_healing(plan, trials, next)
   }
 
   if verdict.is_breach { @has_breached = true }
@@ -136,6 +144,9 @@ pub fn Course.after_trial(edit self, plan: Plan, verdict: Verdict) -> Decision {
     }
   } by {
     add_trial(plan, trials, next)
+    add_to_overloads(plan, trials, next)
+    add_to_recoveries(plan, trials, next)
+    add_to_healing(plan, trials, next)
   }
 
   claim if result is not :repeat and @ending is none { @streak.sums_up([]) }

@@ -236,6 +236,9 @@ pub fn recovery_rate(plan: Plan, trials: [Trial]) -> Finding? {
   if not has_come_back(plan, trials) { return none }
 
   for at, trial in reverse trials {
+    invariant every later in at..trials.size { not is_counted_recovery(plan, trials, later) }
+    invariant ramps_held_after(trials, at - 1)
+
     if trial.purpose is :ramp and trial.is_overload() { return none }
     if trial.ends_recovery() and standing(plan, trials, at) is :counted {
       return finding_at(plan, trials, :recovery, at)

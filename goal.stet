@@ -1,6 +1,7 @@
 // What a search is working on, on the way up.
 
 import ./plan { Plan, Rate }
+import ./steps { is_step, step_below }
 import ./trial { Purpose }
 
 pub type Goal =
@@ -31,4 +32,20 @@ pub fn Goal.purpose(self) -> Purpose {
 pub fn Goal.is_met(self, plan: Plan) -> Bool {
   :gap(gap) = self else return false
   plan.resolution == 0 or gap.top - gap.bottom <= plan.resolution
+}
+
+// Every step of the climb below this has to have cleared, before the goal is worked on.
+pub spec fn Goal.top(self) -> Int {
+  match self {
+    :step(rate) => rate
+    :gap(gap) => gap.top
+  }
+}
+
+// Whether a climb only stops at whole steps and at the ceiling, and a gap lies within one step.
+pub spec fn Goal.fits(self, plan: Plan) -> Bool {
+  plan.baseline_rate <= @top() <= plan.ceiling and match self {
+    :step(rate) => is_step(plan, rate) or rate == plan.ceiling
+    :gap(gap) => plan.baseline_rate <= step_below(plan, gap.top) <= gap.bottom
+  }
 }

@@ -24,6 +24,7 @@ pub fn run_to_the_end(settings: Settings) -> Report {
       search.work_left().3,
       search.work_left().4,
       search.work_left().5,
+      search.work_left().6,
     )
 
     search.record(request, Generator.read(request))

@@ -3,20 +3,27 @@
 // The host owns the load generator and the clock. It asks `next` for a request, sends that load,
 // and gives `record` the reading, until there are no more requests.
 
+part proofs/safeload
+
 import ./backing { ends_with_passes, is_backed, is_borne_out }
 import ./course { Course, Ending }
 import ./drift { is_steady }
 import ./evidence {
   Finding, Overload, Standing, backs, has_standing, is_best, is_between_steady_baselines,
-  is_due_overload, is_due_recovery, overload_rate, recovery_rate, shows_recovery, standing,
-  supported_rate, supports,
+  is_counted_recovery, is_due_overload, is_healed, is_due_recovery, overload_rate, ramps_held_after,
+  recovery_rate, shows_recovery, standing, supported_rate, supports,
 }
+import ./goal { Gap }
 import ./history {
   follows_overload, follows_pass, has_breach_like, is_rightly_decided, keeps_to_open_rate,
   open_overload, open_verdicts,
 }
+import ./overloads { is_top }
 import ./plan { Plan }
 import ./reading { BadReading, Measurement, Reading, is_impossible, measure }
+import ./recoveries {
+  has_standing_recovery, is_backed_at, is_confirmed, is_within_recoveries, still_stands,
+}
 import ./settings { InvalidPlan, Settings, settings_of }
 import ./steps { step_below }
 import ./streak { passes_in_a_row }
@@ -99,6 +106,14 @@ pub type Search {
     }
   }
 
+  claim every at, trial in @trials {
+    if trial.purpose is :recovery { is_within_recoveries(@trials[..at], trial.rate) }
+  }
+
+  // Narrowing waits for the service to come back.
+  claim may_narrow(@plan, @trials, @course.purpose)
+  claim every at, trial in @trials { may_narrow(@plan, @trials[..at], trial.purpose) }
+
   // What the course remembers is true of the trials.
   claim @course.is_sound(@plan)
   claim @course.has_breached == any trial in @trials { trial.verdict.is_breach }
@@ -120,10 +135,16 @@ spec fn may_follow(plan: Plan, trials: [Trial], at: Int, rate: Int) -> Bool {
   rate <= previous.rate + if previous.verdict.is_pass { plan.step_up } else { 0 }
 }
 
+// Whether a trial with this purpose may follow these. A narrow one needs a resolution, and a
+// service that has come back from every overload.
+spec fn may_narrow(plan: Plan, trials: [Trial], purpose: Purpose) -> Bool {
+  purpose is not :narrow or (plan.resolution > 0 and is_healed(plan, trials))
+}
+
 // What's left to do, weightiest first. Every reading lowers one part, and raises none before it.
-pub spec fn Search.work_left(self) -> (Int, Int, Int, Int, Int, Int) {
-  (baselines, stage, distance, retries, passes) = @course.work_left(@plan)
-  (baselines, stage, distance, retries, passes, @plan.trial.max_readings - @readings.size)
+pub spec fn Search.work_left(self) -> (Int, Int, Int, Int, Int, Int, Int) {
+  (baselines, top, room, distance, retries, passes) = @course.work_left(@plan)
+  (baselines, top, room, distance, retries, passes, @plan.trial.max_readings - @readings.size)
 }
 
 export fn Search.start(settings: Settings) -> Search fails InvalidPlan {
@@ -143,6 +164,7 @@ pub fn Search.new(plan: Plan) -> Search { Search { plan, course: Course.new(plan
 export fn Search.next(self) -> Request? {
   claim (result is none) == (@course.ending is not none)
   claim if result is some(request) { may_follow(@plan, @trials, @trials.size, request.rate) }
+  claim if result is some(request) { may_narrow(@plan, @trials, request.purpose) }
   claim if result is some(request) { request.window == @plan.trial.window }
 
   if @course.ending is not none { return none }
@@ -217,6 +239,8 @@ export fn Search.report(self) -> Report {
   claim is_best(@plan, @trials, result.supported)
   claim every at in 0..@trials.size {
     (result.recovery?.last_trial == at) == is_due_recovery(@plan, @trials, at)
+  } by {
+    if is_due_recovery(@plan, @trials, at) { due_recovery_is_backed(self, at) }
   }
 
   claim is_due_overload(@plan, @trials, result.supported, result.overload)
@@ -243,7 +267,18 @@ export fn Search.report(self) -> Report {
 
   // These two endings come with their rates.
   claim if result.ending == :reached_ceiling { result.supported?.rate == @plan.ceiling }
-  claim if result.ending == :recovered { result.recovery is not none }
+  claim if result.ending == :recovered { result.recovery is not none } by {
+    recovered_has_recovery(self)
+  }
+
+  // Narrowing ends within the resolution of an overload that counts.
+  claim if result.ending == :recovered and @plan.resolution > 0 {
+    result.supported is some(supported)
+      and result.overload is some(overload)
+      and supported.rate < overload.rate <= supported.rate + @plan.resolution
+  } by {
+    gap_is_closed(self, result.supported, result.overload)
+  }
 
   // A recovery rate follows an overload, and ends a search that doesn't narrow. The supported rate
   // is no lower than it, and at most a step below the overload.
@@ -256,7 +291,16 @@ export fn Search.report(self) -> Report {
         and supported.rate >= max(finding.rate, overload - @plan.step_up)
     }
   } by {
-    after_recovery(self, finding)
+    due_recovery_is_backed(self, finding.last_trial)
+  }
+
+  // A recovery rate is no higher than any other recovery that cleared and counts.
+  claim every at, trial in @trials {
+    if result.recovery is some(finding) and is_counted_recovery(@plan, @trials, at) {
+      finding.rate <= trial.rate
+    }
+  } by {
+    if result.recovery is some(finding) { recoveries_never_rise(self, at, finding.last_trial) }
   }
 
   // The service is only blamed if it breached a limit.
@@ -273,11 +317,7 @@ export fn Search.report(self) -> Report {
         and breaches_limit(@plan.trial, trial.readings, follows_pass(@trials, at))
     }
   } by {
-    prove every at, trial in @trials {
-      if trial.decision is :overloaded { has_breach_like(@trials, trial) }
-    } by {
-      open_breach_is_listed(self, at)
-    }
+    not_recovered_has_breach(self)
   }
 
   best = supported_rate(@plan, @trials)
@@ -303,34 +343,4 @@ spec fn hides_no_stall(plan: Plan, trials: [Trial], finding: Finding) -> Bool {
       }
     }
   }
-}
-
-// What a backed recovery says about the rest of the search.
-proof fn after_recovery(search: Search, finding: Finding) {
-  spec plan = search.plan
-  spec trials = search.trials
-  spec at = finding.last_trial
-
-  require backs(plan, trials, :recovery, finding)
-
-  claim search.course.ending == :recovered or plan.resolution > 0
-  claim open_overload(trials[..at]) is some(overload)
-    and finding.rate <= step_below(plan, overload)
-    and is_backed(plan, trials, :climb, step_below(plan, overload))
-
-  prove shows_recovery(trials[at]) and is_between_steady_baselines(plan, trials, at)
-  prove open_overload(trials[..at]) == open_overload(trials[..trials.size - 1])
-}
-
-// A breach that's held against the rate of the trial at `at` was in a trial like it.
-proof fn open_breach_is_listed(search: Search, at: Int) {
-  spec trials = search.trials
-
-  require 0 <= at < trials.size
-
-  claim if open_verdicts(trials[..at]).any(verdict => verdict.is_breach) {
-    has_breach_like(trials, trials[at])
-  }
-
-  if at > 0 { open_breach_is_listed(search, at - 1) }
 }

@@ -43,3 +43,11 @@ pub proof fn steps_are_evenly_spaced(plan: Plan, step: Int) {
     not (is_step(plan, step) and is_step(plan, rate))
   }
 }
+
+// No step lies between a rate and the step below it.
+pub proof fn shares_step_below(plan: Plan, lower: Int, higher: Int) {
+  about step_below(plan, lower), step_below(plan, higher)
+  claim if plan.baseline_rate < higher and step_below(plan, higher) < lower <= higher {
+    step_below(plan, lower) == step_below(plan, higher)
+  }
+}

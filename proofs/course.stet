@@ -4,18 +4,16 @@ part of course
 
 // All that holds of a course by itself, whatever the trials were.
 pub spec fn Course.is_sound(self, plan: Plan) -> Bool {
-  @fits(plan) and @is_on_route(plan) and @keeps_to_steps(plan) and @is_fair()
+  @fits(plan) and @is_on_route(plan) and @keeps_to_goal(plan) and @is_fair()
 }
 
 // Whether the rates that the course has in mind are all ones that the plan allows.
 spec fn Course.fits(self, plan: Plan) -> Bool {
-  if @rate > plan.ceiling { return false }
+  if @rate > plan.ceiling or @recovery_limit < plan.baseline_rate { return false }
   if @purpose is :baseline and @rate != plan.baseline_rate { return false }
 
   round = @round else return true
-  @rate >= plan.baseline_rate
-    and plan.baseline_rate <= round.start.rate() <= plan.ceiling
-    and plan.baseline_rate <= round.frontier.rate() <= plan.ceiling
+  @rate >= plan.baseline_rate and round.start.fits(plan) and round.frontier.fits(plan)
 }
 
 // Whether the purpose and the rate suit the stage that the search has reached.
@@ -27,20 +25,46 @@ spec fn Course.is_on_route(self, plan: Plan) -> Bool {
     return false
   }
 
+  if @purpose is :baseline { return true }
+  if @ending is not none or round.outcome is not none or round.recovery is not none { return false }
+
   match @purpose {
-    :baseline => true
-    :ramp => round.outcome is none and @rate < round.frontier.rate()
-    :climb | :narrow => round.outcome is none and @rate == round.frontier.rate()
-    :recovery => round.outcome is none
+    :ramp => round.start == round.frontier
+      and is_step(plan, @rate)
+      and plan.baseline_rate < @rate < round.frontier.rate()
+    :recovery =>
+      round.frontier is :gap(gap) and @rate <= min(step_below(plan, gap.top), @recovery_limit)
+    else => @purpose == round.frontier.purpose() and @rate == round.frontier.rate()
   }
 }
 
-// Whether the climb only stops at whole steps, and at the ceiling.
-spec fn Course.keeps_to_steps(self, plan: Plan) -> Bool {
-  round = @round else return true
-  (is_step(plan, round.start.rate()) or round.start.rate() == plan.ceiling)
-    and (is_step(plan, round.frontier.rate()) or round.frontier.rate() == plan.ceiling)
-    and (is_step(plan, @rate) or @purpose is :climb | :narrow | :recovery)
+// Whether the round has only moved on from where it began, and narrows for as long as it should.
+spec fn Course.keeps_to_goal(self, plan: Plan) -> Bool {
+  round = @round else return @ending != :recovered and @ending != :reached_ceiling
+  has_moved_on = match (round.start, round.frontier) {
+    (:step(rate), frontier) => rate <= frontier.top()
+    (:gap(wider), :gap(gap)) => wider.bottom <= gap.bottom and gap.top <= wider.top
+    (:gap(_), :step(_)) => false
+  }
+
+  if not has_moved_on { return false }
+  if @ending == :recovered { return round.start.is_met(plan) }
+  if @ending is not none { return true }
+  if round.start.is_met(plan) { return false }
+  if round.recovery is some(rate)
+      and (round.is_last or not plan.baseline_rate <= rate <= @recovery_limit) {
+    return false
+  }
+
+  if round.frontier is :step(_) {
+    return round.outcome != :recovered and round.recovery is none and not round.is_last
+  }
+
+  if @purpose is :recovery or round.is_last { return true }
+
+  (round.start is :gap(_) or round.recovery is not none)
+    and (round.outcome == :recovered) == round.frontier.is_met(plan)
+    and round.outcome is not some(:no_baseline | :reached_ceiling)
 }
 
 // Whether the course only blames the service, or is on its way to, after a breach of a limit.
@@ -53,19 +77,26 @@ spec fn Course.is_fair(self) -> Bool {
 }
 
 // What's left to do, weightiest first. Every trial lowers one part, and raises none before it.
-pub spec fn Course.work_left(self, plan: Plan) -> (Int, Int, Int, Int, Int) {
-  if @ending is not none { return (0, 0, 0, 0, 0) }
+pub spec fn Course.work_left(self, plan: Plan) -> (Int, Int, Int, Int, Int, Int) {
+  if @ending is not none { return (0, 0, 0, 0, 0, 0) }
 
   baselines = 1 + max(plan.drift.retries - @unsteady_baselines, 0)
   (retries, passes) = @streak.work_left(plan.repeats)
   round =
-    @round else return (baselines, plan.ceiling + 2, plan.baseline_rate - @rate, retries, passes)
+    @round else return (baselines, plan.ceiling + 2, 0, plan.baseline_rate - @rate, retries, passes)
 
-  if round.outcome is not none { return (baselines, 0, 0, 0, 0) }
-  if @purpose is :recovery { return (baselines, 1, @rate, retries, passes) }
+  if round.outcome is not none { return (baselines, 0, 0, 0, 0, 0) }
+
+  // An overload lowers the top, and a rate that clears leaves less room below it.
+  (top, room) = match round.frontier {
+    :step(rate) => (plan.ceiling + 1, plan.ceiling - rate)
+    :gap(gap) => (gap.top, gap.top - gap.bottom)
+  }
+
+  if @purpose is :recovery { return (baselines, top, room + 1, @rate, retries, passes) }
 
   ramp = round.frontier.rate() - @rate + if @purpose is :baseline { 1 } else { 0 }
-  (baselines, plan.ceiling + 2 - round.frontier.rate(), ramp, retries, passes)
+  (baselines, top, room, ramp, retries, passes)
 }
 
 // A trial raises each count by at most one, which is why none of them can overflow.
@@ -86,6 +117,9 @@ pub spec fn Course.rests_on(self, plan: Plan, trials: [Trial]) -> Bool {
     and @has_its_rate(plan, trials)
     and @has_its_steps(plan, trials)
     and @has_its_overload(plan, trials)
+    and @has_its_gap(plan, trials)
+    and @has_its_recoveries(plan, trials)
+    and @waits_to_heal(plan, trials)
 }
 
 // Whether `next` could be the record of the trial that the course asks for after these.
@@ -100,24 +134,36 @@ pub spec fn Course.leads_to(self, plan: Plan, trials: [Trial], next: Trial) -> B
 spec fn Course.tracks_recovery(self, plan: Plan, trials: [Trial]) -> Bool {
   if @purpose is :recovery and not follows_overload(plan, trials, @rate) { return false }
 
-  last = trials.last() else return true
-  not shows_recovery(last) or @round?.outcome == :recovered
+  if trials.last() is some(last)
+      and shows_recovery(last)
+      and (@ending is not none or @round?.recovery is none) {
+    return false
+  }
+
+  if @ending is not none { return true }
+
+  round = @round else return open_overload(trials) is none
+  has_overloaded = @purpose is :recovery
+    or round.is_last
+    or round.recovery is not none
+    or round.outcome == :no_baseline
+  if not has_overloaded {
+    return open_overload(trials) is none and (round.frontier is :step(_) or is_round_clean(trials))
+  }
+
+  if open_overload(trials) != round.frontier.top() { return false }
+
+  rate = round.recovery else return true
+  ends_with_recovery(plan, trials, rate, step_below(plan, round.frontier.top()))
 }
 
 // Whether the trials hold the rate that the ending, or the round's outcome, promises.
 spec fn Course.has_its_rate(self, plan: Plan, trials: [Trial]) -> Bool {
   if @ending == :reached_ceiling { return is_backed(plan, trials, :climb, plan.ceiling) }
-  if @ending == :recovered {
-    return any rate: Int { is_backed(plan, trials, :recovery, rate) }
-  }
-
   if @ending is not none { return true }
 
   round = @round else return true
   if round.outcome == :reached_ceiling { return is_pending(plan, trials, :climb, plan.ceiling) }
-  if round.outcome == :recovered {
-    return trials.last() is some(last) and is_pending(plan, trials, :recovery, last.rate)
-  }
 
   @purpose is :baseline or round_began_before(plan, trials, trials.size)
 }
@@ -136,20 +182,78 @@ spec fn Course.has_its_overload(self, plan: Plan, trials: [Trial]) -> Bool {
 
 // Whether every step that the climb has left behind has cleared, and hasn't been ruled out since.
 spec fn Course.has_its_steps(self, plan: Plan, trials: [Trial]) -> Bool {
-  if @ending == :recovered {
-    return trials.size > 0
-      and open_overload(trials[..trials.size - 1]) is some(overload)
-      and is_backed_below(plan, trials, overload)
-  }
+  round = @round else return true
+  is_backed_below(plan, trials, round.start.top())
+    and (@ending is not none or has_cleared_below(plan, trials, round.frontier.top()))
+}
 
+// Whether the bottom of a gap has cleared, and its top is the latest overload. That counts already
+// for the gap that the round began with.
+spec fn Course.has_its_gap(self, plan: Plan, trials: [Trial]) -> Bool {
+  round = @round else return true
+  if round.start is :gap(gap) and not is_proved_gap(plan, trials, gap) { return false }
   if @ending is not none { return true }
 
-  round = @round else return open_overload(trials) is none
-  overload = open_overload(trials)
-  is_backed_below(plan, trials, round.start.rate())
-    and has_cleared_below(plan, trials, overload else round.frontier.rate())
-    and (overload is not none)
-      == (@purpose is :recovery
-        or round.is_last
-        or round.outcome is some(:recovered | :no_baseline))
+  :gap(gap) = round.frontier else return true
+  has_top = if open_overload(trials) is none {
+    gap.top == round.start.top()
+  } else {
+    is_pending_top(plan, trials, gap.top)
+  }
+
+  has_top and (has_bottom(plan, trials, gap) or is_pending(plan, trials, :narrow, gap.bottom))
+}
+
+spec fn is_proved_gap(plan: Plan, trials: [Trial], gap: Gap) -> Bool {
+  has_bottom(plan, trials, gap) and is_top(plan, trials, gap.top)
+}
+
+spec fn has_bottom(plan: Plan, trials: [Trial], gap: Gap) -> Bool {
+  gap.bottom == step_below(plan, gap.top) or is_backed(plan, trials, :narrow, gap.bottom)
+}
+
+// Whether a recovery stands for as long as a gap is being narrowed, and was below that gap.
+spec fn Course.has_its_recoveries(self, plan: Plan, trials: [Trial]) -> Bool {
+  if not is_within_recoveries(trials, @recovery_limit) { return false }
+
+  some(:gap(gap)) = @round?.start else return not has_standing_recovery(trials)
+  if has_standing_recovery(trials) {
+    recoveries_rest_on(plan, trials, step_below(plan, gap.top))
+  } else {
+    @ending is some(ending) and ending is not :recovered
+  }
+}
+
+// Whether the course only narrows, or ends as recovered, once the service has come back.
+spec fn Course.waits_to_heal(self, plan: Plan, trials: [Trial]) -> Bool {
+  if @ending is some(ending) { return ending is not :recovered or is_healed(plan, trials) }
+
+  round = @round else return true
+  if round.frontier is :step(_) or round.is_last or @purpose is :recovery { return true }
+  if @purpose is :baseline { has_recovered(trials) } else { is_healed(plan, trials) }
+}
+
+// What a search can conclude from its course.
+pub proof fn Course.shows(self, plan: Plan, trials: [Trial]) {
+  require @is_sound(plan), @rests_on(plan, trials)
+
+  claim every at in 0..trials.size {
+    if still_stands(trials, at) {
+      is_backed_at(plan, trials, at)
+        and open_overload(trials[..at]) is some(overload)
+        and trials[at].rate <= step_below(plan, overload)
+        and is_backed(plan, trials, :climb, step_below(plan, overload))
+    }
+  }
+
+  claim @has_its_overload(plan, trials)
+  claim if @ending == :recovered { has_standing_recovery(trials) and is_healed(plan, trials) }
+  claim if @ending == :recovered and plan.resolution > 0 {
+    any gap: Gap {
+      gap.top - gap.bottom <= plan.resolution
+        and is_top(plan, trials, gap.top)
+        and (is_backed(plan, trials, :climb, gap.bottom)
+          or is_backed(plan, trials, :narrow, gap.bottom))
+    }
+  }
 }

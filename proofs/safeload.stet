@@ -1,0 +1,153 @@
+// Lemmas for the report's claims.
+
+part of safeload
+
+// A recovery that counts was directly followed by its steady baseline.
+proof fn counted_recovery_is_confirmed(search: Search, at: Int) {
+  require is_counted_recovery(search.plan, search.trials, at)
+
+  claim is_confirmed(search.trials, at)
+  claim search.plan.resolution > 0 or search.course.ending == :recovered
+
+  prove search.trials[at + 1].purpose is :baseline
+}
+
+// What the recovery that's due says about the rest of the search.
+proof fn due_recovery_is_backed(search: Search, at: Int) {
+  spec plan = search.plan
+  spec trials = search.trials
+
+  require is_due_recovery(plan, trials, at)
+
+  claim search.course.ending == :recovered or plan.resolution > 0
+  claim is_backed_at(plan, trials, at)
+  claim open_overload(trials[..at]) is some(overload)
+    and trials[at].rate <= step_below(plan, overload)
+    and is_backed(plan, trials, :climb, step_below(plan, overload))
+
+  counted_recovery_is_confirmed(search, at)
+  prove still_stands(trials, at)
+  search.course.shows(plan, trials)
+}
+
+proof fn recovered_has_recovery(search: Search) {
+  spec plan = search.plan
+  spec trials = search.trials
+
+  require search.course.ending == :recovered
+
+  claim any at in 0..trials.size { is_due_recovery(plan, trials, at) }
+
+  search.course.shows(plan, trials)
+  prove every at in 0..trials.size {
+    if still_stands(trials, at) {
+      any due in 0..trials.size { is_due_recovery(plan, trials, due) }
+    }
+  } by {
+    prove is_counted_recovery(plan, trials, at)
+    last_recovery_is_due(plan, trials, at)
+  }
+}
+
+// If ramps have held since one recovery that counts, they have since the last.
+proof fn last_recovery_is_due(plan: Plan, trials: [Trial], at: Int) {
+  require is_counted_recovery(plan, trials, at), ramps_held_after(trials, at)
+  require is_healed(plan, trials)
+  decreases trials.size - at
+
+  claim any due in 0..trials.size { is_due_recovery(plan, trials, due) }
+
+  prove every later in at + 1..trials.size {
+    if is_counted_recovery(plan, trials, later) {
+      any due in 0..trials.size { is_due_recovery(plan, trials, due) }
+    }
+  } by {
+    last_recovery_is_due(plan, trials, later)
+  }
+
+  prove is_due_recovery(plan, trials, at)
+    or any later in at + 1..trials.size { is_counted_recovery(plan, trials, later) }
+}
+
+proof fn recoveries_never_rise(search: Search, earlier: Int, due: Int) {
+  spec trials = search.trials
+
+  require is_counted_recovery(search.plan, trials, earlier)
+  require is_due_recovery(search.plan, trials, due)
+
+  claim trials[due].rate <= trials[earlier].rate
+
+  counted_recovery_is_confirmed(search, earlier)
+  if earlier != due {
+    prove earlier + 1 < due
+    prove is_confirmed(trials[..due], earlier)
+    prove is_within_recoveries(trials[..due], trials[due].rate)
+  }
+}
+
+proof fn gap_is_closed(search: Search, best: Finding?, given: Overload?) {
+  spec plan = search.plan
+  spec trials = search.trials
+
+  require search.course.ending == :recovered, plan.resolution > 0
+  require is_best(plan, trials, best), is_due_overload(plan, trials, best, given)
+  require if best is some(finding) { supports(plan, trials, finding) }
+
+  claim best is some(supported)
+    and given is some(overload)
+    and supported.rate < overload.rate <= supported.rate + plan.resolution
+
+  search.course.shows(plan, trials)
+  prove every rate: Int {
+    if is_top(plan, trials, rate) { given?.rate == rate }
+  } by {
+    top_is_given(plan, trials, rate, best, given)
+  }
+}
+
+// No supported rate reaches the top of a gap, so that's the overload rate.
+proof fn top_is_given(plan: Plan, trials: [Trial], rate: Int, best: Finding?, given: Overload?) {
+  require is_top(plan, trials, rate), is_due_overload(plan, trials, best, given)
+  require if best is some(finding) { supports(plan, trials, finding) }
+
+  claim given?.rate == rate
+
+  prove if best is some(finding) { finding.rate < rate }
+}
+
+proof fn not_recovered_has_breach(search: Search) {
+  spec plan = search.plan
+  spec trials = search.trials
+
+  require search.course.ending == :not_recovered
+
+  claim any at, trial in trials {
+    trial.purpose is :recovery
+      and trial.rate == plan.baseline_rate
+      and breaches_limit(plan.trial, trial.readings, follows_pass(trials, at))
+  }
+
+  search.course.shows(plan, trials)
+  prove every at, trial in trials {
+    if trial.decision is :overloaded { has_breach_like(trials, trial) }
+  } by {
+    open_breach_is_listed(search, at)
+  }
+
+  prove any trial in trials {
+    trial.purpose is :recovery and trial.rate == plan.baseline_rate and trial.verdict.is_breach
+  }
+}
+
+// A breach that's held against the rate of the trial at `at` was in a trial like it.
+proof fn open_breach_is_listed(search: Search, at: Int) {
+  spec trials = search.trials
+
+  require 0 <= at < trials.size
+
+  claim if open_verdicts(trials[..at]).any(verdict => verdict.is_breach) {
+    has_breach_like(trials, trials[at])
+  }
+
+  if at > 0 { open_breach_is_listed(search, at - 1) }
+}
