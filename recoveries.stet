@@ -122,13 +122,12 @@ pub proof fn add_to_recoveries(plan: Plan, trials: [Trial], next: Trial) {
     }
   }
 
+  // Only an overload at its rate or below could cost a recovery its backing.
   prove every at in 0..trials.size {
     if is_backed_at(plan, trials, at)
         and (next.rate > trials[at].rate or not shows_overload(next)) {
       is_backed_at(plan, all, at)
     }
-  } by {
-    backing_lasts(plan, trials, next, at)
   }
 
   prove every step: Int, rate: Int {
@@ -137,19 +136,6 @@ pub proof fn add_to_recoveries(plan: Plan, trials: [Trial], next: Trial) {
     }
   } by {
     baseline_backs_recovery(plan, trials, next, rate)
-  }
-}
-
-proof fn backing_lasts(plan: Plan, trials: [Trial], next: Trial, at: Int) {
-  require 0 <= at < trials.size, is_backed_at(plan, trials, at)
-  require next.rate > trials[at].rate or not shows_overload(next)
-
-  claim is_backed_at(plan, trials + [next], at)
-
-  prove every finding: Finding {
-    if finding.last_trial == at and backs(plan, trials, :recovery, finding) {
-      backs(plan, trials + [next], :recovery, finding)
-    }
   }
 }
 

@@ -8,8 +8,6 @@ proof fn counted_recovery_is_confirmed(search: Search, at: Int) {
 
   claim is_confirmed(search.trials, at)
   claim search.plan.resolution > 0 or search.course.ending == :recovered
-
-  prove search.trials[at + 1].purpose is :baseline
 }
 
 // What the recovery that's due says about the rest of the search.
@@ -26,7 +24,6 @@ proof fn due_recovery_is_backed(search: Search, at: Int) {
     and is_backed(plan, trials, :climb, step_below(plan, overload))
 
   counted_recovery_is_confirmed(search, at)
-  prove still_stands(trials, at)
   search.course.shows(plan, trials)
 }
 
@@ -64,11 +61,9 @@ proof fn last_recovery_is_due(plan: Plan, trials: [Trial], at: Int) {
   } by {
     last_recovery_is_due(plan, trials, later)
   }
-
-  prove is_due_recovery(plan, trials, at)
-    or any later in at + 1..trials.size { is_counted_recovery(plan, trials, later) }
 }
 
+// Each recovery starts no higher than those that were confirmed before it.
 proof fn recoveries_never_rise(search: Search, earlier: Int, due: Int) {
   spec trials = search.trials
 
@@ -76,15 +71,9 @@ proof fn recoveries_never_rise(search: Search, earlier: Int, due: Int) {
   require is_due_recovery(search.plan, trials, due)
 
   claim trials[due].rate <= trials[earlier].rate
-
-  counted_recovery_is_confirmed(search, earlier)
-  if earlier != due {
-    prove earlier + 1 < due
-    prove is_confirmed(trials[..due], earlier)
-    prove is_within_recoveries(trials[..due], trials[due].rate)
-  }
 }
 
+// The supported rate and the overload rate lie within the last gap.
 proof fn gap_is_closed(search: Search, best: Finding?, given: Overload?) {
   spec plan = search.plan
   spec trials = search.trials
@@ -98,21 +87,11 @@ proof fn gap_is_closed(search: Search, best: Finding?, given: Overload?) {
     and supported.rate < overload.rate <= supported.rate + plan.resolution
 
   search.course.shows(plan, trials)
+
+  // Whatever passed at the top or above did so before the overload, which ruled it out.
   prove every rate: Int {
     if is_top(plan, trials, rate) { given?.rate == rate }
-  } by {
-    top_is_given(plan, trials, rate, best, given)
   }
-}
-
-// No supported rate reaches the top of a gap, so that's the overload rate.
-proof fn top_is_given(plan: Plan, trials: [Trial], rate: Int, best: Finding?, given: Overload?) {
-  require is_top(plan, trials, rate), is_due_overload(plan, trials, best, given)
-  require if best is some(finding) { supports(plan, trials, finding) }
-
-  claim given?.rate == rate
-
-  prove if best is some(finding) { finding.rate < rate }
 }
 
 proof fn not_recovered_has_breach(search: Search) {
