@@ -1,6 +1,6 @@
 # safeload
 
-A library, called from Go, that finds how much traffic a service can sustain. Your tool keeps the load generator. The library says which rate to send next, and in the end gives you a supported rate, a recovery rate and every trial as evidence.
+A library, called from Go, that finds how much traffic a service can sustain. Your tool keeps the load generator. The library says which rate to send next, and in the end gives you a supported rate, a recovery rate, an overload rate and every trial as evidence.
 
 ## Build it and try it
 You need Go with cgo, and Stet to build the library.
@@ -86,16 +86,50 @@ func main() {
 3. **Climb.** Each rate has to pass several times in a row before the next step up. A borderline result, an unsettled trial or a shortfall by the generator earns more trials.
 4. **Check for drift.** Every few rates, and at the end, the baseline is repeated. If it has moved, the trials since the last steady one are void, and are run again once it's back.
 5. **Recover.** After an overload, the rate drops to the last one that cleared, and then steps down until the service passes often enough again.
+6. **Narrow,** if the plan has a resolution. See [Narrowing](#narrowing).
 
 If a search gives up before any baseline has passed, it ends as "generator limited" if its last trial fell short. Otherwise it ends as "no baseline" if any of its trials was a failure or a borderline failure, and as "never settled" if none was.
 
-If no rate clears on the way down, it ends as "not recovered" only if the last of them, the baseline rate, was declared overloaded. Otherwise it ends as "generator limited" if the last recovery trial fell short, and as "never settled" if it didn't. So those two endings can follow an overload. One last baseline says whether the round's trials count. It doesn't change the ending, and there's no new climb.
+If no rate clears on the way down, it ends as "not recovered" only if the last of them, the baseline rate, was declared overloaded. Otherwise it ends as "generator limited" if the last recovery trial fell short, and as "never settled" if it didn't. So those two endings can follow an overload. One last baseline says whether the round's trials count. It doesn't change the ending, and there's no new climb or narrowing.
 
 The first trial at a rate keeps its warm-up, so with just one required pass, a stall that comes and goes can still be taken for one. Require more passes, or make the window long enough to hold the stall.
 
-The supported rate is as fine as your step up, and the recovery rate as fine as your step down.
+The supported rate is as fine as your step up or your resolution, and the recovery rate as fine as your step down.
 
-**Read the ending before you use a supported rate.** Only an overload on the way up withdraws a rate. So after "drifted", or an overload with no recovery rate, it's what the service carried earlier, and the service may now fail even the baseline. Such an overload can end as "generator limited" or "never settled" as well as "not recovered", so look for recovery trials in the evidence.
+**Read the ending before you use a supported rate.** Only an overload on the way up withdraws a rate. So after "drifted", or an overload with no recovery rate, it's what the service carried earlier, and the service may now fail even the baseline. Such an overload can end as "generator limited" or "never settled" as well as "not recovered", so look for recovery trials in the evidence. A recovery rate can outlast a drift too.
+
+## Narrowing
+To climb in big steps and then close in, set `plan.Resolution`, in requests a second. Zero, the default, means no narrowing.
+
+**Narrowing overloads the service several times,** and it has to recover from each. The gap halves with each rate that's tried, and any of them may be an overload: up to four more with steps of 1,000 and a resolution of 100, and nine with a resolution of 1. Void rounds and overloaded ramps add to that.
+
+An overload on the climb opens a gap, from the step below it to its own rate. Once the service has recovered and a baseline has been steady, the load ramps to the gap's middle, rounded down. Trials there have the purpose "narrow", and are judged and repeated as a climb's are.
+- If the rate clears, it's the gap's new bottom.
+- If it's overloaded, it's the new top, and a recovery and a baseline follow. A recovery starts at the climb's step below the overload, or at the last recovery that cleared and counted if that's lower.
+- If it's inconclusive, the search ends as it does after an inconclusive climb.
+
+Once the gap is no wider than the resolution, a steady baseline ends the search as "recovered". With any other ending, the gap may be wider.
+
+`go run ./demo -capacity 4500 -resolution 100` searches a cluster that slows past its latency limit at 4,346. The climb clears 4,000 and overloads 5,000. These are the trials that then decide each narrow rate:
+
+```text
+trial  purpose   rate  readings  p99     errors  verdict          decision    standing
+26     narrow    4500  3         249ms   0.0%    failed           overloaded  counted
+36     narrow    4250  3         177ms   0.0%    passed           cleared     counted
+39     narrow    4375  3         207ms   0.0%    borderline fail  overloaded  counted
+50     narrow    4312  3         191ms   0.0%    borderline pass  cleared     counted
+
+ending:     recovered
+supported:  4312 a second (trials 48 to 50)
+recovery:   3000 a second (trials 40 to 42)
+overload:   4375 a second (trial 39)
+```
+
+## The three rates
+Ramps, climbs and narrow trials are "on the way up".
+- **The supported rate** is the highest that a climb or a narrow trial cleared, in trials that count, with no overload on the way up since at that rate or below.
+- **The recovery rate** is that of the last recovery that cleared and counts. There's none if a ramp has been overloaded since, or until the latest overload on the way up has been followed by a recovery that cleared and then a steady baseline, even in a void round. "Recovered" always comes with a recovery rate. With narrowing, so may another ending or an unfinished search, so **don't take a recovery rate to mean "recovered".**
+- **The overload rate** is that of the latest counted trial that declared an overload on the way up. There's none if the supported rate is at or above it. An overload that's void or unchecked isn't given, though it may be lower.
 
 ## Drift
 A baseline is compared with the first that passed by the middle of their final readings.
@@ -122,27 +156,31 @@ Proved of the Stet library, for every plan and every series of readings.
 - Every search ends, as long as your generator keeps giving it readings. No settings or readings make it panic, though it can run out of memory.
 - A reading is only refused if it's impossible, or isn't for the request that's waiting. A refused reading changes nothing.
 - No request is above the ceiling, or more than the permitted step above the trial before it. The rate only rises after a trial that passed.
+- No narrow trial is requested unless the resolution is above zero, and every overload on the way up has been followed by a recovery that cleared and then a steady baseline.
 
 **Each trial**
 - A reading's latency is the lowest bucket bound that covers the percentile, and its share of errors is exact, rounded up to a part per million. So a reading is measured as over a limit exactly when its counts are.
 - A trial ends as soon as its final readings agree, or at the most readings that the plan allows. They agree by the settle tolerance and the rule for stray errors.
 - It passes exactly when the generator kept up in all of its readings, to within the permitted shortfall, the final readings agree, and it breached no limit. A breach is a final reading over a limit, or an earlier one that step 1 above doesn't excuse. Whether it's borderline, a clear failure, a shortfall or unsettled is exact too.
 - A trial with a reading over a limit is a failure or a borderline one, unless a later reading sent something and kept within the limits.
-- A ramp, a climb or a recovery keeps to its rate until that's decided. The rate clears once it has its passes in a row, with the extra ones if any trial was less than a clear pass. It's declared overloaded exactly when a trial clearly fails, or when its retries run out and one of its trials breached a limit.
+- A ramp, a climb, a narrow trial or a recovery keeps to its rate until that's decided. The rate clears once it has its passes in a row, with the extra ones if any trial was less than a clear pass. It's declared overloaded exactly when a trial clearly fails, or when its retries run out and one of its trials breached a limit.
 
 **The report**
 - It lists every finished trial, at the rate that was requested.
 - It marks a trial as counted exactly when the nearest baselines before and after it passed, and their middles agreed with that of the first baseline that passed, by the drift tolerance and the rule for stray errors. Its other standings are exact too.
 - A baseline that passes, with the same final readings in any order as the first that passed, is steady.
-- A supported rate or a recovery rate cleared, with the required number of passes in a row, all of them counted. No later ramp or climb was an overload at that rate or a lower one. The report gives the highest rate that meets all of this, and only gives none if there is none.
+- A supported rate or a recovery rate cleared, with the required number of passes in a row, all of them counted. No later trial on the way up was an overload at that rate or a lower one. The supported rate is the highest that meets all of this, and is only none if there is none.
 - Of those passes, only the first can have a reading over a limit, and only before its final readings.
-- A recovery rate is below an overload on the way up, with only recovery trials in between. The report has one exactly when the search ends as "recovered". It then has a supported rate too, which is at most a step below the overload and no lower than the recovery rate.
+- The recovery rate and the overload rate are exactly as [The three rates](#the-three-rates) says.
+- A recovery rate is below an overload on the way up, with only recovery trials in between. It comes with a supported rate, which is at most a step below that overload and no lower than the recovery rate. No earlier recovery that cleared and counts was lower.
+- "Recovered" comes with a recovery rate. With a resolution of zero, no other report has one.
+- With a resolution above zero, "recovered" comes with an overload rate that's above the supported rate, by no more than the resolution.
 - "Reached ceiling" comes with the ceiling as its supported rate.
 - A search only ends as "no baseline" if some trial breached a limit, and as "not recovered" if a recovery trial at the baseline rate did.
 
 **Only tested,** by examples and by whole searches against generated plans and services, which are compared trial for trial with a plain version in [model.tests](model.tests):
-- The route: that each step up is a whole one, how far each step down goes, and when baselines are run and retried.
-- That a search doesn't give up too soon, gives the right reason for ending in every other respect, and so finds the best rates that the steps allow.
+- The route: that each step up is a whole one, that each narrow rate is the middle of its gap, where a recovery starts, how far each step down goes, where a void round starts again, and when baselines are run and retried.
+- That a search doesn't give up too soon, gives the right reason for ending in every other respect, and so finds the best rates that the steps and the resolution allow.
 - How many trials a search takes. The proof that it ends gives no number.
 
 The Go package is only tested too, including canceling and goroutines that share a search.
