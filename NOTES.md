@@ -1,7 +1,7 @@
 # Notes
 
 ## Open questions
-None.
+- **What should happen if the starting rate is too high?** An overload at the first step, or on a ramp below it, leaves no supported rate, since the steps below were skipped. To end as "recovered" there, as the ticket's "as it does today" would, breaks rules 14 and 16. So the search first climbs at the step below the overload, as README.md's "Starting rate" says. That costs a ramp, a climb and a baseline, and more if that step is overloaded too. Is that what you want?
 
 ## Rules that must always hold
 1. No trial runs above my ceiling.
@@ -20,6 +20,8 @@ None.
 14. If a search with a resolution above zero ends as "recovered", a counted overload lies above my supported rate, by no more than that resolution.
 15. No narrow trial runs until the latest overload has been followed by a recovery that cleared and a steady baseline.
 16. I'm never given a recovery rate above my supported rate, or above a recovery that cleared and counted earlier.
+17. With a starting rate of zero, no step is skipped: every trial, ending and rate is as it was before plans had one.
+18. As long as every trial has passed, no climb trial runs below the step that my starting rate gives.
 
 Ramps, climbs and narrow trials are all "on the way up".
 
@@ -28,6 +30,7 @@ Ramps, climbs and narrow trials are all "on the way up".
 - The latency is the upper bound of the bucket that holds the percentile, among good answers only. So a bucket that straddles the latency limit counts as over it.
 - A plan whose percentile is below 1% or above 100% is refused as invalid, with a message that gives that range.
 - A plan with a negative resolution is refused as invalid.
+- A plan whose starting rate is neither zero nor from the baseline rate to the ceiling is refused as invalid, with a message that gives that range.
 - Times are kept to the nanosecond, and never rounded.
 - A reading's share of errors is rounded up to a part per million before it's compared with a limit or with another reading's.
 - A reading owes requests for its window or for its elapsed time, whichever is longer. It owes a fraction of a request too, so sending 22 of 22.5 is over 2% short.
@@ -47,5 +50,7 @@ Ramps, climbs and narrow trials are all "on the way up".
 - A narrow rate that clears counts toward the rates between baselines. The next middle follows it directly, unless a baseline is due.
 - If a ramp on the way to a narrow rate is overloaded, the gap then runs from the climb's step below that ramp to the ramp's rate.
 - A void round of narrowing is run again from the gap that it began with. But if a ramp was overloaded in it, the ordinary climb resumes at that ramp's rate, and its next overload opens a new gap. The climb and the narrowing share the baseline's retries.
+- A void first round is run again from the same first step, even if a ramp was overloaded in it. In any later void round, the ordinary climb resumes at the rate of an overloaded ramp, even a skipped step's.
+- If the climb at a gap's skipped bottom is overloaded in a void round, the ordinary climb resumes at that step, as it does for a ramp.
 - A recovery in a void round neither gives the recovery rate nor lowers the start of the next recovery. It does let the narrowing go on, and an earlier recovery rate be given again, once a baseline has been steady.
 - Recovery is never sought below the baseline rate. The search steps down from a rate that stays inconclusive, as it does from one that's overloaded.
