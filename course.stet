@@ -66,9 +66,19 @@ type Round {
   outcome: Ending? = none,
   // Whether it will end that way even if the baseline isn't steady.
   is_last: Bool = false,
+  // Whether it's the first round, or a rerun of it.
+  is_first: Bool = false,
 }
 
-fn Round.new(start: Goal) -> Round { Round { start, frontier: start } }
+fn Round.first(plan: Plan) -> Round {
+  start = Goal.step(plan.first_step())
+  Round { start, frontier: start, is_first: true }
+}
+
+// The round after this one. If it has the same start, it's a rerun.
+fn Round.next(self, start: Goal) -> Round {
+  Round { start, frontier: start, is_first: @is_first and start == @start }
+}
 
 pub fn Course.new(plan: Plan) -> Course {
   claim result.is_sound(plan) and result.rate <= plan.step_up and result.ending is none
@@ -102,7 +112,7 @@ pub fn Course.after_baseline(edit self, plan: Plan, verdict: Verdict, is_steady:
   if is_steady {
     if @round?.recovery is some(rate) { @recovery_limit = rate }
     @ending = @round?.outcome
-    next = Round.new(@round?.frontier else Goal.step(plan.baseline_rate))
+    next = if @round is some(round) { round.next(round.frontier) } else { Round.first(plan) }
     if @ending is none { @climb(plan, next) } else { @round = next }
     return :cleared
   }
@@ -119,7 +129,7 @@ pub fn Course.after_baseline(edit self, plan: Plan, verdict: Verdict, is_steady:
     return :inconclusive
   }
 
-  @round = @round.map(round => Round.new(round.start))
+  @round = @round.map(round => round.next(round.start))
   :repeat
 }
 
@@ -187,8 +197,9 @@ fn Course.continue_round(
   } else if decision is :cleared {
     @go_higher(plan, round)
   } else if decision is :overloaded {
-    // A ramp can overload a rate that had cleared, and then that rate has to clear again.
-    start = if @purpose is :ramp { Goal.step(@rate) } else { round.start }
+    // A ramp can overload a rate that had cleared, and then that rate has to clear again. Nothing
+    // has cleared before the first round, so that keeps its step.
+    start = if @purpose is :ramp and not round.is_first { Goal.step(@rate) } else { round.start }
     @begin_recovery(plan, Round { ..round, start })
   } else {
     @close(plan, Round { ..round, outcome: inconclusive_ending(verdict) })

@@ -8,7 +8,7 @@ import ./safeload { Report, Request, Search }
 
 // How the service is during one trial. It's swamped by any rate above `capacity`, and stays so
 // until one at or below `relief`.
-data Service {
+pub data Service {
   capacity: Int = 4150,
   relief: Int = 3200,
   // Its latency while it isn't swamped.
@@ -20,7 +20,7 @@ data Service {
 fn narrowing_to(resolution: Int) -> Plan { Plan { ..default_plan, resolution } }
 
 // Returns the report before each trial, and then the one at the end.
-fn run_watched(plan: Plan, service_for: fn(Request) -> Service) -> List<Report> {
+pub fn run_watched(plan: Plan, service_for: fn(Request) -> Service) -> List<Report> {
   var search = Search.new(plan), reports = List<Report>(), is_swamped = false
   while search.next() is some(request) {
     if request.reading == 0 { reports.push(search.report()) }
@@ -38,12 +38,12 @@ fn run_watched(plan: Plan, service_for: fn(Request) -> Service) -> List<Report> 
   reports + [search.report()]
 }
 
-fn run(plan: Plan, service_for: fn(Request) -> Service) -> Report {
+pub fn run(plan: Plan, service_for: fn(Request) -> Service) -> Report {
   run_watched(plan, service_for).last() else panic("there's a report at the end")
 }
 
 // Gives the supported, recovery and overload rates, in that order.
-fn summary(report: Report) -> Text {
+pub fn summary(report: Report) -> Text {
   rates = [report.supported?.rate, report.recovery?.rate, report.overload?.rate].map(
     given => if given is some(rate) { "{rate}" } else { "none" }
   )
@@ -52,7 +52,7 @@ fn summary(report: Report) -> Text {
 
 // Lists the trials from position `start` on, as the first letters of each one's purpose, and its
 // rate.
-fn route(report: Report, start: Int) -> Text {
+pub fn route(report: Report, start: Int) -> Text {
   report.evidence[start..]
     .map(entry => "{entry.trial.purpose.name.first_bytes(2)}{entry.trial.rate}")
     .join(" ")

@@ -64,8 +64,8 @@ pub data DriftRules {
 } where rates_between_baselines >= 1
 
 pub data Plan {
-  // A light load that the service is known to carry. Baselines run at it, and the climb starts
-  // there.
+  // A light load that the service is known to carry. Baselines run at it, and the climb's steps
+  // start there.
   baseline_rate: Rate,
   // No trial runs above this rate.
   ceiling: Rate,
@@ -76,7 +76,17 @@ pub data Plan {
   // After an overload, the search closes in until the supported rate is within this many requests
   // a second of one. Zero means that it doesn't.
   resolution: Count = 0,
+  // The climb skips the steps below the highest that's at or below this rate. Zero means none.
+  starting_rate: Count = 0,
   trial: TrialRules,
   repeats: RepeatRules,
   drift: DriftRules,
-} where baseline_rate <= ceiling
+} where baseline_rate <= ceiling, starting_rate == 0 or baseline_rate <= starting_rate <= ceiling
+
+// Where the climb begins. Its steps are the baseline rate, each whole step above that, and the
+// ceiling.
+pub fn Plan.first_step(self) -> Rate {
+  if @starting_rate == 0 { return @baseline_rate }
+  if @starting_rate == @ceiling { return @ceiling }
+  @starting_rate - (@starting_rate - @baseline_rate) % @step_up
+}

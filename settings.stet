@@ -12,6 +12,7 @@ pub data Settings {
   step_up: Int,
   step_down: Int,
   resolution: Int,
+  starting_rate: Int,
   percentile: Int,
   latency_limit: Int,
   error_limit: Int,
@@ -41,6 +42,7 @@ pub spec fn settings_of(plan: Plan) -> Settings {
     step_up: plan.step_up,
     step_down: plan.step_down,
     resolution: plan.resolution,
+    starting_rate: plan.starting_rate,
     percentile: plan.trial.limits.percentile,
     latency_limit: plan.trial.limits.latency,
     error_limit: plan.trial.limits.errors,
@@ -77,12 +79,18 @@ pub fn Settings.plan(self) -> Plan fails InvalidPlan {
   insist(@step_up >= 1, "the step up must be at least 1")
   insist(@step_down >= 1, "the step down must be at least 1")
   insist(@resolution >= 0, "the resolution can't be negative")
+  insist(
+    @starting_rate == 0 or @baseline_rate <= @starting_rate <= @ceiling,
+    "the starting rate must be zero, or from the baseline rate to the ceiling",
+  )
+
   Plan {
     baseline_rate: @baseline_rate,
     ceiling: @ceiling,
     step_up: @step_up,
     step_down: @step_down,
     resolution: @resolution,
+    starting_rate: @starting_rate,
     trial: @trial_rules(),
     repeats: @repeat_rules(),
     drift: @drift_rules(),

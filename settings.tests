@@ -7,6 +7,7 @@ const small = Settings {
   step_up: 100,
   step_down: 60,
   resolution: 0,
+  starting_rate: 0,
   percentile: 990_000,
   latency_limit: 100 * ms,
   error_limit: 10_000,
@@ -57,4 +58,15 @@ test "a negative resolution is refused" {
   }
 
   expect Settings { ..small, resolution: 1 }.plan().resolution == 1
+}
+
+test "a starting rate has to be zero, or from the baseline rate to the ceiling" {
+  wide = Settings { ..small, baseline_rate: 1000, ceiling: 8000 }
+  expect Settings { ..wide, starting_rate: each(-1, 999, 8001) }.plan() fails InvalidPlan {
+    reason: "the starting rate must be zero, or from the baseline rate to the ceiling",
+  }
+
+  for starting_rate in [0, 1000, 8000] {
+    expect Settings { ..wide, starting_rate }.plan().starting_rate == starting_rate
+  }
 }
