@@ -51,6 +51,8 @@ pub type Course {
   unsteady_baselines: Count = 0,
   // No recovery starts above this. It's the rate of the last one that cleared and counted, if any.
   recovery_limit: Rate,
+  // The lowest step at which the climb has begun or resumed. It has skipped those below.
+  lowest_step: Rate,
 }
 
 // The part of the search since the last steady baseline.
@@ -85,7 +87,7 @@ pub fn Course.new(plan: Plan) -> Course {
 
   rate = min(plan.baseline_rate, plan.step_up)
   purpose: Purpose = if rate < plan.baseline_rate { :ramp } else { :baseline }
-  Course { rate, purpose, recovery_limit: plan.ceiling }
+  Course { rate, purpose, recovery_limit: plan.ceiling, lowest_step: plan.first_step() }
 }
 
 // Takes the verdict on a baseline, and moves on to the next trial or to an ending.
@@ -197,13 +199,27 @@ fn Course.continue_round(
   } else if decision is :cleared {
     @go_higher(plan, round)
   } else if decision is :overloaded {
-    // A ramp can overload a rate that had cleared, and then that rate has to clear again. Nothing
-    // has cleared before the first round, so that keeps its step.
-    start = if @purpose is :ramp and not round.is_first { Goal.step(@rate) } else { round.start }
-    @begin_recovery(plan, Round { ..round, start })
+    @begin_recovery(plan, if @is_set_back(round) { @resume_here(round) } else { round })
   } else {
     @close(plan, Round { ..round, outcome: inconclusive_ending(verdict) })
   }
+}
+
+// Whether an overload here lies below where the round began, and so can rule out a rate or a
+// recovery that had cleared. Then this rate has to clear again. Nothing clears before the first
+// round, so that keeps its step.
+fn Course.is_set_back(self, round: Round) -> Bool {
+  if @purpose is :ramp {
+    not round.is_first
+  } else {
+    @purpose is :climb and round.frontier is :gap(_)
+  }
+}
+
+// Has the climb resume at this rate, if the round turns out void.
+fn Course.resume_here(edit self, round: Round) -> Round {
+  @lowest_step = min(@lowest_step, @rate)
+  Round { ..round, start: :step(@rate) }
 }
 
 // Why nothing is known about a rate, given the verdict on its last trial.
@@ -222,8 +238,13 @@ fn Course.begin_recovery(edit self, plan: Plan, round: Round) {
   // The last step, to the ceiling, may have been less than a whole one.
   last_step = (@rate - plan.baseline_rate - 1) % plan.step_up + 1
   step = @rate - last_step
-  bottom = if @purpose is :narrow and round.frontier is :gap(gap) { gap.bottom } else { step }
-  @round = Round { ..round, frontier: :gap(Gap { bottom, top: @rate }) }
+  gap = if @purpose is :narrow and round.frontier is :gap(wider) {
+    Gap { ..wider, top: @rate }
+  } else {
+    Gap { bottom: step, top: @rate, is_bottom_skipped: step < @lowest_step }
+  }
+
+  @round = Round { ..round, frontier: :gap(gap) }
   @head_for(plan, min(step, @recovery_limit), :recovery)
 }
 
@@ -254,7 +275,7 @@ fn Course.go_higher(edit self, plan: Plan, round: Round) {
   if @purpose is :ramp {
     @climb(plan, round)
   } else if round.frontier is :gap(gap) {
-    @advance(plan, round, :gap(Gap { ..gap, bottom: @rate }))
+    @advance(plan, round, :gap(Gap { bottom: @rate, top: gap.top }))
   } else if @rate == plan.ceiling {
     @close(plan, Round { ..round, outcome: :reached_ceiling })
   } else {
@@ -276,7 +297,7 @@ fn Course.advance(edit self, plan: Plan, round: Round, frontier: Goal) {
 
 fn Course.climb(edit self, plan: Plan, round: Round) {
   @round = round
-  @head_for(plan, round.frontier.rate(), round.frontier.purpose())
+  @head_for(plan, round.frontier.rate(plan), round.frontier.purpose(plan))
 }
 
 // Runs the baseline that says whether the round's trials count.

@@ -7,31 +7,33 @@ import ./trial { Purpose }
 pub type Goal =
   // To clear this step of the climb.
   | step(Rate)
-  // To halve this gap.
+  // To halve this gap until it's narrow enough, and then to clear its bottom if that was skipped.
   | gap(Gap)
 
-// The service carried the bottom, and was overloaded at the top.
-pub data Gap { bottom: Rate, top: Rate } where bottom < top
+// The service was overloaded at the top. It carried the bottom, unless the climb skipped that step.
+pub data Gap { bottom: Rate, top: Rate, is_bottom_skipped: Bool = false } where bottom < top
+
+fn Gap.is_wide(self, plan: Plan) -> Bool {
+  plan.resolution > 0 and @top - @bottom > plan.resolution
+}
 
 // The rate to try.
-pub fn Goal.rate(self) -> Rate {
+pub fn Goal.rate(self, plan: Plan) -> Rate {
   match self {
     :step(rate) => rate
-    :gap(gap) => gap.bottom + (gap.top - gap.bottom) / 2
+    :gap(gap) if gap.is_wide(plan) => gap.bottom + (gap.top - gap.bottom) / 2
+    :gap(gap) => gap.bottom
   }
 }
 
-pub fn Goal.purpose(self) -> Purpose {
-  match self {
-    :step(_) => :climb
-    :gap(_) => :narrow
-  }
+pub fn Goal.purpose(self, plan: Plan) -> Purpose {
+  if self is :gap(gap) and gap.is_wide(plan) { :narrow } else { :climb }
 }
 
-// Whether this is a gap that needs no more narrowing.
+// Whether this is a gap that needs no more narrowing, and whose bottom has cleared.
 pub fn Goal.is_met(self, plan: Plan) -> Bool {
   :gap(gap) = self else return false
-  plan.resolution == 0 or gap.top - gap.bottom <= plan.resolution
+  not gap.is_wide(plan) and not gap.is_bottom_skipped
 }
 
 // Every step of the climb below this has to have cleared, before the goal is worked on.

@@ -92,3 +92,84 @@ test "the steps are counted from the baseline rate" {
   expect route(report, 0).starts_with("ra1000 ra2000 ba2500 {climb(3500)}")
   expect summary(report) == "recovered after 12: 3500 2500 4500"
 }
+
+// The rest start too high for the service.
+
+test "after an overload at the first step, the skipped step below it has to clear" {
+  report = run(starting_at(5000), _ => Service {})
+  expect route(report, 1) == "{ramps} cl5000 re4000 {recovery} ra2000 ra3000 {climb(4000)} ba1000"
+  expect summary(report) == "recovered after 16: 4000 3000 5000"
+}
+
+test "so does the step below an overloaded ramp" {
+  report = run(starting_at(each(6000, 8000)), _ => Service {})
+  expect route(report, 1) == "{ramps} ra5000 re4000 {recovery} ra2000 ra3000 {climb(4000)} ba1000"
+  expect summary(report) == "recovered after 16: 4000 3000 5000"
+}
+
+test "even if higher steps had cleared before the ramp" {
+  report = run(starting_at(5000), request => {
+    if request.trial < 14 { Service { capacity: 9000 } } else { Service { capacity: 2500 } }
+  })
+
+  expect route(report, 13)
+    == "ba1000 ra2000 ra3000 re2000 re2000 re2000 ba1000 {climb(2000)} ba1000"
+  expect summary(report) == "recovered after 24: 2000 2000 3000"
+}
+
+test "the skipped step isn't needed if a narrow rate clears" {
+  report = run(Plan { ..starting_at(5000), resolution: 100 }, _ => Service {})
+  expect report.evidence.count(entry => entry.trial.purpose is :climb) == 1
+  expect summary(report) == "recovered after 37: 4125 3000 4187"
+}
+
+test "and it comes last if none does" {
+  report = run(Plan { ..starting_at(5000), resolution: 500 }, _ => Service {})
+  expect route(report, 10) == "{ramps} na4500 {recovery} ra2000 ra3000 {climb(4000)} ba1000"
+  expect summary(report) == "recovered after 24: 4000 3000 4500"
+}
+
+test "if that step is overloaded too, the one below it is next" {
+  report = run(starting_at(5000), request => {
+    if request.trial < 12 { Service {} } else { Service { capacity: 3600 } }
+  })
+
+  expect route(report, 12) == "cl4000 {recovery} ra2000 {climb(3000)} ba1000"
+  expect summary(report) == "recovered after 22: 3000 3000 4000"
+}
+
+test "if it's overloaded in a void round, the ordinary climb resumes there" {
+  report = run(starting_at(5000), request => match request.trial {
+    12 => Service { capacity: 3600 }
+    16 => Service { latency: 100 * ms }
+    else => Service {}
+  })
+
+  expect route(report, 12)
+    == "cl4000 {recovery} ba1000 ra2000 ra3000 {climb(4000)} cl5000 {recovery}"
+  expect summary(report) == "recovered after 28: 4000 3000 5000"
+}
+
+test "if it clears in a void round, it has to clear again" {
+  report = run(starting_at(5000), request => {
+    if request.trial == 15 { Service { latency: 100 * ms } } else { Service {} }
+  })
+
+  expect route(report, 15) == "ba1000 ba1000 ra2000 ra3000 {climb(4000)} ba1000"
+  expect summary(report) == "recovered after 23: 4000 3000 5000"
+}
+
+test "the skipped step may be the baseline rate" {
+  report = run(starting_at(2000), _ => Service { capacity: 1500 })
+  expect route(report, 1) == "cl2000 re1000 re1000 re1000 ba1000 {climb(1000)} ba1000"
+  expect summary(report) == "recovered after 10: 1000 1000 2000"
+}
+
+test "a search that has to end for another reason supports no rate" {
+  weak = run(starting_at(4000), request => Service { is_generator_weak: request.rate > 3000 })
+  expect summary(weak) == "generator_limited after 7: none none none"
+
+  // Its last baseline fails, so the overload doesn't count either.
+  expect summary(run(starting_at(5000), _ => Service { relief: 0 }))
+    == "not_recovered after 10: none none none"
+}

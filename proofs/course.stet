@@ -31,10 +31,10 @@ spec fn Course.is_on_route(self, plan: Plan) -> Bool {
   match @purpose {
     :ramp => round.start == round.frontier
       and is_step(plan, @rate)
-      and plan.baseline_rate < @rate < round.frontier.rate()
+      and plan.baseline_rate < @rate < round.frontier.rate(plan)
     :recovery =>
       round.frontier is :gap(gap) and @rate <= min(step_below(plan, gap.top), @recovery_limit)
-    else => @purpose == round.frontier.purpose() and @rate == round.frontier.rate()
+    else => @purpose == round.frontier.purpose(plan) and @rate == round.frontier.rate(plan)
   }
 }
 
@@ -95,7 +95,7 @@ pub spec fn Course.work_left(self, plan: Plan) -> (Int, Int, Int, Int, Int, Int)
 
   if @purpose is :recovery { return (baselines, top, room + 1, @rate, retries, passes) }
 
-  ramp = round.frontier.rate() - @rate + if @purpose is :baseline { 1 } else { 0 }
+  ramp = round.frontier.rate(plan) - @rate + if @purpose is :baseline { 1 } else { 0 }
   (baselines, top, room, ramp, retries, passes)
 }
 
