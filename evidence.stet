@@ -106,17 +106,17 @@ pub spec fn is_counted_recovery(plan: Plan, trials: [Trial], at: Int) -> Bool {
 }
 
 // Whether the trial at `at` is the one to give the recovery rate. It's the last recovery that
-// cleared and counts, no ramp has been overloaded since, and the service has come back.
+// cleared and counts, no ramp or climb has been overloaded since, and the service has come back.
 pub spec fn is_due_recovery(plan: Plan, trials: [Trial], at: Int) -> Bool {
   is_counted_recovery(plan, trials, at)
     and (every later in at + 1..trials.size { not is_counted_recovery(plan, trials, later) })
-    and ramps_held_after(trials, at)
+    and steps_held_after(trials, at)
     and is_healed(plan, trials)
 }
 
-pub spec fn ramps_held_after(trials: [Trial], at: Int) -> Bool {
+pub spec fn steps_held_after(trials: [Trial], at: Int) -> Bool {
   every later, trial in trials {
-    if later > at and trial.purpose is :ramp { trial.decision is not :overloaded }
+    if later > at and trial.purpose is :ramp | :climb { trial.decision is not :overloaded }
   }
 }
 
@@ -237,9 +237,9 @@ pub fn recovery_rate(plan: Plan, trials: [Trial]) -> Finding? {
 
   for at, trial in reverse trials {
     invariant every later in at..trials.size { not is_counted_recovery(plan, trials, later) }
-    invariant ramps_held_after(trials, at - 1)
+    invariant steps_held_after(trials, at - 1)
 
-    if trial.purpose is :ramp and trial.is_overload() { return none }
+    if trial.purpose is :ramp | :climb and trial.is_overload() { return none }
     if trial.ends_recovery() and standing(plan, trials, at) is :counted {
       return finding_at(plan, trials, :recovery, at)
     }

@@ -28,11 +28,14 @@ fn recovery(rate: Rate) -> Trial { decided(:recovery, rate, :cleared) }
 
 const steady = decided(:baseline, 100, :cleared)
 const unsteady = decided(:baseline, 100, :repeat)
-const overload = decided(:climb, 400, :overloaded)
+const overload = decided(:narrow, 350, :overloaded)
 
 // The recovery rate, after a recovery at 300 that counts and then these trials.
 fn recovery_after(later: [Trial]) -> Int? {
-  recovery_rate(lone_pass_plan, [steady, overload, recovery(300), steady] + later)?.rate
+  recovery_rate(
+    lone_pass_plan,
+    [steady, decided(:climb, 400, :overloaded), recovery(300), steady] + later,
+  )?.rate
 }
 
 test "the recovery rate is that of the last recovery that cleared and counts" {
@@ -50,8 +53,8 @@ test "there is none until an overload has been followed by a recovery and then a
   expect recovery_after([overload, steady, recovery(300)]) is none
 }
 
-test "an overloaded ramp withdraws it, until another recovery counts" {
-  ramp = decided(:ramp, 400, :overloaded)
-  expect recovery_after([ramp, recovery(300), unsteady, steady]) is none
-  expect recovery_after([ramp, recovery(300), steady]) == 300
+test "an overloaded ramp or climb withdraws it, until another recovery counts" {
+  step = decided(each(Purpose.ramp, Purpose.climb), 400, :overloaded)
+  expect recovery_after([step, recovery(300), unsteady, steady]) is none
+  expect recovery_after([step, recovery(300), steady]) == 300
 }

@@ -1,7 +1,7 @@
 // What the recoveries so far show, and how one more trial changes that. None of this runs.
 
 import ./backing { ends_with_passes, is_borne_out, round_began_before }
-import ./evidence { Finding, backs, is_healed, ramps_held_after, shows_overload, shows_recovery }
+import ./evidence { Finding, backs, is_healed, steps_held_after, shows_overload, shows_recovery }
 import ./history { open_overload }
 import ./plan { Plan }
 import ./steps { step_below }
@@ -29,9 +29,9 @@ pub spec fn is_within_recoveries(trials: [Trial], rate: Int) -> Bool {
   }
 }
 
-// Whether the recovery at `at` is confirmed, and no ramp has been overloaded since.
+// Whether the recovery at `at` is confirmed, and no ramp or climb has been overloaded since.
 pub spec fn still_stands(trials: [Trial], at: Int) -> Bool {
-  is_confirmed(trials, at) and ramps_held_after(trials, at)
+  is_confirmed(trials, at) and steps_held_after(trials, at)
 }
 
 pub spec fn has_standing_recovery(trials: [Trial]) -> Bool {
@@ -100,7 +100,7 @@ pub proof fn add_to_recoveries(plan: Plan, trials: [Trial], next: Trial) {
   spec all = trials + [next]
   spec is_after_recovery = trials.last() is some(last) and shows_recovery(last)
   spec confirms = is_after_recovery and next.decision is :cleared
-  spec withdraws = next.purpose is :ramp and next.decision is :overloaded
+  spec withdraws = next.purpose is :ramp | :climb and next.decision is :overloaded
 
   claim has_standing_recovery(all)
     == (confirms or (has_standing_recovery(trials) and not withdraws))

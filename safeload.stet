@@ -10,7 +10,7 @@ import ./course { Course, Ending }
 import ./drift { is_steady }
 import ./evidence {
   Finding, Overload, Standing, backs, has_standing, is_best, is_between_steady_baselines,
-  is_counted_recovery, is_due_overload, is_healed, is_due_recovery, overload_rate, ramps_held_after,
+  is_counted_recovery, is_due_overload, is_healed, is_due_recovery, overload_rate, steps_held_after,
   recovery_rate, shows_recovery, standing, supported_rate, supports,
 }
 import ./goal { Gap }
@@ -238,9 +238,19 @@ export fn Search.report(self) -> Report {
   claim if result.recovery is some(finding) { backs(@plan, @trials, :recovery, finding) }
   claim is_best(@plan, @trials, result.supported)
   claim every at in 0..@trials.size {
-    (result.recovery?.last_trial == at) == is_due_recovery(@plan, @trials, at)
+    (result.recovery?.last_trial == at)
+      == (is_due_recovery(@plan, @trials, at) and result.supported is not none)
   } by {
     if is_due_recovery(@plan, @trials, at) { due_recovery_is_backed(self, at) }
+  }
+
+  // Without a starting rate, a recovery that's due never has to wait for a supported rate.
+  claim every at in 0..@trials.size {
+    if @plan.starting_rate == 0 and is_due_recovery(@plan, @trials, at) {
+      result.supported is not none
+    }
+  } by {
+    due_recovery_is_backed(self, at)
   }
 
   claim is_due_overload(@plan, @trials, result.supported, result.overload)
@@ -324,7 +334,8 @@ export fn Search.report(self) -> Report {
   Report {
     ending: @course.ending,
     supported: best,
-    recovery: recovery_rate(@plan, @trials),
+    // After a start that was too high, a recovery can count before any rate is supported.
+    recovery: if best is none { none } else { recovery_rate(@plan, @trials) },
     overload: overload_rate(@plan, @trials, best),
     evidence: List.filled_by(@trials.size, at => {
       Evidence { trial: @trials[at], standing: standing(@plan, @trials, at) }

@@ -3,7 +3,7 @@
 import ./default_plan { default_plan }
 import ./evidence { Finding, Overload }
 import ./fixtures { ms }
-import ./narrowing { Service, route, run, summary }
+import ./narrowing { Service, route, run, run_watched, summary }
 import ./plan { Plan }
 
 fn starting_at(starting_rate: Int) -> Plan { Plan { ..default_plan, starting_rate } }
@@ -172,4 +172,27 @@ test "a search that has to end for another reason supports no rate" {
   // Its last baseline fails, so the overload doesn't count either.
   expect summary(run(starting_at(5000), _ => Service { relief: 0 }))
     == "not_recovered after 10: none none none"
+}
+
+test "there is no recovery rate until there is a supported rate" {
+  reports = run_watched(Plan { ..starting_at(5000), resolution: 100 }, _ => Service {})
+  expect [10, 36, 37].map(trials => summary(reports[trials])) == [
+    "unfinished after 10: none none 5000",
+    "unfinished after 36: none none 4250",
+    "recovered after 37: 4125 3000 4187",
+  ]
+
+  weak = run(starting_at(5000), request => Service { is_generator_weak: 12 <= request.trial <= 14 })
+  expect summary(weak) == "generator_limited after 16: none none 5000"
+}
+
+test "an overload at the skipped step withdraws the recovery rate, even in a void round" {
+  report = run(starting_at(5000), request => match request.trial {
+    0..=11 => Service {}
+    12 => Service { capacity: 3600 }
+    16 => Service { latency: 100 * ms }
+    else => Service { capacity: 9000 }
+  })
+
+  expect summary(report) == "reached_ceiling after 42: 8000 none none"
 }

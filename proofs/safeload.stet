@@ -46,9 +46,9 @@ proof fn recovered_has_recovery(search: Search) {
   }
 }
 
-// If ramps have held since one recovery that counts, they have since the last.
+// If the steps have held since one recovery that counts, they have since the last.
 proof fn last_recovery_is_due(plan: Plan, trials: [Trial], at: Int) {
-  require is_counted_recovery(plan, trials, at), ramps_held_after(trials, at)
+  require is_counted_recovery(plan, trials, at), steps_held_after(trials, at)
   require is_healed(plan, trials)
   decreases trials.size - at
 
