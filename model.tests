@@ -165,10 +165,12 @@ fn model_report(scenario: Scenario) -> Report {
 
 fn Model.recovery_to_give(self) -> Finding? {
   recovery = try @recovery
+  if @supported.is_empty() { return none }
+
   var awaited: Purpose? = none
   for entry in @evidence[recovery.last_trial..] {
     trial = entry.trial
-    if trial.decision == :overloaded and trial.purpose == :ramp { return none }
+    if trial.decision == :overloaded and trial.purpose is :ramp | :climb { return none }
     if trial.decision == :overloaded and trial.purpose != :recovery { awaited = :recovery }
     if trial.decision == :cleared and trial.purpose == awaited {
       awaited = if awaited == :recovery { :baseline } else { none }
@@ -188,7 +190,8 @@ fn Model.search(edit self) -> Ending {
   for rate in plan.baseline_rate..plan.ceiling by plan.step_up { steps.push(rate) }
   steps.push(plan.ceiling)
 
-  var start = 0, next = 0, outcome: Ending? = none, gap_at_start = @gap
+  first = steps.find_last_where(step => step <= plan.starting_rate) else 0
+  var start = first, next = first, outcome: Ending? = none, gap_at_start = @gap
   loop {
     is_last_chance = @evidence.last() is some(last)
       and last.trial.purpose == :recovery
@@ -201,22 +204,23 @@ fn Model.search(edit self) -> Ending {
       continue
     }
 
-    if outcome == :recovered and @is_gap_wide() { outcome = none }
+    if outcome == :recovered and (@is_gap_wide() or @supported.is_empty()) { outcome = none }
     if outcome is some(ending) { return ending }
 
     start = next
     gap_at_start = @gap
     if @gap is none {
+      is_first = not @evidence.any(entry => entry.standing == :counted)
       (next, outcome) = @run_round(steps, start)
-      start = min(start, next)
+      if not is_first { start = min(start, next) }
       continue
     }
 
     round_began = @evidence.size
     outcome = @narrow(steps)
     for entry in @evidence[round_began..] {
-      if entry.trial.purpose == :ramp and entry.trial.decision == :overloaded {
-        start = steps.find(entry.trial.rate) else panic("a ramp is at a step")
+      if entry.trial.purpose is :ramp | :climb and entry.trial.decision == :overloaded {
+        start = steps.find(entry.trial.rate) else panic("those are at steps")
         gap_at_start = none
       }
     }
@@ -228,23 +232,30 @@ fn Model.is_gap_wide(self) -> Bool {
   resolution > 0 and @gap is some((bottom, top)) and top - bottom > resolution
 }
 
-// Runs a round of narrowing. Returns how the search would end if the gap were narrow enough.
+// Runs a round of narrowing, or climbs at the bottom of a gap that needs none. Returns how the
+// search would end if the gap were narrow enough, and a rate were supported.
 fn Model.narrow(edit self, steps: [Int]) -> Ending {
   plan = @scenario.plan
   var rate = plan.baseline_rate, cleared = 0
-  while cleared < plan.drift.rates_between_baselines and @is_gap_wide() {
+  while cleared == 0 or (cleared < plan.drift.rates_between_baselines and @is_gap_wide()) {
     (bottom, top) = @gap else panic("a gap is open")
-    middle = (bottom + top) / 2
-    rate = min(rate + plan.step_up, middle)
-    purpose: Purpose = if rate < middle { :ramp } else { :narrow }
+    (aim, target) = if @is_gap_wide() {
+      (Purpose.narrow, (bottom + top) / 2)
+    } else {
+      (Purpose.climb, bottom)
+    }
+
+    rate = min(rate + plan.step_up, target)
+    purpose: Purpose = if rate < target { :ramp } else { aim }
     match @decide(purpose, rate) {
+      :overloaded if rate == plan.baseline_rate => return :no_baseline
       :overloaded => {
         below = steps.filter(step => step < rate).max() else panic("it's above the baseline")
-        @gap = (if purpose == :ramp { below } else { bottom }, rate)
+        @gap = (if purpose == :narrow { bottom } else { below }, rate)
         return @recover(below)
       }
       :inconclusive => return if @fell_short() { :generator_limited } else { :never_settled }
-      :cleared | :repeat => if purpose == :narrow {
+      :cleared | :repeat => if purpose != :ramp {
         @gap = (rate, top)
         cleared += 1
       }
@@ -442,6 +453,36 @@ test "so do the first 3,000, which make every decision while narrowing, counted 
   for ending in Ending.all {
     expect endings.has(ending) or ending is :no_baseline | :reached_ceiling | :never_settled
   }
+}
+
+test "a generated search with a starting rate gives the model's report too" (seed: u32) {
+  scenario = Scenario.starting(seed)
+  expect scenario.run() == model_report(scenario)
+}
+
+test "so do the first 3,000, which make every decision at a skipped step, counted or void" {
+  set_time_limit(120s)
+  var met = Set<(Decision, Standing)>(), endings = Set<Ending?>()
+  for seed in 0..3000 {
+    scenario = Scenario.starting(u32(seed))
+    report = scenario.run()
+    expect report == model_report(scenario)
+
+    first_step = scenario.plan.first_step()
+    for entry in report.evidence {
+      if entry.trial.purpose == :climb and entry.trial.rate < first_step {
+        met.add((entry.trial.decision, entry.standing))
+        endings.add(report.ending)
+      }
+    }
+  }
+
+  for decision in Decision.all {
+    expect met.has((decision, :counted)) and met.has((decision, :voided))
+  }
+
+  // To reach the ceiling after that is rare here, and starting.tests has it.
+  for ending in Ending.all { expect endings.has(ending) or ending is :reached_ceiling }
 }
 
 // Without this, a change to the scenarios could leave the model with nothing hard to check.

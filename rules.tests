@@ -44,6 +44,11 @@ fn Settings.plan(self) -> Plan {
   }
 }
 
+// The same plan with a starting rate, which is the ceiling if `lead` would pass that.
+fn Settings.plan_from(self, lead: Span, resolution: Few) -> Plan {
+  Plan { ..@plan(), starting_rate: @baseline_rate + min(lead, @headroom), resolution }
+}
+
 // One trial, as the host saw it.
 data Seen { purpose: Purpose, rate: Int, behavior: Behavior }
 
@@ -109,6 +114,13 @@ fn expect_rules_hold(plan: Plan, report: Report, seen: [Seen]) {
     expect trial.rate <= plan.ceiling and trial.rate <= previous + plan.step_up
     expect at == 0 or trial.rate <= previous or is_good(seen[at - 1])
     expect trial.purpose is not :baseline or trial.rate == plan.baseline_rate
+  }
+
+  // Until something is breached, the next step above a climb is always above the starting rate.
+  for trial in seen[..seen.find_where(trial => is_breach(trial)) else seen.size] {
+    if trial.purpose is :climb and trial.rate < plan.ceiling {
+      expect min(trial.rate + plan.step_up, plan.ceiling) > plan.starting_rate
+    }
   }
 
   for finding in [report.supported, report.recovery].filter_map(found => found) {
@@ -199,6 +211,13 @@ test "and they hold while a search narrows" (settings: Settings, slack: Few, see
   }
 }
 
+test "and from any starting rate" (settings: Settings, lead: Span, resolution: Few, seed: u32) {
+  plan = settings.plan_from(lead, resolution)
+  for odds in [4, 8, 16] {
+    run_erratic(plan, seed, odds, (report, seen) => expect_rules_hold(plan, report, seen))
+  }
+}
+
 // Searches a service that's swamped by more than `capacity`, until the load is down to `relief`.
 fn run_predictable(plan: Plan, capacity: Int, relief: Int) -> Report {
   var search = Search.new(plan), is_swamped = false
@@ -252,4 +271,20 @@ test "narrowing closes in on a predictable service's capacity" (
   expect report.ending == :recovered and report.recovery is some(found) and found.rate <= relief
   expect report.overload is some(overload)
     and supported.rate <= capacity < overload.rate <= supported.rate + plan.resolution
+}
+
+test "a predictable service gets the same ending and rates from any starting rate" (
+  settings: Settings,
+  lead: Span,
+  resolution: Few,
+  spare: Span,
+  stickiness: Span,
+) {
+  plan = settings.plan_from(lead, resolution)
+  capacity = plan.baseline_rate + spare
+  relief = max(capacity - stickiness, plan.baseline_rate)
+  quick = run_predictable(plan, capacity, relief)
+  slow = run_predictable(Plan { ..plan, starting_rate: 0 }, capacity, relief)
+  expect quick.ending == slow.ending and quick.supported?.rate == slow.supported?.rate
+  expect quick.recovery?.rate == slow.recovery?.rate and quick.overload?.rate == slow.overload?.rate
 }

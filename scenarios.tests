@@ -71,6 +71,17 @@ pub fn Scenario.narrowing(seed: u32) -> Scenario {
   Scenario { ..scenario, plan: Plan { ..plan, resolution }, capacity }
 }
 
+// Either of those, with a starting rate that's on a step, just off one, or anywhere at all.
+pub fn Scenario.starting(seed: u32) -> Scenario {
+  var rng = random.new(Int(seed) + (1 << 32))
+  scenario = if rng.below(2) == 0 { Scenario.new(seed) } else { Scenario.narrowing(seed) }
+  plan = scenario.plan
+  headroom = plan.ceiling - plan.baseline_rate
+  whole_steps = plan.step_up * rng.below(headroom / plan.step_up + 1)
+  lead = pick(edit rng, [whole_steps, max(whole_steps - 1, 0), rng.below(headroom + 1), headroom])
+  Scenario { ..scenario, plan: Plan { ..plan, starting_rate: plan.baseline_rate + lead } }
+}
+
 fn draw_trial_rules(edit rng: Rng) -> TrialRules {
   limits = Limits {
     percentile: pick(edit rng, [500_000, 990_000, 999_000, whole]),
