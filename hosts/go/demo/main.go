@@ -18,18 +18,19 @@ func main() {
 	var staging cluster
 	ceiling := flag.Int64("ceiling", 8000, "the most requests a second that a trial may send")
 	resolution := flag.Int64("resolution", 0, "how close to an overload to narrow the supported rate, or 0 for no narrowing")
+	start := flag.Int64("start", 0, "the starting rate, such as the last supported rate, or 0 for none")
 	flag.Int64Var(&staging.capacity, "capacity", 4150, "the rate above which the cluster is swamped")
 	flag.Int64Var(&staging.relief, "relief", 3200, "the rate at which a swamped cluster recovers")
 	flag.Int64Var(&staging.generatorLimit, "generator", 10_000, "the most that the generator can send")
 	flag.Int64Var(&staging.noisyTrial, "noisy", -1, "the trial that a noisy neighbor disturbs")
 	flag.Parse()
 
-	if err := findSafeLoad(os.Stdout, *ceiling, *resolution, staging.generate); err != nil {
+	if err := findSafeLoad(os.Stdout, *ceiling, *resolution, *start, staging.generate); err != nil {
 		log.Fatal(err)
 	}
 }
 
-func findSafeLoad(out io.Writer, ceiling, resolution int64, generate safeload.Generator) error {
+func findSafeLoad(out io.Writer, ceiling, resolution, start int64, generate safeload.Generator) error {
 	plan := safeload.DefaultPlan(1000, ceiling, 1000, safeload.Limits{
 		Percentile: 99 * safeload.Percent,
 		Latency:    200 * time.Millisecond,
@@ -37,6 +38,7 @@ func findSafeLoad(out io.Writer, ceiling, resolution int64, generate safeload.Ge
 	})
 	plan.StepDown = 500
 	plan.Resolution = resolution
+	plan.StartingRate = start
 
 	report, err := safeload.Run(context.Background(), plan, generate)
 	if err != nil {

@@ -15,7 +15,7 @@ const Percent = 10_000
 // Start from DefaultPlan, and change what doesn't suit.
 type Plan struct {
 	// BaselineRate is a light load that the service is known to carry. Baselines run at it, and the
-	// climb starts there.
+	// climb's steps start there.
 	BaselineRate int64
 	// No trial runs above Ceiling.
 	Ceiling int64
@@ -26,6 +26,9 @@ type Plan struct {
 	// After an overload, the search closes in until the supported rate is within Resolution of one.
 	// That overloads the service several times more. Zero, the default, means no narrowing.
 	Resolution int64
+	// The climb begins at the highest of its steps that's at or below StartingRate, such as the last
+	// search's supported rate. It must be from BaselineRate to Ceiling, or zero, the default, for none.
+	StartingRate int64
 
 	Trial   TrialRules
 	Repeats RepeatRules
@@ -118,6 +121,7 @@ func (p Plan) toC() C.safeload_Settings {
 		step_up:                 C.int64_t(p.StepUp),
 		step_down:               C.int64_t(p.StepDown),
 		resolution:              C.int64_t(p.Resolution),
+		starting_rate:           C.int64_t(p.StartingRate),
 		percentile:              C.int64_t(p.Trial.Limits.Percentile),
 		latency_limit:           C.int64_t(p.Trial.Limits.Latency),
 		error_limit:             C.int64_t(p.Trial.Limits.Errors),

@@ -15,8 +15,9 @@ type Report struct {
 	// on the way up. It's nil if there is none. Check Ending too, since it outlasts a later drift.
 	Supported *Finding
 	// Recovery is the last counted rate at which the service was healthy again after an overload.
-	// It's nil if there is none, if a ramp has been overloaded since, or until the latest overload
-	// has been followed by a recovery and a steady baseline. It needn't mean that Ending is Recovered.
+	// It's nil if there is none, if Supported is, if a ramp or a climb has been overloaded since, or
+	// until the latest overload has been followed by a recovery and a steady baseline. It needn't
+	// mean that Ending is Recovered.
 	Recovery *Finding
 	// Overload is the latest counted overload on the way up. It's nil if there is none, or if the
 	// supported rate is at or above it.

@@ -95,6 +95,28 @@ func TestTheWidestGapAmongTheLargestRatesIsNarrowedToOneRequest(t *testing.T) {
 	expectEqual(t, report.Overload.Rate, int64(capacity+1))
 }
 
+func TestASupportedRateCanStartTheNextSearch(t *testing.T) {
+	limits := Limits{Percentile: 99 * Percent, Latency: 200 * time.Millisecond, Errors: 0.1 * Percent}
+	plan := DefaultPlan(1000, 50_000, 1000, limits)
+	service := above(41_500, taking(time.Second))
+	first := run(t, plan, service)
+	plan.StartingRate = first.Supported.Rate
+	second := run(t, plan, service)
+
+	expectEqual(t, []int64{first.Supported.Rate, second.Supported.Rate}, []int64{41_000, 41_000})
+	expectEqual(t, []int{len(first.Trials), len(second.Trials)}, []int{402, 48})
+}
+
+func TestTheLargestStartingRateCanBeTooHigh(t *testing.T) {
+	plan := DefaultPlan(1, math.MaxInt64, math.MaxInt64/2, testPlan().Trial.Limits)
+	plan.StartingRate, plan.Trial.Window = math.MaxInt64, time.Second
+	report := run(t, plan, above(math.MaxInt64-1, taking(time.Second)))
+
+	expectEqual(t, report.Ending, Recovered)
+	expectEqual(t, report.Supported.Rate, int64(1+math.MaxInt64/2))
+	expectEqual(t, report.Overload, &Overload{Rate: math.MaxInt64, Trial: 2})
+}
+
 func TestEachEndingArrives(t *testing.T) {
 	jittery := func(r Request) Reading { return answered(r, time.Duration(r.Reading%2)*50*time.Millisecond) }
 	after := func(trial int64, latency time.Duration) func(Request) Reading {

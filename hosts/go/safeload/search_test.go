@@ -54,6 +54,7 @@ func TestAnInvalidPlanSaysWhatIsWrong(t *testing.T) {
 		"step up":                      func(p *Plan) { p.StepUp = 0 },
 		"step down":                    func(p *Plan) { p.StepDown = -1 },
 		"resolution":                   func(p *Plan) { p.Resolution = -1 },
+		"starting rate":                func(p *Plan) { p.StartingRate = 451 },
 		"percentile":                   func(p *Plan) { p.Trial.Limits.Percentile = 101 * Percent },
 		"window":                       func(p *Plan) { p.Trial.Window = 0 },
 		"enough readings":              func(p *Plan) { p.Trial.MaxReadings = 2 },
