@@ -12,7 +12,16 @@ pub spec fn is_backed(plan: Plan, trials: [Trial], purpose: Purpose, rate: Int) 
   }
 }
 
-// Whether they will, if the next baseline is steady and nothing rules the rate out before then.
+pub spec fn is_supported(plan: Plan, trials: [Trial], rate: Int) -> Bool {
+  is_backed(plan, trials, :climb, rate) or is_backed(plan, trials, :narrow, rate)
+}
+
+// Whether they support this rate or a higher one.
+pub spec fn supports_from(plan: Plan, trials: [Trial], lowest: Int) -> Bool {
+  any rate: Int { rate >= lowest and is_supported(plan, trials, rate) }
+}
+
+// Whether they will back it, if the next baseline is steady and nothing rules it out before then.
 pub spec fn is_pending(plan: Plan, trials: [Trial], purpose: Purpose, rate: Int) -> Bool {
   opaque
   any finding: Finding {

@@ -2,8 +2,13 @@
 
 part proofs/course
 
-import ./backing { add_trial, is_backed, is_borne_out, is_pending, round_began_before }
+import ./backing {
+  add_trial, is_backed, is_borne_out, is_pending, is_supported, round_began_before, supports_from,
+}
 import ./evidence { is_healed, shows_recovery }
+import ./floors {
+  add_to_floors, is_counted_floor, is_pending_floor, supports_nothing, top_below_floor,
+}
 import ./goal { Gap, Goal }
 import ./history { follows_overload, keeps_to_open_rate, open_overload, open_verdicts }
 import ./overloads { add_to_overloads, is_pending_top, is_round_clean, is_top }
@@ -12,7 +17,10 @@ import ./recoveries {
   add_to_healing, add_to_recoveries, ends_with_recovery, has_recovered, has_standing_recovery,
   is_backed_at, is_within_recoveries, recoveries_rest_on, still_stands,
 }
-import ./steps { has_cleared_below, is_backed_below, is_step, step_below, steps_are_evenly_spaced }
+import ./steps {
+  has_cleared_between, is_backed_between, is_from_start, is_step, is_stop, step_below,
+  steps_are_evenly_spaced,
+}
 import ./streak { Decision, Streak }
 import ./trial { Purpose, Trial }
 import ./verdict { Verdict }
@@ -96,6 +104,17 @@ pub fn Course.after_baseline(edit self, plan: Plan, verdict: Verdict, is_steady:
 
   claim @is_sound(plan) and @rate <= old @rate + plan.step_up
   claim if @rate > old @rate { is_steady }
+
+  // A steady baseline after a recovery ends a search that neither narrows nor skips steps.
+  claim every trials: List<Trial> {
+    if (old self).rests_on(plan, trials)
+        and trials.last() is some(last)
+        and shows_recovery(last)
+        and is_steady {
+      @ending == :recovered or plan.resolution > 0 or plan.starting_rate > 0
+    }
+  }
+
   claim @work_left(plan) < (old self).work_left(plan)
   claim @highest_count() <= (old self).highest_count() + 1
   claim every trials: List<Trial>, next: Trial {
@@ -107,6 +126,7 @@ pub fn Course.after_baseline(edit self, plan: Plan, verdict: Verdict, is_steady:
     add_to_overloads(plan, trials, next)
     add_to_recoveries(plan, trials, next)
     add_to_healing(plan, trials, next)
+    add_to_floors(plan, trials, next)
   }
 
   if verdict.is_breach { @has_breached = true }
@@ -159,6 +179,7 @@ pub fn Course.after_trial(edit self, plan: Plan, verdict: Verdict) -> Decision {
     add_to_overloads(plan, trials, next)
     add_to_recoveries(plan, trials, next)
     add_to_healing(plan, trials, next)
+    add_to_floors(plan, trials, next)
   }
 
   claim if result is not :repeat and @ending is none { @streak.sums_up([]) }
@@ -169,6 +190,7 @@ pub fn Course.after_trial(edit self, plan: Plan, verdict: Verdict) -> Decision {
   }
 
   proof steps_are_evenly_spaced(plan, @rate)
+  proof steps_are_evenly_spaced(plan, step_below(plan, @rate))
   if verdict.is_breach { @has_breached = true }
 
   // A ramp's rate isn't in question, so one clear pass is enough to go on.
@@ -231,7 +253,7 @@ fn inconclusive_ending(verdict: Verdict) -> Ending {
 // the service has already needed that.
 fn Course.begin_recovery(edit self, plan: Plan, round: Round) {
   if @rate <= plan.baseline_rate {
-    @close(plan, Round { ..round, outcome: :no_baseline })
+    @close(plan, Round { ..round, frontier: :step(@rate), outcome: :no_baseline })
     return
   }
 
@@ -241,7 +263,7 @@ fn Course.begin_recovery(edit self, plan: Plan, round: Round) {
   gap = if @purpose is :narrow and round.frontier is :gap(wider) {
     Gap { ..wider, top: @rate }
   } else {
-    Gap { bottom: step, top: @rate, is_bottom_skipped: step < @lowest_step }
+    Gap { bottom: step, top: @rate, is_bottom_skipped: @rate <= @lowest_step }
   }
 
   @round = Round { ..round, frontier: :gap(gap) }

@@ -1,7 +1,7 @@
 // What a search is working on, on the way up.
 
 import ./plan { Plan, Rate }
-import ./steps { is_step, step_below }
+import ./steps { is_stop, step_below }
 import ./trial { Purpose }
 
 pub type Goal =
@@ -13,7 +13,7 @@ pub type Goal =
 // The service was overloaded at the top. It carried the bottom, unless the climb skipped that step.
 pub data Gap { bottom: Rate, top: Rate, is_bottom_skipped: Bool = false } where bottom < top
 
-fn Gap.is_wide(self, plan: Plan) -> Bool {
+pub fn Gap.is_wide(self, plan: Plan) -> Bool {
   plan.resolution > 0 and @top - @bottom > plan.resolution
 }
 
@@ -36,7 +36,7 @@ pub fn Goal.is_met(self, plan: Plan) -> Bool {
   not gap.is_wide(plan) and not gap.is_bottom_skipped
 }
 
-// Every step of the climb below this has to have cleared, before the goal is worked on.
+// The goal is only worked on once every step below this has cleared or been skipped.
 pub spec fn Goal.top(self) -> Int {
   match self {
     :step(rate) => rate
@@ -47,7 +47,8 @@ pub spec fn Goal.top(self) -> Int {
 // Whether a climb only stops at whole steps and at the ceiling, and a gap lies within one step.
 pub spec fn Goal.fits(self, plan: Plan) -> Bool {
   plan.baseline_rate <= @top() <= plan.ceiling and match self {
-    :step(rate) => is_step(plan, rate) or rate == plan.ceiling
+    :step(rate) => is_stop(plan, rate)
     :gap(gap) => plan.baseline_rate <= step_below(plan, gap.top) <= gap.bottom
+      and (not gap.is_bottom_skipped or gap.bottom == step_below(plan, gap.top))
   }
 }

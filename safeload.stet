@@ -5,7 +5,7 @@
 
 part proofs/safeload
 
-import ./backing { ends_with_passes, is_backed, is_borne_out }
+import ./backing { ends_with_passes, is_borne_out, supports_from }
 import ./course { Course, Ending }
 import ./drift { is_steady }
 import ./evidence {
@@ -13,6 +13,7 @@ import ./evidence {
   is_counted_recovery, is_due_overload, is_healed, is_due_recovery, overload_rate, steps_held_after,
   recovery_rate, shows_recovery, standing, supported_rate, supports,
 }
+import ./floors { supports_nothing }
 import ./goal { Gap }
 import ./history {
   follows_overload, follows_pass, has_breach_like, is_rightly_decided, keeps_to_open_rate,
@@ -25,7 +26,7 @@ import ./recoveries {
   has_standing_recovery, is_backed_at, is_confirmed, is_within_recoveries, still_stands,
 }
 import ./settings { InvalidPlan, Settings, settings_of }
-import ./steps { step_below }
+import ./steps { is_from_start, step_below }
 import ./streak { passes_in_a_row }
 import ./trial { Purpose, Trial }
 import ./verdict {
@@ -92,8 +93,8 @@ pub type Search {
     }
   }
 
-  // A recovery follows an overload. Without narrowing, it ends the search if the baseline after it
-  // is steady.
+  // A recovery follows an overload. Without narrowing or a starting rate, it ends the search if
+  // the baseline after it is steady.
   claim every at, trial in @trials {
     if trial.purpose is :recovery { follows_overload(@plan, @trials[..at], trial.rate) }
   }
@@ -102,6 +103,7 @@ pub type Search {
       @trials[at].purpose is :baseline
         and (@trials[at].decision is not :cleared
           or @plan.resolution > 0
+          or @plan.starting_rate > 0
           or (@course.ending == :recovered and at == @trials.size - 1))
     }
   }
@@ -113,6 +115,12 @@ pub type Search {
   // Narrowing waits for the service to come back.
   claim may_narrow(@plan, @trials, @course.purpose)
   claim every at, trial in @trials { may_narrow(@plan, @trials[..at], trial.purpose) }
+
+  // The climb only goes back to a skipped step after a breach.
+  claim keeps_to_start(@plan, @trials, @course.purpose, @course.rate)
+  claim every at, trial in @trials {
+    keeps_to_start(@plan, @trials[..at], trial.purpose, trial.rate)
+  }
 
   // What the course remembers is true of the trials.
   claim @course.is_sound(@plan)
@@ -141,6 +149,15 @@ spec fn may_narrow(plan: Plan, trials: [Trial], purpose: Purpose) -> Bool {
   purpose is not :narrow or (plan.resolution > 0 and is_healed(plan, trials))
 }
 
+// Whether a trial that follows these respects the starting rate. Until a limit has been breached,
+// no step lies above a climb's rate and at or below the starting rate.
+spec fn keeps_to_start(plan: Plan, trials: [Trial], purpose: Purpose, rate: Int) -> Bool {
+  opaque
+  purpose is not :climb
+    or (any trial in trials { trial.verdict.is_breach })
+    or is_from_start(plan, rate)
+}
+
 // What's left to do, weightiest first. Every reading lowers one part, and raises none before it.
 pub spec fn Search.work_left(self) -> (Int, Int, Int, Int, Int, Int, Int) {
   (baselines, top, room, distance, retries, passes) = @course.work_left(@plan)
@@ -165,6 +182,10 @@ export fn Search.next(self) -> Request? {
   claim (result is none) == (@course.ending is not none)
   claim if result is some(request) { may_follow(@plan, @trials, @trials.size, request.rate) }
   claim if result is some(request) { may_narrow(@plan, @trials, request.purpose) }
+  claim if result is some(request) {
+    keeps_to_start(@plan, @trials, request.purpose, request.rate)
+  }
+
   claim if result is some(request) { request.window == @plan.trial.window }
 
   if @course.ending is not none { return none }
@@ -222,6 +243,8 @@ export fn Search.record(edit self, request: Request, reading: Reading)
   spec before = @trials
   @trials.push(Trial { purpose, rate, readings, verdict, decision })
   prove @trials[..before.size] == before
+  proof @course.skips_as_asked(@plan)
+  prove keeps_to_start(@plan, @trials, @course.purpose, @course.rate)
   prove is_rightly_decided(@plan, @trials, before.size)
   prove (old @course).leads_to(@plan, before, @trials[before.size])
   prove open_verdicts(@trials)

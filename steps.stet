@@ -10,6 +10,24 @@ pub spec fn is_step(plan: Plan, rate: Int) -> Bool {
   rate >= plan.baseline_rate and (rate - plan.baseline_rate) % plan.step_up == 0
 }
 
+// Whether a climb can stop at this rate.
+pub spec fn is_stop(plan: Plan, rate: Int) -> Bool {
+  plan.baseline_rate <= rate <= plan.ceiling and (is_step(plan, rate) or rate == plan.ceiling)
+}
+
+// Whether this is the highest stop at or below the starting rate, or the baseline's if that's zero.
+pub spec fn is_first_step(plan: Plan, rate: Int) -> Bool {
+  is_stop(plan, rate)
+    and rate <= max(plan.starting_rate, plan.baseline_rate)
+    and is_from_start(plan, rate)
+}
+
+// Whether no stop lies above this rate, and at or below the starting rate.
+pub spec fn is_from_start(plan: Plan, rate: Int) -> Bool {
+  opaque
+  every higher in rate + 1..plan.starting_rate + 1 { not is_stop(plan, higher) }
+}
+
 // The highest step below a rate.
 pub spec fn step_below(plan: Plan, rate: Int) -> Int {
   opaque
@@ -20,16 +38,16 @@ pub spec fn step_below(plan: Plan, rate: Int) -> Int {
   rate - 1 - max(rate - plan.baseline_rate - 1, 0) % plan.step_up
 }
 
-// Whether every step below `top` could be recommended.
-pub spec fn is_backed_below(plan: Plan, trials: [Trial], top: Int) -> Bool {
-  every rate in plan.baseline_rate..top {
+// Whether every step from `bottom` to just below `top` could be recommended.
+pub spec fn is_backed_between(plan: Plan, trials: [Trial], bottom: Int, top: Int) -> Bool {
+  every rate in bottom..top {
     if is_step(plan, rate) { is_backed(plan, trials, :climb, rate) }
   }
 }
 
 // Whether they all could, once the next baseline has been steady.
-pub spec fn has_cleared_below(plan: Plan, trials: [Trial], top: Int) -> Bool {
-  every rate in plan.baseline_rate..top {
+pub spec fn has_cleared_between(plan: Plan, trials: [Trial], bottom: Int, top: Int) -> Bool {
+  every rate in bottom..top {
     if is_step(plan, rate) {
       is_backed(plan, trials, :climb, rate) or is_pending(plan, trials, :climb, rate)
     }
@@ -42,6 +60,16 @@ pub proof fn steps_are_evenly_spaced(plan: Plan, step: Int) {
   claim every rate in step + 1..step + plan.step_up {
     not (is_step(plan, step) and is_step(plan, rate))
   }
+}
+
+pub proof fn starting_rate_gives_step(plan: Plan) {
+  spec step = plan.starting_rate - max(plan.starting_rate - plan.baseline_rate, 0) % plan.step_up
+
+  claim is_step(plan, plan.baseline_rate)
+  claim if plan.starting_rate > 0 { is_step(plan, step) }
+  claim every higher in step + 1..plan.starting_rate + 1 { not is_step(plan, higher) }
+
+  steps_are_evenly_spaced(plan, step)
 }
 
 // No step lies between a rate and the step below it.

@@ -4,7 +4,11 @@ part of course
 
 // All that holds of a course by itself, whatever the trials were.
 pub spec fn Course.is_sound(self, plan: Plan) -> Bool {
-  @fits(plan) and @is_on_route(plan) and @keeps_to_goal(plan) and @is_fair()
+  @fits(plan)
+    and @is_on_route(plan)
+    and @keeps_to_goal(plan)
+    and @is_fair()
+    and @keeps_to_start(plan)
 }
 
 // Whether the rates that the course has in mind are all ones that the plan allows.
@@ -42,12 +46,20 @@ spec fn Course.is_on_route(self, plan: Plan) -> Bool {
 spec fn Course.keeps_to_goal(self, plan: Plan) -> Bool {
   round = @round else return @ending != :recovered and @ending != :reached_ceiling
   has_moved_on = match (round.start, round.frontier) {
-    (:step(rate), frontier) => rate <= frontier.top()
-    (:gap(wider), :gap(gap)) => wider.bottom <= gap.bottom and gap.top <= wider.top
+    (:step(rate), frontier) => rate <= frontier.top() or (round.is_first and frontier is :gap(_))
+    (:gap(wider), :gap(gap)) => wider.bottom <= gap.bottom
+      and gap.top <= wider.top
+      and (wider.is_bottom_skipped or not gap.is_bottom_skipped)
     (:gap(_), :step(_)) => false
   }
 
   if not has_moved_on { return false }
+  if round.start is :gap(gap)
+      and not gap.is_wide(plan)
+      and (@purpose is :recovery or round.is_last) {
+    return false
+  }
+
   if @ending == :recovered { return round.start.is_met(plan) }
   if @ending is not none { return true }
   if round.start.is_met(plan) { return false }
@@ -65,6 +77,25 @@ spec fn Course.keeps_to_goal(self, plan: Plan) -> Bool {
   (round.start is :gap(_) or round.recovery is not none)
     and (round.outcome == :recovered) == round.frontier.is_met(plan)
     and round.outcome is not some(:no_baseline | :reached_ceiling)
+}
+
+// Whether the course only goes below its first step after a breach of a limit, and knows which
+// steps it has skipped.
+spec fn Course.keeps_to_start(self, plan: Plan) -> Bool {
+  if not is_stop(plan, @lowest_step) or @lowest_step > plan.first_step() { return false }
+
+  round = @round else return @lowest_step == plan.first_step()
+  (@has_breached or (@lowest_step == plan.first_step() and round.frontier is :step(_)))
+    and (not round.is_first or round.start == :step(@lowest_step))
+    and @knows_skipped(round.start)
+    and @knows_skipped(round.frontier)
+}
+
+spec fn Course.knows_skipped(self, goal: Goal) -> Bool {
+  match goal {
+    :step(rate) => rate >= @lowest_step
+    :gap(gap) => not gap.is_bottom_skipped or gap.top <= @lowest_step
+  }
 }
 
 // Whether the course only blames the service, or is on its way to, after a breach of a limit.
@@ -90,7 +121,7 @@ pub spec fn Course.work_left(self, plan: Plan) -> (Int, Int, Int, Int, Int, Int)
   // An overload lowers the top, and a rate that clears leaves less room below it.
   (top, room) = match round.frontier {
     :step(rate) => (plan.ceiling + 1, plan.ceiling - rate)
-    :gap(gap) => (gap.top, gap.top - gap.bottom)
+    :gap(gap) => (gap.top, gap.top - gap.bottom + if gap.is_bottom_skipped { 1 } else { 0 })
   }
 
   if @purpose is :recovery { return (baselines, top, room + 1, @rate, retries, passes) }
@@ -116,6 +147,7 @@ pub spec fn Course.rests_on(self, plan: Plan, trials: [Trial]) -> Bool {
   @tracks_recovery(plan, trials)
     and @has_its_rate(plan, trials)
     and @has_its_steps(plan, trials)
+    and @has_its_floor(plan, trials)
     and @has_its_overload(plan, trials)
     and @has_its_gap(plan, trials)
     and @has_its_recoveries(plan, trials)
@@ -180,18 +212,36 @@ spec fn Course.has_its_overload(self, plan: Plan, trials: [Trial]) -> Bool {
   }
 }
 
-// Whether every step that the climb has left behind has cleared, and hasn't been ruled out since.
+// Whether every step that the climb has left behind, and didn't skip, has cleared, and hasn't been
+// ruled out since.
 spec fn Course.has_its_steps(self, plan: Plan, trials: [Trial]) -> Bool {
   round = @round else return true
-  is_backed_below(plan, trials, round.start.top())
-    and (@ending is not none or has_cleared_below(plan, trials, round.frontier.top()))
+  is_backed_between(plan, trials, @lowest_step, round.start.top())
+    and (@ending is not none
+      or has_cleared_between(plan, trials, @lowest_step, round.frontier.top()))
 }
 
-// Whether the bottom of a gap has cleared, and its top is the latest overload. That counts already
-// for the gap that the round began with.
+// Whether nothing has cleared below the lowest step, other than within a gap.
+spec fn Course.has_its_floor(self, plan: Plan, trials: [Trial]) -> Bool {
+  start = @round?.start else Goal.step(@lowest_step)
+  frontier = @round?.frontier else start
+  is_counted_floor(plan, trials, @floor(plan, start))
+    and is_pending_floor(trials, @floor(plan, frontier))
+}
+
+spec fn Course.floor(self, plan: Plan, goal: Goal) -> Int {
+  if goal is :gap(gap) and not gap.is_bottom_skipped {
+    min(@lowest_step, step_below(plan, gap.top))
+  } else {
+    @lowest_step
+  }
+}
+
+// Whether the bottom of a gap has cleared or was skipped, and its top is the latest overload. That
+// counts already for the gap that the round began with.
 spec fn Course.has_its_gap(self, plan: Plan, trials: [Trial]) -> Bool {
   round = @round else return true
-  if round.start is :gap(gap) and not is_proved_gap(plan, trials, gap) { return false }
+  if round.start is :gap(gap) and not @is_proved_gap(plan, trials, gap) { return false }
   if @ending is not none { return true }
 
   :gap(gap) = round.frontier else return true
@@ -201,15 +251,20 @@ spec fn Course.has_its_gap(self, plan: Plan, trials: [Trial]) -> Bool {
     is_pending_top(plan, trials, gap.top)
   }
 
-  has_top and (has_bottom(plan, trials, gap) or is_pending(plan, trials, :narrow, gap.bottom))
+  has_top
+    and (@has_bottom(plan, trials, gap)
+      or is_pending(plan, trials, :narrow, gap.bottom)
+      or is_pending(plan, trials, :climb, gap.bottom))
 }
 
-spec fn is_proved_gap(plan: Plan, trials: [Trial], gap: Gap) -> Bool {
-  has_bottom(plan, trials, gap) and is_top(plan, trials, gap.top)
+spec fn Course.is_proved_gap(self, plan: Plan, trials: [Trial], gap: Gap) -> Bool {
+  @has_bottom(plan, trials, gap) and is_top(plan, trials, gap.top)
 }
 
-spec fn has_bottom(plan: Plan, trials: [Trial], gap: Gap) -> Bool {
-  gap.bottom == step_below(plan, gap.top) or is_backed(plan, trials, :narrow, gap.bottom)
+spec fn Course.has_bottom(self, plan: Plan, trials: [Trial], gap: Gap) -> Bool {
+  gap.is_bottom_skipped
+    or @lowest_step <= gap.bottom == step_below(plan, gap.top)
+    or is_supported(plan, trials, gap.bottom)
 }
 
 // Whether a recovery stands for as long as a gap is being narrowed, and was below that gap.
@@ -219,6 +274,7 @@ spec fn Course.has_its_recoveries(self, plan: Plan, trials: [Trial]) -> Bool {
   some(:gap(gap)) = @round?.start else return not has_standing_recovery(trials)
   if has_standing_recovery(trials) {
     recoveries_rest_on(plan, trials, step_below(plan, gap.top))
+      and (plan.resolution > 0 or gap.is_bottom_skipped or @ending == :recovered)
   } else {
     @ending is some(ending) and ending is not :recovered
   }
@@ -233,6 +289,13 @@ spec fn Course.waits_to_heal(self, plan: Plan, trials: [Trial]) -> Bool {
   if @purpose is :baseline { has_recovered(trials) } else { is_healed(plan, trials) }
 }
 
+// Until there's a breach, the climb stays at its first step or above.
+pub proof fn Course.skips_as_asked(self, plan: Plan) {
+  require @is_sound(plan)
+
+  claim if @purpose is :climb and not @has_breached { is_from_start(plan, @rate) }
+}
+
 // What a search can conclude from its course.
 pub proof fn Course.shows(self, plan: Plan, trials: [Trial]) {
   require @is_sound(plan), @rests_on(plan, trials)
@@ -242,8 +305,13 @@ pub proof fn Course.shows(self, plan: Plan, trials: [Trial]) {
       is_backed_at(plan, trials, at)
         and open_overload(trials[..at]) is some(overload)
         and trials[at].rate <= step_below(plan, overload)
-        and is_backed(plan, trials, :climb, step_below(plan, overload))
+        and (supports_from(plan, trials, step_below(plan, overload))
+          or (@ending != :recovered and plan.starting_rate > 0 and supports_nothing(plan, trials)))
     }
+  }
+
+  claim if has_standing_recovery(trials) and plan.resolution == 0 and @ending != :recovered {
+    supports_nothing(plan, trials)
   }
 
   claim @has_its_overload(plan, trials)
@@ -252,8 +320,9 @@ pub proof fn Course.shows(self, plan: Plan, trials: [Trial]) {
     any gap: Gap {
       gap.top - gap.bottom <= plan.resolution
         and is_top(plan, trials, gap.top)
-        and (is_backed(plan, trials, :climb, gap.bottom)
-          or is_backed(plan, trials, :narrow, gap.bottom))
+        and is_supported(plan, trials, gap.bottom)
     }
   }
+
+  if @round?.start is some(:gap(gap)) { top_below_floor(plan, trials, gap.top, @lowest_step) }
 }

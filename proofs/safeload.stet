@@ -7,7 +7,6 @@ proof fn counted_recovery_is_confirmed(search: Search, at: Int) {
   require is_counted_recovery(search.plan, search.trials, at)
 
   claim is_confirmed(search.trials, at)
-  claim search.plan.resolution > 0 or search.course.ending == :recovered
 }
 
 // What the recovery that's due says about the rest of the search.
@@ -17,11 +16,14 @@ proof fn due_recovery_is_backed(search: Search, at: Int) {
 
   require is_due_recovery(plan, trials, at)
 
-  claim search.course.ending == :recovered or plan.resolution > 0
+  claim search.course.ending == :recovered or plan.resolution > 0 or supports_nothing(plan, trials)
   claim is_backed_at(plan, trials, at)
   claim open_overload(trials[..at]) is some(overload)
     and trials[at].rate <= step_below(plan, overload)
-    and is_backed(plan, trials, :climb, step_below(plan, overload))
+    and (supports_from(plan, trials, step_below(plan, overload))
+      or (search.course.ending != :recovered
+        and plan.starting_rate > 0
+        and supports_nothing(plan, trials)))
 
   counted_recovery_is_confirmed(search, at)
   search.course.shows(plan, trials)
@@ -34,6 +36,7 @@ proof fn recovered_has_recovery(search: Search) {
   require search.course.ending == :recovered
 
   claim any at in 0..trials.size { is_due_recovery(plan, trials, at) }
+  claim not supports_nothing(plan, trials)
 
   search.course.shows(plan, trials)
   prove every at in 0..trials.size {
