@@ -1,6 +1,6 @@
 // What the operator asks of a search.
 
-import ./steps { is_first_step, starting_rate_gives_step }
+import ./steps { is_first_step }
 
 // Requests per second.
 pub type Rate = Int where it >= 1
@@ -88,7 +88,7 @@ pub data Plan {
 // Where the climb begins. Its steps are the baseline rate, each whole step above that, and the
 // ceiling.
 pub fn Plan.first_step(self) -> Rate {
-  claim is_first_step(self, result) by { starting_rate_gives_step(self) }
+  claim is_first_step(self, result)
 
   if @starting_rate == 0 { return @baseline_rate }
   if @starting_rate == @ceiling { return @ceiling }

@@ -62,16 +62,6 @@ pub proof fn steps_are_evenly_spaced(plan: Plan, step: Int) {
   }
 }
 
-pub proof fn starting_rate_gives_step(plan: Plan) {
-  spec step = plan.starting_rate - max(plan.starting_rate - plan.baseline_rate, 0) % plan.step_up
-
-  claim is_step(plan, plan.baseline_rate)
-  claim if plan.starting_rate > 0 { is_step(plan, step) }
-  claim every higher in step + 1..plan.starting_rate + 1 { not is_step(plan, higher) }
-
-  steps_are_evenly_spaced(plan, step)
-}
-
 // No step lies between a rate and the step below it.
 pub proof fn shares_step_below(plan: Plan, lower: Int, higher: Int) {
   about step_below(plan, lower), step_below(plan, higher)

@@ -324,5 +324,6 @@ pub proof fn Course.shows(self, plan: Plan, trials: [Trial]) {
     }
   }
 
+  // If a gap's bottom was skipped, the overload at its top has left no rate supported.
   if @round?.start is some(:gap(gap)) { top_below_floor(plan, trials, gap.top, @lowest_step) }
 }
