@@ -11,6 +11,7 @@ cd hosts/go
 go run ./demo                  # a simulated cluster that's swamped above 4,150 requests a second
 go run ./demo -noisy 10        # the same, with a baseline that drifts
 go run ./demo -generator 2500  # the same, with a generator that can't keep up
+go run ./demo -start 4000      # the same, starting from the first search's supported rate
 go test ./...
 ```
 
@@ -83,7 +84,7 @@ func main() {
    - it directly follows a pass or a borderline pass at the same rate, and any of its readings is over a limit, or
    - the last of its readings that sent anything is over a limit, as when the service hangs and blocks the generator.
 2. **Baseline.** The first baseline that passes sets the standard for the environment.
-3. **Climb.** Each rate has to pass several times in a row before the next step up. A borderline result, an unsettled trial or a shortfall by the generator earns more trials.
+3. **Climb,** from the baseline rate or from the plan's [starting rate](#starting-rate). Each rate has to pass several times in a row before the next step up. A borderline result, an unsettled trial or a shortfall by the generator earns more trials.
 4. **Check for drift.** Every few rates, and at the end, the baseline is repeated. If it has moved, the trials since the last steady one are void, and are run again once it's back.
 5. **Recover.** After an overload, the rate drops to the last one that cleared, and then steps down until the service passes often enough again.
 6. **Narrow,** if the plan has a resolution. See [Narrowing](#narrowing).
@@ -98,6 +99,24 @@ The supported rate is as fine as your step up or your resolution, and the recove
 
 **Read the ending before you use a supported rate.** Only an overload on the way up withdraws a rate. So after "drifted", or an overload with no recovery rate, it's what the service carried earlier, and the service may now fail even the baseline. Such an overload can end as "generator limited" or "never settled" as well as "not recovered", so look for recovery trials in the evidence. A recovery rate can outlast a drift too.
 
+## Starting rate
+To skip the low steps of a cluster that you've searched before, set `plan.StartingRate`, in requests a second. Zero, the default, means none. Any other must be from the baseline rate to the ceiling.
+
+```go
+// After the next release. A report may have no supported rate, and then there's nothing to skip.
+plan.StartingRate = 0
+if report.Supported != nil {
+	plan.StartingRate = report.Supported.Rate
+}
+report, err = safeload.Run(context.Background(), plan, generate)
+```
+
+The climb's steps stay where they are: the baseline rate, each whole step above it, and the ceiling. It begins at the highest that's at or below the starting rate, so with a baseline and steps of 1,000, 4,125 begins it at 4,000. The first baseline still comes first, and the load then ramps through the skipped steps. They don't count toward the rates between baselines, and a void first round is run again from the same step. The demo takes 14 trials with `-start 4000`, and 24 without.
+
+**If the starting rate is too high,** the first step or a ramp below it is overloaded, and no rate is supported yet, since a ramp's passes never make a recommendation. The search recovers and narrows as usual. Then, unless a narrow rate has cleared, it ramps to the skipped step below the overload and climbs there. If that clears, a steady baseline ends the search as "recovered". If it's overloaded, the search recovers again and goes on below it. The same happens if a later ramp is overloaded at the first step or below. Try `go run ./demo -start 6000`.
+
+A search that ends in any other way before a rate has cleared, as when your generator can't reach the first step, gives no supported rate and no recovery rate. Search again from a lower starting rate.
+
 ## Narrowing
 To climb in big steps and then close in, set `plan.Resolution`, in requests a second. Zero, the default, means no narrowing.
 
@@ -108,7 +127,7 @@ An overload on the climb opens a gap, from the step below it to its own rate. On
 - If it's overloaded, it's the new top, and a recovery and a baseline follow. A recovery starts at the climb's step below the overload, or at the last recovery that cleared and counted if that's lower.
 - If it's inconclusive, the search ends as it does after an inconclusive climb.
 
-Once the gap is no wider than the resolution, a steady baseline ends the search as "recovered". With any other ending, the gap may be wider.
+Once the gap is no wider than the resolution, and its bottom has cleared, a steady baseline ends the search as "recovered". With any other ending, the gap may be wider.
 
 `go run ./demo -capacity 4500 -resolution 100` searches a cluster that slows past its latency limit at 4,346. The climb clears 4,000 and overloads 5,000. These are the trials that then decide each narrow rate:
 
@@ -128,7 +147,7 @@ overload:   4375 a second (trial 39)
 ## The three rates
 Ramps, climbs and narrow trials are "on the way up".
 - **The supported rate** is the highest that a climb or a narrow trial cleared, in trials that count, with no overload on the way up since at that rate or below.
-- **The recovery rate** is that of the last recovery that cleared and counts. There's none if a ramp has been overloaded since, or until the latest overload on the way up has been followed by a recovery that cleared and then a steady baseline, even in a void round. "Recovered" always comes with a recovery rate. With narrowing, so may another ending or an unfinished search, so **don't take a recovery rate to mean "recovered".**
+- **The recovery rate** is that of the last recovery that cleared and counts. There's none if there's no supported rate, if a ramp or a climb has been overloaded since, or until the latest overload on the way up has been followed by a recovery that cleared and then a steady baseline, even in a void round. "Recovered" always comes with a recovery rate. With narrowing, so may another ending or an unfinished search, so **don't take a recovery rate to mean "recovered".**
 - **The overload rate** is that of the latest counted trial that declared an overload on the way up. There's none if the supported rate is at or above it. An overload that's void or unchecked isn't given, though it may be lower.
 
 ## Drift
@@ -157,6 +176,7 @@ Proved of the Stet library, for every plan and every series of readings.
 - A reading is only refused if it's impossible, or isn't for the request that's waiting. A refused reading changes nothing.
 - No request is above the ceiling, or more than the permitted step above the trial before it. The rate only rises after a trial that passed.
 - No narrow trial is requested unless the resolution is above zero, and every overload on the way up has been followed by a recovery that cleared and then a steady baseline.
+- Until some trial has breached a limit, no climb is requested below the step that the starting rate gives.
 
 **Each trial**
 - A reading's latency is the lowest bucket bound that covers the percentile, and its share of errors is exact, rounded up to a part per million. So a reading is measured as over a limit exactly when its counts are.
@@ -171,7 +191,7 @@ Proved of the Stet library, for every plan and every series of readings.
 - A baseline that passes, with the same final readings in any order as the first that passed, is steady.
 - A supported rate or a recovery rate cleared, with the required number of passes in a row, all of them counted. No later trial on the way up was an overload at that rate or a lower one. The supported rate is the highest that meets all of this, and is only none if there is none.
 - Of those passes, only the first can have a reading over a limit, and only before its final readings.
-- The recovery rate and the overload rate are exactly as [The three rates](#the-three-rates) says.
+- The recovery rate and the overload rate are exactly as [The three rates](#the-three-rates) says. Without a starting rate, a recovery rate is never withheld for want of a supported rate.
 - A recovery rate is below an overload on the way up, with only recovery trials in between. It comes with a supported rate, which is at most a step below that overload and no lower than the recovery rate. No earlier recovery that cleared and counts was lower.
 - "Recovered" comes with a recovery rate. With a resolution of zero, no other report has one.
 - With a resolution above zero, "recovered" comes with an overload rate that's above the supported rate, by no more than the resolution.
@@ -179,8 +199,9 @@ Proved of the Stet library, for every plan and every series of readings.
 - A search only ends as "no baseline" if some trial breached a limit, and as "not recovered" if a recovery trial at the baseline rate did.
 
 **Only tested,** by examples and by whole searches against generated plans and services, which are compared trial for trial with a plain version in [model.tests](model.tests):
-- The route: that each step up is a whole one, that each narrow rate is the middle of its gap, where a recovery starts, how far each step down goes, where a void round starts again, and when baselines are run and retried.
+- The route: that the climb begins no higher than the starting rate's step, that each step up is a whole one, when a skipped step is climbed after all, that each narrow rate is the middle of its gap, where a recovery starts, how far each step down goes, where a void round starts again, and when baselines are run and retried.
 - That a search doesn't give up too soon, gives the right reason for ending in every other respect, and so finds the best rates that the steps and the resolution allow.
+- That a starting rate of zero changes nothing, and that a service that always behaves the same gets the same ending and rates from any starting rate.
 - How many trials a search takes. The proof that it ends gives no number.
 
 The Go package is only tested too, including canceling and goroutines that share a search.
