@@ -179,20 +179,23 @@ Proved of the Stet library, for every plan and every series of readings.
 - Until some trial has breached a limit, no climb is requested below the step that the starting rate gives.
 
 **Each trial**
-- A reading's latency is the lowest bucket bound that covers the percentile, and its share of errors is exact, rounded up to a part per million. So a reading is measured as over a limit exactly when its counts are.
+- A reading's latency is the lowest bucket bound that covers the percentile of its good answers. Its share of errors is exact, rounded up to a part per million. So a reading is measured as over a limit exactly when its counts are.
 - A trial ends as soon as its final readings agree, or at the most readings that the plan allows. They agree by the settle tolerance and the rule for stray errors.
-- It passes exactly when the generator kept up in all of its readings, to within the permitted shortfall, the final readings agree, and it breached no limit. A breach is a final reading over a limit, or an earlier one that step 1 above doesn't excuse. Whether it's borderline, a clear failure, a shortfall or unsettled is exact too.
-- A trial with a reading over a limit is a failure or a borderline one, unless a later reading sent something and kept within the limits.
-- A ramp, a climb, a narrow trial or a recovery keeps to its rate until that's decided. The rate clears once it has its passes in a row, with the extra ones if any trial was less than a clear pass. It's declared overloaded exactly when a trial clearly fails, or when its retries run out and one of its trials breached a limit.
+- It passes exactly when it breached no limit, its final readings agree, and no reading fell short by more than the plan permits. A breach is a reading over a limit, other than in a [warm-up](#how-a-search-goes).
+- Its verdict is always the one that its readings call for: a clear or borderline pass, a clear or borderline failure, a shortfall or unsettled.
+- A trial with a reading over a limit is a clear or borderline failure, unless a later reading sent something and kept within the limits.
+- A ramp, a climb, a narrow trial or a recovery keeps to its rate until that's decided. The rate clears once it has the required passes in a row, or one for a ramp. It needs the extra passes too if any of its trials was less than a clear pass. It's declared overloaded exactly when a trial clearly fails, or when its retries run out and one of its trials breached a limit.
 
 **The report**
 - It lists every finished trial, at the rate that was requested.
-- It marks a trial as counted exactly when the nearest baselines before and after it passed, and their middles agreed with that of the first baseline that passed, by the drift tolerance and the rule for stray errors. Its other standings are exact too.
+- It marks a trial as counted exactly when the nearest baselines before and after it passed, and their middles agreed with that of the first baseline that passed, by the drift tolerance and the rule for stray errors. It marks voided and unchecked trials, and steady and unsteady baselines, exactly too.
 - A baseline that passes, with the same final readings in any order as the first that passed, is steady.
-- A supported rate or a recovery rate cleared, with the required number of passes in a row, all of them counted. No later trial on the way up was an overload at that rate or a lower one. The supported rate is the highest that meets all of this, and is only none if there is none.
+- A supported rate or a recovery rate has cleared, with the required number of passes in a row, all of them counted. No later trial on the way up was an overload at that rate or a lower one.
 - Of those passes, only the first can have a reading over a limit, and only before its final readings.
-- The recovery rate and the overload rate are exactly as [The three rates](#the-three-rates) says. Without a starting rate, a recovery rate is never withheld for want of a supported rate.
-- A recovery rate is below an overload on the way up, with only recovery trials in between. It comes with a supported rate, which is at most a step below that overload and no lower than the recovery rate. No earlier recovery that cleared and counts was lower.
+- If any climb or narrow rate meets those conditions, the highest is the supported rate. A ramp's or a recovery's passes never make a supported rate.
+- The recovery rate and the overload rate are exactly as [The three rates](#the-three-rates) says. Only a search with a starting rate can lose its recovery rate by having no supported rate.
+- A recovery rate was found on the way down from an overload, and is below it. The supported rate is then at most a step below that overload.
+- A recovery rate is never above the supported rate, or above an earlier recovery that cleared and counts.
 - "Recovered" comes with a recovery rate. With a resolution of zero, no other report has one.
 - With a resolution above zero, "recovered" comes with an overload rate that's above the supported rate, by no more than the resolution.
 - "Reached ceiling" comes with the ceiling as its supported rate.
@@ -201,9 +204,12 @@ Proved of the Stet library, for every plan and every series of readings.
 **Only tested,** by examples and by whole searches against generated plans and services, which are compared trial for trial with a plain version in [model.tests](model.tests):
 - The route: that the climb begins no higher than the starting rate's step, that each step up is a whole one, when a skipped step is climbed after all, that each narrow rate is the middle of its gap, where a recovery starts, how far each step down goes, where a void round starts again, and when baselines are run and retried.
 - That a search doesn't give up too soon, gives the right reason for ending in every other respect, and so finds the best rates that the steps and the resolution allow.
-- That a starting rate of zero changes nothing, and that a service that always behaves the same gets the same ending and rates from any starting rate.
+- That a starting rate of zero changes nothing.
+- That any starting rate gives the same ending and rates, if the service fails at once above a fixed capacity, settles below it and recovers, and the generator keeps up. Otherwise a starting rate can change the answer, or [leave no supported rate](#starting-rate).
 - How many trials a search takes. The proof that it ends gives no number.
 
-The Go package is only tested too, including canceling and goroutines that share a search.
+The Go package is only tested too. That includes passing your plan and readings to the library, copying the report back, canceling, and goroutines that share a search.
+
+**A pass only covers the time that its trial ran.** A service that takes longer to fail, or whose latency creeps up within the settle tolerance, can pass at a rate that it can't sustain. With the default plan, a rate can clear in 90 seconds, and a ramp in 30. Use a longer window or more passes if your service is slow to show an overload.
 
 Plans and readings are checked at run time, as they come in. The proofs start from the readings as your generator reports them. The library has to take its word for what it sent, and can't stop it from sending more than was asked. It also takes each answer to be as slow as its bucket's bound, so give your histogram a bound at the latency limit, or a bucket that straddles the limit will count as over it.
