@@ -1,5 +1,30 @@
 # Reviews
 
+## 2027-01-07, at dc5d407
+**No bug found.** This review looked where the one below didn't.
+
+### What I tried
+I called the released library from Go modules that aren't committed.
+- **Earlier versions.** 60,000 searches with random faults and no starting rate match e2c80d8, from before starting rates, in every trial, ending and rate. Another 60,000 with no resolution either match b15fa18, from before narrowing. Each set reached all seven endings.
+- **A careless caller.** In 4,000 searches, I gave wrong requests, impossible readings and repeats around every reading, split and shuffled the buckets, reused their slice and took reports along the way. No final report changed.
+- **Stopping.** I stopped 150 searches at every reading, by a cancel or a generator's error. Each of the 8,571 reports was that of the readings before the stop.
+- **Percentiles.** 100,000 histograms with ties, empty buckets and huge counts agree with exact fractions.
+- **The Go process.** It works under cgocheck2, ASan, the race detector, the CPU profiler and constant garbage collection, and as a static or PIE build. Running out of memory gives `ErrAborted`, and spares another open search.
+- **A real service.** Over HTTP on loopback, ten workers that take 20 ms each got a supported rate of 562 and an overload at 600. They can carry only about 500, but that test's generator let the queue drain between readings, which `Generator`'s comment warns against.
+- **Services that depend on time:** a backlog, a cold start, a stall in each trial in turn, and healing after a fixed delay. See below.
+- **Cost.** 4,000 required passes, 4,000 readings to settle, 7,000 steps in one round and 20,000 failed baselines each take under a second. A report of 28,000 trials takes 43 ms. The worst that I could build, with 1,000 readings to settle and paired spikes, takes 4 s for 16,000 readings.
+
+### For the owner to decide
+None of these breaks a written rule, but each could hurt a user. The plan and the service are as in the review below, unless it says otherwise.
+
+1. **One stall on a ramp wipes out the supported rate.** Take a ceiling of 50,000, a capacity of 41,500 and a relief of 40,000, which give 41,000 in 403 trials, 260 of them ramps. Let trial 353 alone, a ramp at 2,000, take 900 ms for its 30 seconds. The search ends as "recovered", with a supported rate of 1,000 and an overload at 2,000, after three hours of passes at far higher rates. Starting at 41,000, a stall in trial 1 gives the same rates. Should a clear failure be tried again, at a rate that has cleared or was skipped?
+2. **The recovery rate can measure time, and not load.** Let the service heal a fixed time after the load drops, at any rate within its capacity. Delays of 0, 30, 60 and 90 seconds give recovery rates of 4,000, 3,000, 2,000 and 1,000. Two minutes gives "not recovered", though the last baseline is steady. Two and a half also lowers the supported rate to 3,000, and loses the overload rate. Should a recovery wait before it steps down, or README.md say to use a longer window?
+3. **A cold start can end the search.** Let only the first 30 seconds be slow. At 900 ms, with steps of 1,000, the baseline is retried and 4,000 is supported. With steps of 500, as in README.md's example, the first trial is a ramp, and the search ends there as "no baseline". At 75 ms, with steps of 1,000, the cold baseline sets the standard, and it's "drifted" with no rate. Should a first ramp be retried as a baseline is, and README.md say to warm the service first?
+4. **At low rates, one error is over the limit.** Divide the plan's and the service's rates by 100, and fail 0.03% of requests at random, against the limit of 0.1%. Only 81 searches of 200 support the right 40. Another 118 end as "recovered" with 10, 20 or 30. At the usual rates, all 200 are right. README.md warns that small readings hide a drift, but not that they invent overloads.
+5. **A Go tool that vendors its modules can't build.** Follow "Use it" in README.md, and then run `go mod vendor`. It copies the archive, but not the headers or the C files, so the build stops with "lib/safeload.h: No such file or directory". `-mod=mod` works. Does your tool vendor?
+
+If you build the library into lib/ under the temp folder, delete it afterward. cgo prefers that header to the package's own. With one from another version, the settings were shifted by a field, and valid plans were refused.
+
 ## 2027-01-07, at 2dae657
 **No bug found.**
 
