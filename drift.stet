@@ -74,7 +74,7 @@ spec fn repeats_reference(plan: Plan, trials: [Trial], readings: [Measurement]) 
 
 // Whether at most half of the readings are below this one, and fewer than half are above it, both
 // in latency and in errors.
-spec fn is_middle(readings: [Measurement], this: Measurement) -> Bool {
+pub spec fn is_middle(readings: [Measurement], this: Measurement) -> Bool {
   2 * readings.count(other => is_faster(other, this)) <= readings.size
     and 2 * readings.count(other => is_faster(this, other)) < readings.size
     and 2 * readings.count(other => fails_less(other, this)) <= readings.size

@@ -23,6 +23,16 @@ pub spec fn open_verdicts(trials: [Trial]) -> [Verdict] {
   if is_undecided(last) { open_verdicts(trials[..trials.size - 1]) + [last.verdict] } else { [] }
 }
 
+// Whether the trial is a pass that the next could join.
+pub spec fn is_open_pass(trial: Trial) -> Bool { is_undecided(trial) and trial.verdict.is_pass }
+
+// Whether the trial at `first` began the passes in a row that a pass at `at` is part of.
+pub spec fn begins_row(trials: [Trial], first: Int, at: Int) -> Bool {
+  0 <= first <= at <= trials.size
+    and (first == 0 or not is_open_pass(trials[first - 1]))
+    and every between in first..at { is_open_pass(trials[between]) }
+}
+
 // Whether the decision on the trial at `at` is the one that the verdicts call for.
 pub spec fn is_rightly_decided(plan: Plan, trials: [Trial], at: Int) -> Bool {
   trial = trials.get(at) else return false

@@ -85,6 +85,11 @@ fn run_erratic(plan: Plan, seed: u32, odds: Int, check: fn(Report, [Seen])) {
 
 fn is_good(trial: Seen) -> Bool { trial.behavior is :healthy | :near_limit | :slower }
 
+// Ranks the good behaviors, whose latencies are further apart than the settle tolerance.
+fn slowness(trial: Seen) -> Int {
+  [Behavior.healthy, :slower, :near_limit].find(trial.behavior) else panic("it's a good trial")
+}
+
 fn is_breach(trial: Seen) -> Bool { trial.behavior is :over_limit | :swamped | :erroring }
 
 fn is_on_way_up(trial: Seen) -> Bool { trial.purpose is :ramp | :climb | :narrow }
@@ -128,6 +133,14 @@ fn expect_rules_hold(plan: Plan, report: Report, seen: [Seen]) {
     for at in finding.first_trial..=finding.last_trial {
       expect seen[at].rate == finding.rate and counts_as_pass(seen, at)
     }
+
+    // The host can't always tell where a row began, so that's taken from the verdicts.
+    before_row = report.evidence[..finding.last_trial].find_last_where(entry => {
+      entry.trial.decision is not :repeat or not entry.trial.verdict.is_pass
+    }) else panic("a steady baseline comes first")
+
+    row = seen[before_row + 1..finding.last_trial + 1]
+    expect row.all(trial => slowness(trial) <= slowness(row[0]))
   }
 
   if report.supported is some(supported) {

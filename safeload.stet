@@ -16,7 +16,7 @@ import ./evidence {
 import ./floors { supports_nothing }
 import ./goal { Gap }
 import ./history {
-  follows_overload, follows_pass, has_breach_like, is_rightly_decided, keeps_to_open_rate,
+  begins_row, follows_overload, follows_pass, has_breach_like, is_rightly_decided, keeps_to_open_rate,
   open_overload, open_verdicts,
 }
 import ./overloads { is_top }
@@ -25,6 +25,7 @@ import ./reading { BadReading, Measurement, Reading, is_impossible, measure }
 import ./recoveries {
   has_standing_recovery, is_backed_at, is_confirmed, is_within_recoveries, still_stands,
 }
+import ./rise { is_rise }
 import ./settings { InvalidPlan, Settings, settings_of }
 import ./steps { is_from_start, step_below }
 import ./streak { passes_in_a_row }
@@ -298,6 +299,10 @@ export fn Search.report(self) -> Report {
   claim if result.supported is some(finding) { hides_no_stall(@plan, @trials, finding) }
   claim if result.recovery is some(finding) { hides_no_stall(@plan, @trials, finding) }
 
+  // Nor does a growing queue.
+  claim if result.supported is some(finding) { hides_no_rise(@plan, @trials, finding) }
+  claim if result.recovery is some(finding) { hides_no_rise(@plan, @trials, finding) }
+
   // These two endings come with their rates.
   claim if result.ending == :reached_ceiling { result.supported?.rate == @plan.ceiling }
   claim if result.ending == :recovered { result.recovery is not none } by {
@@ -374,6 +379,18 @@ spec fn hides_no_stall(plan: Plan, trials: [Trial], finding: Finding) -> Bool {
         is_within(plan.trial.limits, reading)
           or (at == finding.first_trial
             and position < trial.readings.size - plan.trial.settle_readings)
+      }
+    }
+  }
+}
+
+// Whether a finding's passes are all in one row, and none has risen above the pass that began it.
+// That one comes before them if the rate needed extra passes.
+spec fn hides_no_rise(plan: Plan, trials: [Trial], finding: Finding) -> Bool {
+  any first in 0..finding.first_trial + 1 {
+    begins_row(trials, first, finding.last_trial) and every at, trial in trials {
+      if first <= at <= finding.last_trial {
+        not is_rise(plan.trial, trials[first].readings, trial.readings)
       }
     }
   }
