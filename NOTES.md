@@ -22,6 +22,7 @@
 16. I'm never given a recovery rate above my supported rate, or above a recovery that cleared and counted earlier.
 17. With a starting rate of zero, no step is skipped: every trial, ending and rate is as it was before plans had one.
 18. As long as every trial has passed, no climb trial runs below the step that my starting rate gives.
+19. Of the passes behind a recommended rate, none has a middle latency more than my settle tolerance above that of the pass that began their row.
 
 Ramps, climbs and narrow trials are all "on the way up".
 

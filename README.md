@@ -84,7 +84,7 @@ func main() {
    - it directly follows a pass or a borderline pass at the same rate, and any of its readings is over a limit, or
    - the last of its readings that sent anything is over a limit, as when the service hangs and blocks the generator.
 2. **Baseline.** The first baseline that passes sets the standard for the environment.
-3. **Climb,** from the baseline rate or from the plan's [starting rate](#starting-rate). Each rate has to pass several times in a row before the next step up. A borderline result, an unsettled trial or a shortfall by the generator earns more trials.
+3. **Climb,** from the baseline rate or from the plan's [starting rate](#starting-rate). Each rate has to pass several times in a row before the next step up. A borderline result, an unsettled trial or a shortfall by the generator earns more trials. So does a [latency that keeps rising](#a-rising-latency).
 4. **Check for drift.** Every few rates, and at the end, the baseline is repeated. If it has moved, the trials since the last steady one are void, and are run again once it's back.
 5. **Recover.** After an overload, the rate drops to the last one that cleared, and then steps down until the service passes often enough again.
 6. **Narrow,** if the plan has a resolution. See [Narrowing](#narrowing).
@@ -149,6 +149,11 @@ Ramps, climbs and narrow trials are "on the way up".
 - **The supported rate** is the highest that a climb or a narrow trial cleared, in trials that count, with no overload on the way up since at that rate or below.
 - **The recovery rate** is that of the last recovery that cleared and counts. There's none if there's no supported rate, if a ramp or a climb has been overloaded since, or until the latest overload on the way up has been followed by a recovery that cleared and then a steady baseline, even in a void round. "Recovered" always comes with a recovery rate. With narrowing, so may another ending or an unfinished search, so **don't take a recovery rate to mean "recovered".**
 - **The overload rate** is that of the latest counted trial that declared an overload on the way up. There's none if the supported rate is at or above it. An overload that's void or unchecked isn't given, though it may be lower.
+
+## A rising latency
+A queue can grow too slowly for one trial's readings to disagree. So while a ramp, climb, narrow or recovery rate is being decided, each trial that would pass, clearly or not, is compared with the first of the passes in a row that it would join. If its middle latency, taken as for [drift](#drift), is higher by more than the settle tolerance, its verdict is "unsettled". That uses a retry and breaks the row. Errors, falling latencies and baselines aren't compared this way.
+
+**A slower rise still goes unnoticed.** With the default plan and a tolerance of 20 ms, a rate can clear while its latency gains 3 ms with every reading. More required passes sharpen the check, and with just one, a rate's first trial can clear it with nothing to compare.
 
 ## Drift
 A baseline is compared with the first that passed by the middle of their final readings.

@@ -98,6 +98,9 @@ pub fn Course.new(plan: Plan) -> Course {
   Course { rate, purpose, recovery_limit: plan.ceiling, lowest_step: plan.first_step() }
 }
 
+// How many passes in a row the rate that's in question has had. Baselines don't make a row.
+pub fn Course.passes(self) -> Count { @streak.passes }
+
 // Takes the verdict on a baseline, and moves on to the next trial or to an ending.
 pub fn Course.after_baseline(edit self, plan: Plan, verdict: Verdict, is_steady: Bool) -> Decision {
   proved require @is_sound(plan) and @purpose is :baseline and @ending is none

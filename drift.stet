@@ -27,7 +27,7 @@ pub fn is_steady(plan: Plan, trials: [Trial], verdict: Verdict, readings: [Measu
 
 // The reading with the middle errors, but given the middle latency, which may be another's. Of two
 // in the center, the middle is the higher.
-fn middle(readings: [Measurement]) -> Measurement {
+pub fn middle(readings: [Measurement]) -> Measurement {
   require not readings.is_empty()
 
   claim is_middle(readings, result)

@@ -2,6 +2,8 @@
 
 import ./evidence { is_steady_baseline }
 import ./plan { Plan }
+import ./reading { Measurement }
+import ./rise { is_rise }
 import ./steps { step_below }
 import ./streak { due_decision }
 import ./trial { Purpose, Trial }
@@ -31,6 +33,14 @@ pub spec fn begins_row(trials: [Trial], first: Int, at: Int) -> Bool {
   0 <= first <= at <= trials.size
     and (first == 0 or not is_open_pass(trials[first - 1]))
     and every between in first..at { is_open_pass(trials[between]) }
+}
+
+// Whether a pass with these readings would join a row, and has risen above the pass that began it.
+pub spec fn rises_above_row(plan: Plan, trials: [Trial], readings: [Measurement]) -> Bool {
+  opaque
+  any first in 0..trials.size {
+    begins_row(trials, first, trials.size) and is_rise(plan.trial, trials[first].readings, readings)
+  }
 }
 
 // Whether the decision on the trial at `at` is the one that the verdicts call for.

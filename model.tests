@@ -78,6 +78,25 @@ fn is_short(rules: TrialRules, rate: Int, reading: Measurement) -> Bool {
   (owed_thousandths - reading.sent * 1000) * million > owed_thousandths * rules.max_shortfall
 }
 
+// Whether a trial that would pass with these final readings is too slow to join the passes that the
+// `earlier` trials end with.
+fn has_crept_up(rules: TrialRules, earlier: [Evidence], final: [Measurement]) -> Bool {
+  var first: Trial? = none
+  for entry in reverse earlier {
+    trial = entry.trial
+    if trial.purpose == :baseline or trial.decision != :repeat or not is_pass(trial.verdict) {
+      break
+    }
+
+    first = trial
+  }
+
+  began = first else return false
+  then = middle_of(began.readings.last_items(rules.settle_readings)).latency else return false
+  now = middle_of(final).latency else return false
+  now > then + rules.settle_tolerance.latency
+}
+
 // Takes the readings of the trial that comes after the `earlier` ones, and judges them.
 fn run_trial(
   scenario: Scenario,
@@ -113,7 +132,7 @@ fn run_trial(
     :borderline_fail
   } else if readings.any(reading => is_short(rules, rate, reading)) {
     :fell_short
-  } else if not is_settled {
+  } else if not is_settled or has_crept_up(rules, earlier, final) {
     :unsettled
   } else if count_over(rules, -rules.borderline_margin, final) > 0 {
     :borderline_pass
@@ -486,7 +505,7 @@ test "so do the first 3,000, which make every decision at a skipped step, counte
 }
 
 // Without this, a change to the scenarios could leave the model with nothing hard to check.
-test "the scenarios have warm-ups, stalls, hangs, stray errors and lone shortfalls that decide a trial" {
+test "the scenarios have warm-ups, stalls, hangs, stray errors, rises and lone shortfalls that decide a trial" {
   var met = Set<Text>()
   for seed in 0..300 {
     scenario = Scenario.new(u32(seed))
@@ -508,6 +527,10 @@ test "the scenarios have warm-ups, stalls, hangs, stray errors and lone shortfal
         if at == 0 { met.add("hang") }  // The first trial always has a warm-up.
       }
 
+      if trial.verdict is :unsettled and are_alike(rules.settle_tolerance, final, final) {
+        met.add("rise")
+      }
+
       if trial.verdict is :fell_short and shortfalls == 1 {
         is_final = final.any(reading => is_short(rules, trial.rate, reading))
         met.add(if is_final { "late shortfall" } else { "early shortfall" })
@@ -516,7 +539,9 @@ test "the scenarios have warm-ups, stalls, hangs, stray errors and lone shortfal
   }
 
   for verdict in Verdict.all { expect met.has(verdict.name) }
-  for kind in ["warm-up", "stall", "hang", "stray errors", "early shortfall", "late shortfall"] {
+  for kind in [
+    "warm-up", "stall", "hang", "stray errors", "rise", "early shortfall", "late shortfall",
+  ] {
     expect met.has(kind)
   }
 }

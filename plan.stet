@@ -34,6 +34,7 @@ pub data TrialRules {
   // How long each reading takes.
   window: Nanos,
   // A trial has settled once this many readings in a row count as the same, by `settle_tolerance`.
+  // Its latency is also how far a pass may rise above the first of the passes in a row at its rate.
   settle_readings: Int,
   settle_tolerance: Tolerance,
   // A trial ends after this many readings, even if it hasn't settled.

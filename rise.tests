@@ -45,3 +45,56 @@ test "a trial that rises further is unsettled, and breaks the row" {
   expect summary(report) == "recovered after 16: 4000 3000 5000"
   expect report.supported == Finding { rate: 4000, first_trial: 7, last_trial: 9 }
 }
+
+test "a borderline pass is compared too" {
+  report = run_taking(from_4000, 3, [170, 190, 191])
+  expect verdicts(report, 3, 5) == "passed borderline_pass unsettled"
+}
+
+test "the row's first pass counts, even if it isn't one of those behind the rate" {
+  report = run_taking(from_4000, 3, [160, 181, 160, 170, 180, 181])
+  expect verdicts(report, 3, 8) == "passed unsettled passed passed passed unsettled"
+}
+
+test "ramps, recoveries and narrow trials are compared as climbs are" {
+  // A ramp only has a row if it needs an extra pass.
+  ramp = run_taking(from_4000, 1, [205, 50, 71])
+  expect route(ramp, 1).starts_with("ra2000 ".repeat(5) + "ra3000")
+  expect verdicts(ramp, 1, 5) == "borderline_fail passed unsettled passed passed"
+
+  recovery = run_taking(from_4000, 8, [50, 71])
+  expect verdicts(recovery, 8, 9) == "passed unsettled"
+  expect recovery.recovery == Finding { rate: 3000, first_trial: 11, last_trial: 13 }
+
+  narrow = run_taking(Plan { ..from_4000, resolution: 100 }, 31, [50, 71])
+  expect verdicts(narrow, 31, 32) == "passed unsettled"
+  expect narrow.supported == Finding { rate: 4125, first_trial: 34, last_trial: 36 }
+}
+
+test "a baseline neither begins a row nor joins one" {
+  plan = Plan { ..default_plan, ceiling: 1000 }
+  expect verdicts(run_taking(plan, 1, [100, 100, 100]), 0, 4) == "passed ".repeat(4) + "passed"
+
+  // These baselines have drifted, but they pass.
+  expect verdicts(run_taking(plan, 4, [100, 150]), 3, 5) == "passed passed passed"
+}
+
+test "trials are compared by the middle of their final readings" {
+  (millis, verdict) =
+    each(([60, 80, 70], "passed"), ([71, 60, 80], "unsettled"), ([150, 150, 50, 50, 50], "passed"))
+
+  report = run(from_4000, request => {
+    Service { latency: if request.trial == 4 { millis[request.reading] * ms } else { 50 * ms } }
+  })
+
+  expect verdicts(report, 4, 4) == verdict
+  expect report.evidence[4].trial.readings.size == millis.size
+}
+
+test "errors aren't compared, and nor is a trial with no latency" {
+  usual = Measurement { elapsed: 0, sent: 100_000, failed: 0, error_share: 0, latency: 50 * ms }
+  erring = Measurement { ..usual, failed: 90, error_share: 900 }
+  silent = Measurement { ..usual, sent: 0, latency: none }
+  (first, later) = each((usual, erring), (usual, silent), (silent, usual))
+  expect not has_risen(default_plan.trial, [first, first, first], [later, later, later])
+}

@@ -16,8 +16,8 @@ import ./evidence {
 import ./floors { supports_nothing }
 import ./goal { Gap }
 import ./history {
-  begins_row, follows_overload, follows_pass, has_breach_like, is_rightly_decided, keeps_to_open_rate,
-  open_overload, open_verdicts,
+  begins_row, follows_overload, follows_pass, has_breach_like, is_rightly_decided,
+  keeps_to_open_rate, open_overload, open_verdicts, rises_above_row,
 }
 import ./overloads { is_top }
 import ./plan { Plan }
@@ -25,13 +25,14 @@ import ./reading { BadReading, Measurement, Reading, is_impossible, measure }
 import ./recoveries {
   has_standing_recovery, is_backed_at, is_confirmed, is_within_recoveries, still_stands,
 }
-import ./rise { is_rise }
+import ./rise { has_risen, is_rise }
 import ./settings { InvalidPlan, Settings, settings_of }
 import ./steps { is_from_start, step_below }
 import ./streak { passes_in_a_row }
 import ./trial { Purpose, Trial }
 import ./verdict {
-  breaches_limit, deserves, earns_pass, hides_no_hang, is_complete, is_far_over, is_within, judge,
+  Verdict, breaches_limit, deserves, earns_pass, hides_no_hang, is_complete, is_far_over, is_within,
+  judge,
 }
 
 // Asks the generator to send `rate` requests a second for `window` nanoseconds, and to report what
@@ -76,10 +77,16 @@ pub type Search {
   claim every trial in @trials { is_complete(@plan.trial, trial.readings) }
   claim every at, trial in @trials {
     trial.verdict.is_pass
-      == earns_pass(@plan.trial, trial.rate, trial.readings, follows_pass(@trials, at))
+      == (earns_pass(@plan.trial, trial.rate, trial.readings, follows_pass(@trials, at))
+        and not rises_above_row(@plan, @trials[..at], trial.readings))
   }
   claim every at, trial in @trials {
-    deserves(@plan.trial, trial.rate, trial.readings, follows_pass(@trials, at), trial.verdict)
+    if earns_pass(@plan.trial, trial.rate, trial.readings, follows_pass(@trials, at))
+        and rises_above_row(@plan, @trials[..at], trial.readings) {
+      trial.verdict is :unsettled
+    } else {
+      deserves(@plan.trial, trial.rate, trial.readings, follows_pass(@trials, at), trial.verdict)
+    }
   }
   claim every trial in @trials {
     trial.verdict.is_breach or hides_no_hang(@plan.trial.limits, trial.readings)
@@ -230,7 +237,13 @@ export fn Search.record(edit self, request: Request, reading: Reading)
 
   @readings.push(measure(reading, @plan.trial.limits.percentile))
   is_warm = @trials.last() is some(last) and last.verdict.is_pass and last.rate == @course.rate
-  verdict = judge(@plan.trial, @course.rate, @readings, is_warm) else return
+  by_itself = judge(@plan.trial, @course.rate, @readings, is_warm) else return
+
+  // A slow rise only shows against the first of the passes in a row.
+  is_rising = by_itself.is_pass
+    and @trials.last_items(@course.passes()).first() is some(first)
+    and has_risen(@plan.trial, first.readings, @readings)
+  verdict: Verdict = if is_rising { :unsettled } else { by_itself }
 
   purpose = @course.purpose
   rate = @course.rate

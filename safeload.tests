@@ -123,7 +123,9 @@ test "after a drift that passes, the round is run again" {
 
 test "a drift that lasts ends the search" {
   search = run(small_plan, request => if request.trial >= 4 { :slower } else { :healthy })
-  expect search.route() == "{first_round} ba100 ba100"
+
+  // It begins in the middle of a row, which it breaks.
+  expect search.route() == "ba100 cl100 cl100 {"cl200 ".repeat(5)}cl300 cl300 ba100 ba100 ba100"
   expect search.course.ending == :drifted
 }
 

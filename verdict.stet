@@ -14,7 +14,8 @@ pub table Verdict | is_pass: Bool | is_breach: Bool {
   failed          | false         | true
   // The generator didn't send the load that it was asked for.
   fell_short      | false         | false
-  // The final readings were within the limits, but never agreed.
+  // The final readings were within the limits, but never agreed. Or they did, but their latency had
+  // risen too far since the first of the passes in a row.
   unsettled       | false         | false
 }
 

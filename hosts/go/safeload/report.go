@@ -112,7 +112,9 @@ const (
 	Failed Verdict = "failed"
 	// FellShort means that the generator didn't send the load that it was asked for.
 	FellShort Verdict = "fell short"
-	// Unsettled means that the final readings were within the limits, but never agreed.
+	// Unsettled means that the final readings were within the limits, but never agreed. Or they
+	// did, but their middle latency was more than the settle tolerance above that of the first of
+	// the passes in a row that the trial would have joined.
 	Unsettled Verdict = "unsettled"
 )
 
