@@ -58,6 +58,10 @@ pub fn route(report: Report, start: Int) -> Text {
     .join(" ")
 }
 
+pub fn verdicts(report: Report, first: Int, last: Int) -> Text {
+  report.evidence[first..last + 1].map(entry => entry.trial.verdict.name).join(" ")
+}
+
 const ramps = "ra2000 ra3000 ra4000"
 const recovery = "re3000 re3000 re3000 ba1000"
 

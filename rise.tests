@@ -4,15 +4,11 @@
 import ./default_plan { default_plan }
 import ./evidence { Finding }
 import ./fixtures { ms }
-import ./narrowing { Service, route, run, summary }
+import ./narrowing { Service, route, run, summary, verdicts }
 import ./plan { Plan }
 import ./safeload { Report }
 
 const from_4000 = Plan { ..default_plan, starting_rate: 4000 }
-
-fn verdicts(report: Report, first: Int, last: Int) -> Text {
-  report.evidence[first..last + 1].map(entry => entry.trial.verdict.name).join(" ")
-}
 
 test "a queue that keeps growing never settles" {
   var latency = 50 * ms
