@@ -55,6 +55,13 @@ pub spec fn is_rightly_decided(plan: Plan, trials: [Trial], at: Int) -> Bool {
   trial.decision == due_decision(plan.repeats, needed, open_verdicts(trials[..at]), trial.verdict)
 }
 
+// Whether more of the rate's trials haven't passed than it has retries, as of the one at `at`.
+pub spec fn is_out_of_retries(plan: Plan, trials: [Trial], at: Int) -> Bool {
+  trial = trials.get(at) else return false
+  verdicts = open_verdicts(trials[..at]) + [trial.verdict]
+  verdicts.count(verdict => not verdict.is_pass) > plan.repeats.retries
+}
+
 // Whether a trial that comes after these keeps to a rate that's still in question.
 pub spec fn keeps_to_open_rate(trials: [Trial], purpose: Purpose, rate: Int) -> Bool {
   last = trials.last() else return true

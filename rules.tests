@@ -232,11 +232,13 @@ test "and from any starting rate" (settings: Settings, lead: Span, resolution: F
 }
 
 // Searches a service that's swamped by more than `capacity`, until the load is down to `relief`.
-fn run_predictable(plan: Plan, capacity: Int, relief: Int) -> Report {
+// It also fails in the trials that are `stalled`, whatever their rate.
+fn run_predictable(plan: Plan, capacity: Int, relief: Int, stalled: [Int] = []) -> Report {
   var search = Search.new(plan), is_swamped = false
   while search.next() is some(request) {
     is_swamped = request.rate > if is_swamped { relief } else { capacity }
-    search.record(request, reading_for(request, if is_swamped { :swamped } else { :healthy }))
+    is_failing = is_swamped or stalled.has(request.trial)
+    search.record(request, reading_for(request, if is_failing { :swamped } else { :healthy }))
   }
 
   search.report()
@@ -300,4 +302,25 @@ test "a predictable service gets the same ending and rates from any starting rat
   slow = run_predictable(Plan { ..plan, starting_rate: 0 }, capacity, relief)
   expect quick.ending == slow.ending and quick.supported?.rate == slow.supported?.rate
   expect quick.recovery?.rate == slow.recovery?.rate and quick.overload?.rate == slow.overload?.rate
+}
+
+fn answers(report: Report) -> (Ending?, Int?, Int?, Int?) {
+  (report.ending, report.supported?.rate, report.recovery?.rate, report.overload?.rate)
+}
+
+test "a stall on any ramp changes no answer, unless it outlasts the retries" (
+  settings: Settings,
+  lead: Span,
+  resolution: Few,
+  spare: Span,
+) {
+  plan = settings.plan_from(lead, resolution)
+  capacity = plan.baseline_rate + spare
+  calm = run_predictable(plan, capacity, capacity)
+  for at, entry in calm.evidence {
+    if entry.trial.purpose is not :ramp { continue }
+
+    stalled = List.filled_by(plan.repeats.retries, later => at + later)
+    expect answers(run_predictable(plan, capacity, capacity, stalled)) == answers(calm)
+  }
 }

@@ -16,7 +16,7 @@ import ./evidence {
 import ./floors { supports_nothing }
 import ./goal { Gap }
 import ./history {
-  begins_row, follows_overload, follows_pass, has_breach_like, is_rightly_decided,
+  begins_row, follows_overload, follows_pass, has_breach_like, is_out_of_retries, is_rightly_decided,
   keeps_to_open_rate, open_overload, open_verdicts, rises_above_row,
 }
 import ./overloads { is_top }
@@ -305,6 +305,13 @@ export fn Search.report(self) -> Report {
       if later.purpose is :ramp | :climb | :narrow and is_far_over(@plan.trial, later.readings) {
         later.rate > finding.rate
       }
+    }
+  }
+
+  // No ramp is given up on while it has a retry left.
+  claim every at, trial in @trials {
+    if trial.purpose is :ramp and trial.decision is :overloaded {
+      is_out_of_retries(@plan, @trials, at)
     }
   }
 
