@@ -144,7 +144,7 @@ func TestEachEndingArrives(t *testing.T) {
 		{above(100, jittery), NeverSettled, 6, Unsettled, Inconclusive, Counted},
 		{jittery, NeverSettled, 3, Unsettled, Inconclusive, UnsteadyBaseline},
 		{taking(time.Second), NoBaseline, 3, Failed, Inconclusive, UnsteadyBaseline},
-		{after(4, 40*time.Millisecond), Drifted, 10, Passed, Repeat, UnsteadyBaseline},
+		{after(4, 40*time.Millisecond), Drifted, 13, Passed, Repeat, UnsteadyBaseline},
 	} {
 		report := run(t, testPlan(), c.service)
 		trial := report.Trials[c.trial]
