@@ -20,11 +20,12 @@
 14. If a search with a resolution above zero ends as "recovered", a counted overload lies above my supported rate, by no more than that resolution.
 15. No narrow trial runs until the latest overload has been followed by a recovery that cleared and a steady baseline.
 16. I'm never given a recovery rate above my supported rate, or above a recovery that cleared and counted earlier.
-17. With a starting rate of zero, no step is skipped: every trial, ending and rate is as it was before plans had one.
+17. With a starting rate of zero, no step is skipped: every trial, ending and rate is as it would be if plans had no starting rate.
 18. As long as every trial has passed, no climb trial runs below the step that my starting rate gives.
 19. Of the passes behind a recommended rate, none has a middle latency more than my settle tolerance above that of the pass that began their row.
+20. A ramp is never declared overloaded before its retries run out.
 
-Ramps, climbs and narrow trials are all "on the way up".
+Ramps, climbs and narrow trials are all "on the way up". The service was "overloaded" at a rate if the search declared it so, which a failure that's tried again doesn't do.
 
 ## Other rules
 - A request that's reported as neither an answer nor an error counts as an error. A reading with more outcomes than requests is refused.
@@ -40,7 +41,7 @@ Ramps, climbs and narrow trials are all "on the way up".
 - A trial that directly follows a pass at its rate has no warm-up, whatever the purposes of the two. Even so, only its final readings can make a pass borderline or a failure clear.
 - A trial that breaches a limit has failed, even if the generator also fell short or the readings never settled.
 - A trial that sent nothing at all fell short.
-- A clear failure is an overload at once. A rate whose retries run out is one only if some trial at it breached a limit.
+- A rate whose retries run out is an overload only if some trial at it breached a limit.
 - The step up is measured from the trial just before, and not from the highest rate so far. So the load ramps back up after each baseline, and from zero at the start.
 - A ramp needs one clear pass, and its passes never make a recommendation.
 - A baseline that doesn't pass, for any reason, is unsteady, and uses up one of the baseline's retries.

@@ -89,6 +89,10 @@ func main() {
 5. **Recover.** After an overload, the rate drops to the last one that cleared, and then steps down until the service passes often enough again.
 6. **Narrow,** if the plan has a resolution. See [Narrowing](#narrowing).
 
+A clear failure is an overload at once, except on a ramp, which brings the load up to the next rate within your permitted step. There it's tried again, as a borderline failure is: it uses one of the rate's retries, and the rate then needs the extra passes too. Its verdict is still "failed", and it's still a breach. The ramp is only declared overloaded, and only withdraws a supported rate, if its retries run out. **So a ramp that really is overloaded is held for longer:** three trials with the default plan, and not one.
+
+**Warm the service before you search.** A ramp or a baseline that fails from cold is tried again, but a cold baseline that passes still sets the standard, and the warm service may then look like a drift.
+
 If a search gives up before any baseline has passed, it ends as "generator limited" if its last trial fell short. Otherwise it ends as "no baseline" if any of its trials was a failure or a borderline failure, and as "never settled" if none was.
 
 If no rate clears on the way down, it ends as "not recovered" only if the last of them, the baseline rate, was declared overloaded. Otherwise it ends as "generator limited" if the last recovery trial fell short, and as "never settled" if it didn't. So those two endings can follow an overload. One last baseline says whether the round's trials count. It doesn't change the ending, and there's no new climb or narrowing.

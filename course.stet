@@ -198,7 +198,10 @@ pub fn Course.after_trial(edit self, plan: Plan, verdict: Verdict) -> Decision {
 
   // A ramp's rate isn't in question, so one clear pass is enough to go on.
   needed = if @purpose is :ramp { 1 } else { plan.repeats.required_passes }
-  decision = @streak.add(plan.repeats, needed, verdict)
+
+  // One stall on a ramp would otherwise withdraw every rate above it.
+  retries_failure = @purpose is :ramp
+  decision = @streak.add(plan.repeats, needed, retries_failure, verdict)
   if decision is :repeat { return decision }
 
   if @round is some(round) {

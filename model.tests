@@ -327,9 +327,10 @@ fn Model.decide(edit self, purpose: Purpose, rate: Int) -> Decision {
     needed = (if purpose == :ramp { 1 } else { repeats.required_passes })
       + if verdicts.all(one => one == :passed) { 0 } else { repeats.extra_passes }
 
+    is_decisive = verdict == :failed and purpose != :ramp
     if verdicts.last_items(needed).count(one => is_pass(one)) == needed {
       decision = :cleared
-    } else if verdict == :failed or verdicts.count(one => not is_pass(one)) > repeats.retries {
+    } else if is_decisive or verdicts.count(one => not is_pass(one)) > repeats.retries {
       decision = if verdicts.any(one => is_breach(one)) { :overloaded } else { :inconclusive }
     }
 

@@ -137,8 +137,8 @@ test "an overloaded ramp moves the gap below it" {
   })
 
   expect route(report, 22)
-    == "{ramps} {recovery} ra2000 ra3000 na3500 na3500 na3500 na3750 {recovery}"
-  expect summary(report) == "recovered after 39: 3500 3000 3750"
+    == "{ramps} ra4000 ra4000 {recovery} ra2000 ra3000 na3500 na3500 na3500 na3750 {recovery}"
+  expect summary(report) == "recovered after 41: 3500 3000 3750"
 }
 
 test "a void round is run again from the gap that it began with" {
@@ -160,14 +160,14 @@ test "a void round is run again from the gap that it began with" {
 
 test "the climb resumes at a ramp that was overloaded in a void round" {
   reports = run_watched(narrowing_to(250), request => match request.trial {
-    24 => Service { capacity: 3600 }
-    28 => Service { latency: 100 * ms }
+    24..=26 => Service { capacity: 3600 }
+    30 => Service { latency: 100 * ms }
     else => Service {}
   })
 
-  expect summary(reports[30]) == "unfinished after 30: 3000 none 5000"
-  expect route(reports[56], 30).starts_with("ra2000 ra3000 cl4000 cl4000 cl4000 cl5000 {recovery}")
-  expect summary(reports[56]) == "recovered after 56: 4000 3000 4250"
+  expect summary(reports[32]) == "unfinished after 32: 3000 none 5000"
+  expect route(reports[58], 32).starts_with("ra2000 ra3000 cl4000 cl4000 cl4000 cl5000 {recovery}")
+  expect summary(reports[58]) == "recovered after 58: 4000 3000 4250"
 }
 
 test "an inconclusive narrow rate ends the search, and the recovery rate stays" {
@@ -202,13 +202,13 @@ test "a narrow rate whose readings never settle ends the search too" {
 test "a climb that has resumed can pass the old overload, which is then no longer given" {
   report = run(narrowing_to(100), request => match request.trial {
     0..=23 => Service {}
-    24 => Service { capacity: 3600 }
-    28 => Service { latency: 100 * ms }
+    24..=26 => Service { capacity: 3600 }
+    30 => Service { latency: 100 * ms }
     else => Service { capacity: 9000 }
   })
 
   expect report.evidence[17].trial.decision == :overloaded
-  expect summary(report) == "reached_ceiling after 54: 8000 none none"
+  expect summary(report) == "reached_ceiling after 56: 8000 none none"
 }
 
 test "a drift that lasts leaves the rates from before the void round" {

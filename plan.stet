@@ -51,7 +51,8 @@ pub data RepeatRules {
   required_passes: Int,
   // It needs this many more once any of its trials has been less than a clear pass.
   extra_passes: Count,
-  // How many times to try again after a borderline failure, a shortfall or an unsettled trial.
+  // How many times to try again after a borderline failure, a shortfall or an unsettled trial. A
+  // clear failure on a ramp uses one too.
   retries: Count,
 } where required_passes >= 1
 

@@ -94,8 +94,18 @@ fn is_breach(trial: Seen) -> Bool { trial.behavior is :over_limit | :swamped | :
 
 fn is_on_way_up(trial: Seen) -> Bool { trial.purpose is :ramp | :climb | :narrow }
 
-fn is_overload(trial: Seen) -> Bool {
-  trial.behavior is :swamped | :erroring and is_on_way_up(trial)
+// Whether the trial at `at` has to be an overload on the way up. A clear failure is one at once,
+// except on a ramp, which is overloaded if it's had a breach when its retries run out.
+fn is_overload(plan: Plan, seen: [Seen], at: Int) -> Bool {
+  trial = seen[at]
+  if trial.purpose is not :ramp {
+    return trial.behavior is :swamped | :erroring and is_on_way_up(trial)
+  }
+
+  before =
+    seen[..at].find_last_where(other => other.purpose is not :ramp or other.rate != trial.rate)
+  tries = seen[(before else -1) + 1..at + 1]
+  tries.any(one => is_breach(one)) and tries.count(one => not is_good(one)) > plan.repeats.retries
 }
 
 // The good behaviors are further apart than the drift tolerance, so a steady baseline is one that
@@ -144,8 +154,8 @@ fn expect_rules_hold(plan: Plan, report: Report, seen: [Seen]) {
   }
 
   if report.supported is some(supported) {
-    for later in seen[supported.last_trial..] {
-      expect not is_overload(later) or later.rate > supported.rate
+    for later in supported.last_trial..seen.size {
+      expect not is_overload(plan, seen, later) or seen[later].rate > supported.rate
     }
   }
 
@@ -165,6 +175,15 @@ fn expect_rules_hold(plan: Plan, report: Report, seen: [Seen]) {
   if report.ending is some(ending) { expect_fair_ending(plan, ending, seen) }
 }
 
+// The last trial that shows that there has been an overload, as any recovery trial does.
+fn last_swamped(plan: Plan, seen: [Seen]) -> Int? {
+  for at, trial in reverse seen {
+    if is_overload(plan, seen, at) or trial.purpose is :recovery { return at }
+  }
+
+  none
+}
+
 fn expect_narrowing_is_safe(plan: Plan, report: Report, seen: [Seen]) {
   if report.ending == :recovered {
     supported = report.supported else panic("this ending has a supported rate")
@@ -175,10 +194,8 @@ fn expect_narrowing_is_safe(plan: Plan, report: Report, seen: [Seen]) {
     expect seen[..overload.trial + 1].any(trial => trial.rate == overload.rate and is_breach(trial))
   }
 
-  // Any recovery trial shows that there has been an overload.
   if seen.last()?.purpose == :narrow
-      and seen.find_last_where(trial => is_overload(trial) or trial.purpose is :recovery)
-        is some(at)
+      and last_swamped(plan, seen) is some(at)
       and at < seen.size - 1 {
     passes = seen[..at + 1].last_items(plan.repeats.required_passes)
     expect passes.all(trial => trial.purpose is :recovery and is_good(trial))
@@ -318,7 +335,7 @@ test "a stall on any ramp changes no answer, unless it outlasts the retries" (
   capacity = plan.baseline_rate + spare
   calm = run_predictable(plan, capacity, capacity)
   for at, entry in calm.evidence {
-    if entry.trial.purpose is not :ramp { continue }
+    if entry.trial.purpose is not :ramp or not entry.trial.verdict.is_pass { continue }
 
     stalled = List.filled_by(plan.repeats.retries, later => at + later)
     expect answers(run_predictable(plan, capacity, capacity, stalled)) == answers(calm)

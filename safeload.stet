@@ -16,8 +16,8 @@ import ./evidence {
 import ./floors { supports_nothing }
 import ./goal { Gap }
 import ./history {
-  begins_row, follows_overload, follows_pass, has_breach_like, is_out_of_retries, is_rightly_decided,
-  keeps_to_open_rate, open_overload, open_verdicts, rises_above_row,
+  begins_row, follows_overload, follows_pass, has_breach_like, is_out_of_retries, is_owed_retries,
+  is_rightly_decided, keeps_to_open_rate, open_overload, open_verdicts, rises_above_row,
 }
 import ./overloads { is_top }
 import ./plan { Plan }
@@ -97,7 +97,7 @@ pub type Search {
   claim every at in 0..@trials.size { is_rightly_decided(@plan, @trials, at) }
   claim every trial in @trials {
     if trial.purpose is not :baseline and is_far_over(@plan.trial, trial.readings) {
-      trial.decision is :overloaded
+      trial.decision is :overloaded or (is_owed_retries(trial) and trial.decision is :repeat)
     }
   }
 
@@ -299,11 +299,12 @@ export fn Search.report(self) -> Report {
 
   claim every at, entry in result.evidence { has_standing(@plan, @trials, at, entry.standing) }
 
-  // Whatever was decided, a supported rate hasn't since been swamped on the way up.
+  // Whatever was decided, a supported rate hasn't since been swamped on the way up, other than on
+  // a ramp that was then tried again.
   claim if result.supported is some(finding) {
     every later in @trials[finding.last_trial + 1..] {
       if later.purpose is :ramp | :climb | :narrow and is_far_over(@plan.trial, later.readings) {
-        later.rate > finding.rate
+        later.rate > finding.rate or (later.purpose is :ramp and later.decision is :repeat)
       }
     }
   }

@@ -147,7 +147,7 @@ test "the load stays down until a baseline passes" {
   expect broken.route() == "ba100 ba100 ba100" and broken.course.ending == :no_baseline
 
   on_the_way = run(Plan { ..small_plan, baseline_rate: 250 }, _ => :swamped)
-  expect on_the_way.route() == "ra100" and on_the_way.course.ending == :no_baseline
+  expect on_the_way.route() == "ra100 ra100" and on_the_way.course.ending == :no_baseline
 }
 
 test "a breach on an earlier ramp still counts against the service" {
@@ -242,8 +242,8 @@ test "a service that never recovers keeps only the rates from before its last st
 }
 
 test "a rate is withdrawn if a later ramp overloads it" {
-  search = run(small_plan, request => if request.trial == 9 { :swamped } else { :healthy })
-  expect search.route() == "{first_round} ra200 ra300 re200 re200 ba100"
+  search = run(small_plan, request => if request.trial is 9 | 10 { :swamped } else { :healthy })
+  expect search.route() == "{first_round} ra200 ra300 ra300 re200 re200 ba100"
   expect search.rates() == (200, 200)
 }
 
@@ -254,8 +254,8 @@ test "it stays withdrawn if the baseline then drifts" {
 
 test "it comes back if it clears again" {
   search = run(small_plan, request => match request.trial {
-    9 => :swamped
-    12 => :slower
+    9 | 10 => :swamped
+    13 => :slower
     else => :healthy
   })
 

@@ -113,7 +113,10 @@ pub fn Scenario.reading(self, request: Request) -> Reading {
   var for_trial = random.new(Int(@seed) * 1_000_000 + request.trial * 100)
   var rng = random.new(Int(@seed) * 1_000_000 + request.trial * 100 + request.reading + 1)
 
-  usual: State = if request.rate > @capacity { :swamped } else { :healthy }
+  // An outage lasts for six trials, so it can use up a rate's retries and then spoil a baseline.
+  var for_outage = random.new(-1 - Int(@seed) * 1_000_000 - request.trial / 6)
+  is_out = for_outage.below(4 * @odds) == 0
+  usual: State = if is_out or request.rate > @capacity { :swamped } else { :healthy }
   at_first = if for_trial.below(@odds) == 0 { pick(edit for_trial, State.all) } else { usual }
   warm_up = if for_trial.below(@odds) == 0 { 1 + for_trial.below(2) } else { 0 }
   is_blocked = for_trial.below(2 * @odds) == 0 and request.reading > for_trial.below(2)

@@ -77,14 +77,14 @@ test "a void first round is run again from the same step" {
 
 test "and so it is if a ramp was overloaded in it, however often" {
   report = run(starting_at(4000), request => match request.trial {
-    2 | 9 => Service { capacity: 2500 }
-    6 | 13 => Service { latency: 100 * ms }
+    2..=4 | 11..=13 => Service { capacity: 2500 }
+    8 | 17 => Service { latency: 100 * ms }
     else => Service {}
   })
 
-  void_round = "ra2000 ra3000 re2000 re2000 re2000 ba1000 ba1000"
+  void_round = "ra2000 ra3000 ra3000 ra3000 re2000 re2000 re2000 ba1000 ba1000"
   expect route(report, 1).starts_with("{void_round} {void_round} ra2000 ra3000 {climb(4000)}")
-  expect summary(report) == "recovered after 26: 4000 3000 5000"
+  expect summary(report) == "recovered after 30: 4000 3000 5000"
 }
 
 test "the steps are counted from the baseline rate" {
@@ -103,8 +103,9 @@ test "after an overload at the first step, the skipped step below it has to clea
 
 test "so does the step below an overloaded ramp" {
   report = run(starting_at(each(6000, 8000)), _ => Service {})
-  expect route(report, 1) == "{ramps} ra5000 re4000 {recovery} ra2000 ra3000 {climb(4000)} ba1000"
-  expect summary(report) == "recovered after 16: 4000 3000 5000"
+  expect route(report, 1)
+    == "{ramps} ra5000 ra5000 ra5000 re4000 {recovery} ra2000 ra3000 {climb(4000)} ba1000"
+  expect summary(report) == "recovered after 18: 4000 3000 5000"
 }
 
 test "even if higher steps had cleared before the ramp" {
@@ -113,8 +114,8 @@ test "even if higher steps had cleared before the ramp" {
   })
 
   expect route(report, 13)
-    == "ba1000 ra2000 ra3000 re2000 re2000 re2000 ba1000 {climb(2000)} ba1000"
-  expect summary(report) == "recovered after 24: 2000 2000 3000"
+    == "ba1000 ra2000 ra3000 ra3000 ra3000 re2000 re2000 re2000 ba1000 {climb(2000)} ba1000"
+  expect summary(report) == "recovered after 26: 2000 2000 3000"
 }
 
 test "the skipped step isn't needed if a narrow rate clears" {

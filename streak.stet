@@ -26,11 +26,12 @@ pub type Streak {
 pub spec fn due_decision(
   rules: RepeatRules,
   needed: Int,
+  retries_failure: Bool,
   earlier: [Verdict],
   latest: Verdict,
 ) -> Decision {
   verdicts = earlier + [latest]
-  if latest is :failed { return :overloaded }
+  if latest is :failed and not retries_failure { return :overloaded }
   if latest.is_pass {
     extra = if verdicts.all(verdict => verdict is :passed) { 0 } else { rules.extra_passes }
     return if passes_in_a_row(verdicts) >= needed + extra { :cleared } else { :repeat }
@@ -63,11 +64,18 @@ pub spec fn Streak.highest_count(self) -> Int { max(@passes, @setbacks) }
 
 pub fn Streak.new() -> Streak { Streak {} }
 
-// Adds a trial's verdict. `needed` is how many clear passes in a row would clear the rate.
-pub fn Streak.add(edit self, rules: RepeatRules, needed: Count, verdict: Verdict) -> Decision {
+// Adds a trial's verdict. `needed` is how many clear passes in a row would clear the rate. A clear
+// failure is an overload at once, unless the rate `retries_failure` as it does any other setback.
+pub fn Streak.add(
+  edit self,
+  rules: RepeatRules,
+  needed: Count,
+  retries_failure: Bool,
+  verdict: Verdict,
+) -> Decision {
   claim every earlier: List<Verdict> {
     if (old self).sums_up(earlier) {
-      result == due_decision(rules, needed, earlier, verdict)
+      result == due_decision(rules, needed, retries_failure, earlier, verdict)
         and if result is :repeat { @sums_up(earlier + [verdict]) }
     }
   }
@@ -80,9 +88,9 @@ pub fn Streak.add(edit self, rules: RepeatRules, needed: Count, verdict: Verdict
       extra = if @is_in_doubt { rules.extra_passes } else { 0 }
       if @passes - needed >= extra { :cleared } else { :repeat }
     }
-    :failed => :overloaded
-    :borderline_fail | :fell_short | :unsettled => {
-      if verdict is :borderline_fail { @has_breached = true }
+    :failed if not retries_failure => :overloaded
+    :failed | :borderline_fail | :fell_short | :unsettled => {
+      if verdict.is_breach { @has_breached = true }
       @passes = 0
       @setbacks += 1
       if @setbacks <= rules.retries { return :repeat }

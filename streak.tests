@@ -1,11 +1,11 @@
 const repeats = RepeatRules { required_passes: 2, extra_passes: 1, retries: 2 }
 
 // Returns the decision after the last verdict, and expects each one before it to ask for a repeat.
-fn decision_after(verdicts: [Verdict]) -> Decision {
+fn decision_after(verdicts: [Verdict], retries_failure: Bool = false) -> Decision {
   var streak = Streak.new(), decision = Decision.repeat
   for verdict in verdicts {
     expect decision == :repeat
-    decision = streak.add(repeats, repeats.required_passes, verdict)
+    decision = streak.add(repeats, repeats.required_passes, retries_failure, verdict)
   }
 
   decision
@@ -23,6 +23,13 @@ test "a setback starts the count again, and raises it" {
 }
 
 test "a clear failure isn't repeated" { expect decision_after([:passed, :failed]) == :overloaded }
+
+test "where it is, it's a setback and a breach" {
+  expect decision_after([:passed, :failed, :passed, :passed, :passed], retries_failure: true)
+    == :cleared
+  expect decision_after([:borderline_fail, :failed, :failed], retries_failure: true) == :overloaded
+  expect decision_after([:failed, :fell_short, :unsettled], retries_failure: true) == :overloaded
+}
 
 test "passes in between don't earn more retries" {
   expect decision_after([:borderline_fail, :passed, :borderline_fail, :passed, :borderline_fail])
