@@ -58,3 +58,27 @@ test "a service that never warms up has no baseline" {
   report = run(half_steps, _ => Service { latency: 900 * ms })
   expect summary(report) == "no_baseline after 3: none none none"
 }
+
+// A service that's slow above 4,150, and then for this many more readings, whatever their rate.
+fn run_draining(readings: Int) -> Report {
+  var backlog = 0
+  run(default_plan, request => {
+    is_slow = request.rate > 4150 or backlog > 0
+    backlog = if request.rate > 4150 { readings } else { max(backlog - 1, 0) }
+    Service { capacity: 9000, latency: if is_slow { 900 * ms } else { 50 * ms } }
+  })
+}
+
+test "a service that takes two minutes to drain recovers at the baseline rate" {
+  report = run_draining(12)
+  expect summary(report) == "recovered after 26: 4000 1000 5000"
+  expect route(report, 17) == "re4000 re3000 re2000 {"re1000 ".repeat(5)}ba1000"
+  expect verdicts(report, 20, 24) == "failed passed passed passed passed"
+  expect summary(run_draining(15)) == "recovered after 27: 4000 1000 5000"
+}
+
+test "one that outlasts the retries there hasn't recovered" {
+  report = run_draining(18)
+  expect summary(report) == "not_recovered after 24: 4000 none 5000"
+  expect verdicts(report, 20, 22) == "failed failed failed"
+}
