@@ -341,3 +341,26 @@ test "a stall on any ramp changes no answer, unless it outlasts the retries" (
     expect answers(run_predictable(plan, capacity, capacity, stalled)) == answers(calm)
   }
 }
+
+test "a service that's slow to heal recovers, unless it outlasts the way down and the retries" (
+  settings: Settings,
+  lead: Span,
+  spare: Span,
+) {
+  plan = settings.plan_from(lead, 0)
+  capacity = plan.baseline_rate + spare
+  prompt = run_predictable(plan, capacity, capacity)
+  first = prompt.evidence.find_where(entry => entry.trial.purpose is :recovery) else return
+  top = prompt.evidence[first].trial.rate
+  patience = (top - plan.baseline_rate).ceil_div(plan.step_down) + plan.repeats.retries
+  for delay in 0..=patience + 1 {
+    report =
+      run_predictable(plan, capacity, capacity, List.filled_by(delay, later => first + later))
+    if delay > patience {
+      expect report.ending == :not_recovered
+    } else {
+      expect report.ending == :recovered and report.supported?.rate == prompt.supported?.rate
+      expect report.recovery?.rate == max(top - delay * plan.step_down, plan.baseline_rate)
+    }
+  }
+}

@@ -309,9 +309,11 @@ export fn Search.report(self) -> Report {
     }
   }
 
-  // No ramp is given up on while it has a retry left.
+  // No ramp is given up on while it has a retry left, and nor is the last chance to recover.
   claim every at, trial in @trials {
-    if trial.purpose is :ramp and trial.decision is :overloaded {
+    if trial.decision is :overloaded
+        and (trial.purpose is :ramp
+          or (trial.purpose is :recovery and trial.rate == @plan.baseline_rate)) {
       is_out_of_retries(@plan, @trials, at)
     }
   }
