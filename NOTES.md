@@ -23,7 +23,7 @@
 17. With a starting rate of zero, no step is skipped: every trial, ending and rate is as it would be if plans had no starting rate.
 18. As long as every trial has passed, no climb trial runs below the step that my starting rate gives.
 19. Of the passes behind a recommended rate, none has a middle latency more than my settle tolerance above that of the pass that began their row.
-20. A ramp is never declared overloaded before its retries run out.
+20. A ramp, or a recovery at the baseline rate, is never declared overloaded before its retries run out.
 
 Ramps, climbs and narrow trials are all "on the way up". The service was "overloaded" at a rate if the search declared it so, which a failure that's tried again doesn't do.
 

@@ -89,7 +89,9 @@ func main() {
 5. **Recover.** After an overload, the rate drops to the last one that cleared, and then steps down until the service passes often enough again.
 6. **Narrow,** if the plan has a resolution. See [Narrowing](#narrowing).
 
-A clear failure is an overload at once, except on a ramp, which brings the load up to the next rate within your permitted step. There it's tried again, as a borderline failure is: it uses one of the rate's retries, and the rate then needs the extra passes too. Its verdict is still "failed", and it's still a breach. The ramp is only declared overloaded, and only withdraws a supported rate, if its retries run out. **So a ramp that really is overloaded is held for longer:** three trials with the default plan, and not one.
+A clear failure in a climb, a narrow trial or a recovery above the baseline rate is an overload at once. On a ramp, which brings the load up to the next rate within your permitted step, or in a recovery at the baseline rate, it's tried again as a borderline failure is. It uses one of the rate's retries, and the rate then needs the extra passes too. Its verdict is still "failed", and it's still a breach. The rate is only declared overloaded if its retries run out, and only then does a ramp withdraw a supported rate. **So a ramp that really is overloaded is held for longer:** three trials with the default plan, and not one.
+
+**A service that's slow to heal gets a low recovery rate, or none,** since the search steps down while it's still draining. A longer window or more retries give it time. More retries only wait out clear failures at the baseline rate, so they won't raise a low recovery rate.
 
 **Warm the service before you search.** A ramp or a baseline that fails from cold is tried again, but a cold baseline that passes still sets the standard, and the warm service may then look like a drift.
 

@@ -281,7 +281,7 @@ test "nor are readings that keep within the limits after an overload, but never 
 
 test "a service that stays slow after an overload hasn't recovered" {
   report = run_past_overload(request => answered(request, 900 * ms))
-  expect summary(report) == "not_recovered after 26 trials, supports 3000"
+  expect summary(report) == "not_recovered after 28 trials, supports 3000"
   expect report.recovery is none
 }
 

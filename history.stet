@@ -54,11 +54,13 @@ pub spec fn is_rightly_decided(plan: Plan, trials: [Trial], at: Int) -> Bool {
   needed = if trial.purpose is :ramp { 1 } else { plan.repeats.required_passes }
   earlier = open_verdicts(trials[..at])
   trial.decision
-    == due_decision(plan.repeats, needed, is_owed_retries(trial), earlier, trial.verdict)
+    == due_decision(plan.repeats, needed, is_owed_retries(plan, trial), earlier, trial.verdict)
 }
 
 // Whether even a clear failure in this trial is tried again, while its rate has retries left.
-pub spec fn is_owed_retries(trial: Trial) -> Bool { trial.purpose is :ramp }
+pub spec fn is_owed_retries(plan: Plan, trial: Trial) -> Bool {
+  trial.purpose is :ramp or (trial.purpose is :recovery and trial.rate == plan.baseline_rate)
+}
 
 // Whether more of the rate's trials haven't passed than it has retries, as of the one at `at`.
 pub spec fn is_out_of_retries(plan: Plan, trials: [Trial], at: Int) -> Bool {

@@ -327,7 +327,9 @@ fn Model.decide(edit self, purpose: Purpose, rate: Int) -> Decision {
     needed = (if purpose == :ramp { 1 } else { repeats.required_passes })
       + if verdicts.all(one => one == :passed) { 0 } else { repeats.extra_passes }
 
-    is_decisive = verdict == :failed and purpose != :ramp
+    is_decisive = verdict == :failed
+      and (purpose is :climb | :narrow
+        or (purpose == :recovery and rate > @scenario.plan.baseline_rate))
     if verdicts.last_items(needed).count(one => is_pass(one)) == needed {
       decision = :cleared
     } else if is_decisive or verdicts.count(one => not is_pass(one)) > repeats.retries {

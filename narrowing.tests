@@ -128,7 +128,7 @@ test "a service that doesn't recover isn't narrowed any further" {
     if request.trial < 25 { Service {} } else { Service { relief: 0 } }
   })
 
-  expect summary(report) == "not_recovered after 30: 4000 none 5000"
+  expect summary(report) == "not_recovered after 32: 4000 none 5000"
 }
 
 test "an overloaded ramp moves the gap below it" {

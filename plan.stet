@@ -52,7 +52,7 @@ pub data RepeatRules {
   // It needs this many more once any of its trials has been less than a clear pass.
   extra_passes: Count,
   // How many times to try again after a borderline failure, a shortfall or an unsettled trial. A
-  // clear failure on a ramp uses one too.
+  // clear failure on a ramp, or in a recovery at the baseline rate, uses one too.
   retries: Count,
 } where required_passes >= 1
 

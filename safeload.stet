@@ -97,7 +97,7 @@ pub type Search {
   claim every at in 0..@trials.size { is_rightly_decided(@plan, @trials, at) }
   claim every trial in @trials {
     if trial.purpose is not :baseline and is_far_over(@plan.trial, trial.readings) {
-      trial.decision is :overloaded or (is_owed_retries(trial) and trial.decision is :repeat)
+      trial.decision is :overloaded or (is_owed_retries(@plan, trial) and trial.decision is :repeat)
     }
   }
 

@@ -72,7 +72,7 @@ test "the search steps down until a service that stays swamped recovers" {
 
 test "a service that never recovers isn't overloaded again" {
   search = run_sticky(small_plan, 200, 0)
-  expect search.route().ends_with("cl300 re200 re140 re100 ba100")
+  expect search.route().ends_with("cl300 re200 re140 re100 re100 ba100")
   expect search.course.ending == :not_recovered
 }
 

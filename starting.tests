@@ -172,7 +172,7 @@ test "a search that has to end for another reason supports no rate" {
 
   // Its last baseline fails, so the overload doesn't count either.
   expect summary(run(starting_at(5000), _ => Service { relief: 0 }))
-    == "not_recovered after 10: none none none"
+    == "not_recovered after 12: none none none"
 }
 
 test "there is no recovery rate until there is a supported rate" {

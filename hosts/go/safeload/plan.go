@@ -78,7 +78,7 @@ type RepeatRules struct {
 	// It needs ExtraPasses more once any of its trials has been less than a clear pass.
 	ExtraPasses int64
 	// Retries is how many times to try again after a borderline failure, a shortfall or an
-	// unsettled trial. A clear failure on a ramp uses one too.
+	// unsettled trial. A clear failure on a ramp, or in a recovery at the baseline rate, uses one too.
 	Retries int64
 }
 
