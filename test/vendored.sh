@@ -21,6 +21,9 @@ go mod init example.com/tool
 go mod edit -require example.com/safeload@v0.0.0 -replace example.com/safeload="$original"
 go mod vendor
 
+# Nothing may be left behind, even a file that only another platform's build would read.
+diff -r -x '*_test.go' "$original/safeload" vendor/example.com/safeload/safeload
+
 mv "$work/original" "$work/moved"
 printed=$(go run -mod=vendor .)
 echo "$printed"
