@@ -25,7 +25,7 @@ overload:   5000 a second (trial 17)
 ```
 
 ## Use it
-In your own module, run `go mod edit -require example.com/safeload@v0.0.0 -replace example.com/safeload=DIR/hosts/go`, where DIR is this folder.
+In your own module, run `go mod edit -require example.com/safeload@v0.0.0 -replace example.com/safeload=DIR/hosts/go`, where DIR is this folder. If you vendor your dependencies, build the library first, as above. `go mod vendor` then copies all that your build needs, so run it again after each new build of the library.
 
 ```go
 package main

@@ -8,7 +8,7 @@ package safeload
 import "C"
 
 import (
-	_ "embed"
+	"embed"
 	"errors"
 	"fmt"
 	"math"
@@ -18,10 +18,11 @@ import (
 	"unsafe"
 )
 
-// Go's build cache doesn't look at an archive in LDFLAGS, so this makes it notice a new one.
+// Go only knows of the files in lib/ if they're embedded. Otherwise `go mod vendor` would leave them
+// behind, and the build cache wouldn't notice new ones. The linker leaves this unused copy out.
 //
-//go:embed lib/libsafeload.a
-var _ string
+//go:embed lib
+var _ embed.FS
 
 var (
 	ErrInvalidPlan = errors.New("safeload: invalid plan")
