@@ -1,7 +1,7 @@
 # Notes
 
 ## Open questions
-- **What should happen if the starting rate is too high?** An overload at the first step, or on a ramp below it, leaves no supported rate, since the steps below were skipped. To end as "recovered" there, as the ticket's "as it does today" would, breaks rules 14 and 16. So the search first climbs at the step below the overload, as README.md's "Starting rate" says. That costs a ramp, a climb and a baseline, and more if that step is overloaded too. Is that what you want?
+None.
 
 ## Rules that must always hold
 1. No trial runs above my ceiling.
@@ -52,6 +52,7 @@ Ramps, climbs and narrow trials are all "on the way up". The service was "overlo
 - A narrow rate that clears counts toward the rates between baselines. The next middle follows it directly, unless a baseline is due.
 - If a ramp on the way to a narrow rate is overloaded, the gap then runs from the climb's step below that ramp to the ramp's rate.
 - A void round of narrowing is run again from the gap that it began with. But if a ramp was overloaded in it, the ordinary climb resumes at that ramp's rate, and its next overload opens a new gap. The climb and the narrowing share the baseline's retries.
+- A search that starts too high climbs at the skipped step below the overload before it ends as "recovered", unless a narrow rate has cleared. It does so even if that overloads the service again. One that ends otherwise before any rate has cleared gives no supported rate.
 - A void first round is run again from the same first step, even if a ramp was overloaded in it. In any later void round, the ordinary climb resumes at the rate of an overloaded ramp, even a skipped step's.
 - If the climb at a gap's skipped bottom is overloaded in a void round, the ordinary climb resumes at that step, as it does for a ramp.
 - A recovery in a void round neither gives the recovery rate nor lowers the start of the next recovery. It does let the narrowing go on, and an earlier recovery rate be given again, once a baseline has been steady.
