@@ -5,7 +5,7 @@ import ./plan { Plan }
 import ./reading { Measurement }
 import ./rise { is_rise }
 import ./steps { step_below }
-import ./streak { due_decision }
+import ./streak { due_decision, passes_in_a_row }
 import ./trial { Purpose, Trial }
 import ./verdict { Verdict }
 
@@ -33,6 +33,18 @@ pub spec fn begins_row(trials: [Trial], first: Int, at: Int) -> Bool {
   0 <= first <= at <= trials.size
     and (first == 0 or not is_open_pass(trials[first - 1]))
     and every between in first..at { is_open_pass(trials[between]) }
+}
+
+// The row that the next pass would join holds just the passes that the open verdicts end with.
+pub proof fn row_has_open_passes(trials: [Trial]) {
+  spec first = trials.size - passes_in_a_row(open_verdicts(trials))
+
+  claim begins_row(trials, first, trials.size)
+  claim every other in 0..trials.size + 1 {
+    if begins_row(trials, other, trials.size) { other == first }
+  }
+
+  if trials.size > 0 { row_has_open_passes(trials[..trials.size - 1]) }
 }
 
 // Whether a pass with these readings would join a row, and has risen above the pass that began it.

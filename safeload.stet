@@ -18,6 +18,7 @@ import ./goal { Gap }
 import ./history {
   begins_row, follows_overload, follows_pass, has_breach_like, is_out_of_retries, is_owed_retries,
   is_rightly_decided, keeps_to_open_rate, open_overload, open_verdicts, rises_above_row,
+  row_has_open_passes,
 }
 import ./overloads { is_top }
 import ./plan { Plan }
@@ -243,6 +244,10 @@ export fn Search.record(edit self, request: Request, reading: Reading)
   is_rising = by_itself.is_pass
     and @trials.last_items(@course.passes()).first() is some(first)
     and has_risen(@plan.trial, first.readings, @readings)
+  prove is_rising == (by_itself.is_pass and rises_above_row(@plan, @trials, @readings)) by {
+    row_has_open_passes(@trials)
+  }
+
   verdict: Verdict = if is_rising { :unsettled } else { by_itself }
 
   purpose = @course.purpose
@@ -261,12 +266,16 @@ export fn Search.record(edit self, request: Request, reading: Reading)
   prove keeps_to_start(@plan, @trials, @course.purpose, @course.rate)
   prove is_rightly_decided(@plan, @trials, before.size)
   prove (old @course).leads_to(@plan, before, @trials[before.size])
+  proof @course.narrows_once_healed(@plan, @trials)
   prove open_verdicts(@trials)
     == if purpose is not :baseline and decision is :repeat {
       open_verdicts(before) + [verdict]
     } else {
       []
     }
+
+  // Without this step, the proof is only found by a long search.
+  prove @course.keeps_count(@trials) by { cases decision }
 }
 
 // Returns what the trials so far show. It may be called at any time.
@@ -310,7 +319,8 @@ export fn Search.report(self) -> Report {
   }
 
   // No ramp is given up on while it has a retry left, and nor is the last chance to recover.
-  claim every at, trial in @trials {
+  claim every at, entry in result.evidence {
+    trial = entry.trial
     if trial.decision is :overloaded
         and (trial.purpose is :ramp
           or (trial.purpose is :recovery and trial.rate == @plan.baseline_rate)) {
@@ -323,8 +333,13 @@ export fn Search.report(self) -> Report {
   claim if result.recovery is some(finding) { hides_no_stall(@plan, @trials, finding) }
 
   // Nor does a growing queue.
-  claim if result.supported is some(finding) { hides_no_rise(@plan, @trials, finding) }
-  claim if result.recovery is some(finding) { hides_no_rise(@plan, @trials, finding) }
+  claim if result.supported is some(finding) { hides_no_rise(@plan, @trials, finding) } by {
+    if result.supported is some(finding) { cleared_row_has_no_rise(self, finding) }
+  }
+
+  claim if result.recovery is some(finding) { hides_no_rise(@plan, @trials, finding) } by {
+    if result.recovery is some(finding) { cleared_row_has_no_rise(self, finding) }
+  }
 
   // These two endings come with their rates.
   claim if result.ending == :reached_ceiling { result.supported?.rate == @plan.ceiling }
@@ -353,6 +368,7 @@ export fn Search.report(self) -> Report {
     }
   } by {
     due_recovery_is_backed(self, finding.last_trial)
+    best_is_highest(@plan, @trials, result.supported)
   }
 
   // A recovery rate is no higher than any other recovery that cleared and counts.
@@ -410,6 +426,7 @@ spec fn hides_no_stall(plan: Plan, trials: [Trial], finding: Finding) -> Bool {
 // Whether a finding's passes are all in one row, and none has risen above the pass that began it.
 // That one comes before them if the rate needed extra passes.
 spec fn hides_no_rise(plan: Plan, trials: [Trial], finding: Finding) -> Bool {
+  opaque
   any first in 0..finding.first_trial + 1 {
     begins_row(trials, first, finding.last_trial) and every at, trial in trials {
       if first <= at <= finding.last_trial {

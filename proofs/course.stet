@@ -296,6 +296,13 @@ pub proof fn Course.skips_as_asked(self, plan: Plan) {
   claim if @purpose is :climb and not @has_breached { is_from_start(plan, @rate) }
 }
 
+// A narrow trial waits for the service to come back.
+pub proof fn Course.narrows_once_healed(self, plan: Plan, trials: [Trial]) {
+  require @is_sound(plan), @rests_on(plan, trials)
+
+  claim if @purpose is :narrow { is_healed(plan, trials) }
+}
+
 // What a search can conclude from its course.
 pub proof fn Course.shows(self, plan: Plan, trials: [Trial]) {
   require @is_sound(plan), @rests_on(plan, trials)

@@ -29,6 +29,15 @@ proof fn due_recovery_is_backed(search: Search, at: Int) {
   search.course.shows(plan, trials)
 }
 
+// The best finding is as high as any rate that the trials support.
+proof fn best_is_highest(plan: Plan, trials: [Trial], best: Finding?) {
+  require is_best(plan, trials, best)
+
+  claim every lowest: Int {
+    if supports_from(plan, trials, lowest) { best is some(finding) and finding.rate >= lowest }
+  }
+}
+
 proof fn recovered_has_recovery(search: Search) {
   spec plan = search.plan
   spec trials = search.trials
@@ -95,6 +104,32 @@ proof fn gap_is_closed(search: Search, best: Finding?, given: Overload?) {
   prove every rate: Int {
     if is_top(plan, trials, rate) { given?.rate == rate }
   }
+}
+
+// The row that cleared a rate holds all of the required passes, and each was compared with its
+// first.
+proof fn cleared_row_has_no_rise(search: Search, finding: Finding) {
+  spec plan = search.plan
+  spec trials = search.trials
+  spec last = finding.last_trial
+  spec first = last - passes_in_a_row(open_verdicts(trials[..last]))
+
+  require supports(plan, trials, finding) or backs(plan, trials, :recovery, finding)
+
+  claim hides_no_rise(plan, trials, finding)
+
+  row_has_open_passes(trials[..last])
+  prove is_rightly_decided(plan, trials, last)
+  prove first <= finding.first_trial
+  prove begins_row(trials, first, last)
+  prove every at in first + 1..last + 1 {
+    not is_rise(plan.trial, trials[first].readings, trials[at].readings)
+  } by {
+    prove begins_row(trials[..at], first, at)
+    prove not rises_above_row(plan, trials[..at], trials[at].readings)
+  }
+
+  prove not is_rise(plan.trial, trials[first].readings, trials[first].readings)
 }
 
 proof fn not_recovered_has_breach(search: Search) {
