@@ -337,9 +337,7 @@ export fn Search.report(self) -> Report {
     if result.supported is some(finding) { cleared_row_has_no_rise(self, finding) }
   }
 
-  claim if result.recovery is some(finding) { hides_no_rise(@plan, @trials, finding) } by {
-    if result.recovery is some(finding) { cleared_row_has_no_rise(self, finding) }
-  }
+  claim if result.recovery is some(finding) { hides_no_rise(@plan, @trials, finding) }
 
   // These two endings come with their rates.
   claim if result.ending == :reached_ceiling { result.supported?.rate == @plan.ceiling }
