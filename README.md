@@ -192,17 +192,18 @@ Proved of the Stet library, for every plan and every series of readings.
 **Each trial**
 - A reading's latency is the lowest bucket bound that covers the percentile of its good answers. Its share of errors is exact, rounded up to a part per million. So a reading is measured as over a limit exactly when its counts are.
 - A trial ends as soon as its final readings agree, or at the most readings that the plan allows. They agree by the settle tolerance and the rule for stray errors.
-- It passes exactly when it breached no limit, its final readings agree, and no reading fell short by more than the plan permits. A breach is a reading over a limit, other than in a [warm-up](#how-a-search-goes).
-- Its verdict is always the one that its readings call for: a clear or borderline pass, a clear or borderline failure, a shortfall or unsettled.
+- It passes exactly when it breached no limit, its final readings agree, no reading fell short by more than the plan permits, and its latency hasn't [risen too far](#a-rising-latency). A breach is a reading over a limit, other than in a [warm-up](#how-a-search-goes).
+- Its verdict is always the one that its readings call for: a clear or borderline pass, a clear or borderline failure, a shortfall or unsettled. The one exception is a pass that has risen too far, which is always unsettled.
 - A trial with a reading over a limit is a clear or borderline failure, unless a later reading sent something and kept within the limits.
-- A ramp, a climb, a narrow trial or a recovery keeps to its rate until that's decided. The rate clears once it has the required passes in a row, or one for a ramp. It needs the extra passes too if any of its trials was less than a clear pass. It's declared overloaded exactly when a trial clearly fails, or when its retries run out and one of its trials breached a limit.
+- A ramp, a climb, a narrow trial or a recovery keeps to its rate until that's decided. The rate clears once it has the required passes in a row, or one for a ramp. It needs the extra passes too if any of its trials was less than a clear pass. It's declared overloaded exactly when its retries run out and one of its trials breached a limit, or when a climb, a narrow trial or a recovery above the baseline rate clearly fails.
+- A ramp, or a recovery at the baseline rate, is never declared overloaded before its retries run out.
 
 **The report**
 - It lists every finished trial, at the rate that was requested.
 - It marks a trial as counted exactly when the nearest baselines before and after it passed, and their middles agreed with that of the first baseline that passed, by the drift tolerance and the rule for stray errors. It marks voided and unchecked trials, and steady and unsteady baselines, exactly too.
 - A baseline that passes, with the same final readings in any order as the first that passed, is steady.
-- A supported rate or a recovery rate has cleared, with the required number of passes in a row, all of them counted. No later trial on the way up was an overload at that rate or a lower one.
-- Of those passes, only the first can have a reading over a limit, and only before its final readings.
+- A supported rate or a recovery rate has cleared, with the required number of passes in a row, all of them counted. No later trial on the way up declared an overload at that rate or a lower one.
+- Of those passes, only the first can have a reading over a limit, and only before its final readings. None has a middle latency more than the settle tolerance above that of the pass that began their row.
 - If any climb or narrow rate meets those conditions, the highest is the supported rate. A ramp's or a recovery's passes never make a supported rate.
 - The recovery rate and the overload rate are exactly as [The three rates](#the-three-rates) says. Only a search with a starting rate can lose its recovery rate by having no supported rate.
 - A recovery rate was found on the way down from an overload, and is below it. The supported rate is then at most a step below that overload.
@@ -217,10 +218,11 @@ Proved of the Stet library, for every plan and every series of readings.
 - That a search doesn't give up too soon, gives the right reason for ending in every other respect, and so finds the best rates that the steps and the resolution allow.
 - That a starting rate of zero changes nothing.
 - That any starting rate gives the same ending and rates, if the service fails at once above a fixed capacity, settles below it and recovers, and the generator keeps up. Otherwise a starting rate can change the answer, or [leave no supported rate](#starting-rate).
+- That such a service gets the same answers despite a stall on any ramp that passed, and still recovers if it's slow to heal, for as long as the retries last.
 - How many trials a search takes. The proof that it ends gives no number.
 
-The Go package is only tested too. That includes passing your plan and readings to the library, copying the report back, canceling, and goroutines that share a search.
+The Go package is only tested too. That includes passing your plan and readings to the library, copying the report back, canceling, goroutines that share a search, and building the example above from a vendored copy.
 
-**A pass only covers the time that its trial ran.** A service that takes longer to fail, or whose latency creeps up within the settle tolerance, can pass at a rate that it can't sustain. With the default plan, a rate can clear in 90 seconds, and a ramp in 30. Use a longer window or more passes if your service is slow to show an overload.
+**A pass only covers the time that its trial ran.** A service that takes longer to fail, or whose latency creeps up by no more than the settle tolerance over a row of passes, can pass at a rate that it can't sustain. With the default plan, a rate can clear in 90 seconds, and a ramp in 30. Use a longer window or more passes if your service is slow to show an overload.
 
 Plans and readings are checked at run time, as they come in. The proofs start from the readings as your generator reports them. The library has to take its word for what it sent, and can't stop it from sending more than was asked. It also takes each answer to be as slow as its bucket's bound, so give your histogram a bound at the latency limit, or a bucket that straddles the limit will count as over it.

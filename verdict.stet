@@ -19,8 +19,8 @@ pub table Verdict | is_pass: Bool | is_breach: Bool {
   unsettled       | false         | false
 }
 
-// What it takes to pass, in exact arithmetic: the generator kept up in every reading, the final
-// ones agree, and no limit is breached.
+// What it takes for a trial to pass by itself, in exact arithmetic: the generator kept up in every
+// reading, the final ones agree, and no limit is breached.
 pub spec fn earns_pass(
   rules: TrialRules,
   rate: Int,
