@@ -199,8 +199,8 @@ pub fn Course.after_trial(edit self, plan: Plan, verdict: Verdict) -> Decision {
   // A ramp's rate isn't in question, so one clear pass is enough to go on.
   needed = if @purpose is :ramp { 1 } else { plan.repeats.required_passes }
 
-  // Otherwise one stall on a ramp would withdraw every rate above it, and a service that's still
-  // draining at the bottom of the way down would be given up on.
+  // One clear failure may be a stall or a queue that's still draining. That's too little for a ramp
+  // to withdraw supported rates, or for the last recovery to give up on the service.
   retries_failure = @purpose is :ramp or (@purpose is :recovery and @rate == plan.baseline_rate)
   decision = @streak.add(plan.repeats, needed, retries_failure, verdict)
   if decision is :repeat { return decision }

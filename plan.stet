@@ -34,8 +34,8 @@ pub data TrialRules {
   // How long each reading takes.
   window: Nanos,
   // A trial has settled once this many readings in a row count as the same, by `settle_tolerance`.
-  // Its latency is also how far a pass may rise above the first of the passes in a row at its rate.
   settle_readings: Int,
+  // This is also how far a pass's latency may rise above the first of the passes in a row.
   settle_tolerance: Tolerance,
   // A trial ends after this many readings, even if it hasn't settled.
   max_readings: Int,

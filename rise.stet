@@ -17,6 +17,7 @@ pub fn has_risen(rules: TrialRules, first: [Measurement], later: [Measurement]) 
   now - then > rules.settle_tolerance.latency
 }
 
+// The same for claims, by what makes a reading the middle one and not by how it's found.
 pub spec fn is_rise(rules: TrialRules, first: [Measurement], later: [Measurement]) -> Bool {
   opaque
   any then: Measurement, now: Measurement {

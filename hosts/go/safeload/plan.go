@@ -58,8 +58,8 @@ type TrialRules struct {
 	Limits Limits
 	// Window is how long each reading takes.
 	Window time.Duration
-	// A trial has settled once SettleReadings in a row count as the same, by SettleTolerance. Its
-	// Latency is also how far a pass may rise above the first of the passes in a row at its rate.
+	// A trial has settled once SettleReadings in a row count as the same, by SettleTolerance.
+	// That's also how far a pass's latency may rise above the first of the passes in a row.
 	SettleReadings  int64
 	SettleTolerance Tolerance
 	// A trial ends after MaxReadings, even if it hasn't settled.
