@@ -4,26 +4,21 @@
 None.
 
 ## Rules that must always hold
-1. No trial runs above my ceiling.
-2. No trial is more than my permitted step above the one before it, and the load only rises after a pass.
-3. A rate is recommended only after it has passed as many times as I required.
-4. A trial in which my generator fell short never counts as a pass.
-5. A trial never counts as a pass unless the baselines before and after it were steady.
-6. I'm never told that a rate is supported if, since it passed, the service was overloaded on the way up at that rate or a lower one.
-7. Every search ends, whatever the readings are.
-8. A trial with a final reading over one of my limits never passes, however few errors it took.
-9. A trial never counts if a baseline beside it has moved by more than both my tolerance and README.md's rule for stray errors allow. A baseline is measured by the middle of its final readings.
-10. I'm only told that the service couldn't carry the baseline rate if some trial breached a limit.
-11. Of the passes in a row behind a recommended rate, only the first can have a reading over my limits, and only before its final readings.
-12. A baseline that passes, with the same final readings in any order as the first that passed, is always steady.
-13. I'm only told "not recovered" if a recovery trial at the baseline rate breached a limit.
-14. If a search with a resolution above zero ends as "recovered", a counted overload lies above my supported rate, by no more than that resolution.
-15. No narrow trial runs until the latest overload has been followed by a recovery that cleared and a steady baseline.
-16. I'm never given a recovery rate above my supported rate, or above a recovery that cleared and counted earlier.
-17. With a starting rate of zero, no step is skipped: every trial, ending and rate is as it would be if plans had no starting rate.
-18. As long as every trial has passed, no climb trial runs below the step that my starting rate gives.
-19. Of the passes behind a recommended rate, none has a middle latency more than my settle tolerance above that of the pass that began their row.
-20. A ramp, or a recovery at the baseline rate, is never declared overloaded before its retries run out.
+1. **Ceiling.** No trial runs above my ceiling.
+2. **Step up.** No trial is more than my permitted step above the one before it, and the load only rises after a pass.
+3. **Passes.** A rate is recommended only after it has passed as many times as I required.
+4. **Shortfall.** A trial in which my generator fell short never counts as a pass.
+5. **Drift.** A trial never counts unless the baselines before and after it were steady. A baseline is measured by the middle of its final readings, and isn't steady if it has moved by more than both my tolerance and the rule for stray errors allow. One that passes, with the same final readings in any order as the first that passed, is always steady.
+6. **Overload.** I'm never told that a rate is supported if, since it passed, the service was overloaded on the way up at that rate or a lower one.
+7. **Ending.** Every search ends, whatever the readings are.
+8. **Limits.** A trial with a final reading over one of my limits never passes, however few errors it took. Of the passes in a row behind a recommended rate, only the first can have any reading over my limits.
+9. **Blame.** I'm only told that the service couldn't carry the baseline rate if some trial breached a limit. For "not recovered", it has to be a recovery trial at the baseline rate.
+10. **Resolution.** If a search with a resolution above zero ends as "recovered", a counted overload lies above my supported rate, by no more than that resolution.
+11. **Healing.** No narrow trial runs until the latest overload has been followed by a recovery that cleared and a steady baseline.
+12. **Recovery rate.** I'm never given a recovery rate above my supported rate, or above a recovery that cleared and counted earlier.
+13. **Starting rate.** As long as every trial has passed, no climb trial runs below the step that my starting rate gives.
+14. **Rising latency.** Of the passes behind a recommended rate, none has a middle latency more than my settle tolerance above that of the pass that began their row.
+15. **Retries.** A ramp, or a recovery at the baseline rate, is never declared overloaded before its retries run out.
 
 Ramps, climbs and narrow trials are all "on the way up". The service was "overloaded" at a rate if the search declared it so, which a failure that's tried again doesn't do.
 
