@@ -1,59 +1,26 @@
 // Runs whole searches with the numbers that an operator gets from Go's DefaultPlan.
 
 import random
-import ./fixtures { ms }
+import ./fixtures { answered, default_plan, half_sent, ms, unanswered, wavering }
+import ./harness { run_search }
 import ./plan { DriftRules, Limits, Plan, RepeatRules, Share, Tolerance, TrialRules, second }
 import ./reading { Bucket, Reading }
 import ./safeload { Report, Request, Search }
 import ./trial { Trial }
 
-const tolerance = Tolerance { latency: 20 * ms, errors: 100 }
-
-// A baseline's reading has 10,000 requests, so one error is the whole tolerance and ten are the
-// limit.
-pub const default_plan = Plan {
-  baseline_rate: 1000,
-  ceiling: 8000,
-  step_up: 1000,
-  step_down: 1000,
-  trial: TrialRules {
-    limits: Limits { percentile: 990_000, latency: 200 * ms, errors: 1000 },
-    window: 10 * second,
-    settle_readings: 3,
-    settle_tolerance: tolerance,
-    max_readings: 12,
-    borderline_margin: 100_000,
-    max_shortfall: 10_000,
-  },
-  repeats: RepeatRules { required_passes: 3, extra_passes: 1, retries: 2 },
-  drift: DriftRules { rates_between_baselines: 3, tolerance, retries: 3 },
-}
-
-fn run_readings(plan: Plan, generate: fn(Request) -> Reading) -> Report {
-  var search = Search.new(plan)
-  while search.next() is some(request) { search.record(request, generate(request)) }
-  search.report()
-}
-
-// A reading that sent all that was asked.
-pub fn answered(request: Request, up_to: Int, errors: Int = 0) -> Reading {
-  sent = request.rate * request.window / second
-  latencies: List<Bucket> = [Bucket { up_to, count: sent - errors }]
-  Reading { elapsed: request.window, sent, errors, latencies }
-}
-
-fn unanswered(request: Request) -> Reading { Reading { ..answered(request, 0), latencies: [] } }
-
 // `serve` gives each reading's latency and its number of errors. The generator always keeps up.
-fn run(plan: Plan, serve: fn(Request) -> (Int, Int)) -> Report {
-  run_readings(plan, request => {
+fn run_answering(plan: Plan, serve: fn(Request) -> (Int, Int)) -> Report {
+  run_search(plan, request => {
     (up_to, errors) = serve(request)
     answered(request, up_to, errors)
   })
 }
 
 fn run_with_errors(plan: Plan, in_first_trial: Int, afterward: Int) -> Report {
-  run(plan, request => (50 * ms, if request.trial == 0 { in_first_trial } else { afterward }))
+  run_answering(
+    plan,
+    request => (50 * ms, if request.trial == 0 { in_first_trial } else { afterward }),
+  )
 }
 
 fn summary(report: Report) -> Text {
@@ -63,7 +30,7 @@ fn summary(report: Report) -> Text {
 }
 
 test "a few stray errors don't stop a trial from settling" {
-  report = run(default_plan, request => (50 * ms, [1, 4, 2][request.reading % 3]))
+  report = run_answering(default_plan, request => (50 * ms, [1, 4, 2][request.reading % 3]))
   expect summary(report) == "reached_ceiling after 35 trials, supports 8000"
 
   first = report.evidence[0].trial
@@ -96,7 +63,7 @@ test "among many requests, the tolerance decides what's a drift" {
 }
 
 test "the error limit makes no allowance for chance" {
-  report = run(default_plan, request => (50 * ms, [8, 11, 9][request.reading % 3]))
+  report = run_answering(default_plan, request => (50 * ms, [8, 11, 9][request.reading % 3]))
   expect summary(report) == "no_baseline after 4 trials, supports nothing"
   for entry in report.evidence {
     expect entry.trial.verdict == :borderline_fail and entry.trial.readings.size == 3
@@ -112,27 +79,22 @@ test "up to nine errors in any reading change nothing, whatever the tolerances" 
     ..default_plan,
     trial: TrialRules {
       ..default_plan.trial,
-      settle_tolerance: Tolerance { ..tolerance, errors: settle_errors },
+      settle_tolerance: Tolerance { ..default_plan.trial.settle_tolerance, errors: settle_errors },
     },
     drift: DriftRules {
       ..default_plan.drift,
-      tolerance: Tolerance { ..tolerance, errors: drift_errors },
+      tolerance: Tolerance { ..default_plan.drift.tolerance, errors: drift_errors },
     },
   }
 
   var rng = random.new(seed)
-  report = run(plan, _ => (50 * ms, rng.below(10)))
+  report = run_answering(plan, _ => (50 * ms, rng.below(10)))
   expect summary(report) == "reached_ceiling after 35 trials, supports 8000"
   expect report.evidence.all(entry => entry.trial.readings.size == 3)
 }
 
-// A latency that's always within the limit, and never settles.
-pub fn wavering(request: Request) -> Int {
-  if request.reading % 2 == 0 { 40 * ms } else { 100 * ms }
-}
-
 test "a baseline that keeps within the limits but never settles isn't blamed on the service" {
-  report = run(default_plan, request => (wavering(request), 0))
+  report = run_answering(default_plan, request => (wavering(request), 0))
   expect summary(report) == "never_settled after 4 trials, supports nothing"
   for entry in report.evidence {
     expect entry.trial.purpose == :baseline and entry.trial.verdict == :unsettled
@@ -142,7 +104,7 @@ test "a baseline that keeps within the limits but never settles isn't blamed on 
 
 test "nor is a ramp on the way to the first baseline" {
   plan = Plan { ..default_plan, step_up: 400, step_down: 400 }
-  report = run(plan, request => (wavering(request), 0))
+  report = run_answering(plan, request => (wavering(request), 0))
   expect summary(report) == "never_settled after 3 trials, supports nothing"
   for entry in report.evidence {
     expect entry.trial.purpose == :ramp and entry.trial.verdict == :unsettled
@@ -151,8 +113,10 @@ test "nor is a ramp on the way to the first baseline" {
 }
 
 test "one breach before the first baseline passes is enough to blame the service" {
-  report =
-    run(default_plan, request => (if request.trial == 0 { 900 * ms } else { wavering(request) }, 0))
+  report = run_answering(
+    default_plan,
+    request => (if request.trial == 0 { 900 * ms } else { wavering(request) }, 0),
+  )
   expect summary(report) == "no_baseline after 4 trials, supports nothing"
 }
 
@@ -162,7 +126,7 @@ fn trials_at(report: Report, rate: Int) -> List<Trial> {
 
 test "a stall that comes and goes isn't taken for a warm-up" {
   var heavy_readings = 0
-  report = run_readings(default_plan, request => {
+  report = run_search(default_plan, request => {
     if request.rate <= 3000 { return answered(request, 50 * ms) }
     heavy_readings += 1
     if heavy_readings % 4 == 1 { unanswered(request) } else { answered(request, 50 * ms) }
@@ -179,7 +143,7 @@ test "a stall that comes and goes isn't taken for a warm-up" {
 
 test "a service may warm up at the start, and after each change of rate" {
   var rate = 0
-  report = run(default_plan, request => {
+  report = run_answering(default_plan, request => {
     has_changed = replace(edit rate, request.rate) != request.rate
     (if has_changed { 900 * ms } else { 50 * ms }, 0)
   })
@@ -189,7 +153,7 @@ test "a service may warm up at the start, and after each change of rate" {
 
 test "a service that hangs, and blocks its generator, is overloaded" {
   var is_blocked = false
-  report = run_readings(default_plan, request => {
+  report = run_search(default_plan, request => {
     if request.rate < 6000 { return answered(request, 50 * ms) }
     if is_blocked { return Reading { ..unanswered(request), sent: 0 } }
     is_blocked = true
@@ -208,7 +172,7 @@ test "a noisy latency isn't a drift" {
   var drifts = 0
   for seed in 0..200 {
     var rng = random.new(seed)
-    report = run(default_plan, _ => {
+    report = run_answering(default_plan, _ => {
       latency = ((80.0 + 8.0 * rng.normal()) * F64(ms)).round()
       (latency.to_int() else panic("it's about 80 ms"), 0)
     })
@@ -220,15 +184,15 @@ test "a noisy latency isn't a drift" {
 }
 
 test "a baseline that repeats the first is steady, however wide the settle tolerance" {
-  settle_tolerance = Tolerance { ..tolerance, latency: 60 * ms }
+  settle_tolerance = Tolerance { ..default_plan.trial.settle_tolerance, latency: 60 * ms }
   plan = Plan { ..default_plan, trial: TrialRules { ..default_plan.trial, settle_tolerance } }
-  report = run(plan, request => ([40, 100, 40][request.reading] * ms, 0))
+  report = run_answering(plan, request => ([40, 100, 40][request.reading] * ms, 0))
   expect summary(report) == "reached_ceiling after 35 trials, supports 8000"
 }
 
 // Every baseline after the first has these readings, as milliseconds and a number of errors.
 fn run_with_later_baselines(plan: Plan, readings: [(Int, Int)]) -> Report {
-  run(plan, request => {
+  run_answering(plan, request => {
     if request.purpose != :baseline or request.trial == 0 { return (50 * ms, 0) }
     (millis, errors) = readings[request.reading]
     (millis * ms, errors)
@@ -255,16 +219,12 @@ test "the middle of two readings is the higher" {
 // A service that's overloaded at 6,000. `afterward` gives every reading after the trial there.
 fn run_past_overload(afterward: fn(Request) -> Reading) -> Report {
   var overload: Int? = none
-  run_readings(default_plan, request => {
+  run_search(default_plan, request => {
     if overload is some(trial) and request.trial > trial { return afterward(request) }
     if request.rate < 6000 { return answered(request, 50 * ms) }
     overload = request.trial
     answered(request, 900 * ms)
   })
-}
-
-pub fn half_sent(request: Request) -> Reading {
-  answered(Request { ..request, rate: request.rate / 2 }, 50 * ms)
 }
 
 test "a generator that weakens after an overload isn't blamed on the service" {
@@ -287,12 +247,12 @@ test "a service that stays slow after an overload hasn't recovered" {
 
 test "sending too much doesn't spoil a trial" {
   report =
-    run_readings(default_plan, request => answered(Request { ..request, rate: 20_000 }, 50 * ms))
+    run_search(default_plan, request => answered(Request { ..request, rate: 20_000 }, 50 * ms))
   expect summary(report) == "reached_ceiling after 35 trials, supports 8000"
 }
 
 test "a bucket that straddles the latency limit counts as over it" {
-  expect summary(run(default_plan, _ => (250 * ms, 0)))
+  expect summary(run_answering(default_plan, _ => (250 * ms, 0)))
     == "no_baseline after 4 trials, supports nothing"
 }
 
@@ -303,7 +263,7 @@ test "a generator owes a fraction of a request too" {
     trial: TrialRules { ..default_plan.trial, window: 1500 * ms },
   }
 
-  report = run(plan, _ => (50 * ms, 0))
+  report = run_answering(plan, _ => (50 * ms, 0))
   expect report.evidence[0].trial.readings[0].sent == 22
   expect summary(report) == "generator_limited after 4 trials, supports nothing"
 }

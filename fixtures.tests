@@ -1,4 +1,4 @@
-// Settings and readings that several test files share.
+// Plans and readings that several test files share. harness.tests runs searches with them.
 
 import ./plan { DriftRules, Limits, Plan, RepeatRules, Tolerance, TrialRules, second }
 import ./reading { Bucket, Reading }
@@ -31,7 +31,47 @@ pub const small_plan = Plan {
   },
 }
 
-// How the service and the generator behave during one reading.
+const tolerance = Tolerance { latency: 20 * ms, errors: 100 }
+
+// The numbers that an operator gets from Go's DefaultPlan. A baseline's reading has 10,000
+// requests, so one error is the whole tolerance and ten are the limit.
+pub const default_plan = Plan {
+  baseline_rate: 1000,
+  ceiling: 8000,
+  step_up: 1000,
+  step_down: 1000,
+  trial: TrialRules {
+    limits: Limits { percentile: 990_000, latency: 200 * ms, errors: 1000 },
+    window: 10 * second,
+    settle_readings: 3,
+    settle_tolerance: tolerance,
+    max_readings: 12,
+    borderline_margin: 100_000,
+    max_shortfall: 10_000,
+  },
+  repeats: RepeatRules { required_passes: 3, extra_passes: 1, retries: 2 },
+  drift: DriftRules { rates_between_baselines: 3, tolerance, retries: 3 },
+}
+
+// A reading that sent all that was asked.
+pub fn answered(request: Request, up_to: Int, errors: Int = 0) -> Reading {
+  sent = request.rate * request.window / second
+  latencies: List<Bucket> = [Bucket { up_to, count: sent - errors }]
+  Reading { elapsed: request.window, sent, errors, latencies }
+}
+
+pub fn unanswered(request: Request) -> Reading { Reading { ..answered(request, 0), latencies: [] } }
+
+pub fn half_sent(request: Request) -> Reading {
+  answered(Request { ..request, rate: request.rate / 2 }, 50 * ms)
+}
+
+// A latency that's always within the limit, and never settles.
+pub fn wavering(request: Request) -> Int {
+  if request.reading % 2 == 0 { 40 * ms } else { 100 * ms }
+}
+
+// How the service and the generator behave during one reading, by the limits of `small_plan`.
 pub type Behavior =
   | healthy
   | near_limit

@@ -1,73 +1,15 @@
 // Runs searches that narrow, with the numbers that an operator gets from Go's DefaultPlan.
 
-import ./default_plan { answered, default_plan, half_sent, wavering }
 import ./evidence { Finding, Overload }
-import ./fixtures { ms }
+import ./fixtures { default_plan, ms, wavering }
+import ./harness { Service, ramps, recovery, route, run_service, summary, watch_service }
 import ./plan { Plan }
-import ./safeload { Report, Request, Search }
-
-// How the service is during one trial. It's swamped by any rate above `capacity`, and stays so
-// until one at or below `relief`.
-pub data Service {
-  capacity: Int = 4150,
-  relief: Int = 3200,
-  // Its latency while it isn't swamped.
-  latency: Int = 50 * ms,
-  // If the generator is weak it sends half of what was asked, which doesn't swamp the service.
-  is_generator_weak: Bool = false,
-}
 
 fn narrowing_to(resolution: Int) -> Plan { Plan { ..default_plan, resolution } }
 
-// Returns the report before each trial, and then the one at the end.
-pub fn run_watched(plan: Plan, service_for: fn(Request) -> Service) -> List<Report> {
-  var search = Search.new(plan), reports = List<Report>(), is_swamped = false
-  while search.next() is some(request) {
-    if request.reading == 0 { reports.push(search.report()) }
-
-    service = service_for(request)
-    if service.is_generator_weak {
-      search.record(request, half_sent(request))
-      continue
-    }
-
-    is_swamped = request.rate > service.capacity or (is_swamped and request.rate > service.relief)
-    search.record(request, answered(request, if is_swamped { 900 * ms } else { service.latency }))
-  }
-
-  reports + [search.report()]
-}
-
-pub fn run(plan: Plan, service_for: fn(Request) -> Service) -> Report {
-  run_watched(plan, service_for).last() else panic("there's a report at the end")
-}
-
-// Gives the supported, recovery and overload rates, in that order.
-pub fn summary(report: Report) -> Text {
-  rates = [report.supported?.rate, report.recovery?.rate, report.overload?.rate].map(
-    given => if given is some(rate) { "{rate}" } else { "none" }
-  )
-  "{report.ending?.name else "unfinished"} after {report.evidence.size}: {rates.join(" ")}"
-}
-
-// Lists the trials from position `start` on, as the first letters of each one's purpose, and its
-// rate.
-pub fn route(report: Report, start: Int) -> Text {
-  report.evidence[start..]
-    .map(entry => "{entry.trial.purpose.name.first_bytes(2)}{entry.trial.rate}")
-    .join(" ")
-}
-
-pub fn verdicts(report: Report, first: Int, last: Int) -> Text {
-  report.evidence[first..last + 1].map(entry => entry.trial.verdict.name).join(" ")
-}
-
-const ramps = "ra2000 ra3000 ra4000"
-const recovery = "re3000 re3000 re3000 ba1000"
-
 test "the search halves the gap, and recovers after each overload" {
-  report = run(narrowing_to(100), _ => Service {})
-  expect report.evidence[..22] == run(default_plan, _ => Service {}).evidence
+  report = run_service(narrowing_to(100), _ => Service {})
+  expect report.evidence[..22] == run_service(default_plan, _ => Service {}).evidence
   expect route(report, 22)
     == [
       "{ramps} na4500 {recovery}",
@@ -82,18 +24,19 @@ test "the search halves the gap, and recovers after each overload" {
 }
 
 test "only a gap that's wider than a resolution above zero is narrowed" {
-  expect summary(run(narrowing_to(each(0, 1000)), _ => Service {}))
+  expect summary(run_service(narrowing_to(each(0, 1000)), _ => Service {}))
     == "recovered after 22: 4000 3000 5000"
-  expect summary(run(narrowing_to(999), _ => Service {})) == "recovered after 30: 4000 3000 4500"
+  expect summary(run_service(narrowing_to(999), _ => Service {}))
+    == "recovered after 30: 4000 3000 4500"
 }
 
 test "without an overload there is nothing to narrow" {
-  expect summary(run(narrowing_to(100), _ => Service { capacity: 9000 }))
+  expect summary(run_service(narrowing_to(100), _ => Service { capacity: 9000 }))
     == "reached_ceiling after 35: 8000 none none"
 }
 
 test "narrow rates that clear count toward the next baseline" {
-  report = run(narrowing_to(50), _ => Service { capacity: 4990 })
+  report = run_service(narrowing_to(50), _ => Service { capacity: 4990 })
   expect route(report, 22)
     == [
       "{ramps} na4500 na4500 na4500 na4750 na4750 na4750 na4875 na4875 na4875 ba1000",
@@ -105,7 +48,7 @@ test "narrow rates that clear count toward the next baseline" {
 }
 
 test "a gap below the ceiling can be narrowed to a single request" {
-  report = run(Plan { ..narrowing_to(1), ceiling: 4155 }, _ => Service {})
+  report = run_service(Plan { ..narrowing_to(1), ceiling: 4155 }, _ => Service {})
   decided = report.evidence
     .map(entry => entry.trial)
     .filter(trial => trial.purpose is :narrow and trial.decision is not :repeat)
@@ -114,7 +57,7 @@ test "a gap below the ceiling can be narrowed to a single request" {
 }
 
 test "a recovery starts no higher than the last one that counted" {
-  report = run(narrowing_to(100), request => {
+  report = run_service(narrowing_to(100), request => {
     if request.trial < 25 { Service {} } else { Service { relief: 2500 } }
   })
 
@@ -124,7 +67,7 @@ test "a recovery starts no higher than the last one that counted" {
 }
 
 test "a service that doesn't recover isn't narrowed any further" {
-  report = run(narrowing_to(100), request => {
+  report = run_service(narrowing_to(100), request => {
     if request.trial < 25 { Service {} } else { Service { relief: 0 } }
   })
 
@@ -132,7 +75,7 @@ test "a service that doesn't recover isn't narrowed any further" {
 }
 
 test "an overloaded ramp moves the gap below it" {
-  report = run(narrowing_to(250), request => {
+  report = run_service(narrowing_to(250), request => {
     if request.trial < 22 { Service {} } else { Service { capacity: 3600 } }
   })
 
@@ -142,7 +85,7 @@ test "an overloaded ramp moves the gap below it" {
 }
 
 test "a void round is run again from the gap that it began with" {
-  report = run(narrowing_to(250), request => match request.trial {
+  report = run_service(narrowing_to(250), request => match request.trial {
     27 => Service { capacity: 4200 }
     31 => Service { capacity: 4800, latency: 100 * ms }
     else => Service { capacity: 4800 }
@@ -159,7 +102,7 @@ test "a void round is run again from the gap that it began with" {
 }
 
 test "the climb resumes at a ramp that was overloaded in a void round" {
-  reports = run_watched(narrowing_to(250), request => match request.trial {
+  reports = watch_service(narrowing_to(250), request => match request.trial {
     24..=26 => Service { capacity: 3600 }
     30 => Service { latency: 100 * ms }
     else => Service {}
@@ -171,13 +114,15 @@ test "the climb resumes at a ramp that was overloaded in a void round" {
 }
 
 test "an inconclusive narrow rate ends the search, and the recovery rate stays" {
-  report =
-    run(narrowing_to(100), request => Service { is_generator_weak: request.purpose is :narrow })
+  report = run_service(narrowing_to(100), request => Service {
+    is_generator_weak: request.purpose is :narrow,
+  })
+
   expect summary(report) == "generator_limited after 29: 4000 3000 5000"
 }
 
 test "an unfinished report has no recovery rate while an overload awaits its recovery" {
-  reports = run_watched(narrowing_to(100), _ => Service {})
+  reports = watch_service(narrowing_to(100), _ => Service {})
   expect [22, 26, 29, 30, 44].map(trials => summary(reports[trials])) == [
     "unfinished after 22: 4000 3000 5000",
     "unfinished after 26: 4000 none 5000",
@@ -188,7 +133,7 @@ test "an unfinished report has no recovery rate while an overload awaits its rec
 }
 
 test "a narrow rate whose readings never settle ends the search too" {
-  report = run(narrowing_to(100), request => {
+  report = run_service(narrowing_to(100), request => {
     if request.purpose is :narrow {
       Service { capacity: 4999, latency: wavering(request) }
     } else {
@@ -200,7 +145,7 @@ test "a narrow rate whose readings never settle ends the search too" {
 }
 
 test "a climb that has resumed can pass the old overload, which is then no longer given" {
-  report = run(narrowing_to(100), request => match request.trial {
+  report = run_service(narrowing_to(100), request => match request.trial {
     0..=23 => Service {}
     24..=26 => Service { capacity: 3600 }
     30 => Service { latency: 100 * ms }
@@ -212,7 +157,7 @@ test "a climb that has resumed can pass the old overload, which is then no longe
 }
 
 test "a drift that lasts leaves the rates from before the void round" {
-  report = run(narrowing_to(100), request => {
+  report = run_service(narrowing_to(100), request => {
     if request.trial < 22 { Service {} } else { Service { capacity: 4990, latency: 100 * ms } }
   })
 

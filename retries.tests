@@ -1,15 +1,14 @@
 // Runs searches in which a clear failure soon passes, with the numbers that an operator gets from
 // Go's DefaultPlan.
 
-import ./default_plan { default_plan }
 import ./evidence { Finding, Overload }
-import ./fixtures { ms }
-import ./narrowing { Service, route, run, summary, verdicts }
+import ./fixtures { default_plan, ms }
+import ./harness { Service, route, run_service, summary, verdicts }
 import ./plan { Plan, RepeatRules }
 import ./safeload { Report }
 
 fn run_with_stall(plan: Plan, trial: Int, service: Service = Service {}) -> Report {
-  run(plan, request => {
+  run_service(plan, request => {
     if request.trial == trial { Service { ..service, latency: 900 * ms } } else { service }
   })
 }
@@ -38,7 +37,7 @@ test "a stall in a climb is an overload at once" {
 }
 
 test "a ramp that keeps failing is overloaded when its retries run out" {
-  report = run(Plan { ..default_plan, starting_rate: 7000 }, _ => Service {})
+  report = run_service(Plan { ..default_plan, starting_rate: 7000 }, _ => Service {})
   expect summary(report) == "recovered after 18: 4000 3000 5000"
   expect route(report, 4).starts_with("ra5000 ra5000 ra5000 re4000")
   expect verdicts(report, 4, 6) == "failed failed failed"
@@ -55,14 +54,14 @@ test "a cold start on a ramp doesn't end the search" {
 }
 
 test "a service that never warms up has no baseline" {
-  report = run(half_steps, _ => Service { latency: 900 * ms })
+  report = run_service(half_steps, _ => Service { latency: 900 * ms })
   expect summary(report) == "no_baseline after 3: none none none"
 }
 
 // A service that's slow above 4,150, and then for this many more readings, whatever their rate.
 fn run_draining(readings: Int) -> Report {
   var backlog = 0
-  run(default_plan, request => {
+  run_service(default_plan, request => {
     is_slow = request.rate > 4150 or backlog > 0
     backlog = if request.rate > 4150 { readings } else { max(backlog - 1, 0) }
     Service { capacity: 9000, latency: if is_slow { 900 * ms } else { 50 * ms } }

@@ -1,10 +1,9 @@
 // Runs searches in which the latency rises from one trial to the next, with the numbers that an
 // operator gets from Go's DefaultPlan.
 
-import ./default_plan { default_plan }
 import ./evidence { Finding }
-import ./fixtures { ms }
-import ./narrowing { Service, route, run, summary, verdicts }
+import ./fixtures { default_plan, ms }
+import ./harness { Service, route, run_service, summary, verdicts }
 import ./plan { Plan }
 import ./safeload { Report }
 
@@ -12,7 +11,7 @@ const from_4000 = Plan { ..default_plan, starting_rate: 4000 }
 
 test "a queue that keeps growing never settles" {
   var latency = 50 * ms
-  report = run(from_4000, request => {
+  report = run_service(from_4000, request => {
     latency = if request.rate > 4150 { latency + 5 * ms } else { 50 * ms }
     Service { capacity: 9000, latency }
   })
@@ -26,7 +25,9 @@ test "a queue that keeps growing never settles" {
 
 // The trials from `first` on answer in these numbers of milliseconds, and the rest as usual.
 fn run_taking(plan: Plan, first: Int, millis: [Int]) -> Report {
-  run(plan, request => Service { latency: (millis.get(request.trial - first) else 50) * ms })
+  run_service(plan, request => Service {
+    latency: (millis.get(request.trial - first) else 50) * ms,
+  })
 }
 
 test "a row of passes may rise by the settle tolerance, and fall by more" {
@@ -79,7 +80,7 @@ test "trials are compared by the middle of their final readings" {
   (millis, verdict) =
     each(([60, 80, 70], "passed"), ([71, 60, 80], "unsettled"), ([150, 150, 50, 50, 50], "passed"))
 
-  report = run(from_4000, request => {
+  report = run_service(from_4000, request => {
     Service { latency: if request.trial == 4 { millis[request.reading] * ms } else { 50 * ms } }
   })
 

@@ -2,6 +2,7 @@
 
 import random { Rng }
 import ./fixtures { ms }
+import ./harness { run_search }
 import ./plan { DriftRules, Limits, Plan, RepeatRules, Tolerance, TrialRules, second, whole }
 import ./reading { Bucket, Reading }
 import ./safeload { Report, Request, Search }
@@ -192,8 +193,4 @@ fn latency_in(state: State, rules: TrialRules, request: Request, edit rng: Rng) 
 }
 
 // Runs the library's search, to its end.
-pub fn Scenario.run(self) -> Report {
-  var search = Search.new(@plan)
-  while search.next() is some(request) { search.record(request, @reading(request)) }
-  search.report()
-}
+pub fn Scenario.run(self) -> Report { run_search(@plan, request => @reading(request)) }
