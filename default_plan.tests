@@ -2,7 +2,7 @@
 
 import random
 import ./fixtures { answered, default_plan, half_sent, ms, unanswered, wavering }
-import ./harness { run_search }
+import ./harness { run_search, summary }
 import ./plan { DriftRules, Limits, Plan, RepeatRules, Share, Tolerance, TrialRules, second }
 import ./reading { Bucket, Reading }
 import ./safeload { Report, Request, Search }
@@ -23,15 +23,9 @@ fn run_with_errors(plan: Plan, in_first_trial: Int, afterward: Int) -> Report {
   )
 }
 
-fn summary(report: Report) -> Text {
-  ending = report.ending else panic("the search has ended")
-  supported = if report.supported is some(finding) { "{finding.rate}" } else { "nothing" }
-  "{ending.name} after {report.evidence.size} trials, supports {supported}"
-}
-
 test "a few stray errors don't stop a trial from settling" {
   report = run_answering(default_plan, request => (50 * ms, [1, 4, 2][request.reading % 3]))
-  expect summary(report) == "reached_ceiling after 35 trials, supports 8000"
+  expect summary(report) == "reached_ceiling after 35: 8000 none none"
 
   first = report.evidence[0].trial
   expect first.verdict == :passed and first.readings.size == 3
@@ -40,12 +34,11 @@ test "a few stray errors don't stop a trial from settling" {
 test "a few more errors than the first baseline had aren't a drift" {
   (first, later) = each((1, 3), (0, 9))
   expect summary(run_with_errors(default_plan, first, later))
-    == "reached_ceiling after 35 trials, supports 8000"
+    == "reached_ceiling after 35: 8000 none none"
 }
 
 test "more errors than chance explains are a drift" {
-  expect summary(run_with_errors(default_plan, 0, 10))
-    == "drifted after 15 trials, supports nothing"
+  expect summary(run_with_errors(default_plan, 0, 10)) == "drifted after 15: none none none"
 }
 
 test "among many requests, the tolerance decides what's a drift" {
@@ -57,14 +50,13 @@ test "among many requests, the tolerance decides what's a drift" {
     step_down: 100_000,
   }
 
-  expect summary(run_with_errors(plan, 100, 200))
-    == "reached_ceiling after 5 trials, supports 100000"
-  expect summary(run_with_errors(plan, 100, 201)) == "drifted after 8 trials, supports nothing"
+  expect summary(run_with_errors(plan, 100, 200)) == "reached_ceiling after 5: 100000 none none"
+  expect summary(run_with_errors(plan, 100, 201)) == "drifted after 8: none none none"
 }
 
 test "the error limit makes no allowance for chance" {
   report = run_answering(default_plan, request => (50 * ms, [8, 11, 9][request.reading % 3]))
-  expect summary(report) == "no_baseline after 4 trials, supports nothing"
+  expect summary(report) == "no_baseline after 4: none none none"
   for entry in report.evidence {
     expect entry.trial.verdict == :borderline_fail and entry.trial.readings.size == 3
   }
@@ -89,13 +81,13 @@ test "up to nine errors in any reading change nothing, whatever the tolerances" 
 
   var rng = random.new(seed)
   report = run_answering(plan, _ => (50 * ms, rng.below(10)))
-  expect summary(report) == "reached_ceiling after 35 trials, supports 8000"
+  expect summary(report) == "reached_ceiling after 35: 8000 none none"
   expect report.evidence.all(entry => entry.trial.readings.size == 3)
 }
 
 test "a baseline that keeps within the limits but never settles isn't blamed on the service" {
   report = run_answering(default_plan, request => (wavering(request), 0))
-  expect summary(report) == "never_settled after 4 trials, supports nothing"
+  expect summary(report) == "never_settled after 4: none none none"
   for entry in report.evidence {
     expect entry.trial.purpose == :baseline and entry.trial.verdict == :unsettled
     expect entry.trial.readings.size == 12
@@ -105,7 +97,7 @@ test "a baseline that keeps within the limits but never settles isn't blamed on 
 test "nor is a ramp on the way to the first baseline" {
   plan = Plan { ..default_plan, step_up: 400, step_down: 400 }
   report = run_answering(plan, request => (wavering(request), 0))
-  expect summary(report) == "never_settled after 3 trials, supports nothing"
+  expect summary(report) == "never_settled after 3: none none none"
   for entry in report.evidence {
     expect entry.trial.purpose == :ramp and entry.trial.verdict == :unsettled
     expect entry.trial.rate == 400
@@ -117,7 +109,7 @@ test "one breach before the first baseline passes is enough to blame the service
     default_plan,
     request => (if request.trial == 0 { 900 * ms } else { wavering(request) }, 0),
   )
-  expect summary(report) == "no_baseline after 4 trials, supports nothing"
+  expect summary(report) == "no_baseline after 4: none none none"
 }
 
 fn trials_at(report: Report, rate: Int) -> List<Trial> {
@@ -132,8 +124,7 @@ test "a stall that comes and goes isn't taken for a warm-up" {
     if heavy_readings % 4 == 1 { unanswered(request) } else { answered(request, 50 * ms) }
   })
 
-  expect summary(report) == "recovered after 23 trials, supports 3000"
-  expect report.recovery?.rate == 3000
+  expect summary(report) == "recovered after 23: 3000 3000 4000"
 
   stalling = trials_at(report, 4000)
   expect stalling.map(trial => trial.verdict)
@@ -148,7 +139,7 @@ test "a service may warm up at the start, and after each change of rate" {
     (if has_changed { 900 * ms } else { 50 * ms }, 0)
   })
 
-  expect summary(report) == "reached_ceiling after 35 trials, supports 8000"
+  expect summary(report) == "reached_ceiling after 35: 8000 none none"
 }
 
 test "a service that hangs, and blocks its generator, is overloaded" {
@@ -160,8 +151,7 @@ test "a service that hangs, and blocks its generator, is overloaded" {
     unanswered(request)
   })
 
-  expect summary(report) == "recovered after 26 trials, supports 5000"
-  expect report.recovery?.rate == 5000
+  expect summary(report) == "recovered after 26: 5000 5000 6000"
 
   hung = trials_at(report, 6000)
   expect hung.map(trial => trial.verdict) == [:borderline_fail, :fell_short, :fell_short]
@@ -187,7 +177,7 @@ test "a baseline that repeats the first is steady, however wide the settle toler
   settle_tolerance = Tolerance { ..default_plan.trial.settle_tolerance, latency: 60 * ms }
   plan = Plan { ..default_plan, trial: TrialRules { ..default_plan.trial, settle_tolerance } }
   report = run_answering(plan, request => ([40, 100, 40][request.reading] * ms, 0))
-  expect summary(report) == "reached_ceiling after 35 trials, supports 8000"
+  expect summary(report) == "reached_ceiling after 35: 8000 none none"
 }
 
 // Every baseline after the first has these readings, as milliseconds and a number of errors.
@@ -201,19 +191,19 @@ fn run_with_later_baselines(plan: Plan, readings: [(Int, Int)]) -> Report {
 
 test "baselines are compared by their middle readings" {
   expect summary(run_with_later_baselines(default_plan, [(60, 0), (70, 0), (80, 0)]))
-    == "reached_ceiling after 35 trials, supports 8000"
+    == "reached_ceiling after 35: 8000 none none"
   expect summary(run_with_later_baselines(default_plan, [(50, 1), (50, 10), (50, 2)]))
-    == "reached_ceiling after 35 trials, supports 8000"
+    == "reached_ceiling after 35: 8000 none none"
   expect summary(run_with_later_baselines(default_plan, [(60, 0), (71, 0), (80, 0)]))
-    == "drifted after 14 trials, supports nothing"
+    == "drifted after 14: none none none"
 }
 
 test "the middle of two readings is the higher" {
   plan = Plan { ..default_plan, trial: TrialRules { ..default_plan.trial, settle_readings: 2 } }
   expect summary(run_with_later_baselines(plan, [(29, 0), (45, 0)]))
-    == "reached_ceiling after 35 trials, supports 8000"
+    == "reached_ceiling after 35: 8000 none none"
   expect summary(run_with_later_baselines(plan, [(55, 0), (71, 0)]))
-    == "drifted after 14 trials, supports nothing"
+    == "drifted after 14: none none none"
 }
 
 // A service that's overloaded at 6,000. `afterward` gives every reading after the trial there.
@@ -229,31 +219,28 @@ fn run_past_overload(afterward: fn(Request) -> Reading) -> Report {
 
 test "a generator that weakens after an overload isn't blamed on the service" {
   report = run_past_overload(half_sent)
-  expect summary(report) == "generator_limited after 36 trials, supports 3000"
-  expect report.recovery is none
+  expect summary(report) == "generator_limited after 36: 3000 none none"
 }
 
 test "nor are readings that keep within the limits after an overload, but never settle" {
   report = run_past_overload(request => answered(request, wavering(request)))
-  expect summary(report) == "never_settled after 36 trials, supports 3000"
-  expect report.recovery is none
+  expect summary(report) == "never_settled after 36: 3000 none none"
 }
 
 test "a service that stays slow after an overload hasn't recovered" {
   report = run_past_overload(request => answered(request, 900 * ms))
-  expect summary(report) == "not_recovered after 28 trials, supports 3000"
-  expect report.recovery is none
+  expect summary(report) == "not_recovered after 28: 3000 none none"
 }
 
 test "sending too much doesn't spoil a trial" {
   report =
     run_search(default_plan, request => answered(Request { ..request, rate: 20_000 }, 50 * ms))
-  expect summary(report) == "reached_ceiling after 35 trials, supports 8000"
+  expect summary(report) == "reached_ceiling after 35: 8000 none none"
 }
 
 test "a bucket that straddles the latency limit counts as over it" {
   expect summary(run_answering(default_plan, _ => (250 * ms, 0)))
-    == "no_baseline after 4 trials, supports nothing"
+    == "no_baseline after 4: none none none"
 }
 
 test "a generator owes a fraction of a request too" {
@@ -265,5 +252,5 @@ test "a generator owes a fraction of a request too" {
 
   report = run_answering(plan, _ => (50 * ms, 0))
   expect report.evidence[0].trial.readings[0].sent == 22
-  expect summary(report) == "generator_limited after 4 trials, supports nothing"
+  expect summary(report) == "generator_limited after 4: none none none"
 }

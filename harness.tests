@@ -48,7 +48,7 @@ pub fn watch_service(plan: Plan, service_for: fn(Request) -> Service) -> List<Re
   reports + [search.report()]
 }
 
-// Gives the supported, recovery and overload rates, in that order.
+// Gives the ending, the number of trials, and then the supported, recovery and overload rates.
 pub fn summary(report: Report) -> Text {
   rates = [report.supported?.rate, report.recovery?.rate, report.overload?.rate].map(
     given => if given is some(rate) { "{rate}" } else { "none" }
@@ -58,7 +58,7 @@ pub fn summary(report: Report) -> Text {
 
 // Lists the trials from position `start` on, as the first letters of each one's purpose, and its
 // rate.
-pub fn route(report: Report, start: Int) -> Text {
+pub fn route(report: Report, start: Int = 0) -> Text {
   report.evidence[start..]
     .map(entry => "{entry.trial.purpose.name.first_bytes(2)}{entry.trial.rate}")
     .join(" ")

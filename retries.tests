@@ -49,7 +49,7 @@ const half_steps = Plan { ..default_plan, step_up: 500, step_down: 500 }
 
 test "a cold start on a ramp doesn't end the search" {
   report = run_with_stall(half_steps, 0)
-  expect route(report, 0).starts_with("ra500 ra500 ra500 ba1000")
+  expect route(report).starts_with("ra500 ra500 ra500 ba1000")
   expect summary(report) == "recovered after 41: 4000 3000 4500"
 }
 

@@ -3,7 +3,8 @@
 
 import random
 import ./course { Ending }
-import ./fixtures { Behavior, reading_for, small_plan }
+import ./fixtures { Behavior, ms, reading_for, small_plan }
+import ./harness { Service, run_service }
 import ./plan { DriftRules, Plan, RepeatRules }
 import ./safeload { Report, Search }
 import ./trial { Purpose }
@@ -251,14 +252,10 @@ test "and from any starting rate" (settings: Settings, lead: Span, resolution: F
 // Searches a service that's swamped by more than `capacity`, until the load is down to `relief`.
 // It also fails in the trials that are `stalled`, whatever their rate.
 fn run_predictable(plan: Plan, capacity: Int, relief: Int, stalled: [Int] = []) -> Report {
-  var search = Search.new(plan), is_swamped = false
-  while search.next() is some(request) {
-    is_swamped = request.rate > if is_swamped { relief } else { capacity }
-    is_failing = is_swamped or stalled.has(request.trial)
-    search.record(request, reading_for(request, if is_failing { :swamped } else { :healthy }))
-  }
-
-  search.report()
+  service = Service { capacity, relief }
+  run_service(plan, request => {
+    if stalled.has(request.trial) { Service { ..service, latency: 900 * ms } } else { service }
+  })
 }
 
 test "a predictable service gets the best rates that the steps allow" (

@@ -1,12 +1,8 @@
 import ./fixtures { Behavior, reading_for, small_plan }
+import ./harness { Service, route, run_search, run_service }
 
-fn run(plan: Plan, behave: fn(Request) -> Behavior) -> Search {
-  var search = Search.new(plan)
-  while search.next() is some(request) {
-    search.record(request, reading_for(request, behave(request)))
-  }
-
-  search
+fn run_behaving(plan: Plan, behave: fn(Request) -> Behavior) -> Report {
+  run_search(plan, request => reading_for(request, behave(request)))
 }
 
 // A service that's healthy up to `capacity`.
@@ -14,72 +10,62 @@ fn beyond(capacity: Int, behavior: Behavior, request: Request) -> Behavior {
   if request.rate > capacity { behavior } else { :healthy }
 }
 
-// Lists the trials as the first letters of each one's purpose, and its rate.
-fn Search.route(self) -> Text {
-  @trials.map(trial => "{trial.purpose.name.first_bytes(2)}{trial.rate}").join(" ")
-}
-
 const first_round = "ba100 cl100 cl100 cl200 cl200 cl300 cl300 ba100"
 
 test "a healthy service climbs to the ceiling, and no further" {
-  search = run(small_plan, _ => :healthy)
-  expect search.route() == "{first_round} ra200 ra300 cl400 cl400 cl450 cl450 ba100"
-  expect search.course.ending == :reached_ceiling
+  report = run_behaving(small_plan, _ => :healthy)
+  expect route(report) == "{first_round} ra200 ra300 cl400 cl400 cl450 cl450 ba100"
+  expect report.ending == :reached_ceiling
 }
 
 test "the first trial keeps to the permitted step too" {
-  search = run(Plan { ..small_plan, baseline_rate: 250, ceiling: 250 }, _ => :healthy)
-  expect search.route() == "ra100 ra200 ba250 cl250 cl250 ba250"
+  report = run_behaving(Plan { ..small_plan, baseline_rate: 250, ceiling: 250 }, _ => :healthy)
+  expect route(report) == "ra100 ra200 ba250 cl250 cl250 ba250"
 }
 
 test "a borderline rate gets an extra trial" {
-  search = run(Plan { ..small_plan, ceiling: 200 }, request => beyond(100, :near_limit, request))
-  expect search.route() == "ba100 cl100 cl100 cl200 cl200 cl200 ba100"
+  report =
+    run_behaving(Plan { ..small_plan, ceiling: 200 }, request => beyond(100, :near_limit, request))
+  expect route(report) == "ba100 cl100 cl100 cl200 cl200 cl200 ba100"
 }
 
 test "after an overload, the search steps back and checks that the service recovers" {
   behavior = each(Behavior.swamped, Behavior.erroring)
-  search = run(small_plan, request => beyond(200, behavior, request))
-  expect search.route() == "ba100 cl100 cl100 cl200 cl200 cl300 re200 re200 ba100"
-  expect search.course.ending == :recovered
+  report = run_behaving(small_plan, request => beyond(200, behavior, request))
+  expect route(report) == "ba100 cl100 cl100 cl200 cl200 cl300 re200 re200 ba100"
+  expect report.ending == :recovered
 }
 
 test "a rate that keeps just failing is an overload" {
-  search = run(small_plan, request => beyond(100, :over_limit, request))
-  expect search.route() == "ba100 cl100 cl100 cl200 cl200 re100 re100 ba100"
+  report = run_behaving(small_plan, request => beyond(100, :over_limit, request))
+  expect route(report) == "ba100 cl100 cl100 cl200 cl200 re100 re100 ba100"
 }
 
 test "an overload at the ceiling steps back to the rate before it" {
-  search = run(small_plan, request => beyond(400, :swamped, request))
-  expect search.route().ends_with("cl400 cl450 re400 re400 ba100")
+  report = run_behaving(small_plan, request => beyond(400, :swamped, request))
+  expect route(report).ends_with("cl400 cl450 re400 re400 ba100")
 }
 
-// A service that's swamped by more than `capacity`, and stays so until the load is down to
-// `relief`.
-fn run_sticky(plan: Plan, capacity: Int, relief: Int) -> Search {
-  var is_swamped = false
-  run(plan, request => {
-    is_swamped = request.rate > if is_swamped { relief } else { capacity }
-    if is_swamped { :swamped } else { :healthy }
-  })
-}
+// A service that carries 400. After more, it stays swamped until the load is down to 230.
+const sticky = Service { capacity: 400, relief: 230 }
+const never_relieved = Service { ..sticky, relief: 0 }
 
 test "the search steps down until a service that stays swamped recovers" {
-  search = run_sticky(small_plan, 400, 230)
-  expect search.route().ends_with("cl450 re400 re340 re280 re220 re220 ba100")
-  expect search.course.ending == :recovered
+  report = run_service(small_plan, _ => sticky)
+  expect route(report).ends_with("cl450 re400 re340 re280 re220 re220 ba100")
+  expect report.ending == :recovered
 }
 
 test "a service that never recovers isn't overloaded again" {
-  search = run_sticky(small_plan, 200, 0)
-  expect search.route().ends_with("cl300 re200 re140 re100 re100 ba100")
-  expect search.course.ending == :not_recovered
+  report = run_service(small_plan, _ => Service { ..never_relieved, capacity: 200 })
+  expect route(report).ends_with("cl300 re200 re140 re100 re100 ba100")
+  expect report.ending == :not_recovered
 }
 
 // A service that's overloaded at 300, and again at 200 and 140 on the way down. `at_bottom` is for
 // the recovery trials at the baseline rate.
-fn run_down(at_bottom: [Behavior], last_baseline: Behavior) -> Search {
-  run(small_plan, request => match request.trial {
+fn run_down(at_bottom: [Behavior], last_baseline: Behavior) -> Report {
+  run_behaving(small_plan, request => match request.trial {
     0..=4 => :healthy
     5..=7 => :swamped
     else => at_bottom.get(request.trial - 8) else last_baseline
@@ -93,86 +79,86 @@ test "if no rate clears on the way down, the last baseline doesn't change the en
     (Behavior.over_limit, Behavior.short, Ending.not_recovered),
   )
 
-  search = run_down([first, second], each(Behavior.all))
-  expect search.route() == "ba100 cl100 cl100 cl200 cl200 cl300 re200 re140 re100 re100 ba100"
-  expect search.course.ending == ending
+  report = run_down([first, second], each(Behavior.all))
+  expect route(report) == "ba100 cl100 cl100 cl200 cl200 cl300 re200 re140 re100 re100 ba100"
+  expect report.ending == ending
 }
 
 test "an overload at the baseline rate leaves nothing to step down to" {
-  search = run(small_plan, request => if request.trial == 1 { :swamped } else { :healthy })
-  expect search.route() == "ba100 cl100 ba100" and search.course.ending == :no_baseline
+  report = run_behaving(small_plan, request => if request.trial == 1 { :swamped } else { :healthy })
+  expect route(report) == "ba100 cl100 ba100" and report.ending == :no_baseline
 }
 
 test "the climb stops where the generator can't keep up" {
-  search = run(small_plan, request => beyond(100, :short, request))
-  expect search.route() == "ba100 cl100 cl100 cl200 cl200 ba100"
-  expect search.course.ending == :generator_limited
+  report = run_behaving(small_plan, request => beyond(100, :short, request))
+  expect route(report) == "ba100 cl100 cl100 cl200 cl200 ba100"
+  expect report.ending == :generator_limited
 }
 
 test "the climb stops where readings won't settle" {
-  search = run(small_plan, request => beyond(100, :jittery, request))
-  expect search.course.ending == :never_settled
-  expect search.trials[3].readings.size == 4
+  report = run_behaving(small_plan, request => beyond(100, :jittery, request))
+  expect report.ending == :never_settled
+  expect report.evidence[3].trial.readings.size == 4
 }
 
 test "after a drift that passes, the round is run again" {
-  search = run(small_plan, request => if request.trial == 7 { :slower } else { :healthy })
-  expect search.route().starts_with("{first_round} {first_round} ra200")
-  expect search.course.ending == :reached_ceiling
+  report = run_behaving(small_plan, request => if request.trial == 7 { :slower } else { :healthy })
+  expect route(report).starts_with("{first_round} {first_round} ra200")
+  expect report.ending == :reached_ceiling
 }
 
 test "a drift that lasts ends the search" {
-  search = run(small_plan, request => if request.trial >= 4 { :slower } else { :healthy })
+  report = run_behaving(small_plan, request => if request.trial >= 4 { :slower } else { :healthy })
 
   // It begins in the middle of a row, which it breaks.
-  expect search.route() == "ba100 cl100 cl100 {"cl200 ".repeat(5)}cl300 cl300 ba100 ba100 ba100"
-  expect search.course.ending == :drifted
+  expect route(report) == "ba100 cl100 cl100 {"cl200 ".repeat(5)}cl300 cl300 ba100 ba100 ba100"
+  expect report.ending == :drifted
 }
 
 test "a baseline that gets faster has drifted too" {
-  search = run(small_plan, request => if request.trial < 4 { :slower } else { :healthy })
-  expect search.course.ending == :drifted
+  report = run_behaving(small_plan, request => if request.trial < 4 { :slower } else { :healthy })
+  expect report.ending == :drifted
 }
 
 test "a baseline that the generator couldn't send isn't blamed on drift" {
-  search = run(small_plan, request => if request.trial >= 7 { :short } else { :healthy })
-  expect search.course.ending == :generator_limited
+  report = run_behaving(small_plan, request => if request.trial >= 7 { :short } else { :healthy })
+  expect report.ending == :generator_limited
 }
 
 test "the load stays down until a baseline passes" {
-  cold = run(small_plan, request => if request.trial < 2 { :swamped } else { :healthy })
-  expect cold.route().starts_with("ba100 ba100 {first_round}")
+  cold = run_behaving(small_plan, request => if request.trial < 2 { :swamped } else { :healthy })
+  expect route(cold).starts_with("ba100 ba100 {first_round}")
 
-  broken = run(small_plan, _ => :swamped)
-  expect broken.route() == "ba100 ba100 ba100" and broken.course.ending == :no_baseline
+  broken = run_behaving(small_plan, _ => :swamped)
+  expect route(broken) == "ba100 ba100 ba100" and broken.ending == :no_baseline
 
-  on_the_way = run(Plan { ..small_plan, baseline_rate: 250 }, _ => :swamped)
-  expect on_the_way.route() == "ra100 ra100" and on_the_way.course.ending == :no_baseline
+  on_the_way = run_behaving(Plan { ..small_plan, baseline_rate: 250 }, _ => :swamped)
+  expect route(on_the_way) == "ra100 ra100" and on_the_way.ending == :no_baseline
 }
 
 test "a breach on an earlier ramp still counts against the service" {
-  search = run(Plan { ..small_plan, baseline_rate: 200 }, request => match request.trial {
+  report = run_behaving(Plan { ..small_plan, baseline_rate: 200 }, request => match request.trial {
     0 => :over_limit
     1 | 2 => :healthy
     else => :jittery
   })
 
-  expect search.route() == "ra100 ra100 ra100 ba200 ba200 ba200"
-  expect search.course.ending == :no_baseline
+  expect route(report) == "ra100 ra100 ra100 ba200 ba200 ba200"
+  expect report.ending == :no_baseline
 }
 
 test "before a baseline has passed, the generator is only blamed for the last trial" {
   plan = Plan { ..small_plan, baseline_rate: each(100, 200) }
-  short_last = run(plan, request => if request.trial == 0 { :over_limit } else { :short })
-  expect short_last.course.ending == :generator_limited
+  short_last = run_behaving(plan, request => if request.trial == 0 { :over_limit } else { :short })
+  expect short_last.ending == :generator_limited
 
-  short_first = run(plan, request => if request.trial == 0 { :short } else { :jittery })
-  expect short_first.course.ending == :never_settled
+  short_first = run_behaving(plan, request => if request.trial == 0 { :short } else { :jittery })
+  expect short_first.ending == :never_settled
 }
 
 test "a baseline that stops settling after one has passed has drifted" {
-  search = run(small_plan, request => if request.trial >= 7 { :jittery } else { :healthy })
-  expect search.course.ending == :drifted
+  report = run_behaving(small_plan, request => if request.trial >= 7 { :jittery } else { :healthy })
+  expect report.ending == :drifted
 }
 
 test "a reading can't be recorded twice, or for another rate" {
@@ -183,8 +169,8 @@ test "a reading can't be recorded twice, or for another rate" {
   search.record(request, reading)
   expect search.record(request, reading) fails OutOfTurn.wrong_request
 
-  var finished = run(small_plan, _ => :healthy)
-  expect finished.record(request, reading) fails OutOfTurn.already_finished
+  while search.next() is some(later) { search.record(later, reading_for(later, :healthy)) }
+  expect search.record(request, reading) fails OutOfTurn.already_finished
 }
 
 test "a refused reading can be taken again" {
@@ -195,13 +181,11 @@ test "a refused reading can be taken again" {
   expect search.next() == request
 }
 
-fn Search.rates(self) -> (Int?, Int?) {
-  report = @report()
-  (report.supported?.rate, report.recovery?.rate)
-}
+// The supported rate and the recovery rate.
+fn rates(report: Report) -> (Int?, Int?) { (report.supported?.rate, report.recovery?.rate) }
 
 test "the report gives both rates, and points to the passes behind them" {
-  report = run_sticky(small_plan, 400, 230).report()
+  report = run_service(small_plan, _ => sticky)
   expect report.ending == :recovered
   expect report.supported == Finding { rate: 400, first_trial: 10, last_trial: 11 }
   expect report.recovery == Finding { rate: 220, first_trial: 16, last_trial: 17 }
@@ -209,20 +193,20 @@ test "the report gives both rates, and points to the passes behind them" {
 }
 
 test "without an overload there is no recovery rate" {
-  expect run(small_plan, _ => :healthy).rates() == (450, none)
-  expect run(small_plan, _ => :swamped).rates() == (none, none)
-  expect Search.new(small_plan).rates() == (none, none)
+  expect rates(run_behaving(small_plan, _ => :healthy)) == (450, none)
+  expect rates(run_behaving(small_plan, _ => :swamped)) == (none, none)
+  expect rates(Search.new(small_plan).report()) == (none, none)
 }
 
 test "a rate that the generator couldn't send isn't supported" {
-  expect run(small_plan, request => beyond(200, :short, request)).rates() == (200, none)
+  expect rates(run_behaving(small_plan, request => beyond(200, :short, request))) == (200, none)
 }
 
 test "passes before a drifted baseline don't count" {
-  search = run(small_plan, request => if request.trial >= 10 { :slower } else { :healthy })
-  expect search.rates() == (300, none)
+  report = run_behaving(small_plan, request => if request.trial >= 10 { :slower } else { :healthy })
+  expect rates(report) == (300, none)
 
-  standings = search.report().evidence.map(entry => entry.standing)
+  standings = report.evidence.map(entry => entry.standing)
   expect standings[6..9] == [:counted, :steady_baseline, :voided]
   expect standings.last() == :unsteady_baseline
 }
@@ -233,47 +217,49 @@ test "passes don't count until the next baseline has been steady" {
     search.record(request, reading_for(request, :healthy))
   }
 
-  expect search.rates() == (none, none) and search.report().ending is none
-  expect search.report().evidence[1..].all(entry => entry.standing is :unchecked)
+  report = search.report()
+  expect rates(report) == (none, none) and report.ending is none
+  expect report.evidence[1..].all(entry => entry.standing is :unchecked)
 }
 
 test "a service that never recovers keeps only the rates from before its last steady baseline" {
-  expect run_sticky(small_plan, 400, 0).rates() == (300, none)
+  expect rates(run_service(small_plan, _ => never_relieved)) == (300, none)
 }
 
 test "a rate is withdrawn if a later ramp overloads it" {
-  search = run(small_plan, request => if request.trial is 9 | 10 { :swamped } else { :healthy })
-  expect search.route() == "{first_round} ra200 ra300 ra300 re200 re200 ba100"
-  expect search.rates() == (200, 200)
+  report =
+    run_behaving(small_plan, request => if request.trial is 9 | 10 { :swamped } else { :healthy })
+  expect route(report) == "{first_round} ra200 ra300 ra300 re200 re200 ba100"
+  expect rates(report) == (200, 200)
 }
 
 test "it stays withdrawn if the baseline then drifts" {
-  search = run(small_plan, request => if request.trial >= 9 { :swamped } else { :healthy })
-  expect search.rates() == (200, none)
+  report = run_behaving(small_plan, request => if request.trial >= 9 { :swamped } else { :healthy })
+  expect rates(report) == (200, none)
 }
 
 test "it comes back if it clears again" {
-  search = run(small_plan, request => match request.trial {
+  report = run_behaving(small_plan, request => match request.trial {
     9 | 10 => :swamped
     13 => :slower
     else => :healthy
   })
 
-  expect search.route().contains("ra300 re200 re200 ba100 ba100 ra200 cl300 cl300 cl400")
-  expect search.rates() == (450, none)
+  expect route(report).contains("ra300 re200 re200 ba100 ba100 ra200 cl300 cl300 cl400")
+  expect rates(report) == (450, none)
 }
 
 test "the report gives the overload on the way up, and not a failure to recover" {
-  expect run_sticky(small_plan, 400, 230).report().overload == Overload { rate: 450, trial: 12 }
-  expect run(small_plan, _ => :healthy).report().overload is none
+  expect run_service(small_plan, _ => sticky).overload == Overload { rate: 450, trial: 12 }
+  expect run_behaving(small_plan, _ => :healthy).overload is none
 }
 
 test "an overload has to count before it's given" {
-  expect run_sticky(small_plan, 400, 0).report().overload is none
-  expect run(Plan { ..small_plan, baseline_rate: 250 }, _ => :swamped).report().overload is none
+  expect run_service(small_plan, _ => never_relieved).overload is none
+  expect run_behaving(Plan { ..small_plan, baseline_rate: 250 }, _ => :swamped).overload is none
 }
 
 test "an overload is given even if no rate is supported" {
-  report = run(small_plan, request => if request.trial == 1 { :swamped } else { :healthy }).report()
+  report = run_behaving(small_plan, request => if request.trial == 1 { :swamped } else { :healthy })
   expect report.supported is none and report.overload == Overload { rate: 100, trial: 1 }
 }

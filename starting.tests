@@ -12,7 +12,7 @@ fn climb(rate: Int) -> Text { "cl{rate} cl{rate} cl{rate}" }
 
 test "the climb begins at the highest step that's at or below the starting rate" {
   report = run_service(starting_at(each(4000, 4125, 4999)), _ => Service {})
-  expect route(report, 0) == "ba1000 ra2000 ra3000 {climb(4000)} cl5000 re4000 {recovery}"
+  expect route(report) == "ba1000 ra2000 ra3000 {climb(4000)} cl5000 re4000 {recovery}"
   expect summary(report) == "recovered after 12: 4000 3000 5000"
   expect report.supported == Finding { rate: 4000, first_trial: 3, last_trial: 5 }
   expect report.recovery == Finding { rate: 3000, first_trial: 8, last_trial: 10 }
@@ -21,7 +21,7 @@ test "the climb begins at the highest step that's at or below the starting rate"
 
 test "a starting rate below the second step changes nothing" {
   report = run_service(starting_at(each(0, 1000, 1999)), _ => Service {})
-  expect route(report, 0)
+  expect route(report)
     == [
       "ba1000 {climb(1000)} {climb(2000)} {climb(3000)} ba1000",
       "ra2000 ra3000 {climb(4000)} cl5000 re4000 {recovery}",
@@ -46,8 +46,7 @@ test "narrowing follows as usual" {
 
 test "skipped steps don't count toward the next baseline" {
   report = run_service(starting_at(3000), _ => Service { capacity: 9000 })
-  expect route(report, 0)
-    .starts_with("ba1000 ra2000 {climb(3000)} {climb(4000)} {climb(5000)} ba1000")
+  expect route(report).starts_with("ba1000 ra2000 {climb(3000)} {climb(4000)} {climb(5000)} ba1000")
   expect summary(report) == "reached_ceiling after 26: 8000 none none"
 }
 
@@ -86,7 +85,7 @@ test "and so it is if a ramp was overloaded in it, however often" {
 
 test "the steps are counted from the baseline rate" {
   report = run_service(Plan { ..starting_at(4000), baseline_rate: 2500 }, _ => Service {})
-  expect route(report, 0).starts_with("ra1000 ra2000 ba2500 {climb(3500)}")
+  expect route(report).starts_with("ra1000 ra2000 ba2500 {climb(3500)}")
   expect summary(report) == "recovered after 12: 3500 2500 4500"
 }
 
