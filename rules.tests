@@ -13,7 +13,8 @@ type Few = Int where 0 <= it <= 2
 type Step = Int where 1 <= it <= 6
 type Span = Int where 0 <= it <= 12
 
-data Settings {
+// The numbers for a generated plan. They're small, so that rates and counts often coincide.
+data Sketch {
   baseline_rate: Step,
   headroom: Span,
   step_up: Step,
@@ -25,7 +26,7 @@ data Settings {
   drift_retries: Few,
 }
 
-fn Settings.plan(self) -> Plan {
+fn Sketch.plan(self) -> Plan {
   Plan {
     ..small_plan,
     baseline_rate: @baseline_rate,
@@ -46,7 +47,7 @@ fn Settings.plan(self) -> Plan {
 }
 
 // The same plan with a starting rate, which is the ceiling if `lead` would pass that.
-fn Settings.plan_from(self, lead: Span, resolution: Few) -> Plan {
+fn Sketch.plan_from(self, lead: Span, resolution: Few) -> Plan {
   Plan { ..@plan(), starting_rate: @baseline_rate + min(lead, @headroom), resolution }
 }
 
@@ -228,22 +229,22 @@ fn expect_fair_ending(plan: Plan, ending: Ending, seen: [Seen]) {
   }
 }
 
-test "the rules hold after every trial, whatever the service does" (settings: Settings, seed: u32) {
-  plan = settings.plan()
+test "the rules hold after every trial, whatever the service does" (sketch: Sketch, seed: u32) {
+  plan = sketch.plan()
   for odds in [1, 4, 16] {
     run_erratic(plan, seed, odds, (report, seen) => expect_rules_hold(plan, report, seen))
   }
 }
 
-test "and they hold while a search narrows" (settings: Settings, slack: Few, seed: u32) {
-  plan = Plan { ..settings.plan(), resolution: slack + 1 }
+test "and they hold while a search narrows" (sketch: Sketch, slack: Few, seed: u32) {
+  plan = Plan { ..sketch.plan(), resolution: slack + 1 }
   for odds in [4, 8, 16] {
     run_erratic(plan, seed, odds, (report, seen) => expect_rules_hold(plan, report, seen))
   }
 }
 
-test "and from any starting rate" (settings: Settings, lead: Span, resolution: Few, seed: u32) {
-  plan = settings.plan_from(lead, resolution)
+test "and from any starting rate" (sketch: Sketch, lead: Span, resolution: Few, seed: u32) {
+  plan = sketch.plan_from(lead, resolution)
   for odds in [4, 8, 16] {
     run_erratic(plan, seed, odds, (report, seen) => expect_rules_hold(plan, report, seen))
   }
@@ -259,11 +260,11 @@ fn run_predictable(plan: Plan, capacity: Int, relief: Int, stalled: [Int] = []) 
 }
 
 test "a predictable service gets the best rates that the steps allow" (
-  settings: Settings,
+  sketch: Sketch,
   spare: Span,
   stickiness: Span,
 ) {
-  plan = settings.plan()
+  plan = sketch.plan()
   capacity = plan.baseline_rate + spare
   relief = max(capacity - stickiness, plan.baseline_rate)
   report = run_predictable(plan, capacity, relief)
@@ -282,12 +283,12 @@ test "a predictable service gets the best rates that the steps allow" (
 }
 
 test "narrowing closes in on a predictable service's capacity" (
-  settings: Settings,
+  sketch: Sketch,
   slack: Few,
   spare: Span,
   stickiness: Span,
 ) {
-  plan = Plan { ..settings.plan(), resolution: slack + 1 }
+  plan = Plan { ..sketch.plan(), resolution: slack + 1 }
   capacity = plan.baseline_rate + spare
   relief = max(capacity - stickiness, plan.baseline_rate)
   report = run_predictable(plan, capacity, relief)
@@ -303,13 +304,13 @@ test "narrowing closes in on a predictable service's capacity" (
 }
 
 test "a predictable service gets the same ending and rates from any starting rate" (
-  settings: Settings,
+  sketch: Sketch,
   lead: Span,
   resolution: Few,
   spare: Span,
   stickiness: Span,
 ) {
-  plan = settings.plan_from(lead, resolution)
+  plan = sketch.plan_from(lead, resolution)
   capacity = plan.baseline_rate + spare
   relief = max(capacity - stickiness, plan.baseline_rate)
   quick = run_predictable(plan, capacity, relief)
@@ -323,12 +324,12 @@ fn answers(report: Report) -> (Ending?, Int?, Int?, Int?) {
 }
 
 test "a stall on any ramp changes no answer, unless it outlasts the retries" (
-  settings: Settings,
+  sketch: Sketch,
   lead: Span,
   resolution: Few,
   spare: Span,
 ) {
-  plan = settings.plan_from(lead, resolution)
+  plan = sketch.plan_from(lead, resolution)
   capacity = plan.baseline_rate + spare
   calm = run_predictable(plan, capacity, capacity)
   for at, entry in calm.evidence {
@@ -340,11 +341,11 @@ test "a stall on any ramp changes no answer, unless it outlasts the retries" (
 }
 
 test "a service that's slow to heal recovers, unless it outlasts the way down and the retries" (
-  settings: Settings,
+  sketch: Sketch,
   lead: Span,
   spare: Span,
 ) {
-  plan = settings.plan_from(lead, 0)
+  plan = sketch.plan_from(lead, 0)
   capacity = plan.baseline_rate + spare
   prompt = run_predictable(plan, capacity, capacity)
   first = prompt.evidence.find_where(entry => entry.trial.purpose is :recovery) else return

@@ -63,8 +63,7 @@ func TestTheReportHasBothRatesAndTheEvidence(t *testing.T) {
 }
 
 func TestANarrowedSearchGivesAllThreeRates(t *testing.T) {
-	limits := Limits{Percentile: 99 * Percent, Latency: 200 * time.Millisecond, Errors: 0.1 * Percent}
-	plan := DefaultPlan(1000, 8000, 1000, limits)
+	plan := DefaultPlan(1000, 8000, 1000, exampleLimits)
 	plan.Resolution = 100
 	limit := int64(4150)
 	report := run(t, plan, func(r Request) Reading {
@@ -96,8 +95,7 @@ func TestTheWidestGapAmongTheLargestRatesIsNarrowedToOneRequest(t *testing.T) {
 }
 
 func TestASupportedRateCanStartTheNextSearch(t *testing.T) {
-	limits := Limits{Percentile: 99 * Percent, Latency: 200 * time.Millisecond, Errors: 0.1 * Percent}
-	plan := DefaultPlan(1000, 50_000, 1000, limits)
+	plan := DefaultPlan(1000, 50_000, 1000, exampleLimits)
 	service := above(41_500, taking(time.Second))
 	first := run(t, plan, service)
 	plan.StartingRate = first.Supported.Rate
@@ -169,11 +167,10 @@ func failingAtRandom(chance float64, seed int64) func(Request) Reading {
 }
 
 func TestAServiceThatFailsAFewRequestsAtRandomGetsItsRates(t *testing.T) {
-	limits := Limits{Percentile: 99 * Percent, Latency: 200 * time.Millisecond, Errors: 0.1 * Percent}
 	found := 0
 	for seed := range int64(100) {
 		steady := failingAtRandom(0.0002, seed)
-		report := run(t, DefaultPlan(1000, 8000, 500, limits), func(r Request) Reading {
+		report := run(t, DefaultPlan(1000, 8000, 500, exampleLimits), func(r Request) Reading {
 			if r.Rate > 4150 {
 				return answered(r, time.Second)
 			}
@@ -392,11 +389,10 @@ func TestEveryTimeIsJudgedAndReportedExactly(t *testing.T) {
 	}
 }
 
-// default_plan.tests runs its searches with a copy of these numbers.
+// The Stet tests run their searches with a copy of these numbers, in fixtures.tests.
 func TestTheDefaultPlan(t *testing.T) {
-	limits := Limits{Percentile: 99 * Percent, Latency: 200 * time.Millisecond, Errors: 0.1 * Percent}
 	tolerance := Tolerance{Latency: 20 * time.Millisecond, Errors: 100}
-	expectEqual(t, DefaultPlan(1000, 8000, 1000, limits), Plan{
+	expectEqual(t, DefaultPlan(1000, 8000, 1000, exampleLimits), Plan{
 		BaselineRate: 1000,
 		Ceiling:      8000,
 		StepUp:       1000,

@@ -9,6 +9,9 @@ import (
 	"time"
 )
 
+// exampleLimits are those of README.md's example.
+var exampleLimits = Limits{Percentile: 99 * Percent, Latency: 200 * time.Millisecond, Errors: 0.1 * Percent}
+
 func testPlan() Plan {
 	limits := Limits{Percentile: 99 * Percent, Latency: 100 * time.Millisecond, Errors: 1 * Percent}
 	return DefaultPlan(100, 450, 100, limits)
@@ -85,7 +88,9 @@ func TestAnInvalidPlanSaysWhatIsWrong(t *testing.T) {
 
 func TestAPercentileThatLeavesOutPercentIsRefused(t *testing.T) {
 	planAt := func(percentile Share) Plan {
-		return DefaultPlan(1000, 8000, 1000, Limits{percentile, 200 * time.Millisecond, 0.1 * Percent})
+		plan := DefaultPlan(1000, 8000, 1000, exampleLimits)
+		plan.Trial.Limits.Percentile = percentile
+		return plan
 	}
 
 	for _, percentile := range []Share{99, 9_999} {
