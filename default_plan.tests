@@ -94,7 +94,7 @@ test "a baseline that keeps within the limits but never settles isn't blamed on 
   }
 }
 
-test "nor is a ramp on the way to the first baseline" {
+test "a ramp that never settles on the way to the first baseline isn't blamed on the service" {
   plan = Plan { ..default_plan, step_up: 400, step_down: 400 }
   report = run_answering(plan, request => (wavering(request), 0))
   expect summary(report) == "never_settled after 3: none none none"
@@ -222,7 +222,7 @@ test "a generator that weakens after an overload isn't blamed on the service" {
   expect summary(report) == "generator_limited after 36: 3000 none none"
 }
 
-test "nor are readings that keep within the limits after an overload, but never settle" {
+test "a recovery that keeps within the limits but never settles isn't blamed on the service" {
   report = run_past_overload(request => answered(request, wavering(request)))
   expect summary(report) == "never_settled after 36: 3000 none none"
 }

@@ -21,7 +21,7 @@ test "a baseline may be as far from the first as the tolerance, and no further" 
   expect not is_steady(small_plan, busy, :passed, level(20 * ms, 201, sent: 100_000))
 }
 
-test "its errors may rise or fall by as much as chance explains, and no more" {
+test "a baseline's errors may rise or fall by as much as chance explains, and no more" {
   expect is_steady(small_plan, [baseline(:passed, level(20 * ms, 0))], :passed, level(20 * ms, 9))
   expect is_steady(small_plan, [baseline(:passed, level(20 * ms, 9))], :passed, level(20 * ms, 0))
   expect not is_steady(
@@ -38,7 +38,7 @@ test "its errors may rise or fall by as much as chance explains, and no more" {
   )
 }
 
-test "a slow creep adds up" {
+test "a slow creep from one baseline to the next adds up to a drift" {
   trials = [baseline(:passed, level(20 * ms)), baseline(:passed, level(28 * ms))]
   expect not is_steady(small_plan, trials, :passed, level(36 * ms))
 }
@@ -48,7 +48,7 @@ test "a baseline that didn't pass is never steady, and doesn't set the standard"
   expect is_steady(small_plan, [baseline(:fell_short, level(20 * ms))], :passed, level(80 * ms))
 }
 
-test "warm-up readings aren't compared" {
+test "a baseline's warm-up readings aren't compared for drift" {
   trials = [baseline(:passed, level(500 * ms) + level(20 * ms))]
   expect is_steady(small_plan, trials, :passed, level(70 * ms) + level(20 * ms))
 }

@@ -45,7 +45,7 @@ test "the recovery rate is that of the last recovery that cleared and counts" {
   expect recovery_after([overload, recovery(200), unsteady, steady]) == 300
 }
 
-test "there is none until an overload has been followed by a recovery and then a steady baseline" {
+test "there is no recovery rate until an overload is followed by a recovery and a steady baseline" {
   expect recovery_after([overload]) is none
   expect recovery_after([overload, recovery(300)]) is none
   expect recovery_after([overload, recovery(300), unsteady]) is none
@@ -53,7 +53,7 @@ test "there is none until an overload has been followed by a recovery and then a
   expect recovery_after([overload, steady, recovery(300)]) is none
 }
 
-test "an overloaded ramp or climb withdraws it, until another recovery counts" {
+test "an overloaded ramp or climb withdraws the recovery rate, until another recovery counts" {
   step = decided(each(Purpose.ramp, Purpose.climb), 400, :overloaded)
   expect recovery_after([step, recovery(300), unsteady, steady]) is none
   expect recovery_after([step, recovery(300), steady]) == 300

@@ -424,7 +424,7 @@ test "a generated search gives the model's report, trial for trial" (seed: u32) 
   expect scenario.run() == model_report(scenario)
 }
 
-test "so do the first thousand, which end in every way that a search can" {
+test "the first 1,000 generated searches match the model, and end in every way" {
   var endings = Set<Ending>(), has_voided_overloaded_ramp = false
   for seed in 0..1000 {
     scenario = Scenario.new(u32(seed))
@@ -442,12 +442,12 @@ test "so do the first thousand, which end in every way that a search can" {
   expect endings.size == Ending.all.size and has_voided_overloaded_ramp
 }
 
-test "a generated search that narrows gives the model's report too" (seed: u32) {
+test "a generated search that narrows gives the model's report" (seed: u32) {
   scenario = Scenario.narrowing(seed)
   expect scenario.run() == model_report(scenario)
 }
 
-test "so do the first 3,000, which make every decision while narrowing, counted or void" {
+test "the first 3,000 searches that narrow match the model, and make every decision there" {
   set_time_limit(120s)
   var met = Set<(Purpose, Decision, Standing)>(), endings = Set<Ending?>()
   for seed in 0..3000 {
@@ -477,12 +477,12 @@ test "so do the first 3,000, which make every decision while narrowing, counted 
   }
 }
 
-test "a generated search with a starting rate gives the model's report too" (seed: u32) {
+test "a generated search with a starting rate gives the model's report" (seed: u32) {
   scenario = Scenario.starting(seed)
   expect scenario.run() == model_report(scenario)
 }
 
-test "so do the first 3,000, which make every decision at a skipped step, counted or void" {
+test "the first 3,000 searches with a starting rate match the model, and make every decision at a skipped step" {
   set_time_limit(120s)
   var met = Set<(Decision, Standing)>(), endings = Set<Ending?>()
   for seed in 0..3000 {

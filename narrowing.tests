@@ -84,7 +84,7 @@ test "an overloaded ramp moves the gap below it" {
   expect summary(report) == "recovered after 41: 3500 3000 3750"
 }
 
-test "a void round is run again from the gap that it began with" {
+test "a void round of narrowing is run again from the gap that it began with" {
   report = run_service(narrowing_to(250), request => match request.trial {
     27 => Service { capacity: 4200 }
     31 => Service { capacity: 4800, latency: 100 * ms }
@@ -132,7 +132,7 @@ test "an unfinished report has no recovery rate while an overload awaits its rec
   ]
 }
 
-test "a narrow rate whose readings never settle ends the search too" {
+test "a narrow rate whose readings never settle ends the search" {
   report = run_service(narrowing_to(100), request => {
     if request.purpose is :narrow {
       Service { capacity: 4999, latency: wavering(request) }

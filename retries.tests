@@ -76,7 +76,7 @@ test "a service that takes two minutes to drain recovers at the baseline rate" {
   expect summary(run_draining(15)) == "recovered after 27: 4000 1000 5000"
 }
 
-test "one that outlasts the retries there hasn't recovered" {
+test "a service that drains for longer than the baseline rate's retries hasn't recovered" {
   report = run_draining(18)
   expect summary(report) == "not_recovered after 24: 4000 none 5000"
   expect verdicts(report, 20, 22) == "failed failed failed"

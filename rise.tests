@@ -36,24 +36,24 @@ test "a row of passes may rise by the settle tolerance, and fall by more" {
   expect summary(report) == "recovered after 12: 4000 3000 5000"
 }
 
-test "a trial that rises further is unsettled, and breaks the row" {
+test "a trial that rises by more than the settle tolerance is unsettled, and breaks the row" {
   report = run_taking(from_4000, 3, [50, 60, 71])
   expect verdicts(report, 3, 5) == "passed passed unsettled"
   expect summary(report) == "recovered after 16: 4000 3000 5000"
   expect report.supported == Finding { rate: 4000, first_trial: 7, last_trial: 9 }
 }
 
-test "a borderline pass is compared too" {
+test "a borderline pass that has risen too far is unsettled" {
   report = run_taking(from_4000, 3, [170, 190, 191])
   expect verdicts(report, 3, 5) == "passed borderline_pass unsettled"
 }
 
-test "the row's first pass counts, even if it isn't one of those behind the rate" {
+test "a rise is measured from the row's first pass, even if that isn't behind the rate" {
   report = run_taking(from_4000, 3, [160, 181, 160, 170, 180, 181])
   expect verdicts(report, 3, 8) == "passed unsettled passed passed passed unsettled"
 }
 
-test "ramps, recoveries and narrow trials are compared as climbs are" {
+test "a rise unsettles a ramp, a recovery or a narrow trial, as it does a climb" {
   // A ramp only has a row if it needs an extra pass.
   ramp = run_taking(from_4000, 1, [205, 50, 71])
   expect route(ramp, 1).starts_with("ra2000 ".repeat(5) + "ra3000")
@@ -76,7 +76,7 @@ test "a baseline neither begins a row nor joins one" {
   expect verdicts(run_taking(plan, 4, [100, 150]), 3, 5) == "passed passed passed"
 }
 
-test "trials are compared by the middle of their final readings" {
+test "a rise is measured between the middles of two trials' final readings" {
   (millis, verdict) =
     each(([60, 80, 70], "passed"), ([71, 60, 80], "unsettled"), ([150, 150, 50, 50, 50], "passed"))
 
@@ -88,7 +88,7 @@ test "trials are compared by the middle of their final readings" {
   expect report.evidence[4].trial.readings.size == millis.size
 }
 
-test "errors aren't compared, and nor is a trial with no latency" {
+test "neither more errors nor a trial with no latency counts as a rise" {
   usual = Measurement { elapsed: 0, sent: 100_000, failed: 0, error_share: 0, latency: 50 * ms }
   erring = Measurement { ..usual, failed: 90, error_share: 900 }
   silent = Measurement { ..usual, sent: 0, latency: none }

@@ -236,14 +236,23 @@ test "the rules hold after every trial, whatever the service does" (sketch: Sket
   }
 }
 
-test "and they hold while a search narrows" (sketch: Sketch, slack: Few, seed: u32) {
+test "the rules hold after every trial of a search that narrows" (
+  sketch: Sketch,
+  slack: Few,
+  seed: u32,
+) {
   plan = Plan { ..sketch.plan(), resolution: slack + 1 }
   for odds in [4, 8, 16] {
     run_erratic(plan, seed, odds, (report, seen) => expect_rules_hold(plan, report, seen))
   }
 }
 
-test "and from any starting rate" (sketch: Sketch, lead: Span, resolution: Few, seed: u32) {
+test "the rules hold after every trial, from any starting rate" (
+  sketch: Sketch,
+  lead: Span,
+  resolution: Few,
+  seed: u32,
+) {
   plan = sketch.plan_from(lead, resolution)
   for odds in [4, 8, 16] {
     run_erratic(plan, seed, odds, (report, seen) => expect_rules_hold(plan, report, seen))

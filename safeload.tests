@@ -18,7 +18,7 @@ test "a healthy service climbs to the ceiling, and no further" {
   expect report.ending == :reached_ceiling
 }
 
-test "the first trial keeps to the permitted step too" {
+test "the first trial keeps to the permitted step" {
   report = run_behaving(Plan { ..small_plan, baseline_rate: 250, ceiling: 250 }, _ => :healthy)
   expect route(report) == "ra100 ra200 ba250 cl250 cl250 ba250"
 }
@@ -233,12 +233,12 @@ test "a rate is withdrawn if a later ramp overloads it" {
   expect rates(report) == (200, 200)
 }
 
-test "it stays withdrawn if the baseline then drifts" {
+test "a rate that a ramp withdrew stays withdrawn if the baseline then drifts" {
   report = run_behaving(small_plan, request => if request.trial >= 9 { :swamped } else { :healthy })
   expect rates(report) == (200, none)
 }
 
-test "it comes back if it clears again" {
+test "a rate that a ramp withdrew is supported again once it clears again" {
   report = run_behaving(small_plan, request => match request.trial {
     9 | 10 => :swamped
     13 => :slower

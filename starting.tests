@@ -30,7 +30,7 @@ test "a starting rate below the second step changes nothing" {
   expect summary(report) == "recovered after 22: 4000 3000 5000"
 }
 
-test "narrowing follows as usual" {
+test "a search from a starting rate narrows as any other does" {
   report = run_service(Plan { ..starting_at(4125), resolution: 100 }, _ => Service {})
   expect report.evidence[..12] == run_service(starting_at(4125), _ => Service {}).evidence
   expect route(report, 12)
@@ -71,7 +71,7 @@ test "a void first round is run again from the same step" {
   expect report.supported == Finding { rate: 4000, first_trial: 19, last_trial: 21 }
 }
 
-test "and so it is if a ramp was overloaded in it, however often" {
+test "a void first round keeps its step, however often a ramp is overloaded in it" {
   report = run_service(starting_at(4000), request => match request.trial {
     2..=4 | 11..=13 => Service { capacity: 2500 }
     8 | 17 => Service { latency: 100 * ms }
@@ -97,14 +97,14 @@ test "after an overload at the first step, the skipped step below it has to clea
   expect summary(report) == "recovered after 16: 4000 3000 5000"
 }
 
-test "so does the step below an overloaded ramp" {
+test "after an overloaded ramp, the skipped step below it has to clear" {
   report = run_service(starting_at(each(6000, 8000)), _ => Service {})
   expect route(report, 1)
     == "{ramps} ra5000 ra5000 ra5000 re4000 {recovery} ra2000 ra3000 {climb(4000)} ba1000"
   expect summary(report) == "recovered after 18: 4000 3000 5000"
 }
 
-test "even if higher steps had cleared before the ramp" {
+test "the skipped step below an overloaded ramp has to clear, even if higher steps had" {
   report = run_service(starting_at(5000), request => {
     if request.trial < 14 { Service { capacity: 9000 } } else { Service { capacity: 2500 } }
   })
@@ -114,19 +114,19 @@ test "even if higher steps had cleared before the ramp" {
   expect summary(report) == "recovered after 26: 2000 2000 3000"
 }
 
-test "the skipped step isn't needed if a narrow rate clears" {
+test "the skipped step below an overload isn't climbed if a narrow rate clears" {
   report = run_service(Plan { ..starting_at(5000), resolution: 100 }, _ => Service {})
   expect report.evidence.count(entry => entry.trial.purpose is :climb) == 1
   expect summary(report) == "recovered after 37: 4125 3000 4187"
 }
 
-test "and it comes last if none does" {
+test "the skipped step below an overload is climbed last if no narrow rate clears" {
   report = run_service(Plan { ..starting_at(5000), resolution: 500 }, _ => Service {})
   expect route(report, 10) == "{ramps} na4500 {recovery} ra2000 ra3000 {climb(4000)} ba1000"
   expect summary(report) == "recovered after 24: 4000 3000 4500"
 }
 
-test "if that step is overloaded too, the one below it is next" {
+test "if the climb at a skipped step is overloaded, the step below it is next" {
   report = run_service(starting_at(5000), request => {
     if request.trial < 12 { Service {} } else { Service { capacity: 3600 } }
   })
@@ -135,7 +135,7 @@ test "if that step is overloaded too, the one below it is next" {
   expect summary(report) == "recovered after 22: 3000 3000 4000"
 }
 
-test "if it's overloaded in a void round, the ordinary climb resumes there" {
+test "if a skipped step is overloaded in a void round, the ordinary climb resumes there" {
   report = run_service(starting_at(5000), request => match request.trial {
     12 => Service { capacity: 3600 }
     16 => Service { latency: 100 * ms }
@@ -147,7 +147,7 @@ test "if it's overloaded in a void round, the ordinary climb resumes there" {
   expect summary(report) == "recovered after 28: 4000 3000 5000"
 }
 
-test "if it clears in a void round, it has to clear again" {
+test "a skipped step that clears in a void round has to clear again" {
   report = run_service(starting_at(5000), request => {
     if request.trial == 15 { Service { latency: 100 * ms } } else { Service {} }
   })
@@ -156,13 +156,13 @@ test "if it clears in a void round, it has to clear again" {
   expect summary(report) == "recovered after 23: 4000 3000 5000"
 }
 
-test "the skipped step may be the baseline rate" {
+test "the skipped step below an overload may be the baseline rate" {
   report = run_service(starting_at(2000), _ => Service { capacity: 1500 })
   expect route(report, 1) == "cl2000 re1000 re1000 re1000 ba1000 {climb(1000)} ba1000"
   expect summary(report) == "recovered after 10: 1000 1000 2000"
 }
 
-test "a search that has to end for another reason supports no rate" {
+test "a search that starts too high, and ends before any rate has cleared, supports no rate" {
   weak =
     run_service(starting_at(4000), request => Service { is_generator_weak: request.rate > 3000 })
   expect summary(weak) == "generator_limited after 7: none none none"

@@ -17,21 +17,23 @@ test "a borderline pass is repeated" {
   expect decision_after([:passed, :borderline_pass, :borderline_pass]) == :cleared
 }
 
-test "a setback starts the count again, and raises it" {
+test "a setback starts the row of passes again, and calls for the extra passes" {
   setback = each(Verdict.borderline_fail, Verdict.fell_short, Verdict.unsettled)
   expect decision_after([:passed, setback, :passed, :passed, :passed]) == :cleared
 }
 
-test "a clear failure isn't repeated" { expect decision_after([:passed, :failed]) == :overloaded }
+test "a clear failure is an overload at once, unless the rate retries failures" {
+  expect decision_after([:passed, :failed]) == :overloaded
+}
 
-test "where it is, it's a setback and a breach" {
+test "a clear failure that's tried again counts as a setback and as a breach" {
   expect decision_after([:passed, :failed, :passed, :passed, :passed], retries_failure: true)
     == :cleared
   expect decision_after([:borderline_fail, :failed, :failed], retries_failure: true) == :overloaded
   expect decision_after([:failed, :fell_short, :unsettled], retries_failure: true) == :overloaded
 }
 
-test "passes in between don't earn more retries" {
+test "passes between a rate's setbacks don't earn it more retries" {
   expect decision_after([:borderline_fail, :passed, :borderline_fail, :passed, :borderline_fail])
     == :overloaded
 }

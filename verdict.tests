@@ -106,7 +106,7 @@ test "a generator that falls short spoils a healthy trial" {
   expect on_steady(Measurement { ..taking(20 * ms), sent: 0, latency: none }) == :fell_short
 }
 
-test "a shortfall during warm-up spoils it too" {
+test "a shortfall during warm-up spoils a trial" {
   short = Measurement { ..taking(60 * ms), sent: 500 }
   expect judge(rules, 100, [short, taking(20 * ms), taking(20 * ms)]) == :fell_short
 }
