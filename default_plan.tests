@@ -2,7 +2,7 @@
 
 import random
 import ./fixtures { answered, default_plan, half_sent, ms, unanswered, wavering }
-import ./harness { run_search, summary }
+import ./harness { run_search, summary, trials_judged }
 import ./plan { DriftRules, Limits, Plan, RepeatRules, Share, Tolerance, TrialRules, second }
 import ./reading { Bucket, Reading }
 import ./safeload { Report, Request, Search }
@@ -60,6 +60,32 @@ test "the error limit makes no allowance for chance" {
   for entry in report.evidence {
     expect entry.trial.verdict == :borderline_fail and entry.trial.readings.size == 3
   }
+}
+
+// Searches from 10 to 80 requests a second, and fails every 2,500th request of the whole search.
+fn run_at_low_rates(window: Int) -> Report {
+  plan = Plan {
+    ..default_plan,
+    baseline_rate: 10,
+    ceiling: 80,
+    step_up: 10,
+    step_down: 10,
+    trial: TrialRules { ..default_plan.trial, window },
+  }
+
+  var sent = 0
+  run_answering(plan, request => {
+    errors_before = sent / 2500
+    sent += request.rate * request.window / second
+    (50 * ms, sent / 2500 - errors_before)
+  })
+}
+
+test "at low rates a stray error can invent an overload, unless the window is longer" {
+  report = run_at_low_rates(10 * second)
+  expect trials_judged(report, :borderline_fail) == [6, 10, 14]
+  expect summary(report) == "recovered after 19: 10 10 20"
+  expect summary(run_at_low_rates(120 * second)) == "reached_ceiling after 35: 80 none none"
 }
 
 test "up to nine errors in any reading change nothing, whatever the tolerances" (
@@ -156,6 +182,23 @@ test "a service that hangs, and blocks its generator, is overloaded" {
   hung = trials_at(report, 6000)
   expect hung.map(trial => trial.verdict) == [:borderline_fail, :fell_short, :fell_short]
   expect hung.last()?.decision == :overloaded
+}
+
+// A service that's never swamped, but gives no answer above 4,150.
+fn run_hanging(while_hung: fn(Request) -> Reading) -> Report {
+  run_search(default_plan, request => {
+    if request.rate > 4150 { while_hung(request) } else { answered(request, 50 * ms) }
+  })
+}
+
+test "a hang that blocks the generator at once is only an overload if its requests count as sent" {
+  unsent = run_hanging(request => Reading { ..unanswered(request), sent: 0 })
+  expect trials_judged(unsent, :fell_short) == [16, 17, 18]
+  expect summary(unsent) == "generator_limited after 20: 4000 none none"
+
+  sent = run_hanging(unanswered)
+  expect trials_judged(sent, :failed) == [16]
+  expect summary(sent) == "recovered after 21: 4000 4000 5000"
 }
 
 test "a noisy latency isn't a drift" {

@@ -4,6 +4,7 @@ import ./fixtures { answered, half_sent, ms }
 import ./plan { Plan }
 import ./reading { Reading }
 import ./safeload { Report, Request, Search }
+import ./verdict { Verdict }
 
 // Runs a search to its end, with the readings that `generate` gives.
 pub fn run_search(plan: Plan, generate: fn(Request) -> Reading) -> Report {
@@ -66,6 +67,16 @@ pub fn route(report: Report, start: Int = 0) -> Text {
 
 pub fn verdicts(report: Report, first: Int, last: Int) -> Text {
   report.evidence[first..last + 1].map(entry => entry.trial.verdict.name).join(" ")
+}
+
+// The positions of the trials that got this verdict.
+pub fn trials_judged(report: Report, verdict: Verdict) -> List<Int> {
+  var positions = List<Int>()
+  for at, entry in report.evidence {
+    if entry.trial.verdict == verdict { positions.push(at) }
+  }
+
+  positions
 }
 
 // Parts of a route with the default plan and the usual Service: the ramps from a baseline to a rate

@@ -101,6 +101,25 @@ test "a void round of narrowing is run again from the gap that it began with" {
   expect report.recovery == Finding { rate: 3000, first_trial: 18, last_trial: 20 }
 }
 
+test "a lower recovery in a void round doesn't give the recovery rate" {
+  report = run_service(
+    Plan { ..narrowing_to(500), starting_rate: 4000 },
+    request => match request.trial {
+      0..=14 => Service {}
+      15..=20 => Service { relief: 1500 }
+      21 => Service { relief: 1500, latency: 100 * ms }
+      else => Service { capacity: 4800 }
+    },
+  )
+
+  expect route(report, 18).starts_with("re1000 re1000 re1000 ba1000")
+  expect report.evidence[18..21].all(entry => entry.standing is :voided)
+  expect summary(report) == "recovered after 30: 4500 3000 5000"
+  expect report.supported == Finding { rate: 4500, first_trial: 26, last_trial: 28 }
+  expect report.recovery == Finding { rate: 3000, first_trial: 8, last_trial: 10 }
+  expect report.overload == Overload { rate: 5000, trial: 6 }
+}
+
 test "the climb resumes at a ramp that was overloaded in a void round" {
   reports = watch_service(narrowing_to(250), request => match request.trial {
     24..=26 => Service { capacity: 3600 }

@@ -45,6 +45,22 @@ test "a ramp that keeps failing is overloaded when its retries run out" {
   expect report.overload == Overload { rate: 5000, trial: 6 }
 }
 
+test "a ramp whose retries fall short is only overloaded if it had breached a limit" {
+  stalled = run_service(default_plan, request => match request.trial {
+    11 => Service { latency: 900 * ms }
+    12 | 13 => Service { is_generator_weak: true }
+    else => Service {}
+  })
+
+  expect verdicts(stalled, 11, 13) == "failed fell_short fell_short"
+  expect summary(stalled) == "recovered after 18: 1000 1000 2000"
+  expect stalled.overload == Overload { rate: 2000, trial: 13 }
+
+  weak =
+    run_service(default_plan, request => Service { is_generator_weak: request.trial is 11..=13 })
+  expect summary(weak) == "generator_limited after 15: 3000 none none"
+}
+
 const half_steps = Plan { ..default_plan, step_up: 500, step_down: 500 }
 
 test "a cold start on a ramp doesn't end the search" {
@@ -56,6 +72,11 @@ test "a cold start on a ramp doesn't end the search" {
 test "a service that never warms up has no baseline" {
   report = run_service(half_steps, _ => Service { latency: 900 * ms })
   expect summary(report) == "no_baseline after 3: none none none"
+}
+
+test "a service that never recovers keeps a supported rate that it can no longer carry" {
+  report = run_service(half_steps, _ => Service { relief: 0 })
+  expect summary(report) == "not_recovered after 43: 3500 none none"
 }
 
 // A service that's slow above 4,150, and then for this many more readings, whatever their rate.

@@ -1,26 +1,41 @@
 // Runs searches in which the latency rises from one trial to the next, with the numbers that an
 // operator gets from Go's DefaultPlan.
 
-import ./evidence { Finding }
+import ./evidence { Finding, Overload }
 import ./fixtures { default_plan, ms }
-import ./harness { Service, route, run_service, summary, verdicts }
-import ./plan { Plan }
+import ./harness { Service, route, run_service, summary, trials_judged, verdicts }
+import ./plan { Plan, RepeatRules }
 import ./safeload { Report }
 
 const from_4000 = Plan { ..default_plan, starting_rate: 4000 }
 
-test "a queue that keeps growing never settles" {
+// A service that's never swamped, but whose every reading above 4,150 takes `gain` longer than the
+// one before.
+fn run_queueing(plan: Plan, gain: Int) -> Report {
   var latency = 50 * ms
-  report = run_service(from_4000, request => {
-    latency = if request.rate > 4150 { latency + 5 * ms } else { 50 * ms }
+  run_service(plan, request => {
+    latency = if request.rate > 4150 { latency + gain } else { 50 * ms }
     Service { capacity: 9000, latency }
   })
+}
 
+test "a queue that keeps growing never settles" {
+  report = run_queueing(from_4000, 5 * ms)
   expect summary(report) == "never_settled after 16: 4000 none none"
   expect report.supported == Finding { rate: 4000, first_trial: 3, last_trial: 5 }
   expect route(report, 6) == "cl5000 ".repeat(9) + "ba1000"
   expect verdicts(report, 6, 14)
     == "passed passed unsettled passed passed unsettled passed passed unsettled"
+}
+
+test "a rise of 3 ms a reading goes unnoticed with three required passes, but not with four" {
+  expect summary(run_queueing(from_4000, 3 * ms)) == "reached_ceiling after 25: 8000 none none"
+
+  repeats = RepeatRules { ..default_plan.repeats, required_passes: 4 }
+  report = run_queueing(Plan { ..from_4000, repeats }, 3 * ms)
+  expect trials_judged(report, :unsettled) == [10, 14, 18]
+  expect summary(report) == "never_settled after 20: 4000 none none"
+  expect report.supported == Finding { rate: 4000, first_trial: 3, last_trial: 6 }
 }
 
 // The trials from `first` on answer in these numbers of milliseconds, and the rest as usual.
@@ -41,6 +56,15 @@ test "a trial that rises by more than the settle tolerance is unsettled, and bre
   expect verdicts(report, 3, 5) == "passed passed unsettled"
   expect summary(report) == "recovered after 16: 4000 3000 5000"
   expect report.supported == Finding { rate: 4000, first_trial: 7, last_trial: 9 }
+}
+
+test "rises that use up a rate's retries are an overload, if it had breached a limit" {
+  report = run_taking(from_4000, 3, [205, 50, 71, 50, 71])
+  expect verdicts(report, 3, 7) == "borderline_fail passed unsettled passed unsettled"
+  expect summary(report) == "recovered after 17: 3000 3000 4000"
+  expect report.supported == Finding { rate: 3000, first_trial: 13, last_trial: 15 }
+  expect report.recovery == Finding { rate: 3000, first_trial: 8, last_trial: 10 }
+  expect report.overload == Overload { rate: 4000, trial: 7 }
 }
 
 test "a borderline pass that has risen too far is unsettled" {

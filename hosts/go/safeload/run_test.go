@@ -201,6 +201,24 @@ func TestACanceledRunSendsNoMoreLoadAndKeepsItsEvidence(t *testing.T) {
 	expectEqual(t, report.Supported.Rate, int64(300))
 }
 
+func TestARunThatCannotStartNeverCallsTheGenerator(t *testing.T) {
+	generate := func(_ context.Context, r Request) (Reading, error) {
+		t.Errorf("the generator was asked for %+v", r)
+		return healthy(r), nil
+	}
+	plan := DefaultPlan(1000, 8000, 1000, exampleLimits)
+
+	ctx, cancel := context.WithCancel(context.Background())
+	cancel()
+	report, err := Run(ctx, plan, generate)
+	expectError(t, err, context.Canceled)
+	expectEqual(t, report, Report{Ending: Unfinished})
+
+	plan.StepUp = 0
+	_, err = Run(context.Background(), plan, generate)
+	expectError(t, err, ErrInvalidPlan)
+}
+
 // runCanceledAt cancels a search of a healthy service during one reading, for which the generator
 // returns what it has so far, and no error.
 func runCanceledAt(plan Plan, trial, reading int64, soFar func(Request) Reading) (Report, error) {

@@ -120,6 +120,25 @@ func TestAClosedSearchRefusesCalls(t *testing.T) {
 	expectError(t, search.Record(request, healthy(request)), ErrClosed)
 }
 
+func TestAReportOutlivesItsSearch(t *testing.T) {
+	search, request := start(t, DefaultPlan(1000, 8000, 1000, exampleLimits))
+	for ; request.Trial == 0; request, _, _ = search.Next() {
+		if err := search.Record(request, answered(request, 50*time.Millisecond)); err != nil {
+			t.Fatal(err)
+		}
+	}
+	report, err := search.Report()
+	expectError(t, err, nil)
+
+	search.Close()
+	search.Close()
+	reading := Measurement{Elapsed: 10 * time.Second, Sent: 10_000, Latency: 50 * time.Millisecond}
+	readings := []Measurement{reading, reading, reading}
+	expectEqual(t, report.Trials, []Trial{{Baseline, 1000, readings, Passed, Cleared, SteadyBaseline}})
+	_, err = search.Report()
+	expectError(t, err, ErrClosed)
+}
+
 func TestGoroutinesThatRaceRecordEachReadingOnce(t *testing.T) {
 	search, first := start(t, testPlan())
 	var accepted atomic.Int64
