@@ -59,35 +59,55 @@ pub type Course {
   unsteady_baselines: Count = 0,
   // No recovery starts above this. It's the rate of the last one that cleared and counted, if any.
   recovery_limit: Rate,
-  // The lowest step at which the climb has begun or resumed. It has skipped those below.
-  lowest_step: Rate,
 }
 
-// The part of the search since the last steady baseline.
+// The part of the search since the last baseline. It's void if the next one is unsteady.
 type Round {
-  // Where the way up starts again if the next baseline is unsteady.
+  // What the way up was working on when the round began, and what it's working on now.
   start: Goal,
-  // Where it goes on otherwise.
   frontier: Goal,
+  // The lowest step at which this round or an earlier one began. The climb has skipped those below.
+  lowest_step: Rate,
+  // Whether it's the first round, or a rerun of it.
+  is_first: Bool = false,
   rates_cleared: Count = 0,
-  // The rate at which the service recovered, if it did in this round.
+  // The purpose and the rate of the trial that declared an overload on the way up, if one did.
+  overload: (Purpose, Rate)? = none,
+  // The rate at which the service then recovered, if it did.
   recovery: Rate? = none,
   // How the search will end if the next baseline is steady.
   outcome: Ending? = none,
   // Whether it will end that way even if the baseline isn't steady.
   is_last: Bool = false,
-  // Whether it's the first round, or a rerun of it.
-  is_first: Bool = false,
 }
 
 fn Round.first(plan: Plan) -> Round {
-  start = Goal.step(plan.first_step())
-  Round { start, frontier: start, is_first: true }
+  step = plan.first_step()
+  Round { start: :step(step), frontier: :step(step), lowest_step: step, is_first: true }
 }
 
-// The round after this one. If it has the same start, it's a rerun.
-fn Round.next(self, start: Goal) -> Round {
-  Round { start, frontier: start, is_first: @is_first and start == @start }
+// The round to run after a steady baseline. A rerun that was waiting for one hasn't moved yet, so
+// it stays as it is.
+fn Round.next(self) -> Round {
+  is_first = @is_first and @frontier == @start
+  Round { start: @frontier, frontier: @frontier, lowest_step: @lowest_step, is_first }
+}
+
+// The round that takes this one's place, if it's void. It starts where this one did, unless an
+// overload may have ruled out a rate or a recovery from an earlier round. Then the ordinary climb
+// resumes at the overloaded step, which has to clear again.
+fn Round.rerun(self) -> Round {
+  start: Goal = match @overload {
+    // A ramp goes through steps that were already behind the climb. But nothing has cleared before
+    // the first round, so that keeps its step.
+    some((:ramp, rate)) if not @is_first => :step(rate)
+    // A round that began with a gap only climbs at its bottom, which it had skipped.
+    some((:climb, rate)) if @start is :gap(_) => :step(rate)
+    else => @start
+  }
+
+  lowest_step = if start is :step(rate) { min(rate, @lowest_step) } else { @lowest_step }
+  Round { start, frontier: start, lowest_step, is_first: @is_first }
 }
 
 pub fn Course.new(plan: Plan) -> Course {
@@ -95,7 +115,7 @@ pub fn Course.new(plan: Plan) -> Course {
 
   rate = min(plan.baseline_rate, plan.step_up)
   purpose: Purpose = if rate < plan.baseline_rate { :ramp } else { :baseline }
-  Course { rate, purpose, recovery_limit: plan.ceiling, lowest_step: plan.first_step() }
+  Course { rate, purpose, recovery_limit: plan.ceiling }
 }
 
 // How many passes in a row the rate that's in question has had. Baselines don't make a row.
@@ -137,7 +157,7 @@ pub fn Course.after_baseline(edit self, plan: Plan, verdict: Verdict, is_steady:
   if is_steady {
     if @round?.recovery is some(rate) { @recovery_limit = rate }
     @ending = @round?.outcome
-    next = if @round is some(round) { round.next(round.frontier) } else { Round.first(plan) }
+    next = if @round is some(round) { round.next() } else { Round.first(plan) }
     if @ending is none { @climb(plan, next) } else { @round = next }
     return :cleared
   }
@@ -154,7 +174,7 @@ pub fn Course.after_baseline(edit self, plan: Plan, verdict: Verdict, is_steady:
     return :inconclusive
   }
 
-  @round = @round.map(round => round.next(round.start))
+  @round = @round.map(round => round.rerun())
   :repeat
 }
 
@@ -228,27 +248,10 @@ fn Course.continue_round(
   } else if decision is :cleared {
     @go_higher(plan, round)
   } else if decision is :overloaded {
-    @begin_recovery(plan, if @is_set_back(round) { @resume_here(round) } else { round })
+    @begin_recovery(plan, Round { ..round, overload: (@purpose, @rate) })
   } else {
     @close(plan, Round { ..round, outcome: inconclusive_ending(verdict) })
   }
-}
-
-// Whether an overload here lies below where the round began, and so can rule out a rate or a
-// recovery that had cleared. Then this rate has to clear again. Nothing clears before the first
-// round, so that keeps its step.
-fn Course.is_set_back(self, round: Round) -> Bool {
-  if @purpose is :ramp {
-    not round.is_first
-  } else {
-    @purpose is :climb and round.frontier is :gap(_)
-  }
-}
-
-// Has the climb resume at this rate, if the round turns out void.
-fn Course.resume_here(edit self, round: Round) -> Round {
-  @lowest_step = min(@lowest_step, @rate)
-  Round { ..round, start: :step(@rate) }
 }
 
 // Why nothing is known about a rate, given the verdict on its last trial.
@@ -270,7 +273,7 @@ fn Course.begin_recovery(edit self, plan: Plan, round: Round) {
   gap = if @purpose is :narrow and round.frontier is :gap(wider) {
     Gap { ..wider, top: @rate }
   } else {
-    Gap { bottom: step, top: @rate, is_bottom_skipped: @rate <= @lowest_step }
+    Gap { bottom: step, top: @rate, is_bottom_skipped: @rate <= round.lowest_step }
   }
 
   @round = Round { ..round, frontier: :gap(gap) }

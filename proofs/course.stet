@@ -2,6 +2,9 @@
 
 part of course
 
+// Where the round would start again if it were void. All that's known to count is about this goal.
+spec fn Round.restart(self) -> Goal { @rerun().start }
+
 // All that holds of a course by itself, whatever the trials were.
 pub spec fn Course.is_sound(self, plan: Plan) -> Bool {
   @fits(plan)
@@ -17,7 +20,7 @@ spec fn Course.fits(self, plan: Plan) -> Bool {
   if @purpose is :baseline and @rate != plan.baseline_rate { return false }
 
   round = @round else return true
-  @rate >= plan.baseline_rate and round.start.fits(plan) and round.frontier.fits(plan)
+  @rate >= plan.baseline_rate and round.restart().fits(plan) and round.frontier.fits(plan)
 }
 
 // Whether the purpose and the rate suit the stage that the search has reached.
@@ -32,8 +35,10 @@ spec fn Course.is_on_route(self, plan: Plan) -> Bool {
   if @purpose is :baseline { return true }
   if @ending is not none or round.outcome is not none or round.recovery is not none { return false }
 
+  if @purpose is not :recovery and round.overload is not none { return false }
+
   match @purpose {
-    :ramp => round.start == round.frontier
+    :ramp => round.restart() == round.frontier
       and is_step(plan, @rate)
       and plan.baseline_rate < @rate < round.frontier.rate(plan)
     :recovery =>
@@ -45,7 +50,7 @@ spec fn Course.is_on_route(self, plan: Plan) -> Bool {
 // Whether the round has only moved on from where it began, and narrows for as long as it should.
 spec fn Course.keeps_to_goal(self, plan: Plan) -> Bool {
   round = @round else return @ending != :recovered and @ending != :reached_ceiling
-  has_moved_on = match (round.start, round.frontier) {
+  has_moved_on = match (round.restart(), round.frontier) {
     (:step(rate), frontier) => rate <= frontier.top() or (round.is_first and frontier is :gap(_))
     (:gap(wider), :gap(gap)) => wider.bottom <= gap.bottom
       and gap.top <= wider.top
@@ -54,15 +59,16 @@ spec fn Course.keeps_to_goal(self, plan: Plan) -> Bool {
   }
 
   if not has_moved_on { return false }
-  if round.start is :gap(gap)
+  if round.overload is some((_, rate)) and rate != round.frontier.top() { return false }
+  if round.restart() is :gap(gap)
       and not gap.is_wide(plan)
       and (@purpose is :recovery or round.is_last) {
     return false
   }
 
-  if @ending == :recovered { return round.start.is_met(plan) }
+  if @ending == :recovered { return round.restart().is_met(plan) }
   if @ending is not none { return true }
-  if round.start.is_met(plan) { return false }
+  if round.restart().is_met(plan) { return false }
   if round.recovery is some(rate)
       and (round.is_last or not plan.baseline_rate <= rate <= @recovery_limit) {
     return false
@@ -74,7 +80,7 @@ spec fn Course.keeps_to_goal(self, plan: Plan) -> Bool {
 
   if @purpose is :recovery or round.is_last { return true }
 
-  (round.start is :gap(_) or round.recovery is not none)
+  (round.restart() is :gap(_) or round.recovery is not none)
     and (round.outcome == :recovered) == round.frontier.is_met(plan)
     and round.outcome is not some(:no_baseline | :reached_ceiling)
 }
@@ -82,16 +88,22 @@ spec fn Course.keeps_to_goal(self, plan: Plan) -> Bool {
 // Whether the course only goes below its first step after a breach of a limit, and knows which
 // steps it has skipped.
 spec fn Course.keeps_to_start(self, plan: Plan) -> Bool {
-  if not is_stop(plan, @lowest_step) or @lowest_step > plan.first_step() { return false }
+  round = @round else return true
+  if not is_stop(plan, round.lowest_step) or round.lowest_step > plan.first_step() { return false }
+  if @ending is not none { return true }
 
-  round = @round else return @lowest_step == plan.first_step()
-  (@has_breached or (@lowest_step == plan.first_step() and round.frontier is :step(_)))
-    and (not round.is_first or round.start == :step(@lowest_step))
-    and @knows_skipped(round.start)
-    and @knows_skipped(round.frontier)
+  is_undisturbed = round.overload is none and round.frontier is :step(_)
+  (@has_breached or (round.lowest_step == plan.first_step() and is_undisturbed))
+    and (not round.is_first or round.start == :step(round.lowest_step))
+    and round.knows_skipped(round.start)
+    and if round.outcome == :no_baseline {
+      round.frontier == :step(plan.baseline_rate)
+    } else {
+      round.knows_skipped(round.frontier) and (is_undisturbed or round.frontier is :gap(_))
+    }
 }
 
-spec fn Course.knows_skipped(self, goal: Goal) -> Bool {
+spec fn Round.knows_skipped(self, goal: Goal) -> Bool {
   match goal {
     :step(rate) => rate >= @lowest_step
     :gap(gap) => not gap.is_bottom_skipped or gap.top <= @lowest_step
@@ -216,24 +228,24 @@ spec fn Course.has_its_overload(self, plan: Plan, trials: [Trial]) -> Bool {
 // ruled out since.
 spec fn Course.has_its_steps(self, plan: Plan, trials: [Trial]) -> Bool {
   round = @round else return true
-  is_backed_between(plan, trials, @lowest_step, round.start.top())
+  is_backed_between(plan, trials, round.lowest_step, round.restart().top())
     and (@ending is not none
-      or has_cleared_between(plan, trials, @lowest_step, round.frontier.top()))
+      or has_cleared_between(plan, trials, round.lowest_step, round.frontier.top()))
 }
 
 // Whether nothing has cleared below the lowest step, other than within a gap.
 spec fn Course.has_its_floor(self, plan: Plan, trials: [Trial]) -> Bool {
-  start = @round?.start else Goal.step(@lowest_step)
-  frontier = @round?.frontier else start
-  is_counted_floor(plan, trials, @floor(plan, start))
-    and is_pending_floor(trials, @floor(plan, frontier))
+  round = @round else return is_counted_floor(plan, trials, plan.first_step())
+    and is_pending_floor(trials, plan.first_step())
+  is_counted_floor(plan, trials, round.floor(plan, round.restart()))
+    and is_pending_floor(trials, round.floor(plan, round.frontier))
 }
 
-spec fn Course.floor(self, plan: Plan, goal: Goal) -> Int {
-  if goal is :gap(gap) and not gap.is_bottom_skipped {
-    min(@lowest_step, step_below(plan, gap.top))
-  } else {
-    @lowest_step
+spec fn Round.floor(self, plan: Plan, goal: Goal) -> Int {
+  match goal {
+    :step(rate) => min(@lowest_step, rate)
+    :gap(gap) if gap.is_bottom_skipped => gap.top
+    :gap(gap) => min(@lowest_step, step_below(plan, gap.top))
   }
 }
 
@@ -241,27 +253,27 @@ spec fn Course.floor(self, plan: Plan, goal: Goal) -> Int {
 // counts already for the gap that the round began with.
 spec fn Course.has_its_gap(self, plan: Plan, trials: [Trial]) -> Bool {
   round = @round else return true
-  if round.start is :gap(gap) and not @is_proved_gap(plan, trials, gap) { return false }
+  if round.restart() is :gap(gap) and not round.is_proved_gap(plan, trials, gap) { return false }
   if @ending is not none { return true }
 
   :gap(gap) = round.frontier else return true
   has_top = if open_overload(trials) is none {
-    gap.top == round.start.top()
+    gap.top == round.restart().top()
   } else {
     is_pending_top(plan, trials, gap.top)
   }
 
   has_top
-    and (@has_bottom(plan, trials, gap)
+    and (round.has_bottom(plan, trials, gap)
       or is_pending(plan, trials, :narrow, gap.bottom)
       or is_pending(plan, trials, :climb, gap.bottom))
 }
 
-spec fn Course.is_proved_gap(self, plan: Plan, trials: [Trial], gap: Gap) -> Bool {
+spec fn Round.is_proved_gap(self, plan: Plan, trials: [Trial], gap: Gap) -> Bool {
   @has_bottom(plan, trials, gap) and is_top(plan, trials, gap.top)
 }
 
-spec fn Course.has_bottom(self, plan: Plan, trials: [Trial], gap: Gap) -> Bool {
+spec fn Round.has_bottom(self, plan: Plan, trials: [Trial], gap: Gap) -> Bool {
   gap.is_bottom_skipped
     or @lowest_step <= gap.bottom == step_below(plan, gap.top)
     or is_supported(plan, trials, gap.bottom)
@@ -271,7 +283,7 @@ spec fn Course.has_bottom(self, plan: Plan, trials: [Trial], gap: Gap) -> Bool {
 spec fn Course.has_its_recoveries(self, plan: Plan, trials: [Trial]) -> Bool {
   if not is_within_recoveries(trials, @recovery_limit) { return false }
 
-  some(:gap(gap)) = @round?.start else return not has_standing_recovery(trials)
+  some(:gap(gap)) = @round?.restart() else return not has_standing_recovery(trials)
   if has_standing_recovery(trials) {
     recoveries_rest_on(plan, trials, step_below(plan, gap.top))
       and (plan.resolution > 0 or gap.is_bottom_skipped or @ending == :recovered)
@@ -332,5 +344,5 @@ pub proof fn Course.shows(self, plan: Plan, trials: [Trial]) {
   }
 
   // If a gap's bottom was skipped, the overload at its top has left no rate supported.
-  if @round?.start is some(:gap(gap)) { top_below_floor(plan, trials, gap.top, @lowest_step) }
+  if @round?.restart() is some(:gap(gap)) { top_below_floor(plan, trials, gap.top, gap.top) }
 }
