@@ -158,7 +158,7 @@ pub fn Course.after_baseline(edit self, plan: Plan, verdict: Verdict, is_steady:
     if @round?.recovery is some(rate) { @recovery_limit = rate }
     @ending = @round?.outcome
     next = if @round is some(round) { round.next() } else { Round.first(plan) }
-    if @ending is none { @climb(plan, next) } else { @round = next }
+    if @ending is none { @head_for_frontier(plan, next) } else { @round = next }
     return :cleared
   }
 
@@ -170,7 +170,7 @@ pub fn Course.after_baseline(edit self, plan: Plan, verdict: Verdict, is_steady:
 
   @unsteady_baselines += 1
   if @unsteady_baselines > plan.drift.retries {
-    @ending = ending_without_baseline(verdict, @round is not none, @has_breached)
+    @ending = why_no_steady_baseline(verdict, @round is not none, @has_breached)
     return :inconclusive
   }
 
@@ -178,7 +178,8 @@ pub fn Course.after_baseline(edit self, plan: Plan, verdict: Verdict, is_steady:
   :repeat
 }
 
-table ending_without_baseline(verdict: Verdict, has_had_one: Bool, has_breached: Bool) -> Ending {
+// How a search ends if it gives up on getting a steady baseline, whether or not it has had one.
+table why_no_steady_baseline(verdict: Verdict, has_had_one: Bool, has_breached: Bool) -> Ending {
   :fell_short | _     | _     => :generator_limited
   _           | true  | _     => :drifted
   _           | false | true  => :no_baseline
@@ -226,31 +227,34 @@ pub fn Course.after_trial(edit self, plan: Plan, verdict: Verdict) -> Decision {
   if decision is :repeat { return decision }
 
   if @round is some(round) {
-    @continue_round(plan, round, decision, verdict)
+    @follow_decision(plan, round, decision, verdict)
   } else if decision is :cleared {
     @head_for(plan, plan.baseline_rate, :baseline)
   } else {
-    @ending = ending_without_baseline(verdict, false, @has_breached)
+    @ending = why_no_steady_baseline(verdict, false, @has_breached)
   }
 
   decision
 }
 
-fn Course.continue_round(
+// Moves on from a rate that has been decided, within a round.
+fn Course.follow_decision(
   edit self,
   plan: Plan,
   round: Round,
   decision: Decision,
   verdict: Verdict,
 ) {
-  if @purpose is :recovery {
-    @continue_recovery(plan, round, decision, verdict)
-  } else if decision is :cleared {
-    @go_higher(plan, round)
-  } else if decision is :overloaded {
-    @begin_recovery(plan, Round { ..round, overload: (@purpose, @rate) })
-  } else {
-    @close(plan, Round { ..round, outcome: inconclusive_ending(verdict) })
+  match (@purpose, decision) {
+    (:recovery, :cleared) => @accept_recovery(plan, round)
+    (:recovery, _) if @rate > plan.baseline_rate => @step_down(plan)
+    (:recovery, :overloaded) => @give_up_on_recovery(plan, round, :not_recovered)
+    (:recovery, _) => @give_up_on_recovery(plan, round, inconclusive_ending(verdict))
+    (:ramp, :cleared) => @head_for_frontier(plan, round)
+    (_, :cleared) => @raise_frontier(plan, round)
+    (_, :overloaded) if @rate > plan.baseline_rate => @begin_recovery(plan, round)
+    (_, :overloaded) => @give_up_at_baseline_rate(plan, round)
+    else => @close_round(plan, Round { ..round, outcome: inconclusive_ending(verdict) })
   }
 }
 
@@ -259,14 +263,28 @@ fn inconclusive_ending(verdict: Verdict) -> Ending {
   if verdict is :fell_short { :generator_limited } else { :never_settled }
 }
 
+// Sets the next goal after a climb or a narrow trial has cleared, and heads for it unless a
+// baseline is due.
+fn Course.raise_frontier(edit self, plan: Plan, round: Round) {
+  frontier: Goal = match round.frontier {
+    :gap(gap) => :gap(Gap { bottom: @rate, top: gap.top })
+    :step(_) if @rate < plan.ceiling => :step(step_toward(plan, @rate, plan.ceiling))
+    :step(_) => return @close_round(plan, Round { ..round, outcome: :reached_ceiling })
+  }
+
+  higher = Round { ..round, frontier, rates_cleared: round.rates_cleared + 1 }
+  if frontier.is_met(plan) {
+    @close_round(plan, Round { ..higher, outcome: :recovered })
+  } else if higher.rates_cleared < plan.drift.rates_between_baselines {
+    @head_for_frontier(plan, higher)
+  } else {
+    @close_round(plan, higher)
+  }
+}
+
 // Makes the overload the top of a gap. Then steps back to the climb's step below it, or further if
 // the service has already needed that.
 fn Course.begin_recovery(edit self, plan: Plan, round: Round) {
-  if @rate <= plan.baseline_rate {
-    @close(plan, Round { ..round, frontier: :step(@rate), outcome: :no_baseline })
-    return
-  }
-
   // The last step, to the ceiling, may have been less than a whole one.
   last_step = (@rate - plan.baseline_rate - 1) % plan.step_up + 1
   step = @rate - last_step
@@ -276,64 +294,37 @@ fn Course.begin_recovery(edit self, plan: Plan, round: Round) {
     Gap { bottom: step, top: @rate, is_bottom_skipped: @rate <= round.lowest_step }
   }
 
-  @round = Round { ..round, frontier: :gap(gap) }
+  @round = Round { ..round, frontier: :gap(gap), overload: (@purpose, @rate) }
   @head_for(plan, min(step, @recovery_limit), :recovery)
 }
 
-fn Course.continue_recovery(
-  edit self,
-  plan: Plan,
-  round: Round,
-  decision: Decision,
-  verdict: Verdict,
-) {
-  if decision is :cleared {
-    outcome: Ending? = if round.frontier.is_met(plan) { :recovered } else { none }
-    @close(plan, Round { ..round, recovery: @rate, outcome })
-  } else if @rate <= plan.baseline_rate {
-    outcome: Ending = if decision is :overloaded {
-      :not_recovered
-    } else {
-      inconclusive_ending(verdict)
-    }
-
-    @close(plan, Round { ..round, outcome, is_last: true })
-  } else {
-    @head_for(plan, max(@rate - plan.step_down, plan.baseline_rate), :recovery)
-  }
+// An overload at the baseline rate leaves no lower rate to recover at.
+fn Course.give_up_at_baseline_rate(edit self, plan: Plan, round: Round) {
+  overload = (@purpose, @rate)
+  @close_round(plan, Round { ..round, frontier: :step(@rate), overload, outcome: :no_baseline })
 }
 
-fn Course.go_higher(edit self, plan: Plan, round: Round) {
-  if @purpose is :ramp {
-    @climb(plan, round)
-  } else if round.frontier is :gap(gap) {
-    @advance(plan, round, :gap(Gap { bottom: @rate, top: gap.top }))
-  } else if @rate == plan.ceiling {
-    @close(plan, Round { ..round, outcome: :reached_ceiling })
-  } else {
-    @advance(plan, round, :step(step_toward(plan, @rate, plan.ceiling)))
-  }
+fn Course.step_down(edit self, plan: Plan) {
+  @head_for(plan, max(@rate - plan.step_down, plan.baseline_rate), :recovery)
 }
 
-// Goes on from a rate that has cleared, unless a baseline is due.
-fn Course.advance(edit self, plan: Plan, round: Round, frontier: Goal) {
-  higher = Round { ..round, frontier, rates_cleared: round.rates_cleared + 1 }
-  if frontier.is_met(plan) {
-    @close(plan, Round { ..higher, outcome: :recovered })
-  } else if higher.rates_cleared < plan.drift.rates_between_baselines {
-    @climb(plan, higher)
-  } else {
-    @close(plan, higher)
-  }
+fn Course.accept_recovery(edit self, plan: Plan, round: Round) {
+  outcome: Ending? = if round.frontier.is_met(plan) { :recovered } else { none }
+  @close_round(plan, Round { ..round, recovery: @rate, outcome })
 }
 
-fn Course.climb(edit self, plan: Plan, round: Round) {
+fn Course.give_up_on_recovery(edit self, plan: Plan, round: Round, outcome: Ending) {
+  @close_round(plan, Round { ..round, outcome, is_last: true })
+}
+
+// Runs the climb or the narrow trial that the round's frontier calls for, or a ramp toward it.
+fn Course.head_for_frontier(edit self, plan: Plan, round: Round) {
   @round = round
   @head_for(plan, round.frontier.rate(plan), round.frontier.purpose(plan))
 }
 
 // Runs the baseline that says whether the round's trials count.
-fn Course.close(edit self, plan: Plan, round: Round) {
+fn Course.close_round(edit self, plan: Plan, round: Round) {
   @round = round
   @head_for(plan, plan.baseline_rate, :baseline)
 }
