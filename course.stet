@@ -121,25 +121,32 @@ pub fn Course.new(plan: Plan) -> Course {
 // How many passes in a row the rate that's in question has had. Baselines don't make a row.
 pub fn Course.passes(self) -> Count { @streak.passes }
 
-// Takes the verdict on a baseline, and moves on to the next trial or to an ending.
-pub fn Course.after_baseline(edit self, plan: Plan, verdict: Verdict, is_steady: Bool) -> Decision {
-  proved require @is_sound(plan) and @purpose is :baseline and @ending is none
+// Takes the verdict on a trial, and moves on to the next trial or to an ending.
+pub fn Course.steer(edit self, plan: Plan, verdict: Verdict, is_steady_baseline: Bool) -> Decision {
+  spec was_baseline = old @purpose is :baseline
+
+  proved require @is_sound(plan) and @ending is none
 
   claim @is_sound(plan) and @rate <= old @rate + plan.step_up
-  claim if @rate > old @rate { is_steady }
+  claim if @rate > old @rate {
+    if was_baseline { is_steady_baseline } else { verdict.is_pass }
+  }
+
+  claim @work_left(plan) < (old self).work_left(plan)
+  claim @highest_count() <= (old self).highest_count() + 1
 
   // A steady baseline after a recovery ends a search that neither narrows nor skips steps.
   claim every trials: List<Trial> {
     if (old self).rests_on(plan, trials)
         and trials.last() is some(last)
         and shows_recovery(last)
-        and is_steady {
+        and was_baseline
+        and is_steady_baseline {
       @ending == :recovered or plan.resolution > 0 or plan.starting_rate > 0
     }
   }
 
-  claim @work_left(plan) < (old self).work_left(plan)
-  claim @highest_count() <= (old self).highest_count() + 1
+  // What the course has concluded stays true of the trials, once this one has joined them.
   claim every trials: List<Trial>, next: Trial {
     if (old self).leads_to(plan, trials, next) and next.decision == result {
       @rests_on(plan, trials + [next])
@@ -152,8 +159,26 @@ pub fn Course.after_baseline(edit self, plan: Plan, verdict: Verdict, is_steady:
     add_to_floors(plan, trials, next)
   }
 
+  // The streak holds the verdicts on the rate that's in question.
+  claim if not was_baseline and result is not :repeat and @ending is none { @streak.sums_up([]) }
+  claim every earlier: List<Verdict> {
+    if not was_baseline and (old @streak).sums_up(earlier) and result is :repeat {
+      @streak.sums_up(earlier + [verdict])
+    }
+  }
+
+  proof steps_are_evenly_spaced(plan, @rate)
+  proof steps_are_evenly_spaced(plan, step_below(plan, @rate))
   if verdict.is_breach { @has_breached = true }
 
+  if @purpose is :baseline {
+    @after_baseline(plan, verdict, is_steady_baseline)
+  } else {
+    @after_other_trial(plan, verdict)
+  }
+}
+
+fn Course.after_baseline(edit self, plan: Plan, verdict: Verdict, is_steady: Bool) -> Decision {
   if is_steady {
     if @round?.recovery is some(rate) { @recovery_limit = rate }
     @ending = @round?.outcome
@@ -186,37 +211,7 @@ table why_no_steady_baseline(verdict: Verdict, has_had_one: Bool, has_breached: 
   _           | false | false => :never_settled
 }
 
-// Takes the verdict on any other trial, and moves on to the next trial or to an ending.
-pub fn Course.after_trial(edit self, plan: Plan, verdict: Verdict) -> Decision {
-  proved require @is_sound(plan) and @purpose is not :baseline and @ending is none
-
-  claim @is_sound(plan) and @rate <= old @rate + plan.step_up
-  claim if @rate > old @rate { verdict.is_pass }
-  claim @work_left(plan) < (old self).work_left(plan)
-  claim @highest_count() <= (old self).highest_count() + 1
-  claim every trials: List<Trial>, next: Trial {
-    if (old self).leads_to(plan, trials, next) and next.decision == result {
-      @rests_on(plan, trials + [next])
-    }
-  } by {
-    add_trial(plan, trials, next)
-    add_to_overloads(plan, trials, next)
-    add_to_recoveries(plan, trials, next)
-    add_to_healing(plan, trials, next)
-    add_to_floors(plan, trials, next)
-  }
-
-  claim if result is not :repeat and @ending is none { @streak.sums_up([]) }
-  claim every earlier: List<Verdict> {
-    if (old @streak).sums_up(earlier) {
-      if result is :repeat { @streak.sums_up(earlier + [verdict]) }
-    }
-  }
-
-  proof steps_are_evenly_spaced(plan, @rate)
-  proof steps_are_evenly_spaced(plan, step_below(plan, @rate))
-  if verdict.is_breach { @has_breached = true }
-
+fn Course.after_other_trial(edit self, plan: Plan, verdict: Verdict) -> Decision {
   // A ramp's rate isn't in question, so one clear pass is enough to go on.
   needed = if @purpose is :ramp { 1 } else { plan.repeats.required_passes }
 

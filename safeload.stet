@@ -253,11 +253,8 @@ export fn Search.record(edit self, request: Request, reading: Reading)
   purpose = @course.purpose
   rate = @course.rate
   readings = replace(edit @readings, [])
-  decision = if purpose is :baseline {
-    @course.after_baseline(@plan, verdict, is_steady(@plan, @trials, verdict, readings))
-  } else {
-    @course.after_trial(@plan, verdict)
-  }
+  is_steady_baseline = purpose is :baseline and is_steady(@plan, @trials, verdict, readings)
+  decision = @course.steer(@plan, verdict, is_steady_baseline)
 
   spec before = @trials
   @trials.push(Trial { purpose, rate, readings, verdict, decision })
