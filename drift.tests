@@ -62,16 +62,3 @@ test "the drift tolerance may be narrower than the spread of a baseline's readin
   expect is_steady(small_plan, [baseline(:passed, spread)], :passed, spread)
   expect not is_steady(strict, [baseline(:passed, spread)], :passed, level(20 * ms))
 }
-
-test "the middle latency and the middle errors may be in different readings" {
-  found = middle([level(30 * ms, 5)[0], level(20 * ms, 9)[0], level(10 * ms, 1)[0]])
-  expect found.latency == 20 * ms and found.failed == 5 and found.error_share == 5000
-}
-
-test "errors are ordered by their share, and then by their count" {
-  few = level(20 * ms, 4)[0]
-  as_often = level(20 * ms, 40, sent: 10_000)[0]
-  rarer = level(20 * ms, 100, sent: 100_000)[0]
-  expect middle(each([few, as_often], [as_often, few])) == as_often
-  expect middle(each([few, rarer], [rarer, few])) == few
-}

@@ -1,6 +1,6 @@
 // Notices a latency that rises too slowly to show within one trial, as when a queue keeps growing.
 
-import ./drift { is_middle, middle }
+import ./middle { is_middle, middle }
 import ./plan { TrialRules }
 import ./reading { Measurement }
 import ./verdict { final_readings, last_few }
