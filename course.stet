@@ -118,9 +118,6 @@ pub fn Course.new(plan: Plan) -> Course {
   Course { rate, purpose, recovery_limit: plan.ceiling }
 }
 
-// How many passes in a row the rate that's in question has had. Baselines don't make a row.
-pub fn Course.passes(self) -> Count { @streak.passes }
-
 // Takes the verdict on a trial, and moves on to the next trial or to an ending.
 pub fn Course.steer(edit self, plan: Plan, verdict: Verdict, is_steady_baseline: Bool) -> Decision {
   spec was_baseline = old @purpose is :baseline

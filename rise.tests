@@ -111,11 +111,3 @@ test "a rise is measured between the middles of two trials' final readings" {
   expect verdicts(report, 4, 4) == verdict
   expect report.evidence[4].trial.readings.size == millis.size
 }
-
-test "neither more errors nor a trial with no latency counts as a rise" {
-  usual = Measurement { elapsed: 0, sent: 100_000, failed: 0, error_share: 0, latency: 50 * ms }
-  erring = Measurement { ..usual, failed: 90, error_share: 900 }
-  silent = Measurement { ..usual, sent: 0, latency: none }
-  (first, later) = each((usual, erring), (usual, silent), (silent, usual))
-  expect not has_risen(default_plan.trial, [first, first, first], [later, later, later])
-}

@@ -21,19 +21,18 @@ import ./history {
   row_has_open_passes,
 }
 import ./overloads { is_top }
-import ./plan { Plan }
+import ./plan { Plan, Rate }
 import ./reading { BadReading, Measurement, Reading, is_impossible, measure }
 import ./recoveries {
   has_standing_recovery, is_backed_at, is_confirmed, is_within_recoveries, still_stands,
 }
-import ./rise { has_risen, is_rise }
 import ./settings { InvalidPlan, Settings, settings_of }
 import ./steps { is_from_start, step_below }
 import ./streak { passes_in_a_row }
 import ./trial { Purpose, Trial }
 import ./verdict {
-  Verdict, breaches_limit, deserves, earns_pass, hides_no_hang, is_complete, is_far_over, is_within,
-  judge,
+  Precedent, Verdict, is_rise, breaches_limit, deserves, earns_pass, hides_no_hang, is_complete,
+  is_far_over, is_within, judge,
 }
 
 // Asks the generator to send `rate` requests a second for `window` nanoseconds, and to report what
@@ -66,6 +65,8 @@ pub type Search {
   plan: Plan,
   course: Course,
   trials: List<Trial> = [],
+  // The trials from this position on are the passes in a row that the next would join.
+  row_start: Size = 0,
   // The readings so far of the trial that's under way.
   readings: List<Measurement> = [],
 }
@@ -82,12 +83,15 @@ pub type Search {
         and not rises_above_row(@plan, @trials[..at], trial.readings))
   }
   claim every at, trial in @trials {
-    if earns_pass(@plan.trial, trial.rate, trial.readings, follows_pass(@trials, at))
-        and rises_above_row(@plan, @trials[..at], trial.readings) {
-      trial.verdict is :unsettled
-    } else {
-      deserves(@plan.trial, trial.rate, trial.readings, follows_pass(@trials, at), trial.verdict)
-    }
+    is_rising = rises_above_row(@plan, @trials[..at], trial.readings)
+    deserves(
+      @plan.trial,
+      trial.rate,
+      trial.readings,
+      follows_pass(@trials, at),
+      is_rising,
+      trial.verdict,
+    )
   }
   claim every trial in @trials {
     trial.verdict.is_breach or hides_no_hang(@plan.trial.limits, trial.readings)
@@ -142,6 +146,7 @@ pub type Search {
     passes_in_a_row(open_verdicts(@trials)),
   )
   claim @course.rests_on(@plan, @trials)
+  claim begins_row(@trials, @row_start, @trials.size)
 
 // Whether the trial at position `at` may run at this rate. It has to be within the ceiling and the
 // permitted step, and only rise after a pass.
@@ -237,18 +242,10 @@ export fn Search.record(edit self, request: Request, reading: Reading)
   if request != expected { fail OutOfTurn.wrong_request }
 
   @readings.push(measure(reading, @plan.trial.limits.percentile))
-  is_warm = @trials.last() is some(last) and last.verdict.is_pass and last.rate == @course.rate
-  by_itself = judge(@plan.trial, @course.rate, @readings, is_warm) else return
-
-  // A slow rise only shows against the first of the passes in a row.
-  is_rising = by_itself.is_pass
-    and @trials.last_items(@course.passes()).first() is some(first)
-    and has_risen(@plan.trial, first.readings, @readings)
-  prove is_rising == (by_itself.is_pass and rises_above_row(@plan, @trials, @readings)) by {
-    row_has_open_passes(@trials)
-  }
-
-  verdict: Verdict = if is_rising { :unsettled } else { by_itself }
+  precedent = precedent_for(@course.rate, @trials, @row_start)
+  verdict = judge(@plan.trial, @course.rate, @readings, precedent) else return
+  prove rises_above_row(@plan, @trials, @readings)
+    == (precedent.first_pass is some(first) and is_rise(@plan.trial, first, @readings))
 
   purpose = @course.purpose
   rate = @course.rate
@@ -257,7 +254,9 @@ export fn Search.record(edit self, request: Request, reading: Reading)
   decision = @course.steer(@plan, verdict, is_steady_baseline)
 
   spec before = @trials
-  @trials.push(Trial { purpose, rate, readings, verdict, decision })
+  trial = Trial { purpose, rate, readings, verdict, decision }
+  if not trial.leaves_row_open() { @row_start = @trials.size + 1 }
+  @trials.push(trial)
   prove @trials[..before.size] == before
   proof @course.skips_as_asked(@plan)
   prove keeps_to_start(@plan, @trials, @course.purpose, @course.rate)
@@ -273,6 +272,13 @@ export fn Search.record(edit self, request: Request, reading: Reading)
 
   // Without this step, the proof is only found by a long search.
   prove @course.keeps_count(@trials) by { cases decision }
+}
+
+fn precedent_for(rate: Rate, earlier: [Trial], row_start: Size) -> Precedent {
+  Precedent {
+    is_warm: earlier.last() is some(last) and last.verdict.is_pass and last.rate == rate,
+    first_pass: if earlier.get(row_start) is some(first) { first.readings[..] } else { none },
+  }
 }
 
 // Returns what the trials so far show. It may be called at any time.

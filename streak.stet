@@ -16,7 +16,7 @@ pub type Decision =
 
 // How the trials at the current rate have gone.
 pub type Streak {
-  pub readonly passes: Count = 0,
+  passes: Count = 0,
   setbacks: Count = 0,
   is_in_doubt: Bool = false,
   pub readonly has_breached: Bool = false,

@@ -31,3 +31,8 @@ pub fn Trial.is_overload(self) -> Bool { @decision is :overloaded and @purpose i
 
 // Whether the trial showed that the service was healthy again.
 pub fn Trial.ends_recovery(self) -> Bool { @decision is :cleared and @purpose is :recovery }
+
+// Whether the trial is a pass that the next could join. Baselines don't make a row.
+pub fn Trial.leaves_row_open(self) -> Bool {
+  @verdict.is_pass and @decision is :repeat and @purpose is not :baseline
+}

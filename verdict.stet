@@ -1,5 +1,6 @@
 // Decides when a trial has had enough readings, and what they show.
 
+import ./middle { is_middle, middle }
 import ./plan { Count, Limits, Rate, Share, Tolerance, TrialRules, second, whole }
 import ./reading { Measurement, Reading, answered_within, measure }
 
@@ -19,6 +20,14 @@ pub table Verdict | is_pass: Bool | is_breach: Bool {
   unsettled       | false         | false
 }
 
+// What the earlier trials mean for the verdict on the next.
+pub data Precedent {
+  // It directly follows a pass at the same rate, and so has no warm-up.
+  is_warm: Bool,
+  // The readings of the first of the passes in a row that it would join, if there are any.
+  first_pass: [Measurement]?,
+}
+
 // What it takes for a trial to pass by itself, in exact arithmetic: the generator kept up in every
 // reading, the final ones agree, and no limit is breached.
 pub spec fn earns_pass(
@@ -32,28 +41,30 @@ pub spec fn earns_pass(
     and not breaches_limit(rules, readings, is_warm)
 }
 
-// Whether the readings call for this verdict. They always call for just one.
+// Whether the readings call for this verdict. They always call for just one. `is_rising` says
+// that their latency is too far above the first pass of their row.
 pub spec fn deserves(
   rules: TrialRules,
   rate: Int,
   readings: [Measurement],
   is_warm: Bool,
+  is_rising: Bool,
   verdict: Verdict,
 ) -> Bool {
+  is_pass = earns_pass(rules, rate, readings, is_warm) and not is_rising
+  is_breach = breaches_limit(rules, readings, is_warm)
   is_short = any reading in readings { not kept_up(rules, rate, reading) }
   is_near = any reading in last_few(rules, readings) {
     is_over(rules.limits, whole - rules.borderline_margin, reading)
   }
 
   match verdict {
-    :passed => earns_pass(rules, rate, readings, is_warm) and not is_near
-    :borderline_pass => earns_pass(rules, rate, readings, is_warm) and is_near
-    :borderline_fail =>
-      breaches_limit(rules, readings, is_warm) and not is_far_over(rules, readings)
-    :failed => breaches_limit(rules, readings, is_warm) and is_far_over(rules, readings)
-    :fell_short => not breaches_limit(rules, readings, is_warm) and is_short
-    :unsettled =>
-      not (breaches_limit(rules, readings, is_warm) or is_short or has_settled(rules, readings))
+    :passed => is_pass and not is_near
+    :borderline_pass => is_pass and is_near
+    :borderline_fail => is_breach and not is_far_over(rules, readings)
+    :failed => is_breach and is_far_over(rules, readings)
+    :fell_short => not is_breach and is_short
+    :unsettled => not is_breach and not is_short and (is_rising or not has_settled(rules, readings))
   }
 }
 
@@ -142,20 +153,38 @@ pub spec fn are_close(tolerance: Tolerance, a: Measurement, b: Measurement) -> B
     }
 }
 
-// Returns the verdict on a trial's readings so far, or none if it needs another. If the service
-// `is_warm` already, the trial has no warm-up.
+// Whether the middle latency of the `later` trial's readings is above that of the `first`, by more
+// than the settle tolerance.
+pub spec fn is_rise(rules: TrialRules, first: [Measurement], later: [Measurement]) -> Bool {
+  opaque
+  any then: Measurement, now: Measurement {
+    is_middle(last_few(rules, first), then)
+      and is_middle(last_few(rules, later), now)
+      and then.latency is some(x)
+      and now.latency is some(y)
+      and y > x + rules.settle_tolerance.latency
+  }
+}
+
+// Returns the verdict on a trial's readings so far, or none if it needs another.
 pub fn judge(
   rules: TrialRules,
   rate: Rate,
   readings: [Measurement],
-  is_warm: Bool = false,
+  precedent: Precedent,
 ) -> Verdict? {
-  claim (result is some(verdict) and verdict.is_pass) == earns_pass(rules, rate, readings, is_warm)
+  spec is_warm = precedent.is_warm
+  spec is_rising = precedent.first_pass is some(first) and is_rise(rules, first, readings)
+
+  proved require if precedent.first_pass is some(first) { not first.is_empty() }
+
+  claim (result is some(verdict) and verdict.is_pass)
+    == (earns_pass(rules, rate, readings, is_warm) and not is_rising)
   claim if result is some(verdict) {
     verdict.is_breach == breaches_limit(rules, readings, is_warm)
   }
 
-  claim if result is some(verdict) { deserves(rules, rate, readings, is_warm, verdict) }
+  claim if result is some(verdict) { deserves(rules, rate, readings, is_warm, is_rising, verdict) }
   claim if result is some(verdict) { verdict.is_breach or hides_no_hang(rules.limits, readings) }
   claim (result is not none) == is_complete(rules, readings)
 
@@ -169,9 +198,10 @@ pub fn judge(
   // one that breaks under less load than was asked for wouldn't have carried all of it.
   margin = rules.borderline_margin
   if final.all(reading => exceeds(rules.limits, whole + margin, reading)) { return :failed }
-  if has_breach(rules, readings, is_warm) { return :borderline_fail }
+  if has_breach(rules, readings, precedent.is_warm) { return :borderline_fail }
   if readings.any(reading => falls_short(rules, rate, reading)) { return :fell_short }
   if not is_settled { return :unsettled }
+  if precedent.first_pass is some(first) and has_risen(rules, first, readings) { return :unsettled }
   if final.any(reading => exceeds(rules.limits, whole - margin, reading)) {
     return :borderline_pass
   }
@@ -190,6 +220,18 @@ fn has_breach(rules: TrialRules, readings: [Measurement], is_warm: Bool) -> Bool
 
   after_warm_up = if is_warm { readings } else { final_readings(rules, readings) }
   after_warm_up.any(reading => exceeds(rules.limits, whole, reading))
+}
+
+// A queue can grow too slowly for one trial's readings to disagree, so a pass is also compared with
+// the first of its row.
+fn has_risen(rules: TrialRules, first: [Measurement], later: [Measurement]) -> Bool {
+  require not first.is_empty(), not later.is_empty()
+
+  claim result == is_rise(rules, first, later)
+
+  then = middle(final_readings(rules, first)).latency else return false
+  now = middle(final_readings(rules, later)).latency else return false
+  now - then > rules.settle_tolerance.latency
 }
 
 // The readings that have to agree for a trial to settle.

@@ -1,4 +1,4 @@
-import ./fixtures { ms, rules }
+import ./fixtures { default_plan, ms, rules }
 import ./reading { Bucket, Reading, measure }
 
 // A reading of a trial at 100 requests a second, which owes 1,000 of them.
@@ -10,19 +10,25 @@ fn failing(failed: Int) -> Measurement {
   Measurement { ..taking(20 * ms), failed, error_share: failed * 1000 }
 }
 
+// A trial that may warm up and would begin a row, and one that directly follows a pass.
+const cold = Precedent { is_warm: false, first_pass: none }
+const warm = Precedent { ..cold, is_warm: true }
+
+fn on_readings(readings: [Measurement]) -> Verdict? { judge(rules, 100, readings, cold) }
+
 fn on_latencies(latencies: [Int]) -> Verdict? {
-  judge(rules, 100, latencies.map(latency => taking(latency)))
+  on_readings(latencies.map(latency => taking(latency)))
 }
 
-fn on_steady(reading: Measurement) -> Verdict? { judge(rules, 100, [reading, reading]) }
+fn on_steady(reading: Measurement) -> Verdict? { on_readings([reading, reading]) }
 
 test "a trial goes on until its readings agree" {
   expect on_latencies([]) is none
   expect on_latencies([20 * ms]) is none
   expect on_latencies([20 * ms, 26 * ms]) is none
   expect on_latencies([20 * ms, 25 * ms]) == :passed
-  expect judge(rules, 100, [failing(0), failing(10)]) is none
-  expect judge(rules, 100, [failing(0), failing(2)]) == :passed
+  expect on_readings([failing(0), failing(10)]) is none
+  expect on_readings([failing(0), failing(2)]) == :passed
 }
 
 // Whether two readings of `sent` requests have settled, with a and b errors.
@@ -32,7 +38,7 @@ fn settles(sent: Int, a: Int, b: Int) -> Bool {
     measure(Reading { elapsed: 10 * second, sent, errors, latencies }, whole)
   })
 
-  judge(rules, 100, readings) is not none
+  on_readings(readings) is not none
 }
 
 test "among few requests, errors agree as far as chance explains" {
@@ -56,8 +62,8 @@ test "the largest counts of errors are compared exactly" {
 }
 
 test "errors that agree by chance excuse neither a limit nor a gap in latency" {
-  expect judge(rules, 100, [failing(4), failing(11)]) == :borderline_fail
-  expect judge(rules, 100, [failing(1), Measurement { ..failing(4), latency: 26 * ms }]) is none
+  expect on_readings([failing(4), failing(11)]) == :borderline_fail
+  expect on_readings([failing(1), Measurement { ..failing(4), latency: 26 * ms }]) is none
 }
 
 test "slow readings during warm-up aren't held against the service" {
@@ -67,14 +73,14 @@ test "slow readings during warm-up aren't held against the service" {
 test "a service that's already warm has every reading held to the limits" {
   settled = [taking(20 * ms), taking(20 * ms)]
   over = each(taking(100 * ms + 1), taking(900 * ms), failing(11))
-  expect judge(rules, 100, [over] + settled, is_warm: true) == :borderline_fail
-  expect judge(rules, 100, [over, taking(20 * ms)], is_warm: true) is none
-  expect judge(rules, 100, [taking(100 * ms)] + settled, is_warm: true) == :passed
+  expect judge(rules, 100, [over] + settled, warm) == :borderline_fail
+  expect judge(rules, 100, [over, taking(20 * ms)], warm) is none
+  expect judge(rules, 100, [taking(100 * ms)] + settled, warm) == :passed
 }
 
 test "a steady creep doesn't look settled" {
   three = TrialRules { ..rules, settle_readings: 3 }
-  expect judge(three, 100, [taking(20 * ms), taking(24 * ms), taking(28 * ms)]) is none
+  expect judge(three, 100, [taking(20 * ms), taking(24 * ms), taking(28 * ms)], cold) is none
 }
 
 test "a trial that never settles ends, and doesn't pass" {
@@ -108,7 +114,7 @@ test "a generator that falls short spoils a healthy trial" {
 
 test "a shortfall during warm-up spoils a trial" {
   short = Measurement { ..taking(60 * ms), sent: 500 }
-  expect judge(rules, 100, [short, taking(20 * ms), taking(20 * ms)]) == :fell_short
+  expect on_readings([short, taking(20 * ms), taking(20 * ms)]) == :fell_short
 }
 
 test "a generator that takes too long, or stops early, has fallen short" {
@@ -123,14 +129,22 @@ test "a service that breaks under less than the full load has failed" {
 test "the last reading that sent anything is held to the limits" {
   nothing = Measurement { ..taking(0), sent: 0, latency: none }
   over = each(taking(100 * ms + 1), Measurement { ..failing(1000), latency: none })
-  expect judge(rules, 100, [over, nothing]) is none
-  expect judge(rules, 100, [over, nothing, nothing]) == :borderline_fail
-  expect judge(rules, 100, [over, taking(100 * ms), nothing, nothing]) == :fell_short
+  expect on_readings([over, nothing]) is none
+  expect on_readings([over, nothing, nothing]) == :borderline_fail
+  expect on_readings([over, taking(100 * ms), nothing, nothing]) == :fell_short
+}
+
+test "neither more errors nor a trial with no latency counts as a rise" {
+  usual = Measurement { elapsed: 0, sent: 100_000, failed: 0, error_share: 0, latency: 50 * ms }
+  erring = Measurement { ..usual, failed: 90, error_share: 900 }
+  silent = Measurement { ..usual, sent: 0, latency: none }
+  (first, later) = each((usual, erring), (usual, silent), (silent, usual))
+  expect not has_risen(default_plan.trial, [first, first, first], [later, later, later])
 }
 
 test "the largest rates and times don't overflow" {
   forever = Int.max_value()
   reading = Measurement { ..taking(20 * ms), elapsed: forever, sent: Int.max_value() }
-  expect judge(rules, Int.max_value(), [reading, reading]) == :fell_short
+  expect judge(rules, Int.max_value(), [reading, reading], cold) == :fell_short
   expect on_steady(taking(forever)) == :failed
 }
