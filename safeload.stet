@@ -16,9 +16,9 @@ import ./evidence {
 import ./floors { supports_nothing }
 import ./goal { Gap }
 import ./history {
-  begins_row, follows_overload, follows_pass, has_breach_like, is_out_of_retries, is_owed_retries,
-  is_rightly_decided, keeps_to_open_rate, open_overload, open_verdicts, rises_above_row,
-  row_has_open_passes,
+  begins_row, is_undecided, follows_overload, follows_pass, has_breach_like, is_out_of_retries,
+  is_owed_retries, is_rightly_decided, keeps_to_open_rate, open_overload, open_verdicts,
+  rises_above_row, row_has_open_passes,
 }
 import ./overloads { is_top }
 import ./plan { Plan, Rate }
@@ -242,36 +242,35 @@ export fn Search.record(edit self, request: Request, reading: Reading)
   if request != expected { fail OutOfTurn.wrong_request }
 
   @readings.push(measure(reading, @plan.trial.limits.percentile))
-  precedent = precedent_for(@course.rate, @trials, @row_start)
-  verdict = judge(@plan.trial, @course.rate, @readings, precedent) else return
-  prove rises_above_row(@plan, @trials, @readings)
-    == (precedent.first_pass is some(first) and is_rise(@plan.trial, first, @readings))
+  precedent = precedent_for(request.rate, @trials, @row_start)
+  verdict = judge(@plan.trial, request.rate, @readings, precedent) else return
+  readings = replace(edit @readings, [])
+  @finish_trial(readings, verdict)
+}
+
+// Adds the trial that was under way to the others, and has the course choose the next.
+fn Search.finish_trial(edit self, take readings: List<Measurement>, verdict: Verdict) {
+  proved require @course.ending is none and @readings.is_empty()
+  proved require is_due_verdict(@plan, @trials, @course.rate, readings, verdict)
+
+  claim @plan == old @plan and @readings.is_empty()
+  claim @course.work_left(@plan) < (old @course).work_left(@plan)
+  claim never panics
+  claim @trials.last() is some(trial)
+    and @trials == old @trials + [trial]
+    and trial.rate == old @course.rate
+    and trial.purpose == old @course.purpose
+    and trial.readings == readings
 
   purpose = @course.purpose
   rate = @course.rate
-  readings = replace(edit @readings, [])
   is_steady_baseline = purpose is :baseline and is_steady(@plan, @trials, verdict, readings)
   decision = @course.steer(@plan, verdict, is_steady_baseline)
 
-  spec before = @trials
   trial = Trial { purpose, rate, readings, verdict, decision }
+  proof trial_may_join(old self, trial, @course)
   if not trial.leaves_row_open() { @row_start = @trials.size + 1 }
   @trials.push(trial)
-  prove @trials[..before.size] == before
-  proof @course.skips_as_asked(@plan)
-  prove keeps_to_start(@plan, @trials, @course.purpose, @course.rate)
-  prove is_rightly_decided(@plan, @trials, before.size)
-  prove (old @course).leads_to(@plan, before, @trials[before.size])
-  proof @course.narrows_once_healed(@plan, @trials)
-  prove open_verdicts(@trials)
-    == if purpose is not :baseline and decision is :repeat {
-      open_verdicts(before) + [verdict]
-    } else {
-      []
-    }
-
-  // Without this step, the proof is only found by a long search.
-  prove @course.keeps_count(@trials) by { cases decision }
 }
 
 fn precedent_for(rate: Rate, earlier: [Trial], row_start: Size) -> Precedent {

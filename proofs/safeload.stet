@@ -1,6 +1,55 @@
-// Lemmas for the report's claims.
+// Lemmas for the claims of a search and its report.
 
 part of safeload
+
+// Whether a trial that follows the `earlier` ones is over, and has earned this verdict.
+spec fn is_due_verdict(
+  plan: Plan,
+  earlier: [Trial],
+  rate: Int,
+  readings: [Measurement],
+  verdict: Verdict,
+) -> Bool {
+  is_warm = earlier.last() is some(last) and last.verdict.is_pass and last.rate == rate
+  is_complete(plan.trial, readings)
+    and deserves(
+      plan.trial,
+      rate,
+      readings,
+      is_warm,
+      rises_above_row(plan, earlier, readings),
+      verdict,
+    )
+    and (verdict.is_breach or hides_no_hang(plan.trial.limits, readings))
+}
+
+// What a search needs to know of its next trial, and of the course that was steered by it.
+proof fn trial_may_join(search: Search, trial: Trial, course: Course) {
+  spec plan = search.plan
+  spec before = search.trials
+  spec all = before + [trial]
+
+  require search.course.ending is none
+  require trial.purpose == search.course.purpose, trial.rate == search.course.rate
+  require is_due_verdict(plan, before, trial.rate, trial.readings, trial.verdict)
+  require is_rightly_decided(plan, all, before.size)
+  require course.is_sound(plan)
+
+  claim all[..before.size] == before
+  claim search.course.leads_to(plan, before, trial)
+  claim if is_far_over(plan.trial, trial.readings) { trial.verdict is :failed }
+  claim open_verdicts(all)
+    == if is_undecided(trial) { open_verdicts(before) + [trial.verdict] } else { [] }
+  claim if course.rests_on(plan, all) { may_narrow(plan, all, course.purpose) } by {
+    course.narrows_once_healed(plan, all)
+  }
+
+  claim if course.has_breached == any one in all { one.verdict.is_breach } {
+    keeps_to_start(plan, all, course.purpose, course.rate)
+  } by {
+    course.skips_as_asked(plan)
+  }
+}
 
 // A recovery that counts was directly followed by its steady baseline.
 proof fn counted_recovery_is_confirmed(search: Search, at: Int) {
