@@ -1,7 +1,7 @@
 // What a search is working on, on the way up.
 
 import ./plan { Plan, Rate }
-import ./steps { is_stop, step_below }
+import ./proofs/steps { is_stop, step_below }
 import ./trial { Purpose }
 
 pub type Goal =

@@ -1,6 +1,6 @@
 // What the operator asks of a search.
 
-import ./steps { is_first_step }
+import ./proofs/steps { is_first_step }
 
 // Requests per second.
 pub type Rate = Int where it >= 1

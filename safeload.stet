@@ -5,7 +5,7 @@
 
 part proofs/safeload
 
-import ./backing { ends_with_passes, is_borne_out, supports_from }
+import ./proofs/backing { ends_with_passes, is_borne_out, supports_from }
 import ./course { Course, Ending }
 import ./drift { is_steady }
 import ./evidence {
@@ -13,21 +13,21 @@ import ./evidence {
   is_counted_recovery, is_due_overload, is_healed, is_due_recovery, overload_rate, steps_held_after,
   recovery_rate, shows_recovery, standing, supported_rate, supports,
 }
-import ./floors { supports_nothing }
+import ./proofs/floors { supports_nothing }
 import ./goal { Gap }
-import ./history {
+import ./proofs/history {
   begins_row, is_undecided, follows_overload, follows_pass, has_breach_like, is_out_of_retries,
   is_owed_retries, is_rightly_decided, keeps_to_open_rate, open_overload, open_verdicts,
   rises_above_row, row_has_open_passes,
 }
-import ./overloads { is_top }
+import ./proofs/overloads { is_top }
 import ./plan { Plan, Rate }
 import ./reading { BadReading, Measurement, Reading, is_impossible, measure }
-import ./recoveries {
+import ./proofs/recoveries {
   has_standing_recovery, is_backed_at, is_confirmed, is_within_recoveries, still_stands,
 }
 import ./settings { InvalidPlan, Settings, settings_of }
-import ./steps { is_from_start, step_below }
+import ./proofs/steps { is_from_start, step_below }
 import ./streak { passes_in_a_row }
 import ./trial { Purpose, Trial }
 import ./verdict {

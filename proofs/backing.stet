@@ -1,8 +1,8 @@
 // How a rate gains its backing, and keeps it as more trials are added. None of this runs.
 
-import ./evidence { Finding, backs, is_earned, is_steady_baseline }
-import ./plan { Plan }
-import ./trial { Purpose, Trial }
+import ../evidence { Finding, backs, is_earned, is_steady_baseline }
+import ../plan { Plan }
+import ../trial { Purpose, Trial }
 
 // Whether the trials back a recommendation of this rate.
 pub spec fn is_backed(plan: Plan, trials: [Trial], purpose: Purpose, rate: Int) -> Bool {

@@ -2,10 +2,10 @@
 // runs.
 
 import ./backing { is_borne_out }
-import ./evidence { Finding, is_between_steady_baselines, supports }
+import ../evidence { Finding, is_between_steady_baselines, supports }
 import ./overloads { is_top }
-import ./plan { Plan }
-import ./trial { Trial }
+import ../plan { Plan }
+import ../trial { Trial }
 
 spec fn clears_on_way_up(trial: Trial) -> Bool {
   trial.purpose is :climb | :narrow and trial.decision is :cleared
