@@ -2,28 +2,17 @@
 
 part proofs/course
 
-import ./proofs/backing {
-  add_trial, is_backed, is_borne_out, is_pending, is_supported, round_began_before, supports_from,
-}
-import ./evidence { is_healed, shows_recovery }
-import ./proofs/floors {
-  add_to_floors, is_counted_floor, is_pending_floor, supports_nothing, top_below_floor,
-}
+import ./evidence { shows_recovery }
 import ./goal { Gap, Goal }
-import ./proofs/history { follows_overload, keeps_to_open_rate, open_overload, open_verdicts }
-import ./proofs/overloads { add_to_overloads, is_pending_top, is_round_clean, is_top }
 import ./plan { Count, Plan, Rate }
-import ./proofs/recoveries {
-  add_to_healing, add_to_recoveries, ends_with_recovery, has_recovered, has_standing_recovery,
-  is_backed_at, is_within_recoveries, recoveries_rest_on, still_stands,
-}
-import ./proofs/steps {
-  has_cleared_between, is_backed_between, is_from_start, is_step, is_stop, step_below,
-  steps_are_evenly_spaced,
-}
 import ./streak { Decision, Streak }
 import ./trial { Purpose, Trial }
 import ./verdict { Verdict }
+import ./proofs/backing { add_trial }
+import ./proofs/floors { add_to_floors }
+import ./proofs/overloads { add_to_overloads }
+import ./proofs/recoveries { add_to_healing, add_to_recoveries }
+import ./proofs/steps { step_below, steps_are_evenly_spaced }
 
 // Why a search ended.
 pub type Ending =

@@ -3,9 +3,9 @@
 import random
 import ./fixtures { answered, default_plan, half_sent, ms, unanswered, wavering }
 import ./harness { run_search, summary, trials_judged }
-import ./plan { DriftRules, Limits, Plan, RepeatRules, Share, Tolerance, TrialRules, second }
-import ./reading { Bucket, Reading }
-import ./safeload { Report, Request, Search }
+import ./plan { DriftRules, Plan, Share, Tolerance, TrialRules, second }
+import ./reading { Reading }
+import ./safeload { Report, Request }
 import ./trial { Trial }
 
 // `serve` gives each reading's latency and its number of errors. The generator always keeps up.

@@ -1,8 +1,8 @@
 // What a search is working on, on the way up.
 
 import ./plan { Plan, Rate }
-import ./proofs/steps { is_stop, step_below }
 import ./trial { Purpose }
+import ./proofs/steps { is_stop, step_below }
 
 pub type Goal =
   // To clear this step of the climb.

@@ -1,7 +1,7 @@
 // Claims about a whole search, on the loop that a host runs. It isn't part of the built library.
 
-import ./reading { BadReading, Reading }
-import ./safeload { OutOfTurn, Report, Request, Search }
+import ./reading { Reading }
+import ./safeload { Report, Request, Search }
 import ./settings { Settings }
 
 // Stands for any generator and any service. Nothing is known about its readings.

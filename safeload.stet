@@ -5,35 +5,29 @@
 
 part proofs/safeload
 
-import ./proofs/backing { ends_with_passes, is_borne_out, supports_from }
 import ./course { Course, Ending }
 import ./drift { is_steady }
 import ./evidence {
   Finding, Overload, Standing, backs, has_standing, is_best, is_between_steady_baselines,
-  is_counted_recovery, is_due_overload, is_healed, is_due_recovery, overload_rate, steps_held_after,
-  recovery_rate, shows_recovery, standing, supported_rate, supports,
+  is_counted_recovery, is_due_overload, is_due_recovery, is_healed, overload_rate, recovery_rate,
+  shows_recovery, standing, supported_rate, supports,
 }
-import ./proofs/floors { supports_nothing }
-import ./goal { Gap }
-import ./proofs/history {
-  begins_row, is_undecided, follows_overload, follows_pass, has_breach_like, is_out_of_retries,
-  is_owed_retries, is_rightly_decided, keeps_to_open_rate, open_overload, open_verdicts,
-  rises_above_row, row_has_open_passes,
-}
-import ./proofs/overloads { is_top }
 import ./plan { Plan, Rate }
 import ./reading { BadReading, Measurement, Reading, is_impossible, measure }
-import ./proofs/recoveries {
-  has_standing_recovery, is_backed_at, is_confirmed, is_within_recoveries, still_stands,
-}
 import ./settings { InvalidPlan, Settings, settings_of }
-import ./proofs/steps { is_from_start, step_below }
 import ./streak { passes_in_a_row }
 import ./trial { Purpose, Trial }
 import ./verdict {
-  Precedent, Verdict, is_rise, breaches_limit, deserves, earns_pass, hides_no_hang, is_complete,
-  is_far_over, is_within, judge,
+  Precedent, Verdict, breaches_limit, deserves, earns_pass, hides_no_hang, is_complete, is_far_over,
+  is_rise, is_within, judge,
 }
+import ./proofs/backing { ends_with_passes }
+import ./proofs/history {
+  begins_row, follows_overload, follows_pass, is_out_of_retries, is_owed_retries,
+  is_rightly_decided, keeps_to_open_rate, open_overload, open_verdicts, rises_above_row,
+}
+import ./proofs/recoveries { is_within_recoveries }
+import ./proofs/steps { is_from_start }
 
 // Asks the generator to send `rate` requests a second for `window` nanoseconds, and to report what
 // happened.

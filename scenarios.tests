@@ -5,7 +5,7 @@ import ./fixtures { ms }
 import ./harness { run_search }
 import ./plan { DriftRules, Limits, Plan, RepeatRules, Tolerance, TrialRules, second, whole }
 import ./reading { Bucket, Reading }
-import ./safeload { Report, Request, Search }
+import ./safeload { Report, Request }
 
 // A plan and a service. The same request always gets the same reading.
 pub data Scenario {

@@ -2,6 +2,19 @@
 
 part of course
 
+import ../evidence { is_healed }
+import ./backing {
+  is_backed, is_borne_out, is_pending, is_supported, round_began_before, supports_from,
+}
+import ./floors { is_counted_floor, is_pending_floor, supports_nothing, top_below_floor }
+import ./history { follows_overload, keeps_to_open_rate, open_overload, open_verdicts }
+import ./overloads { is_pending_top, is_round_clean, is_top }
+import ./recoveries {
+  ends_with_recovery, has_recovered, has_standing_recovery, is_backed_at, is_within_recoveries,
+  recoveries_rest_on, still_stands,
+}
+import ./steps { has_cleared_between, is_backed_between, is_from_start, is_step, is_stop }
+
 // Where the round would start again if it were void. All that's known to count is about this goal.
 spec fn Round.restart(self) -> Goal { @rerun().start }
 

@@ -1,11 +1,11 @@
 // How far down the rates that have cleared can go, when a climb has skipped steps. None of this
 // runs.
 
-import ./backing { is_borne_out }
 import ../evidence { Finding, is_between_steady_baselines, supports }
-import ./overloads { is_top }
 import ../plan { Plan }
 import ../trial { Trial }
+import ./backing { is_borne_out }
+import ./overloads { is_top }
 
 spec fn clears_on_way_up(trial: Trial) -> Bool {
   trial.purpose is :climb | :narrow and trial.decision is :cleared

@@ -3,10 +3,10 @@
 import ../evidence { is_steady_baseline }
 import ../plan { Plan }
 import ../reading { Measurement }
-import ./steps { step_below }
 import ../streak { due_decision, passes_in_a_row }
 import ../trial { Purpose, Trial }
 import ../verdict { Verdict, is_rise }
+import ./steps { step_below }
 
 // Whether the trial at `at` directly follows a pass at the same rate, and so has no warm-up.
 pub spec fn follows_pass(trials: [Trial], at: Int) -> Bool {

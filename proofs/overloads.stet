@@ -1,9 +1,9 @@
 // How an overload becomes the top of a gap, and stays so. None of this runs.
 
-import ./backing { is_borne_out, round_began_before }
 import ../evidence { is_last_counted_overload, shows_overload }
 import ../plan { Plan }
 import ../trial { Trial }
+import ./backing { is_borne_out, round_began_before }
 
 // Whether the last overload that counts was at this rate, and every trial since has been below it.
 pub spec fn is_top(plan: Plan, trials: [Trial], rate: Int) -> Bool {

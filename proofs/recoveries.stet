@@ -1,11 +1,11 @@
 // What the recoveries so far show, and how one more trial changes that. None of this runs.
 
-import ./backing { ends_with_passes, is_borne_out, round_began_before }
-import ../evidence { Finding, backs, is_healed, steps_held_after, shows_overload, shows_recovery }
-import ./history { open_overload }
+import ../evidence { Finding, backs, is_healed, shows_overload, shows_recovery, steps_held_after }
 import ../plan { Plan }
-import ./steps { step_below }
 import ../trial { Trial }
+import ./backing { ends_with_passes, is_borne_out, round_began_before }
+import ./history { open_overload }
+import ./steps { step_below }
 
 // Whether every overload on the way up has been followed by a recovery that cleared.
 pub spec fn has_recovered(trials: [Trial]) -> Bool {

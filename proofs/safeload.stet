@@ -2,6 +2,14 @@
 
 part of safeload
 
+import ../evidence { steps_held_after }
+import ./backing { supports_from }
+import ./floors { supports_nothing }
+import ./history { has_breach_like, is_undecided, row_has_open_passes }
+import ./overloads { is_top }
+import ./recoveries { is_backed_at, is_confirmed, still_stands }
+import ./steps { step_below }
+
 // Whether a trial that follows the `earlier` ones is over, and has earned this verdict.
 spec fn is_due_verdict(
   plan: Plan,

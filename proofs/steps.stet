@@ -1,8 +1,8 @@
 // The rates that a climb goes through, and how far up they have cleared. None of this runs.
 
-import ./backing { is_backed, is_pending }
 import ../plan { Plan }
 import ../trial { Trial }
+import ./backing { is_backed, is_pending }
 
 // Whether the rate is a whole number of steps above the baseline's.
 pub spec fn is_step(plan: Plan, rate: Int) -> Bool {
