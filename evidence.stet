@@ -91,7 +91,7 @@ pub fn recovery_rate(plan: Plan, trials: [Trial]) -> Finding? {
     }
   }
 
-  if not has_come_back(plan, trials) { return none }
+  if not has_healed(plan, trials) { return none }
 
   for at, trial in reverse trials {
     invariant every later in at..trials.size { not is_counted_recovery(plan, trials, later) }
@@ -108,7 +108,7 @@ pub fn recovery_rate(plan: Plan, trials: [Trial]) -> Finding? {
 
 // Whether the latest overload has been followed by a recovery that cleared, and then by a steady
 // baseline.
-fn has_come_back(plan: Plan, trials: [Trial]) -> Bool {
+fn has_healed(plan: Plan, trials: [Trial]) -> Bool {
   claim result == is_healed(plan, trials)
 
   overload = trials.find_last_where(trial => trial.is_overload()) else return true

@@ -2,7 +2,7 @@
 
 import ./plan { Plan, Rate }
 import ./trial { Purpose }
-import ./proofs/steps { is_stop, step_below }
+import ./proofs/steps { is_step, step_below }
 
 pub type Goal =
   // To clear this step of the climb.
@@ -47,7 +47,7 @@ pub spec fn Goal.top(self) -> Int {
 // Whether a climb only stops at whole steps and at the ceiling, and a gap lies within one step.
 pub spec fn Goal.fits(self, plan: Plan) -> Bool {
   plan.baseline_rate <= @top() <= plan.ceiling and match self {
-    :step(rate) => is_stop(plan, rate)
+    :step(rate) => is_step(plan, rate)
     :gap(gap) => plan.baseline_rate <= step_below(plan, gap.top) <= gap.bottom
       and (not gap.is_bottom_skipped or gap.bottom == step_below(plan, gap.top))
   }

@@ -124,9 +124,9 @@ pub type Search {
   claim every at, trial in @trials { may_narrow(@plan, @trials[..at], trial.purpose) }
 
   // The climb only goes back to a skipped step after a breach.
-  claim keeps_to_start(@plan, @trials, @course.purpose, @course.rate)
+  claim respects_starting_rate(@plan, @trials, @course.purpose, @course.rate)
   claim every at, trial in @trials {
-    keeps_to_start(@plan, @trials[..at], trial.purpose, trial.rate)
+    respects_starting_rate(@plan, @trials[..at], trial.purpose, trial.rate)
   }
 
   // What the course remembers is true of the trials.
@@ -159,7 +159,7 @@ spec fn may_narrow(plan: Plan, trials: [Trial], purpose: Purpose) -> Bool {
 
 // Whether a trial that follows these respects the starting rate. Until a limit has been breached,
 // no step lies above a climb's rate and at or below the starting rate.
-spec fn keeps_to_start(plan: Plan, trials: [Trial], purpose: Purpose, rate: Int) -> Bool {
+spec fn respects_starting_rate(plan: Plan, trials: [Trial], purpose: Purpose, rate: Int) -> Bool {
   opaque
   purpose is not :climb
     or (any trial in trials { trial.verdict.is_breach })
@@ -191,7 +191,7 @@ export fn Search.next(self) -> Request? {
   claim if result is some(request) { may_follow(@plan, @trials, @trials.size, request.rate) }
   claim if result is some(request) { may_narrow(@plan, @trials, request.purpose) }
   claim if result is some(request) {
-    keeps_to_start(@plan, @trials, request.purpose, request.rate)
+    respects_starting_rate(@plan, @trials, request.purpose, request.rate)
   }
 
   claim if result is some(request) { request.window == @plan.trial.window }

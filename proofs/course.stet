@@ -10,10 +10,10 @@ import ./floors { is_counted_floor, is_pending_floor, supports_nothing, top_belo
 import ./history { follows_overload, keeps_to_open_rate, open_overload, open_verdicts }
 import ./overloads { is_pending_top, is_round_clean, is_top }
 import ./recoveries {
-  ends_with_recovery, has_recovered, has_standing_recovery, is_backed_at, is_within_recoveries,
-  recoveries_rest_on, still_stands,
+  ends_with_recovery, has_cleared_recovery, has_standing_recovery, is_backed_at,
+  is_within_recoveries, recoveries_rest_on, still_stands,
 }
-import ./steps { has_cleared_between, is_backed_between, is_from_start, is_step, is_stop }
+import ./steps { has_cleared_between, is_backed_between, is_from_start, is_step, is_whole_step }
 
 // Where the round would start again if it were void. All that's known to count is about this goal.
 spec fn Round.restart(self) -> Goal { @rerun().start }
@@ -24,7 +24,7 @@ pub spec fn Course.is_sound(self, plan: Plan) -> Bool {
     and @is_on_route(plan)
     and @keeps_to_goal(plan)
     and @is_fair()
-    and @keeps_to_start(plan)
+    and @knows_its_lowest_step(plan)
 }
 
 // Whether the rates that the course has in mind are all ones that the plan allows.
@@ -52,7 +52,7 @@ spec fn Course.is_on_route(self, plan: Plan) -> Bool {
 
   match @purpose {
     :ramp => round.restart() == round.frontier
-      and is_step(plan, @rate)
+      and is_whole_step(plan, @rate)
       and plan.baseline_rate < @rate < round.frontier.rate(plan)
     :recovery =>
       round.frontier is :gap(gap) and @rate <= min(step_below(plan, gap.top), @recovery_limit)
@@ -100,9 +100,9 @@ spec fn Course.keeps_to_goal(self, plan: Plan) -> Bool {
 
 // Whether the course only goes below its first step after a breach of a limit, and knows which
 // steps it has skipped.
-spec fn Course.keeps_to_start(self, plan: Plan) -> Bool {
+spec fn Course.knows_its_lowest_step(self, plan: Plan) -> Bool {
   round = @round else return true
-  if not is_stop(plan, round.lowest_step) or round.lowest_step > plan.first_step() { return false }
+  if not is_step(plan, round.lowest_step) or round.lowest_step > plan.first_step() { return false }
   if @ending is not none { return true }
 
   is_undisturbed = round.overload is none and round.frontier is :step(_)
@@ -311,7 +311,7 @@ spec fn Course.waits_to_heal(self, plan: Plan, trials: [Trial]) -> Bool {
 
   round = @round else return true
   if round.frontier is :step(_) or round.is_last or @purpose is :recovery { return true }
-  if @purpose is :baseline { has_recovered(trials) } else { is_healed(plan, trials) }
+  if @purpose is :baseline { has_cleared_recovery(trials) } else { is_healed(plan, trials) }
 }
 
 // Until there's a breach, the climb stays at its first step or above.

@@ -7,8 +7,9 @@ import ./backing { ends_with_passes, is_borne_out, round_began_before }
 import ./history { open_overload }
 import ./steps { step_below }
 
-// Whether every overload on the way up has been followed by a recovery that cleared.
-pub spec fn has_recovered(trials: [Trial]) -> Bool {
+// Whether every overload on the way up has been followed by a recovery that cleared. The service
+// only `is_healed` once a steady baseline has followed that.
+pub spec fn has_cleared_recovery(trials: [Trial]) -> Bool {
   opaque
   every at, trial in trials {
     if shows_overload(trial) {
@@ -84,11 +85,11 @@ pub proof fn add_to_healing(plan: Plan, trials: [Trial], next: Trial) {
   spec all = trials + [next]
   spec is_steady = next.purpose is :baseline and next.decision is :cleared
 
-  claim if shows_recovery(next) { has_recovered(all) }
-  claim if has_recovered(trials) and not shows_overload(next) { has_recovered(all) }
-  claim if has_recovered(trials) and is_steady { is_healed(plan, all) }
+  claim if shows_recovery(next) { has_cleared_recovery(all) }
+  claim if has_cleared_recovery(trials) and not shows_overload(next) { has_cleared_recovery(all) }
+  claim if has_cleared_recovery(trials) and is_steady { is_healed(plan, all) }
   claim if is_healed(plan, trials) and not shows_overload(next) {
-    is_healed(plan, all) and has_recovered(all)
+    is_healed(plan, all) and has_cleared_recovery(all)
   }
 }
 

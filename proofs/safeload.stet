@@ -53,7 +53,7 @@ proof fn trial_may_join(search: Search, trial: Trial, course: Course) {
   }
 
   claim if course.has_breached == any one in all { one.verdict.is_breach } {
-    keeps_to_start(plan, all, course.purpose, course.rate)
+    respects_starting_rate(plan, all, course.purpose, course.rate)
   } by {
     course.skips_as_asked(plan)
   }
