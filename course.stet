@@ -118,7 +118,7 @@ pub fn Course.steer(edit self, plan: Plan, verdict: Verdict, is_steady_baseline:
     if was_baseline { is_steady_baseline } else { verdict.is_pass }
   }
 
-  claim @work_left(plan) < (old self).work_left(plan)
+  claim @work_left(plan).is_less_than((old self).work_left(plan))
   claim @highest_count() <= (old self).highest_count() + 1
 
   // A steady baseline after a recovery ends a search that neither narrows nor skips steps.

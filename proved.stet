@@ -17,14 +17,16 @@ pub fn run_to_the_end(settings: Settings) -> Report {
 
   var search = Search.start(settings)
   while search.next() is some(request) {
+    spec left = search.work_left()
+
     decreases (
-      search.work_left().0,
-      search.work_left().1,
-      search.work_left().2,
-      search.work_left().3,
-      search.work_left().4,
-      search.work_left().5,
-      search.work_left().6,
+      left.baselines,
+      left.top,
+      left.room,
+      left.distance,
+      left.retries,
+      left.passes,
+      left.readings,
     )
 
     search.record(request, Generator.read(request))

@@ -166,12 +166,6 @@ spec fn respects_starting_rate(plan: Plan, trials: [Trial], purpose: Purpose, ra
     or is_from_start(plan, rate)
 }
 
-// What's left to do, weightiest first. Every reading lowers one part, and raises none before it.
-pub spec fn Search.work_left(self) -> (Int, Int, Int, Int, Int, Int, Int) {
-  (baselines, top, room, distance, retries, passes) = @course.work_left(@plan)
-  (baselines, top, room, distance, retries, passes, @plan.trial.max_readings - @readings.size)
-}
-
 export fn Search.start(settings: Settings) -> Search fails InvalidPlan {
   claim if succeeds { result.plan == settings.plan() and result.trials.is_empty() }
   claim if succeeds { settings_of(result.plan) == settings }
@@ -213,7 +207,7 @@ export fn Search.record(edit self, request: Request, reading: Reading)
     fails OutOfTurn | BadReading {
   claim @plan == old @plan
   claim if fails { identical(self, old self) }
-  claim if succeeds { @work_left() < (old self).work_left() }
+  claim if succeeds { @work_left().is_less_than((old self).work_left()) }
   claim fails == (request != (old self).next() or is_impossible(reading))
   claim never panics
 
@@ -248,7 +242,7 @@ fn Search.finish_trial(edit self, take readings: List<Measurement>, verdict: Ver
   proved require is_due_verdict(@plan, @trials, @course.rate, readings, verdict)
 
   claim @plan == old @plan and @readings.is_empty()
-  claim @course.work_left(@plan) < (old @course).work_left(@plan)
+  claim @course.work_left(@plan).is_less_than((old @course).work_left(@plan))
   claim never panics
   claim @trials.last() is some(trial)
     and @trials == old @trials + [trial]

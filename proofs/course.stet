@@ -14,6 +14,7 @@ import ./recoveries {
   is_within_recoveries, recoveries_rest_on, still_stands,
 }
 import ./steps { has_cleared_between, is_backed_between, is_from_start, is_step, is_whole_step }
+import ./work { Work }
 
 // Where the round would start again if it were void. All that's known to count is about this goal.
 spec fn Round.restart(self) -> Goal { @rerun().start }
@@ -132,27 +133,26 @@ spec fn Course.is_fair(self) -> Bool {
   }
 }
 
-// What's left to do, weightiest first. Every trial lowers one part, and raises none before it.
-pub spec fn Course.work_left(self, plan: Plan) -> (Int, Int, Int, Int, Int, Int) {
-  if @ending is not none { return (0, 0, 0, 0, 0, 0) }
+// What's left to do, but for the readings. Every trial leaves less.
+pub spec fn Course.work_left(self, plan: Plan) -> Work {
+  if @ending is not none { return Work {} }
 
   baselines = 1 + max(plan.drift.retries - @unsteady_baselines, 0)
   (retries, passes) = @streak.work_left(plan.repeats)
-  round =
-    @round else return (baselines, plan.ceiling + 2, 0, plan.baseline_rate - @rate, retries, passes)
+  work = Work { baselines, retries, passes }
+  round = @round
+    else return Work { ..work, top: plan.ceiling + 2, distance: plan.baseline_rate - @rate }
+  if round.outcome is not none { return Work { baselines } }
 
-  if round.outcome is not none { return (baselines, 0, 0, 0, 0, 0) }
-
-  // An overload lowers the top, and a rate that clears leaves less room below it.
   (top, room) = match round.frontier {
     :step(rate) => (plan.ceiling + 1, plan.ceiling - rate)
     :gap(gap) => (gap.top, gap.top - gap.bottom + if gap.is_bottom_skipped { 1 } else { 0 })
   }
 
-  if @purpose is :recovery { return (baselines, top, room + 1, @rate, retries, passes) }
+  if @purpose is :recovery { return Work { ..work, top, room: room + 1, distance: @rate } }
 
-  ramp = round.frontier.rate(plan) - @rate + if @purpose is :baseline { 1 } else { 0 }
-  (baselines, top, room, ramp, retries, passes)
+  distance = round.frontier.rate(plan) - @rate + if @purpose is :baseline { 1 } else { 0 }
+  Work { ..work, top, room, distance }
 }
 
 // A trial raises each count by at most one, which is why none of them can overflow.

@@ -9,6 +9,12 @@ import ./history { has_breach_like, is_undecided, row_has_open_passes }
 import ./overloads { is_top }
 import ./recoveries { is_backed_at, is_confirmed, still_stands }
 import ./steps { step_below }
+import ./work { Work }
+
+// What's left to do. Every reading leaves less.
+pub spec fn Search.work_left(self) -> Work {
+  Work { ..@course.work_left(@plan), readings: @plan.trial.max_readings - @readings.size }
+}
 
 // Whether a trial that follows the `earlier` ones is over, and has earned this verdict.
 spec fn is_due_verdict(
