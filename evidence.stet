@@ -28,7 +28,6 @@ pub data Overload { rate: Rate, trial: Size }
 pub fn standing(plan: Plan, trials: [Trial], at: Size) -> Standing {
   require at < trials.size
 
-  claim (result is :counted) == is_between_steady_baselines(plan, trials, at)
   claim has_standing(plan, trials, at, result)
 
   if trials[at].purpose is :baseline {

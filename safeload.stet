@@ -8,9 +8,9 @@ part proofs/safeload
 import ./course { Course, Ending }
 import ./drift { is_steady }
 import ./evidence {
-  Finding, Overload, Standing, backs, has_standing, is_best, is_between_steady_baselines,
-  is_counted_recovery, is_due_overload, is_due_recovery, is_healed, overload_rate, recovery_rate,
-  shows_recovery, standing, supported_rate, supports,
+  Finding, Overload, Standing, backs, has_standing, is_best, is_counted_recovery, is_due_overload,
+  is_due_recovery, is_healed, overload_rate, recovery_rate, shows_recovery, standing,
+  supported_rate, supports,
 }
 import ./plan { Plan, Rate }
 import ./reading { BadReading, Measurement, Reading, is_impossible, measure }
@@ -18,8 +18,8 @@ import ./settings { InvalidPlan, Settings, settings_of }
 import ./streak { passes_in_a_row }
 import ./trial { Purpose, Trial }
 import ./verdict {
-  Precedent, Verdict, breaches_limit, deserves, earns_pass, hides_no_hang, is_complete, is_far_over,
-  is_rise, is_within, judge,
+  Precedent, Verdict, breaches_limit, deserves, hides_no_hang, is_complete, is_far_over, is_rise,
+  is_within, judge,
 }
 import ./proofs/backing { ends_with_passes }
 import ./proofs/history {
@@ -71,11 +71,6 @@ pub type Search {
   // The verdicts.
   claim not is_complete(@plan.trial, @readings)
   claim every trial in @trials { is_complete(@plan.trial, trial.readings) }
-  claim every at, trial in @trials {
-    trial.verdict.is_pass
-      == (earns_pass(@plan.trial, trial.rate, trial.readings, follows_pass(@trials, at))
-        and not rises_above_row(@plan, @trials[..at], trial.readings))
-  }
   claim every at, trial in @trials {
     is_rising = rises_above_row(@plan, @trials[..at], trial.readings)
     deserves(
@@ -292,10 +287,6 @@ export fn Search.report(self) -> Report {
   claim is_due_overload(@plan, @trials, result.supported, result.overload)
   claim result.evidence.map(entry => entry.trial) == @trials
   claim never panics
-  claim every at, entry in result.evidence {
-    (entry.standing is :counted) == is_between_steady_baselines(@plan, @trials, at)
-  }
-
   claim every at, entry in result.evidence { has_standing(@plan, @trials, at, entry.standing) }
 
   // Whatever was decided, a supported rate hasn't since been swamped on the way up, other than on

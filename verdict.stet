@@ -37,18 +37,14 @@ pub fn judge(
   readings: [Measurement],
   precedent: Precedent,
 ) -> Verdict? {
-  spec is_warm = precedent.is_warm
   spec is_rising = precedent.first_pass is some(first) and is_rise(rules, first, readings)
 
   proved require if precedent.first_pass is some(first) { not first.is_empty() }
 
-  claim (result is some(verdict) and verdict.is_pass)
-    == (earns_pass(rules, rate, readings, is_warm) and not is_rising)
   claim if result is some(verdict) {
-    verdict.is_breach == breaches_limit(rules, readings, is_warm)
+    deserves(rules, rate, readings, precedent.is_warm, is_rising, verdict)
   }
 
-  claim if result is some(verdict) { deserves(rules, rate, readings, is_warm, is_rising, verdict) }
   claim if result is some(verdict) { verdict.is_breach or hides_no_hang(rules.limits, readings) }
   claim (result is not none) == is_complete(rules, readings)
 

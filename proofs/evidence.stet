@@ -131,6 +131,13 @@ pub spec fn has_standing(plan: Plan, trials: [Trial], at: Int, given: Standing) 
   }
 }
 
+// Rule 5: no other standing fits a trial that's between steady baselines.
+pub proof fn only_counted_fits(plan: Plan, trials: [Trial], at: Int, given: Standing) {
+  claim if has_standing(plan, trials, at, given) {
+    (given is :counted) == is_between_steady_baselines(plan, trials, at)
+  }
+}
+
 pub spec fn is_between_steady_baselines(plan: Plan, trials: [Trial], at: Int) -> Bool {
   any before in 0..at {
     any after in at + 1..trials.size {

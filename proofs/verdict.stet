@@ -45,6 +45,22 @@ pub spec fn deserves(
   }
 }
 
+// Rules 4 and 8: a trial with the verdict that it deserves passes just when it has earned that.
+// `deserves` only names the verdicts, so this is what checks the columns of their table.
+pub proof fn columns_follow_from_deserves(
+  rules: TrialRules,
+  rate: Int,
+  readings: [Measurement],
+  is_warm: Bool,
+  is_rising: Bool,
+  verdict: Verdict,
+) {
+  claim if deserves(rules, rate, readings, is_warm, is_rising, verdict) {
+    verdict.is_pass == (earns_pass(rules, rate, readings, is_warm) and not is_rising)
+      and verdict.is_breach == breaches_limit(rules, readings, is_warm)
+  }
+}
+
 // Whether a trial with these readings needs no more.
 pub spec fn is_complete(rules: TrialRules, readings: [Measurement]) -> Bool {
   has_settled(rules, readings) or readings.size >= rules.max_readings
