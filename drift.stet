@@ -12,6 +12,7 @@ import ./verdict { Verdict, agree, are_close, final_readings, last_few }
 pub fn is_steady(plan: Plan, trials: [Trial], verdict: Verdict, readings: [Measurement]) -> Bool {
   require not readings.is_empty()
 
+  // Rule 5.
   claim result == (verdict.is_pass and matches_reference(plan, trials, readings))
   claim if verdict.is_pass and repeats_reference(plan, trials, readings) { result }
 

@@ -9,7 +9,7 @@ pub port Generator {
   read(request: Request) -> Reading
 }
 
-// Every search ends, whatever the readings are, unless the host stops at a refusal.
+// Rule 7: every search ends, whatever the readings are, unless the host stops at a refusal.
 pub fn run_to_the_end(settings: Settings) -> Report {
   claim terminates
   claim never panics

@@ -2,6 +2,8 @@
 //
 // The host owns the load generator and the clock. It asks `next` for a request, sends that load,
 // and gives `record` the reading, until there are no more requests.
+//
+// A comment such as "Rule 6" marks the claims that keep that rule of NOTES.md, here and elsewhere.
 
 part proofs/safeload
 
@@ -9,25 +11,24 @@ import ./course { Course, Ending }
 import ./drift { is_steady }
 import ./evidence {
   Finding, Overload, Standing, backs, has_standing, is_best, is_counted_recovery, is_due_overload,
-  is_due_recovery, is_healed, overload_rate, recovery_rate, shows_recovery, standing,
-  supported_rate, supports,
+  is_due_recovery, overload_rate, recovery_rate, shows_recovery, standing, supported_rate, supports,
 }
 import ./plan { Plan, Rate }
 import ./reading { BadReading, Measurement, Reading, is_impossible, measure }
 import ./settings { InvalidPlan, Settings, settings_of }
-import ./streak { passes_in_a_row }
 import ./trial { Purpose, Trial }
 import ./verdict {
-  Precedent, Verdict, breaches_limit, deserves, hides_no_hang, is_complete, is_far_over, is_rise,
-  is_within, judge,
+  Precedent, Verdict, breaches_limit, hides_no_hang, is_complete, is_far_over, judge,
 }
-import ./proofs/backing { ends_with_passes }
 import ./proofs/history {
   begins_row, follows_overload, follows_pass, is_out_of_retries, is_owed_retries,
-  is_rightly_decided, keeps_to_open_rate, open_overload, open_verdicts, rises_above_row,
+  is_rightly_decided, keeps_to_open_rate, open_overload,
 }
 import ./proofs/recoveries { is_within_recoveries }
-import ./proofs/steps { is_from_start }
+import ./proofs/rules {
+  has_breach_at_bottom, hides_no_rise, hides_no_stall, hides_no_swamping, is_rightly_judged,
+  may_follow, may_narrow, may_run_next, respects_starting_rate,
+}
 
 // Asks the generator to send `rate` requests a second for `window` nanoseconds, and to report what
 // happened.
@@ -64,29 +65,18 @@ pub type Search {
   // The readings so far of the trial that's under way.
   readings: List<Measurement> = [],
 }
-  // The rates.
-  claim may_follow(@plan, @trials, @trials.size, @course.rate)
+  // Rules 1 and 2, the ceiling and the step up.
   claim every at, trial in @trials { may_follow(@plan, @trials, at, trial.rate) }
 
-  // The verdicts.
+  // Rules 4, 8 and 14: each trial gets the verdict that its readings call for, once it has enough.
   claim not is_complete(@plan.trial, @readings)
   claim every trial in @trials { is_complete(@plan.trial, trial.readings) }
-  claim every at, trial in @trials {
-    is_rising = rises_above_row(@plan, @trials[..at], trial.readings)
-    deserves(
-      @plan.trial,
-      trial.rate,
-      trial.readings,
-      follows_pass(@trials, at),
-      is_rising,
-      trial.verdict,
-    )
-  }
+  claim every at in 0..@trials.size { is_rightly_judged(@plan, @trials, at) }
   claim every trial in @trials {
     trial.verdict.is_breach or hides_no_hang(@plan.trial.limits, trial.readings)
   }
 
-  // The decisions.
+  // Rules 3, 6 and 15: a rate is held until it's decided, and gets the decision that it's due.
   claim every at, trial in @trials { keeps_to_open_rate(@trials[..at], trial.purpose, trial.rate) }
   claim every at in 0..@trials.size { is_rightly_decided(@plan, @trials, at) }
   claim every trial in @trials {
@@ -95,11 +85,24 @@ pub type Search {
     }
   }
 
-  // A recovery follows an overload. Without narrowing or a starting rate, it ends the search if
-  // the baseline after it is steady.
+  // Rule 11: narrowing waits for the service to heal.
+  claim every at, trial in @trials { may_narrow(@plan, @trials[..at], trial.purpose) }
+
+  // Rule 12: a recovery is below the overload that it follows, and no higher than an earlier one.
   claim every at, trial in @trials {
-    if trial.purpose is :recovery { follows_overload(@plan, @trials[..at], trial.rate) }
+    if trial.purpose is :recovery {
+      follows_overload(@plan, @trials[..at], trial.rate)
+        and is_within_recoveries(@trials[..at], trial.rate)
+    }
   }
+
+  // Rule 13: the climb only goes back to a skipped step after a breach.
+  claim every at, trial in @trials {
+    respects_starting_rate(@plan, @trials[..at], trial.purpose, trial.rate)
+  }
+
+  // A baseline follows each recovery that clears. Without narrowing or a starting rate, it ends the
+  // search if it's steady.
   claim every at in 1..@trials.size {
     if shows_recovery(@trials[at - 1]) {
       @trials[at].purpose is :baseline
@@ -110,56 +113,10 @@ pub type Search {
     }
   }
 
-  claim every at, trial in @trials {
-    if trial.purpose is :recovery { is_within_recoveries(@trials[..at], trial.rate) }
-  }
-
-  // Narrowing waits for the service to come back.
-  claim may_narrow(@plan, @trials, @course.purpose)
-  claim every at, trial in @trials { may_narrow(@plan, @trials[..at], trial.purpose) }
-
-  // The climb only goes back to a skipped step after a breach.
-  claim respects_starting_rate(@plan, @trials, @course.purpose, @course.rate)
-  claim every at, trial in @trials {
-    respects_starting_rate(@plan, @trials[..at], trial.purpose, trial.rate)
-  }
-
-  // What the course remembers is true of the trials.
-  claim @course.is_sound(@plan)
-  claim @course.has_breached == any trial in @trials { trial.verdict.is_breach }
-  claim @course.keeps_count(@trials) and @course.highest_count() <= @trials.size
-  claim ends_with_passes(
-    @trials,
-    @course.purpose,
-    @course.rate,
-    passes_in_a_row(open_verdicts(@trials)),
-  )
-  claim @course.rests_on(@plan, @trials)
+  // The rest carry the proofs from one trial to the next.
+  claim may_run_next(@plan, @trials, @course.purpose, @course.rate)
+  claim @course.is_true_of(@plan, @trials)
   claim begins_row(@trials, @row_start, @trials.size)
-
-// Whether the trial at position `at` may run at this rate. It has to be within the ceiling and the
-// permitted step, and only rise after a pass.
-spec fn may_follow(plan: Plan, trials: [Trial], at: Int, rate: Int) -> Bool {
-  if rate > plan.ceiling { return false }
-
-  previous = trials.get(at - 1) else return rate <= plan.step_up
-  rate <= previous.rate + if previous.verdict.is_pass { plan.step_up } else { 0 }
-}
-
-// Whether a trial with this purpose may follow these. A narrow one needs a resolution, and a
-// service that has come back from every overload.
-spec fn may_narrow(plan: Plan, trials: [Trial], purpose: Purpose) -> Bool {
-  purpose is not :narrow or (plan.resolution > 0 and is_healed(plan, trials))
-}
-
-// Whether a trial that follows these respects the starting rate. Until a limit has been breached,
-// no step lies above a climb's rate and at or below the starting rate.
-spec fn respects_starting_rate(plan: Plan, trials: [Trial], purpose: Purpose, rate: Int) -> Bool {
-  opaque
-  purpose is not :climb
-    or (any trial in trials { trial.verdict.is_breach })
-    or is_from_start(plan, rate)
-}
 
 export fn Search.start(settings: Settings) -> Search fails InvalidPlan {
   claim if succeeds { result.plan == settings.plan() and result.trials.is_empty() }
@@ -177,13 +134,10 @@ pub fn Search.new(plan: Plan) -> Search { Search { plan, course: Course.new(plan
 // `record` accepts a reading for it.
 export fn Search.next(self) -> Request? {
   claim (result is none) == (@course.ending is not none)
-  claim if result is some(request) { may_follow(@plan, @trials, @trials.size, request.rate) }
-  claim if result is some(request) { may_narrow(@plan, @trials, request.purpose) }
-  claim if result is some(request) {
-    respects_starting_rate(@plan, @trials, request.purpose, request.rate)
-  }
-
   claim if result is some(request) { request.window == @plan.trial.window }
+
+  // Rules 1, 2, 11 and 13 hold of each request, before any load is sent.
+  claim if result is some(request) { may_run_next(@plan, @trials, request.purpose, request.rate) }
 
   if @course.ending is not none { return none }
 
@@ -202,9 +156,11 @@ export fn Search.record(edit self, request: Request, reading: Reading)
     fails OutOfTurn | BadReading {
   claim @plan == old @plan
   claim if fails { identical(self, old self) }
-  claim if succeeds { @work_left().is_less_than((old self).work_left()) }
   claim fails == (request != (old self).next() or is_impossible(reading))
   claim never panics
+
+  // Rule 7, which proved.stet then shows of a whole search.
+  claim if succeeds { @work_left().is_less_than((old self).work_left()) }
 
   // Either the trial goes on at the same rate, or it joins the others as it was requested.
   claim if succeeds {
@@ -256,6 +212,7 @@ fn Search.finish_trial(edit self, take readings: List<Measurement>, verdict: Ver
   @trials.push(trial)
 }
 
+// What the `earlier` trials mean for the verdict on one at this rate.
 fn precedent_for(rate: Rate, earlier: [Trial], row_start: Size) -> Precedent {
   Precedent {
     is_warm: earlier.last() is some(last) and last.verdict.is_pass and last.rate == rate,
@@ -265,9 +222,87 @@ fn precedent_for(rate: Rate, earlier: [Trial], row_start: Size) -> Precedent {
 
 // Returns what the trials so far show. It may be called at any time.
 export fn Search.report(self) -> Report {
+  claim never panics
+  claim result.evidence.map(entry => entry.trial) == @trials
+
+  // Rules 3, 5 and 6: each rate has its passes, they count, and no overload has ruled it out.
   claim if result.supported is some(finding) { supports(@plan, @trials, finding) }
   claim if result.recovery is some(finding) { backs(@plan, @trials, :recovery, finding) }
+
+  // Rule 5: a trial only counts between steady baselines.
+  claim every at, entry in result.evidence { has_standing(@plan, @trials, at, entry.standing) }
+
+  // Rule 6, by the readings and whatever was decided.
+  claim if result.supported is some(finding) { hides_no_swamping(@plan, @trials, finding) }
+
+  // Rule 8: no stall hides among the passes behind a rate.
+  claim if result.supported is some(finding) { hides_no_stall(@plan, @trials, finding) }
+  claim if result.recovery is some(finding) { hides_no_stall(@plan, @trials, finding) }
+
+  // Rule 9: the service is only blamed if it breached a limit.
+  claim if result.ending == :no_baseline {
+    any at, trial in @trials {
+      breaches_limit(@plan.trial, trial.readings, follows_pass(@trials, at))
+    }
+  }
+
+  claim if result.ending == :not_recovered { has_breach_at_bottom(@plan, @trials) } by {
+    not_recovered_has_breach(self)
+  }
+
+  // Rule 10: narrowing ends within the resolution of an overload that counts.
+  claim if result.ending == :recovered and @plan.resolution > 0 {
+    result.supported is some(supported)
+      and result.overload is some(overload)
+      and supported.rate < overload.rate <= supported.rate + @plan.resolution
+  } by {
+    gap_is_closed(self, result.supported, result.overload)
+  }
+
+  // Rule 12: a recovery rate is no higher than the supported rate, which is at most a step below
+  // the overload that it followed. It ends a search that doesn't narrow.
+  claim every finding: Finding {
+    if result.recovery == finding {
+      (result.ending == :recovered or @plan.resolution > 0)
+        and open_overload(@trials[..finding.last_trial]) is some(overload)
+        and result.supported is some(supported)
+        and finding.rate < overload
+        and supported.rate >= max(finding.rate, overload - @plan.step_up)
+    }
+  } by {
+    due_recovery_is_backed(self, finding.last_trial)
+    best_is_highest(@plan, @trials, result.supported)
+  }
+
+  // Rule 12: nor is it higher than any other recovery that cleared and counts.
+  claim every at, trial in @trials {
+    if result.recovery is some(finding) and is_counted_recovery(@plan, @trials, at) {
+      finding.rate <= trial.rate
+    }
+  } by {
+    if result.recovery is some(finding) { recoveries_never_rise(self, at, finding.last_trial) }
+  }
+
+  // Rule 14: no growing queue hides among the passes behind a rate.
+  claim if result.supported is some(finding) { hides_no_rise(@plan, @trials, finding) } by {
+    if result.supported is some(finding) { cleared_row_has_no_rise(self, finding) }
+  }
+
+  claim if result.recovery is some(finding) { hides_no_rise(@plan, @trials, finding) }
+
+  // Rule 15: no ramp is given up on while it has a retry left, and nor is the last recovery.
+  claim every at, entry in result.evidence {
+    trial = entry.trial
+    if trial.decision is :overloaded
+        and (trial.purpose is :ramp
+          or (trial.purpose is :recovery and trial.rate == @plan.baseline_rate)) {
+      is_out_of_retries(@plan, @trials, at)
+    }
+  }
+
+  // The three rates are exactly those that README.md describes.
   claim is_best(@plan, @trials, result.supported)
+  claim is_due_overload(@plan, @trials, result.supported, result.overload)
   claim every at in 0..@trials.size {
     (result.recovery?.last_trial == at)
       == (is_due_recovery(@plan, @trials, at) and result.supported is not none)
@@ -284,96 +319,10 @@ export fn Search.report(self) -> Report {
     due_recovery_is_backed(self, at)
   }
 
-  claim is_due_overload(@plan, @trials, result.supported, result.overload)
-  claim result.evidence.map(entry => entry.trial) == @trials
-  claim never panics
-  claim every at, entry in result.evidence { has_standing(@plan, @trials, at, entry.standing) }
-
-  // Whatever was decided, a supported rate hasn't since been swamped on the way up, other than on
-  // a ramp that was then tried again.
-  claim if result.supported is some(finding) {
-    every later in @trials[finding.last_trial + 1..] {
-      if later.purpose is :ramp | :climb | :narrow and is_far_over(@plan.trial, later.readings) {
-        later.rate > finding.rate or (later.purpose is :ramp and later.decision is :repeat)
-      }
-    }
-  }
-
-  // No ramp is given up on while it has a retry left, and nor is the last chance to recover.
-  claim every at, entry in result.evidence {
-    trial = entry.trial
-    if trial.decision is :overloaded
-        and (trial.purpose is :ramp
-          or (trial.purpose is :recovery and trial.rate == @plan.baseline_rate)) {
-      is_out_of_retries(@plan, @trials, at)
-    }
-  }
-
-  // No stall hides among the passes behind a rate.
-  claim if result.supported is some(finding) { hides_no_stall(@plan, @trials, finding) }
-  claim if result.recovery is some(finding) { hides_no_stall(@plan, @trials, finding) }
-
-  // Nor does a growing queue.
-  claim if result.supported is some(finding) { hides_no_rise(@plan, @trials, finding) } by {
-    if result.supported is some(finding) { cleared_row_has_no_rise(self, finding) }
-  }
-
-  claim if result.recovery is some(finding) { hides_no_rise(@plan, @trials, finding) }
-
   // These two endings come with their rates.
   claim if result.ending == :reached_ceiling { result.supported?.rate == @plan.ceiling }
   claim if result.ending == :recovered { result.recovery is not none } by {
     recovered_has_recovery(self)
-  }
-
-  // Narrowing ends within the resolution of an overload that counts.
-  claim if result.ending == :recovered and @plan.resolution > 0 {
-    result.supported is some(supported)
-      and result.overload is some(overload)
-      and supported.rate < overload.rate <= supported.rate + @plan.resolution
-  } by {
-    gap_is_closed(self, result.supported, result.overload)
-  }
-
-  // A recovery rate follows an overload, and ends a search that doesn't narrow. The supported rate
-  // is no lower than it, and at most a step below the overload.
-  claim every finding: Finding {
-    if result.recovery == finding {
-      (result.ending == :recovered or @plan.resolution > 0)
-        and open_overload(@trials[..finding.last_trial]) is some(overload)
-        and result.supported is some(supported)
-        and finding.rate < overload
-        and supported.rate >= max(finding.rate, overload - @plan.step_up)
-    }
-  } by {
-    due_recovery_is_backed(self, finding.last_trial)
-    best_is_highest(@plan, @trials, result.supported)
-  }
-
-  // A recovery rate is no higher than any other recovery that cleared and counts.
-  claim every at, trial in @trials {
-    if result.recovery is some(finding) and is_counted_recovery(@plan, @trials, at) {
-      finding.rate <= trial.rate
-    }
-  } by {
-    if result.recovery is some(finding) { recoveries_never_rise(self, at, finding.last_trial) }
-  }
-
-  // The service is only blamed if it breached a limit.
-  claim if result.ending == :no_baseline {
-    any at, trial in @trials {
-      breaches_limit(@plan.trial, trial.readings, follows_pass(@trials, at))
-    }
-  }
-
-  claim if result.ending == :not_recovered {
-    any at, trial in @trials {
-      trial.purpose is :recovery
-        and trial.rate == @plan.baseline_rate
-        and breaches_limit(@plan.trial, trial.readings, follows_pass(@trials, at))
-    }
-  } by {
-    not_recovered_has_breach(self)
   }
 
   best = supported_rate(@plan, @trials)
@@ -386,31 +335,5 @@ export fn Search.report(self) -> Report {
     evidence: List.filled_by(@trials.size, at => {
       Evidence { trial: @trials[at], standing: standing(@plan, @trials, at) }
     }),
-  }
-}
-
-// Whether a finding's passes kept within the limits, but for the warm-up of the first.
-spec fn hides_no_stall(plan: Plan, trials: [Trial], finding: Finding) -> Bool {
-  every at, trial in trials {
-    if finding.first_trial <= at <= finding.last_trial {
-      every position, reading in trial.readings {
-        is_within(plan.trial.limits, reading)
-          or (at == finding.first_trial
-            and position < trial.readings.size - plan.trial.settle_readings)
-      }
-    }
-  }
-}
-
-// Whether a finding's passes are all in one row, and none has risen above the pass that began it.
-// That one comes before them if the rate needed extra passes.
-spec fn hides_no_rise(plan: Plan, trials: [Trial], finding: Finding) -> Bool {
-  opaque
-  any first in 0..finding.first_trial + 1 {
-    begins_row(trials, first, finding.last_trial) and every at, trial in trials {
-      if first <= at <= finding.last_trial {
-        not is_rise(plan.trial, trials[first].readings, trial.readings)
-      }
-    }
   }
 }

@@ -3,8 +3,10 @@
 part of course
 
 import ../evidence { is_healed }
+import ../streak { passes_in_a_row }
 import ./backing {
-  is_backed, is_borne_out, is_pending, is_supported, round_began_before, supports_from,
+  ends_with_passes, is_backed, is_borne_out, is_pending, is_supported, round_began_before,
+  supports_from,
 }
 import ./floors { is_counted_floor, is_pending_floor, supports_nothing, top_below_floor }
 import ./history { follows_overload, keeps_to_open_rate, open_overload, open_verdicts }
@@ -18,6 +20,16 @@ import ./work { Work }
 
 // Where the round would start again if it were void. All that's known to count is about this goal.
 spec fn Round.restart(self) -> Goal { @rerun().start }
+
+// All that holds of a course after these trials.
+pub spec fn Course.is_true_of(self, plan: Plan, trials: [Trial]) -> Bool {
+  @is_sound(plan)
+    and @has_breached == (any trial in trials { trial.verdict.is_breach })
+    and @keeps_count(trials)
+    and @highest_count() <= trials.size
+    and ends_with_passes(trials, @purpose, @rate, passes_in_a_row(open_verdicts(trials)))
+    and @rests_on(plan, trials)
+}
 
 // All that holds of a course by itself, whatever the trials were.
 pub spec fn Course.is_sound(self, plan: Plan) -> Bool {

@@ -2,10 +2,14 @@
 
 part of safeload
 
-import ../evidence { steps_held_after }
+import ../evidence { is_healed, steps_held_after }
+import ../streak { passes_in_a_row }
+import ../verdict { deserves, is_rise }
 import ./backing { supports_from }
 import ./floors { supports_nothing }
-import ./history { has_breach_like, is_undecided, row_has_open_passes }
+import ./history {
+  has_breach_like, is_undecided, open_verdicts, rises_above_row, row_has_open_passes,
+}
 import ./overloads { is_top }
 import ./recoveries { is_backed_at, is_confirmed, still_stands }
 import ./steps { step_below }
@@ -13,6 +17,11 @@ import ./work { Work }
 
 // What's left to do. Every reading leaves less.
 pub spec fn Search.work_left(self) -> Work {
+  opaque
+
+  claim result.baselines >= 0 and result.top >= 0 and result.room >= 0 and result.distance >= 0
+  claim result.retries >= 0 and result.passes >= 0 and result.readings >= 0
+
   Work { ..@course.work_left(@plan), readings: @plan.trial.max_readings - @readings.size }
 }
 
@@ -201,11 +210,7 @@ proof fn not_recovered_has_breach(search: Search) {
 
   require search.course.ending == :not_recovered
 
-  claim any at, trial in trials {
-    trial.purpose is :recovery
-      and trial.rate == plan.baseline_rate
-      and breaches_limit(plan.trial, trial.readings, follows_pass(trials, at))
-  }
+  claim has_breach_at_bottom(plan, trials)
 
   search.course.shows(plan, trials)
   prove every at, trial in trials {

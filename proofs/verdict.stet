@@ -123,7 +123,7 @@ pub spec fn is_within(limits: Limits, reading: Measurement) -> Bool {
     and if reading.latency is some(latency) { latency <= limits.latency } else { true }
 }
 
-// Measuring neither hides a breach of a limit nor invents one. Its rounding changes nothing.
+// Rule 8: measuring neither hides a breach of a limit nor invents one, though it rounds.
 pub proof fn limits_apply_to_the_counts(limits: Limits, reading: Reading) {
   spec answered = reading.latencies.sum(bucket => bucket.count)
   spec in_time = answered_within(reading.latencies, limits.latency)
