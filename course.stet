@@ -26,9 +26,10 @@ pub type Ending =
   // The generator couldn't send the next rate, so the service may be able to carry more. Or, after
   // an overload, no rate on the way down cleared, and it couldn't send the baseline's.
   | generator_limited
-  // The readings at the next rate kept within the limits, but wouldn't settle. That may be the
-  // first baseline, or a ramp on the way to it. After an overload, it's the baseline's rate, once
-  // no other on the way down has cleared.
+  // The readings at the next rate kept within the limits, but wouldn't settle, or their latency
+  // kept rising from one trial to the next. That rate may be the first baseline's, or a ramp's on
+  // the way to it. After an overload, it's the baseline rate, once no other on the way down has
+  // cleared.
   | never_settled
   // The service couldn't carry even the baseline rate. Some trial breached a limit.
   | no_baseline

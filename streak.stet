@@ -13,7 +13,8 @@ pub type Decision =
   | cleared
   // The service can't carry it.
   | overloaded
-  // Its retries ran out without a breach of the limits, so nothing is known about it.
+  // Its retries ran out without a breach of the limits, so nothing is known about it. For a
+  // baseline, it was unsteady and won't be run again, whether or not it breached a limit.
   | inconclusive
 
 // How the trials at the current rate have gone.

@@ -76,9 +76,10 @@ const (
 	// GeneratorLimited means that the generator couldn't send the next rate. Or, after an overload,
 	// no rate on the way down cleared, and it couldn't send the baseline's.
 	GeneratorLimited Ending = "generator limited"
-	// NeverSettled means that the next rate's readings kept within the limits, but wouldn't settle.
-	// That may be the first baseline, or a ramp on the way to it. After an overload, it's the
-	// baseline's rate, once no other on the way down has cleared.
+	// NeverSettled means that the next rate's readings kept within the limits, but wouldn't settle,
+	// or their latency kept rising from one trial to the next. That rate may be the first baseline's,
+	// or a ramp's on the way to it. After an overload, it's the baseline rate, once no other on the
+	// way down has cleared.
 	NeverSettled Ending = "never settled"
 	// NoBaseline means that the service couldn't carry even the baseline rate. Some trial breached
 	// a limit.
