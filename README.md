@@ -68,10 +68,20 @@ func main() {
 	if err != nil {
 		log.Fatal(err)
 	}
-	if report.Supported == nil {
-		log.Fatalf("no rate is supported: %s", report.Ending)
+	rate, ok := safeRate(report)
+	if !ok {
+		log.Fatalf("no safe rate was found, as the search ended with %q", report.Ending)
 	}
-	fmt.Println(report.Supported.Rate, report.Ending) // 8000 reached ceiling
+	fmt.Println(rate, report.Ending) // 8000 reached ceiling
+}
+
+// safeRate gives the supported rate if the search ran its course, and otherwise zero. After any
+// other ending, the service may no longer carry that rate.
+func safeRate(report safeload.Report) (rate int64, ok bool) {
+	if report.Ending != safeload.ReachedCeiling && report.Ending != safeload.Recovered {
+		return 0, false
+	}
+	return report.Supported.Rate, true
 }
 ```
 
@@ -109,11 +119,8 @@ The supported rate is as fine as your step up or your resolution, and the recove
 To skip the low steps of a cluster that you've searched before, set `plan.StartingRate`, in requests a second. Zero, the default, means none. Any other must be from the baseline rate to the ceiling.
 
 ```go
-// After the next release. A report may have no supported rate, and then there's nothing to skip.
-plan.StartingRate = 0
-if report.Supported != nil {
-	plan.StartingRate = report.Supported.Rate
-}
+// After the next release. If the last search found no safe rate, no step is skipped.
+plan.StartingRate, _ = safeRate(report)
 report, err = safeload.Run(context.Background(), plan, generate)
 ```
 
