@@ -20,35 +20,43 @@ None.
 14. **Rising latency.** Of the passes behind a recommended rate, none has a middle latency more than my settle tolerance above that of the pass that began their row.
 15. **Retries.** A ramp, or a recovery at the baseline rate, is never declared overloaded before its retries run out.
 
-Ramps, climbs and narrow trials are all "on the way up". The service was "overloaded" at a rate if the search declared it so, which a failure that's tried again doesn't do.
+README.md explains these words. The service was "overloaded" at a rate if the search declared it so, which a failure that's tried again doesn't do.
 
 ## Other rules
+### Plans and readings
+- A plan is refused as invalid if its percentile isn't from 1% to 100%, or its starting rate is neither zero nor from the baseline rate to the ceiling. The message gives the range. A negative resolution is refused too.
 - A request that's reported as neither an answer nor an error counts as an error. A reading with more outcomes than requests is refused.
-- The latency is the upper bound of the bucket that holds the percentile, among good answers only. So a bucket that straddles the latency limit counts as over it.
-- A plan whose percentile is below 1% or above 100% is refused as invalid, with a message that gives that range.
-- A plan with a negative resolution is refused as invalid.
-- A plan whose starting rate is neither zero nor from the baseline rate to the ceiling is refused as invalid, with a message that gives that range.
-- Times are kept to the nanosecond, and never rounded.
-- A reading's share of errors is rounded up to a part per million before it's compared with a limit or with another reading's.
+- A reading's latency is the lowest bucket bound that covers the percentile, among good answers only.
+- Times are kept to the nanosecond, and never rounded. A share of errors is rounded up to a part per million before it's compared with a limit or with another reading's.
 - A reading owes requests for its window or for its elapsed time, whichever is longer. It owes a fraction of a request too, so sending 22 of 22.5 is over 2% short.
 - Sending too much doesn't spoil a trial, even if it's above the ceiling.
-- A shortfall in any reading spoils the trial, even one from before the readings settled. The operator says how much is a shortfall, and the default is more than 1%.
-- A trial that directly follows a pass at its rate has no warm-up, whatever the purposes of the two. Even so, only its final readings can make a pass borderline or a failure clear.
-- A trial that breaches a limit has failed, even if the generator also fell short or the readings never settled.
-- A trial that sent nothing at all fell short.
-- A rate whose retries run out is an overload only if some trial at it breached a limit.
+
+### Trials
+- A trial has settled when every pair of its final readings agree, by the settle tolerance or, for errors, the rule for stray errors. Latencies get no such allowance.
+- A trial that directly follows a pass at its rate has no warm-up, whatever the purposes of the two.
+- The last reading that sent anything is never part of a warm-up, since a hang may have blocked the generator after it.
+- A shortfall in any reading spoils the trial, even in a warm-up. A trial that sent nothing at all fell short.
+- Trials are compared, for a rise or a drift, by the middle of their final readings. That has the middle latency, and separately the middle errors, ordered by share and then by count. Of two in the center, the middle is the higher.
+- The check for a rise covers clear and borderline passes in ramps, climbs, narrow trials and recoveries. It leaves out errors, falling latencies and baselines.
+
+### Baselines and void rounds
 - The step up is measured from the trial just before, and not from the highest rate so far. So the load ramps back up after each baseline, and from zero at the start.
-- A ramp needs one clear pass, and its passes never make a recommendation.
-- A baseline that doesn't pass, for any reason, is unsteady, and uses up one of the baseline's retries.
-- A baseline that got faster has drifted too.
-- A drifted baseline voids every trial between the steady baselines on either side of it. So a service that never recovers from an overload loses that round's passes too.
-- Earlier rounds still count after a drift that lasts, even if the baseline now fails outright. The report gives their supported rate, and its ending says what went wrong afterward.
+- Each climb or narrow rate that clears counts toward the rates between baselines, and skipped steps don't. A baseline also follows each recovery that clears.
+- A baseline that got faster has drifted too. Each unsteady baseline uses one of the baseline's retries, whatever was wrong with it.
+- A void round loses all of its passes, even if the service just never recovered from an overload. Earlier rounds still count, even if the baseline now fails outright.
+- A void round is run again from the step or the gap that it began with. But if a ramp was overloaded in it, or the climb at a gap's skipped bottom, the ordinary climb resumes at that step, and its next overload opens a new gap. The first round always keeps its step.
 - An overload in a void round still rules out that rate and those above it, until they clear again.
-- A narrow rate that clears counts toward the rates between baselines. The next middle follows it directly, unless a baseline is due.
-- If a ramp on the way to a narrow rate is overloaded, the gap then runs from the climb's step below that ramp to the ramp's rate.
-- A void round of narrowing is run again from the gap that it began with. But if a ramp was overloaded in it, the ordinary climb resumes at that ramp's rate, and its next overload opens a new gap. The climb and the narrowing share the baseline's retries.
-- A search that starts too high climbs at the skipped step below the overload before it ends as "recovered", unless a narrow rate has cleared. It does so even if that overloads the service again. One that ends otherwise before any rate has cleared gives no supported rate.
-- A void first round is run again from the same first step, even if a ramp was overloaded in it. In any later void round, the ordinary climb resumes at the rate of an overloaded ramp, even a skipped step's.
-- If the climb at a gap's skipped bottom is overloaded in a void round, the ordinary climb resumes at that step, as it does for a ramp.
-- A recovery in a void round neither gives the recovery rate nor lowers the start of the next recovery. It does let the narrowing go on, and an earlier recovery rate be given again, once a baseline has been steady.
+- A recovery in a void round doesn't lower the start of the next recovery.
+
+### Recovering and narrowing
+- A recovery starts at the step below the overload, or at the last recovery that cleared and counted if that's lower.
 - Recovery is never sought below the baseline rate. The search steps down from a rate that stays inconclusive, as it does from one that's overloaded.
+- A gap's middle is rounded down. If it clears, it's the new bottom, and the next middle follows directly unless a baseline is due. If it's overloaded, it's the new top.
+- If a ramp on the way to a narrow rate is overloaded, the gap then runs from the step below that ramp to the ramp's rate.
+- If the step below an overload was skipped, the search recovers and narrows as usual. Unless a narrow rate has cleared, it then climbs at that step before it ends as "recovered". If that's overloaded too, it recovers again and goes on below it.
+
+### Endings
+- A search that gives up on a steady baseline, or on a ramp before the first, ends as "generator limited" if its last trial fell short. Otherwise it's "drifted" if any baseline has passed, or else "no baseline" if there was a breach, and "never settled" if there wasn't.
+- Any later rate that's inconclusive on the way up ends the search, if the next baseline is steady. It's "generator limited" if that rate's last trial fell short, and otherwise "never settled".
+- A recovery that's inconclusive at the baseline rate gets those endings in the same way. After any recovery in which no rate cleared, one last baseline says whether the round counts. It doesn't change the ending, and nothing is run again.
+- An overload on the way up at the baseline rate ends the search as "no baseline", if the next baseline is steady.
