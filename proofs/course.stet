@@ -15,7 +15,7 @@ import ./recoveries {
   ends_with_recovery, has_cleared_recovery, has_standing_recovery, is_backed_at,
   is_within_recoveries, recoveries_rest_on, still_stands,
 }
-import ./steps { has_cleared_between, is_backed_between, is_from_start, is_step, is_whole_step }
+import ./steps { has_cleared_between, is_backed_between, is_step, is_whole_step }
 import ./work { Work }
 
 // Where the round would start again if it were void. All that's known to count is about this goal.
@@ -324,20 +324,6 @@ spec fn Course.waits_to_heal(self, plan: Plan, trials: [Trial]) -> Bool {
   round = @round else return true
   if round.frontier is :step(_) or round.is_last or @purpose is :recovery { return true }
   if @purpose is :baseline { has_cleared_recovery(trials) } else { is_healed(plan, trials) }
-}
-
-// Until there's a breach, the climb stays at its first step or above.
-pub proof fn Course.skips_as_asked(self, plan: Plan) {
-  require @is_sound(plan)
-
-  claim if @purpose is :climb and not @has_breached { is_from_start(plan, @rate) }
-}
-
-// A narrow trial waits for the service to come back.
-pub proof fn Course.narrows_once_healed(self, plan: Plan, trials: [Trial]) {
-  require @is_sound(plan), @rests_on(plan, trials)
-
-  claim if @purpose is :narrow { is_healed(plan, trials) }
 }
 
 // What a search can conclude from its course.

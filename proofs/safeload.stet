@@ -63,14 +63,10 @@ proof fn trial_may_join(search: Search, trial: Trial, course: Course) {
   claim if is_far_over(plan.trial, trial.readings) { trial.verdict is :failed }
   claim open_verdicts(all)
     == if is_undecided(trial) { open_verdicts(before) + [trial.verdict] } else { [] }
-  claim if course.rests_on(plan, all) { may_narrow(plan, all, course.purpose) } by {
-    course.narrows_once_healed(plan, all)
-  }
+  claim if course.rests_on(plan, all) { may_narrow(plan, all, course.purpose) }
 
   claim if course.has_breached == any one in all { one.verdict.is_breach } {
     respects_starting_rate(plan, all, course.purpose, course.rate)
-  } by {
-    course.skips_as_asked(plan)
   }
 }
 
@@ -212,7 +208,6 @@ proof fn not_recovered_has_breach(search: Search) {
 
   claim has_breach_at_bottom(plan, trials)
 
-  search.course.shows(plan, trials)
   prove every at, trial in trials {
     if trial.decision is :overloaded { has_breach_like(trials, trial) }
   } by {
