@@ -267,6 +267,8 @@ fn Course.raise_frontier(edit self, plan: Plan, round: Round) {
 // Makes the overload the top of a gap. Then steps back to the climb's step below it, or further if
 // the service has already needed that.
 fn Course.begin_recovery(edit self, plan: Plan, round: Round) {
+  require @rate > plan.baseline_rate
+
   // The last step, to the ceiling, may have been less than a whole one.
   last_step = (@rate - plan.baseline_rate - 1) % plan.step_up + 1
   step = @rate - last_step

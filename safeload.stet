@@ -189,6 +189,7 @@ export fn Search.record(edit self, request: Request, reading: Reading)
 
 // Adds the trial that was under way to the others, and has the course choose the next.
 fn Search.finish_trial(edit self, take readings: List<Measurement>, verdict: Verdict) {
+  require not readings.is_empty()
   proved require @course.ending is none and @readings.is_empty()
   proved require is_due_verdict(@plan, @trials, @course.rate, readings, verdict)
 

@@ -28,7 +28,7 @@ pub data Precedent {
   is_warm: Bool,
   // The readings of the first of the passes in a row that it would join, if there are any.
   first_pass: [Measurement]?,
-}
+} where if first_pass is some(readings) { not readings.is_empty() } else { true }
 
 // Returns the verdict on a trial's readings so far, or none if it needs another.
 pub fn judge(
@@ -38,8 +38,6 @@ pub fn judge(
   precedent: Precedent,
 ) -> Verdict? {
   spec is_rising = precedent.first_pass is some(first) and is_rise(rules, first, readings)
-
-  proved require if precedent.first_pass is some(first) { not first.is_empty() }
 
   claim if result is some(verdict) {
     deserves(rules, rate, readings, precedent.is_warm, is_rising, verdict)
